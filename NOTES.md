@@ -1,0 +1,13 @@
+# Notes
+
+## Open questions about the spec
+- **Are there jumps between blocks?** The spec names none, so a block is straight-line code and the machine has no jumps. Blocks pass values to each other on the stack, and their bytes can be joined end to end.
+- **Is a constant a temporary?** We say no: the plain version pushes a constant wherever it's used, even one that has a name. Saving each in a local would usually make the plain version longer, and flatter the comparison.
+- **Do an instruction's operands count as reaching?** We say yes. A block with a three-operand statement is refused for a machine that reaches two entries, even if nothing uses the result.
+
+## Rules that must always hold
+1. No instruction reaches deeper than my machine allows, or below my block's inputs.
+2. My block ends with exactly the stack that I promised: the right values, in order, and nothing else.
+3. Each of my actions happens once, with the operands that I gave it, in the order that I wrote.
+4. My block is never longer than the plain version that saves every temporary in a local.
+5. Any block whose statements fit the machine compiles, however many values it has alive at once.
