@@ -3,6 +3,17 @@
 
 pub module
 
+import ./src/instruction
 import ./src/operation
 
+pub type Depth = instruction.Depth
+
+pub type OperandCount = instruction.OperandCount
+
+pub type Action = instruction.Action
+pub type Damaged = instruction.Damaged
+pub type Instruction = instruction.Instruction
 pub type Operation = operation.Operation
+
+// Returns the instructions in some bytecode. Each prints as its name, as in "pick 2".
+pub fn disassemble(bytes: [u8]) -> List<Instruction> fails Damaged { instruction.decode(bytes) }
