@@ -1,0 +1,38 @@
+fn stack_after(instructions: [Instruction], inputs: [i32], reach: Reach = 3) -> List<i32> {
+  Machine { reach }.run(instruction.encode(instructions), inputs, (_, _) => 0)
+}
+
+expect stack_after([:pick(2)], [1, 2, 3]) == [1, 2, 3, 1]
+expect stack_after([:roll(2)], [1, 2, 3]) == [2, 3, 1]
+expect stack_after([:drop, :push(500)], [1, 2]) == [1, 500]
+expect stack_after([:store(0), :tee(1), :load(0), :load(1)], [1, 2]) == [1, 2, 1]
+expect stack_after([:compute(:sub)], [9, 5, 3]) == [9, 2]
+
+test "nothing gets beyond the machine's reach" {
+  action = Action { number: 0, operand_count: 3 }
+  deep = each(Instruction.pick(2), :roll(2), :compute(:select), :call(action))
+  expect stack_after([:push(3), deep], [1, 2], reach: 2) fails Fault.out_of_reach(1)
+}
+
+expect stack_after([:drop, :drop], [1]) fails Fault.underflow(1)
+expect stack_after([:store(0), :load(1)], [1]) fails Fault.unset_local(1)
+
+test "the host gets an action's operands in order, and only a result is pushed" {
+  ask = Action { number: 1, operand_count: 2, has_result: true }
+  tell = Action { number: 2, operand_count: 1 }
+  bytes = instruction.encode([:call(ask), :pick(0), :call(tell)])
+  var calls = List<Text>()
+  stack = Machine { reach: 2 }.run(bytes, [7, 8], (action, operands) => {
+    calls.push("{action.number}: {operands}")
+    40
+  })
+
+  expect stack == [40] and calls == ["1: [7, 8]", "2: [40]"]
+}
+
+data OutOfInk {}
+
+test "the host's failure stops the run" {
+  bytes = instruction.encode([:call(Action { number: 0, operand_count: 0 })])
+  expect Machine { reach: 1 }.run(bytes, [], (_, _) => fail OutOfInk {}) fails OutOfInk {}
+}
