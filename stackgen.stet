@@ -3,22 +3,45 @@
 
 pub module
 
+import ./src/block as blocks
 import ./src/instruction
-import ./src/machine
+import ./src/machine as machines
 import ./src/operation
+import ./src/plain
 
-pub type Reach = instruction.Reach
-
-pub type Depth = instruction.Depth
-
+pub type Block = blocks.Block
+pub type Value = blocks.Value
+pub type Operation = operation.Operation
+pub type Action = instruction.Action
 pub type OperandCount = instruction.OperandCount
 
-pub type Action = instruction.Action
-pub type Damaged = instruction.Damaged
+pub type Machine = machines.Machine
+pub type Reach = instruction.Reach
+pub type Fault = machines.Fault
+
 pub type Instruction = instruction.Instruction
-pub type Operation = operation.Operation
-pub type Machine = machine.Machine
-pub type Fault = machine.Fault
+pub type Depth = instruction.Depth
+pub type Damaged = instruction.Damaged
+
+// One of the block's statements has more operands than the machine can reach.
+pub data TooManyOperands { operand_count: Int, reach: Reach }
+
+TooManyOperands is Shown {
+  fn text(self) -> Text {
+    "a statement has {@operand_count} operands, but the machine reaches only {@reach}"
+  }
+}
+
+// Returns the plain version of a block, which saves every input and temporary in a local.
+pub fn compile_plain(block: Block, machine: Machine) -> List<u8> fails TooManyOperands {
+  check_fits(block, machine)
+  instruction.encode(plain.translate(block))
+}
 
 // Returns the instructions in some bytecode. Each prints as its name, as in "pick 2".
 pub fn disassemble(bytes: [u8]) -> List<Instruction> fails Damaged { instruction.decode(bytes) }
+
+fn check_fits(block: Block, machine: Machine) {
+  operand_count = block.reach_needed()
+  if operand_count > machine.reach { fail TooManyOperands { operand_count, reach: machine.reach } }
+}

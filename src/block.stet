@@ -1,0 +1,99 @@
+// A block of straight-line, register-style code, which is what the generator compiles.
+
+import ./instruction { Action }
+import ./operation { Operation }
+
+// A position in a block's `nodes`.
+pub type NodeId = Size
+
+pub type Kind = input | constant(i32) | compute(Operation) | call(Action)
+pub data Node { kind: Kind, operands: List<NodeId> = [] }
+
+pub fn Kind.operand_count(self) -> Int {
+  match self {
+    :input | :constant(_) => 0
+    :compute(operation) => operation.operand_count
+    :call(action) => action.operand_count
+  }
+}
+
+pub fn Kind.has_result(self) -> Bool {
+  if self is :call(action) { action.has_result } else { true }
+}
+
+// An input, a constant or a temporary. Use it only with the block that it came from.
+pub type Value { id: NodeId }
+
+pub type Block {
+  pub readonly input_count: Size,
+  // The inputs come first, and then the rest in the order that they were written.
+  internal readonly nodes: List<Node>,
+  internal readonly outputs: List<NodeId> = [],
+  constants: Map<i32, NodeId> = Map(),
+}
+
+// Starts a block that finds this many values on the stack, and so far promises to leave none.
+pub fn Block.new(input_count: Size) -> Block {
+  Block { input_count, nodes: List.filled(input_count, Node { kind: :input }) }
+}
+
+// Input 0 is the deepest, and the last one is on top.
+pub fn Block.input(self, position: Size) -> Value {
+  require position < @input_count
+
+  Value { id: position }
+}
+
+// Equal constants share a node, so that a long one can be pushed once and then copied.
+pub fn Block.constant(edit self, number: i32) -> Value {
+  if @constants.get(number) is some(id) { return Value { id } }
+  @constants[number] = @nodes.size
+  @add(:constant(number), [])
+}
+
+// Adds a calculation. It may be moved, or left out if nothing needs its result.
+pub fn Block.compute(edit self, operation: Operation, operands: [Value]) -> Value {
+  require operands.size == operation.operand_count
+
+  @add(:compute(operation), operands)
+}
+
+// Adds an action, and returns its result.
+pub fn Block.ask(edit self, action: Action, operands: [Value]) -> Value {
+  require action.has_result, operands.size == action.operand_count
+
+  @add(:call(action), operands)
+}
+
+// Adds an action, and discards its result if it has one.
+pub fn Block.perform(edit self, action: Action, operands: [Value]) {
+  require operands.size == action.operand_count
+
+  _ = @add(:call(action), operands)
+}
+
+// Says what the block leaves on the stack in place of its inputs, bottom first. This replaces any
+// earlier promise.
+pub fn Block.promise(edit self, outputs: [Value]) { @outputs = @ids_of(outputs) }
+
+// Returns the least reach that a machine needs to run the block, which is the most operands that
+// one statement has.
+pub fn Block.reach_needed(self) -> Int {
+  claim every node in @nodes { node.kind.operand_count() <= result }
+  claim result == 1 or any node in @nodes { node.kind.operand_count() == result }
+
+  var needed = 1
+  for node in @nodes { needed = max(needed, node.kind.operand_count()) }
+  needed
+}
+
+fn Block.add(edit self, kind: Kind, operands: [Value]) -> Value {
+  @nodes.push(Node { kind, operands: @ids_of(operands) })
+  Value { id: @nodes.size - 1 }
+}
+
+fn Block.ids_of(self, values: [Value]) -> List<NodeId> {
+  require values.all(value => value.id < @nodes.size and @nodes[value.id].kind.has_result())
+
+  values.map(value => value.id)
+}

@@ -1,0 +1,119 @@
+// Register-style programs, and what they mean. The model runs them on a list of registers, and
+// shares only the operations' arithmetic with the package.
+
+import random { Rng }
+import stackgen { Action, Block, Machine, Operation, Reach, Value }
+
+// The inputs are the first registers, and each statement with a result adds one.
+pub type Statement = constant(i32) | compute(Operation, List<Int>) | call(Action, List<Int>)
+pub data Program { input_count: Size, statements: List<Statement>, outputs: List<Int> }
+
+// All that can be seen of a run.
+pub data Outcome { stack: List<i32>, calls: List<(Action, List<i32>)> }
+
+// Each answer is different, so that one that's used in the wrong place shows.
+fn answer(edit calls: List<(Action, List<i32>)>, action: Action, operands: [i32]) -> i32 {
+  calls.push((action, operands))
+  i32.wrap(calls.size * 2_654_435_761)
+}
+
+pub fn expected_outcome(program: Program, inputs: [i32]) -> Outcome {
+  var registers = copy inputs, calls = List<(Action, List<i32>)>()
+  for statement in program.statements {
+    match statement {
+      :constant(number) => registers.push(number)
+      :compute(operation, from) => registers.push(operation.apply(from.map(at => registers[at])))
+      :call(action, from) => {
+        reply = answer(edit calls, action, from.map(at => registers[at]))
+        if action.has_result { registers.push(reply) }
+      }
+    }
+  }
+
+  Outcome { stack: program.outputs.map(at => registers[at]), calls }
+}
+
+pub fn outcome_of(bytes: [u8], machine: Machine, inputs: [i32]) -> Outcome {
+  var calls = List<(Action, List<i32>)>()
+  stack = machine.run(bytes, inputs, (action, operands) => answer(edit calls, action, operands))
+  Outcome { stack, calls }
+}
+
+pub fn block_of(program: Program) -> Block {
+  var block = Block.new(program.input_count)
+  var values: List<Value> = List.filled_by(program.input_count, at => block.input(at))
+  for statement in program.statements {
+    match statement {
+      :constant(number) => values.push(block.constant(number))
+      :compute(operation, from) => values.push(block.compute(operation, from.map(at => values[at])))
+      :call(action, from) if action.has_result => {
+        values.push(block.ask(action, from.map(at => values[at])))
+      }
+      :call(action, from) => block.perform(action, from.map(at => values[at]))
+    }
+  }
+
+  block.promise(program.outputs.map(at => values[at]))
+  block
+}
+
+pub fn random_inputs(edit rng: Rng, program: Program) -> List<i32> {
+  List.filled_by(program.input_count, _ => i32.wrap(rng.next()))
+}
+
+// Hands out operands. Real code mostly uses a recent result that nothing has used yet, and uniform
+// choices would leave most of a program dead.
+type Registers { count: Size, unused: List<Int>, reuse_chance: F64 }
+
+fn Registers.pick(edit self, edit rng: Rng, count: Size) -> List<Int> {
+  List.filled_by(count, _ => if @unused.is_empty() or rng.chance(@reuse_chance) {
+    @count - 1 - rng.below(if rng.chance(0.7) { min(@count, 6) } else { @count })
+  } else {
+    @unused.remove(@unused.size - 1 - rng.below(min(@unused.size, 4)))
+  })
+}
+
+// Returns a program of `size` statements, none of which has more operands than the reach.
+pub fn random_program(edit rng: Rng, size: Size, reach: Reach) -> Program {
+  input_count = random_count(edit rng)
+  var registers = Registers {
+    count: input_count,
+    unused: List.filled_by(input_count, at => at),
+    reuse_chance: rng.float() * 0.6,
+  }
+
+  var statements = List<Statement>()
+  for _ in 0..size {
+    statement = random_statement(edit rng, edit registers, reach)
+    if not (statement is :call(action, _) and not action.has_result) {
+      registers.unused.push(registers.count)
+      registers.count += 1
+    }
+
+    statements.push(statement)
+  }
+
+  output_count = if registers.count == 0 { 0 } else { random_count(edit rng) }
+  Program { input_count, statements, outputs: registers.pick(edit rng, output_count) }
+}
+
+// Usually a few, and sometimes more than any machine can reach.
+fn random_count(edit rng: Rng) -> Size {
+  rng.below(if rng.chance(0.15) { 24 } else { 5 })
+}
+
+fn random_statement(edit rng: Rng, edit registers: Registers, reach: Reach) -> Statement {
+  if registers.count == 0 or rng.chance(0.15) {
+    constants: [i32; 8] = [0, 1, 7, -100, 1000, -5000, 100_000, -2_147_483_648]
+    return :constant(constants[rng.below(constants.size)])
+  }
+
+  operation = Operation.all[rng.below(Operation.all.size)]
+  if operation.operand_count <= reach and rng.chance(0.75) {
+    return :compute(operation, registers.pick(edit rng, operation.operand_count))
+  }
+
+  operand_count = u8(min(random_count(edit rng), reach))
+  action = Action { number: u8(rng.below(3)), operand_count, has_result: rng.chance(0.5) }
+  :call(action, registers.pick(edit rng, operand_count))
+}

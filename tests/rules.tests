@@ -1,0 +1,36 @@
+// The rules in NOTES.md, tried on random programs. The interpreter fails if an instruction reaches
+// too deep.
+
+import random
+import stackgen { Action, Block, Machine, Reach, TooManyOperands }
+import ./model
+
+test "the plain version does what its program says" (seed: u64, size: u8, reach: Reach) {
+  var rng = random.new(seed)
+  program = model.random_program(edit rng, size, reach)
+  inputs = model.random_inputs(edit rng, program)
+  machine = Machine { reach }
+  bytes = stackgen.compile_plain(model.block_of(program), machine)
+  expect model.outcome_of(bytes, machine, inputs) == model.expected_outcome(program, inputs)
+}
+
+test "the plain version saves every input and temporary, and does nothing more" {
+  var block = Block.new(2)
+  difference = block.compute(:sub, [block.input(0), block.input(1)])
+  five = block.constant(5)
+  block.perform(Action { number: 7, operand_count: 1 }, [difference])
+  product = block.compute(:mul, [difference, five])
+  block.promise([product, five])
+
+  code = stackgen.disassemble(stackgen.compile_plain(block, Machine { reach: 2 }))
+  expect "{code}"
+    == "[store 1, store 0, load 0, load 1, sub, store 2, load 2, call 7, "
+      + "load 2, push 5, mul, store 3, load 3, push 5]"
+}
+
+test "a statement with more operands than the machine reaches is refused" {
+  var block = Block.new(1)
+  _ = block.compute(:select, [block.input(0); 3])
+  machine = Machine { reach: 2 }
+  expect stackgen.compile_plain(block, machine) fails TooManyOperands { operand_count: 3, reach: 2 }
+}
