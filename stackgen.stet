@@ -8,12 +8,15 @@ import ./src/instruction
 import ./src/machine as machines
 import ./src/operation
 import ./src/plain
+import ./src/source
 
 pub type Block = blocks.Block
 pub type Value = blocks.Value
 pub type Operation = operation.Operation
 pub type Action = instruction.Action
 pub type OperandCount = instruction.OperandCount
+pub type ParseError = source.ParseError
+pub type Mistake = source.Mistake
 
 pub type Machine = machines.Machine
 pub type Reach = instruction.Reach
@@ -30,6 +33,11 @@ TooManyOperands is Shown {
   fn text(self) -> Text {
     "a statement has {@operand_count} operands, but the machine reaches only {@reach}"
   }
+}
+
+// Reads a block from text, in which `call NAME` means the action of that name.
+pub fn parse(text: Str, actions: Map<Text, Action> = Map()) -> Block fails ParseError {
+  source.parse(text, actions)
 }
 
 // Returns the plain version of a block, which saves every input and temporary in a local.

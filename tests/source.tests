@@ -1,0 +1,68 @@
+import stackgen { Action, Machine, ParseError }
+
+const actions = Map<Text, Action>.of_pairs([
+  ("emit", Action { number: 0, operand_count: 1 }),
+  ("size", Action { number: 1, operand_count: 0, has_result: true }),
+])
+
+// Runs a block with a host that answers 12.
+fn stack_after(text: Str, inputs: [i32] = []) -> List<i32> {
+  machine = Machine { reach: 3 }
+  bytes = stackgen.compile_plain(stackgen.parse(text, actions), machine)
+  machine.run(bytes, inputs, (_, _) => 12)
+}
+
+fn complaint(text: Str) -> Text {
+  _ = stackgen.parse(text, actions) catch e { return "{e}" }
+  "accepted"
+}
+
+test "a block with every kind of line" {
+  text = """
+    # Scales a distance.
+    inputs from to
+
+    size = call size  # A temporary may share an action's name.
+    distance = sub to from
+    factor = size
+    scaled = mul distance factor
+    call emit scaled
+    outputs scaled -7 from
+    """
+
+  expect stack_after(text, [10, 13]) == [36, -7, 10]
+}
+
+test "a name can be assigned again, and a copy keeps the earlier value" {
+  expect stack_after("inputs x\nwas = x\nx = add x 1\nx = mul x x\noutputs was x", [4]) == [4, 25]
+}
+
+expect stack_after("").is_empty() and stack_after("inputs x\r\ncall size\r\n", [1]).is_empty()
+expect stack_after("inputs min\ninputs = min min 3\noutputs inputs", [5]) == [3]
+
+test "a mistake is reported with its line" {
+  expect complaint("\nx =") == "line 2: expected an assignment, a call, inputs or outputs"
+  expect complaint("x = 1\ninputs y") == "line 2: the inputs have to come first"
+  expect complaint("outputs\nx = 1") == "line 2: nothing can follow the outputs"
+  expect complaint("2x = 1") == "line 1: 2x can't be a name"
+  expect complaint("x = 2147483648") == "line 1: 2147483648 isn't a name or a 32-bit integer"
+  expect complaint("x = 1.5") == "line 1: 1.5 isn't a name or a 32-bit integer"
+  expect complaint("inputs x x") == "line 1: two inputs are named x"
+  expect complaint("x = neg x") == "line 1: x has no value yet"
+  expect complaint("x = pow 2 3") == "line 1: there's no operation named pow"
+  expect complaint("call paint") == "line 1: there's no action named paint"
+  expect complaint("x = call emit 1") == "line 1: emit has no result to assign"
+  expect complaint("x = add 1") == "line 1: expected 2 operands"
+  expect complaint("call emit") == "line 1: expected 1 operand"
+}
+
+const vocabulary: List<Text> = [
+  "\n", "\nx =", "\ncall", "inputs", "outputs", "call", "emit", "size", "add", "neg", "x", "=", "1",
+  "#",
+]
+
+test "any jumble of words is refused, or read as a block that runs" (picks: List<u8>) {
+  text = picks.map(pick => vocabulary[Int(pick) % vocabulary.size]).join(" ")
+  block = stackgen.parse(text, actions) catch ParseError { .. } { return }
+  _ = stack_after(text, List.filled(block.input_count, i32(1)))
+}
