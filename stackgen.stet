@@ -4,7 +4,9 @@
 pub module
 
 import ./src/block as blocks
+import ./src/checker
 import ./src/instruction
+import ./src/listing { Line }
 import ./src/machine as machines
 import ./src/operation
 import ./src/plain
@@ -43,7 +45,7 @@ pub fn parse(text: Str, actions: Map<Text, Action> = Map()) -> Block fails Parse
 // Returns the plain version of a block, which saves every input and temporary in a local.
 pub fn compile_plain(block: Block, machine: Machine) -> List<u8> fails TooManyOperands {
   check_fits(block, machine)
-  instruction.encode(plain.translate(block))
+  encode_checked(block, machine, plain.translate(block))
 }
 
 // Returns the instructions in some bytecode. Each prints as its name, as in "pick 2".
@@ -52,4 +54,15 @@ pub fn disassemble(bytes: [u8]) -> List<Instruction> fails Damaged { instruction
 fn check_fits(block: Block, machine: Machine) {
   operand_count = block.reach_needed()
   if operand_count > machine.reach { fail TooManyOperands { operand_count, reach: machine.reach } }
+}
+
+// The check is of the bytes themselves, so it covers the encoder too.
+fn encode_checked(block: Block, machine: Machine, lines: [Line]) -> List<u8> {
+  bytes = listing.encode(lines)
+  code = instruction.decode(bytes) catch _ { panic("the generated bytes don't decode") }
+  if not checker.accepts(block, machine.reach, code, lines.map(line => line.node)) {
+    panic("the generated code doesn't do what its block says")
+  }
+
+  bytes
 }

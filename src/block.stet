@@ -1,6 +1,6 @@
 // A block of straight-line, register-style code, which is what the generator compiles.
 
-import ./instruction { Action }
+import ./instruction { Action, Instruction }
 import ./operation { Operation }
 
 // A position in a block's `nodes`.
@@ -19,6 +19,15 @@ pub fn Kind.operand_count(self) -> Int {
 
 pub fn Kind.has_result(self) -> Bool {
   if self is :call(action) { action.has_result } else { true }
+}
+
+// Returns the instruction for a statement. Inputs and constants aren't statements.
+pub fn Kind.instruction(self) -> Instruction? {
+  match self {
+    :input | :constant(_) => none
+    :compute(operation) => :compute(operation)
+    :call(action) => :call(action)
+  }
 }
 
 // An input, a constant or a temporary. Use it only with the block that it came from.
@@ -85,6 +94,16 @@ pub fn Block.reach_needed(self) -> Int {
   var needed = 1
   for node in @nodes { needed = max(needed, node.kind.operand_count()) }
   needed
+}
+
+// Returns the nodes that are actions, in order.
+internal fn Block.calls(self) -> List<NodeId> {
+  var calls = List<NodeId>()
+  for id, node in @nodes {
+    if node.kind is :call(_) { calls.push(id) }
+  }
+
+  calls
 }
 
 fn Block.add(edit self, kind: Kind, operands: [Value]) -> Value {

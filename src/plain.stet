@@ -1,40 +1,44 @@
 // The plain version of a block, which is the size to beat. It keeps the statements in order, gives
 // each input and temporary a local of its own, and pushes each constant where it's used.
 
-import ./block { Block }
-import ./instruction { Instruction }
+import ./block { Block, NodeId }
+import ./listing { Line }
 
-pub fn translate(block: Block) -> List<Instruction> {
-  var code = List<Instruction>()
-  for input in reverse 0..block.input_count { code.push(:store(u32(input))) }
+pub fn translate(block: Block) -> List<Line> {
+  locals = number_locals(block)
+  var lines = List<Line>()
+  for id in reverse 0..block.input_count {
+    lines.push(Line { instruction: :store(locals[id]), node: id })
+  }
 
-  // For each node with a result, the instruction that gets it.
-  var getters = List<Instruction?>(), next_local = u32(0)
-  for node in block.nodes {
-    for operand in node.operands { code.push(getter_of(getters, operand)) }
-    match node.kind {
-      :constant(number) => {
-        getters.push(:push(number))
-        continue
-      }
-      :input => {}
-      :compute(operation) => code.push(:compute(operation))
-      :call(action) => code.push(:call(action))
-    }
-
+  for id, node in block.nodes {
+    instruction = node.kind.instruction() else continue
+    for operand in node.operands { lines.push(get(block, locals, operand)) }
+    lines.push(Line { instruction, node: id })
     if node.kind.has_result() {
-      if node.kind is not :input { code.push(:store(next_local)) }
-      getters.push(:load(next_local))
-      next_local += 1
-    } else {
-      getters.push(none)
+      lines.push(Line { instruction: :store(locals[id]), node: id })
     }
   }
 
-  for output in block.outputs { code.push(getter_of(getters, output)) }
-  code
+  for output in block.outputs { lines.push(get(block, locals, output)) }
+  lines
 }
 
-fn getter_of(getters: [Instruction?], id: Size) -> Instruction {
-  getters[id] else panic("a block only uses nodes that have results")
+// Returns, for each node, how many locals the nodes before it take.
+fn number_locals(block: Block) -> List<u32> {
+  var locals = List<u32>(), count = u32(0)
+  for node in block.nodes {
+    locals.push(count)
+    if node.kind.has_result() and node.kind is not :constant(_) { count += 1 }
+  }
+
+  locals
+}
+
+fn get(block: Block, locals: [u32], node: NodeId) -> Line {
+  if block.nodes[node].kind is :constant(number) {
+    return Line { instruction: :push(number), node }
+  }
+
+  Line { instruction: :load(locals[node]), node }
 }

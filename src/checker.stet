@@ -1,0 +1,73 @@
+// Checks generated code against its block, by running it on node ids in place of numbers. Every
+// block goes through this, so a bug in the optimizer can't produce wrong code.
+
+import ./block { Block, NodeId }
+import ./instruction { Instruction, Reach }
+import ./operation { Operation }
+
+// What the machine holds, and how many of the block's actions it has performed.
+type State { stack: List<NodeId>, locals: List<NodeId?>, calls_made: Size = 0 }
+
+// Returns whether the code stays within the reach, performs the block's actions in order and leaves
+// its outputs. For each push and calculation, `hints` says which node it's meant to be. That only
+// saves a search, and a wrong hint fails the check.
+pub fn accepts(block: Block, reach: Reach, code: [Instruction], hints: [NodeId]) -> Bool {
+  require hints.size == code.size
+
+  calls = block.calls()
+  var state = State {
+    stack: List.filled_by(block.input_count, id => id),
+    locals: List.filled(block.nodes.size, none),
+  }
+
+  for at, next in code {
+    if next.reach() > reach or not state.step(next, hints[at], block, calls) { return false }
+  }
+
+  state.stack == block.outputs and state.calls_made == calls.size
+}
+
+fn State.step(edit self, next: Instruction, hint: NodeId, block: Block, calls: [NodeId]) -> Bool {
+  deepest = Size.of(@stack.size - next.reach()) else return false
+  match next {
+    :push(number) => {
+      if block.nodes.get(hint)?.kind != :constant(number) { return false }
+      @stack.push(hint)
+    }
+    :pick(_) => @stack.push(@stack[deepest])
+    :roll(_) => @stack.push(@stack.remove(deepest))
+    :drop => @stack.truncate(deepest)
+    :load(local) => {
+      if local >= @locals.size { return false }
+      @stack.push(@locals[local] else return false)
+    }
+    :store(local) | :tee(local) => {
+      if local >= @locals.size { return false }
+      @locals[local] = @stack[deepest]
+      if next is :store(_) { @stack.truncate(deepest) }
+    }
+    :compute(operation) => {
+      if not computes(block, hint, operation, @stack[deepest..]) { return false }
+      @stack.truncate(deepest)
+      @stack.push(hint)
+    }
+    :call(action) => {
+      id = calls.get(@calls_made) else return false
+      node = block.nodes[id]
+      if node.kind != :call(action) or node.operands != @stack[deepest..] { return false }
+      @calls_made += 1
+      @stack.truncate(deepest)
+      if action.has_result { @stack.push(id) }
+    }
+  }
+
+  true
+}
+
+// Returns whether applying the operation to these operands gives a node's value.
+fn computes(block: Block, id: NodeId, operation: Operation, operands: [NodeId]) -> Bool {
+  node = block.nodes.get(id) else return false
+  :compute(written) = node.kind else return false
+  if operation == written and operands == node.operands { return true }
+  written.mirrored() == operation and operands is [a, b] and node.operands == [b, a]
+}
