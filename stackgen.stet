@@ -9,6 +9,7 @@ import ./src/instruction
 import ./src/listing { Line }
 import ./src/machine as machines
 import ./src/operation
+import ./src/optimizer
 import ./src/plain
 import ./src/source
 
@@ -28,6 +29,12 @@ pub type Instruction = instruction.Instruction
 pub type Depth = instruction.Depth
 pub type Damaged = instruction.Damaged
 
+// `local_count` is how many locals the code needs, and `plain_size` is the length of what
+// `compile_plain` gives for the same block.
+pub data Bytecode { bytes: List<u8>, local_count: Size, plain_size: Size }
+
+pub fn Bytecode.bytes_saved(self) -> Int { @plain_size - @bytes.size }
+
 // One of the block's statements has more operands than the machine can reach.
 pub data TooManyOperands { operand_count: Int, reach: Reach }
 
@@ -40,6 +47,17 @@ TooManyOperands is Shown {
 // Reads a block from text, in which `call NAME` means the action of that name.
 pub fn parse(text: Str, actions: Map<Text, Action> = Map()) -> Block fails ParseError {
   source.parse(text, actions)
+}
+
+// Returns compact code for a block. The same block always gives the same bytes.
+pub fn compile(block: Block, machine: Machine) -> Bytecode fails TooManyOperands {
+  check_fits(block, machine)
+  baseline = plain.translate(block)
+  plain_size = listing.size(baseline)
+  optimized = optimizer.translate(block, machine.reach)
+  lines = if listing.size(optimized) <= plain_size { optimized } else { baseline }
+  bytes = encode_checked(block, machine, lines)
+  Bytecode { bytes, local_count: listing.local_count(lines), plain_size }
 }
 
 // Returns the plain version of a block, which saves every input and temporary in a local.

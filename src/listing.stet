@@ -8,6 +8,16 @@ pub data Line { instruction: Instruction, node: NodeId }
 
 pub fn size(lines: [Line]) -> Int { lines.sum(line => line.instruction.size()) }
 
+// Returns one more than the highest local that's written.
+pub fn local_count(lines: [Line]) -> Size {
+  var count: Size = 0
+  for line in lines {
+    if line.instruction is :store(local) | :tee(local) { count = max(count, Int(local) + 1) }
+  }
+
+  count
+}
+
 pub fn encode(lines: [Line]) -> List<u8> {
   claim result.size == size(lines)
 

@@ -3,9 +3,9 @@
 
 import ./listing { Line }
 
-// Gives each load, store and tee a local for its line's node, and returns how many locals that
-// takes. A value that's never loaded isn't saved after all.
-pub fn assign(edit lines: List<Line>, node_count: Size) -> Size {
+// Gives each load, store and tee a local for its line's node. A value that's never loaded isn't
+// saved after all.
+pub fn assign(lines: [Line], node_count: Size) -> List<Line> {
   var held_in = List<u32?>.filled(node_count, none), free = List<u32>(), count = u32(0)
   var numbered = List<Line>()
 
@@ -34,6 +34,5 @@ pub fn assign(edit lines: List<Line>, node_count: Size) -> Size {
   }
 
   numbered.reverse()
-  lines = numbered
-  count
+  numbered
 }

@@ -2,13 +2,13 @@ import ./instruction { Instruction }
 
 // The instructions that are passed in have a node in place of each local.
 fn numbered(code: [Instruction]) -> Text {
-  var lines = code.map(instruction => match instruction {
+  lines = code.map(instruction => match instruction {
     :load(node) | :store(node) | :tee(node) => Line { instruction, node }
     else => Line { instruction, node: 0 }
   })
 
-  count = assign(edit lines, 10)
-  "{lines.map(line => line.instruction)} in {count}"
+  assigned = assign(lines, 10)
+  "{assigned.map(line => line.instruction)} in {listing.local_count(assigned)}"
 }
 
 test "values that are alive together get different locals" {

@@ -5,6 +5,25 @@ import random
 import stackgen { Action, Block, Machine, Reach, TooManyOperands }
 import ./model
 
+test "compiled code does what its program says, and is no longer than the plain version" (
+  seed: u64,
+  size: u8,
+  reach: Reach,
+) {
+  var rng = random.new(seed)
+  program = model.random_program(edit rng, size, reach)
+  inputs = model.random_inputs(edit rng, program)
+  machine = Machine { reach }
+  block = model.block_of(program)
+  code = stackgen.compile(block, machine)
+  expect model.outcome_of(code.bytes, machine, inputs) == model.expected_outcome(program, inputs)
+  expect code.bytes.size <= code.plain_size
+  expect code.plain_size == stackgen.compile_plain(block, machine).size
+  for instruction in stackgen.disassemble(code.bytes) {
+    if instruction is :load(local) | :store(local) | :tee(local) { expect local < code.local_count }
+  }
+}
+
 test "the plain version does what its program says" (seed: u64, size: u8, reach: Reach) {
   var rng = random.new(seed)
   program = model.random_program(edit rng, size, reach)
@@ -32,5 +51,6 @@ test "a statement with more operands than the machine reaches is refused" {
   var block = Block.new(1)
   _ = block.compute(:select, [block.input(0); 3])
   machine = Machine { reach: 2 }
+  expect stackgen.compile(block, machine) fails TooManyOperands { operand_count: 3, reach: 2 }
   expect stackgen.compile_plain(block, machine) fails TooManyOperands { operand_count: 3, reach: 2 }
 }

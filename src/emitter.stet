@@ -1,0 +1,237 @@
+// Turns a plan into instructions, by following what each one does to the stack.
+//
+// A value's home is the entry where it was made. Each use copies it from there, apart from the last
+// that it's kept for, which takes the home itself. That use is free if the home is already in the
+// right place.
+//
+// A plan may keep a value that then sinks out of reach, by which time it's too late to save it. So
+// the emitter corrects the plan, finishes the pass to find any other such values, and starts again.
+// Homes never change places, so taking one away brings the others nearer, and few passes are
+// needed.
+
+import ./block { NodeId }
+import ./graph { Graph, UseId, Uses }
+import ./instruction { Depth, Instruction, Reach }
+import ./listing { Line }
+import ./plan { Plan }
+import ./stack { Label, Stack }
+
+// Where a value stands in this pass. `fetched` counts the uses that have been put in place, and
+// `wanted` also counts the rest of the current statement's.
+type Progress { kept: Size, wanted: Size = 0, fetched: Size = 0, is_saved: Bool = false }
+
+// On the stack, a home is labeled by its node, and an operand that's been put in place by its use.
+pub type Emitter {
+  graph: read Graph,
+  stack: Stack,
+  values: List<Progress> = [],
+  // How many of the inputs that the plan doesn't keep are still on the stack.
+  inputs_to_clear: Size = 0,
+  is_plan_corrected: Bool = false,
+  // The code for the last plan. Its locals are all numbered 0, until `locals.assign` is called.
+  pub readonly lines: List<Line> = [],
+}
+
+pub fn Emitter.new(graph: Graph, reach: Reach) -> Emitter {
+  Emitter { graph, stack: Stack.new(graph.nodes.size + graph.used.size, reach) }
+}
+
+// Corrects whatever the machine can't do in the plan, emits it, and returns its size in bytes.
+pub fn Emitter.emit(edit self, edit plan: Plan) -> Int {
+  // This ends because each correction keeps a value for fewer uses.
+  loop {
+    @run_pass(plan)
+    if not @is_plan_corrected { return listing.size(@lines) }
+    for node, value in @values { plan.kept[node] = value.kept }
+  }
+}
+
+fn Emitter.run_pass(edit self, plan: Plan) {
+  @start_pass(plan)
+  for node in plan.steps {
+    @clear_inputs_in_reach()
+    @run_statement(node)
+  }
+
+  for input in reverse 0..@graph.input_count { @dig_out(input) }
+  @gather(@graph.outputs)
+  @consume(@graph.outputs)
+}
+
+fn Emitter.start_pass(edit self, plan: Plan) {
+  @is_plan_corrected = false
+  @lines.clear()
+  @values.clear()
+  for kept in plan.kept { @values.push(Progress { kept }) }
+  for input in 0..@graph.input_count { @stack.push(input) }
+  @inputs_to_clear = plan.kept[..@graph.input_count].count(kept => kept == 0)
+}
+
+fn Emitter.run_statement(edit self, node: NodeId) {
+  vertex = @graph.nodes[node]
+  @gather(vertex.operands)
+  @add(vertex.kind.instruction() else panic("a plan runs only statements"), node)
+  @consume(vertex.operands)
+  if not vertex.kind.has_result() { return }
+
+  @stack.push(node)
+  if @values[node].kept == 0 { @clear(node, 0) } else if @needs_saving(node) { @save(node, 0) }
+}
+
+// Brings some operands to the top of the stack, in order.
+fn Emitter.gather(edit self, operands: Uses) {
+  for use in operands.start..operands.end {
+    node = @graph.used[use]
+    @dig_out(node)
+    @values[node].wanted += 1
+  }
+
+  in_place = @leave_in_place(operands)
+  for use in operands.start + in_place..operands.end { @fetch(use) }
+}
+
+// Finds the first operands that don't have to move, and returns how many there are. They have to be
+// in order, among entries at the top that the statement uses up, since the others will be rolled
+// out from between them.
+fn Emitter.leave_in_place(edit self, operands: Uses) -> Size {
+  var count: Size = 0, next = @lowest_used_up()
+  while next is some(label) and count < operands.size() {
+    next = @stack.above(label)
+    use = operands.start + count
+    node = @graph.used[use]
+    if label != node { continue }
+
+    if @needs_saving(node) {
+      if @stack.depth_of(node) is some(depth) { @save(node, depth) } else { @stop_keeping(node) }
+    }
+
+    @stack.relabel(node, @label_of(use))
+    @values[node].fetched += 1
+    count += 1
+  }
+
+  count
+}
+
+// Returns the bottom of the run of entries at the top that the current statement uses up.
+fn Emitter.lowest_used_up(self) -> Label? {
+  var lowest: Label? = none, next = @stack.top()
+  while next is some(label) and @is_last_kept_use(label) {
+    lowest = label
+    next = @stack.below(label)
+  }
+
+  lowest
+}
+
+// Puts one operand on top of the stack.
+fn Emitter.fetch(edit self, use: UseId) {
+  node = @graph.used[use]
+  if @stack.depth_of(node) is some(depth) {
+    if @is_last_kept_use(node) { @take_home(node, depth) } else { @add(:pick(depth), node) }
+    if @needs_saving(node) { @save(node, 0) }
+  } else {
+    if @stack.has(node) { @evict(node) }
+    @fetch_without_home(node)
+  }
+
+  @stack.push(@label_of(use))
+  @values[node].fetched += 1
+}
+
+fn Emitter.fetch_without_home(edit self, node: NodeId) {
+  if @stack.find(label => @node_at(label) == node) is some((_, depth)) {
+    @add(:pick(depth), node)
+  } else if @graph.nodes[node].kind is :constant(number) {
+    @add(:push(number), node)
+  } else {
+    // In a long list of outputs, a repeated one can sink out of reach after its home has been
+    // taken.
+    if not @values[node].is_saved { @stop_keeping(node) }
+    @add(:load(0), node)
+  }
+}
+
+fn Emitter.clear_inputs_in_reach(edit self) {
+  while @inputs_to_clear > 0 and @stack.find(label => @is_to_clear(label)) is some((input, depth)) {
+    @clear(input, depth)
+    @inputs_to_clear -= 1
+  }
+}
+
+// If a node is an input that's still to be cleared, evicts what's above it until it can be.
+fn Emitter.dig_out(edit self, node: NodeId) {
+  while @is_to_clear(node) {
+    @clear_inputs_in_reach()
+    if @is_to_clear(node) {
+      @evict(@stack.last_in_reach() else panic("the input is out of reach"))
+    }
+  }
+}
+
+// Takes a home off the stack, into a local if the value has any uses.
+fn Emitter.clear(edit self, node: NodeId, depth: Depth) {
+  @take_home(node, depth)
+  @add(if @graph.nodes[node].use_count == 0 { :drop } else { :store(0) }, node)
+  @values[node].is_saved = true
+}
+
+// Moves a home to the top, for the caller to pop or to label as an operand.
+fn Emitter.take_home(edit self, node: NodeId, depth: Depth) {
+  if depth > 0 { @add(:roll(depth), node) }
+  @stack.remove(node)
+}
+
+// Copies a value into a local, and leaves the stack as it was.
+fn Emitter.save(edit self, node: NodeId, depth: Depth) {
+  if depth == 0 {
+    @add(:tee(0), node)
+  } else {
+    @add(:pick(depth), node)
+    @add(:store(0), node)
+  }
+
+  @values[node].is_saved = true
+}
+
+fn Emitter.evict(edit self, node: NodeId) {
+  @stack.remove(node)
+  @stop_keeping(node)
+}
+
+// Corrects the plan, so that a value leaves the stack at the last use that's been fetched. The rest
+// of this pass goes on as if it had.
+fn Emitter.stop_keeping(edit self, node: NodeId) {
+  require @values[node].fetched < @values[node].kept
+
+  edit value = @values[node]
+  value.kept = value.fetched
+  value.is_saved = true
+  @is_plan_corrected = true
+}
+
+fn Emitter.consume(edit self, operands: Uses) {
+  for use in operands.start..operands.end { @stack.remove(@label_of(use)) }
+}
+
+fn Emitter.add(edit self, instruction: Instruction, node: NodeId) {
+  @lines.push(Line { instruction, node })
+}
+
+fn Emitter.is_last_kept_use(self, node: NodeId) -> Bool {
+  @values[node].wanted >= @values[node].kept
+}
+
+fn Emitter.needs_saving(self, node: NodeId) -> Bool {
+  not @values[node].is_saved and @values[node].kept < @graph.nodes[node].use_count
+}
+
+fn Emitter.is_to_clear(self, label: Label) -> Bool {
+  label < @graph.input_count and @values[label].kept == 0 and @stack.has(label)
+}
+
+fn Emitter.label_of(self, use: UseId) -> Label { @graph.nodes.size + use }
+
+fn Emitter.node_at(self, label: Label) -> NodeId {
+  if label < @graph.nodes.size { label } else { @graph.used[label - @graph.nodes.size] }
+}

@@ -1,0 +1,62 @@
+// A block's data flow in flat lists, without the calculations that nothing needs.
+
+import ./block { Block, Kind, NodeId }
+
+// A use is one operand of one statement, or one output. This is a position in a graph's `used`.
+pub type UseId = Size
+
+// The uses from `start` up to `end`.
+pub data Uses { start: UseId, end: UseId }
+
+pub fn Uses.size(self) -> Int { @end - @start }
+
+// `use_count` is how often the node's own value is used.
+pub data Vertex { kind: Kind, operands: Uses, use_count: Size }
+
+pub data Graph {
+  input_count: Size,
+  nodes: List<Vertex>,
+  // The node that each use refers to.
+  used: List<NodeId>,
+  outputs: Uses,
+  // The actions and the calculations that are needed, in the order that they were written.
+  statements: List<NodeId>,
+}
+
+pub fn Graph.of(block: Block) -> Graph {
+  use_counts = count_uses(block)
+  var nodes = List<Vertex>(), used = List<NodeId>(), statements = List<NodeId>()
+  for id, node in block.nodes {
+    start = used.size
+    if has_to_run(node.kind, use_counts[id]) {
+      statements.push(id)
+      used.extend(node.operands)
+    }
+
+    operands = Uses { start, end: used.size }
+    nodes.push(Vertex { kind: node.kind, operands, use_count: use_counts[id] })
+  }
+
+  outputs = Uses { start: used.size, end: used.size + block.outputs.size }
+  used.extend(block.outputs)
+  Graph { input_count: block.input_count, nodes, used, outputs, statements }
+}
+
+fn count_uses(block: Block) -> List<Size> {
+  var counts = List<Size>.filled(block.nodes.size, 0)
+  for output in block.outputs { counts[output] += 1 }
+  for id, node in reverse block.nodes {
+    if not has_to_run(node.kind, counts[id]) { continue }
+    for operand in node.operands { counts[operand] += 1 }
+  }
+
+  counts
+}
+
+fn has_to_run(kind: Kind, use_count: Size) -> Bool {
+  match kind {
+    :input | :constant(_) => false
+    :compute(_) => use_count > 0
+    :call(_) => true
+  }
+}

@@ -1,0 +1,39 @@
+// The exact code for small blocks, each of which shows one of the generator's choices.
+
+import stackgen { Action, Machine, Reach }
+
+const actions = Map<Text, Action>.of_pairs([
+  ("emit", Action { number: 0, operand_count: 1 }),
+  ("read", Action { number: 1, operand_count: 0, has_result: true }),
+])
+
+// A semicolon stands for a line break.
+fn code(text: Str, reach: Reach = 4) -> Text {
+  block = stackgen.parse(text.replace(";", "\n"), actions)
+  bytes = stackgen.compile(block, Machine { reach }).bytes
+  stackgen.disassemble(bytes).map(instruction => "{instruction}").join(", ")
+}
+
+test "values that are already in place cost nothing" {
+  expect code("") == ""
+  expect code("inputs a b c d; outputs a b c d", reach: 1) == ""
+  expect code("inputs a b c; t = mul b c; u = sub a t; outputs u") == "mul, sub"
+}
+
+test "a value is copied until its last use, which moves it" {
+  expect code("inputs a; t = mul a a; outputs t") == "dup, mul"
+  expect code("inputs a b; call emit a; call emit a; outputs b") == "pick 1, call 0, swap, call 0"
+  expect code("inputs a c b; t = select a b c; outputs t") == "swap, select"
+}
+
+test "unused values are dropped, but an action always runs" {
+  expect code("inputs a b; t = add a b; outputs b") == "swap, drop"
+  expect code("t = call read") == "call 1, drop"
+}
+
+test "a local is used only when the stack is too deep" {
+  text = "inputs a b c; call emit a; call emit c; call emit b"
+  expect code(text, reach: 3) == "roll 2, call 0, call 0, call 0"
+  expect code(text, reach: 1)
+    == "store 1, store 0, store 2, load 2, call 0, load 1, call 0, load 0, call 0"
+}
