@@ -54,6 +54,7 @@ fn Emitter.run_pass(edit self, plan: Plan) {
   }
 
   for input in reverse 0..@graph.input_count { @dig_out(input) }
+  @want(@graph.outputs)
   @gather(@graph.outputs)
   @consume(@graph.outputs)
 }
@@ -69,8 +70,17 @@ fn Emitter.start_pass(edit self, plan: Plan) {
 
 fn Emitter.run_statement(edit self, node: NodeId) {
   vertex = @graph.nodes[node]
-  @gather(vertex.operands)
-  @add(vertex.kind.instruction() else panic("a plan runs only statements"), node)
+  @want(vertex.operands)
+  if vertex.kind is :compute(operation)
+      and operation.mirrored() is some(mirror)
+      and @is_better_swapped(vertex.operands) {
+    @gather(Uses { ..vertex.operands, is_reversed: true })
+    @add(:compute(mirror), node)
+  } else {
+    @gather(vertex.operands)
+    @add(vertex.kind.instruction() else panic("a plan runs only statements"), node)
+  }
+
   @consume(vertex.operands)
   if not vertex.kind.has_result() { return }
 
@@ -78,16 +88,31 @@ fn Emitter.run_statement(edit self, node: NodeId) {
   if @values[node].kept == 0 { @clear(node, 0) } else if @needs_saving(node) { @save(node, 0) }
 }
 
-// Brings some operands to the top of the stack, in order.
-fn Emitter.gather(edit self, operands: Uses) {
+// Counts some uses as under way, which shows the homes that they'll use up.
+fn Emitter.want(edit self, operands: Uses) {
   for use in operands.start..operands.end {
     node = @graph.used[use]
     @dig_out(node)
     @values[node].wanted += 1
   }
+}
 
+// Either order leaves the same stack, so the choice needs no search. The operand that should go
+// first is one that can stay where it is, or else the deeper one, which the other could push out of
+// reach.
+fn Emitter.is_better_swapped(self, operands: Uses) -> Bool {
+  first = @graph.used[operands.at(0)]
+  second = @graph.used[operands.at(1)]
+  if @lowest_used_up() is some(label) { return label != first }
+  second_depth = @stack.depth_of(second) else return false
+  first_depth = @stack.depth_of(first) else return true
+  second_depth > first_depth
+}
+
+// Brings the wanted operands to the top of the stack, in order.
+fn Emitter.gather(edit self, operands: Uses) {
   in_place = @leave_in_place(operands)
-  for use in operands.start + in_place..operands.end { @fetch(use) }
+  for position in in_place..operands.size() { @fetch(operands.at(position)) }
 }
 
 // Finds the first operands that don't have to move, and returns how many there are. They have to be
@@ -97,7 +122,7 @@ fn Emitter.leave_in_place(edit self, operands: Uses) -> Size {
   var count: Size = 0, next = @lowest_used_up()
   while next is some(label) and count < operands.size() {
     next = @stack.above(label)
-    use = operands.start + count
+    use = operands.at(count)
     node = @graph.used[use]
     if label != node { continue }
 
@@ -219,7 +244,7 @@ fn Emitter.add(edit self, instruction: Instruction, node: NodeId) {
 }
 
 fn Emitter.is_last_kept_use(self, node: NodeId) -> Bool {
-  @values[node].wanted >= @values[node].kept
+  0 < @values[node].kept <= @values[node].wanted
 }
 
 fn Emitter.needs_saving(self, node: NodeId) -> Bool {

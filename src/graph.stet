@@ -5,10 +5,14 @@ import ./block { Block, Kind, NodeId }
 // A use is one operand of one statement, or one output. This is a position in a graph's `used`.
 pub type UseId = Size
 
-// The uses from `start` up to `end`.
-pub data Uses { start: UseId, end: UseId }
+// The uses from `start` up to `end`, in the order that they go on the stack.
+pub data Uses { start: UseId, end: UseId, is_reversed: Bool = false }
 
 pub fn Uses.size(self) -> Int { @end - @start }
+
+pub fn Uses.at(self, position: Size) -> UseId {
+  if @is_reversed { @end - 1 - position } else { @start + position }
+}
 
 // `use_count` is how often the node's own value is used.
 pub data Vertex { kind: Kind, operands: Uses, use_count: Size }

@@ -37,3 +37,14 @@ test "a local is used only when the stack is too deep" {
   expect code(text, reach: 1)
     == "store 1, store 0, store 2, load 2, call 0, load 1, call 0, load 0, call 0"
 }
+
+test "operands are swapped where the operation allows it" {
+  expect code("inputs a b; t = add b a; outputs t") == "add"
+  expect code("inputs a b; t = lt b a; outputs t") == "gt"
+  expect code("inputs a; t = ge 5 a; outputs t") == "push 5, le"
+  expect code("inputs a b; t = sub b a; outputs t") == "swap, sub"
+}
+
+test "swapping copies the deeper operand while it's still in reach" {
+  expect code("inputs a b; t = le b a; outputs a b t", reach: 2) == "pick 1, pick 1, ge"
+}
