@@ -71,9 +71,7 @@ fn Emitter.start_pass(edit self, plan: Plan) {
 fn Emitter.run_statement(edit self, node: NodeId) {
   vertex = @graph.nodes[node]
   @want(vertex.operands)
-  if vertex.kind is :compute(operation)
-      and operation.mirrored() is some(mirror)
-      and @is_better_swapped(vertex.operands) {
+  if @graph.mirror_of(node) is some(mirror) and @is_better_swapped(vertex.operands) {
     @gather(Uses { ..vertex.operands, is_reversed: true })
     @add(:compute(mirror), node)
   } else {

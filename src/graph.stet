@@ -1,6 +1,7 @@
 // A block's data flow in flat lists, without the calculations that nothing needs.
 
 import ./block { Block, Kind, NodeId }
+import ./operation { Operation }
 
 // A use is one operand of one statement, or one output. This is a position in a graph's `used`.
 pub type UseId = Size
@@ -44,6 +45,15 @@ pub fn Graph.of(block: Block) -> Graph {
   outputs = Uses { start: used.size, end: used.size + block.outputs.size }
   used.extend(block.outputs)
   Graph { input_count: block.input_count, nodes, used, outputs, statements }
+}
+
+pub fn Graph.operands_of(self, node: NodeId) -> [NodeId] {
+  @used[@nodes[node].operands.start..@nodes[node].operands.end]
+}
+
+// If a node's operands can be swapped, returns the operation to use when they are.
+pub fn Graph.mirror_of(self, node: NodeId) -> Operation? {
+  if @nodes[node].kind is :compute(operation) { operation.mirrored() } else { none }
 }
 
 fn count_uses(block: Block) -> List<Size> {

@@ -12,8 +12,27 @@ pub data Plan {
   kept: List<Size>,
 }
 
-// Runs the statements as they were written, and keeps everything but constants on the stack.
-pub fn Plan.as_written(graph: Graph) -> Plan {
-  kept = graph.nodes.map(node => if node.kind is :constant(_) { 0 } else { node.use_count })
-  Plan { steps: graph.statements, kept }
+// Keeps each value on the stack until it goes more than `patience` steps without a use. One that
+// sits there for longer is likely to push busier values out of reach.
+pub fn Plan.new(graph: Graph, take steps: List<NodeId>, patience: Size) -> Plan {
+  // A value's deadline stops moving once it has been missed.
+  var kept = List<Size>.filled(graph.nodes.size, 0)
+  var deadlines: List<Int> =
+    graph.nodes.map(vertex => if vertex.kind is :input { patience } else { -1 })
+  for time in 0..=steps.size {
+    uses = if steps.get(time) is some(node) {
+      deadlines[node] = time + patience
+      graph.nodes[node].operands
+    } else {
+      graph.outputs
+    }
+
+    for node in graph.used[uses.start..uses.end] {
+      if time > deadlines[node] { continue }
+      kept[node] += 1
+      deadlines[node] = time + patience
+    }
+  }
+
+  Plan { steps, kept }
 }

@@ -48,3 +48,13 @@ test "operands are swapped where the operation allows it" {
 test "swapping copies the deeper operand while it's still in reach" {
   expect code("inputs a b; t = le b a; outputs a b t", reach: 2) == "pick 1, pick 1, ge"
 }
+
+test "independent calculations are put in the order that they're needed" {
+  expect code("inputs a b; x = neg a; y = abs b; call emit y; call emit x")
+    == "abs, call 0, neg, call 0"
+  expect code("inputs a b; x = neg a; y = abs b; t = lt x y; outputs t") == "abs, swap, neg, gt"
+}
+
+test "actions stay in order, even where that costs a shuffle" {
+  expect code("a = call read; b = call read; t = sub b a; outputs t") == "call 1, call 1, swap, sub"
+}
