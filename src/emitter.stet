@@ -27,6 +27,8 @@ pub type Emitter {
   values: List<Progress> = [],
   // How many of the inputs that the plan doesn't keep are still on the stack.
   inputs_to_clear: Size = 0,
+  // The uses that this pass fetched early, only to find them in the wrong place.
+  misplaced: Set<UseId> = Set(),
   is_plan_corrected: Bool = false,
   // The code for the last plan. Its locals are all numbered 0, until `locals.assign` is called.
   pub readonly lines: List<Line> = [],
@@ -38,19 +40,22 @@ pub fn Emitter.new(graph: Graph, reach: Reach) -> Emitter {
 
 // Corrects whatever the machine can't do in the plan, emits it, and returns its size in bytes.
 pub fn Emitter.emit(edit self, edit plan: Plan) -> Int {
-  // This ends because each correction keeps a value for fewer uses.
+  // This ends because each correction keeps a value for fewer uses, or removes a step.
   loop {
     @run_pass(plan)
     if not @is_plan_corrected { return listing.size(@lines) }
     for node, value in @values { plan.kept[node] = value.kept }
+    plan.steps.retain(step => not (step is :fetch(use) and @misplaced.has(use)))
   }
 }
 
 fn Emitter.run_pass(edit self, plan: Plan) {
   @start_pass(plan)
-  for node in plan.steps {
+  for step in plan.steps {
     @clear_inputs_in_reach()
-    @run_statement(node)
+    uses = step.uses(@graph)
+    @want(uses)
+    if step is :run(node) { @run_statement(node) } else { @gather(uses) }
   }
 
   for input in reverse 0..@graph.input_count { @dig_out(input) }
@@ -61,6 +66,7 @@ fn Emitter.run_pass(edit self, plan: Plan) {
 
 fn Emitter.start_pass(edit self, plan: Plan) {
   @is_plan_corrected = false
+  @misplaced.clear()
   @lines.clear()
   @values.clear()
   for kept in plan.kept { @values.push(Progress { kept }) }
@@ -70,7 +76,6 @@ fn Emitter.start_pass(edit self, plan: Plan) {
 
 fn Emitter.run_statement(edit self, node: NodeId) {
   vertex = @graph.nodes[node]
-  @want(vertex.operands)
   if @graph.mirror_of(node) is some(mirror) and @is_better_swapped(vertex.operands) {
     @gather(Uses { ..vertex.operands, is_reversed: true })
     @add(:compute(mirror), node)
@@ -89,6 +94,7 @@ fn Emitter.run_statement(edit self, node: NodeId) {
 // Counts some uses as under way, which shows the homes that they'll use up.
 fn Emitter.want(edit self, operands: Uses) {
   for use in operands.start..operands.end {
+    if @is_fetched(use) { continue }
     node = @graph.used[use]
     @dig_out(node)
     @values[node].wanted += 1
@@ -99,9 +105,9 @@ fn Emitter.want(edit self, operands: Uses) {
 // first is one that can stay where it is, or else the deeper one, which the other could push out of
 // reach.
 fn Emitter.is_better_swapped(self, operands: Uses) -> Bool {
-  first = @graph.used[operands.at(0)]
-  second = @graph.used[operands.at(1)]
-  if @lowest_used_up() is some(label) { return label != first }
+  first = @source_of(operands.at(0))
+  second = @source_of(operands.at(1))
+  if @lowest_used_up(operands) is some(label) { return label != first }
   second_depth = @stack.depth_of(second) else return false
   first_depth = @stack.depth_of(first) else return true
   second_depth > first_depth
@@ -110,36 +116,49 @@ fn Emitter.is_better_swapped(self, operands: Uses) -> Bool {
 // Brings the wanted operands to the top of the stack, in order.
 fn Emitter.gather(edit self, operands: Uses) {
   in_place = @leave_in_place(operands)
-  for position in in_place..operands.size() { @fetch(operands.at(position)) }
+  for position in in_place..operands.size() {
+    use = operands.at(position)
+    if @is_fetched(use) {
+      // It's cheaper to fetch an operand late than to fetch it early and then move it.
+      @cancel_early_fetch(use)
+      @stack.remove(@label_of(use))
+      @stack.push(@label_of(use))
+    } else {
+      @fetch(use)
+    }
+  }
 }
 
 // Finds the first operands that don't have to move, and returns how many there are. They have to be
 // in order, among entries at the top that the statement uses up, since the others will be rolled
 // out from between them.
 fn Emitter.leave_in_place(edit self, operands: Uses) -> Size {
-  var count: Size = 0, next = @lowest_used_up()
+  var count: Size = 0, next = @lowest_used_up(operands)
   while next is some(label) and count < operands.size() {
     next = @stack.above(label)
     use = operands.at(count)
-    node = @graph.used[use]
-    if label != node { continue }
-
-    if @needs_saving(node) {
-      if @stack.depth_of(node) is some(depth) { @save(node, depth) } else { @stop_keeping(node) }
-    }
-
-    @stack.relabel(node, @label_of(use))
-    @values[node].fetched += 1
+    if label != @source_of(use) { continue }
+    if not @is_fetched(use) { @use_home_in_place(use) }
     count += 1
   }
 
   count
 }
 
+fn Emitter.use_home_in_place(edit self, use: UseId) {
+  node = @graph.used[use]
+  if @needs_saving(node) {
+    if @stack.depth_of(node) is some(depth) { @save(node, depth) } else { @stop_keeping(node) }
+  }
+
+  @stack.relabel(node, @label_of(use))
+  @values[node].fetched += 1
+}
+
 // Returns the bottom of the run of entries at the top that the current statement uses up.
-fn Emitter.lowest_used_up(self) -> Label? {
+fn Emitter.lowest_used_up(self, operands: Uses) -> Label? {
   var lowest: Label? = none, next = @stack.top()
-  while next is some(label) and @is_last_kept_use(label) {
+  while next is some(label) and @is_used_up(label, operands) {
     lowest = label
     next = @stack.below(label)
   }
@@ -217,9 +236,14 @@ fn Emitter.save(edit self, node: NodeId, depth: Depth) {
   @values[node].is_saved = true
 }
 
-fn Emitter.evict(edit self, node: NodeId) {
-  @stack.remove(node)
-  @stop_keeping(node)
+// Corrects the plan so that an entry is no longer on the stack at this point.
+fn Emitter.evict(edit self, label: Label) {
+  @stack.remove(label)
+  use = @use_at(label) else return @stop_keeping(label)
+  @cancel_early_fetch(use)
+  edit value = @values[@graph.used[use]]
+  value.wanted -= 1
+  value.fetched -= 1
 }
 
 // Corrects the plan, so that a value leaves the stack at the last use that's been fetched. The rest
@@ -233,12 +257,28 @@ fn Emitter.stop_keeping(edit self, node: NodeId) {
   @is_plan_corrected = true
 }
 
+fn Emitter.cancel_early_fetch(edit self, use: UseId) {
+  @misplaced.add(use)
+  @is_plan_corrected = true
+}
+
 fn Emitter.consume(edit self, operands: Uses) {
   for use in operands.start..operands.end { @stack.remove(@label_of(use)) }
 }
 
 fn Emitter.add(edit self, instruction: Instruction, node: NodeId) {
   @lines.push(Line { instruction, node })
+}
+
+fn Emitter.is_fetched(self, use: UseId) -> Bool { @stack.has(@label_of(use)) }
+
+// Returns the label to look for an operand under.
+fn Emitter.source_of(self, use: UseId) -> Label {
+  if @is_fetched(use) { @label_of(use) } else { @graph.used[use] }
+}
+
+fn Emitter.is_used_up(self, label: Label, operands: Uses) -> Bool {
+  if @use_at(label) is some(use) { operands.has(use) } else { @is_last_kept_use(label) }
 }
 
 fn Emitter.is_last_kept_use(self, node: NodeId) -> Bool {
@@ -255,6 +295,8 @@ fn Emitter.is_to_clear(self, label: Label) -> Bool {
 
 fn Emitter.label_of(self, use: UseId) -> Label { @graph.nodes.size + use }
 
+fn Emitter.use_at(self, label: Label) -> UseId? { UseId.of(label - @graph.nodes.size) }
+
 fn Emitter.node_at(self, label: Label) -> NodeId {
-  if label < @graph.nodes.size { label } else { @graph.used[label - @graph.nodes.size] }
+  if @use_at(label) is some(use) { @graph.used[use] } else { label }
 }

@@ -10,6 +10,7 @@ pub type UseId = Size
 pub data Uses { start: UseId, end: UseId, is_reversed: Bool = false }
 
 pub fn Uses.size(self) -> Int { @end - @start }
+pub fn Uses.has(self, use: UseId) -> Bool { @start <= use < @end }
 
 pub fn Uses.at(self, position: Size) -> UseId {
   if @is_reversed { @end - 1 - position } else { @start + position }

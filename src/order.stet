@@ -3,17 +3,19 @@
 
 import ./block { NodeId }
 import ./graph { Graph, Uses }
+import ./plan { Step }
 
 // All but the first put off each calculation until just before something needs it, so that its
 // result is on top. They differ in which of two swappable operands is worked out first.
 pub type Strategy = as_written | left_first | right_first | taller_first
 
-// A statement, or the outputs if `node` is none, and how many of its operands have been visited.
-type Visit { node: NodeId?, operands: Uses, position: Size = 0 }
+// A statement, or the outputs if `node` is none, and how many of its operands have been visited and
+// fetched.
+type Visit { node: NodeId?, operands: Uses, position: Size = 0, fetched: Size = 0 }
 
-pub fn steps(graph: Graph, strategy: Strategy) -> List<NodeId> {
+pub fn steps(graph: Graph, strategy: Strategy) -> List<Step> {
   match strategy {
-    :as_written => graph.statements
+    :as_written => graph.statements.map(node => :run(node))
     :left_first => on_demand(graph, (_, _) => false)
     :right_first => on_demand(graph, (_, _) => true)
     :taller_first => {
@@ -25,23 +27,33 @@ pub fn steps(graph: Graph, strategy: Strategy) -> List<NodeId> {
 
 // Walks back from each action and then from the outputs. It doesn't recurse, since a chain of
 // statements can be as long as the block.
-fn on_demand(graph: Graph, is_right_first: fn(NodeId, NodeId) -> Bool) -> List<NodeId> {
+fn on_demand(graph: Graph, is_right_first: fn(NodeId, NodeId) -> Bool) -> List<Step> {
   var visits: List<Visit> = [Visit { node: none, operands: graph.outputs }]
   for node, vertex in reverse graph.nodes {
     if vertex.kind is :call(_) { visits.push(Visit { node, operands: vertex.operands }) }
   }
 
-  var ordered = List<NodeId>(), is_waiting = graph.nodes.map(vertex => vertex.kind is :compute(_))
+  var ordered = List<Step>(), is_waiting = graph.nodes.map(vertex => vertex.kind is :compute(_))
   while visits.pop() is some(visit) {
     if visit.position == visit.operands.size() {
-      if visit.node is some(node) { ordered.push(node) }
+      if visit.node is some(node) { ordered.push(:run(node)) }
       continue
     }
 
-    visits.push(Visit { ..visit, position: visit.position + 1 })
     node = graph.used[visit.operands.at(visit.position)]
-    if not replace(edit is_waiting[node], false) { continue }
+    if not replace(edit is_waiting[node], false) {
+      visits.push(Visit { ..visit, position: visit.position + 1 })
+      continue
+    }
 
+    // Unless they can be swapped, the operands before this one have to go beneath it.
+    if not (visit.node is some(user) and graph.mirror_of(user) is not none) {
+      for earlier in visit.fetched..visit.position {
+        ordered.push(:fetch(visit.operands.at(earlier)))
+      }
+    }
+
+    visits.push(Visit { ..visit, position: visit.position + 1, fetched: visit.position })
     operands = graph.nodes[node].operands
     is_reversed = graph.mirror_of(node) is not none
       and is_right_first(graph.used[operands.at(0)], graph.used[operands.at(1)])

@@ -2,11 +2,21 @@
 // them.
 
 import ./block { NodeId }
-import ./graph { Graph }
+import ./graph { Graph, UseId, Uses }
+
+// An operand is normally put in place just before its statement. A `fetch` does that early, so that
+// it ends up beneath a later operand that's still to be worked out.
+pub type Step = run(NodeId) | fetch(UseId)
+
+pub fn Step.uses(self, graph: Graph) -> Uses {
+  match self {
+    :run(node) => graph.nodes[node].operands
+    :fetch(use) => Uses { start: use, end: use + 1 }
+  }
+}
 
 pub data Plan {
-  // The statements, in the order that they run.
-  steps: List<NodeId>,
+  steps: List<Step>,
   // For each node, how many of its uses the value stays on the stack for. Later ones load it from a
   // local, or push it again if it's a constant.
   kept: List<Size>,
@@ -14,17 +24,19 @@ pub data Plan {
 
 // Keeps each value on the stack until it goes more than `patience` steps without a use. One that
 // sits there for longer is likely to push busier values out of reach.
-pub fn Plan.new(graph: Graph, take steps: List<NodeId>, patience: Size) -> Plan {
+pub fn Plan.new(graph: Graph, take steps: List<Step>, patience: Size) -> Plan {
   // A value's deadline stops moving once it has been missed.
   var kept = List<Size>.filled(graph.nodes.size, 0)
   var deadlines: List<Int> =
     graph.nodes.map(vertex => if vertex.kind is :input { patience } else { -1 })
   for time in 0..=steps.size {
-    uses = if steps.get(time) is some(node) {
-      deadlines[node] = time + patience
-      graph.nodes[node].operands
-    } else {
-      graph.outputs
+    uses = match steps.get(time) {
+      some(:run(node)) => {
+        deadlines[node] = time + patience
+        graph.nodes[node].operands
+      }
+      some(:fetch(_)) => continue  // The use is counted with its statement.
+      none => graph.outputs
     }
 
     for node in graph.used[uses.start..uses.end] {

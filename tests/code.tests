@@ -58,3 +58,12 @@ test "independent calculations are put in the order that they're needed" {
 test "actions stay in order, even where that costs a shuffle" {
   expect code("a = call read; b = call read; t = sub b a; outputs t") == "call 1, call 1, swap, sub"
 }
+
+test "an operand is pushed early if it belongs beneath a calculation" {
+  expect code("t = mul 3 4; u = sub 5 t; outputs u") == "push 5, push 3, push 4, mul, sub"
+  expect code("t = neg 4; outputs 1 2 3 t", reach: 1) == "push 1, push 2, push 3, push 4, neg"
+}
+
+test "an operand isn't pushed early if it would be in the way" {
+  expect code("inputs a b; t = div a b; u = sub 5 t; outputs u") == "div, push 5, swap, sub"
+}

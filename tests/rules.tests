@@ -5,11 +5,7 @@ import random
 import stackgen { Action, Block, Machine, Reach, TooManyOperands }
 import ./model
 
-test "compiled code does what its program says, and is no longer than the plain version" (
-  seed: u64,
-  size: u8,
-  reach: Reach,
-) {
+fn expect_rules_hold(seed: u64, size: Size, reach: Reach) {
   var rng = random.new(seed)
   program = model.random_program(edit rng, size, reach)
   inputs = model.random_inputs(edit rng, program)
@@ -22,6 +18,18 @@ test "compiled code does what its program says, and is no longer than the plain 
   for instruction in stackgen.disassemble(code.bytes) {
     if instruction is :load(local) | :store(local) | :tee(local) { expect local < code.local_count }
   }
+}
+
+test "compiled code does what its program says, in no more bytes" (
+  seed: u64,
+  size: u8,
+  reach: Reach,
+) {
+  expect_rules_hold(seed, size, reach)
+}
+
+test "an operand that was fetched early gives way to a buried input" {
+  expect_rules_hold(27, 11, 2)
 }
 
 test "the plain version does what its program says" (seed: u64, size: u8, reach: Reach) {
