@@ -55,7 +55,11 @@ fn Emitter.run_pass(edit self, plan: Plan) {
     @clear_inputs_in_reach()
     uses = step.uses(@graph)
     @want(uses)
-    if step is :run(node) { @run_statement(node) } else { @gather(uses) }
+    match step {
+      :run(node) if @graph.nodes[node].kind is :constant(_) => @give_constant_a_home(node)
+      :run(node) => @run_statement(node)
+      :fetch(_) => @gather(uses)
+    }
   }
 
   for input in reverse 0..@graph.input_count { @dig_out(input) }
@@ -74,6 +78,12 @@ fn Emitter.start_pass(edit self, plan: Plan) {
   @inputs_to_clear = plan.kept[..@graph.input_count].count(kept => kept == 0)
 }
 
+fn Emitter.give_constant_a_home(edit self, node: NodeId) {
+  if @values[node].kept == 0 { return }
+  @fetch_without_home(node)
+  @stack.push(node)
+}
+
 fn Emitter.run_statement(edit self, node: NodeId) {
   vertex = @graph.nodes[node]
   if @graph.mirror_of(node) is some(mirror) and @is_better_swapped(vertex.operands) {
@@ -81,7 +91,7 @@ fn Emitter.run_statement(edit self, node: NodeId) {
     @add(:compute(mirror), node)
   } else {
     @gather(vertex.operands)
-    @add(vertex.kind.instruction() else panic("a plan runs only statements"), node)
+    @add(vertex.kind.instruction() else panic("a plan doesn't run inputs"), node)
   }
 
   @consume(vertex.operands)
@@ -184,8 +194,9 @@ fn Emitter.fetch(edit self, use: UseId) {
 fn Emitter.fetch_without_home(edit self, node: NodeId) {
   if @stack.find(label => @node_at(label) == node) is some((_, depth)) {
     @add(:pick(depth), node)
-  } else if @graph.nodes[node].kind is :constant(number) {
+  } else if @graph.nodes[node].kind is :constant(number) and not @values[node].is_saved {
     @add(:push(number), node)
+    if @needs_saving(node) { @save(node, 0) }
   } else {
     // In a long list of outputs, a repeated one can sink out of reach after its home has been
     // taken.
@@ -286,7 +297,15 @@ fn Emitter.is_last_kept_use(self, node: NodeId) -> Bool {
 }
 
 fn Emitter.needs_saving(self, node: NodeId) -> Bool {
-  not @values[node].is_saved and @values[node].kept < @graph.nodes[node].use_count
+  value = @values[node]
+  vertex = @graph.nodes[node]
+  if value.is_saved or value.kept == vertex.use_count { return false }
+  :constant(number) = vertex.kind else return true
+
+  // A constant can be pushed again, so it's only saved if its loads would pay for that.
+  loads = vertex.use_count - max(value.kept, value.fetched + 1)
+  gain_per_load = Instruction.push(number).size() - Instruction.load(0).size()
+  loads * gain_per_load > Instruction.tee(0).size()
 }
 
 fn Emitter.is_to_clear(self, label: Label) -> Bool {

@@ -1,6 +1,7 @@
 // A block's data flow in flat lists, without the calculations that nothing needs.
 
 import ./block { Block, Kind, NodeId }
+import ./instruction { Instruction }
 import ./operation { Operation }
 
 // A use is one operand of one statement, or one output. This is a position in a graph's `used`.
@@ -25,31 +26,35 @@ pub data Graph {
   // The node that each use refers to.
   used: List<NodeId>,
   outputs: Uses,
-  // The actions and the calculations that are needed, in the order that they were written.
-  statements: List<NodeId>,
 }
 
 pub fn Graph.of(block: Block) -> Graph {
   use_counts = count_uses(block)
-  var nodes = List<Vertex>(), used = List<NodeId>(), statements = List<NodeId>()
+  var nodes = List<Vertex>(), used = List<NodeId>()
   for id, node in block.nodes {
     start = used.size
-    if has_to_run(node.kind, use_counts[id]) {
-      statements.push(id)
-      used.extend(node.operands)
-    }
-
+    if has_to_run(node.kind, use_counts[id]) { used.extend(node.operands) }
     operands = Uses { start, end: used.size }
     nodes.push(Vertex { kind: node.kind, operands, use_count: use_counts[id] })
   }
 
   outputs = Uses { start: used.size, end: used.size + block.outputs.size }
   used.extend(block.outputs)
-  Graph { input_count: block.input_count, nodes, used, outputs, statements }
+  Graph { input_count: block.input_count, nodes, used, outputs }
 }
 
 pub fn Graph.operands_of(self, node: NodeId) -> [NodeId] {
   @used[@nodes[node].operands.start..@nodes[node].operands.end]
+}
+
+// Returns whether a plan has to say when a node runs. Besides the statements that are needed,
+// that's so for a constant that could be cheaper to copy than to push again.
+pub fn Vertex.needs_step(self) -> Bool {
+  if @kind is :constant(number) {
+    return @use_count > 1 and Instruction.push(number).size() > 1
+  }
+
+  has_to_run(@kind, @use_count)
 }
 
 // If a node's operands can be swapped, returns the operation to use when they are.

@@ -15,7 +15,7 @@ type Visit { node: NodeId?, operands: Uses, position: Size = 0, fetched: Size = 
 
 pub fn steps(graph: Graph, strategy: Strategy) -> List<Step> {
   match strategy {
-    :as_written => graph.statements.map(node => :run(node))
+    :as_written => as_written(graph)
     :left_first => on_demand(graph, (_, _) => false)
     :right_first => on_demand(graph, (_, _) => true)
     :taller_first => {
@@ -23,6 +23,15 @@ pub fn steps(graph: Graph, strategy: Strategy) -> List<Step> {
       on_demand(graph, (left, right) => heights[right] > heights[left])
     }
   }
+}
+
+fn as_written(graph: Graph) -> List<Step> {
+  var ordered = List<Step>()
+  for node, vertex in graph.nodes {
+    if vertex.needs_step() { ordered.push(:run(node)) }
+  }
+
+  ordered
 }
 
 // Walks back from each action and then from the outputs. It doesn't recurse, since a chain of
@@ -33,7 +42,8 @@ fn on_demand(graph: Graph, is_right_first: fn(NodeId, NodeId) -> Bool) -> List<S
     if vertex.kind is :call(_) { visits.push(Visit { node, operands: vertex.operands }) }
   }
 
-  var ordered = List<Step>(), is_waiting = graph.nodes.map(vertex => vertex.kind is :compute(_))
+  var ordered = List<Step>()
+  var is_waiting = graph.nodes.map(vertex => vertex.needs_step() and vertex.kind is not :call(_))
   while visits.pop() is some(visit) {
     if visit.position == visit.operands.size() {
       if visit.node is some(node) { ordered.push(:run(node)) }

@@ -22,8 +22,8 @@ pub data Plan {
   kept: List<Size>,
 }
 
-// Keeps each value on the stack until it goes more than `patience` steps without a use. One that
-// sits there for longer is likely to push busier values out of reach.
+// Keeps each input and result on the stack until it goes more than `patience` steps without a use.
+// One that sits there for longer is likely to push busier values out of reach.
 pub fn Plan.new(graph: Graph, take steps: List<Step>, patience: Size) -> Plan {
   // A value's deadline stops moving once it has been missed.
   var kept = List<Size>.filled(graph.nodes.size, 0)
@@ -32,7 +32,7 @@ pub fn Plan.new(graph: Graph, take steps: List<Step>, patience: Size) -> Plan {
   for time in 0..=steps.size {
     uses = match steps.get(time) {
       some(:run(node)) => {
-        deadlines[node] = time + patience
+        if graph.nodes[node].kind is not :constant(_) { deadlines[node] = time + patience }
         graph.nodes[node].operands
       }
       some(:fetch(_)) => continue  // The use is counted with its statement.

@@ -67,3 +67,8 @@ test "an operand is pushed early if it belongs beneath a calculation" {
 test "an operand isn't pushed early if it would be in the way" {
   expect code("inputs a b; t = div a b; u = sub 5 t; outputs u") == "div, push 5, swap, sub"
 }
+
+test "a long constant goes in a local only when that's shorter than pushing it again" {
+  expect code("call emit 100000; call emit 100000") == "push 100000, tee 0, call 0, load 0, call 0"
+  expect code("call emit 1000; call emit 1000") == "push 1000, call 0, push 1000, call 0"
+}
