@@ -1,0 +1,38 @@
+// The optimizer keeps only good plans, and `compile` can fall back on the plain version. This goes
+// around both, to try the emitter on bad plans too.
+
+import random
+import ./model
+import ../src/emitter { Emitter }
+import ../src/graph { Graph }
+import ../src/instruction { Reach }
+import ../src/listing
+import ../src/locals
+import ../src/machine { Machine }
+import ../src/order { Strategy }
+import ../src/plan { Plan }
+import ../src/variation
+
+type StatementCount = Int where 0 <= it <= 40
+
+test "every plan on a random walk gives correct code" (
+  seed: u64,
+  size: StatementCount,
+  reach: Reach,
+  strategy: Strategy,
+) {
+  var rng = random.new(seed)
+  program = model.random_program(edit rng, size, reach)
+  inputs = model.random_inputs(edit rng, program)
+  expected = model.expected_outcome(program, inputs)
+
+  graph = Graph.of(model.block_of(program))
+  var emitter = Emitter.new(graph, reach)
+  var plan = Plan.new(graph, order.steps(graph, strategy), size)
+  for _ in 0..30 {
+    for _ in 0..5 { _ = variation.vary(edit plan, graph, edit rng) }
+    _ = emitter.emit(edit plan)
+    bytes = listing.encode(locals.assign(emitter.lines, graph.nodes.size))
+    expect model.outcome_of(bytes, Machine { reach }, inputs) == expected
+  }
+}
