@@ -21,6 +21,7 @@ pub type OperandCount = instruction.OperandCount
 pub type ParseError = source.ParseError
 pub type Mistake = source.Mistake
 
+pub type Effort = optimizer.Effort
 pub type Machine = machines.Machine
 pub type Reach = instruction.Reach
 pub type Fault = machines.Fault
@@ -50,11 +51,12 @@ pub fn parse(text: Str, actions: Map<Text, Action> = Map()) -> Block fails Parse
 }
 
 // Returns compact code for a block. The same block always gives the same bytes.
-pub fn compile(block: Block, machine: Machine) -> Bytecode fails TooManyOperands {
+pub fn compile(block: Block, machine: Machine, effort: Effort = :normal) -> Bytecode
+    fails TooManyOperands {
   check_fits(block, machine)
   baseline = plain.translate(block)
   plain_size = listing.size(baseline)
-  optimized = optimizer.translate(block, machine.reach)
+  optimized = optimizer.translate(block, machine.reach, effort)
   lines = if listing.size(optimized) <= plain_size { optimized } else { baseline }
   bytes = encode_checked(block, machine, lines)
   Bytecode { bytes, local_count: listing.local_count(lines), plain_size }

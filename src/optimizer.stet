@@ -1,17 +1,28 @@
 // Looks for the plan that gives a block its shortest code.
 
+import random
 import ./block { Block }
 import ./emitter { Emitter }
 import ./graph { Graph }
-import ./instruction { Reach }
+import ./instruction { Instruction, Reach }
 import ./listing { Line }
 import ./locals
 import ./order { Strategy }
 import ./plan { Plan }
+import ./variation
 
-pub fn translate(block: Block, reach: Reach) -> List<Line> {
+// How long to search. Each try emits the whole block, so `max_work` limits the tries times the
+// block's length, and keeps the time for a large block from growing with its square.
+pub table Effort | tries_per_use: Int | max_work: Int {
+  quick          | 0                  | 0
+  normal         | 20                 | 2_000_000
+  thorough       | 400                | 100_000_000
+}
+
+pub fn translate(block: Block, reach: Reach, effort: Effort) -> List<Line> {
   graph = Graph.of(block)
   var emitter = Emitter.new(graph, reach), plan = best_first_guess(graph, edit emitter, reach)
+  improve(edit plan, graph, edit emitter, effort)
   _ = emitter.emit(edit plan)
   locals.assign(emitter.lines, graph.nodes.size)
 }
@@ -29,4 +40,41 @@ fn best_first_guess(graph: Graph, edit emitter: Emitter, reach: Reach) -> Plan {
   }
 
   best
+}
+
+// Tries random changes, and keeps each that makes the code no longer. Keeping those that make no
+// difference lets it find gains that take several changes.
+fn improve(edit best: Plan, graph: Graph, edit emitter: Emitter, effort: Effort) {
+  length = 1 + graph.nodes.size + graph.used.size
+  tries = min(effort.tries_per_use * length, effort.max_work / length)
+  floor = lower_bound(graph)
+
+  // The seed is fixed so that builds are repeatable.
+  var rng = random.new(0), best_size = emitter.emit(edit best), candidate = copy best
+  for _ in 0..tries {
+    if best_size == floor { break }
+    if not variation.vary(edit candidate, graph, edit rng) { continue }
+    size = emitter.emit(edit candidate)
+    if size <= best_size {
+      best.copy_from(candidate)
+      best_size = size
+    } else {
+      candidate.copy_from(best)
+    }
+  }
+}
+
+// Returns the size that the code would have if no value ever had to be moved or saved. That leaves
+// a byte to copy a value for each use after its first, or to drop it if it has none.
+fn lower_bound(graph: Graph) -> Int {
+  graph.nodes.sum(vertex => {
+    upkeep = if vertex.kind.has_result() { (vertex.use_count - 1).abs() } else { 0 }
+    match vertex.kind {
+      :input => upkeep
+      :constant(_) | :compute(_) if vertex.use_count == 0 => 0
+      :constant(number) => Instruction.push(number).size() + upkeep
+      :compute(operation) => Instruction.compute(operation).size() + upkeep
+      :call(action) => Instruction.call(action).size() + upkeep
+    }
+  })
 }

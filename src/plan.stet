@@ -48,3 +48,10 @@ pub fn Plan.new(graph: Graph, take steps: List<Step>, patience: Size) -> Plan {
 
   Plan { steps, kept }
 }
+
+// This reuses the plan's memory, which an assignment wouldn't.
+pub fn Plan.copy_from(edit self, other: Plan) {
+  @steps.clear()
+  @steps.extend(other.steps)
+  @kept.copy_from(other.kept)
+}

@@ -1,6 +1,6 @@
 // The exact code for small blocks, each of which shows one of the generator's choices.
 
-import stackgen { Action, Machine, Reach }
+import stackgen { Action, Effort, Machine, Reach }
 
 const actions = Map<Text, Action>.of_pairs([
   ("emit", Action { number: 0, operand_count: 1 }),
@@ -8,9 +8,9 @@ const actions = Map<Text, Action>.of_pairs([
 ])
 
 // A semicolon stands for a line break.
-fn code(text: Str, reach: Reach = 4) -> Text {
+fn code(text: Str, reach: Reach = 4, effort: Effort = :normal) -> Text {
   block = stackgen.parse(text.replace(";", "\n"), actions)
-  bytes = stackgen.compile(block, Machine { reach }).bytes
+  bytes = stackgen.compile(block, Machine { reach }, effort).bytes
   stackgen.disassemble(bytes).map(instruction => "{instruction}").join(", ")
 }
 
@@ -34,8 +34,7 @@ test "unused values are dropped, but an action always runs" {
 test "a local is used only when the stack is too deep" {
   text = "inputs a b c; call emit a; call emit c; call emit b"
   expect code(text, reach: 3) == "roll 2, call 0, call 0, call 0"
-  expect code(text, reach: 1)
-    == "store 1, store 0, store 2, load 2, call 0, load 1, call 0, load 0, call 0"
+  expect code(text, reach: 1) == "store 1, store 0, call 0, load 1, call 0, load 0, call 0"
 }
 
 test "operands are swapped where the operation allows it" {
@@ -69,6 +68,12 @@ test "an operand isn't pushed early if it would be in the way" {
 }
 
 test "a long constant goes in a local only when that's shorter than pushing it again" {
-  expect code("call emit 100000; call emit 100000") == "push 100000, tee 0, call 0, load 0, call 0"
-  expect code("call emit 1000; call emit 1000") == "push 1000, call 0, push 1000, call 0"
+  expect code("call emit 100000; call emit 100000", effort: :quick)
+    == "push 100000, tee 0, call 0, load 0, call 0"
+  expect code("call emit 1000; call emit 1000", effort: :quick)
+    == "push 1000, call 0, push 1000, call 0"
+}
+
+test "the search finds that copying a constant is shorter still" {
+  expect code("call emit 1000; call emit 1000") == "push 1000, dup, call 0, call 0"
 }

@@ -8,6 +8,8 @@ import stackgen { Action, Block, Machine, Operation, Reach, Value }
 pub type Statement = constant(i32) | compute(Operation, List<Int>) | call(Action, List<Int>)
 pub data Program { input_count: Size, statements: List<Statement>, outputs: List<Int> }
 
+pub type FewStatements = Int where 0 <= it <= 40
+
 // All that can be seen of a run.
 pub data Outcome { stack: List<i32>, calls: List<(Action, List<i32>)> }
 

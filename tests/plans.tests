@@ -13,11 +13,9 @@ import ../src/order { Strategy }
 import ../src/plan { Plan }
 import ../src/variation
 
-type StatementCount = Int where 0 <= it <= 40
-
 test "every plan on a random walk gives correct code" (
   seed: u64,
-  size: StatementCount,
+  size: model.FewStatements,
   reach: Reach,
   strategy: Strategy,
 ) {

@@ -2,16 +2,16 @@
 // too deep.
 
 import random
-import stackgen { Action, Block, Machine, Reach, TooManyOperands }
+import stackgen { Action, Block, Effort, Machine, Reach, TooManyOperands }
 import ./model
 
-fn expect_rules_hold(seed: u64, size: Size, reach: Reach) {
+fn expect_rules_hold(seed: u64, size: Size, reach: Reach, effort: Effort) {
   var rng = random.new(seed)
   program = model.random_program(edit rng, size, reach)
   inputs = model.random_inputs(edit rng, program)
   machine = Machine { reach }
   block = model.block_of(program)
-  code = stackgen.compile(block, machine)
+  code = stackgen.compile(block, machine, effort)
   expect model.outcome_of(code.bytes, machine, inputs) == model.expected_outcome(program, inputs)
   expect code.bytes.size <= code.plain_size
   expect code.plain_size == stackgen.compile_plain(block, machine).size
@@ -25,11 +25,16 @@ test "compiled code does what its program says, in no more bytes" (
   size: u8,
   reach: Reach,
 ) {
-  expect_rules_hold(seed, size, reach)
+  expect_rules_hold(seed, size, reach, :quick)
+}
+
+test "so does the code that a search finds" (seed: u64, size: model.FewStatements, reach: Reach) {
+  set_time_limit(120s)
+  expect_rules_hold(seed, size, reach, :normal)
 }
 
 test "an operand that was fetched early gives way to a buried input" {
-  expect_rules_hold(27, 11, 2)
+  expect_rules_hold(27, 11, 2, each(Effort.all))
 }
 
 test "the plain version does what its program says" (seed: u64, size: u8, reach: Reach) {
