@@ -52,7 +52,7 @@ pub fn Emitter.emit(edit self, edit plan: Plan) -> Int {
 fn Emitter.run_pass(edit self, plan: Plan) {
   @start_pass(plan)
   for step in plan.steps {
-    @clear_inputs_in_reach()
+    @clear_inputs_in_reach(plan.is_deferred)
     uses = step.uses(@graph)
     @want(uses)
     match step {
@@ -205,18 +205,22 @@ fn Emitter.fetch_without_home(edit self, node: NodeId) {
   }
 }
 
-fn Emitter.clear_inputs_in_reach(edit self) {
-  while @inputs_to_clear > 0 and @stack.find(label => @is_to_clear(label)) is some((input, depth)) {
+fn Emitter.clear_inputs_in_reach(edit self, is_deferred: [Bool]) {
+  while @inputs_to_clear > 0 {
+    (input, depth) = @stack.find(label => {
+      @is_to_clear(label) and (not is_deferred[label] or label == @stack.top())
+    }) else return
+
     @clear(input, depth)
-    @inputs_to_clear -= 1
   }
 }
 
-// If a node is an input that's still to be cleared, evicts what's above it until it can be.
+// If a node is an input that's still to be cleared, removes what's above it until it can be.
 fn Emitter.dig_out(edit self, node: NodeId) {
   while @is_to_clear(node) {
-    @clear_inputs_in_reach()
-    if @is_to_clear(node) {
+    if @stack.find(label => @is_to_clear(label)) is some((input, depth)) {
+      @clear(input, depth)
+    } else {
       @evict(@stack.last_in_reach() else panic("the input is out of reach"))
     }
   }
@@ -227,6 +231,7 @@ fn Emitter.clear(edit self, node: NodeId, depth: Depth) {
   @take_home(node, depth)
   @add(if @graph.nodes[node].use_count == 0 { :drop } else { :store(0) }, node)
   @values[node].is_saved = true
+  if node < @graph.input_count { @inputs_to_clear -= 1 }
 }
 
 // Moves a home to the top, for the caller to pop or to label as an operand.

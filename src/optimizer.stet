@@ -29,7 +29,7 @@ pub fn translate(block: Block, reach: Reach, effort: Effort) -> List<Line> {
 
 // Tries each order, keeping values on the stack for a short time, a longer one and without limit.
 fn best_first_guess(graph: Graph, edit emitter: Emitter, reach: Reach) -> Plan {
-  var best = Plan { steps: [], kept: [] }, best_size = Int.max_value()
+  var best = Plan { steps: [], kept: [], is_deferred: [] }, best_size = Int.max_value()
   for strategy in Strategy.all {
     steps = order.steps(graph, strategy)
     for patience in [steps.size, 4 * reach, reach] {

@@ -20,6 +20,9 @@ pub data Plan {
   // For each node, how many of its uses the value stays on the stack for. Later ones load it from a
   // local, or push it again if it's a constant.
   kept: List<Size>,
+  // An input that isn't kept is normally cleared away as soon as it's in reach. A deferred one is
+  // left until it comes to the top, or has to be dug out.
+  is_deferred: List<Bool>,
 }
 
 // Keeps each input and result on the stack until it goes more than `patience` steps without a use.
@@ -46,7 +49,7 @@ pub fn Plan.new(graph: Graph, take steps: List<Step>, patience: Size) -> Plan {
     }
   }
 
-  Plan { steps, kept }
+  Plan { steps, kept, is_deferred: List.filled(graph.input_count, false) }
 }
 
 // This reuses the plan's memory, which an assignment wouldn't.
@@ -54,4 +57,5 @@ pub fn Plan.copy_from(edit self, other: Plan) {
   @steps.clear()
   @steps.extend(other.steps)
   @kept.copy_from(other.kept)
+  @is_deferred.copy_from(other.is_deferred)
 }

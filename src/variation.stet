@@ -18,13 +18,17 @@ pub fn vary(edit plan: Plan, graph: Graph, edit rng: Rng) -> Bool {
   }
 }
 
+// Changes how long one value stays on the stack.
 fn change_kept(edit plan: Plan, graph: Graph, edit rng: Rng) -> Bool {
   if graph.nodes.is_empty() { return false }
   node = rng.below(graph.nodes.size)
   vertex = graph.nodes[node]
   if vertex.kind is not :input and not vertex.needs_step() { return false }
   kept = rng.below(vertex.use_count + 1)
-  replace(edit plan.kept[node], kept) != kept
+  if replace(edit plan.kept[node], kept) != kept { return true }
+  if vertex.kind is not :input or kept > 0 { return false }
+  plan.is_deferred[node] = not plan.is_deferred[node]
+  true
 }
 
 fn toggle_early_fetch(edit steps: List<Step>, graph: Graph, edit rng: Rng) -> Bool {

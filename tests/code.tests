@@ -77,3 +77,7 @@ test "a long constant goes in a local only when that's shorter than pushing it a
 test "the search finds that copying a constant is shorter still" {
   expect code("call emit 1000; call emit 1000") == "push 1000, dup, call 0, call 0"
 }
+
+test "an unused input can wait until it comes to the top" {
+  expect code("inputs a b; call emit b") == "call 0, drop"
+}
