@@ -103,11 +103,10 @@ fn Emitter.run_statement(edit self, node: NodeId) {
 
 // Counts some uses as under way, which shows the homes that they'll use up.
 fn Emitter.want(edit self, operands: Uses) {
+  // All the digging comes first, since it can evict an operand that was fetched early.
+  for use in operands.start..operands.end { @dig_out(@graph.used[use]) }
   for use in operands.start..operands.end {
-    if @is_fetched(use) { continue }
-    node = @graph.used[use]
-    @dig_out(node)
-    @values[node].wanted += 1
+    if not @is_fetched(use) { @values[@graph.used[use]].wanted += 1 }
   }
 }
 
