@@ -1,13 +1,12 @@
 // Turns a plan into instructions, by following what each one does to the stack.
 //
-// A value's home is the entry where it was made. Each use copies it from there, apart from the last
-// that it's kept for, which takes the home itself. That use is free if the home is already in the
-// right place.
+// A value's home is the entry that was pushed when it was made. Each use copies it from there,
+// apart from the last that it's kept for, which takes the home itself. That use is free if the home
+// is already in the right place.
 //
 // A plan may keep a value that then sinks out of reach, by which time it's too late to save it. So
 // the emitter corrects the plan, finishes the pass to find any other such values, and starts again.
-// Homes never change places, so taking one away brings the others nearer, and few passes are
-// needed.
+// Taking an entry away only brings the others nearer, so few passes are needed.
 
 import ./block { NodeId }
 import ./graph { Graph, UseId, Uses }
@@ -59,6 +58,7 @@ fn Emitter.run_pass(edit self, plan: Plan) {
       :run(node) if @graph.nodes[node].kind is :constant(_) => @give_constant_a_home(node)
       :run(node) => @run_statement(node)
       :fetch(_) => @gather(uses)
+      :raise(node) => @raise(node)
     }
   }
 
@@ -81,6 +81,13 @@ fn Emitter.start_pass(edit self, plan: Plan) {
 fn Emitter.give_constant_a_home(edit self, node: NodeId) {
   if @values[node].kept == 0 { return }
   @fetch_without_home(node)
+  @stack.push(node)
+}
+
+// Does nothing if the home has gone, or is out of reach.
+fn Emitter.raise(edit self, node: NodeId) {
+  depth = @stack.depth_of(node) else return
+  @take_home(node, depth)
   @stack.push(node)
 }
 

@@ -54,6 +54,9 @@ fn improve(edit best: Plan, graph: Graph, edit emitter: Emitter, effort: Effort)
   for _ in 0..tries {
     if best_size == floor { break }
     if not variation.vary(edit candidate, graph, edit rng) { continue }
+
+    // Some changes only help together.
+    while rng.chance(0.5) { _ = variation.vary(edit candidate, graph, edit rng) }
     size = emitter.emit(edit candidate)
     if size <= best_size {
       best.copy_from(candidate)

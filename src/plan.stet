@@ -5,13 +5,15 @@ import ./block { NodeId }
 import ./graph { Graph, UseId, Uses }
 
 // An operand is normally put in place just before its statement. A `fetch` does that early, so that
-// it ends up beneath a later operand that's still to be worked out.
-pub type Step = run(NodeId) | fetch(UseId)
+// it ends up beneath a later operand that's still to be worked out. A `raise` moves a value's home
+// to the top, which costs a byte but may keep it in reach, or clear the way for others.
+pub type Step = run(NodeId) | fetch(UseId) | raise(NodeId)
 
 pub fn Step.uses(self, graph: Graph) -> Uses {
   match self {
     :run(node) => graph.nodes[node].operands
     :fetch(use) => Uses { start: use, end: use + 1 }
+    :raise(_) => Uses { start: 0, end: 0 }
   }
 }
 
@@ -38,7 +40,7 @@ pub fn Plan.new(graph: Graph, take steps: List<Step>, patience: Size) -> Plan {
         if graph.nodes[node].kind is not :constant(_) { deadlines[node] = time + patience }
         graph.nodes[node].operands
       }
-      some(:fetch(_)) => continue  // The use is counted with its statement.
+      some(:fetch(_) | :raise(_)) => continue  // A use is counted with its statement.
       none => graph.outputs
     }
 

@@ -1,7 +1,7 @@
 // Small random changes to a plan, for the optimizer to try. None changes what the code does.
 
 import random { Rng }
-import ./graph { Graph }
+import ./graph { Graph, Vertex }
 import ./plan { Plan, Step }
 
 // How many steps a change picks up, and how far it carries them. A longer move can still be made in
@@ -13,7 +13,7 @@ const max_distance = 10
 pub fn vary(edit plan: Plan, graph: Graph, edit rng: Rng) -> Bool {
   match rng.below(8) {
     0..=2 => change_kept(edit plan, graph, edit rng)
-    3..=4 => toggle_early_fetch(edit plan.steps, graph, edit rng)
+    3..=4 => toggle_early_step(edit plan, graph, edit rng)
     else => move_steps(edit plan.steps, graph, edit rng)
   }
 }
@@ -23,7 +23,7 @@ fn change_kept(edit plan: Plan, graph: Graph, edit rng: Rng) -> Bool {
   if graph.nodes.is_empty() { return false }
   node = rng.below(graph.nodes.size)
   vertex = graph.nodes[node]
-  if vertex.kind is not :input and not vertex.needs_step() { return false }
+  if not can_have_home(vertex) { return false }
   kept = rng.below(vertex.use_count + 1)
   if replace(edit plan.kept[node], kept) != kept { return true }
   if vertex.kind is not :input or kept > 0 { return false }
@@ -31,21 +31,31 @@ fn change_kept(edit plan: Plan, graph: Graph, edit rng: Rng) -> Bool {
   true
 }
 
-fn toggle_early_fetch(edit steps: List<Step>, graph: Graph, edit rng: Rng) -> Bool {
+// Adds or removes a step that fetches or raises an operand ahead of its statement.
+fn toggle_early_step(edit plan: Plan, graph: Graph, edit rng: Rng) -> Bool {
+  edit steps = plan.steps
   user = rng.below(steps.size + 1)
   uses = if user < steps.size { steps[user].uses(graph) } else { graph.outputs }
   if uses.size() == 0 { return false }
 
-  fetch = Step.fetch(uses.at(rng.below(uses.size())))
-  if steps.find(fetch) is some(found) {
+  use = uses.at(rng.below(uses.size()))
+  node = graph.used[use]
+  early = if rng.chance(0.5) { Step.fetch(use) } else { Step.raise(node) }
+  if steps.find(early) is some(found) {
     _ = steps.remove(found)
     return true
   }
 
   earliest = max(0, user - rng.between(1, max_distance))
   var at = user
-  while at > earliest and not must_precede(steps[at - 1], fetch, graph) { at -= 1 }
-  steps.insert(at, fetch)
+  while at > earliest and not must_precede(steps[at - 1], early, graph) { at -= 1 }
+  steps.insert(at, early)
+
+  // A raise pays only if it lets the value stay on the stack, so the two are tried together.
+  if early is :raise(_) and can_have_home(graph.nodes[node]) {
+    plan.kept[node] = graph.nodes[node].use_count
+  }
+
   true
 }
 
@@ -84,6 +94,7 @@ fn carry_to_end(edit steps: [Step], count: Size, is_tied: fn(Step, Step) -> Bool
 fn must_precede(first: Step, second: Step, graph: Graph) -> Bool {
   uses = second.uses(graph)
   match first {
+    :raise(_) => false
     :fetch(use) => uses.has(use)
     :run(node) => graph.used[uses.start..uses.end].has(node)
       or (is_action(first, graph) and is_action(second, graph))
@@ -93,3 +104,5 @@ fn must_precede(first: Step, second: Step, graph: Graph) -> Bool {
 fn is_action(step: Step, graph: Graph) -> Bool {
   step is :run(node) and graph.nodes[node].kind is :call(_)
 }
+
+fn can_have_home(vertex: Vertex) -> Bool { vertex.kind is :input or vertex.needs_step() }

@@ -81,3 +81,7 @@ test "the search finds that copying a constant is shorter still" {
 test "an unused input can wait until it comes to the top" {
   expect code("inputs a b; call emit b") == "call 0, drop"
 }
+
+test "a value is moved up to keep it in reach, where that's shorter than saving it" {
+  expect code("inputs a b; t = neg a; outputs b t a", reach: 2) == "swap, dup, neg, swap"
+}

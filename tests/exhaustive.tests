@@ -23,8 +23,8 @@ test "tiny blocks come close to the shortest possible code" {
     shortest_total += shortest
   }
 
-  expect matched >= 340
-  expect total * 100 <= shortest_total * 104
+  expect matched >= 360
+  expect total * 100 <= shortest_total * 102
 }
 
 // A statement that has to run. `result` is its register.
