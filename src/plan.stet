@@ -27,17 +27,17 @@ pub data Plan {
   is_deferred: List<Bool>,
 }
 
-// Keeps each input and result on the stack until it goes more than `patience` steps without a use.
+// Keeps each value on the stack until it goes more than `patience` steps without a use.
 // One that sits there for longer is likely to push busier values out of reach.
 pub fn Plan.new(graph: Graph, take steps: List<Step>, patience: Size) -> Plan {
-  // A value's deadline stops moving once it has been missed.
   var kept = List<Size>.filled(graph.nodes.size, 0)
-  var deadlines: List<Int> =
-    graph.nodes.map(vertex => if vertex.kind is :input { patience } else { -1 })
+
+  // A value's deadline stops moving once it has been missed.
+  var deadlines = List<Int>.filled(graph.nodes.size, patience)
   for time in 0..=steps.size {
     uses = match steps.get(time) {
       some(:run(node)) => {
-        if graph.nodes[node].kind is not :constant(_) { deadlines[node] = time + patience }
+        deadlines[node] = time + patience
         graph.nodes[node].operands
       }
       some(:fetch(_) | :raise(_)) => continue  // A use is counted with its statement.
@@ -49,6 +49,11 @@ pub fn Plan.new(graph: Graph, take steps: List<Step>, patience: Size) -> Plan {
       kept[node] += 1
       deadlines[node] = time + patience
     }
+  }
+
+  // A constant gains nothing from a home that serves only one use.
+  for node, vertex in graph.nodes {
+    if vertex.kind is :constant(_) and kept[node] == 1 { kept[node] = 0 }
   }
 
   Plan { steps, kept, is_deferred: List.filled(graph.input_count, false) }

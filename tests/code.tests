@@ -67,15 +67,14 @@ test "an operand isn't pushed early if it would be in the way" {
   expect code("inputs a b; t = div a b; u = sub 5 t; outputs u") == "div, push 5, swap, sub"
 }
 
-test "a long constant goes in a local only when that's shorter than pushing it again" {
-  expect code("call emit 100000; call emit 100000", effort: :quick)
-    == "push 100000, tee 0, call 0, load 0, call 0"
-  expect code("call emit 1000; call emit 1000", effort: :quick)
-    == "push 1000, call 0, push 1000, call 0"
+test "a long constant is copied if it stays in reach" {
+  effort = each(Effort.all)
+  expect code("call emit 1000; call emit 1000", 4, effort) == "push 1000, dup, call 0, call 0"
 }
 
-test "the search finds that copying a constant is shorter still" {
-  expect code("call emit 1000; call emit 1000") == "push 1000, dup, call 0, call 0"
+test "otherwise it goes in a local, but only if that's shorter than pushing it again" {
+  expect code("outputs 100000 1 100000", reach: 1) == "push 100000, tee 0, push 1, load 0"
+  expect code("outputs 1000 1 1000", reach: 1) == "push 1000, push 1, push 1000"
 }
 
 test "an unused input can wait until it comes to the top" {
