@@ -8,6 +8,7 @@ import ./src/checker
 import ./src/instruction
 import ./src/listing { Line }
 import ./src/machine as machines
+import ./src/meaning { implements }
 import ./src/operation
 import ./src/optimizer
 import ./src/plain
@@ -53,6 +54,13 @@ pub fn parse(text: Str, actions: Map<Text, Action> = Map()) -> Block fails Parse
 // Returns compact code for a block. The same block always gives the same bytes.
 pub fn compile(block: Block, machine: Machine, effort: Effort = :normal) -> Bytecode
     fails TooManyOperands {
+  claim fails == (block.reach_needed() > machine.reach)
+  claim if succeeds { implements(disassemble(result.bytes), block, machine.reach) }
+  claim if succeeds { result.bytes.size <= result.plain_size }
+  claim if succeeds and compile_plain(block, machine) returns other {
+    result.plain_size == other.size
+  }
+
   check_fits(block, machine)
   baseline = plain.translate(block)
   plain_size = listing.size(baseline)
@@ -64,6 +72,9 @@ pub fn compile(block: Block, machine: Machine, effort: Effort = :normal) -> Byte
 
 // Returns the plain version of a block, which saves every input and temporary in a local.
 pub fn compile_plain(block: Block, machine: Machine) -> List<u8> fails TooManyOperands {
+  claim fails == (block.reach_needed() > machine.reach)
+  claim if succeeds { implements(disassemble(result), block, machine.reach) }
+
   check_fits(block, machine)
   encode_checked(block, machine, plain.translate(block))
 }

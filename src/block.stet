@@ -40,6 +40,15 @@ pub type Block {
   internal readonly outputs: List<NodeId> = [],
   constants: Map<i32, NodeId> = Map(),
 }
+  // Each statement has all its operands, and they come before it, so any block can be evaluated.
+  claim every id, node in @nodes {
+    node.operands.size == node.kind.operand_count()
+      and every operand in node.operands { operand < id }
+  }
+
+  claim every output in @outputs { output < @nodes.size }
+  claim @input_count <= @nodes.size
+  claim every id, node in @nodes { (node.kind is :input) == (id < @input_count) }
 
 // Starts a block that finds this many values on the stack, and so far promises to leave none.
 pub fn Block.new(input_count: Size) -> Block {
@@ -96,17 +105,9 @@ pub fn Block.reach_needed(self) -> Int {
   needed
 }
 
-// Returns the nodes that are actions, in order.
-internal fn Block.calls(self) -> List<NodeId> {
-  var calls = List<NodeId>()
-  for id, node in @nodes {
-    if node.kind is :call(_) { calls.push(id) }
-  }
-
-  calls
-}
-
 fn Block.add(edit self, kind: Kind, operands: [Value]) -> Value {
+  proved require kind is not :input and operands.size == kind.operand_count()
+
   @nodes.push(Node { kind, operands: @ids_of(operands) })
   Value { id: @nodes.size - 1 }
 }

@@ -2,7 +2,8 @@
 // block goes through this, so a bug in the optimizer can't produce wrong code.
 
 import ./block { Block, NodeId }
-import ./instruction { Instruction, Reach }
+import ./instruction { Action, Instruction, Reach }
+import ./meaning { Call, MachineState, is_evaluation, number_of, numbers_of }
 import ./operation { Operation }
 
 // What the machine holds, and how many of the block's actions it has performed.
@@ -13,14 +14,23 @@ type State { stack: List<NodeId>, locals: List<NodeId?>, calls_made: Size = 0 }
 // saves a search, and a wrong hint fails the check.
 pub fn accepts(block: Block, reach: Reach, code: [Instruction], hints: [NodeId]) -> Bool {
   require hints.size == code.size
+  claim if result { meaning.implements(code, block, reach) }
 
-  calls = block.calls()
+  calls = calls_in(block)
   var state = State {
     stack: List.filled_by(block.input_count, id => id),
     locals: List.filled(block.nodes.size, none),
   }
 
   for at, next in code {
+    invariant state.calls_made <= calls.size
+    invariant every numbers: List<i32> {
+      if is_evaluation(numbers, block) {
+        meaning.run(code[..at], meaning.starting_state(block, numbers), reach)
+          == state.stands_for(numbers, block, calls)
+      }
+    }
+
     if next.reach() > reach or not state.step(next, hints[at], block, calls) { return false }
   }
 
@@ -28,6 +38,15 @@ pub fn accepts(block: Block, reach: Reach, code: [Instruction], hints: [NodeId])
 }
 
 fn State.step(edit self, next: Instruction, hint: NodeId, block: Block, calls: [NodeId]) -> Bool {
+  proved require @calls_made <= calls.size
+  claim @calls_made <= calls.size
+  claim every numbers: List<i32> {
+    if result and is_evaluation(numbers, block) {
+      meaning.step(next, (old self).stands_for(numbers, block, calls))
+        == @stands_for(numbers, block, calls)
+    }
+  }
+
   deepest = Size.of(@stack.size - next.reach()) else return false
   match next {
     :push(number) => {
@@ -66,8 +85,53 @@ fn State.step(edit self, next: Instruction, hint: NodeId, block: Block, calls: [
 
 // Returns whether applying the operation to these operands gives a node's value.
 fn computes(block: Block, id: NodeId, operation: Operation, operands: [NodeId]) -> Bool {
+  proved require operands.size == operation.operand_count
+  claim every numbers: List<i32> {
+    if result and is_evaluation(numbers, block) {
+      operation.apply(numbers_of(operands, numbers)) == number_of(id, numbers)
+    }
+  }
+
   node = block.nodes.get(id) else return false
   :compute(written) = node.kind else return false
   if operation == written and operands == node.operands { return true }
   written.mirrored() == operation and operands is [a, b] and node.operands == [b, a]
+}
+
+// Returns the nodes that are actions, in order.
+fn calls_in(block: Block) -> List<NodeId> {
+  claim every numbers: List<i32> {
+    meaning.calls_of(block.nodes, numbers) == result.map(id => call_at(id, numbers, block))
+  }
+
+  var calls = List<NodeId>()
+  for id, node in block.nodes {
+    invariant every numbers: List<i32> {
+      meaning.calls_of(block.nodes[..id], numbers)
+        == calls.map(call => call_at(call, numbers, block))
+    }
+
+    if node.kind is :call(_) { calls.push(id) }
+  }
+
+  calls
+}
+
+// The real machine's state, when the nodes have these numbers.
+spec fn State.stands_for(self, numbers: [i32], block: Block, calls: [NodeId]) -> MachineState {
+  MachineState {
+    stack: numbers_of(@stack, numbers),
+    locals: @locals.map(held => held.map(id => number_of(id, numbers))),
+    due: calls[min(@calls_made, calls.size)..].map(id => call_at(id, numbers, block)),
+  }
+}
+
+// The result only matters for a node that's an action.
+spec fn call_at(id: NodeId, numbers: [i32], block: Block) -> Call {
+  answer = number_of(id, numbers)
+  if block.nodes.get(id) is some(node) and node.kind is :call(action) {
+    Call { action, operands: numbers_of(node.operands, numbers), answer }
+  } else {
+    Call { action: Action { number: 0, operand_count: 0 }, operands: [], answer }
+  }
 }
