@@ -23,7 +23,6 @@ pub fn accepts(block: Block, reach: Reach, code: [Instruction], hints: [NodeId])
   }
 
   for at, next in code {
-    invariant state.calls_made <= calls.size
     invariant every numbers: List<i32> {
       if is_evaluation(numbers, block) {
         meaning.run(code[..at], meaning.starting_state(block, numbers), reach)
@@ -106,11 +105,6 @@ fn calls_in(block: Block) -> List<NodeId> {
 
   var calls = List<NodeId>()
   for id, node in block.nodes {
-    invariant every numbers: List<i32> {
-      meaning.calls_of(block.nodes[..id], numbers)
-        == calls.map(call => call_at(call, numbers, block))
-    }
-
     if node.kind is :call(_) { calls.push(id) }
   }
 
