@@ -67,3 +67,16 @@ test "a statement with more operands than the machine reaches is refused" {
   expect stackgen.compile(block, machine) fails TooManyOperands { operand_count: 3, reach: 2 }
   expect stackgen.compile_plain(block, machine) fails TooManyOperands { operand_count: 3, reach: 2 }
 }
+
+test "blocks can be joined end to end, above entries that they leave alone" {
+  machine = Machine { reach: 2 }
+  first = stackgen.parse("inputs a b c\nt = sub a c\noutputs b t a")
+  second = stackgen.parse("inputs a b c\nt = mul a c\noutputs t b")
+  bytes = stackgen.compile(first, machine).bytes + stackgen.compile(second, machine).bytes
+  expect machine.run(bytes, [99, 10, 5, 3], (_, _) => 0) == [99, 50, 7]
+}
+
+test "the result says how much shorter it is" {
+  code = stackgen.compile(stackgen.parse("inputs a\nt = neg a\noutputs t"), Machine { reach: 1 })
+  expect code.plain_size == 9 and code.bytes_saved() == 8 and code.local_count == 0
+}
