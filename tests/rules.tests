@@ -80,3 +80,10 @@ test "the result says how much shorter it is" {
   code = stackgen.compile(stackgen.parse("inputs a\nt = neg a\noutputs t"), Machine { reach: 1 })
   expect code.plain_size == 9 and code.bytes_saved() == 8 and code.local_count == 0
 }
+
+test "the plain version is returned if the optimizer's code is longer" {
+  block = stackgen.parse("inputs a b c d e f g h i j k l m\noutputs m j i g l h e k")
+  machine = Machine { reach: 2 }
+  code = stackgen.compile(block, machine, :quick)
+  expect code.bytes == stackgen.compile_plain(block, machine) and code.local_count == 13
+}
