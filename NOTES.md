@@ -11,3 +11,11 @@
 3. Each of my actions happens once, with the operands that I gave it, in the order that I wrote.
 4. My block is never longer than the plain version that saves every temporary in a local.
 5. Any block whose statements fit the machine compiles, however many values it has alive at once.
+
+## Other rules
+- A calculation that nothing uses is left out of the compiled code, but the plain version still has it. An action always runs, even if its result is unused.
+- Each remaining statement runs exactly once. Constants aren't folded and repeated calculations aren't merged, since that's a front end's job.
+- The same block, machine and effort always give the same bytes.
+- Locals are a block's scratch space. It reads none that it hasn't written, and may overwrite any below its `local_count`.
+- A name is ASCII letters, digits and underscores, and doesn't start with a digit. No word is reserved.
+- Misusing the builder, as by passing the wrong number of operands, is a panic. A `Value` from another block may go unnoticed.
