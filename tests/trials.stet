@@ -1,0 +1,83 @@
+// Random trials of the whole generator, for scripts to run in bulk. A seed decides all of a trial,
+// so one that fails can be run again by itself.
+
+import random { Rng }
+import tasks
+import ../stackgen { Effort, Machine, Reach }
+import ./model { Program }
+import ../src/emitter { Emitter }
+import ../src/graph { Graph }
+import ../src/listing
+import ../src/locals
+import ../src/order { Strategy }
+import ../src/plan { Plan }
+import ../src/variation
+
+pub type Trial =
+  | program  // Compiles a program.
+  | walk     // Emits each plan on a random walk, including those that the optimizer wouldn't keep.
+
+data Broken { reason: Text }
+
+// Returns whether the trial passes for all the seeds, and logs the first for which it doesn't.
+pub fn Trial.passes(self, first_seed: Size, count: Size) -> Bool {
+  // A trial takes milliseconds, so the limit only stops one that would never end.
+  limits = tasks.Limits { cpu: :total(30s) }
+  for seed in first_seed..first_seed + count {
+    tasks.isolated(limits: limits, () => @run(seed)) catch e {
+      reason = match e {
+        Broken(broken) => broken.reason
+        tasks.StopReport(report) => "{report}"
+      }
+
+      Log.line("the {@name} trial fails for seed {seed}: {reason}")
+      return false
+    }
+  }
+
+  true
+}
+
+fn Trial.run(self, seed: Size) fails Broken {
+  var rng = random.new(seed)
+
+  // Values sink out of reach most often on a cramped machine.
+  reach = rng.between(1, if rng.chance(0.8) { 4 } else { 16 })
+  size = rng.below(if rng.chance(0.9) { 12 } else { 60 })
+  program = model.random_program(edit rng, size, reach)
+  match self {
+    :program => compile(edit rng, program, reach)
+    :walk => walk(edit rng, program, reach)
+  }
+}
+
+fn compile(edit rng: Rng, program: Program, reach: Reach) {
+  effort = if rng.chance(0.5) { Effort.quick } else { :normal }
+  code = stackgen.compile(model.block_of(program), Machine { reach }, effort) catch e {
+    fail Broken { reason: "{e}" }
+  }
+
+  check(edit rng, code.bytes, program, reach)
+}
+
+fn walk(edit rng: Rng, program: Program, reach: Reach) {
+  graph = Graph.of(model.block_of(program))
+  steps = order.steps(graph, Strategy.all[rng.below(Strategy.all.size)])
+  var emitter = Emitter.new(graph, reach), plan = Plan.new(graph, steps, rng.below(steps.size + 1))
+  for _ in 0..30 {
+    for _ in 0..5 { _ = variation.vary(edit plan, graph, edit rng) }
+    _ = emitter.emit(edit plan)
+    check(edit rng, listing.encode(locals.assign(emitter.lines, graph.nodes.size)), program, reach)
+  }
+}
+
+fn check(edit rng: Rng, bytes: [u8], program: Program, reach: Reach) {
+  inputs = model.random_inputs(edit rng, program)
+  outcome = model.outcome_of(bytes, Machine { reach }, inputs) catch e {
+    fail Broken { reason: "{e}" }
+  }
+
+  if outcome != model.expected_outcome(program, inputs) {
+    fail Broken { reason: "the code doesn't do what its program says" }
+  }
+}
