@@ -8,6 +8,10 @@ import stackgen { Action, Block, Machine, Operation, Reach, Value }
 pub type Statement = constant(i32) | compute(Operation, List<Int>) | call(Action, List<Int>)
 pub data Program { input_count: Size, statements: List<Statement>, outputs: List<Int> }
 
+pub fn Statement.has_result(self) -> Bool {
+  if self is :call(action, _) { action.has_result } else { true }
+}
+
 pub type FewStatements = Int where 0 <= it <= 40
 
 // All that can be seen of a run.
@@ -87,7 +91,7 @@ pub fn random_program(edit rng: Rng, size: Size, reach: Reach) -> Program {
   var statements = List<Statement>()
   for _ in 0..size {
     statement = random_statement(edit rng, edit registers, reach)
-    if not (statement is :call(action, _) and not action.has_result) {
+    if statement.has_result() {
       registers.unused.push(registers.count)
       registers.count += 1
     }
@@ -118,4 +122,29 @@ fn random_statement(edit rng: Rng, edit registers: Registers, reach: Reach) -> S
   operand_count = u8(min(random_count(edit rng), reach))
   action = Action { number: u8(rng.below(3)), operand_count, has_result: rng.chance(0.5) }
   :call(action, registers.pick(edit rng, operand_count))
+}
+
+// Returns a program whose few values are used again and again, so that they compete for the top of
+// the stack. None of its statements has more operands than the reach.
+pub fn crowded_program(edit rng: Rng, size: Size, reach: Reach) -> Program {
+  input_count = rng.between(1, reach + 3)
+  var statements = List<Statement>(), count = input_count
+  for _ in 0..size {
+    from = List.filled_by(rng.between(0, reach), _ => rng.below(count))
+    action = Action { number: 0, operand_count: u8(from.size), has_result: rng.chance(0.5) }
+    statement: Statement = match from.size {
+      _ if rng.chance(0.3) => :call(action, from)
+      0 => :constant(i32(7 << (8 * rng.below(3))))  // These take 1, 3 and 5 bytes to push.
+      1 => :compute(:neg, from)
+      2 => :compute(if rng.chance(0.5) { :sub } else { :lt }, from)
+      3 => :compute(:select, from)
+      else => :call(action, from)
+    }
+
+    count += Int(statement.has_result())
+    statements.push(statement)
+  }
+
+  outputs = List.filled_by(rng.below(reach + 6), _ => rng.below(count))
+  Program { input_count, statements, outputs }
 }

@@ -10,12 +10,13 @@ import ../src/graph { Graph }
 import ../src/listing
 import ../src/locals
 import ../src/order { Strategy }
-import ../src/plan { Plan }
+import ../src/plan { Plan, Step }
 import ../src/variation
 
 pub type Trial =
   | program  // Compiles a program.
   | walk     // Emits each plan on a random walk, including those that the optimizer wouldn't keep.
+  | plan     // Emits plans that are drawn whole, however far they are from any first guess.
 
 data Broken { reason: Text }
 
@@ -44,10 +45,16 @@ fn Trial.run(self, seed: Size) fails Broken {
   // Values sink out of reach most often on a cramped machine.
   reach = rng.between(1, if rng.chance(0.8) { 4 } else { 16 })
   size = rng.below(if rng.chance(0.9) { 12 } else { 60 })
-  program = model.random_program(edit rng, size, reach)
+  program = if rng.chance(0.5) {
+    model.random_program(edit rng, size, reach)
+  } else {
+    model.crowded_program(edit rng, size, reach)
+  }
+
   match self {
     :program => compile(edit rng, program, reach)
     :walk => walk(edit rng, program, reach)
+    :plan => draw_plans(edit rng, program, reach)
   }
 }
 
@@ -66,9 +73,61 @@ fn walk(edit rng: Rng, program: Program, reach: Reach) {
   var emitter = Emitter.new(graph, reach), plan = Plan.new(graph, steps, rng.below(steps.size + 1))
   for _ in 0..30 {
     for _ in 0..5 { _ = variation.vary(edit plan, graph, edit rng) }
-    _ = emitter.emit(edit plan)
-    check(edit rng, listing.encode(locals.assign(emitter.lines, graph.nodes.size)), program, reach)
+    check(edit rng, emit(edit emitter, edit plan), program, reach)
   }
+}
+
+fn draw_plans(edit rng: Rng, program: Program, reach: Reach) {
+  graph = Graph.of(model.block_of(program))
+  var emitter = Emitter.new(graph, reach)
+  for _ in 0..30 {
+    var plan = random_plan(edit rng, graph)
+    check(edit rng, emit(edit emitter, edit plan), program, reach)
+  }
+}
+
+fn random_plan(edit rng: Rng, graph: Graph) -> Plan {
+  var steps = random_order(edit rng, graph)
+
+  // An operand can be fetched anywhere between the step that makes it and the one that uses it.
+  fetch_chance = rng.float()
+  for use, node in graph.used {
+    if not rng.chance(fetch_chance) { continue }
+    earliest = if steps.find(:run(node)) is some(at) { at + 1 } else { 0 }
+    latest = steps.find_where(step => step.uses(graph).has(use)) else steps.size
+    steps.insert(rng.between(earliest, latest), :fetch(use))
+  }
+
+  while not graph.nodes.is_empty() and rng.chance(0.5) {
+    steps.insert(rng.below(steps.size + 1), :raise(rng.below(graph.nodes.size)))
+  }
+
+  Plan {
+    steps,
+    kept: graph.nodes.map(vertex => Size(rng.below(vertex.use_count + 1))),
+    is_deferred: List.filled_by(graph.input_count, _ => rng.chance(0.5)),
+  }
+}
+
+// Puts each statement anywhere after its operands, and each action after the earlier actions.
+fn random_order(edit rng: Rng, graph: Graph) -> List<Step> {
+  var nodes = List<Size>()
+  for node, vertex in graph.nodes {
+    if not vertex.needs_step() { continue }
+    last_needed = nodes.find_last_where(other => {
+      graph.operands_of(node).has(other)
+        or (vertex.kind is :call(_) and graph.nodes[other].kind is :call(_))
+    })
+
+    nodes.insert(rng.between(if last_needed is some(at) { at + 1 } else { 0 }, nodes.size), node)
+  }
+
+  nodes.map(node => Step.run(node))
+}
+
+fn emit(edit emitter: Emitter, edit plan: Plan) -> List<u8> {
+  _ = emitter.emit(edit plan)
+  listing.encode(locals.assign(emitter.lines, plan.kept.size))
 }
 
 fn check(edit rng: Rng, bytes: [u8], program: Program, reach: Reach) {
