@@ -5,6 +5,7 @@ pub module
 
 import ./src/block as blocks
 import ./src/checker
+import ./src/graph
 import ./src/instruction
 import ./src/listing { Line }
 import ./src/machine as machines
@@ -62,10 +63,14 @@ pub fn compile(block: Block, machine: Machine, effort: Effort = :normal) -> Byte
   }
 
   check_fits(block, machine)
-  baseline = plain.translate(block)
-  plain_size = listing.size(baseline)
+  plain_size = listing.size(plain.translate(block))
   optimized = optimizer.translate(block, machine.reach, effort)
-  lines = if listing.size(optimized) <= plain_size { optimized } else { baseline }
+  lines = if listing.size(optimized) <= plain_size {
+    optimized
+  } else {
+    plain.translate(block, left_out: graph.unused_calculations(block))
+  }
+
   bytes = encode_checked(block, machine, lines)
   Bytecode { bytes, local_count: listing.local_count(lines), plain_size }
 }

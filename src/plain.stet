@@ -4,7 +4,8 @@
 import ./block { Block, NodeId }
 import ./listing { Line }
 
-pub fn translate(block: Block) -> List<Line> {
+// The statements in `left_out` are skipped, and the rest keep their locals.
+pub fn translate(block: Block, left_out: Set<NodeId> = Set()) -> List<Line> {
   locals = number_locals(block)
   var lines = List<Line>()
   for id in reverse 0..block.input_count {
@@ -12,6 +13,7 @@ pub fn translate(block: Block) -> List<Line> {
   }
 
   for id, node in block.nodes {
+    if left_out.has(id) { continue }
     instruction = node.kind.instruction() else continue
     for operand in node.operands { lines.push(get(block, locals, operand)) }
     lines.push(Line { instruction, node: id })

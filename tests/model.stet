@@ -88,17 +88,7 @@ pub fn random_program(edit rng: Rng, size: Size, reach: Reach) -> Program {
     reuse_chance: rng.float() * 0.6,
   }
 
-  var statements = List<Statement>()
-  for _ in 0..size {
-    statement = random_statement(edit rng, edit registers, reach)
-    if statement.has_result() {
-      registers.unused.push(registers.count)
-      registers.count += 1
-    }
-
-    statements.push(statement)
-  }
-
+  statements = random_statements(edit rng, edit registers, size, reach)
   output_count = if registers.count == 0 { 0 } else { random_count(edit rng) }
   Program { input_count, statements, outputs: registers.pick(edit rng, output_count) }
 }
@@ -106,6 +96,23 @@ pub fn random_program(edit rng: Rng, size: Size, reach: Reach) -> Program {
 // Usually a few, and sometimes more than any machine can reach.
 fn random_count(edit rng: Rng) -> Size {
   rng.below(if rng.chance(0.15) { 24 } else { 5 })
+}
+
+fn random_statements(
+  edit rng: Rng,
+  edit registers: Registers,
+  count: Size,
+  reach: Reach,
+) -> List<Statement> {
+  List.filled_by(count, _ => {
+    statement = random_statement(edit rng, edit registers, reach)
+    if statement.has_result() {
+      registers.unused.push(registers.count)
+      registers.count += 1
+    }
+
+    statement
+  })
 }
 
 fn random_statement(edit rng: Rng, edit registers: Registers, reach: Reach) -> Statement {
@@ -147,4 +154,16 @@ pub fn crowded_program(edit rng: Rng, size: Size, reach: Reach) -> Program {
 
   outputs = List.filled_by(rng.below(reach + 6), _ => rng.below(count))
   Program { input_count, statements, outputs }
+}
+
+// Returns a program that leaves more inputs than the machine reaches in a new order, after a few
+// statements. The optimizer's code for one is often longer than the plain version.
+pub fn shuffling_program(edit rng: Rng, reach: Reach) -> Program {
+  input_count = rng.between(2, 4) * reach + 6
+  var registers = Registers { count: input_count, unused: [], reuse_chance: 0.5 }
+  size = rng.below(5)
+  statements = random_statements(edit rng, edit registers, size, reach)
+  every_register: List<Int> = List.filled_by(registers.count, at => at)
+  output_count = rng.between(registers.count / 2, registers.count)
+  Program { input_count, statements, outputs: rng.sample(every_register, output_count) }
 }

@@ -87,3 +87,11 @@ test "the plain version is returned if the optimizer's code is longer" {
   code = stackgen.compile(block, machine, :quick)
   expect code.bytes == stackgen.compile_plain(block, machine) and code.local_count == 13
 }
+
+test "it's returned without the calculations that nothing uses" {
+  (inputs, outputs) = ("inputs a b c d e f g h i j k l m", "outputs l e b f c h a g i k m d j")
+  machine = Machine { reach: 2 }
+  code = stackgen.compile(stackgen.parse("{inputs}\nunused = neg 1\n{outputs}"), machine, :quick)
+  expect code.bytes == stackgen.compile_plain(stackgen.parse("{inputs}\n{outputs}"), machine)
+  expect code.bytes_saved() == 4 and code.local_count == 13
+}

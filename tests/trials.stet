@@ -4,6 +4,7 @@
 import random { Rng }
 import tasks
 import ../stackgen { Effort, Machine, Reach }
+import ./calculations
 import ./model { Program }
 import ../src/emitter { Emitter }
 import ../src/graph { Graph }
@@ -45,10 +46,10 @@ fn Trial.run(self, seed: Size) fails Broken {
   // Values sink out of reach most often on a cramped machine.
   reach = rng.between(1, if rng.chance(0.8) { 4 } else { 16 })
   size = rng.below(if rng.chance(0.9) { 12 } else { 60 })
-  program = if rng.chance(0.5) {
-    model.random_program(edit rng, size, reach)
-  } else {
-    model.crowded_program(edit rng, size, reach)
+  program = match rng.below(20) {
+    0 => model.shuffling_program(edit rng, reach)
+    1..=9 => model.random_program(edit rng, size, reach)
+    else => model.crowded_program(edit rng, size, reach)
   }
 
   match self {
@@ -138,5 +139,10 @@ fn check(edit rng: Rng, bytes: [u8], program: Program, reach: Reach) {
 
   if outcome != model.expected_outcome(program, inputs) {
     fail Broken { reason: "the code doesn't do what its program says" }
+  }
+
+  code = stackgen.disassemble(bytes) catch e { fail Broken { reason: "{e}" } }
+  if not calculations.are_exact(code, program) {
+    fail Broken { reason: "a calculation is repeated, merged or unused" }
   }
 }
