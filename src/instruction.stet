@@ -3,6 +3,7 @@
 must only panic explicitly
 
 import cursor { Cursor }
+import ./opcodes { bytes_of, bytes_of_all }
 import ./operation { Operation }
 
 // An opcode has four bits for a depth.
@@ -72,6 +73,8 @@ pub fn Instruction.reach(self) -> Int {
 
 // Returns the instruction's length in bytes.
 pub fn Instruction.size(self) -> Int {
+  claim result == bytes_of(self).size
+
   match self {
     :pick(_) | :roll(_) | :drop | :compute(_) => 1
     :call(_) => 2
@@ -120,6 +123,7 @@ table local_width(local: u32) -> Width {
 }
 
 pub fn encode(instructions: [Instruction]) -> List<u8> {
+  claim result == bytes_of_all(instructions)
   claim result.size == instructions.sum(instruction => instruction.size())
 
   var bytes = List<u8>()
@@ -128,6 +132,7 @@ pub fn encode(instructions: [Instruction]) -> List<u8> {
 }
 
 fn put_instruction(edit bytes: List<u8>, instruction: Instruction) {
+  claim bytes == old bytes + bytes_of(instruction)
   claim bytes.size == old bytes.size + instruction.size()
 
   match instruction {
@@ -155,9 +160,21 @@ inline fn put_wide(edit bytes: List<u8>, first_opcode: u8, width: Width, bits: u
 }
 
 pub fn decode(bytes: [u8]) -> List<Instruction> fails Damaged {
+  // Decoding undoes encoding.
+  claim every code: List<Instruction> {
+    if bytes == bytes_of_all(code) { succeeds and result == code }
+  }
+
   var instructions = List<Instruction>(), input = cursor.new(bytes)
   while not input.is_at_end() {
     decreases input.remaining()
+    invariant every code: List<Instruction> {
+      if bytes == bytes_of_all(code) {
+        instructions.size <= code.size
+          and instructions == code[..instructions.size]
+          and input.rest == bytes_of_all(code[instructions.size..])
+      }
+    }
 
     offset = input.position()
     next = read_instruction(edit input) catch _ { fail :truncated(offset) }
@@ -169,6 +186,11 @@ pub fn decode(bytes: [u8]) -> List<Instruction> fails Damaged {
 
 fn read_instruction(edit input: Cursor) -> Instruction? {
   claim if succeeds { input.remaining() < old input.remaining() }
+  claim every next: Instruction {
+    if (old input.rest).starts_with(bytes_of(next)) {
+      succeeds and result == next and old input.rest == bytes_of(next) + input.rest
+    }
+  }
 
   opcode = Int(input.u8())
   match opcode {
