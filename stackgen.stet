@@ -10,9 +10,11 @@ import ./src/instruction
 import ./src/listing { Line }
 import ./src/machine as machines
 import ./src/meaning { implements }
+import ./src/opcodes { bytes_of_all }
 import ./src/operation
 import ./src/optimizer
 import ./src/plain
+import ./src/plain_meaning { plain_code }
 import ./src/source
 
 pub type Block = blocks.Block
@@ -58,6 +60,7 @@ pub fn compile(block: Block, machine: Machine, effort: Effort = :normal) -> Byte
   claim fails == (block.reach_needed() > machine.reach)
   claim if succeeds { implements(disassemble(result.bytes), block, machine.reach) }
   claim if succeeds { result.bytes.size <= result.plain_size }
+  claim if succeeds { result.plain_size == bytes_of_all(plain_code(block)).size }
   claim if succeeds and compile_plain(block, machine) returns other {
     result.plain_size == other.size
   }
@@ -79,6 +82,7 @@ pub fn compile(block: Block, machine: Machine, effort: Effort = :normal) -> Byte
 pub fn compile_plain(block: Block, machine: Machine) -> List<u8> fails TooManyOperands {
   claim fails == (block.reach_needed() > machine.reach)
   claim if succeeds { implements(disassemble(result), block, machine.reach) }
+  claim if succeeds { result == bytes_of_all(plain_code(block)) }
 
   check_fits(block, machine)
   encode_checked(block, machine, plain.translate(block))

@@ -2,11 +2,18 @@
 
 import ./block { NodeId }
 import ./instruction { Instruction }
+import ./opcodes { bytes_of_all }
 
 // An instruction, and the node that it carries out or whose value it moves.
 pub data Line { instruction: Instruction, node: NodeId }
 
-pub fn size(lines: [Line]) -> Int { lines.sum(line => line.instruction.size()) }
+pub spec fn code_of(lines: [Line]) -> List<Instruction> { lines.map(line => line.instruction) }
+
+pub fn size(lines: [Line]) -> Int {
+  claim result == bytes_of_all(code_of(lines)).size
+
+  lines.sum(line => line.instruction.size())
+}
 
 // Returns one more than the highest local that's written.
 pub fn local_count(lines: [Line]) -> Size {
@@ -19,6 +26,7 @@ pub fn local_count(lines: [Line]) -> Size {
 }
 
 pub fn encode(lines: [Line]) -> List<u8> {
+  claim result == bytes_of_all(code_of(lines))
   claim result.size == size(lines)
 
   instruction.encode(lines.map(line => line.instruction))

@@ -2,34 +2,48 @@
 // each input and temporary a local of its own, and pushes each constant where it's used.
 
 import ./block { Block, NodeId }
-import ./listing { Line }
+import ./listing { Line, code_of }
+import ./opcodes { bytes_of_all }
+import ./plain_meaning {
+  fetch, fetches, local_of, needs_local, plain_code, saved_inputs, statement_code,
+}
 
 // The statements in `left_out` are skipped, and the rest keep their locals.
 pub fn translate(block: Block, left_out: Set<NodeId> = Set()) -> List<Line> {
+  claim if left_out.is_empty() { code_of(result) == plain_code(block) }
+  claim bytes_of_all(code_of(result)).size <= bytes_of_all(plain_code(block)).size
+
   locals = number_locals(block)
   var lines = List<Line>()
   for id in reverse 0..block.input_count {
+    invariant code_of(lines) == saved_inputs(block)[..block.input_count - id]
+
     lines.push(Line { instruction: :store(locals[id]), node: id })
   }
 
-  for id, node in block.nodes {
-    if left_out.has(id) { continue }
-    instruction = node.kind.instruction() else continue
-    for operand in node.operands { lines.push(get(block, locals, operand)) }
-    lines.push(Line { instruction, node: id })
-    if node.kind.has_result() {
-      lines.push(Line { instruction: :store(locals[id]), node: id })
-    }
+  for id in 0..block.nodes.size {
+    spec whole =
+      saved_inputs(block) + range_list(0, id).flat_map(at => statement_code(block.nodes, at))
+
+    invariant if left_out.is_empty() { code_of(lines) == whole }
+    invariant bytes_of_all(code_of(lines)).size <= bytes_of_all(whole).size
+
+    if not left_out.has(id) { add_statement(edit lines, block, locals, id) }
   }
 
-  for output in block.outputs { lines.push(get(block, locals, output)) }
+  add_fetches(edit lines, block, locals, block.outputs)
   lines
 }
 
 // Returns, for each node, how many locals the nodes before it take.
 fn number_locals(block: Block) -> List<u32> {
+  claim is_numbering(result, block)
+
   var locals = List<u32>(), count = u32(0)
-  for node in block.nodes {
+  for id, node in block.nodes {
+    invariant count == block.nodes[..id].count(needs_local)
+    invariant locals.size == id and every at, local in locals { local == local_of(block.nodes, at) }
+
     locals.push(count)
     if node.kind.has_result() and node.kind is not :constant(_) { count += 1 }
   }
@@ -37,7 +51,36 @@ fn number_locals(block: Block) -> List<u32> {
   locals
 }
 
+spec fn is_numbering(locals: [u32], block: Block) -> Bool {
+  locals.size == block.nodes.size
+    and every id, local in locals { local == local_of(block.nodes, id) }
+}
+
+// Adds nothing for an input or a constant.
+fn add_statement(edit lines: List<Line>, block: Block, locals: [u32], id: NodeId) {
+  proved require is_numbering(locals, block)
+  claim code_of(lines) == code_of(old lines) + statement_code(block.nodes, id)
+
+  node = block.nodes[id]
+  instruction = node.kind.instruction() else return
+  add_fetches(edit lines, block, locals, node.operands)
+  lines.push(Line { instruction, node: id })
+  if node.kind.has_result() {
+    lines.push(Line { instruction: :store(locals[id]), node: id })
+  }
+}
+
+fn add_fetches(edit lines: List<Line>, block: Block, locals: [u32], nodes: [NodeId]) {
+  proved require is_numbering(locals, block)
+  claim code_of(lines) == code_of(old lines) + fetches(block.nodes, nodes)
+
+  for node in nodes { lines.push(get(block, locals, node)) }
+}
+
 fn get(block: Block, locals: [u32], node: NodeId) -> Line {
+  proved require is_numbering(locals, block)
+  claim result.instruction == fetch(block.nodes, node)
+
   if block.nodes[node].kind is :constant(number) {
     return Line { instruction: :push(number), node }
   }
