@@ -9,7 +9,7 @@ import ./src/graph
 import ./src/instruction
 import ./src/listing { Line }
 import ./src/machine as machines
-import ./src/meaning { implements }
+import ./src/meaning { implements, locals_needed }
 import ./src/opcodes { bytes_of_all }
 import ./src/operation
 import ./src/optimizer
@@ -58,7 +58,14 @@ pub fn parse(text: Str, actions: Map<Text, Action> = Map()) -> Block fails Parse
 pub fn compile(block: Block, machine: Machine, effort: Effort = :normal) -> Bytecode
     fails TooManyOperands {
   claim fails == (block.reach_needed() > machine.reach)
-  claim if succeeds { implements(disassemble(result.bytes), block, machine.reach) }
+  claim if succeeds {
+    implements(disassemble(result.bytes), block, machine.reach, result.local_count)
+  }
+
+  claim if succeeds {
+    result.local_count == locals_needed(disassemble(result.bytes))
+  }
+
   claim if succeeds { result.bytes.size <= result.plain_size }
   claim if succeeds { result.plain_size == bytes_of_all(plain_code(block)).size }
   claim if succeeds and compile_plain(block, machine) returns other {
@@ -81,7 +88,10 @@ pub fn compile(block: Block, machine: Machine, effort: Effort = :normal) -> Byte
 // Returns the plain version of a block, which saves every input and temporary in a local.
 pub fn compile_plain(block: Block, machine: Machine) -> List<u8> fails TooManyOperands {
   claim fails == (block.reach_needed() > machine.reach)
-  claim if succeeds { implements(disassemble(result), block, machine.reach) }
+  claim if succeeds {
+    implements(disassemble(result), block, machine.reach, locals_needed(plain_code(block)))
+  }
+
   claim if succeeds { result == bytes_of_all(plain_code(block)) }
 
   check_fits(block, machine)
@@ -100,7 +110,8 @@ fn check_fits(block: Block, machine: Machine) {
 fn encode_checked(block: Block, machine: Machine, lines: [Line]) -> List<u8> {
   bytes = listing.encode(lines)
   code = instruction.decode(bytes) catch _ { panic("the generated bytes don't decode") }
-  if not checker.accepts(block, machine.reach, code, lines.map(line => line.node)) {
+  hints = lines.map(line => line.node)
+  if not checker.accepts(block, machine.reach, listing.local_count(lines), code, hints) {
     panic("the generated code doesn't do what its block says")
   }
 

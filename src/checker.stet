@@ -9,23 +9,30 @@ import ./operation { Operation }
 // What the machine holds, and how many of the block's actions it has performed.
 type State { stack: List<NodeId>, locals: List<NodeId?>, calls_made: Size = 0 }
 
-// Returns whether the code stays within the reach, performs the block's actions in order and leaves
-// its outputs. For each push and calculation, `hints` says which node it's meant to be. That only
-// saves a search, and a wrong hint fails the check.
-pub fn accepts(block: Block, reach: Reach, code: [Instruction], hints: [NodeId]) -> Bool {
+// Returns whether the code stays within the reach and its locals, performs the block's actions in
+// order and leaves its outputs. For each push and calculation, `hints` says which node it's meant
+// to be. That only saves a search, and a wrong hint fails the check.
+pub fn accepts(
+  block: Block,
+  reach: Reach,
+  local_count: Size,
+  code: [Instruction],
+  hints: [NodeId],
+) -> Bool {
   require hints.size == code.size
-  claim if result { meaning.implements(code, block, reach) }
+  claim if result { meaning.implements(code, block, reach, local_count) }
 
+  if local_count > block.nodes.size { return false }
   calls = calls_in(block)
   var state = State {
     stack: List.filled_by(block.input_count, id => id),
-    locals: List.filled(block.nodes.size, none),
+    locals: List.filled(local_count, none),
   }
 
   for at, next in code {
     invariant every numbers: List<i32> {
       if is_evaluation(numbers, block) {
-        meaning.run(code[..at], meaning.starting_state(block, numbers), reach)
+        meaning.run(code[..at], meaning.starting_state(block, numbers, local_count), reach)
           == state.stands_for(numbers, block, calls)
       }
     }

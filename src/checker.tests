@@ -5,9 +5,10 @@ const emit = Action { number: 0, operand_count: 1 }
 const next_key = Action { number: 1, operand_count: 0, has_result: true }
 
 // Each push and calculation in the code is said to be the block's last node.
-fn passes(text: Str, code: [Instruction], reach: Reach = 3) -> Bool {
+fn passes(text: Str, code: [Instruction], reach: Reach = 3, local_count: Size? = none) -> Bool {
   block = source.parse(text, Map.of_pairs([("emit", emit), ("next_key", next_key)]))
-  accepts(block, reach, code, List<NodeId>.filled(code.size, block.nodes.size - 1))
+  hints = List<NodeId>.filled(code.size, block.nodes.size - 1)
+  accepts(block, reach, local_count else block.nodes.size, code, hints)
 }
 
 test "code may not reach too deep, or below its inputs" {
@@ -51,6 +52,13 @@ test "a local holds only what was last stored in it" {
   expect passes(text, [:store(0), :store(1), :load(0)])
   expect passes(text, [:tee(0), :drop, :drop, :load(0)])
   expect not passes(text, [:store(0), :store(0), :load(each(u32(0), 1, 99))])
+}
+
+test "code may use only the locals that it's given, and no more than one for each node" {
+  text = "inputs a b\noutputs b"
+  code: List<Instruction> = [:store(1), :drop, :load(1)]
+  expect passes(text, code, local_count: 2)
+  expect not passes(text, code, local_count: Size(each(0, 1, 3)))
 }
 
 expect passes("outputs 5", [:push(5)]) and not passes("outputs 5", [:push(6)])

@@ -2,6 +2,7 @@
 
 import ./block { NodeId }
 import ./instruction { Instruction }
+import ./meaning { locals_needed }
 import ./opcodes { bytes_of_all }
 
 // An instruction, and the node that it carries out or whose value it moves.
@@ -15,11 +16,15 @@ pub fn size(lines: [Line]) -> Int {
   lines.sum(line => line.instruction.size())
 }
 
-// Returns one more than the highest local that's written.
+// Returns one more than the highest local that's named.
 pub fn local_count(lines: [Line]) -> Size {
+  claim result == locals_needed(code_of(lines))
+
   var count: Size = 0
   for line in lines {
-    if line.instruction is :store(local) | :tee(local) { count = max(count, Int(local) + 1) }
+    if line.instruction is :load(local) | :store(local) | :tee(local) {
+      count = max(count, Int(local) + 1)
+    }
   }
 
   count

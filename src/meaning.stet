@@ -4,11 +4,12 @@ import ./block { Block, Node, NodeId }
 import ./instruction { Action, Instruction }
 
 // Whatever the inputs are and whatever the host answers, the code never faults, performs exactly
-// the block's actions in order, and ends with exactly its outputs.
-pub spec fn implements(code: [Instruction], block: Block, reach: Int) -> Bool {
-  every numbers: List<i32> {
+// the block's actions in order, and ends with exactly its outputs. It does that with only
+// `local_count` locals, which is never more than one for each node.
+pub spec fn implements(code: [Instruction], block: Block, reach: Int, local_count: Int) -> Bool {
+  local_count <= block.nodes.size and every numbers: List<i32> {
     if is_evaluation(numbers, block) {
-      run(code, starting_state(block, numbers), reach) is some(end)
+      run(code, starting_state(block, numbers, local_count), reach) is some(end)
         and end.stack == numbers_of(block.outputs, numbers)
         and end.due.is_empty()
     }
@@ -53,10 +54,10 @@ pub spec fn calls_of(nodes: [Node], numbers: [i32]) -> [Call] {
 // `due` has the calls that are still to be made.
 pub spec data MachineState { stack: List<i32>, locals: List<i32?>, due: List<Call> }
 
-pub spec fn starting_state(block: Block, numbers: [i32]) -> MachineState {
+pub spec fn starting_state(block: Block, numbers: [i32], local_count: Int) -> MachineState {
   MachineState {
     stack: range_list(0, block.input_count).map(id => number_of(id, numbers)),
-    locals: block.nodes.map(_ => none),
+    locals: range_list(0, local_count).map(_ => none),
     due: calls_of(block.nodes, numbers),
   }
 }
@@ -68,7 +69,8 @@ pub spec fn run(code: [Instruction], start: MachineState, reach: Int) -> Machine
   if entries_reached(last) > reach { none } else { step(last, before) }
 }
 
-// It's a fault to reach below the inputs, to load an empty local or to make a call that isn't due.
+// It's a fault to reach below the inputs, to use a local that the machine doesn't have, to load an
+// empty one, or to make a call that isn't due.
 pub spec fn step(next: Instruction, state: MachineState) -> MachineState? {
   stack = state.stack
   deepest = stack.size - entries_reached(next)
@@ -105,4 +107,17 @@ pub spec fn entries_reached(next: Instruction) -> Int {
     :compute(operation) => operation.operand_count
     :call(action) => action.operand_count
   }
+}
+
+// Returns one more than the highest local that the code names, or 0 if it names none.
+pub spec fn locals_needed(code: [Instruction]) -> Int {
+  claim result >= 0 and every next in code { locals_for(next) <= result }
+  claim result == 0 or any next in code { locals_for(next) == result }
+
+  last = code.last() else return 0
+  max(locals_needed(code[..code.size - 1]), locals_for(last))
+}
+
+pub spec fn locals_for(next: Instruction) -> Int {
+  if next is :load(local) | :store(local) | :tee(local) { local + 1 } else { 0 }
 }
