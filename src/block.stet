@@ -33,6 +33,14 @@ pub fn Kind.instruction(self) -> Instruction? {
 // An input, a constant or a temporary. Use it only with the block that it came from.
 pub type Value { id: NodeId }
 
+// The node that a value stands for.
+pub spec fn Value.node(self) -> NodeId { @id }
+
+// The node that records a statement.
+pub spec fn node_for(kind: Kind, operands: [Value]) -> Node {
+  Node { kind, operands: operands.map(value => value.node()) }
+}
+
 pub type Block {
   pub readonly input_count: Size,
   // The inputs come first, and then the rest in the order that they were written.
@@ -49,29 +57,46 @@ pub type Block {
   claim every output in @outputs { output < @nodes.size }
   claim @input_count <= @nodes.size
   claim every id, node in @nodes { (node.kind is :input) == (id < @input_count) }
+  claim every number, id in @constants { id < @nodes.size and @nodes[id].kind == :constant(number) }
+
+  // Nothing that's been recorded is ever changed, apart from the promise.
+  claim every method {
+    @input_count == old @input_count and (old @nodes).is_prefix_of(@nodes)
+  }
+  claim every method except [promise] { @outputs == old @outputs }
 
 // Starts a block that finds this many values on the stack, and so far promises to leave none.
 pub fn Block.new(input_count: Size) -> Block {
+  claim result.input_count == input_count and result.nodes.size == input_count
+  claim result.outputs.is_empty()
+
   Block { input_count, nodes: List.filled(input_count, Node { kind: :input }) }
 }
 
 // Input 0 is the deepest, and the last one is on top.
 pub fn Block.input(self, position: Size) -> Value {
   require position < @input_count
+  claim result.node() == position
 
   Value { id: position }
 }
 
 // Equal constants share a node, so that a long one can be pushed once and then copied.
 pub fn Block.constant(edit self, number: i32) -> Value {
+  claim @nodes.get(result.node())?.kind == :constant(number)
+  claim @nodes == old @nodes or @nodes == old @nodes + [node_for(:constant(number), [])]
+
   if @constants.get(number) is some(id) { return Value { id } }
-  @constants[number] = @nodes.size
-  @add(:constant(number), [])
+  value = @add(:constant(number), [])
+  @constants[number] = value.id
+  value
 }
 
 // Adds a calculation. It may be moved, or left out if nothing needs its result.
 pub fn Block.compute(edit self, operation: Operation, operands: [Value]) -> Value {
   require operands.size == operation.operand_count
+  claim @nodes == old @nodes + [node_for(:compute(operation), operands)]
+  claim result.node() == old @nodes.size
 
   @add(:compute(operation), operands)
 }
@@ -79,6 +104,8 @@ pub fn Block.compute(edit self, operation: Operation, operands: [Value]) -> Valu
 // Adds an action, and returns its result.
 pub fn Block.ask(edit self, action: Action, operands: [Value]) -> Value {
   require action.has_result, operands.size == action.operand_count
+  claim @nodes == old @nodes + [node_for(:call(action), operands)]
+  claim result.node() == old @nodes.size
 
   @add(:call(action), operands)
 }
@@ -86,13 +113,18 @@ pub fn Block.ask(edit self, action: Action, operands: [Value]) -> Value {
 // Adds an action, and discards its result if it has one.
 pub fn Block.perform(edit self, action: Action, operands: [Value]) {
   require operands.size == action.operand_count
+  claim @nodes == old @nodes + [node_for(:call(action), operands)]
 
   _ = @add(:call(action), operands)
 }
 
 // Says what the block leaves on the stack in place of its inputs, bottom first. This replaces any
 // earlier promise.
-pub fn Block.promise(edit self, outputs: [Value]) { @outputs = @ids_of(outputs) }
+pub fn Block.promise(edit self, outputs: [Value]) {
+  claim @outputs == outputs.map(value => value.node()) and @nodes == old @nodes
+
+  @outputs = @ids_of(outputs)
+}
 
 // Returns the least reach that a machine needs to run the block, which is the most operands that
 // one statement has.
