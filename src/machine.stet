@@ -3,6 +3,7 @@
 must only panic explicitly
 
 import ./instruction { Action, Damaged, Instruction, Reach }
+import ./meaning { Call, MachineState, fresh_state, have_same_answers, locals_needed }
 
 pub data Machine { reach: Reach }
 
@@ -27,31 +28,143 @@ pub fn Machine.run<E>(
   inputs: [i32],
   host: fn(Action, [i32]) -> i32 fails E,
 ) -> List<i32> fails Damaged | Fault | E {
-  // A Map keeps a large local number in a short program from costing memory.
-  var stack = copy inputs, locals = Map<u32, i32>()
-  for at, next in instruction.decode(bytes) {
+  // Code that runs on the machine in meaning.stet runs here too, with the same calls and stack.
+  claim if instruction.decode(bytes) returns code {
+    every start: MachineState {
+      if start.is_fresh(inputs)
+          and meaning.run(code, start, @reach) is some(end)
+          and have_same_answers(host_calls(), start.due) {
+        if succeeds {
+          result == end.stack and start.due == host_calls() + end.due
+        } else {
+          call_host failed _
+        }
+      }
+    }
+  } except [host]
+
+  // And code that runs here runs there, so this faults wherever that machine does.
+  claim if succeeds {
+    code = instruction.decode(bytes)
+    meaning.run(code, fresh_state(inputs, locals_needed(code), host_calls()), @reach) is not none
+  } except [host]
+
+  code = instruction.decode(bytes)
+  var memory = Memory { stack: inputs }
+  spec var made: List<Call> = []
+  for at, next in code {
+    invariant made == host_calls()
+    invariant every start: MachineState {
+      if start.is_fresh(inputs)
+          and meaning.run(code[..at], start, @reach) is some(state)
+          and have_same_answers(made, start.due) {
+        memory.matches(state) and start.due == made + state.due
+      }
+    }
+
+    invariant every start: MachineState {
+      if start.is_fresh(inputs)
+          and start.locals.size == locals_needed(code)
+          and made.is_prefix_of(start.due) {
+        meaning.run(code[..at], start, @reach) is not none
+      }
+    }
+
+    prove every start: MachineState {
+      if meaning.run(code, start, @reach) is not none {
+        meaning.run(code[..at + 1], start, @reach) is not none
+      }
+    } by {
+      meaning.start_runs_too(code, at + 1, start, @reach)
+    }
+
     if next.reach() > @reach { fail Fault.out_of_reach(at) }
-    deepest = Size.of(stack.size - next.reach()) else fail Fault.underflow(at)
-    match next {
-      :push(number) => stack.push(number)
-      :pick(_) => stack.push(stack[deepest])
-      :roll(_) => stack.push(stack.remove(deepest))
-      :drop => stack.truncate(deepest)
-      :load(local) => stack.push(locals.get(local) else fail Fault.unset_local(at))
-      :store(local) => locals[local] = stack.remove(deepest)
-      :tee(local) => locals[local] = stack[deepest]
-      :compute(operation) => {
-        answer = operation.apply(stack[deepest..])
-        stack.truncate(deepest)
-        stack.push(answer)
+    spec earlier = memory
+    calls = memory.step(next, at, host)
+    prove every start: MachineState {
+      if start.is_fresh(inputs)
+          and start.locals.size == locals_needed(code)
+          and (made + calls).is_prefix_of(start.due) {
+        meaning.run(code[..at + 1], start, @reach) is not none
       }
-      :call(action) => {
-        answer = host(action, stack[deepest..])
-        stack.truncate(deepest)
-        if action.has_result { stack.push(answer) }
+    } by {
+      prove made.is_prefix_of(start.due)
+      prove have_same_answers(made, start.due)
+      prove meaning.locals_for(next) <= locals_needed(code)
+      if meaning.run(code[..at], start, @reach) is some(state) {
+        prove earlier.matches(state) and start.due == made + state.due
+        prove calls.is_prefix_of(state.due)
+        prove state.locals.size == start.locals.size
+        prove meaning.step(next, state) is not none
       }
+    }
+
+    spec made = made + calls
+  }
+
+  memory.stack
+}
+
+// A Map keeps a large local number in a short program from costing memory.
+type Memory { stack: List<i32>, locals: Map<u32, i32> = Map() }
+
+spec fn Memory.matches(self, state: MachineState) -> Bool {
+  @stack == state.stack and every local: u32 {
+    @locals.get(local) == if local < state.locals.size { state.locals[local] } else { none }
+  }
+}
+
+// Carries out one instruction. For proofs, it returns the call that it made, if any.
+fn Memory.step<E>(
+  edit self,
+  next: Instruction,
+  at: Size,
+  host: fn(Action, [i32]) -> i32 fails E,
+) -> ProofOnly<List<Call>> fails Fault | E {
+  claim every state: MachineState {
+    if succeeds
+        and (old self).matches(state)
+        and meaning.locals_for(next) <= state.locals.size
+        and result.is_prefix_of(state.due) {
+      meaning.step(next, state) is not none
     }
   }
 
-  stack
+  deepest = Size.of(@stack.size - next.reach()) else fail Fault.underflow(at)
+  match next {
+    :push(number) => @stack.push(number)
+    :pick(_) => @stack.push(@stack[deepest])
+    :roll(_) => @stack.push(@stack.remove(deepest))
+    :drop => @stack.truncate(deepest)
+    :load(local) => @stack.push(@locals.get(local) else fail Fault.unset_local(at))
+    :store(local) => @locals[local] = @stack.remove(deepest)
+    :tee(local) => @locals[local] = @stack[deepest]
+    :compute(operation) => {
+      answer = operation.apply(@stack[deepest..])
+      @stack.truncate(deepest)
+      @stack.push(answer)
+    }
+    :call(action) => {
+      reply = call_host(action, @stack[deepest..], host)
+      @stack.truncate(deepest)
+      if action.has_result { @stack.push(reply.answer) }
+      return proof_only([reply.call])
+    }
+  }
+
+  proof_only([])
+}
+
+type Reply { answer: i32, call: ProofOnly<Call> }
+
+// A claim can't name a closure's calls, so the host is only ever called through this.
+fn call_host<E>(action: Action, operands: [i32], host: fn(Action, [i32]) -> i32 fails E) -> Reply
+    fails E {
+  answer = host(action, operands)
+  Reply { answer, call: proof_only(Call { action, operands, answer }) }
+}
+
+// The calls that the host has answered so far.
+pub spec fn host_calls() -> List<Call> {
+  call_host.calls.flat_map(each => if each.result is some(reply) { [reply.call] } else { [] })
 }

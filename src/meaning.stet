@@ -55,18 +55,36 @@ pub spec fn calls_of(nodes: [Node], numbers: [i32]) -> [Call] {
 pub spec data MachineState { stack: List<i32>, locals: List<i32?>, due: List<Call> }
 
 pub spec fn starting_state(block: Block, numbers: [i32], local_count: Int) -> MachineState {
-  MachineState {
-    stack: range_list(0, block.input_count).map(id => number_of(id, numbers)),
-    locals: range_list(0, local_count).map(_ => none),
-    due: calls_of(block.nodes, numbers),
-  }
+  inputs = range_list(0, block.input_count).map(id => number_of(id, numbers))
+  fresh_state(inputs, local_count, calls_of(block.nodes, numbers))
+}
+
+pub spec fn fresh_state(stack: [i32], local_count: Int, due: [Call]) -> MachineState {
+  MachineState { stack, locals: range_list(0, local_count).map(_ => none), due }
+}
+
+pub spec fn MachineState.is_fresh(self, inputs: [i32]) -> Bool {
+  @stack == inputs and every local in @locals { local is none }
+}
+
+// Whether two lists of calls got the same answers, as far as both go.
+pub spec fn have_same_answers(calls: [Call], others: [Call]) -> Bool {
+  every at in 0..min(calls.size, others.size) { calls[at].answer == others[at].answer }
 }
 
 // Returns none if the code faults.
 pub spec fn run(code: [Instruction], start: MachineState, reach: Int) -> MachineState? {
+  claim if result is some(end) { end.locals.size == start.locals.size }
+
   last = code.last() else return start
   before = try run(code[..code.size - 1], start, reach)
   if entries_reached(last) > reach { none } else { step(last, before) }
+}
+
+// If code doesn't fault, nor do its first instructions.
+pub proof fn start_runs_too(code: [Instruction], count: Int, start: MachineState, reach: Int) {
+  require 0 <= count <= code.size
+  claim if run(code, start, reach) is not none { run(code[..count], start, reach) is not none }
 }
 
 // It's a fault to reach below the inputs, to use a local that the machine doesn't have, to load an
