@@ -1,0 +1,45 @@
+// Joins the claims on `compile` to those on `Machine.run`. Nothing calls this but the prover.
+
+import ./src/evaluation { is_outcome, numbers_for }
+import ./src/machine as machines { host_calls }
+import ./src/meaning
+import ./stackgen { Action, Block, Effort, Machine }
+
+// A proof has to hold whatever a port answers, so this stands for any host. It fails on none.
+pub port AnyHost {
+  call(action: Action, operands: [i32]) -> i32?
+}
+
+pub data HostFailed {}
+
+// Compiling a block and running its bytes makes the same calls, and leaves the same stack, as
+// running the block as it was written. That only fails if the block doesn't fit, or the host fails.
+pub fn compile_and_run(block: Block, machine: Machine, effort: Effort, inputs: [i32]) -> List<i32> {
+  require inputs.size == block.input_count
+  claim if succeeds { is_outcome(block, inputs, host_calls(), result) }
+  claim if fails {
+    block.reach_needed() > machine.reach or machines.call_host failed _
+  }
+
+  code = stackgen.compile(block, machine, effort)
+  stack = machine.run(code.bytes, inputs, ask_any_host) catch e {
+    proof evaluation.every_run_is_covered(block, inputs, host_calls(), code.local_count)
+    spec start =
+      meaning.starting_state(block, numbers_for(block, inputs, host_calls()), code.local_count)
+    prove meaning.run(stackgen.disassemble(code.bytes), start, machine.reach) is not none
+    fail e
+  }
+
+  proof evaluation.every_run_is_covered(block, inputs, host_calls(), code.local_count)
+  spec start =
+    meaning.starting_state(block, numbers_for(block, inputs, host_calls()), code.local_count)
+  prove meaning.run(stackgen.disassemble(code.bytes), start, machine.reach) is not none
+  prove meaning.run(stackgen.disassemble(code.bytes), start, machine.reach) is some(end)
+    and end.stack == stack
+  prove start.due == host_calls()
+  stack
+}
+
+fn ask_any_host(action: Action, operands: [i32]) -> i32 fails HostFailed {
+  AnyHost.call(action, operands) else fail HostFailed {}
+}
