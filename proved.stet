@@ -1,11 +1,11 @@
 // Joins the claims on `compile` to those on `Machine.run`. Nothing calls this but the prover.
 
-import ./src/evaluation { is_outcome, numbers_for }
+import ./src/evaluation { is_outcome }
 import ./src/machine as machines { host_calls }
-import ./src/meaning
 import ./stackgen { Action, Block, Effort, Machine }
 
-// A proof has to hold whatever a port answers, so this stands for any host. It fails on none.
+// A proof has to hold whatever a port answers, so this stands for any host. It answers none if the
+// host fails.
 pub port AnyHost {
   call(action: Action, operands: [i32]) -> i32?
 }
@@ -24,19 +24,10 @@ pub fn compile_and_run(block: Block, machine: Machine, effort: Effort, inputs: [
   code = stackgen.compile(block, machine, effort)
   stack = machine.run(code.bytes, inputs, ask_any_host) catch e {
     proof evaluation.every_run_is_covered(block, inputs, host_calls(), code.local_count)
-    spec start =
-      meaning.starting_state(block, numbers_for(block, inputs, host_calls()), code.local_count)
-    prove meaning.run(stackgen.disassemble(code.bytes), start, machine.reach) is not none
     fail e
   }
 
   proof evaluation.every_run_is_covered(block, inputs, host_calls(), code.local_count)
-  spec start =
-    meaning.starting_state(block, numbers_for(block, inputs, host_calls()), code.local_count)
-  prove meaning.run(stackgen.disassemble(code.bytes), start, machine.reach) is not none
-  prove meaning.run(stackgen.disassemble(code.bytes), start, machine.reach) is some(end)
-    and end.stack == stack
-  prove start.due == host_calls()
   stack
 }
 

@@ -54,6 +54,8 @@ pub fn Machine.run<E>(
   spec var made: List<Call> = []
   for at, next in code {
     invariant made == host_calls()
+
+    // These are the two claims, for the instructions so far.
     invariant every start: MachineState {
       if start.is_fresh(inputs)
           and meaning.run(code[..at], start, @reach) is some(state)
@@ -79,7 +81,6 @@ pub fn Machine.run<E>(
     }
 
     if next.reach() > @reach { fail Fault.out_of_reach(at) }
-    spec earlier = memory
     calls = memory.step(next, at, host)
     prove every start: MachineState {
       if start.is_fresh(inputs)
@@ -88,13 +89,10 @@ pub fn Machine.run<E>(
         meaning.run(code[..at + 1], start, @reach) is not none
       }
     } by {
-      prove made.is_prefix_of(start.due)
-      prove have_same_answers(made, start.due)
-      prove meaning.locals_for(next) <= locals_needed(code)
+      // This lets both invariants apply.
+      prove made.is_prefix_of(start.due) and have_same_answers(made, start.due)
       if meaning.run(code[..at], start, @reach) is some(state) {
-        prove earlier.matches(state) and start.due == made + state.due
         prove calls.is_prefix_of(state.due)
-        prove state.locals.size == start.locals.size
         prove meaning.step(next, state) is not none
       }
     }
