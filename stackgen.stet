@@ -54,9 +54,10 @@ pub fn parse(text: Str, actions: Map<Text, Action> = Map()) -> Block fails Parse
   source.parse(text, actions)
 }
 
-// Returns compact code for a block. The same block always gives the same bytes.
+// Returns compact code for a block. It uses no ports, so the same block always gives the same
+// bytes.
 pub fn compile(block: Block, machine: Machine, effort: Effort = :normal) -> Bytecode
-    fails TooManyOperands {
+    fails TooManyOperands uses nothing {
   claim fails == (block.reach_needed() > machine.reach)
   claim if succeeds {
     implements(disassemble(result.bytes), block, machine.reach, result.local_count)

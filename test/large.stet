@@ -4,10 +4,8 @@
 import stackgen { Machine }
 import ../bench/shapes { Shape }
 
-const machine = Machine { reach: 4 }
-
 // Returns the final stack, and the number and operands of each action.
-fn observe(bytes: [u8], input_count: Size) -> (List<i32>, List<i32>) {
+fn observe(machine: Machine, bytes: [u8], input_count: Size) -> (List<i32>, List<i32>) {
   var calls = List<i32>()
   inputs = List.filled_by(input_count, at => i32(at * 37 + 1000))
   stack = machine.run(bytes, inputs, (action, operands) => {
@@ -19,15 +17,28 @@ fn observe(bytes: [u8], input_count: Size) -> (List<i32>, List<i32>) {
   (stack, calls)
 }
 
+fn compiles_well(shape: Shape, size: Size, machine: Machine) -> Bool {
+  block = shape.block(size)
+  bytes = stackgen.compile(block, machine).bytes
+  plain = stackgen.compile_plain(block, machine)
+  if bytes.size > plain.size
+      or observe(machine, bytes, block.input_count) != observe(machine, plain, block.input_count) {
+    Log.line(
+      "at reach {machine.reach}, the {shape.name} block of {size} is too long or runs wrongly"
+    )
+    return false
+  }
+
+  true
+}
+
 fn main() -> u8 {
   for shape in Shape.all {
-    block = shape.block(100_000)
-    bytes = stackgen.compile(block, machine).bytes
-    plain = stackgen.compile_plain(block, machine)
-    if bytes.size > plain.size
-        or observe(bytes, block.input_count) != observe(plain, block.input_count) {
-      Log.line("the {shape.name} block is longer than its plain version, or runs differently")
-      return 1
+    if not compiles_well(shape, 100_000, Machine { reach: 4 }) { return 1 }
+
+    // These shapes all have statements with two operands, apart from the reversal.
+    for reach in (if shape == :reversal { 1 } else { 2 })..=16 {
+      if not compiles_well(shape, 1000, Machine { reach }) { return 1 }
     }
   }
 

@@ -3,7 +3,7 @@
 
 import random
 import stackgen { Action, Block, Effort, Machine, Reach, TooManyOperands }
-import ./model
+import ./model { Outcome, Program }
 
 fn expect_rules_hold(seed: u64, size: Size, reach: Reach, effort: Effort) {
   var rng = random.new(seed)
@@ -74,6 +74,27 @@ test "blocks can be joined end to end, above entries that they leave alone" {
   second = stackgen.parse("inputs a b c\nt = mul a c\noutputs t b")
   bytes = stackgen.compile(first, machine).bytes + stackgen.compile(second, machine).bytes
   expect machine.run(bytes, [99, 10, 5, 3], (_, _) => 0) == [99, 50, 7]
+}
+
+test "a block leaves the entries beneath it alone, and ignores an earlier block's locals" (
+  seed: u64,
+  size: model.FewStatements,
+  reach: Reach,
+  beneath: List<i32>,
+) {
+  var rng = random.new(seed)
+  program = model.crowded_program(edit rng, size, reach)
+  inputs = model.random_inputs(edit rng, program)
+  machine = Machine { reach }
+
+  // The earlier block puts the whole stack in locals, and then puts it back.
+  input_count = beneath.size + inputs.size
+  earlier = Program { input_count, statements: [], outputs: List.filled_by(input_count, at => at) }
+  bytes = stackgen.compile_plain(model.block_of(earlier), machine)
+    + stackgen.compile(model.block_of(program), machine, :quick).bytes
+  expected = model.expected_outcome(program, inputs)
+  expect model.outcome_of(bytes, machine, beneath + inputs)
+    == Outcome { ..expected, stack: beneath + expected.stack }
 }
 
 test "the result says how much shorter it is" {

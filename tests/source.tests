@@ -1,4 +1,6 @@
-import stackgen { Action, Machine, ParseError }
+import random
+import stackgen { Action, Machine, ParseError, Reach }
+import ./model { Program }
 
 const actions = Map<Text, Action>.of_pairs([
   ("emit", Action { number: 0, operand_count: 1 }),
@@ -65,4 +67,54 @@ test "any jumble of words is refused, or read as a block that runs" (picks: List
   text = picks.map(pick => vocabulary[Int(pick) % vocabulary.size]).join(" ")
   block = stackgen.parse(text, actions) catch ParseError { .. } { return }
   _ = stack_after(text, List.filled(block.input_count, i32(1)))
+}
+
+test "no word is reserved" {
+  name = each("call", "inputs", "outputs", "neg", "emit", "_", "X_9")
+  text = "inputs {name}\n{name} = neg {name}\nx = {name}\ncall emit {name}\noutputs x {name}"
+  expect stack_after(text, [5]) == [-5, -5]
+}
+
+test "a name has only ASCII letters, digits and underscores" {
+  name = each("é", "xé", "x-y", "x.y", "-1")
+  expect complaint("{name} = 1") == "line 1: {name} can't be a name"
+  expect complaint("inputs {name}") == "line 1: {name} can't be a name"
+}
+
+fn names_of(registers: [Int]) -> Text { registers.map(register => "r{register}").join(" ") }
+
+// Returns a program's text, and the actions that it names.
+fn text_of(program: Program) -> (Text, Map<Text, Action>) {
+  var count = program.input_count, named = Map<Text, Action>()
+  var lines: List<Text> = ["inputs {names_of(List.filled_by(count, at => at))}"]
+  for statement in program.statements {
+    expression = match statement {
+      :constant(number) => "{number}"
+      :compute(operation, from) => "{operation.name} {names_of(from)}"
+      :call(action, from) => {
+        name = "action{named.size}"
+        named[name] = action
+        "call {name} {names_of(from)}"
+      }
+    }
+
+    lines.push(if statement.has_result() { "r{count} = {expression}" } else { expression })
+    count += Int(statement.has_result())
+  }
+
+  lines.push("outputs {names_of(program.outputs)}")
+  (lines.join("\n"), named)
+}
+
+test "a program's text is read as the block that the builder gives" (
+  seed: u64,
+  size: u8,
+  reach: Reach,
+) {
+  var rng = random.new(seed)
+  program = model.random_program(edit rng, size, reach)
+  (text, named) = text_of(program)
+  machine = Machine { reach }
+  expect stackgen.compile_plain(stackgen.parse(text, named), machine)
+    == stackgen.compile_plain(model.block_of(program), machine)
 }
