@@ -3,21 +3,24 @@
 
 import random { Rng }
 import tasks
-import ../stackgen { Effort, Machine, Reach }
+import ../stackgen { Block, Effort, Machine, Reach }
 import ./calculations
 import ./model { Program }
+import ../src/checker
 import ../src/emitter { Emitter }
-import ../src/graph { Graph }
-import ../src/listing
+import ../src/graph { Graph, unused_calculations }
+import ../src/listing { Line }
 import ../src/locals
 import ../src/order { Strategy }
+import ../src/plain
 import ../src/plan { Plan, Step }
 import ../src/variation
 
 pub type Trial =
-  | program  // Compiles a program.
-  | walk     // Emits each plan on a random walk, including those that the optimizer wouldn't keep.
-  | plan     // Emits plans that are drawn whole, however far they are from any first guess.
+  | program   // Compiles a program.
+  | walk      // Emits each plan on a random walk, including those that the optimizer wouldn't keep.
+  | plan      // Emits plans that are drawn whole, however far they are from any first guess.
+  | fallback  // Writes the code that `compile` would fall back on, whether or not it would need to.
 
 data Broken { reason: Text }
 
@@ -56,6 +59,7 @@ fn Trial.run(self, seed: Size) fails Broken {
     :program => compile(edit rng, program, reach)
     :walk => walk(edit rng, program, reach)
     :plan => draw_plans(edit rng, program, reach)
+    :fallback => fall_back(edit rng, program, reach)
   }
 }
 
@@ -69,22 +73,29 @@ fn compile(edit rng: Rng, program: Program, reach: Reach) {
 }
 
 fn walk(edit rng: Rng, program: Program, reach: Reach) {
-  graph = Graph.of(model.block_of(program))
+  block = model.block_of(program)
+  graph = Graph.of(block)
   steps = order.steps(graph, Strategy.all[rng.below(Strategy.all.size)])
   var emitter = Emitter.new(graph, reach), plan = Plan.new(graph, steps, rng.below(steps.size + 1))
   for _ in 0..30 {
     for _ in 0..5 { _ = variation.vary(edit plan, graph, edit rng) }
-    check(edit rng, emit(edit emitter, edit plan), program, reach)
+    check_lines(edit rng, emit(edit emitter, edit plan), block, program, reach)
   }
 }
 
 fn draw_plans(edit rng: Rng, program: Program, reach: Reach) {
-  graph = Graph.of(model.block_of(program))
+  block = model.block_of(program)
+  graph = Graph.of(block)
   var emitter = Emitter.new(graph, reach)
   for _ in 0..30 {
     var plan = random_plan(edit rng, graph)
-    check(edit rng, emit(edit emitter, edit plan), program, reach)
+    check_lines(edit rng, emit(edit emitter, edit plan), block, program, reach)
   }
+}
+
+fn fall_back(edit rng: Rng, program: Program, reach: Reach) {
+  block = model.block_of(program)
+  check_lines(edit rng, plain.translate(block, unused_calculations(block)), block, program, reach)
 }
 
 fn random_plan(edit rng: Rng, graph: Graph) -> Plan {
@@ -126,9 +137,18 @@ fn random_order(edit rng: Rng, graph: Graph) -> List<Step> {
   nodes.map(node => Step.run(node))
 }
 
-fn emit(edit emitter: Emitter, edit plan: Plan) -> List<u8> {
+fn emit(edit emitter: Emitter, edit plan: Plan) -> List<Line> {
   _ = emitter.emit(edit plan)
-  listing.encode(locals.assign(emitter.lines, plan.kept.size))
+  locals.assign(emitter.lines, plan.kept.size)
+}
+
+// `compile` panics if the checker refuses its code, even if that code is right.
+fn check_lines(edit rng: Rng, lines: [Line], block: Block, program: Program, reach: Reach) {
+  check(edit rng, listing.encode(lines), program, reach)
+  (code, hints) = (lines.map(line => line.instruction), lines.map(line => line.node))
+  if not checker.accepts(block, reach, listing.local_count(lines), code, hints) {
+    fail Broken { reason: "the checker refuses code that ran correctly" }
+  }
 }
 
 fn check(edit rng: Rng, bytes: [u8], program: Program, reach: Reach) {
