@@ -86,26 +86,42 @@ Its *reach* is from 1 to 16. No instruction can get at an entry below that many,
 Values are signed 32-bit integers, and arithmetic wraps. `div` rounds toward zero. Dividing by zero gives 0, with the dividend as the remainder. A shift uses the low five bits of its count, and `shr` keeps the sign. A comparison gives 1 or 0.
 
 ## How it works
-A *plan* (src/plan.stet) is an order for the statements, and how long each value stays on the stack. The emitter turns a plan into instructions, and saves whatever would sink out of reach. The optimizer takes the best of twelve first guesses, and unless the effort is `:quick`, tries random changes to it from a fixed seed. The checker then runs the finished bytes symbolically against the block.
+A *plan* (src/plan.stet) is an order for the statements, and how long each value stays on the stack. The emitter turns a plan into instructions, and saves whatever would sink out of reach. The optimizer takes the best of twelve first guesses, and unless the effort is `:quick`, tries random changes to it from a fixed seed. If the result is longer than the plain version, `compile` falls back on that, less any calculations that nothing uses. The checker then runs the finished bytes symbolically against the block.
 
 The code isn't always the shortest possible. On 400 tiny random blocks, it's as short as an exhaustive search finds for 90% of them, and within 2% in total. On the tests' random programs it's a little under half the plain size, though some of that comes from leaving out calculations that nothing uses.
 
 bench/main.stet times it. A block of 30 statements takes about 0.1 ms at `:quick`, and 1 to 8 ms at `:normal`. `:thorough` searches 20 to 50 times as long. The search's work is capped, so it gains little on thousands of statements. A million take 1 to 15 seconds, depending on their shape, and up to 450 MB.
 
 ## What's proved and what's tested
-**Proved,** for every call that returns:
-- A block is never longer than its plain version, and `plain_size` is that version's true length.
+**Proved,** for every call that ends without a panic:
+- The builder records each constant, statement and promise as it was given, and changes no earlier statement.
 - A block is refused exactly when one of its statements has more operands than the machine reaches.
+- The plain version stores the inputs, then loads, runs and stores each statement in turn, and then loads the outputs. It pushes constants where they're used, numbers its locals with no gaps, and has no other byte (src/plain_meaning.stet).
+- A block is never longer than that version, and `plain_size` is that version's length.
+- `local_count` is one more than the highest local that the code names, or 0 if it names none.
+- Instructions are encoded as the table of opcodes says, each in its shortest form, and `disassemble` reads them back (src/opcodes.stet).
+- On bytes that decode, `machine.run` makes the same calls and leaves the same stack as the machine that src/meaning.stet defines, given enough locals. It faults exactly when that machine does.
 - Swapping an operation's operands, as from `lt` to `gt`, never changes its answer.
 
 **Checked on every call,** before any bytes are returned:
 - No instruction reaches deeper than the machine allows, or below the block's inputs.
 - The block ends with exactly the promised stack.
 - Each action happens once, in order, with the right operands.
+- No local is read before it's written.
 
-The check itself is proved sound: bytes that pass it keep those rules for all inputs and all of the host's answers, on the machine that src/meaning.stet defines and as `disassemble` reads them. A bug in the optimizer would cause a panic, and not wrong code.
+The check itself is proved sound, so a bug in the optimizer would cause a panic, and not wrong code. proved.stet joins these up: if `compile` returns, then for any inputs and any answers from the host, running its bytes doesn't fault, and makes the same calls and leaves the same stack as the block as written, unless the host fails. The proofs about `machine.run` are made for a stand-in host that may answer anything or fail.
 
 **Only tested:**
-- That compiling always finishes and passes the check. Random programs and random plans are compared with a register model, and blocks of 100,000 statements with their plain versions.
-- That the bytes and the arithmetic are as described above, and that the plain version does nothing but save, load and calculate.
-- The parser, the builder's recording of what it's given, the interpreter, `local_count`, and how short the code is.
+- That every block that fits compiles, with no panic and in finite time. Random trials compare compiled programs, good and bad plans, and the fallback with a register model. Blocks of up to 100,000 statements are compared with their plain versions.
+- That each needed calculation runs exactly once, and an unused one not at all. Every trial checks that too.
+- The arithmetic, each operation's count of operands, and which opcode from `30` to `45` it has. The claims share those with the code.
+- Which `Fault` or `Damaged` is reported, how bytes that the encoder wouldn't write are read, and the one line that passes an action to the host's closure.
+- The parser, the builder's panics, joining blocks end to end, and how short the code is.
+
+`stet test --scripts` runs 10,000 seeds of each trial in tests/trials.stet. After a change to the generator, run a million of each, which takes about 15 minutes:
+
+```sh
+stet build slow/soak.stet -o tmp/soak
+tmp/soak               # A failure names its trial and its seed.
+tmp/soak plan 1230 1   # Runs one trial, from a first seed, for a count of seeds.
+```
