@@ -118,7 +118,7 @@ The check itself is proved sound, so a bug in the optimizer would cause a panic,
 - Which `Fault` or `Damaged` is reported, how bytes that the encoder wouldn't write are read, and the one line that passes an action to the host's closure.
 - The parser, the builder's panics, joining blocks end to end, and how short the code is.
 
-`stet test --scripts` runs 10,000 seeds of each trial in tests/trials.stet. After a change to the generator, run a million of each, which takes about 15 minutes:
+`stet test --scripts` runs 10,000 seeds of each trial in tests/trials.stet. After a change to the generator, run a million of each, which takes about 12 minutes:
 
 ```sh
 stet build slow/soak.stet -o tmp/soak
