@@ -42,6 +42,10 @@ test "a name can be assigned again, and a copy keeps the earlier value" {
 expect stack_after("").is_empty() and stack_after("inputs x\r\ncall size\r\n", [1]).is_empty()
 expect stack_after("inputs min\ninputs = min min 3\noutputs inputs", [5]) == [3]
 
+test "a carriage return ends a line, and a comment" {
+  expect stack_after("inputs x # Doubles it.\rx = add x x\routputs x\r", [4]) == [8]
+}
+
 test "a mistake is reported with its line" {
   expect complaint("\nx =") == "line 2: expected an assignment, a call, inputs or outputs"
   expect complaint("x = 1\ninputs y") == "line 2: the inputs have to come first"
