@@ -14,8 +14,8 @@ fn stack_after(text: Str, inputs: [i32] = []) -> List<i32> {
   machine.run(bytes, inputs, (_, _) => 12)
 }
 
-fn complaint(text: Str) -> Text {
-  _ = stackgen.parse(text, actions) catch e { return "{e}" }
+fn complaint(text: Str, named: Map<Text, Action> = actions) -> Text {
+  _ = stackgen.parse(text, named) catch e { return "{e}" }
   "accepted"
 }
 
@@ -121,4 +121,27 @@ test "a program's text is read as the block that the builder gives" (
   machine = Machine { reach }
   expect stackgen.compile_plain(stackgen.parse(text, named), machine)
     == stackgen.compile_plain(model.block_of(program), machine)
+}
+
+const line_endings: List<Text> = ["\n", "\r\n", "\r"]
+const remarks: List<Text> = ["", " \t", "#", " # call action0 # é"]
+
+test "comments and line endings change neither the block nor a mistake's line" (
+  seed: u64,
+  size: model.FewStatements,
+  reach: Reach,
+) {
+  var rng = random.new(seed)
+  program = model.random_program(edit rng, size, reach)
+  (bare, named) = text_of(program)
+  var text: Text = if rng.chance(0.5) { "\u{feff}" } else { "" }
+  for line in bare.lines() {
+    text.add(line + remarks[rng.below(remarks.size)] + line_endings[rng.below(line_endings.size)])
+  }
+
+  machine = Machine { reach }
+  expect stackgen.compile_plain(stackgen.parse(text, named), machine)
+    == stackgen.compile_plain(model.block_of(program), machine)
+  expect complaint(text + "x = 1", named)
+    == "line {bare.lines().size + 1}: nothing can follow the outputs"
 }
