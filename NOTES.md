@@ -17,5 +17,6 @@
 - Each remaining statement runs exactly once. Constants aren't folded and repeated calculations aren't merged, since that's a front end's job.
 - The same block, machine and effort always give the same bytes.
 - Locals are a block's scratch space. It reads none that it hasn't written, and may overwrite any below its `local_count`.
+- A line ends at LF, CR LF or CR, and at nothing else. A byte order mark at the start is skipped.
 - A name is ASCII letters, digits and underscores, and doesn't start with a digit. No word is reserved.
 - Misusing the builder, as by passing the wrong number of operands, is a panic. A `Value` from another block may go unnoticed.

@@ -47,8 +47,10 @@ type Section = start | body | end
 type Reader { block: Block, names: Map<Text, Value> = Map(), section: Section = :start }
 
 pub fn parse(text: Str, actions: Map<Text, Action>) -> Block fails ParseError {
+  // `lines` doesn't split at a lone CR, so a comment would hide the statements after one.
+  normalized = text.replace("\r\n", "\n").replace("\r", "\n")
   var reader = Reader { block: Block.new(0) }
-  for index, line in text.lines() {
+  for index, line in normalized.lines() {
     words = line.cut('#').0.words().list()
     if words.is_empty() { continue }
     reader.read_line(words, actions) catch mistake {
