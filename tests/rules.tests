@@ -116,3 +116,11 @@ test "it's returned without the calculations that nothing uses" {
   expect code.bytes == stackgen.compile_plain(stackgen.parse("{inputs}\n{outputs}"), machine)
   expect code.bytes_saved() == 4 and code.local_count == 13
 }
+
+test "an unused calculation doesn't let longer code through" {
+  (inputs, outputs) = ("inputs a b c d e f g h i j k l m", "outputs m j i g l h e k")
+  machine = Machine { reach: 2 }
+  code = stackgen.compile(stackgen.parse("{inputs}\nunused = neg 1\n{outputs}"), machine, :quick)
+  expect code.bytes.size
+    <= stackgen.compile_plain(stackgen.parse("{inputs}\n{outputs}"), machine).size
+}
