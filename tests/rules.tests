@@ -3,7 +3,7 @@
 
 import random
 import stackgen { Action, Block, Effort, Machine, Reach, TooManyOperands }
-import ./model { Outcome, Program }
+import ./model { Outcome, Program, Statement }
 
 fn expect_rules_hold(seed: u64, size: Size, reach: Reach, effort: Effort) {
   var rng = random.new(seed)
@@ -123,4 +123,41 @@ test "an unused calculation doesn't let longer code through" {
   code = stackgen.compile(stackgen.parse("{inputs}\nunused = neg 1\n{outputs}"), machine, :quick)
   expect code.bytes.size
     <= stackgen.compile_plain(stackgen.parse("{inputs}\n{outputs}"), machine).size
+}
+
+// Enough to push the later locals past those that one byte can name.
+type UnusedCount = Int where 0 <= it <= 400
+
+// Puts calculations that nothing uses before a program's statements.
+fn with_unused(program: Program, count: UnusedCount) -> Program {
+  moved = List.filled_by(
+    program.input_count + program.statements.size,
+    at => if at < program.input_count { at } else { at + count },
+  )
+
+  unused = List.filled_by(count, at => Statement.compute(:neg, [at]))
+  statements = program.statements.map(statement => match statement {
+    :constant(number) => Statement.constant(number)
+    :compute(operation, from) => :compute(operation, from.map(at => moved[at]))
+    :call(action, from) => :call(action, from.map(at => moved[at]))
+  })
+
+  outputs: List<Int> = program.outputs.map(at => moved[at])
+  Program { ..program, statements: unused + statements, outputs }
+}
+
+test "with unused calculations, code is still within the plain version without them" (
+  seed: u64,
+  count: UnusedCount,
+) {
+  var rng = random.new(seed)
+
+  // `compile` falls back most often for a shuffle on a cramped machine.
+  for reach in 1..=4 {
+    machine = Machine { reach }
+    program = model.shuffling_program(edit rng, reach)
+    code = stackgen.compile(model.block_of(with_unused(program, count)), machine, :quick)
+    expect code.bytes.size <= stackgen.compile_plain(model.block_of(program), machine).size
+    expect code.local_count <= program.input_count + program.statements.size
+  }
 }
