@@ -13,7 +13,7 @@
 5. Any block whose statements fit the machine compiles, however many values it has alive at once.
 
 ## Other rules
-- A calculation that nothing uses is left out of the compiled code, even when that falls back on the plain version. `compile_plain` and `plain_size` still include it. An action always runs, even if its result is unused.
+- A calculation that nothing uses is left out of the compiled code, which is no longer than the plain version would be without it. `compile_plain` and `plain_size` still include it. An action always runs, even if its result is unused.
 - Each remaining statement runs exactly once. Constants aren't folded and repeated calculations aren't merged, since that's a front end's job.
 - The same block, machine and effort always give the same bytes.
 - Locals are a block's scratch space. It reads none that it hasn't written, and may overwrite any below its `local_count`.

@@ -86,7 +86,7 @@ Its *reach* is from 1 to 16. No instruction can get at an entry below that many,
 Values are signed 32-bit integers, and arithmetic wraps. `div` rounds toward zero. Dividing by zero gives 0, with the dividend as the remainder. A shift uses the low five bits of its count, and `shr` keeps the sign. A comparison gives 1 or 0.
 
 ## How it works
-A *plan* (src/plan.stet) is an order for the statements, and how long each value stays on the stack. The emitter turns a plan into instructions, and saves whatever would sink out of reach. The optimizer takes the best of twelve first guesses, and unless the effort is `:quick`, tries random changes to it from a fixed seed. If the result is longer than the plain version, `compile` falls back on that, less any calculations that nothing uses. The checker then runs the finished bytes symbolically against the block.
+A *plan* (src/plan.stet) is an order for the statements, and how long each value stays on the stack. The emitter turns a plan into instructions, and saves whatever would sink out of reach. The optimizer takes the best of twelve first guesses, and unless the effort is `:quick`, tries random changes to it from a fixed seed. If the plain version is shorter, once the calculations that nothing uses are left out of it, `compile` falls back on that. The checker then runs the finished bytes symbolically against the block.
 
 The code isn't always the shortest possible. On 400 tiny random blocks, it's as short as an exhaustive search finds for 90% of them, and within 2% in total. On the tests' random programs it's a little under half the plain size, though some of that comes from leaving out calculations that nothing uses.
 

@@ -76,12 +76,8 @@ pub fn compile(block: Block, machine: Machine, effort: Effort = :normal) -> Byte
   check_fits(block, machine)
   plain_size = listing.size(plain.translate(block))
   optimized = optimizer.translate(block, machine.reach, effort)
-  lines = if listing.size(optimized) <= plain_size {
-    optimized
-  } else {
-    plain.translate(block, left_out: graph.unused_calculations(block))
-  }
-
+  fallback = plain.translate(block, left_out: graph.unused_calculations(block))
+  lines = listing.shorter(optimized, fallback)
   bytes = encode_checked(block, machine, lines)
   Bytecode { bytes, local_count: listing.local_count(lines), plain_size }
 }

@@ -16,6 +16,11 @@ pub fn size(lines: [Line]) -> Int {
   lines.sum(line => line.instruction.size())
 }
 
+// Returns the first if they're the same length.
+pub fn shorter(take first: List<Line>, take second: List<Line>) -> List<Line> {
+  if size(first) <= size(second) { first } else { second }
+}
+
 // Returns one more than the highest local that's named.
 pub fn local_count(lines: [Line]) -> Size {
   claim result == locals_needed(code_of(lines))
