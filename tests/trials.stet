@@ -137,9 +137,12 @@ fn random_order(edit rng: Rng, graph: Graph) -> List<Step> {
   nodes.map(node => Step.run(node))
 }
 
+// The optimizer chooses between plans by the size that the emitter reports.
 fn emit(edit emitter: Emitter, edit plan: Plan) -> List<Line> {
-  _ = emitter.emit(edit plan)
-  locals.assign(emitter.lines, plan.kept.size)
+  size = emitter.emit(edit plan)
+  lines = locals.assign(emitter.lines, plan.kept.size)
+  if size != listing.encode(lines).size { fail Broken { reason: "a plan's size is misreported" } }
+  lines
 }
 
 // `compile` panics if the checker refuses its code, even if that code is right.

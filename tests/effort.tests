@@ -1,0 +1,19 @@
+import random
+import stackgen { Effort, Machine }
+import ./model
+
+test "more effort never gives longer code, and sometimes gives shorter" {
+  set_time_limit(120s)
+  var totals = List.filled(Effort.all.size, 0)
+  for seed in 0..100 {
+    var rng = random.new(seed)
+    machine = Machine { reach: rng.between(2, 3) }
+    size = rng.below(4)
+    block = model.block_of(model.crowded_program(edit rng, size, machine.reach))
+    sizes = Effort.all.map(effort => stackgen.compile(block, machine, effort).bytes.size)
+    expect sizes.reversed().is_sorted()
+    for at, bytes in sizes { totals[at] += bytes }
+  }
+
+  expect totals is [quick, normal, thorough] and quick > normal > thorough
+}
