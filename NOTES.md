@@ -15,7 +15,7 @@
 ## Other rules
 - A calculation that nothing uses is left out of the compiled code, which is no longer than the plain version would be without it. `compile_plain` and `plain_size` still include it. An action always runs, even if its result is unused.
 - Each remaining statement runs exactly once. Constants aren't folded and repeated calculations aren't merged, since that's a front end's job.
-- The same block, machine and effort always give the same bytes.
+- The same block, machine and effort always give the same bytes. More effort never gives longer code.
 - Locals are a block's scratch space. It reads none that it hasn't written, and may overwrite any below its `local_count`.
 - A line ends at LF, CR LF or CR, and at nothing else. A byte order mark at the start is skipped.
 - A name is ASCII letters, digits and underscores, and doesn't start with a digit. No word is reserved.

@@ -12,6 +12,7 @@ import ./block { NodeId }
 import ./graph { Graph, UseId, Uses }
 import ./instruction { Depth, Instruction, Reach }
 import ./listing { Line }
+import ./locals
 import ./plan { Plan }
 import ./stack { Label, Stack }
 
@@ -29,7 +30,7 @@ pub type Emitter {
   // The uses that this pass fetched early, only to find them in the wrong place.
   misplaced: Set<UseId> = Set(),
   is_plan_corrected: Bool = false,
-  // The code for the last plan. Its locals are all numbered 0, until `locals.assign` is called.
+  // The code for the last plan. During a pass, its locals are all numbered 0.
   pub readonly lines: List<Line> = [],
 }
 
@@ -42,10 +43,13 @@ pub fn Emitter.emit(edit self, edit plan: Plan) -> Int {
   // This ends because each correction keeps a value for fewer uses, or removes a step.
   loop {
     @run_pass(plan)
-    if not @is_plan_corrected { return listing.size(@lines) }
+    if not @is_plan_corrected { break }
     for node, value in @values { plan.kept[node] = value.kept }
     plan.steps.retain(step => not (step is :fetch(use) and @misplaced.has(use)))
   }
+
+  locals.assign(edit @lines, @graph.nodes.size)
+  listing.size(@lines)
 }
 
 fn Emitter.run_pass(edit self, plan: Plan) {

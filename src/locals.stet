@@ -5,12 +5,15 @@ import ./listing { Line }
 
 // Gives each load, store and tee a local for its line's node. A value that's never loaded isn't
 // saved after all.
-pub fn assign(lines: [Line], node_count: Size) -> List<Line> {
+pub fn assign(edit lines: List<Line>, node_count: Size) {
   var held_in = List<u32?>.filled(node_count, none), free = List<u32>(), count = u32(0)
-  var numbered = List<Line>()
+
+  // The lines that stay are packed toward the end, from this position on.
+  var first_kept = lines.size
 
   // Going backward, a value takes a local at its last load and frees it where it's saved.
-  for line in reverse lines {
+  for at in reverse 0..lines.size {
+    line = lines[at]
     var instruction = line.instruction
     edit holder = held_in[line.node]
     match instruction {
@@ -30,9 +33,9 @@ pub fn assign(lines: [Line], node_count: Size) -> List<Line> {
       else => {}
     }
 
-    numbered.push(Line { ..line, instruction })
+    first_kept -= 1
+    lines[first_kept] = Line { ..line, instruction }
   }
 
-  numbered.reverse()
-  numbered
+  lines.remove_range(0, first_kept)
 }

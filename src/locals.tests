@@ -2,13 +2,13 @@ import ./instruction { Instruction }
 
 // The instructions that are passed in have a node in place of each local.
 fn numbered(code: [Instruction]) -> Text {
-  lines = code.map(instruction => match instruction {
+  var lines = code.map(instruction => match instruction {
     :load(node) | :store(node) | :tee(node) => Line { instruction, node }
     else => Line { instruction, node: 0 }
   })
 
-  assigned = assign(lines, 10)
-  "{assigned.map(line => line.instruction)} in {listing.local_count(assigned)}"
+  assign(edit lines, 10)
+  "{lines.map(line => line.instruction)} in {listing.local_count(lines)}"
 }
 
 test "values that are alive together get different locals" {

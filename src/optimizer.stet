@@ -6,7 +6,6 @@ import ./emitter { Emitter }
 import ./graph { Graph }
 import ./instruction { Instruction, Reach }
 import ./listing { Line }
-import ./locals
 import ./order { Strategy }
 import ./plan { Plan }
 import ./variation
@@ -24,7 +23,7 @@ pub fn translate(block: Block, reach: Reach, effort: Effort) -> List<Line> {
   var emitter = Emitter.new(graph, reach), plan = best_first_guess(graph, edit emitter, reach)
   improve(edit plan, graph, edit emitter, effort)
   _ = emitter.emit(edit plan)
-  locals.assign(emitter.lines, graph.nodes.size)
+  emitter.lines
 }
 
 // Tries each order, keeping values on the stack for a short time, a longer one and without limit.
@@ -49,7 +48,8 @@ fn improve(edit best: Plan, graph: Graph, edit emitter: Emitter, effort: Effort)
   tries = min(effort.tries_per_use * length, effort.max_work / length)
   floor = lower_bound(graph)
 
-  // The seed is fixed so that builds are repeatable.
+  // The seed is fixed so that builds are repeatable, and a longer search starts as a shorter one
+  // does.
   var rng = random.new(0), best_size = emitter.emit(edit best), candidate = copy best
   for _ in 0..tries {
     if best_size == floor { break }

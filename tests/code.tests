@@ -84,8 +84,3 @@ test "an unused input can wait until it comes to the top" {
 test "a value is moved up to keep it in reach, where that's shorter than saving it" {
   expect code("inputs a b; t = neg a; outputs b t a", reach: 2) == "swap, dup, neg, swap"
 }
-
-test "a search doesn't give up a short first guess for longer code" {
-  text = "inputs a; x = neg a; y = neg a; outputs x a a y y"
-  expect code(text, 2, each(Effort.all)) == "dup, neg, swap, dup, dup, neg, dup"
-}

@@ -2,6 +2,11 @@ import random
 import stackgen { Effort, Machine }
 import ./model
 
+test "a search doesn't give up a short first guess for longer code" {
+  block = stackgen.parse("inputs a\nx = neg a\ny = neg a\noutputs x a a y y")
+  expect stackgen.compile(block, Machine { reach: 2 }, each(Effort.all)).bytes.size == 7
+}
+
 test "more effort never gives longer code, and sometimes gives shorter" {
   set_time_limit(120s)
   var totals = List.filled(Effort.all.size, 0)

@@ -7,7 +7,6 @@ import ../src/emitter { Emitter }
 import ../src/graph { Graph }
 import ../src/instruction { Reach }
 import ../src/listing
-import ../src/locals
 import ../src/machine { Machine }
 import ../src/order { Strategy }
 import ../src/plan { Plan }
@@ -30,7 +29,7 @@ test "every plan on a random walk gives correct code" (
   for _ in 0..30 {
     for _ in 0..5 { _ = variation.vary(edit plan, graph, edit rng) }
     _ = emitter.emit(edit plan)
-    bytes = listing.encode(locals.assign(emitter.lines, graph.nodes.size))
+    bytes = listing.encode(emitter.lines)
     expect model.outcome_of(bytes, Machine { reach }, inputs) == expected
   }
 }

@@ -10,7 +10,6 @@ import ../src/checker
 import ../src/emitter { Emitter }
 import ../src/graph { Graph, unused_calculations }
 import ../src/listing { Line }
-import ../src/locals
 import ../src/order { Strategy }
 import ../src/plain
 import ../src/plan { Plan, Step }
@@ -140,7 +139,7 @@ fn random_order(edit rng: Rng, graph: Graph) -> List<Step> {
 // The optimizer chooses between plans by the size that the emitter reports.
 fn emit(edit emitter: Emitter, edit plan: Plan) -> List<Line> {
   size = emitter.emit(edit plan)
-  lines = locals.assign(emitter.lines, plan.kept.size)
+  lines = emitter.lines
   if size != listing.encode(lines).size { fail Broken { reason: "a plan's size is misreported" } }
   lines
 }
