@@ -30,3 +30,28 @@ test "misusing the builder is a panic" {
   sim.allow_panics(1)
   expect tasks.isolated(() => commit(misuse)) fails tasks.StopReport { reason: :panic, .. }
 }
+
+test "a value from another block isn't taken for the one in the same position" {
+  var first = Block.new(0), second = Block.new(0)
+  five = first.constant(5)
+  _ = second.constant(9)
+  expect is_refused(second, five, :promise)
+}
+
+type Purpose = compute | ask | perform | promise
+
+fn use(take block: Block, value: Value, purpose: Purpose) {
+  action = Action { number: 0, operand_count: 1, has_result: true }
+  match purpose {
+    :compute => _ = block.compute(:neg, [value])
+    :ask => _ = block.ask(action, [value])
+    :perform => block.perform(action, [value])
+    :promise => block.promise([value])
+  }
+}
+
+fn is_refused(block: Block, value: Value, purpose: Purpose) -> Bool {
+  sim.allow_panics(1)
+  tasks.isolated(() => use(block, value, purpose)) catch report { return report.reason is :panic }
+  false
+}
