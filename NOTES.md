@@ -4,6 +4,7 @@
 - **Are there jumps between blocks?** The spec names none, so a block is straight-line code and the machine has no jumps. Blocks pass values to each other on the stack, and their bytes can be joined end to end.
 - **Is a constant a temporary?** We say no: the plain version pushes a constant wherever it's used, even one that has a name. Saving each in a local would usually make the plain version longer, and flatter the comparison.
 - **Do an instruction's operands count as reaching?** We say yes. A block with a three-operand statement is refused for a machine that reaches two entries, even if nothing uses the result.
+- **Should a block refuse the inputs of another that has as many?** We say no: it takes them for its own inputs in the same positions. Telling two such blocks apart would need an id from the caller of `Block.new`.
 
 ## Rules that must always hold
 1. No instruction reaches deeper than my machine allows, or below my block's inputs.
@@ -19,4 +20,4 @@
 - Locals are a block's scratch space. It reads none that it hasn't written, and may overwrite any below its `local_count`.
 - A line ends at LF, CR LF or CR, and at nothing else. A byte order mark at the start is skipped.
 - A name is ASCII letters, digits and underscores, and doesn't start with a digit. No word is reserved.
-- Misusing the builder, as by passing the wrong number of operands, is a panic. A `Value` from another block may go unnoticed.
+- Misusing the builder, as by passing the wrong number of operands or a `Value` from another block, is a panic. A `Value` is accepted if the two blocks are the same up to it, as after a copy.

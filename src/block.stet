@@ -1,5 +1,6 @@
 // A block of straight-line, register-style code, which is what the generator compiles.
 
+import splitmix
 import ./instruction { Action, Instruction }
 import ./operation { Operation }
 
@@ -30,8 +31,9 @@ pub fn Kind.instruction(self) -> Instruction? {
   }
 }
 
-// An input, a constant or a temporary. Use it only with the block that it came from.
-pub type Value { id: NodeId }
+// An input, a constant or a temporary. Use it only with the block that it came from, or a
+// later copy of that.
+pub type Value { id: NodeId, fingerprint: u64 }
 
 // The node that a value stands for.
 pub spec fn Value.node(self) -> NodeId { @id }
@@ -47,6 +49,9 @@ pub type Block {
   internal readonly nodes: List<Node>,
   internal readonly outputs: List<NodeId> = [],
   constants: Map<i32, NodeId> = Map(),
+  // For each node, a hash of the block up to there. A block can be copied and has no identity, so
+  // this is what tells its values from another block's.
+  fingerprints: List<u64>,
 }
   // Each statement has all its operands, and they come before it, so any block can be evaluated.
   claim every id, node in @nodes {
@@ -56,6 +61,7 @@ pub type Block {
 
   claim every output in @outputs { output < @nodes.size }
   claim @input_count <= @nodes.size
+  claim @fingerprints.size == @nodes.size
   claim every id, node in @nodes { (node.kind is :input) == (id < @input_count) }
   claim every number, id in @constants { id < @nodes.size and @nodes[id].kind == :constant(number) }
 
@@ -63,6 +69,7 @@ pub type Block {
   claim every method {
     @input_count == old @input_count and (old @nodes).is_prefix_of(@nodes)
   }
+  claim every method { (old @fingerprints).is_prefix_of(@fingerprints) }
   claim every method except [promise] { @outputs == old @outputs }
 
 // Starts a block that finds this many values on the stack, and so far promises to leave none.
@@ -70,7 +77,11 @@ pub fn Block.new(input_count: Size) -> Block {
   claim result.input_count == input_count and result.nodes.size == input_count
   claim result.outputs.is_empty()
 
-  Block { input_count, nodes: List.filled(input_count, Node { kind: :input }) }
+  Block {
+    input_count,
+    nodes: List.filled(input_count, Node { kind: :input }),
+    fingerprints: List.filled(input_count, u64(input_count)),
+  }
 }
 
 // Input 0 is the deepest, and the last one is on top.
@@ -78,7 +89,7 @@ pub fn Block.input(self, position: Size) -> Value {
   require position < @input_count
   claim result.node() == position
 
-  Value { id: position }
+  @value_at(position)
 }
 
 // Equal constants share a node, so that a long one can be pushed once and then copied.
@@ -86,7 +97,7 @@ pub fn Block.constant(edit self, number: i32) -> Value {
   claim @nodes.get(result.node())?.kind == :constant(number)
   claim @nodes == old @nodes or @nodes == old @nodes + [node_for(:constant(number), [])]
 
-  if @constants.get(number) is some(id) { return Value { id } }
+  if @constants.get(number) is some(id) { return @value_at(id) }
   value = @add(:constant(number), [])
   @constants[number] = value.id
   value
@@ -140,12 +151,33 @@ pub fn Block.reach_needed(self) -> Int {
 fn Block.add(edit self, kind: Kind, operands: [Value]) -> Value {
   proved require kind is not :input and operands.size == kind.operand_count()
 
-  @nodes.push(Node { kind, operands: @ids_of(operands) })
-  Value { id: @nodes.size - 1 }
+  node = Node { kind, operands: @ids_of(operands) }
+  @fingerprints.push(node.fingerprint_after(@fingerprints.last() else 0))
+  @nodes.push(node)
+  @value_at(@nodes.size - 1)
 }
+
+fn Block.value_at(self, id: NodeId) -> Value { Value { id, fingerprint: @fingerprints[id] } }
 
 fn Block.ids_of(self, values: [Value]) -> List<NodeId> {
   require values.all(value => value.id < @nodes.size and @nodes[value.id].kind.has_result())
+  require values.all(value => value == @value_at(value.id))
 
   values.map(value => value.id)
 }
+
+fn Node.fingerprint_after(self, earlier: u64) -> u64 {
+  parts: [Int; 3] = match @kind {
+    :input => [0, 0, 0]
+    :constant(number) => [1, number, 0]
+    :compute(operation) => [2, Int(operation), 0]
+    :call(action) => [3 + Int(action.has_result), action.number, action.operand_count]
+  }
+
+  var hash = earlier
+  for part in parts { hash = mixed(hash, part) }
+  for operand in @operands { hash = mixed(hash, operand) }
+  hash
+}
+
+fn mixed(hash: u64, part: Int) -> u64 { splitmix.mix(hash +% splitmix.increment) ^ u64.wrap(part) }
