@@ -100,7 +100,7 @@ bench/main.stet times it. A block of 30 statements takes about 0.1 ms at `:quick
 - A block is never longer than that version, and `plain_size` is that version's length.
 - `local_count` is one more than the highest local that the code names, or 0 if it names none.
 - Instructions are encoded as the table of opcodes says, each in its shortest form, and `disassemble` reads them back (src/opcodes.stet).
-- On bytes that decode, `machine.run` makes the same calls and leaves the same stack as the machine that src/meaning.stet defines, given enough locals. It faults exactly when that machine does.
+- On bytes that decode, and with a host that doesn't fail, `machine.run` faults exactly when the machine that src/meaning.stet defines does, given enough locals. Otherwise it makes the same calls and leaves the same stack.
 - Swapping an operation's operands, as from `lt` to `gt`, never changes its answer.
 
 **Checked on every call,** before any bytes are returned:
@@ -109,13 +109,13 @@ bench/main.stet times it. A block of 30 statements takes about 0.1 ms at `:quick
 - Each action happens once, in order, with the right operands.
 - No local is read before it's written.
 
-The check itself is proved sound, so a bug in the optimizer would cause a panic, and not wrong code. proved.stet joins these up: if `compile` returns, then for any inputs and any answers from the host, running its bytes doesn't fault, and makes the same calls and leaves the same stack as the block as written, unless the host fails. The proofs about `machine.run` are made for a stand-in host that may answer anything or fail.
+The check itself is proved sound, so a bug in the optimizer would cause a panic, and not wrong code. proved.stet joins these up: if `compile` returns, then for any inputs and any answers from the host, running its bytes doesn't fault, and makes the same calls and leaves the same stack as the block as written. If the host fails, so does the run, with no further call, and the calls that were answered are the block's first ones, in order. The proofs about `machine.run` are made for a stand-in host that may answer anything or fail.
 
 **Only tested:**
 - That every block that fits compiles, with no panic and in finite time. Random trials compare compiled programs, good and bad plans, and the fallback with a register model. Blocks of up to 100,000 statements are compared with their plain versions.
 - That each needed calculation runs exactly once, and an unused one not at all. Every trial checks that too.
 - The arithmetic, each operation's count of operands, and which opcode from `30` to `45` it has. The claims share those with the code.
-- Which `Fault` or `Damaged` is reported, how bytes that the encoder wouldn't write are read, and the one line that passes an action to the host's closure.
+- Which `Fault`, `Damaged` or `TooManyOperands` is reported, which calls are made before a fault, which call the host failed in, and how bytes that the encoder wouldn't write are read.
 - The parser, the builder's panics, joining blocks end to end, and how short the code is.
 
 `stet test --scripts` runs 10,000 seeds of each trial in tests/trials.stet. After a change to the generator, run a million of each, which takes about 12 minutes:

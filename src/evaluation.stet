@@ -12,6 +12,11 @@ pub spec fn is_outcome(block: Block, inputs: [i32], calls: [Call], stack: [i32])
   calls == calls_of(block.nodes, numbers) and stack == numbers_of(block.outputs, numbers)
 }
 
+// Whether the block starts by making these calls, given its inputs and the answers that they got.
+pub spec fn are_first_calls(block: Block, inputs: [i32], calls: [Call]) -> Bool {
+  calls.is_prefix_of(calls_of(block.nodes, numbers_for(block, inputs, calls)))
+}
+
 // Returns the number that each node has. Only the answers are taken from `calls`.
 pub spec fn numbers_for(block: Block, inputs: [i32], calls: [Call]) -> List<i32> {
   evaluate(block.nodes, inputs, calls)

@@ -37,7 +37,7 @@ pub fn Machine.run<E>(
         if succeeds {
           result == end.stack and start.due == host_calls() + end.due
         } else {
-          call_host failed _
+          call_host failed _ and host_calls().is_prefix_of(start.due)
         }
       }
     }

@@ -36,3 +36,28 @@ test "the host's failure stops the run" {
   bytes = instruction.encode([:call(Action { number: 0, operand_count: 0 })])
   expect Machine { reach: 1 }.run(bytes, [], (_, _) => fail OutOfInk {}) fails OutOfInk {}
 }
+
+// Returns the actions that the host is given, and then why the run stopped.
+fn story_of(bytes: [u8]) -> Text {
+  var story = ""
+  _ = Machine { reach: 2 }.run(bytes, [1, 2, 3], (action, _) => {
+    story.add("{action.number}, ")
+    0
+  }) catch e {
+    return "{story}{e}"
+  }
+
+  story
+}
+
+test "a call that faults never gets to the host, and nor does a later one" {
+  expect story_of([0x50, 7, 0x56, 8, 0x50, 9])
+    == "7, instruction 1 reaches deeper than the machine allows"
+  expect story_of([0x54, 7, 0x54, 8, 0x50, 9])
+    == "7, instruction 1 reaches below the bottom of the stack"
+}
+
+test "damaged bytes are refused before any action" {
+  expect story_of([0x50, 7, 0x7f]) == "byte 2 isn't an opcode"
+  expect story_of([0x50, 7, 0x50]) == "the instruction at byte 2 is incomplete"
+}
