@@ -25,3 +25,19 @@ test "an unassigned opcode is refused" {
 
 expect decode([0x20, 0x22, 1]) fails :truncated(1)
 expect decode([0x50]) fails :truncated(0)
+
+test "a number may be written in more bytes than it needs" {
+  expect decode([0x21, 0xff, 0x22, 0xff, 0xff, 0x23, 5, 0, 0, 0])
+    == [:push(-1), :push(-1), :push(5)]
+  expect decode([0x25, 1, 0, 0x29, 2, 0, 0, 0, 0x2b, 3, 0]) == [:load(1), :store(2), :tee(3)]
+}
+
+test "every opcode is read as one that's written the same way, unless it's unassigned" {
+  opcode = u8(each(0..256))
+  bytes: List<u8> = [opcode, 0x80, 0x81, 0x82, 0x83]
+  if opcode is 0x2d..=0x2f | 0x46..=0x4f | 0x72..=0x7f {
+    expect decode(bytes) fails :unknown_opcode(0)
+  } else {
+    expect encode(decode(bytes)) == bytes
+  }
+}
