@@ -90,7 +90,7 @@ A *plan* (src/plan.stet) is an order for the statements, and how long each value
 
 The code isn't always the shortest possible. On 400 tiny random blocks, it's as short as an exhaustive search finds for 90% of them, and within 2% in total. On the tests' random programs it's a little under half the plain size, though some of that comes from leaving out calculations that nothing uses.
 
-bench/main.stet times it. A block of 30 statements takes about 0.1 ms at `:quick`, and 1 to 8 ms at `:normal`. `:thorough` searches 20 to 50 times as long. The search's work is capped, so it gains little on thousands of statements. A million take 1 to 15 seconds, depending on their shape, and up to 450 MB.
+bench/main.stet times it, with a reach of 4 and up to two operands in a statement. A block of 30 statements takes about 0.1 ms at `:quick`, and 1 to 10 ms at `:normal`. `:thorough` searches 20 to 50 times as long. The search's work is capped, so it gains little on thousands of statements. A million take 1 to 17 seconds, depending on their shape, and about 350 MB at most. Time and memory grow with the operands too: with eight in an average statement and a reach of 16, a million statements take about twice that memory.
 
 ## What's proved and what's tested
 **Proved,** for every call that ends without a panic:
@@ -114,9 +114,10 @@ The check itself is proved sound, so a bug in the optimizer would cause a panic,
 **Only tested:**
 - That every block that fits compiles, with no panic and in finite time. Random trials compare compiled programs, good and bad plans, and the fallback with a register model. Blocks of up to 100,000 statements are compared with their plain versions.
 - That each needed calculation runs exactly once, and an unused one not at all. Every trial checks that too.
+- That code is no longer than the plain version would be without its unused calculations, and that more effort never gives longer code.
 - The arithmetic, each operation's count of operands, and which opcode from `30` to `45` it has. The claims share those with the code.
-- Which `Fault`, `Damaged` or `TooManyOperands` is reported, which calls are made before a fault, which call the host failed in, and how bytes that the encoder wouldn't write are read.
-- The parser, the builder's panics, joining blocks end to end, and how short the code is.
+- Which `Fault`, `Damaged` or `TooManyOperands` is reported, which calls are made before a fault, and how bytes that the encoder wouldn't write are read.
+- The parser, the builder's panics, `bytes_saved`, joining blocks end to end, and how short the code is.
 
 `stet test --scripts` runs 10,000 seeds of each trial in tests/trials.stet. After a change to the generator, run a million of each, which takes about 12 minutes:
 
