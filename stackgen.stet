@@ -15,7 +15,10 @@ import ./src/operation
 import ./src/optimizer
 import ./src/plain
 import ./src/plain_meaning { plain_code }
+import ./src/program
 import ./src/source
+
+pub type When = instruction.When
 
 pub type Block = blocks.Block
 pub type Value = blocks.Value
@@ -96,7 +99,7 @@ pub fn compile_plain(block: Block, machine: Machine) -> List<u8> fails TooManyOp
 }
 
 // Returns the instructions in some bytecode. Each prints as its name, as in "pick 2".
-pub fn disassemble(bytes: [u8]) -> List<Instruction> fails Damaged { instruction.decode(bytes) }
+pub fn disassemble(bytes: [u8]) -> List<Instruction> fails Damaged { program.load(bytes).code }
 
 fn check_fits(block: Block, machine: Machine) {
   operand_count = block.reach_needed()
@@ -106,7 +109,7 @@ fn check_fits(block: Block, machine: Machine) {
 // The check is of the bytes themselves, so it covers the encoder too.
 fn encode_checked(block: Block, machine: Machine, lines: [Line]) -> List<u8> {
   bytes = listing.encode(lines)
-  code = instruction.decode(bytes) catch _ { panic("the generated bytes don't decode") }
+  code = disassemble(bytes) catch _ { panic("the generated bytes don't decode") }
   hints = lines.map(line => line.node)
   if not checker.accepts(block, machine.reach, listing.local_count(lines), code, hints) {
     panic("the generated code doesn't do what its block says")

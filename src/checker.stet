@@ -84,6 +84,7 @@ fn State.step(edit self, next: Instruction, hint: NodeId, block: Block, calls: [
       @stack.truncate(deepest)
       if action.has_result { @stack.push(id) }
     }
+    :jump(_, _) => return false
   }
 
   true

@@ -21,6 +21,13 @@ pub type OperandCount = u8 where it <= max_reach
 // is up to the host.
 pub data Action { number: u8, operand_count: OperandCount, has_result: Bool = false }
 
+// When a jump is taken. One that depends on the top entry pops it.
+pub table When | operand_count: Size {
+  always       | 0
+  if_zero      | 1
+  if_not_zero  | 1
+}
+
 pub type Instruction =
   | push(i32)
   | pick(Depth)  // Copies an entry to the top.
@@ -31,15 +38,17 @@ pub type Instruction =
   | tee(u32)    // Copies the top into a local.
   | compute(Operation)
   | call(Action)
+  | jump(When, i32)  // The offset counts bytes from the jump's end.
 
 // Each case has the offset at which the instruction starts.
-pub type Damaged = unknown_opcode(Size) | truncated(Size)
+pub type Damaged = unknown_opcode(Size) | truncated(Size) | bad_jump(Size)
 
 Damaged is Shown {
   fn text(self) -> Text {
     match self {
       :unknown_opcode(offset) => "byte {offset} isn't an opcode"
       :truncated(offset) => "the instruction at byte {offset} is incomplete"
+      :bad_jump(offset) => "the jump at byte {offset} doesn't land on an instruction"
     }
   }
 }
@@ -52,7 +61,10 @@ const push_opcode = 0x21
 const load_opcode = 0x24
 const store_opcode = 0x27
 const tee_opcode = 0x2a
+const jump_opcode = 0x2d
 const compute_opcode = 0x30
+const jump_if_zero_opcode = 0x46
+const jump_if_not_zero_opcode = 0x49
 const call_opcode = 0x50
 const small_push_opcode = 0x80
 
@@ -68,6 +80,7 @@ pub fn Instruction.reach(self) -> Int {
     :pick(depth) | :roll(depth) => depth + 1
     :compute(operation) => operation.operand_count
     :call(action) => action.operand_count
+    :jump(when, _) => when.operand_count
   }
 }
 
@@ -80,6 +93,7 @@ pub fn Instruction.size(self) -> Int {
     :call(_) => 2
     :push(number) => if is_small(number) { 1 } else { 1 + number_width(number).size }
     :load(local) | :store(local) | :tee(local) => 1 + local_width(local).size
+    :jump(_, offset) => 1 + number_width(offset).size
   }
 }
 
@@ -97,6 +111,8 @@ Instruction is Shown {
       :tee(local) => "tee {local}"
       :compute(operation) => operation.name
       :call(action) => "call {action.number}"
+      :jump(:always, offset) => "jump {offset}"
+      :jump(when, offset) => "jump_{when.name} {offset}"
     }
   }
 }
@@ -120,6 +136,12 @@ table local_width(local: u32) -> Width {
   0..=255      => :byte
   256..=65_535 => :half
   else         => :word
+}
+
+table first_opcode_of(when: When) -> u8 {
+  :always      => jump_opcode
+  :if_zero     => jump_if_zero_opcode
+  :if_not_zero => jump_if_not_zero_opcode
 }
 
 pub fn encode(instructions: [Instruction]) -> List<u8> {
@@ -149,25 +171,33 @@ fn put_instruction(edit bytes: List<u8>, instruction: Instruction) {
       bytes.push(call_opcode + 2 * action.operand_count + u8(action.has_result))
       bytes.push(action.number)
     }
+    :jump(when, offset) => {
+      put_wide(edit bytes, first_opcode_of(when), number_width(offset), u32.wrap(offset))
+    }
   }
 }
 
 inline fn put_wide(edit bytes: List<u8>, first_opcode: u8, width: Width, bits: u32) {
-  require first_opcode < compute_opcode
+  require first_opcode < call_opcode
 
   bytes.push(first_opcode + u8(Int(width)))
   bytes.extend(bits.le_bytes()[..width.size])
 }
 
-pub fn decode(bytes: [u8]) -> List<Instruction> fails Damaged {
+// `starts` has the offset of each instruction, and then that of the code's end.
+pub data Decoded { code: List<Instruction>, starts: List<Size> } where starts.size == code.size + 1
+
+// This doesn't look at where jumps land. `program.load` does.
+pub fn decode(bytes: [u8]) -> Decoded fails Damaged {
   // Decoding undoes encoding.
   claim every code: List<Instruction> {
-    if bytes == bytes_of_all(code) { succeeds and result == code }
+    if bytes == bytes_of_all(code) { succeeds and result.code == code }
   }
 
-  var instructions = List<Instruction>(), input = cursor.new(bytes)
+  var instructions = List<Instruction>(), starts = List<Size>(), input = cursor.new(bytes)
   while not input.is_at_end() {
     decreases input.remaining()
+    invariant starts.size == instructions.size
     invariant every code: List<Instruction> {
       if bytes == bytes_of_all(code) {
         instructions.size <= code.size
@@ -179,9 +209,11 @@ pub fn decode(bytes: [u8]) -> List<Instruction> fails Damaged {
     offset = input.position()
     next = read_instruction(edit input) catch _ { fail :truncated(offset) }
     instructions.push(next else fail :unknown_opcode(offset))
+    starts.push(offset)
   }
 
-  instructions
+  starts.push(bytes.size)
+  Decoded { code: instructions, starts }
 }
 
 fn read_instruction(edit input: Cursor) -> Instruction? {
@@ -200,10 +232,11 @@ fn read_instruction(edit input: Cursor) -> Instruction? {
     _ if opcode < load_opcode => :push(read_number(edit input, Width.all[opcode - push_opcode]))
     _ if opcode < store_opcode => :load(read_local(edit input, Width.all[opcode - load_opcode]))
     _ if opcode < tee_opcode => :store(read_local(edit input, Width.all[opcode - store_opcode]))
-    _ if opcode < compute_opcode => {
-      :tee(read_local(edit input, try Width.all.get(opcode - tee_opcode)))
-    }
-    _ if opcode < call_opcode => :compute(try Operation.all.get(opcode - compute_opcode))
+    _ if opcode < jump_opcode => :tee(read_local(edit input, Width.all[opcode - tee_opcode]))
+    _ if opcode < compute_opcode => read_jump(edit input, :always, opcode)
+    _ if opcode < jump_if_zero_opcode => :compute(try Operation.all.get(opcode - compute_opcode))
+    _ if opcode < jump_if_not_zero_opcode => read_jump(edit input, :if_zero, opcode)
+    _ if opcode < call_opcode => read_jump(edit input, :if_not_zero, opcode)
     _ if opcode < small_push_opcode => {
       shape = u8(opcode - call_opcode)
       operand_count = try OperandCount.of(shape / 2)
@@ -211,6 +244,10 @@ fn read_instruction(edit input: Cursor) -> Instruction? {
     }
     else => :push(i32(opcode - small_push_opcode + lowest_small))
   }
+}
+
+fn read_jump(edit input: Cursor, when: When, opcode: Size) -> Instruction? {
+  :jump(when, read_number(edit input, try Width.all.get(opcode - first_opcode_of(when))))
 }
 
 fn read_number(edit input: Cursor, width: Width) -> i32 {

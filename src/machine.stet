@@ -2,13 +2,14 @@
 
 must only panic explicitly
 
-import ./instruction { Action, Damaged, Instruction, Reach }
+import ./instruction { Action, Damaged, Instruction, Reach, When }
 import ./meaning { Call, MachineState, fresh_state, have_same_answers, locals_needed }
+import ./program as programs
 
 pub data Machine { reach: Reach }
 
 // Each case has the position of the instruction, counting instructions from 0.
-pub type Fault = out_of_reach(Size) | underflow(Size) | unset_local(Size)
+pub type Fault = out_of_reach(Size) | underflow(Size) | unset_local(Size) | too_many_jumps(Size)
 
 Fault is Shown {
   fn text(self) -> Text {
@@ -16,23 +17,26 @@ Fault is Shown {
       :out_of_reach(at) => "instruction {at} reaches deeper than the machine allows"
       :underflow(at) => "instruction {at} reaches below the bottom of the stack"
       :unset_local(at) => "instruction {at} loads a local that has no value"
+      :too_many_jumps(at) => "instruction {at} would exceed the limit on jumps backward"
     }
   }
 }
 
 // Runs bytecode on a stack of inputs, bottom first, and returns the stack that it leaves. The host
 // is given each action and its operands, and its answer is used only if the action has a result.
+// It faults rather than take more than `jump_limit` jumps backward, so every run ends.
 pub fn Machine.run<E>(
   self,
   bytes: [u8],
   inputs: [i32],
   host: fn(Action, [i32]) -> i32 fails E,
+  jump_limit: Size = 1_000_000,
 ) -> List<i32> fails Damaged | Fault | E {
   // Code that runs on the machine in meaning.stet runs here too, with the same calls and stack.
-  claim if instruction.decode(bytes) returns code {
+  claim if programs.load(bytes) returns program {
     every start: MachineState {
       if start.is_fresh(inputs)
-          and meaning.run(code, start, @reach) is some(end)
+          and meaning.run(program.code, start, @reach) is some(end)
           and have_same_answers(host_calls(), start.due) {
         if succeeds {
           result == end.stack and start.due == host_calls() + end.due
@@ -45,14 +49,15 @@ pub fn Machine.run<E>(
 
   // And code that runs here runs there, so this faults wherever that machine does.
   claim if succeeds {
-    code = instruction.decode(bytes)
+    code = programs.load(bytes).code
     meaning.run(code, fresh_state(inputs, locals_needed(code), host_calls()), @reach) is not none
   } except [host]
 
-  code = instruction.decode(bytes)
-  var memory = Memory { stack: inputs }
+  program = programs.load(bytes)
+  code = program.code
+  var memory = Memory { stack: inputs }, at: Size = 0, jumps_left = jump_limit
   spec var made: List<Call> = []
-  for at, next in code {
+  while code.get(at) is some(next) {
     invariant made == host_calls()
 
     // These are the two claims, for the instructions so far.
@@ -81,6 +86,7 @@ pub fn Machine.run<E>(
     }
 
     if next.reach() > @reach { fail Fault.out_of_reach(at) }
+    is_taken = next is :jump(when, _) and memory.meets(when)
     calls = memory.step(next, at, host)
     prove every start: MachineState {
       if start.is_fresh(inputs)
@@ -98,6 +104,17 @@ pub fn Machine.run<E>(
     }
 
     spec made = made + calls
+    target = if is_taken {
+      program.targets.get(at) else panic("a jump has no target")
+    } else {
+      at + 1
+    }
+
+    if target <= at {
+      jumps_left = Size.of(jumps_left - 1) else fail Fault.too_many_jumps(at)
+    }
+
+    at = target
   }
 
   memory.stack
@@ -109,6 +126,14 @@ type Memory { stack: List<i32>, locals: Map<u32, i32> = Map() }
 spec fn Memory.matches(self, state: MachineState) -> Bool {
   @stack == state.stack and every local: u32 {
     @locals.get(local) == if local < state.locals.size { state.locals[local] } else { none }
+  }
+}
+
+fn Memory.meets(self, when: When) -> Bool {
+  match when {
+    :always => true
+    :if_zero => @stack.last() == 0
+    :if_not_zero => @stack.last() != 0
   }
 }
 
@@ -133,7 +158,7 @@ fn Memory.step<E>(
     :push(number) => @stack.push(number)
     :pick(_) => @stack.push(@stack[deepest])
     :roll(_) => @stack.push(@stack.remove(deepest))
-    :drop => @stack.truncate(deepest)
+    :drop | :jump(_, _) => @stack.truncate(deepest)
     :load(local) => @stack.push(@locals.get(local) else fail Fault.unset_local(at))
     :store(local) => @locals[local] = @stack.remove(deepest)
     :tee(local) => @locals[local] = @stack[deepest]

@@ -60,4 +60,40 @@ test "a call that faults never gets to the host, and nor does a later one" {
 test "damaged bytes are refused before any action" {
   expect story_of([0x50, 7, 0x7f]) == "byte 2 isn't an opcode"
   expect story_of([0x50, 7, 0x50]) == "the instruction at byte 2 is incomplete"
+  expect story_of([0x50, 7, 0x2d, 2, 0x2d, 1])
+    == "the jump at byte 4 doesn't land on an instruction"
+}
+
+fn run_bytes(bytes: [u8], inputs: [i32]) -> List<i32> {
+  Machine { reach: 2 }.run(bytes, inputs, (_, _) => 0)
+}
+
+test "a jump that tests the top pops it" {
+  expect run_bytes([0x46, 0x01, 0xa7], [0]) == [] and run_bytes([0x46, 0x01, 0xa7], [5]) == [7]
+  expect run_bytes([0x49, 0x01, 0xa7], [0]) == [7] and run_bytes([0x49, 0x01, 0xa7], [5]) == []
+  expect run_bytes([each(u8(0x46), 0x49), 0x01, 0xa7], []) fails Fault.underflow(0)
+  expect run_bytes([0x2d, 0x00], [4]) == [4] and run_bytes([0x2d, 0x00], []) == []
+}
+
+expect story_of([0x2d, 0xfe]) == "instruction 0 would exceed the limit on jumps backward"
+
+// Counts the top down to 0, so it jumps back one time fewer than that. It also jumps forward.
+const countdown = instruction.encode([
+  :jump(:always, 0),
+  :push(1),
+  :compute(:sub),
+  :pick(0),
+  :jump(:if_not_zero, -7),
+])
+
+test "only a jump backward that's taken counts toward the limit" {
+  limit = each(0, 1, 5)
+  machine = Machine { reach: 2 }
+  expect machine.run(countdown, [i32(limit + 1)], (_, _) => 0, limit) == [0]
+  expect machine.run(countdown, [i32(limit + 2)], (_, _) => 0, limit) fails Fault.too_many_jumps(4)
+}
+
+test "the limit is a million unless it's given" {
+  expect run_bytes(countdown, [1_000_001]) == [0]
+  expect run_bytes(countdown, [1_000_002]) fails Fault.too_many_jumps(4)
 }

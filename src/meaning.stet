@@ -99,7 +99,7 @@ pub spec fn step(next: Instruction, state: MachineState) -> MachineState? {
     :push(number) => MachineState { ..state, stack: stack + [number] }
     :pick(_) => MachineState { ..state, stack: stack + [reached[0]] }
     :roll(_) => MachineState { ..state, stack: beneath + reached[1..] + [reached[0]] }
-    :drop => MachineState { ..state, stack: beneath }
+    :drop | :jump(_, _) => MachineState { ..state, stack: beneath }
     :load(local) => MachineState { ..state, stack: stack + [try try state.locals.get(local)] }
     :store(local) | :tee(local) => {
       if local >= state.locals.size { return none }
@@ -119,8 +119,8 @@ pub spec fn step(next: Instruction, state: MachineState) -> MachineState? {
 // This is kept apart from `Instruction.reach`, so that a slip there fails the proof.
 pub spec fn entries_reached(next: Instruction) -> Int {
   match next {
-    :push(_) | :load(_) => 0
-    :drop | :store(_) | :tee(_) => 1
+    :push(_) | :load(_) | :jump(:always, _) => 0
+    :drop | :store(_) | :tee(_) | :jump(:if_zero | :if_not_zero, _) => 1
     :pick(depth) | :roll(depth) => depth + 1
     :compute(operation) => operation.operand_count
     :call(action) => action.operand_count

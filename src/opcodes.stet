@@ -12,15 +12,22 @@ pub spec fn bytes_of(instruction: Instruction) -> List<u8> {
     :roll(depth) => [u8(0x10 + depth)]
     :drop => [0x20]
     :push(number) if -32 <= number <= 95 => [u8(0xa0 + number)]
-    :push(number) if -0x80 <= number < 0x80 => [0x21, u8.wrap(number)]
-    :push(number) if -0x8000 <= number < 0x8000 => with_two_bytes(0x22, u32.wrap(number))
-    :push(number) => with_four_bytes(0x23, u32.wrap(number))
+    :push(number) => with_signed(0x21, number)
     :load(local) => with_local(0x24, local)
     :store(local) => with_local(0x27, local)
     :tee(local) => with_local(0x2a, local)
     :compute(operation) => [u8(0x30 + Int(operation))]
     :call(action) => [u8(0x50 + 2 * action.operand_count + Int(action.has_result)), action.number]
+    :jump(:always, offset) => with_signed(0x2d, offset)
+    :jump(:if_zero, offset) => with_signed(0x46, offset)
+    :jump(:if_not_zero, offset) => with_signed(0x49, offset)
   }
+}
+
+spec fn with_signed(first_opcode: u8, number: i32) -> List<u8> {
+  if -0x80 <= number < 0x80 { return [first_opcode, u8.wrap(number)] }
+  if -0x8000 <= number < 0x8000 { return with_two_bytes(first_opcode +% 1, u32.wrap(number)) }
+  with_four_bytes(first_opcode +% 2, u32.wrap(number))
 }
 
 spec fn with_local(first_opcode: u8, local: u32) -> List<u8> {

@@ -1,7 +1,7 @@
 // The machine's calculations. Each has an answer for all operands and no side effect, which is what
 // lets the generator reorder them, and leave out those that nothing uses.
 
-// An operation's opcode comes from its position here, so add new ones at the end.
+// An operation's opcode comes from its position here, and the jumps' opcodes follow the last one's.
 pub table Operation | operand_count: Size {
   neg               | 1
   abs               | 1

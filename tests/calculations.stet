@@ -66,6 +66,7 @@ fn carried_out(edit terms: Terms, code: [Instruction], inputs: [Int]) -> List<In
       :pick(_) => stack.extend(reached + reached[..1])
       :roll(_) => stack.extend(reached[1..] + reached[..1])
       :drop => {}
+      :jump(_, _) => panic("a straight-line program's code has a jump")
       :load(local) => stack.push(locals[local])
       :store(local) | :tee(local) => {
         locals[local] = reached[0]
