@@ -18,10 +18,9 @@ import ./src/plain_meaning { plain_code }
 import ./src/program
 import ./src/source
 
-pub type When = instruction.When
-
 pub type Block = blocks.Block
 pub type Value = blocks.Value
+pub type Condition = blocks.Condition
 pub type Operation = operation.Operation
 pub type Action = instruction.Action
 pub type OperandCount = instruction.OperandCount
@@ -35,6 +34,7 @@ pub type Fault = machines.Fault
 
 pub type Instruction = instruction.Instruction
 pub type Depth = instruction.Depth
+pub type When = instruction.When
 pub type Damaged = instruction.Damaged
 
 // `local_count` is how many locals the code needs, and `plain_size` is the length of what
@@ -102,6 +102,8 @@ pub fn compile_plain(block: Block, machine: Machine) -> List<u8> fails TooManyOp
 pub fn disassemble(bytes: [u8]) -> List<Instruction> fails Damaged { program.load(bytes).code }
 
 fn check_fits(block: Block, machine: Machine) {
+  require block.is_complete()
+
   operand_count = block.reach_needed()
   if operand_count > machine.reach { fail TooManyOperands { operand_count, reach: machine.reach } }
 }

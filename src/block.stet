@@ -1,4 +1,8 @@
-// A block of straight-line, register-style code, which is what the generator compiles.
+// A block of register-style code, which is what the generator compiles.
+//
+// It's a list of straight-line segments, in the order that they were written. An `if` is a segment
+// that ends with a test, two arms, and a segment that both arms go to. A `while` is a segment that
+// only has a test, a body that goes back to it, and a segment for when the test fails.
 
 import splitmix
 import ./instruction { Action, Instruction }
@@ -7,12 +11,36 @@ import ./operation { Operation }
 // A position in a block's `nodes`.
 pub type NodeId = Size
 
-pub type Kind = input | constant(i32) | compute(Operation) | call(Action)
-pub data Node { kind: Kind, operands: List<NodeId> = [] }
+// A position in a block's `segments`.
+pub type SegmentId = Size
+
+// A carried value is given to its segment by whichever one goes there.
+pub type Kind = input | carried | constant(i32) | compute(Operation) | call(Action)
+pub data Node { kind: Kind, operands: List<NodeId> = [], segment: SegmentId }
+
+pub type Exit =
+  | finish
+  | test(NodeId, SegmentId)  // Goes to this segment if the value is 0, and otherwise to the next.
+  | go_to(SegmentId, List<NodeId>)  // Has a value for each that the segment carries.
+
+// A segment's inputs or carried values are the nodes from `start` up to `body`, and its constants
+// and statements run from there up to `end`. Its `controller` has the test of the innermost `if`
+// or `while` that it's inside.
+pub data Segment {
+  start: NodeId,
+  body: NodeId,
+  end: NodeId,
+  controller: SegmentId?,
+  exit: Exit = :finish,
+}
+
+// An arm or a loop's body that hasn't been ended yet. A second arm has its first segment, and the
+// others have their condition.
+type Open = first_arm(NodeId) | second_arm(SegmentId) | loop_body(NodeId)
 
 pub fn Kind.operand_count(self) -> Int {
   match self {
-    :input | :constant(_) => 0
+    :input | :carried | :constant(_) => 0
     :compute(operation) => operation.operand_count
     :call(action) => action.operand_count
   }
@@ -22,25 +50,29 @@ pub fn Kind.has_result(self) -> Bool {
   if self is :call(action) { action.has_result } else { true }
 }
 
-// Returns the instruction for a statement. Inputs and constants aren't statements.
+// Returns the instruction for a statement. Only calculations and actions are statements.
 pub fn Kind.instruction(self) -> Instruction? {
   match self {
-    :input | :constant(_) => none
+    :input | :carried | :constant(_) => none
     :compute(operation) => :compute(operation)
     :call(action) => :call(action)
   }
 }
 
 // An input, a constant or a temporary. Use it only with the block that it came from, or a
-// later copy of that.
+// later copy of that, and only inside the arm or loop that made it.
 pub type Value { id: NodeId, fingerprint: u64 }
+
+// What a loop reads before each pass: the value that it carries at a position, or one that never
+// changes.
+pub type Condition = carried(Size) | fixed(Value)
 
 // The node that a value stands for.
 pub spec fn Value.node(self) -> NodeId { @id }
 
 // The node that records a statement.
-pub spec fn node_for(kind: Kind, operands: [Value]) -> Node {
-  Node { kind, operands: operands.map(value => value.node()) }
+internal spec fn Block.node_for(self, kind: Kind, operands: [Value]) -> Node {
+  Node { kind, operands: operands.map(value => value.node()), segment: @segments.size - 1 }
 }
 
 pub type Block {
@@ -48,10 +80,15 @@ pub type Block {
   // The inputs come first, and then the rest in the order that they were written.
   internal readonly nodes: List<Node>,
   internal readonly outputs: List<NodeId> = [],
+  internal readonly segments: List<Segment>,
+  // The innermost is last.
+  open: List<Open> = [],
   constants: Map<i32, NodeId> = Map(),
   // For each node, a hash of the block up to there. A block can be copied and has no identity, so
   // this is what tells its values from another block's.
   fingerprints: List<u64>,
+  // A hash of the exits so far, which goes into each fingerprint.
+  exits_hash: u64 = 0,
 }
   // Each statement has all its operands, and they come before it, so any block can be evaluated.
   claim every id, node in @nodes {
@@ -62,10 +99,11 @@ pub type Block {
   claim every output in @outputs { output < @nodes.size }
   claim @input_count <= @nodes.size
   claim @fingerprints.size == @nodes.size
+  claim not @segments.is_empty()
   claim every id, node in @nodes { (node.kind is :input) == (id < @input_count) }
   claim every number, id in @constants { id < @nodes.size and @nodes[id].kind == :constant(number) }
 
-  // Nothing that's been recorded is ever changed, apart from the promise.
+  // Nothing that's been recorded is ever changed, apart from the promise and the segments.
   claim every method {
     @input_count == old @input_count and (old @nodes).is_prefix_of(@nodes)
   }
@@ -79,7 +117,8 @@ pub fn Block.new(input_count: Size) -> Block {
 
   Block {
     input_count,
-    nodes: List.filled(input_count, Node { kind: :input }),
+    nodes: List.filled(input_count, Node { kind: :input, segment: 0 }),
+    segments: [Segment { start: 0, body: input_count, end: input_count, controller: none }],
     fingerprints: List.filled(input_count, u64(input_count)),
   }
 }
@@ -95,9 +134,9 @@ pub fn Block.input(self, position: Size) -> Value {
 // Equal constants share a node, so that a long one can be pushed once and then copied.
 pub fn Block.constant(edit self, number: i32) -> Value {
   claim @nodes.get(result.node())?.kind == :constant(number)
-  claim @nodes == old @nodes or @nodes == old @nodes + [node_for(:constant(number), [])]
+  claim @nodes == old @nodes or @nodes == old @nodes + [@node_for(:constant(number), [])]
 
-  if @constants.get(number) is some(id) { return @value_at(id) }
+  if @constants.get(number) is some(id) and @is_in_scope(id, @current()) { return @value_at(id) }
   value = @add(:constant(number), [])
   @constants[number] = value.id
   value
@@ -106,7 +145,7 @@ pub fn Block.constant(edit self, number: i32) -> Value {
 // Adds a calculation. It may be moved, or left out if nothing needs its result.
 pub fn Block.compute(edit self, operation: Operation, operands: [Value]) -> Value {
   require operands.size == operation.operand_count
-  claim @nodes == old @nodes + [node_for(:compute(operation), operands)]
+  claim @nodes == old @nodes + [@node_for(:compute(operation), operands)]
   claim result.node() == old @nodes.size
 
   @add(:compute(operation), operands)
@@ -115,7 +154,7 @@ pub fn Block.compute(edit self, operation: Operation, operands: [Value]) -> Valu
 // Adds an action, and returns its result.
 pub fn Block.ask(edit self, action: Action, operands: [Value]) -> Value {
   require action.has_result, operands.size == action.operand_count
-  claim @nodes == old @nodes + [node_for(:call(action), operands)]
+  claim @nodes == old @nodes + [@node_for(:call(action), operands)]
   claim result.node() == old @nodes.size
 
   @add(:call(action), operands)
@@ -124,17 +163,81 @@ pub fn Block.ask(edit self, action: Action, operands: [Value]) -> Value {
 // Adds an action, and discards its result if it has one.
 pub fn Block.perform(edit self, action: Action, operands: [Value]) {
   require operands.size == action.operand_count
-  claim @nodes == old @nodes + [node_for(:call(action), operands)]
+  claim @nodes == old @nodes + [@node_for(:call(action), operands)]
 
   _ = @add(:call(action), operands)
 }
 
+// Starts the arm that runs if the condition isn't 0.
+pub fn Block.begin_if(edit self, condition: Value) {
+  test = @current()
+  @open.push(:first_arm(@ids_of([condition], test)[0]))
+  _ = @begin_segment(test, 0)
+}
+
+// Ends an `if`'s first arm, and starts the one that runs otherwise.
+pub fn Block.begin_else(edit self) {
+  some(:first_arm(condition)) = @open.pop() else panic("no first arm is open")
+  (test, otherwise) = (@innermost_test(), @segments.size)
+  @set_exit(test, :test(condition, otherwise))
+  @open.push(:second_arm(otherwise))
+  _ = @begin_segment(test, 0)
+}
+
+// Ends an `if`, with or without a second arm. For each pair, it returns a value that's the first if
+// the first arm ran, and otherwise the second.
+pub fn Block.end_if(edit self, carried: [(Value, Value)] = []) -> ignorable List<Value> {
+  if @open.last() is some(:first_arm(_)) { @begin_else() }
+  some(:second_arm(otherwise)) = @open.pop() else panic("no `if` is open")
+  (first, second, after) = (otherwise - 1, @current(), @segments.size)
+  @set_exit(first, :go_to(after, @ids_of(carried.map(pair => pair.0), first)))
+  @set_exit(second, :go_to(after, @ids_of(carried.map(pair => pair.1), second)))
+  @begin_segment(@segments[@innermost_test()].controller, carried.size)
+}
+
+// Starts a loop that repeats while the condition isn't 0, and returns the values that it carries.
+// They start as `initial`, and are still there after the loop, as its last pass left them.
+pub fn Block.begin_while(
+  edit self,
+  condition: Condition,
+  initial: [Value] = [],
+) -> ignorable List<Value> {
+  (before, test) = (@current(), @segments.size)
+  @set_exit(before, :go_to(test, @ids_of(initial, before)))
+  carried = @begin_segment(@segments[before].controller, initial.size)
+  tested = match condition {
+    :carried(position) => carried[position]
+    :fixed(value) => value
+  }
+
+  @open.push(:loop_body(@ids_of([tested], test)[0]))
+  _ = @begin_segment(test, 0)
+  carried
+}
+
+// Ends a loop, and says what each value that it carries becomes at the end of a pass.
+pub fn Block.end_while(edit self, next: [Value] = []) {
+  some(:loop_body(condition)) = @open.pop() else panic("no loop is open")
+  (test, last) = (@innermost_test(), @current())
+  if next.size != @segments[test].body - @segments[test].start {
+    panic("a loop needs a next value for each that it carries")
+  }
+
+  @set_exit(last, :go_to(test, @ids_of(next, last)))
+  @set_exit(test, :test(condition, @segments.size))
+  _ = @begin_segment(@segments[test].controller, 0)
+}
+
+// Returns whether every `if` and `while` has been ended.
+pub fn Block.is_complete(self) -> Bool { @open.is_empty() }
+
 // Says what the block leaves on the stack in place of its inputs, bottom first. This replaces any
 // earlier promise.
 pub fn Block.promise(edit self, outputs: [Value]) {
+  require @is_complete()
   claim @outputs == outputs.map(value => value.node()) and @nodes == old @nodes
 
-  @outputs = @ids_of(outputs)
+  @outputs = @ids_of(outputs, @current())
 }
 
 // Returns the least reach that a machine needs to run the block, which is the most operands that
@@ -148,27 +251,68 @@ pub fn Block.reach_needed(self) -> Int {
   needed
 }
 
+// Returns the first segment after the arm or body that holds this one, where its values go out of
+// scope. If that hasn't ended, it's the number of segments.
+internal fn Block.scope_end(self, segment: SegmentId) -> SegmentId {
+  test = @segments[segment].controller else return @segments.size
+  :test(_, otherwise) = @segments[test].exit else return @segments.size
+  if segment < otherwise { return otherwise }
+  if @segments[otherwise - 1].exit is :go_to(after, _) { after } else { @segments.size }
+}
+
+fn Block.is_in_scope(self, id: NodeId, segment: SegmentId) -> Bool {
+  @nodes[id].segment <= segment < @scope_end(@nodes[id].segment)
+}
+
+fn Block.current(self) -> SegmentId { @segments.size - 1 }
+
+fn Block.innermost_test(self) -> SegmentId {
+  @segments[@current()].controller else panic("an open arm or body has a test")
+}
+
+// Returns the values that the new segment carries.
+fn Block.begin_segment(edit self, controller: SegmentId?, carried_count: Size) -> List<Value> {
+  start = @nodes.size
+  @segments.push(Segment { start, body: start + carried_count, end: start, controller })
+  List.filled_by(carried_count, _ => @add(:carried, []))
+}
+
+fn Block.set_exit(edit self, segment: SegmentId, take exit: Exit) {
+  parts: List<Size> = match exit {
+    :finish => []
+    :test(condition, otherwise) => [0, segment, otherwise, condition]
+    :go_to(target, values) => [1 + values.size, segment, target] + values
+  }
+
+  for part in parts { @exits_hash = mixed(@exits_hash, part) }
+  @segments[segment].exit = exit
+}
+
 fn Block.add(edit self, kind: Kind, operands: [Value]) -> Value {
   proved require kind is not :input and operands.size == kind.operand_count()
 
-  node = Node { kind, operands: @ids_of(operands) }
-  @fingerprints.push(node.fingerprint_after(@fingerprints.last() else 0))
+  segment = @current()
+  node = Node { kind, operands: @ids_of(operands, segment), segment }
+  @fingerprints.push(node.fingerprint_after((@fingerprints.last() else 0) +% @exits_hash))
   @nodes.push(node)
+  @segments[segment].end = @nodes.size
   @value_at(@nodes.size - 1)
 }
 
 fn Block.value_at(self, id: NodeId) -> Value { Value { id, fingerprint: @fingerprints[id] } }
 
-fn Block.ids_of(self, values: [Value]) -> List<NodeId> {
+// Returns the nodes of some values that are used in a segment.
+fn Block.ids_of(self, values: [Value], segment: SegmentId) -> List<NodeId> {
   require values.all(value => value.id < @nodes.size and @nodes[value.id].kind.has_result())
   require values.all(value => value == @value_at(value.id))
+  require values.all(value => @is_in_scope(value.id, segment))
 
   values.map(value => value.id)
 }
 
 fn Node.fingerprint_after(self, earlier: u64) -> u64 {
   parts: [Int; 3] = match @kind {
-    :input => [0, 0, 0]
+    :input | :carried => [0, 0, 0]
     :constant(number) => [1, number, 0]
     :compute(operation) => [2, Int(operation), 0]
     :call(action) => [3 + Int(action.has_result), action.number, action.operand_count]

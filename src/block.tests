@@ -32,6 +32,87 @@ test "misusing the builder is a panic" {
   expect tasks.isolated(() => commit(misuse)) fails tasks.StopReport { reason: :panic, .. }
 }
 
+type NestingMisuse =
+  | stray_else
+  | second_else
+  | else_in_loop
+  | stray_end
+  | end_loop_as_if
+  | end_if_as_loop
+  | promise_inside
+  | missing_condition
+  | too_few_next_values
+  | carry_from_other_arm
+
+fn nest_wrongly(misuse: NestingMisuse) {
+  var flat = Block.new(1), in_if = Block.new(1), in_loop = Block.new(1)
+  input = flat.input(0)
+  in_if.begin_if(input)
+  in_loop.begin_while(:carried(0), [input])
+  match misuse {
+    :stray_else => flat.begin_else()
+    :second_else => for _ in 0..2 { in_if.begin_else() }
+    :else_in_loop => in_loop.begin_else()
+    :stray_end => flat.end_if()
+    :end_loop_as_if => in_loop.end_if()
+    :end_if_as_loop => in_if.end_while([input])
+    :promise_inside => in_if.promise([input])
+    :missing_condition => flat.begin_while(:carried(1), [input])
+    :too_few_next_values => in_loop.end_while()
+    :carry_from_other_arm => {
+      in_if.begin_else()
+      second = in_if.compute(:neg, [input])
+      in_if.end_if([(second, second)])
+    }
+  }
+}
+
+test "so is nesting wrongly" {
+  misuse = each(NestingMisuse.all)
+  sim.allow_panics(1)
+  expect tasks.isolated(() => nest_wrongly(misuse)) fails tasks.StopReport { reason: :panic, .. }
+}
+
+test "a value can't be used outside its arm, unless it's carried out" {
+  purpose = each(Purpose.all)
+  var block = Block.new(1)
+  block.begin_if(block.input(0))
+  first = block.compute(:neg, [block.input(0)])
+  five = block.constant(5)
+  block.begin_else()
+  expect is_refused(block, first, purpose)
+
+  second = block.compute(:abs, [block.input(0)])
+  carried = block.end_if([(first, second)])
+  expect [first, five, second].all(value => is_refused(block, value, purpose))
+
+  five_again = block.constant(5)
+  expect not [carried[0], five_again, block.input(0)].any(
+    value => is_refused(block, value, purpose)
+  )
+}
+
+test "or outside its loop" {
+  purpose = each(Purpose.all)
+  var block = Block.new(1)
+  carried = block.begin_while(:carried(0), [block.input(0)])
+  next = block.compute(:invert, carried)
+  block.end_while([next])
+  expect is_refused(block, next, purpose) and not is_refused(block, carried[0], purpose)
+}
+
+test "a carried value isn't taken for one that another block carries from elsewhere" {
+  var first = Block.new(2), second = Block.new(2)
+  (a, b) = (first.input(0), first.input(1))
+  first.begin_if(a)
+  carried = first.end_if([(a, b)])
+  condition = each(a, b)
+  pair = (each(a, b), each(a, b))
+  second.begin_if(condition)
+  second.end_if([pair])
+  expect is_refused(second, carried[0], :promise) == (condition != a or pair != (a, b))
+}
+
 test "a value from another block isn't taken for the one in the same position" {
   var first = Block.new(0), second = Block.new(0)
   five = first.constant(5)

@@ -42,7 +42,7 @@ spec fn next_number(
   calls: [Call],
 ) -> i32 {
   match node.kind {
-    :input => number_of(earlier.size, inputs)
+    :input | :carried => number_of(earlier.size, inputs)
     :constant(number) => number
     :compute(operation) => if node.operands.size == operation.operand_count {
       operation.apply(numbers_of(node.operands, numbers))

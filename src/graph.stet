@@ -85,7 +85,7 @@ fn count_uses(block: Block) -> List<Size> {
 
 fn has_to_run(kind: Kind, use_count: Size) -> Bool {
   match kind {
-    :input | :constant(_) => false
+    :input | :carried | :constant(_) => false
     :compute(_) => use_count > 0
     :call(_) => true
   }

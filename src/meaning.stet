@@ -24,7 +24,7 @@ pub spec fn is_evaluation(numbers: [i32], block: Block) -> Bool {
 
 pub spec fn can_have(node: Node, number: i32, numbers: [i32]) -> Bool {
   match node.kind {
-    :input | :call(_) => true
+    :input | :carried | :call(_) => true
     :constant(written) => number == written
     :compute(operation) => if node.operands.size == operation.operand_count {
       number == operation.apply(numbers_of(node.operands, numbers))

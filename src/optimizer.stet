@@ -73,7 +73,7 @@ fn lower_bound(graph: Graph) -> Int {
   graph.nodes.sum(vertex => {
     upkeep = if vertex.kind.has_result() { (vertex.use_count - 1).abs() } else { 0 }
     match vertex.kind {
-      :input => upkeep
+      :input | :carried => upkeep
       :constant(_) | :compute(_) if vertex.use_count == 0 => 0
       :constant(number) => Instruction.push(number).size() + upkeep
       :compute(operation) => Instruction.compute(operation).size() + upkeep

@@ -22,7 +22,7 @@ pub spec fn statement_code(nodes: [Node], id: Int) -> List<Instruction> {
   operands = fetches(nodes, node.operands)
   save = Instruction.store(local_of(nodes, id))
   match node.kind {
-    :input | :constant(_) => []
+    :input | :carried | :constant(_) => []
     :compute(operation) => operands + [Instruction.compute(operation), save]
     :call(action) if action.has_result => operands + [Instruction.call(action), save]
     :call(action) => operands + [Instruction.call(action)]
@@ -49,7 +49,7 @@ pub spec fn local_of(nodes: [Node], id: Int) -> u32 {
 
 pub spec fn needs_local(node: Node) -> Bool {
   match node.kind {
-    :input | :compute(_) => true
+    :input | :carried | :compute(_) => true
     :constant(_) => false
     :call(action) => action.has_result
   }
