@@ -1,6 +1,6 @@
 // Reads a block from text with named temporaries. README.md has the syntax.
 
-import ./block { Block, Value }
+import ./block { Block, Condition, Value }
 import ./instruction { Action }
 import ./operation { Operation }
 
@@ -16,6 +16,10 @@ pub type Mistake =
   | unknown_action(Text)
   | no_result(Text)
   | needs_operands(Int)
+  | stray_else
+  | stray_end
+  | outputs_inside
+  | missing_end
 
 Mistake is Shown {
   fn text(self) -> Text {
@@ -31,6 +35,10 @@ Mistake is Shown {
       :unknown_action(name) => "there's no action named {name}"
       :no_result(name) => "{name} has no result to assign"
       :needs_operands(count) => "expected {count.with_noun("operand")}"
+      :stray_else => "an else has to follow the first arm of an if"
+      :stray_end => "there's no if or while to end"
+      :outputs_inside => "the outputs can't be inside an if or a while"
+      :missing_end => "this if or while has no end"
     }
   }
 }
@@ -43,25 +51,84 @@ ParseError is Shown {
 
 type Section = start | body | end
 
-// `names` has the value that each name was given last.
-type Reader { block: Block, names: Map<Text, Value> = Map(), section: Section = :start }
+type Part =
+  | first_arm
+  | second_arm(Map<Text, Value>)  // Has what the first arm assigned.
+  | loop_body(List<Text>)         // Has the names that the loop carries.
+
+// An `if` or a `while` that hasn't ended. For each name that its current part has assigned,
+// `replaced` has the value from before that part, if there was one.
+type Open { line_number: Int, part: Part, replaced: Map<Text, Value?> = Map() }
+
+type Reader {
+  block: Block,
+  // The value that each name was given last, on the way to this line.
+  names: Map<Text, Value> = Map(),
+  section: Section = :start,
+  // The innermost is last.
+  open: List<Open> = [],
+  // The names that each loop may have to carry, by its line.
+  reassigned: Map<Int, Set<Text>>,
+}
 
 pub fn parse(text: Str, actions: Map<Text, Action>) -> Block fails ParseError {
   // `lines` doesn't split at a lone CR, so a comment would hide the statements after one.
   normalized = text.replace("\r\n", "\n").replace("\r", "\n")
-  var reader = Reader { block: Block.new(0) }
-  for index, line in normalized.lines() {
-    words = line.cut('#').0.words().list()
+  lines = normalized.lines()
+  var reader = Reader { block: Block.new(0), reassigned: reassigned_in_loops(lines) }
+  for index, line in lines {
+    words = words_of(line)
     if words.is_empty() { continue }
-    reader.read_line(words, actions) catch mistake {
+    reader.read_line(words, index + 1, actions) catch mistake {
       fail ParseError { line_number: index + 1, mistake }
     }
+  }
+
+  if reader.open.last() is some(open) {
+    fail ParseError { line_number: open.line_number, mistake: :missing_end }
   }
 
   reader.block
 }
 
-fn Reader.read_line(edit self, words: [Str], actions: Map<Text, Action>) fails Mistake {
+fn words_of(line: Str) -> List<Str> { line.cut('#').0.words().list() }
+
+// A loop has to say what it carries before its body is read. So this looks ahead, and finds the
+// names that are assigned both before each loop and inside it. It leaves mistakes to the reader.
+fn reassigned_in_loops(lines: [Str]) -> Map<Int, Set<Text>> {
+  var found = Map<Int, Set<Text>>()
+  if not lines.any(line => line.contains("while")) { return found }
+
+  // Each open loop has its line, and the names that were first assigned in it.
+  var loops = List<(Int, List<Str>)>(), openers = List<Str>(), first_lines = Map<Text, Int>()
+  for index, line in lines {
+    words = words_of(line)
+    match words {
+      [name, "=", _, ..] => if first_lines.get(name) is some(first_line) {
+        for (start, _) in reverse loops {
+          if start < first_line or not found.get_or_insert(start, Set()).add(name) { break }
+        }
+      } else {
+        first_lines[name] = index + 1
+        if not loops.is_empty() { loops[loops.size - 1].1.push(name) }
+      }
+      ["inputs", ..] => for name in words[1..] { _ = first_lines.get_or_insert(name, index + 1) }
+      ["if" | "while", ..] => {
+        openers.push(words[0])
+        if words[0] == "while" { loops.push((index + 1, [])) }
+      }
+      ["end", ..] => if openers.pop() == "while" and loops.pop() is some((_, names)) {
+        for name in names { _ = first_lines.swap_remove(name) }
+      }
+      else => {}
+    }
+  }
+
+  found
+}
+
+fn Reader.read_line(edit self, words: [Str], line_number: Int, actions: Map<Text, Action>)
+    fails Mistake {
   if @section == :end { fail :after_outputs }
   is_first = replace(edit @section, :body) == :start
   match words {
@@ -76,7 +143,18 @@ fn Reader.read_line(edit self, words: [Str], actions: Map<Text, Action>) fails M
     }
     ["inputs", ..] if is_first => @read_inputs(words[1..])
     ["inputs", ..] => fail :late_inputs
+    ["if", ..] => {
+      condition = @read_operands(words[1..], 1)[0]
+      @block.begin_if(condition)
+      @open.push(Open { line_number, part: :first_arm })
+    }
+    ["while", condition] => @read_while(condition, line_number)
+    ["while", ..] => fail :needs_operands(1)
+    ["else"] => @read_else()
+    ["end"] => @read_end()
+    ["else" | "end", ..] => fail :needs_operands(0)
     ["outputs", ..] => {
+      if not @open.is_empty() { fail :outputs_inside }
       outputs = @read_values(words[1..])
       @block.promise(outputs)
       @section = :end
@@ -91,6 +169,60 @@ fn Reader.read_inputs(edit self, names: [Str]) fails Mistake {
     if @names.has(name) { fail :repeated_input(name) }
     @assign(name, @block.input(position))
   }
+}
+
+fn Reader.read_while(edit self, word: Str, line_number: Int) fails Mistake {
+  value = @read_value(word)
+  reassigned = @reassigned.swap_remove(line_number) else Set()
+  carried = reassigned.keys().filter(name => @names.has(name))
+  position = carried.find_where(name => name == word)
+  condition: Condition = if position is some(at) { :carried(at) } else { :fixed(value) }
+  initial = carried.map(name => @names[name])
+  values = @block.begin_while(condition, initial)
+  for at, name in carried { @assign(name, values[at]) }
+  @open.push(Open { line_number, part: :loop_body(carried) })
+}
+
+fn Reader.read_else(edit self) fails Mistake {
+  open = @open.pop() else fail :stray_else
+  if open.part is not :first_arm { fail :stray_else }
+  assigned = @undo(open.replaced)
+  @block.begin_else()
+  @open.push(Open { line_number: open.line_number, part: :second_arm(assigned) })
+}
+
+fn Reader.read_end(edit self) fails Mistake {
+  open = @open.pop() else fail :stray_end
+  assigned = @undo(open.replaced)
+  match open.part {
+    :first_arm => @end_if(assigned, Map())
+    :second_arm(first) => @end_if(first, assigned)
+    :loop_body(carried) => @block.end_while(carried.map(name => assigned[name]))
+  }
+}
+
+// Carries each name that either arm assigned, if both leave it with a value.
+fn Reader.end_if(edit self, first: Map<Text, Value>, second: Map<Text, Value>) fails Mistake {
+  var carried = Map<Text, (Value, Value)>()
+  for name in first.keys() + second.keys() {
+    after_first = first.get(name) else @names.get(name) else continue
+    after_second = second.get(name) else @names.get(name) else continue
+    carried[name] = (after_first, after_second)
+  }
+
+  values = @block.end_if(carried.values())
+  for at, name in carried.keys() { @assign(name, values[at]) }
+}
+
+// Puts the names back as they were before a part, and returns what that part had assigned.
+fn Reader.undo(edit self, replaced: Map<Text, Value?>) -> Map<Text, Value> {
+  var assigned = Map<Text, Value>()
+  for name, earlier in replaced {
+    assigned[name] = @names[name]
+    if earlier is some(value) { @names[name] = value } else { _ = @names.swap_remove(name) }
+  }
+
+  assigned
 }
 
 fn Reader.read_expression(edit self, words: [Str], actions: Map<Text, Action>) -> Value
@@ -130,7 +262,10 @@ fn Reader.read_value(edit self, word: Str) -> Value fails Mistake {
 
 fn Reader.assign(edit self, name: Str, value: Value) fails Mistake {
   if not is_name(name) { fail :bad_name(name) }
-  @names[name] = value
+  earlier = @names.put(name, value)
+  if not @open.is_empty() {
+    _ = @open[@open.size - 1].replaced.get_or_insert(name, earlier)
+  }
 }
 
 fn is_name(word: Str) -> Bool {

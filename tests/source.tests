@@ -62,6 +62,42 @@ test "a mistake is reported with its line" {
   expect complaint("call emit") == "line 1: expected 1 operand"
 }
 
+// A semicolon stands for a line break.
+fn complaint_about(lines: Str) -> Text { complaint(lines.replace(";", "\n")) }
+
+test "so is a mistake in the nesting" {
+  stray_else = "an else has to follow the first arm of an if"
+  expect complaint_about("else") == "line 1: {stray_else}"
+  expect complaint_about("if 1; else; else; end") == "line 3: {stray_else}"
+  expect complaint_about("while 0; else; end") == "line 2: {stray_else}"
+  expect complaint_about("if 1; while 0; else; end; end") == "line 3: {stray_else}"
+  expect complaint_about("end") == "line 1: there's no if or while to end"
+  expect complaint_about("{each("if", "while")} 1; outputs 1; end")
+    == "line 2: the outputs can't be inside an if or a while"
+  expect complaint_about("if 1; inputs x; end") == "line 2: the inputs have to come first"
+  expect complaint_about("{each("if", "while")} {each("", "1 2")}; end")
+    == "line 1: expected 1 operand"
+  expect complaint_about("if 1; {each("else", "end")} if; end") == "line 2: expected 0 operands"
+}
+
+test "text that stops early is a mistake at the innermost open if or while" {
+  expect complaint_about("if 1; while 0; x = 1") == "line 2: this if or while has no end"
+  expect complaint_about("if 1; while 0; end; else") == "line 1: this if or while has no end"
+}
+
+test "a name needs a value on every path, whatever the conditions are" {
+  expect complaint_about("while 1; x = 1; end; outputs x") == "line 4: x has no value yet"
+  expect complaint_about("while x; x = 1; end") == "line 1: x has no value yet"
+  expect complaint_about("while 1; y = x; x = 1; end") == "line 2: x has no value yet"
+  expect complaint_about("if 1; x = 1; end; outputs x") == "line 4: x has no value yet"
+  expect complaint_about("if 0; else; x = 1; end; outputs x") == "line 5: x has no value yet"
+  expect complaint_about("if 1; x = 1; else; y = x; end") == "line 4: x has no value yet"
+  expect complaint_about("if 1; x = 1; end; while 1; x = 2; end; outputs x")
+    == "line 7: x has no value yet"
+  expect complaint_about("if 1; x = 1; else; if 1; x = 2; else; x = 3; end; end; outputs x")
+    == "accepted"
+}
+
 const vocabulary: List<Text> = [
   "\n", "\nx =", "\ncall", "inputs", "outputs", "call", "emit", "size", "add", "neg", "x", "=", "1",
   "#",
