@@ -77,9 +77,9 @@ pub fn compile(block: Block, machine: Machine, effort: Effort = :normal) -> Byte
   }
 
   check_fits(block, machine)
-  plain_size = listing.size(plain.translate(block))
+  plain_size = listing.size(plain.translate(block).lines)
   optimized = optimizer.translate(block, machine.reach, effort)
-  fallback = plain.translate(block, left_out: graph.unused_calculations(block))
+  fallback = plain.translate(block, left_out: graph.unused_calculations(block)).lines
   lines = listing.shorter(optimized, fallback)
   bytes = encode_checked(block, machine, lines)
   Bytecode { bytes, local_count: listing.local_count(lines), plain_size }
@@ -95,7 +95,7 @@ pub fn compile_plain(block: Block, machine: Machine) -> List<u8> fails TooManyOp
   claim if succeeds { result == bytes_of_all(plain_code(block)) }
 
   check_fits(block, machine)
-  encode_checked(block, machine, plain.translate(block))
+  encode_checked(block, machine, plain.translate(block).lines)
 }
 
 // Returns the instructions in some bytecode. Each prints as its name, as in "pick 2".

@@ -251,6 +251,10 @@ pub fn Block.reach_needed(self) -> Int {
   needed
 }
 
+internal fn Block.is_straight(self) -> Bool { @segments.size == 1 }
+
+internal fn Block.inputs(self) -> List<NodeId> { List.filled_by(@input_count, id => id) }
+
 // Returns the first segment after the arm or body that holds this one, where its values go out of
 // scope. If that hasn't ended, it's the number of segments.
 internal fn Block.scope_end(self, segment: SegmentId) -> SegmentId {

@@ -1,41 +1,62 @@
 // The plain version of a block, which is the size to beat. It keeps the statements in order, gives
-// each input and temporary a local of its own, and pushes each constant where it's used.
+// each input, temporary and carried value a local of its own, and pushes each constant where it's
+// used.
 
-import ./block { Block, NodeId }
-import ./listing { Line, code_of }
+import ./block { Block, Node, NodeId, SegmentId }
+import ./linker { Jump, Piece }
+import ./listing { Line, Listing, code_of }
 import ./opcodes { bytes_of, bytes_of_all }
 import ./plain_meaning {
   fetch, fetches, local_of, needs_local, plain_code, saved_inputs, statement_code,
 }
 
 // The statements in `left_out` are skipped, and take no locals.
-pub fn translate(block: Block, left_out: Set<NodeId> = Set()) -> List<Line> {
-  claim if left_out.is_empty() { code_of(result) == plain_code(block) }
-  claim bytes_of_all(code_of(result)).size <= bytes_of_all(plain_code(block)).size
+pub fn translate(block: Block, left_out: Set<NodeId> = Set()) -> Listing {
+  claim if block.is_straight() and left_out.is_empty() {
+    code_of(result.lines) == plain_code(block)
+  }
+
+  claim if block.is_straight() {
+    bytes_of_all(code_of(result.lines)).size <= bytes_of_all(plain_code(block)).size
+  }
 
   locals = number_locals(block, left_out)
+  var pieces = List<Piece>()
+  for id in 0..block.segments.size { pieces.push(piece_for(block, locals, left_out, id)) }
+  own_locals = List<u32?>.filled_by(block.nodes.size, id => {
+    if takes_local(block.nodes[id]) and not left_out.has(id) { locals[id] } else { none }
+  })
+
+  linker.link(block, pieces, own_locals)
+}
+
+fn piece_for(block: Block, locals: [u32], left_out: Set<NodeId>, id: SegmentId) -> Piece {
+  segment = block.segments[id]
+  stack = if id == 0 { block.inputs() } else { [] }
   var lines = List<Line>()
-  for id in reverse 0..block.input_count {
-    spec whole = saved_inputs(block)[..block.input_count - id]
-
-    invariant if left_out.is_empty() { code_of(lines) == whole }
-    invariant bytes_of_all(code_of(lines)).size <= bytes_of_all(whole).size
-
-    lines.push(Line { instruction: :store(locals[id]), node: id })
+  add_stores(edit lines, block, locals, stack)
+  for node in segment.body..segment.end {
+    if not left_out.has(node) { add_statement(edit lines, block, locals, node) }
   }
 
-  for id in 0..block.nodes.size {
-    spec whole =
-      saved_inputs(block) + range_list(0, id).flat_map(at => statement_code(block.nodes, at))
-
-    invariant if left_out.is_empty() { code_of(lines) == whole }
-    invariant bytes_of_all(code_of(lines)).size <= bytes_of_all(whole).size
-
-    if not left_out.has(id) { add_statement(edit lines, block, locals, id) }
+  jump: Jump? = match segment.exit {
+    :finish => {
+      add_fetches(edit lines, block, locals, block.outputs)
+      none
+    }
+    :test(condition, otherwise) => {
+      add_fetches(edit lines, block, locals, [condition])
+      Jump { when: :if_zero, target: otherwise }
+    }
+    :go_to(target, values) => {
+      carried = List.filled_by(values.size, at => NodeId(block.segments[target].start + at))
+      add_fetches(edit lines, block, locals, values)
+      add_stores(edit lines, block, locals, carried)
+      Jump { when: :always, target }
+    }
   }
 
-  add_fetches(edit lines, block, locals, block.outputs)
-  lines
+  Piece { stack, lines, jump }
 }
 
 // Returns, for each node, how many locals the nodes before it take.
@@ -54,13 +75,13 @@ fn number_locals(block: Block, left_out: Set<NodeId>) -> List<u32> {
     }
 
     locals.push(count)
-    if node.kind.has_result() and node.kind is not :constant(_) and not left_out.has(id) {
-      count += 1
-    }
+    if takes_local(node) and not left_out.has(id) { count += 1 }
   }
 
   locals
 }
+
+fn takes_local(node: Node) -> Bool { node.kind.has_result() and node.kind is not :constant(_) }
 
 // Whether no node's local has a higher number than it would with nothing left out.
 spec fn is_no_higher(locals: [u32], block: Block) -> Bool {
@@ -103,6 +124,13 @@ fn add_fetches(edit lines: List<Line>, block: Block, locals: [u32], nodes: [Node
 
     lines.push(get(block, locals, node))
   }
+}
+
+// Stores the top entries, which are listed bottom first.
+fn add_stores(edit lines: List<Line>, block: Block, locals: [u32], nodes: [NodeId]) {
+  proved require is_no_higher(locals, block)
+
+  for node in reverse nodes { lines.push(Line { instruction: :store(locals[node]), node }) }
 }
 
 fn get(block: Block, locals: [u32], node: NodeId) -> Line {

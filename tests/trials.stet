@@ -94,7 +94,13 @@ fn draw_plans(edit rng: Rng, program: Program, reach: Reach) {
 
 fn fall_back(edit rng: Rng, program: Program, reach: Reach) {
   block = model.block_of(program)
-  check_lines(edit rng, plain.translate(block, unused_calculations(block)), block, program, reach)
+  check_lines(
+    edit rng,
+    plain.translate(block, unused_calculations(block)).lines,
+    block,
+    program,
+    reach,
+  )
 }
 
 fn random_plan(edit rng: Rng, graph: Graph) -> Plan {
