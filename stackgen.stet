@@ -7,7 +7,7 @@ import ./src/block as blocks
 import ./src/checker
 import ./src/graph
 import ./src/instruction
-import ./src/listing { Line }
+import ./src/listing { Listing }
 import ./src/machine as machines
 import ./src/meaning { implements, locals_needed }
 import ./src/opcodes { bytes_of_all }
@@ -79,10 +79,10 @@ pub fn compile(block: Block, machine: Machine, effort: Effort = :normal) -> Byte
   check_fits(block, machine)
   plain_size = listing.size(plain.translate(block).lines)
   optimized = optimizer.translate(block, machine.reach, effort)
-  fallback = plain.translate(block, left_out: graph.unused_calculations(block)).lines
-  lines = listing.shorter(optimized, fallback)
-  bytes = encode_checked(block, machine, lines)
-  Bytecode { bytes, local_count: listing.local_count(lines), plain_size }
+  fallback = plain.translate(block, left_out: graph.unused_calculations(block))
+  best = listing.shorter(optimized, fallback)
+  bytes = encode_checked(block, machine, best)
+  Bytecode { bytes, local_count: listing.local_count(best.lines), plain_size }
 }
 
 // Returns the plain version of a block, which saves every input and temporary in a local.
@@ -95,7 +95,7 @@ pub fn compile_plain(block: Block, machine: Machine) -> List<u8> fails TooManyOp
   claim if succeeds { result == bytes_of_all(plain_code(block)) }
 
   check_fits(block, machine)
-  encode_checked(block, machine, plain.translate(block).lines)
+  encode_checked(block, machine, plain.translate(block))
 }
 
 // Returns the instructions in some bytecode. Each prints as its name, as in "pick 2".
@@ -109,11 +109,10 @@ fn check_fits(block: Block, machine: Machine) {
 }
 
 // The check is of the bytes themselves, so it covers the encoder too.
-fn encode_checked(block: Block, machine: Machine, lines: [Line]) -> List<u8> {
-  bytes = listing.encode(lines)
-  code = disassemble(bytes) catch _ { panic("the generated bytes don't decode") }
-  hints = lines.map(line => line.node)
-  if not checker.accepts(block, machine.reach, listing.local_count(lines), code, hints) {
+fn encode_checked(block: Block, machine: Machine, code: Listing) -> List<u8> {
+  bytes = listing.encode(code.lines)
+  loaded = program.load(bytes) catch _ { panic("the generated bytes don't decode") }
+  if not checker.accepts(block, machine.reach, listing.local_count(code.lines), loaded, code) {
     panic("the generated code doesn't do what its block says")
   }
 

@@ -34,6 +34,11 @@ pub data Segment {
   exit: Exit = :finish,
 }
 
+// Returns the node whose value another has, just after going to this segment with some values.
+pub fn Segment.source_of(self, id: NodeId, values: [NodeId]) -> NodeId {
+  values.get(id - @start) else id
+}
+
 // An arm or a loop's body that hasn't been ended yet. A second arm has its first segment, and the
 // others have their condition.
 type Open = first_arm(NodeId) | second_arm(SegmentId) | loop_body(NodeId)

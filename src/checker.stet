@@ -1,139 +1,121 @@
-// Checks generated code against its block, by running it on node ids in place of numbers. Every
-// block goes through this, so a bug in the optimizer can't produce wrong code.
+// Checks generated code against its block. It runs each segment's code once, from what the listing
+// says that it starts with, and checks that each way out leaves what the next segment starts with.
+// Every block goes through this, so a bug in the optimizer can't produce wrong code.
 
-import ./block { Block, NodeId }
-import ./instruction { Action, Instruction, Reach }
-import ./meaning { Call, MachineState, is_evaluation, number_of, numbers_of }
-import ./operation { Operation }
+import ./block { Block, NodeId, SegmentId }
+import ./depths
+import ./instruction { Reach }
+import ./listing { Listing }
+import ./meaning
+import ./owners { Owners }
+import ./program { Program }
+import ./scopes { Scopes }
+import ./symbolic { Context, State }
 
-// What the machine holds, and how many of the block's actions it has performed.
-type State { stack: List<NodeId>, locals: List<NodeId?>, calls_made: Size = 0 }
-
-// Returns whether the code stays within the reach and its locals, performs the block's actions in
-// order and leaves its outputs. For each push and calculation, `hints` says which node it's meant
-// to be. That only saves a search, and a wrong hint fails the check.
+// Returns whether, on every path, the code stays within the reach and its locals, performs the
+// block's actions in order and leaves its outputs. The listing only says how the code is meant to
+// work, and a wrong one fails the check.
 pub fn accepts(
   block: Block,
   reach: Reach,
   local_count: Size,
-  code: [Instruction],
-  hints: [NodeId],
+  program: Program,
+  listing: Listing,
 ) -> Bool {
-  require hints.size == code.size
-  claim if result { meaning.implements(code, block, reach, local_count) }
+  require listing.lines.size == program.code.size, listing.spans.size == block.segments.size
+  claim if result { meaning.implements(program.code, block, reach, local_count) }
 
-  if local_count > block.nodes.size { return false }
-  calls = calls_in(block)
-  var state = State {
-    stack: List.filled_by(block.input_count, id => id),
-    locals: List.filled(local_count, none),
+  if local_count > block.nodes.size or not depths.are_fixed(program) { return false }
+  if program.code.any(
+    next => next is :load(local) | :store(local) | :tee(local) and local >= local_count
+  ) {
+    return false
   }
 
-  for at, next in code {
-    invariant every numbers: List<i32> {
-      if is_evaluation(numbers, block) {
-        meaning.run(code[..at], meaning.starting_state(block, numbers, local_count), reach)
-          == state.stands_for(numbers, block, calls)
-      }
-    }
-
-    if next.reach() > reach or not state.step(next, hints[at], block, calls) { return false }
-  }
-
-  state.stack == block.outputs and state.calls_made == calls.size
-}
-
-fn State.step(edit self, next: Instruction, hint: NodeId, block: Block, calls: [NodeId]) -> Bool {
-  proved require @calls_made <= calls.size
-  claim @calls_made <= calls.size
-  claim every numbers: List<i32> {
-    if result and is_evaluation(numbers, block) {
-      meaning.step(next, (old self).stands_for(numbers, block, calls))
-        == @stands_for(numbers, block, calls)
-    }
-  }
-
-  deepest = Size.of(@stack.size - next.reach()) else return false
-  match next {
-    :push(number) => {
-      if block.nodes.get(hint)?.kind != :constant(number) { return false }
-      @stack.push(hint)
-    }
-    :pick(_) => @stack.push(@stack[deepest])
-    :roll(_) => @stack.push(@stack.remove(deepest))
-    :drop => @stack.truncate(deepest)
-    :load(local) => {
-      if local >= @locals.size { return false }
-      @stack.push(@locals[local] else return false)
-    }
-    :store(local) | :tee(local) => {
-      if local >= @locals.size { return false }
-      @locals[local] = @stack[deepest]
-      if next is :store(_) { @stack.truncate(deepest) }
-    }
-    :compute(operation) => {
-      if not computes(block, hint, operation, @stack[deepest..]) { return false }
-      @stack.truncate(deepest)
-      @stack.push(hint)
-    }
-    :call(action) => {
-      id = calls.get(@calls_made) else return false
-      node = block.nodes[id]
-      if node.kind != :call(action) or node.operands != @stack[deepest..] { return false }
-      @calls_made += 1
-      @stack.truncate(deepest)
-      if action.has_result { @stack.push(id) }
-    }
-    :jump(_, _) => return false
+  if listing.spans[0].start != 0 or listing.spans[0].stack != block.inputs() { return false }
+  scopes = Scopes.of(block) else return false
+  owners = Owners.of(listing.own_locals, local_count) else return false
+  context = Context { block, reach, scopes, owners }
+  for id in 0..block.segments.size {
+    if not accepts_segment(context, program, listing, id) { return false }
   }
 
   true
 }
 
-// Returns whether applying the operation to these operands gives a node's value.
-fn computes(block: Block, id: NodeId, operation: Operation, operands: [NodeId]) -> Bool {
-  proved require operands.size == operation.operand_count
-  claim every numbers: List<i32> {
-    if result and is_evaluation(numbers, block) {
-      operation.apply(numbers_of(operands, numbers)) == number_of(id, numbers)
+fn accepts_segment(context: Context, program: Program, listing: Listing, id: SegmentId) -> Bool {
+  (segment, span) = (context.block.segments[id], listing.spans[id])
+  if span.stack.any(node => node >= segment.body) { return false }
+
+  // Any jump comes last.
+  when = if program.code[span.start..span.end].last() is some(:jump(kind, _)) { kind } else { none }
+  last = if when is none { span.end } else { span.end - 1 }
+  hints = listing.lines[span.start..last].map(line => line.node)
+  var state =
+    symbolic.run(context, id, span.stack, program.code[span.start..last], hints) else return false
+
+  // Where the code goes on if the top is 0, and if it isn't.
+  on_zero = if when is some(:always | :if_zero) { program.targets[last] } else { span.end }
+  on_other = if when is some(:always | :if_not_zero) { program.targets[last] } else { span.end }
+  is_test = when is some(:if_zero | :if_not_zero)
+  match segment.exit {
+    :finish =>
+      when is none and span.end == program.code.size and state.stack == context.block.outputs
+    :go_to(target, values) =>
+      not is_test and leads_to(context, listing, state, on_zero, target, values)
+    :test(condition, otherwise) => {
+      // The code needs no test if the same code does for both ways.
+      if is_test and state.stack.pop() != condition { return false }
+      leads_to(context, listing, state, on_zero, otherwise, [])
+        and leads_to(context, listing, state, on_other, id + 1, [])
     }
   }
-
-  node = block.nodes.get(id) else return false
-  :compute(written) = node.kind else return false
-  if operation == written and operands == node.operands { return true }
-  written.mirrored() == operation and operands is [a, b] and node.operands == [b, a]
 }
 
-// Returns the nodes that are actions, in order.
-fn calls_in(block: Block) -> List<NodeId> {
-  claim every numbers: List<i32> {
-    meaning.calls_of(block.nodes, numbers) == result.map(id => call_at(id, numbers, block))
+// Returns whether going on from `landing` in this state starts the target, carrying these values.
+fn leads_to(
+  context: Context,
+  listing: Listing,
+  state: State,
+  landing: Size,
+  target: SegmentId,
+  values: [NodeId],
+) -> Bool {
+  (from, to) = (context.block.segments[state.segment], context.block.segments[target])
+  if landing != listing.spans[target].start
+      or (landing < listing.spans[state.segment].end) != (target <= state.segment)
+      or not context.scopes.allows(state.segment, target)
+      or values.size != to.body - to.start
+      or state.stack != listing.spans[target].stack.map(id => to.source_of(id, values)) {
+    return false
   }
 
-  var calls = List<NodeId>()
-  for id, node in block.nodes {
-    if node.kind is :call(_) { calls.push(id) }
+  // Any other value that's ready there was ready here, and its local is as it was.
+  for id in from.start..from.end {
+    if not is_delivered(context, state, id, target, values) { return false }
   }
 
-  calls
+  for id in to.start..to.body {
+    if not is_delivered(context, state, id, target, values) { return false }
+  }
+
+  for local, _ in state.written {
+    owner = context.owners.owner_of(local) else continue
+    if not is_delivered(context, state, owner, target, values) { return false }
+  }
+
+  true
 }
 
-// The real machine's state, when the nodes have these numbers.
-spec fn State.stands_for(self, numbers: [i32], block: Block, calls: [NodeId]) -> MachineState {
-  MachineState {
-    stack: numbers_of(@stack, numbers),
-    locals: @locals.map(held => held.map(id => number_of(id, numbers))),
-    due: calls[min(@calls_made, calls.size)..].map(id => call_at(id, numbers, block)),
-  }
-}
-
-// The result only matters for a node that's an action.
-spec fn call_at(id: NodeId, numbers: [i32], block: Block) -> Call {
-  answer = number_of(id, numbers)
-  if block.nodes.get(id) is some(node) and node.kind is :call(action) {
-    Call { action, operands: numbers_of(node.operands, numbers), answer }
-  } else {
-    Call { action: Action { number: 0, operand_count: 0 }, operands: [], answer }
-  }
+// Returns whether a value is in its own local, if the target may look for it there.
+fn is_delivered(
+  context: Context,
+  state: State,
+  id: NodeId,
+  target: SegmentId,
+  values: [NodeId],
+) -> Bool {
+  local = context.owners.local_of(id) else return true
+  not context.is_ready(id, target)
+    or state.held_in(local, context) == context.block.segments[target].source_of(id, values)
 }

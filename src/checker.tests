@@ -1,14 +1,26 @@
-import ./instruction { Action }
+import ./instruction { Action, Instruction, When }
+import ./linker { Jump, Piece }
+import ./listing { Line }
+import ./operation { Operation }
 import ./source
 
 const emit = Action { number: 0, operand_count: 1 }
 const next_key = Action { number: 1, operand_count: 0, has_result: true }
 
-// Each push and calculation in the code is said to be the block's last node.
+fn parse(text: Str) -> Block {
+  source.parse(text, Map.of_pairs([("emit", emit), ("next_key", next_key)]))
+}
+
+// Each push and calculation in the code is said to be the node `hint`.
+fn piece(stack: [NodeId], code: [Instruction], jump: Jump? = none, hint: NodeId = 0) -> Piece {
+  Piece { stack, lines: code.map(instruction => Line { instruction, node: hint }), jump }
+}
+
 fn passes(text: Str, code: [Instruction], reach: Reach = 3, local_count: Size? = none) -> Bool {
-  block = source.parse(text, Map.of_pairs([("emit", emit), ("next_key", next_key)]))
-  hints = List<NodeId>.filled(code.size, block.nodes.size - 1)
-  accepts(block, reach, local_count else block.nodes.size, code, hints)
+  block = parse(text)
+  linked = linker.link(block, [piece(block.inputs(), code, hint: block.nodes.size - 1)], [])
+  loaded = program.load(listing.encode(linked.lines))
+  accepts(block, reach, local_count else block.nodes.size, loaded, linked)
 }
 
 test "code may not reach too deep, or below its inputs" {
@@ -62,3 +74,67 @@ test "code may use only the locals that it's given, and no more than one for eac
 }
 
 expect passes("outputs 5", [:push(5)]) and not passes("outputs 5", [:push(6)])
+
+fn pieces_pass(text: Str, pieces: [Piece], own_locals: [u32?] = []) -> Bool {
+  block = parse(text)
+  linked = linker.link(block, pieces, own_locals)
+  accepts(block, 3, block.nodes.size, program.load(listing.encode(linked.lines)), linked)
+}
+
+fn to(target: SegmentId, when: When = :always) -> Jump { Jump { when, target } }
+
+test "a test has to be of the condition, and the right way round" {
+  (when, depth) = (each(When.all), each(0, 1))
+  pieces = [
+    piece([0, 1], [:pick(depth)], to(2, when)),
+    piece([0, 1], [:pick(1), :call(emit)]),
+    piece([0, 1], []),
+    piece([0, 1], [:drop, :drop]),
+  ]
+
+  expect pieces_pass("inputs a c\nif c\ncall emit a\nend", pieces)
+    == (when == :if_zero and depth == 0)
+}
+
+test "it can be left out only if the arms do the same" {
+  pieces = [piece([0, 1], [:drop]), piece([0], []), piece([0], []), piece([2], [])]
+  expect pieces_pass("inputs a c\nif c\na = a\nend\noutputs a", pieces)
+  expect not pieces_pass("inputs a c\nif c\na = c\nend\noutputs a", pieces)
+}
+
+test "a pass has to leave the values that the next one starts with" {
+  depth = each(0, 1)
+  pieces = [
+    piece([0, 1], []),
+    piece([2, 3], [:pick(1)], to(3, :if_zero)),
+    piece([2, 3], [:roll(depth)], to(1)),
+    piece([2, 3], [:drop, :drop]),
+  ]
+
+  expect pieces_pass("inputs a b\nwhile a\nt = a\na = b\nb = t\nend", pieces) == (depth == 1)
+}
+
+test "a value's own local has to be written, and then left alone" {
+  (first, later) = (u32(each(0, 1)), u32(each(0, 1)))
+  pieces = [
+    piece([0], [:store(first)]),
+    piece([], [:load(0)], to(3, :if_zero)),
+    piece([], [:call(next_key), :store(later)], to(1)),
+    piece([], []),
+  ]
+
+  expect pieces_pass("inputs a\nwhile a\ncall next_key\nend", pieces, [0])
+    == (first == 0 and later == 1)
+}
+
+test "a local that only one arm writes can't be read after the end" {
+  is_read = each(false, true)
+  pieces = [
+    piece([0], [], to(2, :if_zero)),
+    piece([], [:call(next_key), :store(0)]),
+    piece([], []),
+    if is_read { piece([], [:load(0), :drop]) } else { piece([], []) },
+  ]
+
+  expect pieces_pass("inputs c\nif c\ncall next_key\nend", pieces, [none, 0]) == not is_read
+}

@@ -25,8 +25,8 @@ pub fn size(lines: [Line]) -> Int {
 }
 
 // Returns the first if they're the same length.
-pub fn shorter(take first: List<Line>, take second: List<Line>) -> List<Line> {
-  if size(first) <= size(second) { first } else { second }
+pub fn shorter(take first: Listing, take second: Listing) -> Listing {
+  if size(first.lines) <= size(second.lines) { first } else { second }
 }
 
 // Returns one more than the highest local that's named.

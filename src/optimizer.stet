@@ -5,7 +5,8 @@ import ./block { Block }
 import ./emitter { Emitter }
 import ./graph { Graph }
 import ./instruction { Instruction, Reach }
-import ./listing { Line }
+import ./linker { Piece }
+import ./listing { Listing }
 import ./order { Strategy }
 import ./plan { Plan }
 import ./variation
@@ -18,12 +19,12 @@ pub table Effort | tries_per_use: Int | max_work: Int {
   thorough       | 400                | 100_000_000
 }
 
-pub fn translate(block: Block, reach: Reach, effort: Effort) -> List<Line> {
+pub fn translate(block: Block, reach: Reach, effort: Effort) -> Listing {
   graph = Graph.of(block)
   var emitter = Emitter.new(graph, reach), plan = best_first_guess(graph, edit emitter, reach)
   improve(edit plan, graph, edit emitter, effort)
   _ = emitter.emit(edit plan)
-  emitter.lines
+  linker.link(block, [Piece { stack: block.inputs(), lines: emitter.lines, jump: none }], [])
 }
 
 // Tries each order, keeping values on the stack for a short time, a longer one and without limit.

@@ -9,10 +9,12 @@ import ./model { Program }
 import ../src/checker
 import ../src/emitter { Emitter }
 import ../src/graph { Graph, unused_calculations }
-import ../src/listing { Line }
+import ../src/linker { Piece }
+import ../src/listing { Listing }
 import ../src/order { Strategy }
 import ../src/plain
 import ../src/plan { Plan, Step }
+import ../src/program as programs
 import ../src/variation
 
 pub type Trial =
@@ -78,7 +80,7 @@ fn walk(edit rng: Rng, program: Program, reach: Reach) {
   var emitter = Emitter.new(graph, reach), plan = Plan.new(graph, steps, rng.below(steps.size + 1))
   for _ in 0..30 {
     for _ in 0..5 { _ = variation.vary(edit plan, graph, edit rng) }
-    check_lines(edit rng, emit(edit emitter, edit plan), block, program, reach)
+    check_lines(edit rng, emit(edit emitter, edit plan, block), block, program, reach)
   }
 }
 
@@ -88,19 +90,13 @@ fn draw_plans(edit rng: Rng, program: Program, reach: Reach) {
   var emitter = Emitter.new(graph, reach)
   for _ in 0..30 {
     var plan = random_plan(edit rng, graph)
-    check_lines(edit rng, emit(edit emitter, edit plan), block, program, reach)
+    check_lines(edit rng, emit(edit emitter, edit plan, block), block, program, reach)
   }
 }
 
 fn fall_back(edit rng: Rng, program: Program, reach: Reach) {
   block = model.block_of(program)
-  check_lines(
-    edit rng,
-    plain.translate(block, unused_calculations(block)).lines,
-    block,
-    program,
-    reach,
-  )
+  check_lines(edit rng, plain.translate(block, unused_calculations(block)), block, program, reach)
 }
 
 fn random_plan(edit rng: Rng, graph: Graph) -> Plan {
@@ -143,18 +139,20 @@ fn random_order(edit rng: Rng, graph: Graph) -> List<Step> {
 }
 
 // The optimizer chooses between plans by the size that the emitter reports.
-fn emit(edit emitter: Emitter, edit plan: Plan) -> List<Line> {
+fn emit(edit emitter: Emitter, edit plan: Plan, block: Block) -> Listing {
   size = emitter.emit(edit plan)
   lines = emitter.lines
   if size != listing.encode(lines).size { fail Broken { reason: "a plan's size is misreported" } }
-  lines
+  stack: List<Size> = List.filled_by(block.input_count, id => id)
+  linker.link(block, [Piece { stack, lines, jump: none }], [])
 }
 
 // `compile` panics if the checker refuses its code, even if that code is right.
-fn check_lines(edit rng: Rng, lines: [Line], block: Block, program: Program, reach: Reach) {
-  check(edit rng, listing.encode(lines), program, reach)
-  (code, hints) = (lines.map(line => line.instruction), lines.map(line => line.node))
-  if not checker.accepts(block, reach, listing.local_count(lines), code, hints) {
+fn check_lines(edit rng: Rng, code: Listing, block: Block, program: Program, reach: Reach) {
+  bytes = listing.encode(code.lines)
+  check(edit rng, bytes, program, reach)
+  loaded = programs.load(bytes) catch e { fail Broken { reason: "{e}" } }
+  if not checker.accepts(block, reach, listing.local_count(code.lines), loaded, code) {
     fail Broken { reason: "the checker refuses code that ran correctly" }
   }
 }

@@ -1,0 +1,35 @@
+// Checks that the stack is equally deep at an instruction, by whatever path the code gets there.
+
+import ./instruction { Instruction }
+import ./program { Program }
+
+// This reads the code once, in order, so it also refuses an instruction that only a later one leads
+// to. The generator writes none.
+pub fn are_fixed(program: Program) -> Bool {
+  // Each is how much the stack has grown since the start.
+  var depths = List<Int?>.filled(program.code.size + 1, none)
+  depths[0] = 0
+  for at, next in program.code {
+    after = (depths[at] else return false) + growth(next)
+    if next is not :jump(:always, _) and not settle(edit depths, at + 1, after) { return false }
+    if next is :jump(_, _) and not settle(edit depths, program.targets[at], after) { return false }
+  }
+
+  true
+}
+
+// Records a position's depth. Returns false if it already has another.
+fn settle(edit depths: [Int?], at: Size, depth: Int) -> Bool {
+  if depths[at] is none { depths[at] = depth }
+  depths[at] == depth
+}
+
+fn growth(next: Instruction) -> Int {
+  match next {
+    :push(_) | :pick(_) | :load(_) => 1
+    :roll(_) | :tee(_) => 0
+    :drop | :store(_) | :jump(_, _) => -next.reach()
+    :compute(_) => 1 - next.reach()
+    :call(action) => Int(action.has_result) - next.reach()
+  }
+}

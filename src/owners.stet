@@ -1,0 +1,20 @@
+// Which value each local belongs to, for the values that have one of their own.
+
+import ./block { NodeId }
+
+pub type Owners { locals: List<u32?>, nodes: List<NodeId?> }
+
+// Returns none if two values have the same local, or one has a local that doesn't exist.
+pub fn Owners.of(own_locals: [u32?], local_count: Size) -> Owners? {
+  var nodes = List<NodeId?>.filled(local_count, none)
+  for node, own in own_locals {
+    local = own else continue
+    if local >= local_count or nodes[local] is not none { return none }
+    nodes[local] = node
+  }
+
+  Owners { locals: own_locals, nodes }
+}
+
+pub fn Owners.local_of(self, node: NodeId) -> u32? { try @locals.get(node) }
+pub fn Owners.owner_of(self, local: u32) -> NodeId? { try @nodes.get(local) }

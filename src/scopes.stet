@@ -1,0 +1,33 @@
+// Checks which segments are sure to have run by the time that another starts. The checker needs
+// that to know which locals have been written, without keeping a list of them for each segment.
+
+import ./block { Block, SegmentId }
+
+// A segment covers those after it, up to its end. Its parent is the last one that covers it.
+type Scope { end: SegmentId, parent: SegmentId }
+
+pub type Scopes { all: List<Scope> }
+
+// Returns none unless the block's scopes nest.
+pub fn Scopes.of(block: Block) -> Scopes? {
+  var all: List<Scope> = [Scope { end: block.segments.size, parent: 0 }]
+  for segment in 1..block.segments.size {
+    var parent: SegmentId = segment - 1
+    while parent > 0 and all[parent].end <= segment { parent = all[parent].parent }
+    end = block.scope_end(segment)
+    if end > all[parent].end { return none }
+    all.push(Scope { end, parent })
+  }
+
+  Scopes { all }
+}
+
+pub fn Scopes.covers(self, earlier: SegmentId, later: SegmentId) -> Bool {
+  earlier < later < @all.size and later < @all[earlier].end
+}
+
+// Returns whether going from one segment to another skips none of those that cover the second.
+pub fn Scopes.allows(self, from: SegmentId, to: SegmentId) -> Bool {
+  scope = @all.get(to) else return false
+  scope.parent == from or @covers(scope.parent, from)
+}

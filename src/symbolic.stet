@@ -1,0 +1,133 @@
+// Runs the code for one segment on node ids in place of numbers, for the checker.
+
+import ./block { Block, NodeId, Segment, SegmentId }
+import ./instruction { Instruction, Reach }
+import ./meaning { is_evaluation, number_of, numbers_of }
+import ./operation { Operation }
+import ./owners { Owners }
+import ./scopes { Scopes }
+
+// What's the same for all of a block's segments.
+pub data Context { block: read Block, reach: Reach, scopes: Scopes, owners: Owners }
+
+// Returns whether a value has been made by the time that a segment starts. If so, and it has a
+// local of its own, that's where it is.
+pub fn Context.is_ready(self, id: NodeId, segment: SegmentId) -> Bool {
+  node = @block.nodes.get(id) else return false
+  @scopes.covers(node.segment, segment) or (node.segment == segment and node.kind is :carried)
+}
+
+// What's on the stack, what the segment has written to locals, and how many of its actions it has
+// performed.
+pub data State {
+  segment: SegmentId,
+  stack: List<NodeId>,
+  written: Map<u32, NodeId> = Map(),
+  calls_made: Size = 0,
+}
+
+// Returns the value that a local is known to hold.
+pub fn State.held_in(self, local: u32, context: Context) -> NodeId? {
+  if @written.get(local) is some(id) { return id }
+  owner = try context.owners.owner_of(local)
+  if context.is_ready(owner, @segment) { owner } else { none }
+}
+
+// Returns the state that the code leaves, if it has no jump, stays within the reach and performs
+// just the segment's actions, in order. For each push and calculation, `hints` says which node it's
+// meant to be. That only saves a search, and a wrong hint fails the check.
+pub fn run(
+  context: Context,
+  segment: SegmentId,
+  stack: [NodeId],
+  code: [Instruction],
+  hints: [NodeId],
+) -> State? {
+  require hints.size == code.size
+
+  calls = calls_in(context.block, context.block.segments[segment])
+  var state = State { segment, stack }
+  for at, next in code {
+    if next.reach() > context.reach or not state.step(next, hints[at], context, calls) {
+      return none
+    }
+  }
+
+  if state.calls_made == calls.size { state } else { none }
+}
+
+fn State.step(
+  edit self,
+  next: Instruction,
+  hint: NodeId,
+  context: Context,
+  calls: [NodeId],
+) -> Bool {
+  proved require @calls_made <= calls.size
+  claim @calls_made <= calls.size
+
+  block = context.block
+  deepest = Size.of(@stack.size - next.reach()) else return false
+  match next {
+    :push(number) => {
+      if block.nodes.get(hint)?.kind != :constant(number) { return false }
+      @stack.push(hint)
+    }
+    :pick(_) => @stack.push(@stack[deepest])
+    :roll(_) => @stack.push(@stack.remove(deepest))
+    :drop => @stack.truncate(deepest)
+    :load(local) => @stack.push(@held_in(local, context) else return false)
+    :store(local) | :tee(local) => {
+      @written[local] = @stack[deepest]
+      if next is :store(_) { @stack.truncate(deepest) }
+    }
+    :compute(operation) => {
+      if not computes(block, @segment, hint, operation, @stack[deepest..]) { return false }
+      @stack.truncate(deepest)
+      @stack.push(hint)
+    }
+    :call(action) => {
+      id = calls.get(@calls_made) else return false
+      node = block.nodes[id]
+      if node.kind != :call(action) or node.operands != @stack[deepest..] { return false }
+      @calls_made += 1
+      @stack.truncate(deepest)
+      if action.has_result { @stack.push(id) }
+    }
+    :jump(_, _) => return false
+  }
+
+  true
+}
+
+// Returns whether applying the operation to these operands gives the value of a segment's node.
+fn computes(
+  block: Block,
+  segment: SegmentId,
+  id: NodeId,
+  operation: Operation,
+  operands: [NodeId],
+) -> Bool {
+  proved require operands.size == operation.operand_count
+  claim every numbers: List<i32> {
+    if result and is_evaluation(numbers, block) {
+      operation.apply(numbers_of(operands, numbers)) == number_of(id, numbers)
+    }
+  }
+
+  node = block.nodes.get(id) else return false
+  :compute(written) = node.kind else return false
+  if node.segment != segment { return false }
+  if operation == written and operands == node.operands { return true }
+  written.mirrored() == operation and operands is [a, b] and node.operands == [b, a]
+}
+
+// Returns a segment's actions, in order.
+fn calls_in(block: Block, segment: Segment) -> List<NodeId> {
+  var calls = List<NodeId>()
+  for id in segment.body..segment.end {
+    if block.nodes[id].kind is :call(_) { calls.push(id) }
+  }
+
+  calls
+}
