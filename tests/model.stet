@@ -18,7 +18,7 @@ pub type FewStatements = Int where 0 <= it <= 40
 pub data Outcome { stack: List<i32>, calls: List<(Action, List<i32>)> }
 
 // Each answer is different, so that one that's used in the wrong place shows.
-fn answer(edit calls: List<(Action, List<i32>)>, action: Action, operands: [i32]) -> i32 {
+pub fn answer(edit calls: List<(Action, List<i32>)>, action: Action, operands: [i32]) -> i32 {
   calls.push((action, operands))
   i32.wrap(calls.size * 2_654_435_761)
 }

@@ -1,0 +1,21 @@
+// The rules in NOTES.md, tried on random programs with branches and loops.
+
+import random
+import stackgen { Machine, Reach }
+import ./model { FewStatements }
+import ./nested
+import ./nested_draws
+
+test "the plain version does what its program says, in as many bytes as it should" (
+  seed: u64,
+  size: FewStatements,
+  reach: Reach,
+) {
+  var rng = random.new(seed)
+  program = nested_draws.program(edit rng, size, reach)
+  (inputs, limit) = (nested_draws.inputs(edit rng, program), rng.below(30))
+  machine = Machine { reach }
+  bytes = stackgen.compile_plain(program.block(), machine)
+  expect nested.outcome_of(bytes, machine, inputs, limit) == program.run(inputs, limit).0
+  expect bytes.size == program.plain_size() or stackgen.disassemble(bytes).has(:store(256))
+}
