@@ -5,11 +5,11 @@ pub module
 
 import ./src/block as blocks
 import ./src/checker
-import ./src/graph
 import ./src/instruction
 import ./src/listing { Listing }
 import ./src/machine as machines
 import ./src/meaning { implements, locals_needed }
+import ./src/needs
 import ./src/opcodes { bytes_of_all }
 import ./src/operation
 import ./src/optimizer
@@ -79,7 +79,7 @@ pub fn compile(block: Block, machine: Machine, effort: Effort = :normal) -> Byte
   check_fits(block, machine)
   plain_size = listing.size(plain.translate(block).lines)
   optimized = optimizer.translate(block, machine.reach, effort)
-  fallback = plain.translate(block, left_out: graph.unused_calculations(block))
+  fallback = plain.translate(block, left_out: needs.unneeded(block))
   best = listing.shorter(optimized, fallback)
   bytes = encode_checked(block, machine, best)
   Bytecode { bytes, local_count: listing.local_count(best.lines), plain_size }

@@ -260,6 +260,17 @@ internal fn Block.is_straight(self) -> Bool { @segments.size == 1 }
 
 internal fn Block.inputs(self) -> List<NodeId> { List.filled_by(@input_count, id => id) }
 
+// Returns, for each segment, those that lead straight to it.
+internal fn Block.predecessors(self) -> List<List<SegmentId>> {
+  var found = @segments.map(_ => List<SegmentId>())
+  for id, segment in @segments {
+    if segment.exit is :test(_, _) { found[id + 1].push(id) }
+    if segment.exit is :test(_, next) | :go_to(next, _) { found[next].push(id) }
+  }
+
+  found
+}
+
 // Returns the first segment after the arm or body that holds this one, where its values go out of
 // scope. If that hasn't ended, it's the number of segments.
 internal fn Block.scope_end(self, segment: SegmentId) -> SegmentId {

@@ -62,16 +62,6 @@ pub fn Graph.mirror_of(self, node: NodeId) -> Operation? {
   if @nodes[node].kind is :compute(operation) { operation.mirrored() } else { none }
 }
 
-// Returns the calculations that no action or output depends on.
-pub fn unused_calculations(block: Block) -> Set<NodeId> {
-  var unused = Set<NodeId>()
-  for id, use_count in count_uses(block) {
-    if block.nodes[id].kind is :compute(_) and use_count == 0 { unused.add(id) }
-  }
-
-  unused
-}
-
 fn count_uses(block: Block) -> List<Size> {
   var counts = List<Size>.filled(block.nodes.size, 0)
   for output in block.outputs { counts[output] += 1 }

@@ -5,14 +5,15 @@
 import ./block { Block, Node, NodeId, SegmentId }
 import ./linker { Jump, Piece }
 import ./listing { Line, Listing, code_of }
+import ./needs { Unneeded }
 import ./opcodes { bytes_of, bytes_of_all }
 import ./plain_meaning {
   fetch, fetches, local_of, needs_local, plain_code, saved_inputs, statement_code,
 }
 
-// The statements in `left_out` are skipped, and take no locals.
-pub fn translate(block: Block, left_out: Set<NodeId> = Set()) -> Listing {
-  claim if block.is_straight() and left_out.is_empty() {
+// What's in `left_out` is skipped, and takes no locals.
+pub fn translate(block: Block, left_out: Unneeded = Unneeded {}) -> Listing {
+  claim if block.is_straight() and left_out.nodes.is_empty() {
     code_of(result.lines) == plain_code(block)
   }
 
@@ -20,23 +21,23 @@ pub fn translate(block: Block, left_out: Set<NodeId> = Set()) -> Listing {
     bytes_of_all(code_of(result.lines)).size <= bytes_of_all(plain_code(block)).size
   }
 
-  locals = number_locals(block, left_out)
+  locals = number_locals(block, left_out.nodes)
   var pieces = List<Piece>()
   for id in 0..block.segments.size { pieces.push(piece_for(block, locals, left_out, id)) }
   own_locals = List<u32?>.filled_by(block.nodes.size, id => {
-    if takes_local(block.nodes[id]) and not left_out.has(id) { locals[id] } else { none }
+    if takes_local(block.nodes[id]) and not left_out.nodes.has(id) { locals[id] } else { none }
   })
 
   linker.link(block, pieces, own_locals)
 }
 
-fn piece_for(block: Block, locals: [u32], left_out: Set<NodeId>, id: SegmentId) -> Piece {
+fn piece_for(block: Block, locals: [u32], left_out: Unneeded, id: SegmentId) -> Piece {
   segment = block.segments[id]
   stack = if id == 0 { block.inputs() } else { [] }
   var lines = List<Line>()
   add_stores(edit lines, block, locals, stack)
   for node in segment.body..segment.end {
-    if not left_out.has(node) { add_statement(edit lines, block, locals, node) }
+    if not left_out.nodes.has(node) { add_statement(edit lines, block, locals, node) }
   }
 
   jump: Jump? = match segment.exit {
@@ -44,14 +45,15 @@ fn piece_for(block: Block, locals: [u32], left_out: Set<NodeId>, id: SegmentId) 
       add_fetches(edit lines, block, locals, block.outputs)
       none
     }
+    :test(_, _) if left_out.tests.has(id) => none
     :test(condition, otherwise) => {
       add_fetches(edit lines, block, locals, [condition])
       Jump { when: :if_zero, target: otherwise }
     }
     :go_to(target, values) => {
-      carried = List.filled_by(values.size, at => NodeId(block.segments[target].start + at))
-      add_fetches(edit lines, block, locals, values)
-      add_stores(edit lines, block, locals, carried)
+      fills = left_out.fills(block, target, values)
+      add_fetches(edit lines, block, locals, fills.map(fill => fill.source))
+      add_stores(edit lines, block, locals, fills.map(fill => fill.carried))
       Jump { when: :always, target }
     }
   }

@@ -49,3 +49,18 @@ test "each of a loop's jumps counts the other's width" {
   expect jumps_around(32_762) == "[jump_if_zero 32767, jump -32771]"
   expect jumps_around(32_763) == "[jump_if_zero 32768, jump -32774]"
 }
+
+// Returns the code that `compile` would fall back on.
+fn fallback(text: Str) -> Text {
+  block = source.parse(text.replace(";", "\n"), Map())
+  translate(block, needs.unneeded(block)).lines.map(line => "{line.instruction}").join(", ")
+}
+
+test "the fallback leaves out an if that nothing needs, and then its condition" {
+  expect fallback("inputs a; c = neg a; if c; if a; a = neg a; end; else; a = 1; end") == "store 0"
+}
+
+test "it leaves out a calculation that only feeds itself, but keeps the loop and any if around it" {
+  expect fallback("k = 1; if 2; while 3; k = neg k; end; end")
+    == "push 2, jump_if_zero 5, push 3, jump_if_zero 2, jump -5"
+}

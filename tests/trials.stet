@@ -8,9 +8,10 @@ import ./calculations
 import ./model { Program }
 import ../src/checker
 import ../src/emitter { Emitter }
-import ../src/graph { Graph, unused_calculations }
+import ../src/graph { Graph }
 import ../src/linker { Piece }
 import ../src/listing { Listing }
+import ../src/needs
 import ../src/order { Strategy }
 import ../src/plain
 import ../src/plan { Plan, Step }
@@ -96,7 +97,7 @@ fn draw_plans(edit rng: Rng, program: Program, reach: Reach) {
 
 fn fall_back(edit rng: Rng, program: Program, reach: Reach) {
   block = model.block_of(program)
-  check_lines(edit rng, plain.translate(block, unused_calculations(block)), block, program, reach)
+  check_lines(edit rng, plain.translate(block, needs.unneeded(block)), block, program, reach)
 }
 
 fn random_plan(edit rng: Rng, graph: Graph) -> Plan {

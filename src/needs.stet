@@ -1,0 +1,90 @@
+// Finds the parts of a block that no action, loop or output depends on.
+
+import ./block { Block, NodeId, SegmentId }
+
+// `nodes` has calculations and carried values, and `tests` has the segment before each `if`.
+pub data Unneeded { nodes: Set<NodeId> = Set(), tests: Set<SegmentId> = Set() }
+
+// A segment is needed if it matters whether it runs.
+type Need = value(NodeId) | segment(SegmentId)
+
+type Marks {
+  block: read Block,
+  predecessors: List<List<SegmentId>>,
+  is_needed: List<Bool>,
+  is_tested: List<Bool>,
+  pending: List<Need> = [],
+}
+
+pub fn unneeded(block: Block) -> Unneeded {
+  var marks = Marks {
+    block,
+    predecessors: block.predecessors(),
+    is_needed: List.filled(block.nodes.size, false),
+    is_tested: List.filled(block.segments.size, false),
+  }
+
+  for output in block.outputs { marks.spread(:value(output)) }
+  for id, node in block.nodes {
+    if node.kind is :call(_) { marks.spread(:value(id)) }
+  }
+
+  for id, segment in block.segments {
+    if segment.exit is :go_to(target, _) and target <= id { marks.spread(:segment(id)) }
+  }
+
+  var found = Unneeded {}
+  for id, node in block.nodes {
+    if node.kind is :compute(_) | :carried and not marks.is_needed[id] { found.nodes.add(id) }
+  }
+
+  for id, segment in block.segments {
+    if segment.exit is :test(_, _) and not marks.is_tested[id] { found.tests.add(id) }
+  }
+
+  found
+}
+
+// A value that a segment carries, and the one that it's given.
+pub data Fill { carried: NodeId, source: NodeId }
+
+// Returns what has to be filled on going to a segment with these values.
+pub fn Unneeded.fills(self, block: Block, target: SegmentId, values: [NodeId]) -> List<Fill> {
+  start = block.segments[target].start
+  List
+    .filled_by(values.size, at => Fill { carried: start + at, source: values[at] })
+    .filter(fill => not @nodes.has(fill.carried))
+}
+
+// Marks something as needed, along with all that it depends on.
+fn Marks.spread(edit self, first: Need) {
+  @pending.push(first)
+  while @pending.pop() is some(need) {
+    match need {
+      :value(id) => @mark_value(id)
+      :segment(id) => @mark_segment(id)
+    }
+  }
+}
+
+fn Marks.mark_value(edit self, id: NodeId) {
+  if replace(edit @is_needed[id], true) { return }
+  node = @block.nodes[id]
+  @mark_segment(node.segment)
+  for operand in node.operands { @pending.push(:value(operand)) }
+  if node.kind is not :carried { return }
+
+  for from in @predecessors[node.segment] {
+    :go_to(_, values) = @block.segments[from].exit else panic("a test carries nothing")
+    @pending.push(:value(@block.segments[node.segment].source_of(id, values)))
+    @pending.push(:segment(from))
+  }
+}
+
+fn Marks.mark_segment(edit self, id: SegmentId) {
+  test = @block.segments[id].controller else return
+  if replace(edit @is_tested[test], true) { return }
+  :test(condition, _) = @block.segments[test].exit else panic("a controller ends with a test")
+  @pending.push(:value(condition))
+  @pending.push(:segment(test))
+}
