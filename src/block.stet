@@ -260,6 +260,19 @@ internal fn Block.is_straight(self) -> Bool { @segments.size == 1 }
 
 internal fn Block.inputs(self) -> List<NodeId> { List.filled_by(@input_count, id => id) }
 
+// Returns the operands that a segment's statements take from before its body.
+internal fn Block.earlier_operands(self, id: SegmentId) -> List<NodeId> {
+  segment = @segments[id]
+  var found = List<NodeId>()
+  for node in @nodes[segment.body..segment.end] {
+    for operand in node.operands {
+      if operand < segment.body { found.push(operand) }
+    }
+  }
+
+  found
+}
+
 // Returns, for each segment, those that lead straight to it.
 internal fn Block.predecessors(self) -> List<List<SegmentId>> {
   var found = @segments.map(_ => List<SegmentId>())

@@ -30,7 +30,8 @@ pub type Emitter {
   // The uses that this pass fetched early, only to find them in the wrong place.
   misplaced: Set<UseId> = Set(),
   is_plan_corrected: Bool = false,
-  // The code for the last plan. During a pass, its locals are all numbered 0.
+  // The code for the last plan. During a pass, its locals are all numbered 0, and a value's own
+  // local stays that way.
   pub readonly lines: List<Line> = [],
 }
 
@@ -48,7 +49,7 @@ pub fn Emitter.emit(edit self, edit plan: Plan) -> Int {
     plan.steps.retain(step => not (step is :fetch(use) and @misplaced.has(use)))
   }
 
-  locals.assign(edit @lines, @graph.nodes.size)
+  locals.assign(edit @lines, @graph.nodes.size, node => @graph.nodes[node].has_own_local)
   listing.size(@lines)
 }
 
@@ -210,7 +211,10 @@ fn Emitter.fetch_without_home(edit self, node: NodeId) {
   } else {
     // In a long list of outputs, a repeated one can sink out of reach after its home has been
     // taken.
-    if not @values[node].is_saved { @stop_keeping(node) }
+    if not @values[node].is_saved and @graph.nodes[node].kind is not :carried {
+      @stop_keeping(node)
+    }
+
     @add(:load(0), node)
   }
 }
@@ -236,10 +240,11 @@ fn Emitter.dig_out(edit self, node: NodeId) {
   }
 }
 
-// Takes a home off the stack, into a local if the value has any uses.
+// Takes a home off the stack, into a local if the value has any uses, here or later.
 fn Emitter.clear(edit self, node: NodeId, depth: Depth) {
   @take_home(node, depth)
-  @add(if @graph.nodes[node].use_count == 0 { :drop } else { :store(0) }, node)
+  vertex = @graph.nodes[node]
+  @add(if vertex.use_count > 0 or vertex.has_own_local { :store(0) } else { :drop }, node)
   @values[node].is_saved = true
   if node < @graph.input_count { @inputs_to_clear -= 1 }
 }
@@ -314,6 +319,7 @@ fn Emitter.is_last_kept_use(self, node: NodeId) -> Bool {
 fn Emitter.needs_saving(self, node: NodeId) -> Bool {
   value = @values[node]
   vertex = @graph.nodes[node]
+  if vertex.has_own_local { return not value.is_saved }
   if value.is_saved or value.kept == vertex.use_count { return false }
   :constant(number) = vertex.kind else return true
 

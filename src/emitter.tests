@@ -1,8 +1,11 @@
+import ./graph { Task }
+import ./order
 import ./source
 
 test "an early fetch can be evicted to dig out another operand of the same statement" {
   text = "inputs b a c\nx = neg c\ny = neg 1\nt = sub b a\noutputs b x y t"
-  graph = Graph.of(source.parse(text, Map()))
+  block = source.parse(text, Map())
+  graph = Graph.of(block, Task.whole(block))
   var emitter = Emitter.new(graph, 3)
   var plan = Plan {
     steps: [:fetch(2), :run(3), :run(5), :run(6)],
@@ -13,4 +16,20 @@ test "an early fetch can be evicted to dig out another operand of the same state
   _ = emitter.emit(edit plan)
   expect "{emitter.lines.map(line => line.instruction)}"
     == "[neg, push 1, neg, roll 2, store 0, pick 2, load 0, sub]"
+}
+
+// The nodes are a, c, b and d, of which a and b have locals of their own.
+fn code_for(task: Task) -> Text {
+  block = source.parse("inputs a c\nb = neg a\nif c\nend\nd = sub a b\noutputs d", Map())
+  graph = Graph.of(block, task, Set<NodeId>.of([0, 2]))
+  var emitter = Emitter.new(graph, 2), plan = Plan.new(graph, order.steps(graph, :as_written), 9)
+  _ = emitter.emit(edit plan)
+  emitter.lines.map(line => "{line.instruction} for {graph.ids[line.node]}").join(", ")
+}
+
+test "one segment saves a value in its own local, and a later one loads it" {
+  expect code_for(Task { segment: 0, inputs: [0, 1], outputs: [1] })
+    == "swap for 0, tee 0 for 0, neg for 2, store 0 for 2"
+  expect code_for(Task { segment: 3, inputs: [], outputs: [3] })
+    == "load 0 for 0, load 0 for 2, sub for 3"
 }

@@ -1,6 +1,6 @@
-// A block's data flow in flat lists, without the calculations that nothing needs.
+// A segment's data flow in flat lists, without the calculations that nothing needs.
 
-import ./block { Block, Kind, NodeId }
+import ./block { Block, Kind, NodeId, SegmentId }
 import ./instruction { Instruction }
 import ./operation { Operation }
 
@@ -17,30 +17,91 @@ pub fn Uses.at(self, position: Size) -> UseId {
   if @is_reversed { @end - 1 - position } else { @start + position }
 }
 
-// `use_count` is how often the node's own value is used.
-pub data Vertex { kind: Kind, operands: Uses, use_count: Size }
+// Whatever is on the stack at the start counts as an input here, and whatever an earlier segment
+// left in a local counts as carried. `use_count` is how often the segment uses the node's value.
+pub data Vertex {
+  kind: Kind,
+  has_own_local: Bool,
+  operands: Uses = Uses { start: 0, end: 0 },
+  use_count: Size = 0,
+}
 
+// A graph numbers its nodes for itself, with each one after its operands.
 pub data Graph {
   input_count: Size,
   nodes: List<Vertex>,
+  // Each node's id in the block.
+  ids: List<NodeId>,
   // The node that each use refers to.
   used: List<NodeId>,
   outputs: Uses,
 }
 
-pub fn Graph.of(block: Block) -> Graph {
-  use_counts = count_uses(block)
-  var nodes = List<Vertex>(), used = List<NodeId>()
-  for id, node in block.nodes {
-    start = used.size
-    if has_to_run(node.kind, use_counts[id]) { used.extend(node.operands) }
-    operands = Uses { start, end: used.size }
-    nodes.push(Vertex { kind: node.kind, operands, use_count: use_counts[id] })
+// What a segment finds on top of the stack, and what it has to leave in place of that.
+pub data Task { segment: SegmentId, inputs: List<NodeId>, outputs: List<NodeId> }
+
+// Returns the task of a block that has only one segment.
+pub fn Task.whole(block: Block) -> Task {
+  require block.is_straight()
+
+  Task { segment: 0, inputs: block.inputs(), outputs: block.outputs }
+}
+
+// The values in `saved` go from one segment to another in locals of their own.
+pub fn Graph.of(block: Block, task: Task, saved: Set<NodeId> = Set()) -> Graph {
+  numbering = Numbering.of(block, task, saved)
+  var nodes = List<Vertex>()
+  for node, id in numbering.ids {
+    kind = block.nodes[id].kind
+    is_made_here = id >= numbering.body or kind is :constant(_)
+    nodes.push(Vertex {
+      kind: if node < task.inputs.size { :input } else if is_made_here { kind } else { :carried },
+      has_own_local: saved.has(id),
+    })
   }
 
-  outputs = Uses { start: used.size, end: used.size + block.outputs.size }
-  used.extend(block.outputs)
-  Graph { input_count: block.input_count, nodes, used, outputs }
+  for id in task.outputs { nodes[numbering.node_of(id)].use_count += 1 }
+  for node, id in reverse numbering.ids {
+    if not nodes[node].has_to_run() { continue }
+    for operand in block.nodes[id].operands { nodes[numbering.node_of(operand)].use_count += 1 }
+  }
+
+  var used = List<NodeId>()
+  for node, id in numbering.ids {
+    start = used.size
+    if nodes[node].has_to_run() {
+      for operand in block.nodes[id].operands { used.push(numbering.node_of(operand)) }
+    }
+
+    nodes[node].operands = Uses { start, end: used.size }
+  }
+
+  outputs = Uses { start: used.size, end: used.size + task.outputs.size }
+  for id in task.outputs { used.push(numbering.node_of(id)) }
+  Graph { input_count: task.inputs.size, nodes, ids: take numbering.ids, used, outputs }
+}
+
+// `ids` has a task's inputs, then the saved values and constants that it takes from before its
+// segment's body, and then that body.
+type Numbering { ids: List<NodeId>, earlier: Map<NodeId, NodeId>, body: NodeId }
+
+fn Numbering.of(block: Block, task: Task, saved: Set<NodeId>) -> Numbering {
+  segment = block.segments[task.segment]
+  var earlier = Map<NodeId, NodeId>()
+  for node, id in task.inputs { earlier[id] = node }
+  for id in block.earlier_operands(task.segment) + task.outputs {
+    if id < segment.body and (saved.has(id) or block.nodes[id].kind is :constant(_)) {
+      _ = earlier.get_or_insert(id, earlier.size)
+    }
+  }
+
+  var ids = earlier.keys()
+  for id in segment.body..segment.end { ids.push(id) }
+  Numbering { ids, earlier, body: segment.body }
+}
+
+fn Numbering.node_of(self, id: NodeId) -> NodeId {
+  if id < @body { @earlier[id] } else { @earlier.size + id - @body }
 }
 
 pub fn Graph.operands_of(self, node: NodeId) -> [NodeId] {
@@ -54,7 +115,7 @@ pub fn Vertex.needs_step(self) -> Bool {
     return @use_count > 1 and Instruction.push(number).size() > 1
   }
 
-  has_to_run(@kind, @use_count)
+  @has_to_run()
 }
 
 // If a node's operands can be swapped, returns the operation to use when they are.
@@ -62,21 +123,10 @@ pub fn Graph.mirror_of(self, node: NodeId) -> Operation? {
   if @nodes[node].kind is :compute(operation) { operation.mirrored() } else { none }
 }
 
-fn count_uses(block: Block) -> List<Size> {
-  var counts = List<Size>.filled(block.nodes.size, 0)
-  for output in block.outputs { counts[output] += 1 }
-  for id, node in reverse block.nodes {
-    if not has_to_run(node.kind, counts[id]) { continue }
-    for operand in node.operands { counts[operand] += 1 }
-  }
-
-  counts
-}
-
-fn has_to_run(kind: Kind, use_count: Size) -> Bool {
-  match kind {
+fn Vertex.has_to_run(self) -> Bool {
+  match @kind {
     :input | :carried | :constant(_) => false
-    :compute(_) => use_count > 0
+    :compute(_) => @use_count > 0 or @has_own_local
     :call(_) => true
   }
 }

@@ -1,13 +1,13 @@
 import ./instruction { Instruction }
 
-// The instructions that are passed in have a node in place of each local.
+// The instructions that are passed in have a node in place of each local. Node 9 has its own.
 fn numbered(code: [Instruction]) -> Text {
   var lines = code.map(instruction => match instruction {
     :load(node) | :store(node) | :tee(node) => Line { instruction, node }
     else => Line { instruction, node: 0 }
   })
 
-  assign(edit lines, 10)
+  assign(edit lines, 10, node => node == 9)
   "{lines.map(line => line.instruction)} in {listing.local_count(lines)}"
 }
 
@@ -22,3 +22,4 @@ test "a local is reused after its last load" {
 }
 
 expect numbered([:tee(5), :store(6)]) == "[drop] in 0"
+expect numbered([:tee(9), :store(6), :load(6)]) == "[tee 9, store 0, load 0] in 10"

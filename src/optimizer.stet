@@ -3,7 +3,7 @@
 import random
 import ./block { Block }
 import ./emitter { Emitter }
-import ./graph { Graph }
+import ./graph { Graph, Task }
 import ./instruction { Instruction, Reach }
 import ./linker { Piece }
 import ./listing { Listing }
@@ -20,7 +20,7 @@ pub table Effort | tries_per_use: Int | max_work: Int {
 }
 
 pub fn translate(block: Block, reach: Reach, effort: Effort) -> Listing {
-  graph = Graph.of(block)
+  graph = Graph.of(block, Task.whole(block))
   var emitter = Emitter.new(graph, reach), plan = best_first_guess(graph, edit emitter, reach)
   improve(edit plan, graph, edit emitter, effort)
   _ = emitter.emit(edit plan)
@@ -69,13 +69,23 @@ fn improve(edit best: Plan, graph: Graph, edit emitter: Emitter, effort: Effort)
 }
 
 // Returns the size that the code would have if no value ever had to be moved or saved. That leaves
-// a byte to copy a value for each use after its first, or to drop it if it has none.
+// a byte to copy a value for each use after its first, or to drop it if it has none. A value's own
+// local also has to be written or read once.
 fn lower_bound(graph: Graph) -> Int {
   graph.nodes.sum(vertex => {
-    upkeep = if vertex.kind.has_result() { (vertex.use_count - 1).abs() } else { 0 }
+    upkeep = if vertex.has_own_local {
+      Instruction.load(0).size() + max(vertex.use_count - 1, 0)
+    } else if vertex.kind.has_result() {
+      (vertex.use_count - 1).abs()
+    } else {
+      0
+    }
+
     match vertex.kind {
-      :input | :carried => upkeep
-      :constant(_) | :compute(_) if vertex.use_count == 0 => 0
+      :input => upkeep
+      :carried | :constant(_) if vertex.use_count == 0 => 0
+      :compute(_) if not vertex.needs_step() => 0
+      :carried => upkeep
       :constant(number) => Instruction.push(number).size() + upkeep
       :compute(operation) => Instruction.compute(operation).size() + upkeep
       :call(action) => Instruction.call(action).size() + upkeep

@@ -4,7 +4,7 @@
 import random
 import ./model
 import ../src/emitter { Emitter }
-import ../src/graph { Graph }
+import ../src/graph { Graph, Task }
 import ../src/instruction { Reach }
 import ../src/listing
 import ../src/machine { Machine }
@@ -23,7 +23,8 @@ test "every plan on a random walk gives correct code" (
   inputs = model.random_inputs(edit rng, program)
   expected = model.expected_outcome(program, inputs)
 
-  graph = Graph.of(model.block_of(program))
+  block = model.block_of(program)
+  graph = Graph.of(block, Task.whole(block))
   var emitter = Emitter.new(graph, reach)
   var plan = Plan.new(graph, order.steps(graph, strategy), size)
   for _ in 0..30 {

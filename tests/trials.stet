@@ -8,7 +8,7 @@ import ./calculations
 import ./model { Program }
 import ../src/checker
 import ../src/emitter { Emitter }
-import ../src/graph { Graph }
+import ../src/graph { Graph, Task }
 import ../src/linker { Piece }
 import ../src/listing { Listing }
 import ../src/needs
@@ -76,7 +76,7 @@ fn compile(edit rng: Rng, program: Program, reach: Reach) {
 
 fn walk(edit rng: Rng, program: Program, reach: Reach) {
   block = model.block_of(program)
-  graph = Graph.of(block)
+  graph = Graph.of(block, Task.whole(block))
   steps = order.steps(graph, Strategy.all[rng.below(Strategy.all.size)])
   var emitter = Emitter.new(graph, reach), plan = Plan.new(graph, steps, rng.below(steps.size + 1))
   for _ in 0..30 {
@@ -87,7 +87,7 @@ fn walk(edit rng: Rng, program: Program, reach: Reach) {
 
 fn draw_plans(edit rng: Rng, program: Program, reach: Reach) {
   block = model.block_of(program)
-  graph = Graph.of(block)
+  graph = Graph.of(block, Task.whole(block))
   var emitter = Emitter.new(graph, reach)
   for _ in 0..30 {
     var plan = random_plan(edit rng, graph)
@@ -144,8 +144,7 @@ fn emit(edit emitter: Emitter, edit plan: Plan, block: Block) -> Listing {
   size = emitter.emit(edit plan)
   lines = emitter.lines
   if size != listing.encode(lines).size { fail Broken { reason: "a plan's size is misreported" } }
-  stack: List<Size> = List.filled_by(block.input_count, id => id)
-  linker.link(block, [Piece { stack, lines, jump: none }], [])
+  linker.link(block, [Piece { stack: Task.whole(block).inputs, lines, jump: none }], [])
 }
 
 // `compile` panics if the checker refuses its code, even if that code is right.
