@@ -3,6 +3,7 @@
 
 pub module
 
+import ./src/arranger
 import ./src/block as blocks
 import ./src/checker
 import ./src/instruction
@@ -78,8 +79,9 @@ pub fn compile(block: Block, machine: Machine, effort: Effort = :normal) -> Byte
 
   check_fits(block, machine)
   plain_size = listing.size(plain.translate(block).lines)
-  optimized = optimizer.translate(block, machine.reach, effort)
-  fallback = plain.translate(block, left_out: needs.unneeded(block))
+  unneeded = needs.unneeded(block)
+  optimized = arranger.translate(block, unneeded, machine.reach, effort)
+  fallback = plain.translate(block, left_out: unneeded)
   best = listing.shorter(optimized, fallback)
   bytes = encode_checked(block, machine, best)
   Bytecode { bytes, local_count: listing.local_count(best.lines), plain_size }

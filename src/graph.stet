@@ -104,6 +104,9 @@ fn Numbering.node_of(self, id: NodeId) -> NodeId {
   if id < @body { @earlier[id] } else { @earlier.size + id - @body }
 }
 
+// This is a measure of the work that it takes to emit the graph.
+pub fn Graph.length(self) -> Int { 1 + @nodes.size + @used.size }
+
 pub fn Graph.operands_of(self, node: NodeId) -> [NodeId] {
   @used[@nodes[node].operands.start..@nodes[node].operands.end]
 }

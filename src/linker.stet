@@ -3,8 +3,19 @@
 import ./block { Block, NodeId, SegmentId }
 import ./instruction { Instruction, When }
 import ./listing { Line, Listing, Span }
+import ./needs { Unneeded }
 
 pub data Jump { when: When, target: SegmentId }
+
+// Returns the jump that a segment's exit calls for.
+pub fn jump_after(block: Block, segment: SegmentId, left_out: Unneeded) -> Jump? {
+  match block.segments[segment].exit {
+    :finish => none
+    :test(_, _) if left_out.tests.has(segment) => none
+    :test(_, target) => Jump { when: :if_zero, target }
+    :go_to(target, _) => Jump { when: :always, target }
+  }
+}
 
 // The code for one segment, and the stack that it expects.
 pub data Piece { stack: List<NodeId>, lines: List<Line>, jump: Jump? }

@@ -1,17 +1,15 @@
-// Looks for the plan that gives a block its shortest code.
+// Looks for the plan that gives a segment its shortest code.
 
 import random
-import ./block { Block }
 import ./emitter { Emitter }
-import ./graph { Graph, Task }
+import ./graph { Graph }
 import ./instruction { Instruction, Reach }
-import ./linker { Piece }
-import ./listing { Listing }
+import ./listing { Line }
 import ./order { Strategy }
 import ./plan { Plan }
 import ./variation
 
-// How long to search. Each try emits the whole block, so `max_work` limits the tries times the
+// How long to search. Each try emits a whole segment, so `max_work` limits the tries times the
 // block's length, and keeps the time for a large block from growing with its square.
 pub table Effort | tries_per_use: Int | max_work: Int {
   quick          | 0                  | 0
@@ -19,12 +17,17 @@ pub table Effort | tries_per_use: Int | max_work: Int {
   thorough       | 400                | 100_000_000
 }
 
-pub fn translate(block: Block, reach: Reach, effort: Effort) -> Listing {
-  graph = Graph.of(block, Task.whole(block))
+// Returns how many changes to try, for a segment of one length in a block of another.
+internal fn Effort.tries(self, length: Int, whole_length: Int) -> Int {
+  min(@tries_per_use * length, @max_work / whole_length)
+}
+
+// The lines have the graph's nodes, and not the block's.
+pub fn translate(graph: Graph, reach: Reach, tries: Int) -> List<Line> {
   var emitter = Emitter.new(graph, reach), plan = best_first_guess(graph, edit emitter, reach)
-  improve(edit plan, graph, edit emitter, effort)
+  improve(edit plan, graph, edit emitter, tries)
   _ = emitter.emit(edit plan)
-  linker.link(block, [Piece { stack: block.inputs(), lines: emitter.lines, jump: none }], [])
+  emitter.lines
 }
 
 // Tries each order, keeping values on the stack for a short time, a longer one and without limit.
@@ -44,9 +47,7 @@ fn best_first_guess(graph: Graph, edit emitter: Emitter, reach: Reach) -> Plan {
 
 // Tries random changes, and keeps each that makes the code no longer. Keeping those that make no
 // difference lets it find gains that take several changes.
-fn improve(edit best: Plan, graph: Graph, edit emitter: Emitter, effort: Effort) {
-  length = 1 + graph.nodes.size + graph.used.size
-  tries = min(effort.tries_per_use * length, effort.max_work / length)
+fn improve(edit best: Plan, graph: Graph, edit emitter: Emitter, tries: Int) {
   floor = lower_bound(graph)
 
   // The seed is fixed so that builds are repeatable, and a longer search starts as a shorter one

@@ -3,7 +3,7 @@
 // used.
 
 import ./block { Block, Node, NodeId, SegmentId }
-import ./linker { Jump, Piece }
+import ./linker { Piece }
 import ./listing { Line, Listing, code_of }
 import ./needs { Unneeded }
 import ./opcodes { bytes_of, bytes_of_all }
@@ -40,25 +40,18 @@ fn piece_for(block: Block, locals: [u32], left_out: Unneeded, id: SegmentId) -> 
     if not left_out.nodes.has(node) { add_statement(edit lines, block, locals, node) }
   }
 
-  jump: Jump? = match segment.exit {
-    :finish => {
-      add_fetches(edit lines, block, locals, block.outputs)
-      none
-    }
-    :test(_, _) if left_out.tests.has(id) => none
-    :test(condition, otherwise) => {
-      add_fetches(edit lines, block, locals, [condition])
-      Jump { when: :if_zero, target: otherwise }
-    }
+  match segment.exit {
+    :finish => add_fetches(edit lines, block, locals, block.outputs)
+    :test(_, _) if left_out.tests.has(id) => {}
+    :test(condition, _) => add_fetches(edit lines, block, locals, [condition])
     :go_to(target, values) => {
       fills = left_out.fills(block, target, values)
       add_fetches(edit lines, block, locals, fills.map(fill => fill.source))
       add_stores(edit lines, block, locals, fills.map(fill => fill.carried))
-      Jump { when: :always, target }
     }
   }
 
-  Piece { stack, lines, jump }
+  Piece { stack, lines, jump: linker.jump_after(block, id, left_out) }
 }
 
 // Returns, for each node, how many locals the nodes before it take.

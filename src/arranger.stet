@@ -1,0 +1,76 @@
+// Chooses a placement for a block, has the optimizer write each segment, and puts them together.
+
+import ./block { Block, NodeId, SegmentId }
+import ./crossings { Crossings }
+import ./instruction { Reach }
+import ./linker { Jump, Piece }
+import ./listing { Line, Listing }
+import ./needs { Unneeded }
+import ./optimizer { Effort }
+import ./placement { Placement }
+
+pub fn translate(block: Block, unneeded: Unneeded, reach: Reach, effort: Effort) -> Listing {
+  crossings = Crossings.of(block, unneeded)
+  assemble(Placement.new(block, unneeded, crossings), reach, effort)
+}
+
+pub fn assemble(placement: Placement, reach: Reach, effort: Effort) -> Listing {
+  block = placement.block
+  graphs = List.filled_by(block.segments.size, segment => placement.graph_for(segment))
+  whole_length = graphs.sum(graph => graph.length())
+  var pieces = List<Piece>()
+  for segment, graph in take graphs {
+    var lines = optimizer.translate(graph, reach, effort.tries(graph.length(), whole_length))
+    for edit line in lines { line.node = graph.ids[line.node] }
+    for fill in reverse placement.stores_after(segment) {
+      lines.push(Line { instruction: :store(0), node: fill.carried })
+    }
+
+    jump = linker.jump_after(block, segment, placement.unneeded)
+    pieces.push(Piece { stack: placement.stack_at(segment), lines, jump })
+  }
+
+  skip_empty_first_arms(edit pieces)
+  own_locals = number_own_locals(edit pieces, placement)
+  linker.link(block, pieces, own_locals)
+}
+
+// If only an `if`'s second arm has code, one jump around that does for two.
+fn skip_empty_first_arms(edit pieces: [Piece]) {
+  for test in 0..pieces.size {
+    some(Jump { when: :if_zero, target: otherwise }) = pieces[test].jump else continue
+    some(Jump { target: after, .. }) = pieces[otherwise - 1].jump else continue
+    if after > otherwise and not pieces[test + 1..otherwise].any(piece => piece.has_code()) {
+      pieces[test].jump = Jump { when: :if_not_zero, target: after }
+      pieces[otherwise - 1].jump = none
+    }
+  }
+}
+
+// Numbers the saved values' locals, after those that the segments share for their own use.
+fn number_own_locals(edit pieces: [Piece], placement: Placement) -> List<u32?> {
+  if placement.saved.is_empty() { return [] }
+  var count: Size = 0
+  for piece in pieces {
+    count = max(
+      count,
+      listing.local_count(piece.lines.filter(line => not placement.saved.has(line.node))),
+    )
+  }
+
+  var own_locals = List<u32?>.filled(placement.block.nodes.size, none)
+  for at, value in placement.saved.keys().sorted() { own_locals[value] = u32(count + at) }
+  for edit piece in pieces {
+    for edit line in piece.lines {
+      local = own_locals[line.node] else continue
+      line.instruction = match line.instruction {
+        :load(_) => :load(local)
+        :store(_) => :store(local)
+        :tee(_) => :tee(local)
+        else => continue
+      }
+    }
+  }
+
+  own_locals
+}
