@@ -33,13 +33,23 @@ pub fn Crossings.of(block: Block, unneeded: Unneeded, room: Size = shared_room) 
   for edit values in into { values.retain(value => not crowded_out.has(value)) }
   for id, segment in block.segments {
     :test(_, otherwise) = segment.exit else continue
-    var both = (into[id + 1] + into[otherwise]).sorted()
+    var both = copy into[id + 1]
+    both.extend(into[otherwise])
+    both.sort()
     both.dedup()
     into[id + 1] = both
     into[otherwise] = both
   }
 
   Crossings { into, crowded_out }
+}
+
+// Returns the values that may be on the stack between segments. An input that only the first
+// segment uses isn't one.
+pub fn Crossings.values(self) -> List<NodeId> {
+  var found = Set<NodeId>()
+  for values in @into[1..] { found.extend(values) }
+  found.keys()
 }
 
 // Returns each value with the segments that it crosses into to be used. The newest come first, so

@@ -22,7 +22,8 @@ test "an early fetch can be evicted to dig out another operand of the same state
 fn code_for(task: Task) -> Text {
   block = source.parse("inputs a c\nb = neg a\nif c\nend\nd = sub a b\noutputs d", Map())
   graph = Graph.of(block, task, Set<NodeId>.of([0, 2]))
-  var emitter = Emitter.new(graph, 2), plan = Plan.new(graph, order.steps(graph, :as_written), 9)
+  var emitter = Emitter.new(graph, 2)
+  var plan = Plan.new(graph, order.steps(graph, each(order.Strategy.all)), 9)
   _ = emitter.emit(edit plan)
   emitter.lines.map(line => "{line.instruction} for {graph.ids[line.node]}").join(", ")
 }

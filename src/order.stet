@@ -2,7 +2,7 @@
 // statement after those that it uses.
 
 import ./block { NodeId }
-import ./graph { Graph, Uses }
+import ./graph { Graph, Uses, Vertex }
 import ./plan { Step }
 
 // All but the first put off each calculation until just before something needs it, so that its
@@ -34,16 +34,16 @@ fn as_written(graph: Graph) -> List<Step> {
   ordered
 }
 
-// Walks back from each action and then from the outputs. It doesn't recurse, since a chain of
+// Walks back from each root and then from the outputs. It doesn't recurse, since a chain of
 // statements can be as long as the block.
 fn on_demand(graph: Graph, is_right_first: fn(NodeId, NodeId) -> Bool) -> List<Step> {
   var visits: List<Visit> = [Visit { node: none, operands: graph.outputs }]
   for node, vertex in reverse graph.nodes {
-    if vertex.kind is :call(_) { visits.push(Visit { node, operands: vertex.operands }) }
+    if is_root(vertex) { visits.push(Visit { node, operands: vertex.operands }) }
   }
 
   var ordered = List<Step>()
-  var is_waiting = graph.nodes.map(vertex => vertex.needs_step() and vertex.kind is not :call(_))
+  var is_waiting = graph.nodes.map(vertex => vertex.needs_step() and not is_root(vertex))
   while visits.pop() is some(visit) {
     if visit.position == visit.operands.size() {
       if visit.node is some(node) { ordered.push(:run(node)) }
@@ -71,6 +71,12 @@ fn on_demand(graph: Graph, is_right_first: fn(NodeId, NodeId) -> Bool) -> List<S
   }
 
   ordered
+}
+
+// Returns whether a statement has to run without waiting for another to need it. That's so for an
+// action, and for a calculation that's only saved for a later segment.
+fn is_root(vertex: Vertex) -> Bool {
+  vertex.kind is :call(_) or (vertex.needs_step() and vertex.use_count == 0)
 }
 
 // Returns the length of the longest chain of calculations that ends at each node.

@@ -1,7 +1,7 @@
 // Programs with branches and loops, and what they mean. The model works on a tree of statements and
 // their names, and shares only the operations' arithmetic with the package.
 
-import stackgen { Action, Block, Machine, Operation }
+import stackgen { Action, Block, Fault, Machine, Operation }
 import ./model { answer }
 
 // An operand is a name or a decimal integer.
@@ -111,7 +111,7 @@ pub fn outcome_of(bytes: [u8], machine: Machine, inputs: [i32], limit: Size) -> 
     inputs,
     (action, operands) => answer(edit calls, action, operands),
     limit,
-  ) catch :too_many_jumps(_) {
+  ) catch Fault.too_many_jumps(_) {
     return Outcome { stack: none, calls }
   }
 
@@ -176,7 +176,8 @@ fn Statement.assigns(self, name: Str) -> Bool {
   match self {
     :assign(assigned, _) => assigned == name
     :perform(_, _) => false
-    :branch(_, first, second) => (first + second).any(inner => inner.assigns(name))
+    :branch(_, first, second) =>
+      first.any(inner => inner.assigns(name)) or second.any(inner => inner.assigns(name))
     :repeat(_, body) => body.any(inner => inner.assigns(name))
   }
 }

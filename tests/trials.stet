@@ -6,6 +6,7 @@ import tasks
 import ../stackgen { Block, Effort, Machine, Reach }
 import ./calculations
 import ./model { Program }
+import ./nested_trials
 import ../src/checker
 import ../src/emitter { Emitter }
 import ../src/graph { Graph, Task }
@@ -19,12 +20,14 @@ import ../src/program as programs
 import ../src/variation
 
 pub type Trial =
-  | program   // Compiles a program.
-  | walk      // Emits each plan on a random walk, including those that the optimizer wouldn't keep.
-  | plan      // Emits plans that are drawn whole, however far they are from any first guess.
+  | program  // Compiles a program.
+  | walk  // Emits each plan on a random walk, including those that the optimizer wouldn't keep.
+  | plan  // Emits plans that are drawn whole, however far they are from any first guess.
   | fallback  // Writes the code that `compile` would fall back on, whether or not it would need to.
+  | nested  // Compiles a program with branches and loops.
+  | placement  // Writes the code for such a program with its values in any places.
 
-data Broken { reason: Text }
+pub data Broken { reason: Text }
 
 // Returns whether the trial passes for all the seeds, and logs the first for which it doesn't.
 pub fn Trial.passes(self, first_seed: Size, count: Size) -> Bool {
@@ -62,6 +65,8 @@ fn Trial.run(self, seed: Size) fails Broken {
     :walk => walk(edit rng, program, reach)
     :plan => draw_plans(edit rng, program, reach)
     :fallback => fall_back(edit rng, program, reach)
+    :nested => nested_trials.compile(edit rng, size, reach)
+    :placement => nested_trials.draw_placements(edit rng, size, reach)
   }
 }
 
@@ -147,11 +152,14 @@ fn emit(edit emitter: Emitter, edit plan: Plan, block: Block) -> Listing {
   linker.link(block, [Piece { stack: Task.whole(block).inputs, lines, jump: none }], [])
 }
 
-// `compile` panics if the checker refuses its code, even if that code is right.
 fn check_lines(edit rng: Rng, code: Listing, block: Block, program: Program, reach: Reach) {
-  bytes = listing.encode(code.lines)
-  check(edit rng, bytes, program, reach)
-  loaded = programs.load(bytes) catch e { fail Broken { reason: "{e}" } }
+  check(edit rng, listing.encode(code.lines), program, reach)
+  check_accepted(code, block, reach)
+}
+
+// `compile` panics if the checker refuses its code, even if that code is right.
+pub fn check_accepted(code: Listing, block: Block, reach: Reach) fails Broken {
+  loaded = programs.load(listing.encode(code.lines)) catch e { fail Broken { reason: "{e}" } }
   if not checker.accepts(block, reach, listing.local_count(code.lines), loaded, code) {
     fail Broken { reason: "the checker refuses code that ran correctly" }
   }

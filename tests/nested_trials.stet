@@ -1,0 +1,75 @@
+// The trials of programs with branches and loops.
+
+import random { Rng }
+import ../stackgen { Effort, Machine, Reach }
+import ./nested { Nested }
+import ./nested_draws
+import ./nested_work
+import ./trials { Broken }
+import ../src/arranger
+import ../src/crossings { Crossings }
+import ../src/listing
+import ../src/needs
+import ../src/placement { Placement }
+import ../src/plain
+
+pub fn compile(edit rng: Rng, size: Size, reach: Reach) fails Broken {
+  program = nested_draws.program(edit rng, size, reach)
+  effort = if rng.chance(0.7) { Effort.quick } else { :normal }
+  code = stackgen.compile(program.block(), Machine { reach }, effort) catch e {
+    fail Broken { reason: "{e}" }
+  }
+
+  check(edit rng, code.bytes, program, reach)
+  bound = stackgen.compile_plain(nested_work.pruned(program).block(), Machine { reach }) catch e {
+    fail Broken { reason: "{e}" }
+  }
+
+  if code.bytes.size > bound.size {
+    fail Broken { reason: "the code is longer than the plain version of what's needed" }
+  }
+}
+
+// Tries the fallback, and placements that are drawn whole.
+pub fn draw_placements(edit rng: Rng, size: Size, reach: Reach) fails Broken {
+  program = nested_draws.program(edit rng, size, reach)
+  block = program.block() catch e { fail Broken { reason: "{e}" } }
+  unneeded = needs.unneeded(block)
+  crossings = Crossings.of(block, unneeded, room: 0)
+  var listings: List<listing.Listing> = [plain.translate(block, unneeded)]
+  for _ in 0..3 {
+    var placement = Placement.new(block, unneeded, crossings)
+    rng.shuffle(edit placement.ranks)
+    save_chance = rng.float()
+    placement.saved.extend(crossings.values().filter(_ => rng.chance(save_chance)))
+    listings.push(arranger.assemble(placement, reach, :quick))
+  }
+
+  for code in listings {
+    check(edit rng, listing.encode(code.lines), program, reach)
+    trials.check_accepted(code, block, reach)
+  }
+}
+
+fn check(edit rng: Rng, bytes: [u8], program: Nested, reach: Reach) {
+  code = stackgen.disassemble(bytes) catch e { fail Broken { reason: "{e}" } }
+  needed = nested_work.pruned(program)
+  if nested_work.in_code(code) != nested_work.written(needed.statements) {
+    fail Broken { reason: "a calculation or a test is repeated, merged or unused" }
+  }
+
+  for _ in 0..4 {
+    (inputs, limit) = (nested_draws.inputs(edit rng, program), rng.below(30))
+    outcome = nested.outcome_of(bytes, Machine { reach }, inputs, limit) catch e {
+      fail Broken { reason: "{e}" }
+    }
+
+    if outcome != program.run(inputs, limit).0 {
+      fail Broken { reason: "the code doesn't do what its program says" }
+    }
+
+    if nested_work.carried_out(code, inputs, limit) != needed.run(inputs, limit).1 {
+      fail Broken { reason: "a calculation doesn't run as often as it should" }
+    }
+  }
+}
