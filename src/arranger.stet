@@ -8,10 +8,22 @@ import ./listing { Line, Listing }
 import ./needs { Unneeded }
 import ./optimizer { Effort }
 import ./placement { Placement }
+import ./placer
 
 pub fn translate(block: Block, unneeded: Unneeded, reach: Reach, effort: Effort) -> Listing {
   crossings = Crossings.of(block, unneeded)
-  assemble(Placement.new(block, unneeded, crossings), reach, effort)
+  all_kept = Placement.new(block, unneeded, crossings)
+  if block.is_straight() { return assemble(all_kept, reach, effort) }
+
+  // The placer only estimates the final size, so each effort's code has to beat the last one's.
+  var placement = placer.best_first_guess(all_kept, reach)
+  var best = assemble(placement, reach, :quick)
+  for level in Effort.all[1..Int(effort) + 1] {
+    placer.improve(edit placement, reach, level)
+    best = listing.shorter(best, assemble(placement, reach, level))
+  }
+
+  best
 }
 
 pub fn assemble(placement: Placement, reach: Reach, effort: Effort) -> Listing {

@@ -24,25 +24,35 @@ internal fn Effort.tries(self, length: Int, whole_length: Int) -> Int {
 
 // The lines have the graph's nodes, and not the block's.
 pub fn translate(graph: Graph, reach: Reach, tries: Int) -> List<Line> {
-  var emitter = Emitter.new(graph, reach), plan = best_first_guess(graph, edit emitter, reach)
+  var emitter = Emitter.new(graph, reach), plan = best_first_guess(graph, edit emitter, reach).0
   improve(edit plan, graph, edit emitter, tries)
   _ = emitter.emit(edit plan)
   emitter.lines
 }
 
+// Returns the size of the code that `translate` gives with no tries.
+pub fn first_size(graph: Graph, reach: Reach) -> Int {
+  var emitter = Emitter.new(graph, reach)
+  best_first_guess(graph, edit emitter, reach).1
+}
+
+pub const first_guess_count = 3 * Strategy.all.size
+
 // Tries each order, keeping values on the stack for a short time, a longer one and without limit.
-fn best_first_guess(graph: Graph, edit emitter: Emitter, reach: Reach) -> Plan {
+fn best_first_guess(graph: Graph, edit emitter: Emitter, reach: Reach) -> (Plan, Int) {
+  floor = lower_bound(graph)
   var best = Plan { steps: [], kept: [], is_deferred: [] }, best_size = Int.max_value()
   for strategy in Strategy.all {
     steps = order.steps(graph, strategy)
     for patience in [steps.size, 4 * reach, reach] {
       var plan = Plan.new(graph, steps, patience)
       size = emitter.emit(edit plan)
+      if size == floor { return (plan, size) }
       if size < best_size { (best, best_size) = (plan, size) }
     }
   }
 
-  best
+  (best, best_size)
 }
 
 // Tries random changes, and keeps each that makes the code no longer. Keeping those that make no

@@ -1,6 +1,7 @@
 import random
 import stackgen { Effort, Machine }
 import ./model
+import ./nested_draws
 
 test "a search doesn't give up a short first guess for longer code" {
   block = stackgen.parse("inputs a\nx = neg a\ny = neg a\noutputs x a a y y")
@@ -15,6 +16,21 @@ test "more effort never gives longer code, and sometimes gives shorter" {
     machine = Machine { reach: rng.between(2, 3) }
     size = rng.below(4)
     block = model.block_of(model.crowded_program(edit rng, size, machine.reach))
+    sizes = Effort.all.map(effort => stackgen.compile(block, machine, effort).bytes.size)
+    expect sizes.reversed().is_sorted()
+    for at, bytes in sizes { totals[at] += bytes }
+  }
+
+  expect totals is [quick, normal, thorough] and quick > normal > thorough
+}
+
+test "the same goes for branches and loops" {
+  set_time_limit(120s)
+  var totals = List.filled(Effort.all.size, 0)
+  for seed in 0..30 {
+    var rng = random.new(seed)
+    machine = Machine { reach: rng.between(1, 3) }
+    block = nested_draws.program(edit rng, 4, machine.reach).block()
     sizes = Effort.all.map(effort => stackgen.compile(block, machine, effort).bytes.size)
     expect sizes.reversed().is_sorted()
     for at, bytes in sizes { totals[at] += bytes }

@@ -138,6 +138,18 @@ test "values beyond reach stay on the stack while a loop runs above them" {
     == "dup, jump_if_zero 3, invert, jump -6"
 }
 
+test "a value that a loop can't reach is saved once, before the loop" {
+  block = parse("inputs n x; while n; call plot x; n = invert n; end")
+  bytes = stackgen.compile(block, Machine { reach: 1 }).bytes
+  expect "{stackgen.disassemble(bytes)}"
+    == "[store 0, dup, jump_if_zero 7, load 0, call 0, invert, jump -10, drop]"
+}
+
+test "values are put in the order that suits a loop, before it starts" {
+  expect code("inputs n x; while n; n = invert n; end; outputs x n")
+    == "swap, dup, jump_if_zero 3, invert, jump -6"
+}
+
 test "the new words aren't reserved" {
   expect story(compile("if = 1; end = 2; if if; end = 3; end; outputs end").bytes, [])
     == "plots [], leaves [3]"

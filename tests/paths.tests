@@ -19,3 +19,21 @@ test "the plain version does what its program says, in as many bytes as it shoul
   expect nested.outcome_of(bytes, machine, inputs, limit) == program.run(inputs, limit).0
   expect bytes.size == program.plain_size() or stackgen.disassemble(bytes).has(:store(256))
 }
+
+test "so does compiled code, in no more bytes, and above entries that it leaves alone" (
+  seed: u64,
+  size: FewStatements,
+  reach: Reach,
+  beneath: List<i32>,
+) {
+  var rng = random.new(seed)
+  program = nested_draws.program(edit rng, size, reach)
+  (inputs, limit) = (nested_draws.inputs(edit rng, program), rng.below(30))
+  machine = Machine { reach }
+  code = stackgen.compile(program.block(), machine, :quick)
+  expected = program.run(inputs, limit).0
+  expect nested.outcome_of(code.bytes, machine, beneath + inputs, limit)
+    == nested.Outcome { ..expected, stack: expected.stack.map(stack => beneath + stack) }
+  expect code.bytes.size <= code.plain_size
+  expect code.plain_size == stackgen.compile_plain(program.block(), machine).size
+}
