@@ -1,5 +1,5 @@
-// Compiles blocks far larger than a font's, which need the widest local numbers, and checks that
-// each runs just as its plain version does.
+// Compiles blocks far larger than a font's, which need the widest local numbers and jumps, and
+// checks that each runs just as its plain version does.
 
 import stackgen { Machine }
 import ../bench/shapes { Shape }
