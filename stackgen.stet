@@ -78,11 +78,15 @@ pub fn compile(block: Block, machine: Machine, effort: Effort = :normal) -> Byte
   }
 
   check_fits(block, machine)
-  plain_size = listing.size(plain.translate(block).lines)
   unneeded = needs.unneeded(block)
-  optimized = arranger.translate(block, unneeded, machine.reach, effort)
-  fallback = plain.translate(block, left_out: unneeded)
-  best = listing.shorter(optimized, fallback)
+  var best = arranger.translate(block, unneeded, machine.reach, effort)
+  if not unneeded.is_empty() {
+    best = listing.shorter(best, plain.translate(block, unneeded))
+  }
+
+  whole = plain.translate(block)
+  plain_size = listing.size(whole.lines)
+  best = listing.shorter(best, whole)
   bytes = encode_checked(block, machine, best)
   Bytecode { bytes, local_count: listing.local_count(best.lines), plain_size }
 }

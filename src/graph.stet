@@ -82,26 +82,28 @@ pub fn Graph.of(block: Block, task: Task, saved: Set<NodeId> = Set()) -> Graph {
 }
 
 // `ids` has a task's inputs, then the saved values and constants that it takes from before its
-// segment's body, and then that body.
-type Numbering { ids: List<NodeId>, earlier: Map<NodeId, NodeId>, body: NodeId }
+// segment's body, and then that body. `moved` has those before the body whose numbers change.
+type Numbering { ids: List<NodeId>, moved: Map<NodeId, NodeId>, body: NodeId, earlier_count: Size }
 
 fn Numbering.of(block: Block, task: Task, saved: Set<NodeId>) -> Numbering {
   segment = block.segments[task.segment]
-  var earlier = Map<NodeId, NodeId>()
-  for node, id in task.inputs { earlier[id] = node }
-  for id in block.earlier_operands(task.segment) + task.outputs {
-    if id < segment.body and (saved.has(id) or block.nodes[id].kind is :constant(_)) {
-      _ = earlier.get_or_insert(id, earlier.size)
-    }
+
+  // The first segment finds all the inputs on the stack, even those that it has to save.
+  used = if task.segment == 0 { [] } else { block.earlier_operands(task.segment) + task.outputs }
+  taken =
+    used.filter(id => id < segment.body and (saved.has(id) or block.nodes[id].kind is :constant(_)))
+  var ids = task.inputs + Set.of(taken).keys(), moved = Map<NodeId, NodeId>()
+  for node, id in ids {
+    if node != id { moved[id] = node }
   }
 
-  var ids = earlier.keys()
+  earlier_count = ids.size
   for id in segment.body..segment.end { ids.push(id) }
-  Numbering { ids, earlier, body: segment.body }
+  Numbering { ids, moved, body: segment.body, earlier_count }
 }
 
 fn Numbering.node_of(self, id: NodeId) -> NodeId {
-  if id < @body { @earlier[id] } else { @earlier.size + id - @body }
+  if id < @body { @moved.get(id) else id } else { @earlier_count + id - @body }
 }
 
 // This is a measure of the work that it takes to emit the graph.

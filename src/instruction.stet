@@ -184,20 +184,16 @@ inline fn put_wide(edit bytes: List<u8>, first_opcode: u8, width: Width, bits: u
   bytes.extend(bits.le_bytes()[..width.size])
 }
 
-// `starts` has the offset of each instruction, and then that of the code's end.
-pub data Decoded { code: List<Instruction>, starts: List<Size> } where starts.size == code.size + 1
-
 // This doesn't look at where jumps land. `program.load` does.
-pub fn decode(bytes: [u8]) -> Decoded fails Damaged {
+pub fn decode(bytes: [u8]) -> List<Instruction> fails Damaged {
   // Decoding undoes encoding.
   claim every code: List<Instruction> {
-    if bytes == bytes_of_all(code) { succeeds and result.code == code }
+    if bytes == bytes_of_all(code) { succeeds and result == code }
   }
 
-  var instructions = List<Instruction>(), starts = List<Size>(), input = cursor.new(bytes)
+  var instructions = List<Instruction>(), input = cursor.new(bytes)
   while not input.is_at_end() {
     decreases input.remaining()
-    invariant starts.size == instructions.size
     invariant every code: List<Instruction> {
       if bytes == bytes_of_all(code) {
         instructions.size <= code.size
@@ -209,11 +205,23 @@ pub fn decode(bytes: [u8]) -> Decoded fails Damaged {
     offset = input.position()
     next = read_instruction(edit input) catch _ { fail :truncated(offset) }
     instructions.push(next else fail :unknown_opcode(offset))
-    starts.push(offset)
   }
 
-  starts.push(bytes.size)
-  Decoded { code: instructions, starts }
+  instructions
+}
+
+// Returns the offset of each instruction in bytes that decode, and then that of their end. A number
+// may be wider than it needs to be, so these don't follow from the instructions.
+pub fn starts_in(bytes: [u8]) -> List<Size> {
+  var starts: List<Size> = [0], input = cursor.new(bytes)
+  while not input.is_at_end() {
+    decreases input.remaining()
+
+    _ = read_instruction(edit input) catch _ { panic("the bytes don't decode") }
+    starts.push(input.position())
+  }
+
+  starts
 }
 
 fn read_instruction(edit input: Cursor) -> Instruction? {

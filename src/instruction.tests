@@ -22,13 +22,13 @@ expect "{When.all.map(when => Instruction.jump(when, -2))}"
   == "[jump -2, jump_if_zero -2, jump_if_not_zero -2]"
 
 test "instructions read back as they were written" (instructions: List<Instruction>) {
-  expect decode(encode(instructions)).code == instructions
+  expect decode(encode(instructions)) == instructions
 }
 
 test "numbers on each side of a width's limit read back" {
   edge = each(32, 96, 128, 256, 32_768, 65_536) + each(-1..=1)
   instructions: List<Instruction> = [:push(i32(edge)), :push(i32(-edge)), :load(u32(edge))]
-  expect decode(encode(instructions)).code == instructions
+  expect decode(encode(instructions)) == instructions
 }
 
 test "an unassigned opcode is refused" {
@@ -39,9 +39,9 @@ expect decode([0x20, 0x22, 1]) fails :truncated(1)
 expect decode([0x50]) fails :truncated(0)
 
 test "a number may be written in more bytes than it needs" {
-  expect decode([0x21, 0xff, 0x22, 0xff, 0xff, 0x23, 5, 0, 0, 0]).code
+  expect decode([0x21, 0xff, 0x22, 0xff, 0xff, 0x23, 5, 0, 0, 0])
     == [:push(-1), :push(-1), :push(5)]
-  expect decode([0x25, 1, 0, 0x29, 2, 0, 0, 0, 0x2b, 3, 0]).code == [:load(1), :store(2), :tee(3)]
+  expect decode([0x25, 1, 0, 0x29, 2, 0, 0, 0, 0x2b, 3, 0]) == [:load(1), :store(2), :tee(3)]
 }
 
 test "every opcode is read as one that's written the same way, unless it's unassigned" {
@@ -50,6 +50,6 @@ test "every opcode is read as one that's written the same way, unless it's unass
   if opcode is 0x4c..=0x4f | 0x72..=0x7f {
     expect decode(bytes) fails :unknown_opcode(0)
   } else {
-    expect encode(decode(bytes).code) == bytes
+    expect encode(decode(bytes)) == bytes
   }
 }

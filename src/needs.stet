@@ -5,6 +5,8 @@ import ./block { Block, NodeId, SegmentId }
 // `nodes` has calculations and carried values, and `tests` has the segment before each `if`.
 pub data Unneeded { nodes: Set<NodeId> = Set(), tests: Set<SegmentId> = Set() }
 
+pub fn Unneeded.is_empty(self) -> Bool { @nodes.is_empty() and @tests.is_empty() }
+
 // A segment is needed if it matters whether it runs.
 type Need = value(NodeId) | segment(SegmentId)
 

@@ -9,15 +9,21 @@ import ./instruction { Damaged, Instruction }
 pub data Program { code: List<Instruction>, targets: Map<Size, Size> }
 
 pub fn load(bytes: [u8]) -> Program fails Damaged {
-  decoded = instruction.decode(bytes)
+  code = instruction.decode(bytes)
+  has_jumps = code.any(next => next is :jump(_, _))
+  targets = if has_jumps { targets_in(code, instruction.starts_in(bytes)) } else { Map() }
+  Program { code, targets }
+}
+
+fn targets_in(code: [Instruction], starts: [Size]) -> Map<Size, Size> fails Damaged {
   var targets = Map<Size, Size>()
-  for at, next in decoded.code {
+  for at, next in code {
     :jump(_, offset) = next else continue
-    landing = decoded.starts[at + 1] + offset
-    target = decoded.starts.partition_point(start => start < landing)
-    if decoded.starts.get(target) != landing { fail :bad_jump(decoded.starts[at]) }
+    landing = (starts.get(at + 1) else panic("a jump has no end")) + offset
+    target = starts.partition_point(start => start < landing)
+    if starts.get(target) != landing { fail :bad_jump(starts[at]) }
     targets[at] = target
   }
 
-  Program { code: take decoded.code, targets }
+  targets
 }
