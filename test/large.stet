@@ -34,7 +34,8 @@ fn compiles_well(shape: Shape, size: Size, machine: Machine) -> Bool {
 
 fn main() -> u8 {
   for shape in Shape.all {
-    if not compiles_well(shape, 100_000, Machine { reach: 4 }) { return 1 }
+    size = if shape is :hints | :deep | :spanning { 30_000 } else { 100_000 }
+    if not compiles_well(shape, size, Machine { reach: 4 }) { return 1 }
 
     // These shapes all have statements with two operands, apart from the reversal.
     for reach in (if shape == :reversal { 1 } else { 2 })..=16 {

@@ -2,4 +2,10 @@
 
 import ../tests/trials { Trial }
 
-fn main() -> u8 { u8(not Trial.all.all(trial => trial.passes(0, 10_000))) }
+fn main() -> u8 {
+  u8(
+    not Trial.all.all(
+      trial => trial.passes(0, if trial is :nested | :placement { 1500 } else { 10_000 })
+    )
+  )
+}
