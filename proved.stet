@@ -1,8 +1,8 @@
 // Joins the claims on `compile` to those on `Machine.run`. Nothing calls this but the prover.
 
-import ./src/evaluation { are_first_calls, is_outcome }
+import ./src/evaluation
 import ./src/machine as machines { host_calls }
-import ./src/meaning { Call }
+import ./src/meaning { Call, Host, Outcome }
 import ./stackgen { Action, Block, Effort, Machine }
 
 // A proof has to hold whatever a port answers, so this stands for any host. It answers none if the
@@ -21,31 +21,61 @@ spec fn answered_calls() -> List<Call> {
   })
 }
 
+// A host that gives the answers that the real one has given.
+spec fn same_host() -> Host { Host { answers: host_calls().map(call => call.answer) } }
+
+spec fn as_written(block: Block, inputs: [i32], limit: Int) -> Outcome {
+  evaluation.run(block, inputs, limit, same_host())
+}
+
 // Compiling a block and running its bytes makes the same calls, and leaves the same stack, as
-// running the block as it was written. That only fails if the block doesn't fit, or the host fails.
-pub fn compile_and_run(block: Block, machine: Machine, effort: Effort, inputs: [i32]) -> List<i32> {
+// running the block as it was written. That only fails if the block doesn't fit, the host fails, or
+// the block's loops make more passes than the limit.
+pub fn compile_and_run(
+  block: Block,
+  machine: Machine,
+  effort: Effort,
+  inputs: [i32],
+  limit: Size,
+) -> List<i32> {
   require inputs.size == block.input_count
-  claim if succeeds { is_outcome(block, inputs, host_calls(), result) }
+  spec fits = block.reach_needed() <= machine.reach
+  claim if succeeds {
+    as_written(block, inputs, limit).ending is :finished(stack) and result == stack
+  }
+
+  claim if fits and not machines.call_host failed _ {
+    host_calls() == as_written(block, inputs, limit).calls
+  }
+
   claim if fails {
-    block.reach_needed() > machine.reach or machines.call_host failed _
+    not fits
+      or machines.call_host failed _
+      or as_written(block, inputs, limit).ending is :out_of_jumps
   }
 
   // Even a run that's cut short has only made the block's first calls, in order.
-  claim are_first_calls(block, inputs, host_calls())
+  claim host_calls().is_prefix_of(as_written(block, inputs, limit).calls)
 
   // These are about what the host itself sees. It gets just those calls, and if one fails, the run
   // fails with no further call.
   claim answered_calls() == host_calls()
-  claim fails == (block.reach_needed() > machine.reach or AnyHost.call returned none)
+  claim fails
+    == (not fits
+      or AnyHost.call returned none
+      or as_written(block, inputs, limit).ending is :out_of_jumps)
   claim before AnyHost.call(_, _) { AnyHost.call never returned none }
 
+  // The limit makes no difference to a block without `if` or `while`.
+  claim if block.is_straight() { as_written(block, inputs, limit).ending is :finished(_) }
+
   code = stackgen.compile(block, machine, effort)
-  stack = machine.run(code.bytes, inputs, ask_any_host) catch e {
-    proof evaluation.every_run_is_covered(block, inputs, host_calls(), code.local_count)
+  stack = machine.run(code.bytes, inputs, ask_any_host, limit) catch e {
+    prove same_host().gave(host_calls(), 0)
     fail e
   }
 
-  proof evaluation.every_run_is_covered(block, inputs, host_calls(), code.local_count)
+  prove same_host().gave(host_calls(), 0)
   stack
 }
 

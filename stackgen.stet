@@ -9,7 +9,8 @@ import ./src/checker
 import ./src/instruction
 import ./src/listing { Listing }
 import ./src/machine as machines
-import ./src/meaning { implements, locals_needed }
+import ./src/evaluation { implements }
+import ./src/meaning { has_fixed_depths, locals_needed }
 import ./src/needs
 import ./src/opcodes { bytes_of_all }
 import ./src/operation
@@ -64,13 +65,14 @@ pub fn compile(block: Block, machine: Machine, effort: Effort = :normal) -> Byte
     fails TooManyOperands uses nothing {
   claim fails == (block.reach_needed() > machine.reach)
   claim if succeeds {
-    implements(disassemble(result.bytes), block, machine.reach, result.local_count)
+    implements(program.load(result.bytes), block, machine.reach, result.local_count)
   }
 
   claim if succeeds {
     result.local_count == locals_needed(disassemble(result.bytes))
   }
 
+  claim if succeeds { has_fixed_depths(program.load(result.bytes)) }
   claim if succeeds { result.bytes.size <= result.plain_size }
   claim if succeeds { result.plain_size == bytes_of_all(plain_code(block)).size }
   claim if succeeds and compile_plain(block, machine) returns other {
@@ -95,9 +97,10 @@ pub fn compile(block: Block, machine: Machine, effort: Effort = :normal) -> Byte
 pub fn compile_plain(block: Block, machine: Machine) -> List<u8> fails TooManyOperands {
   claim fails == (block.reach_needed() > machine.reach)
   claim if succeeds {
-    implements(disassemble(result), block, machine.reach, locals_needed(plain_code(block)))
+    implements(program.load(result), block, machine.reach, locals_needed(plain_code(block)))
   }
 
+  claim if succeeds { has_fixed_depths(program.load(result)) }
   claim if succeeds { result == bytes_of_all(plain_code(block)) }
 
   check_fits(block, machine)

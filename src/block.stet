@@ -104,9 +104,21 @@ pub type Block {
   claim every output in @outputs { output < @nodes.size }
   claim @input_count <= @nodes.size
   claim @fingerprints.size == @nodes.size
-  claim not @segments.is_empty()
   claim every id, node in @nodes { (node.kind is :input) == (id < @input_count) }
   claim every number, id in @constants { id < @nodes.size and @nodes[id].kind == :constant(number) }
+
+  // Each node is in just one segment, whose inputs or carried values come first.
+  claim @segments.first() is some(first) and first.start == 0 and first.body == @input_count
+  claim @segments.last()?.end == @nodes.size
+  claim every segment in @segments { segment.start <= segment.body <= segment.end <= @nodes.size }
+  claim every node in @nodes { node.segment < @segments.size }
+  claim every at, segment in @segments {
+    every id, node in @nodes { (node.segment == at) == (segment.start <= id < segment.end) }
+  }
+
+  claim every id, node in @nodes {
+    (node.kind is :input | :carried) == (id < @segments[node.segment].body)
+  }
 
   // Nothing that's been recorded is ever changed, apart from the promise and the segments.
   claim every method {
@@ -256,7 +268,8 @@ pub fn Block.reach_needed(self) -> Int {
   needed
 }
 
-internal fn Block.is_straight(self) -> Bool { @segments.size == 1 }
+// Returns whether the block has no `if` or `while`.
+pub fn Block.is_straight(self) -> Bool { @segments.size == 1 and @segments[0].exit is :finish }
 
 internal fn Block.inputs(self) -> List<NodeId> { List.filled_by(@input_count, id => id) }
 
@@ -306,8 +319,12 @@ fn Block.innermost_test(self) -> SegmentId {
 // Returns the values that the new segment carries.
 fn Block.begin_segment(edit self, controller: SegmentId?, carried_count: Size) -> List<Value> {
   start = @nodes.size
-  @segments.push(Segment { start, body: start + carried_count, end: start, controller })
-  List.filled_by(carried_count, _ => @add(:carried, []))
+  end = start + carried_count
+  node = Node { kind: :carried, segment: @segments.size }
+  @fingerprints.grow_by(carried_count, @next_fingerprint(node))
+  @nodes.grow_by(carried_count, node)
+  @segments.push(Segment { start, body: end, end, controller })
+  List.filled_by(carried_count, at => @value_at(start + at))
 }
 
 fn Block.set_exit(edit self, segment: SegmentId, take exit: Exit) {
@@ -322,14 +339,18 @@ fn Block.set_exit(edit self, segment: SegmentId, take exit: Exit) {
 }
 
 fn Block.add(edit self, kind: Kind, operands: [Value]) -> Value {
-  proved require kind is not :input and operands.size == kind.operand_count()
+  proved require kind is not :input | :carried and operands.size == kind.operand_count()
 
   segment = @current()
   node = Node { kind, operands: @ids_of(operands, segment), segment }
-  @fingerprints.push(node.fingerprint_after((@fingerprints.last() else 0) +% @exits_hash))
+  @fingerprints.push(@next_fingerprint(node))
   @nodes.push(node)
   @segments[segment].end = @nodes.size
   @value_at(@nodes.size - 1)
+}
+
+fn Block.next_fingerprint(self, node: Node) -> u64 {
+  node.fingerprint_after((@fingerprints.last() else 0) +% @exits_hash)
 }
 
 fn Block.value_at(self, id: NodeId) -> Value { Value { id, fingerprint: @fingerprints[id] } }

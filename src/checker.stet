@@ -2,15 +2,22 @@
 // says that it starts with, and checks that each way out leaves what the next segment starts with.
 // Every block goes through this, so a bug in the optimizer can't produce wrong code.
 
+part in_step
+
 import ./block { Block, NodeId, SegmentId }
 import ./depths
+import ./evaluation { Progress, Way, carry, has_constants, number_of, numbers_of, source_of }
 import ./instruction { Reach }
-import ./listing { Listing }
-import ./meaning
+import ./listing { Listing, Span }
+import ./meaning { Host, MachineState, Outcome }
 import ./owners { Owners }
 import ./program { Program }
 import ./scopes { Scopes }
-import ./symbolic { Context, State }
+import ./stretches
+import ./symbolic { Context, State, Visit }
+
+// What's being checked.
+type Subject { context: Context, program: read Program, listing: read Listing }
 
 // Returns whether, on every path, the code stays within the reach and its locals, performs the
 // block's actions in order and leaves its outputs. The listing only says how the code is meant to
@@ -23,7 +30,8 @@ pub fn accepts(
   listing: Listing,
 ) -> Bool {
   require listing.lines.size == program.code.size, listing.spans.size == block.segments.size
-  claim if result { meaning.implements(program.code, block, reach, local_count) }
+  claim if result { evaluation.implements(program, block, reach, local_count) }
+  claim if result { meaning.has_fixed_depths(program) }
 
   if local_count > block.nodes.size or not depths.are_fixed(program) { return false }
   if program.code.any(
@@ -35,73 +43,146 @@ pub fn accepts(
   if listing.spans[0].start != 0 or listing.spans[0].stack != block.inputs() { return false }
   scopes = Scopes.of(block) else return false
   owners = Owners.of(listing.own_locals, local_count) else return false
-  context = Context { block, reach, scopes, owners }
+  subject = Subject { context: Context { block, reach, scopes, owners }, program, listing }
   for id in 0..block.segments.size {
-    if not accepts_segment(context, program, listing, id) { return false }
+    invariant every done in 0..id { subject.is_sound_at(done) }
+
+    if not subject.accepts_segment(id) { return false }
+  }
+
+  prove every inputs: List<i32> {
+    every limit: Size {
+      every host: Host {
+        if inputs.size == block.input_count {
+          outcome = meaning.run(program, inputs, limit, reach, host)
+          outcome == evaluation.run(block, inputs, limit, host) and outcome.ending is not :faulted
+        }
+      }
+    }
+  } by {
+    whole_runs_end_alike(subject, inputs, limit, host)
   }
 
   true
 }
 
-fn accepts_segment(context: Context, program: Program, listing: Listing, id: SegmentId) -> Bool {
-  (segment, span) = (context.block.segments[id], listing.spans[id])
-  if span.stack.any(node => node >= segment.body) { return false }
+// How a span ends. `last` is the position of its jump, or its end if it has none. The code goes on
+// from `on_zero` if the top is 0, and otherwise from `on_other`.
+type Ways { last: Size, is_test: Bool, on_zero: Size, on_other: Size }
 
-  // Any jump comes last.
-  when = if program.code[span.start..span.end].last() is some(:jump(kind, _)) { kind } else { none }
-  last = if when is none { span.end } else { span.end - 1 }
-  hints = listing.lines[span.start..last].map(line => line.node)
-  var state =
-    symbolic.run(context, id, span.stack, program.code[span.start..last], hints) else return false
+fn Ways.of(program: Program, span: Span) -> Ways {
+  claim result.are_of(program, span)
 
-  // Where the code goes on if the top is 0, and if it isn't.
-  on_zero = if when is some(:always | :if_zero) { program.targets[last] } else { span.end }
-  on_other = if when is some(:always | :if_not_zero) { program.targets[last] } else { span.end }
-  is_test = when is some(:if_zero | :if_not_zero)
-  match segment.exit {
-    :finish =>
-      when is none and span.end == program.code.size and state.stack == context.block.outputs
-    :go_to(target, values) =>
-      not is_test and leads_to(context, listing, state, on_zero, target, values)
-    :test(condition, otherwise) => {
-      // The code needs no test if the same code does for both ways.
-      if is_test and state.stack.pop() != condition { return false }
-      leads_to(context, listing, state, on_zero, otherwise, [])
-        and leads_to(context, listing, state, on_other, id + 1, [])
-    }
+  some(:jump(when, _)) = program.code[span.start..span.end].last()
+    else return Ways { last: span.end, is_test: false, on_zero: span.end, on_other: span.end }
+
+  target = program.target_of(span.end - 1)
+  Ways {
+    last: span.end - 1,
+    is_test: when != :always,
+    on_zero: if when == :if_not_zero { span.end } else { target },
+    on_other: if when == :if_zero { span.end } else { target },
   }
 }
 
+fn Subject.accepts_segment(self, id: SegmentId) -> Bool {
+  claim if result { @is_sound_at(id) }
+
+  (segment, span) = (@context.block.segments[id], @listing.spans[id])
+  if span.stack.any(node => node >= segment.body) { return false }
+
+  ways = Ways.of(@program, span)
+  hints = @listing.lines[span.start..ways.last].map(line => line.node)
+  state = symbolic.run(@context, id, span.stack, @program.code[span.start..ways.last], hints)
+    else return false
+  prove every meeting: Meeting {
+    if meeting.is_in_step(self, id) { meeting.gets_to(self, ways, state) }
+  } by {
+    visit_is_possible(self, id, meeting)
+  }
+
+  @exits_well(ways, state)
+}
+
+fn Subject.exits_well(self, ways: Ways, take state: State) -> Bool {
+  proved require @listing.spans.get(state.segment) is some(span) and ways.are_of(@program, span)
+  claim every meeting: Meeting {
+    if result and meeting.gets_to(self, ways, old state) {
+      meeting.keeps_up(self, old state.segment)
+    }
+  }
+
+  spec arriving = state
+  id = state.segment
+  is_right = match @context.block.segments[id].exit {
+    :finish => ways.last == @program.code.size and state.stack == @context.block.outputs
+    :go_to(target, values) => not ways.is_test and @leads_to(state, ways.on_zero, target, values)
+
+    // The code needs no test if the same code does for both ways.
+    :test(condition, otherwise) => (not ways.is_test or state.stack.pop() == condition)
+      and @leads_to(state, ways.on_zero, otherwise, [])
+      and @leads_to(state, ways.on_other, id + 1, [])
+  }
+
+  prove every meeting: Meeting {
+    if is_right and meeting.gets_to(self, ways, arriving) { meeting.keeps_up(self, id) }
+  } by {
+    if meeting.way_out(@context.block, id) is some(way) {
+      keeps_up_by(self, meeting, ways, arriving, state, way)
+    } else {
+      stretches.machine_gets_through(
+        @program,
+        @listing.spans[id].start,
+        ways.last,
+        meeting.real,
+        meeting.jumps_left,
+        @context.reach,
+        meeting.host,
+      )
+    }
+  }
+
+  is_right
+}
+
 // Returns whether going on from `landing` in this state starts the target, carrying these values.
-fn leads_to(
-  context: Context,
-  listing: Listing,
+fn Subject.leads_to(
+  self,
   state: State,
   landing: Size,
   target: SegmentId,
   values: [NodeId],
 ) -> Bool {
-  (from, to) = (context.block.segments[state.segment], context.block.segments[target])
-  if landing != listing.spans[target].start
-      or (landing < listing.spans[state.segment].end) != (target <= state.segment)
-      or not context.scopes.allows(state.segment, target)
+  spec way = Way { target, values }
+  claim if result { @hands_over(state, landing, way) }
+
+  (from, to) = (@context.block.segments[state.segment], @context.block.segments[target])
+  expected = @listing.spans[target].stack
+  if landing != @listing.spans[target].start
+      or (landing < @listing.spans[state.segment].end) != (target <= state.segment)
+      or not @context.scopes.allows(state.segment, target)
       or values.size != to.body - to.start
-      or state.stack != listing.spans[target].stack.map(id => to.source_of(id, values)) {
+      or expected.any(id => id >= to.body)
+      or state.stack != expected.map(id => to.source_of(id, values)) {
     return false
   }
 
   // Any other value that's ready there was ready here, and its local is as it was.
   for id in from.start..from.end {
-    if not is_delivered(context, state, id, target, values) { return false }
+    invariant every done in from.start..id { delivers(@context, state, done, way) }
+
+    if not is_delivered(@context, state, id, target, values) { return false }
   }
 
   for id in to.start..to.body {
-    if not is_delivered(context, state, id, target, values) { return false }
+    invariant every done in to.start..id { delivers(@context, state, done, way) }
+
+    if not is_delivered(@context, state, id, target, values) { return false }
   }
 
   for local, _ in state.written {
-    owner = context.owners.owner_of(local) else continue
-    if not is_delivered(context, state, owner, target, values) { return false }
+    owner = @context.owners.owner_of(local) else continue
+    if not is_delivered(@context, state, owner, target, values) { return false }
   }
 
   true
@@ -115,6 +196,8 @@ fn is_delivered(
   target: SegmentId,
   values: [NodeId],
 ) -> Bool {
+  claim if result { delivers(context, state, id, Way { target, values }) }
+
   local = context.owners.local_of(id) else return true
   not context.is_ready(id, target)
     or state.held_in(local, context) == context.block.segments[target].source_of(id, values)

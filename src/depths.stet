@@ -1,20 +1,29 @@
 // Checks that the stack is equally deep at an instruction, by whatever path the code gets there.
 
 import ./instruction { Instruction }
+import ./meaning
 import ./program { Program }
 
 // This reads the code once, in order, so it also refuses an instruction that only a later one leads
 // to. The generator writes none.
 pub fn are_fixed(program: Program) -> Bool {
+  claim if result { meaning.has_fixed_depths(program) }
+
   // Each is how much the stack has grown since the start.
   var depths = List<Int?>.filled(program.code.size + 1, none)
   depths[0] = 0
   for at, next in program.code {
+    invariant meaning.has_depth(depths, 0, 0)
+    invariant every done in 0..at { meaning.keeps_to_at(program, depths, done) }
+
     after = (depths[at] else return false) + growth(next)
     if next is not :jump(:always, _) and not settle(edit depths, at + 1, after) { return false }
-    if next is :jump(_, _) and not settle(edit depths, program.targets[at], after) { return false }
+    if next is :jump(_, _) and not settle(edit depths, program.target_of(at), after) {
+      return false
+    }
   }
 
+  prove meaning.keeps_to(program, depths)
   true
 }
 

@@ -1,89 +1,143 @@
-// Runs a block just as it was written, with no stack. These definitions are only for proofs.
+// Runs a block just as it was written, with no stack, and says what it means for code to implement
+// it. These definitions are only for proofs.
 
-import ./block { Block, Node }
-import ./meaning {
-  Call, calls_of, can_have, have_same_answers, is_evaluation, number_of, numbers_of,
-}
+import ./block { Block, NodeId, SegmentId }
+import ./meaning { Call, Host, Outcome, locals_needed }
+import ./program { Program }
 
-// Whether these are the calls that the block makes and the stack that it leaves, given its inputs
-// and the answers that the calls got.
-pub spec fn is_outcome(block: Block, inputs: [i32], calls: [Call], stack: [i32]) -> Bool {
-  numbers = numbers_for(block, inputs, calls)
-  calls == calls_of(block.nodes, numbers) and stack == numbers_of(block.outputs, numbers)
-}
-
-// Whether the block starts by making these calls, given its inputs and the answers that they got.
-pub spec fn are_first_calls(block: Block, inputs: [i32], calls: [Call]) -> Bool {
-  calls.is_prefix_of(calls_of(block.nodes, numbers_for(block, inputs, calls)))
-}
-
-// Returns the number that each node has. Only the answers are taken from `calls`.
-pub spec fn numbers_for(block: Block, inputs: [i32], calls: [Call]) -> List<i32> {
-  evaluate(block.nodes, inputs, calls)
-}
-
-spec fn evaluate(nodes: [Node], inputs: [i32], calls: [Call]) -> List<i32> {
-  claim result.size == nodes.size
-  claim every id, node in nodes {
-    result[id] == next_number(node, nodes[..id], result[..id], inputs, calls)
-  }
-
-  last = nodes.last() else return []
-  earlier = nodes[..nodes.size - 1]
-  numbers = evaluate(earlier, inputs, calls)
-  numbers + [next_number(last, earlier, numbers, inputs, calls)]
-}
-
-spec fn next_number(
-  node: Node,
-  earlier: [Node],
-  numbers: [i32],
-  inputs: [i32],
-  calls: [Call],
-) -> i32 {
-  match node.kind {
-    :input | :carried => number_of(earlier.size, inputs)
-    :constant(number) => number
-    :compute(operation) => if node.operands.size == operation.operand_count {
-      operation.apply(numbers_of(node.operands, numbers))
-    } else {
-      0
+// Whatever the inputs are and whatever the host answers, the code makes the block's calls and ends
+// as it does, with one jump backward for each pass of a loop. It does that with only `local_count`
+// locals, which is never more than one for each node.
+pub spec fn implements(program: Program, block: Block, reach: Int, local_count: Int) -> Bool {
+  locals_needed(program.code) <= local_count <= block.nodes.size and every inputs: List<i32> {
+    every limit: Size {
+      every host: Host {
+        if inputs.size == block.input_count {
+          outcome = meaning.run(program, inputs, limit, reach, host)
+          outcome == run(block, inputs, limit, host) and outcome.ending is not :faulted
+        }
+      }
     }
-    :call(_) => answer_after(earlier, calls)
   }
 }
 
-spec fn answer_after(earlier: [Node], calls: [Call]) -> i32 {
-  calls.get(earlier.count(is_action))?.answer else 0
+// The number that each node was given last, and the calls so far.
+pub spec data Progress { numbers: List<i32>, calls: List<Call> }
+
+pub spec fn number_of(id: Int, numbers: [i32]) -> i32 { numbers.get(id) else 0 }
+
+pub spec fn numbers_of(ids: [NodeId], numbers: [i32]) -> [i32] {
+  ids.map(id => number_of(id, numbers))
 }
 
-spec fn is_action(node: Node) -> Bool { node.kind is :call(_) }
-
-// Any inputs and answers have an evaluation, so `meaning.implements` leaves out no run.
-pub proof fn every_run_is_covered(block: Block, inputs: [i32], calls: [Call], local_count: Int) {
-  require inputs.size == block.input_count
-
-  spec numbers = numbers_for(block, inputs, calls)
-  spec start = meaning.starting_state(block, numbers, local_count)
-  claim is_evaluation(numbers, block)
-  claim start.is_fresh(inputs) and have_same_answers(calls, start.due)
-
-  prove every id, node in block.nodes { can_have(node, number_of(id, numbers), numbers) } by {
-    prove numbers_of(node.operands, numbers[..id]) == numbers_of(node.operands, numbers)
-  }
-
-  answers_are_in_order(block.nodes, numbers, calls)
+// Its loops may finish `pass_limit` passes in all.
+pub spec fn run(block: Block, inputs: [i32], pass_limit: Int, host: Host) -> Outcome {
+  run_from(
+    block,
+    0,
+    Progress { numbers: first_numbers(block, inputs), calls: [] },
+    pass_limit,
+    host,
+  )
 }
 
-proof fn answers_are_in_order(nodes: [Node], numbers: [i32], calls: [Call]) {
-  require every id, node in nodes {
-    if is_action(node) { number_of(id, numbers) == answer_after(nodes[..id], calls) }
+// Inputs and constants have their numbers from the start.
+pub spec fn first_numbers(block: Block, inputs: [i32]) -> List<i32> {
+  range_list(0, block.nodes.size).map(id => {
+    if block.nodes.get(id)?.kind is some(:constant(number)) {
+      number
+    } else {
+      number_of(id, inputs)
+    }
+  })
+}
+
+pub spec fn run_from(
+  block: Block,
+  id: Int,
+  before: Progress,
+  passes_left: Int,
+  host: Host,
+) -> Outcome {
+  decreases (max(passes_left, 0), max(block.segments.size - id, 0))
+
+  segment = block.segments.get(id) else return Outcome { calls: before.calls, ending: :faulted }
+  now = evaluate(block, segment.body, segment.end, before, host)
+  way = way_out(block, id, now.numbers) else return Outcome {
+    calls: now.calls,
+    ending: :finished(numbers_of(block.outputs, now.numbers)),
   }
 
-  claim calls_of(nodes, numbers).size == nodes.count(is_action)
-  claim have_same_answers(calls, calls_of(nodes, numbers))
+  next = Progress { ..now, numbers: carry(block, way, now.numbers) }
+  if way.target > id { return run_from(block, way.target, next, passes_left, host) }
+  if passes_left <= 0 { return Outcome { calls: now.calls, ending: :out_of_jumps } }
+  run_from(block, way.target, next, passes_left - 1, host)
+}
 
-  if not nodes.is_empty() {
-    answers_are_in_order(nodes[..nodes.size - 1], numbers, calls)
+// A segment to go to, and the values for it to carry.
+pub spec data Way { target: SegmentId, values: List<NodeId> }
+
+pub spec fn way_out(block: Block, id: Int, numbers: [i32]) -> Way? {
+  segment = try block.segments.get(id)
+  match segment.exit {
+    :finish => none
+    :test(condition, otherwise) => {
+      Way {
+        target: if number_of(condition, numbers) == 0 { otherwise } else { id + 1 },
+        values: [],
+      }
+    }
+    :go_to(target, values) => Way { target, values }
+  }
+}
+
+// Gives all of a segment's carried values their numbers at once.
+pub spec fn carry(block: Block, way: Way, numbers: [i32]) -> List<i32> {
+  range_list(0, numbers.size).map(id => number_of(source_of(block, way, id), numbers))
+}
+
+pub spec fn source_of(block: Block, way: Way, id: Int) -> Int {
+  target = block.segments.get(way.target) else return id
+  if way.values.get(id - target.start) is some(source) { source } else { id }
+}
+
+// Runs the statements from `start` up to `end`, in order.
+pub spec fn evaluate(block: Block, start: Int, end: Int, before: Progress, host: Host) -> Progress {
+  decreases max(end - start, 0)
+  claim result.numbers.size == before.numbers.size
+
+  if end <= start { return before }
+  now = evaluate(block, start, end - 1, before, host)
+  node = block.nodes.get(end - 1) else return now
+  if end > now.numbers.size { return now }
+  operands = numbers_of(node.operands, now.numbers)
+  match node.kind {
+    :input | :carried | :constant(_) => now
+    :compute(operation) => {
+      Progress { ..now, numbers: now.numbers.with_item_at(end - 1, operation.apply(operands)) }
+    }
+    :call(action) => {
+      call = Call { action, operands, answer: host.answer(now.calls.size) }
+      Progress {
+        numbers: now.numbers.with_item_at(end - 1, call.answer),
+        calls: now.calls + [call],
+      }
+    }
+  }
+}
+
+// Whether a segment's nodes could have these numbers once it has run. Any other node but a constant
+// can have any number, and so can an action.
+pub spec fn is_evaluation(numbers: [i32], block: Block, segment: Int) -> Bool {
+  has_constants(numbers, block) and every id, node in block.nodes {
+    if node.segment == segment and node.kind is :compute(operation) {
+      number_of(id, numbers) == operation.apply(numbers_of(node.operands, numbers))
+    }
+  }
+}
+
+pub spec fn has_constants(numbers: [i32], block: Block) -> Bool {
+  numbers.size == block.nodes.size and every id, node in block.nodes {
+    if node.kind is :constant(number) { number_of(id, numbers) == number }
   }
 }

@@ -3,7 +3,7 @@
 must only panic explicitly
 
 import ./instruction { Action, Damaged, Instruction, Reach, When }
-import ./meaning { Call, MachineState, fresh_state, have_same_answers, locals_needed }
+import ./meaning { Call, Host, MachineState }
 import ./program as programs
 
 pub data Machine { reach: Reach }
@@ -32,84 +32,54 @@ pub fn Machine.run<E>(
   host: fn(Action, [i32]) -> i32 fails E,
   jump_limit: Size = 1_000_000,
 ) -> List<i32> fails Damaged | Fault | E {
-  // Code that runs on the machine in meaning.stet runs here too, with the same calls and stack.
+  // It makes the same calls as the machine in meaning.stet, and ends in the same way, unless the
+  // host cuts it short.
   claim if programs.load(bytes) returns program {
-    every start: MachineState {
-      if start.is_fresh(inputs)
-          and meaning.run(program.code, start, @reach) is some(end)
-          and have_same_answers(host_calls(), start.due) {
+    every model: Host {
+      if model.gave(host_calls(), 0) {
+        outcome = meaning.run(program, inputs, jump_limit, @reach, model)
         if succeeds {
-          result == end.stack and start.due == host_calls() + end.due
+          outcome.calls == host_calls() and outcome.ending is :finished(stack) and result == stack
+        } else if call_host failed _ {
+          host_calls().is_prefix_of(outcome.calls)
         } else {
-          call_host failed _ and host_calls().is_prefix_of(start.due)
+          outcome.calls == host_calls() and outcome.ending is not :finished(_)
         }
       }
     }
   } except [host]
 
-  // And code that runs here runs there, so this faults wherever that machine does.
-  claim if succeeds {
-    code = programs.load(bytes).code
-    meaning.run(code, fresh_state(inputs, locals_needed(code), host_calls()), @reach) is not none
-  } except [host]
+  claim if succeeds { programs.load(bytes) succeeds }
 
   program = programs.load(bytes)
-  code = program.code
   var memory = Memory { stack: inputs }, at: Size = 0, jumps_left = jump_limit
-  spec var made: List<Call> = []
-  while code.get(at) is some(next) {
-    invariant made == host_calls()
-
-    // These are the two claims, for the instructions so far.
-    invariant every start: MachineState {
-      if start.is_fresh(inputs)
-          and meaning.run(code[..at], start, @reach) is some(state)
-          and have_same_answers(made, start.due) {
-        memory.matches(state) and start.due == made + state.due
+  spec var state = meaning.fresh_state(inputs)
+  while program.code.get(at) is some(next) {
+    invariant state.calls == host_calls() and memory.matches(state)
+    invariant every model: Host {
+      if model.gave(state.calls, 0) {
+        meaning.run(program, inputs, jump_limit, @reach, model)
+          == meaning.run_from(program, at, state, jumps_left, @reach, model)
       }
-    }
-
-    invariant every start: MachineState {
-      if start.is_fresh(inputs)
-          and start.locals.size == locals_needed(code)
-          and made.is_prefix_of(start.due) {
-        meaning.run(code[..at], start, @reach) is not none
-      }
-    }
-
-    prove every start: MachineState {
-      if meaning.run(code, start, @reach) is not none {
-        meaning.run(code[..at + 1], start, @reach) is not none
-      }
-    } by {
-      meaning.start_runs_too(code, at + 1, start, @reach)
     }
 
     if next.reach() > @reach { fail Fault.out_of_reach(at) }
     is_taken = next is :jump(when, _) and memory.meets(when)
     calls = memory.step(next, at, host)
-    prove every start: MachineState {
-      if start.is_fresh(inputs)
-          and start.locals.size == locals_needed(code)
-          and (made + calls).is_prefix_of(start.due) {
-        meaning.run(code[..at + 1], start, @reach) is not none
-      }
-    } by {
-      // This lets both invariants apply.
-      prove made.is_prefix_of(start.due) and have_same_answers(made, start.due)
-      if meaning.run(code[..at], start, @reach) is some(state) {
-        prove calls.is_prefix_of(state.due)
-        prove meaning.step(next, state) is not none
+    spec after = MachineState {
+      stack: memory.stack,
+      locals: locals_after(next, state),
+      calls: state.calls + calls,
+    }
+
+    prove every model: Host {
+      if model.gave(after.calls, 0) {
+        model.gave(state.calls, 0) and identical(meaning.step(next, state, @reach, model), after)
       }
     }
 
-    spec made = made + calls
-    target = if is_taken {
-      program.targets.get(at) else panic("a jump has no target")
-    } else {
-      at + 1
-    }
-
+    spec state = after
+    target = if is_taken { program.target_of(at) } else { at + 1 }
     if target <= at {
       jumps_left = Size.of(jumps_left - 1) else fail Fault.too_many_jumps(at)
     }
@@ -120,13 +90,19 @@ pub fn Machine.run<E>(
   memory.stack
 }
 
+spec fn locals_after(next: Instruction, state: MachineState) -> SpecMap<u32, i32> {
+  if next is :store(local) | :tee(local) and state.stack.last() is some(top) {
+    state.locals.with_entry(local, top)
+  } else {
+    state.locals
+  }
+}
+
 // A Map keeps a large local number in a short program from costing memory.
 type Memory { stack: List<i32>, locals: Map<u32, i32> = Map() }
 
 spec fn Memory.matches(self, state: MachineState) -> Bool {
-  @stack == state.stack and every local: u32 {
-    @locals.get(local) == if local < state.locals.size { state.locals[local] } else { none }
-  }
+  @stack == state.stack and every local: u32 { @locals.get(local) == state.locals.get(local) }
 }
 
 fn Memory.meets(self, when: When) -> Bool {
@@ -145,11 +121,10 @@ fn Memory.step<E>(
   host: fn(Action, [i32]) -> i32 fails E,
 ) -> ProofOnly<List<Call>> fails Fault | E {
   claim every state: MachineState {
-    if succeeds
-        and (old self).matches(state)
-        and meaning.locals_for(next) <= state.locals.size
-        and result.is_prefix_of(state.due) {
-      meaning.step(next, state) is not none
+    if succeeds and (old self).matches(state) {
+      every model: Host {
+        meaning.step(next, state, instruction.max_reach, model) is not none
+      }
     }
   }
 

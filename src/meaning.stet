@@ -1,98 +1,79 @@
-// What it means for code to implement a block. These definitions are only for proofs.
+// What the machine does with some code. These definitions are only for proofs.
 
-import ./block { Block, Node, NodeId }
-import ./instruction { Action, Instruction }
+import ./instruction { Action, Instruction, When }
+import ./program { Program }
 
-// Whatever the inputs are and whatever the host answers, the code never faults, performs exactly
-// the block's actions in order, and ends with exactly its outputs. It does that with only
-// `local_count` locals, which is never more than one for each node.
-pub spec fn implements(code: [Instruction], block: Block, reach: Int, local_count: Int) -> Bool {
-  local_count <= block.nodes.size and every numbers: List<i32> {
-    if is_evaluation(numbers, block) {
-      run(code, starting_state(block, numbers, local_count), reach) is some(end)
-        and end.stack == numbers_of(block.outputs, numbers)
-        and end.due.is_empty()
-    }
-  }
-}
-
-// Whether the nodes could have these numbers when the block is run as it was written. An input or
-// an action's result can be anything.
-pub spec fn is_evaluation(numbers: [i32], block: Block) -> Bool {
-  every id, node in block.nodes { can_have(node, number_of(id, numbers), numbers) }
-}
-
-pub spec fn can_have(node: Node, number: i32, numbers: [i32]) -> Bool {
-  match node.kind {
-    :input | :carried | :call(_) => true
-    :constant(written) => number == written
-    :compute(operation) => if node.operands.size == operation.operand_count {
-      number == operation.apply(numbers_of(node.operands, numbers))
-    } else {
-      true
-    }
-  }
-}
-
-pub spec fn number_of(id: Int, numbers: [i32]) -> i32 { numbers.get(id) else 0 }
-
-pub spec fn numbers_of(ids: [NodeId], numbers: [i32]) -> [i32] {
-  ids.map(id => number_of(id, numbers))
-}
-
-// An action that the block performs, and what the host answers.
+// An action that's performed, and what the host answers.
 pub spec data Call { action: Action, operands: List<i32>, answer: i32 }
 
-pub spec fn calls_of(nodes: [Node], numbers: [i32]) -> [Call] {
-  last = nodes.last() else return []
-  earlier = calls_of(nodes[..nodes.size - 1], numbers)
-  :call(action) = last.kind else return earlier
-  operands = numbers_of(last.operands, numbers)
-  earlier + [Call { action, operands, answer: number_of(nodes.size - 1, numbers) }]
+// Whatever a real host answers in one run, one of these answers too.
+pub spec data Host { answers: List<i32> }
+
+pub spec fn Host.answer(self, calls_before: Int) -> i32 { @answers.get(calls_before) else 0 }
+
+// Whether these calls got the host's answers, if they came after that many others.
+pub spec fn Host.gave(self, calls: [Call], calls_before: Int) -> Bool {
+  every at, call in calls { call.answer == @answer(calls_before + at) }
 }
 
-// `due` has the calls that are still to be made.
-pub spec data MachineState { stack: List<i32>, locals: List<i32?>, due: List<Call> }
+pub spec type Ending = finished(List<i32>) | out_of_jumps | faulted
 
-pub spec fn starting_state(block: Block, numbers: [i32], local_count: Int) -> MachineState {
-  inputs = range_list(0, block.input_count).map(id => number_of(id, numbers))
-  fresh_state(inputs, local_count, calls_of(block.nodes, numbers))
+// All that can be seen of a run.
+pub spec data Outcome { calls: List<Call>, ending: Ending }
+
+pub spec data MachineState { stack: List<i32>, locals: SpecMap<u32, i32>, calls: List<Call> }
+
+pub spec fn fresh_state(inputs: [i32]) -> MachineState {
+  MachineState { stack: inputs, locals: SpecMap<u32, i32>(), calls: [] }
 }
 
-pub spec fn fresh_state(stack: [i32], local_count: Int, due: [Call]) -> MachineState {
-  MachineState { stack, locals: range_list(0, local_count).map(_ => none), due }
+pub spec fn run(
+  program: Program,
+  inputs: [i32],
+  jump_limit: Int,
+  reach: Int,
+  host: Host,
+) -> Outcome {
+  run_from(program, 0, fresh_state(inputs), jump_limit, reach, host)
 }
 
-pub spec fn MachineState.is_fresh(self, inputs: [i32]) -> Bool {
-  @stack == inputs and every local in @locals { local is none }
+pub spec fn run_from(
+  program: Program,
+  at: Int,
+  state: MachineState,
+  jumps_left: Int,
+  reach: Int,
+  host: Host,
+) -> Outcome {
+  decreases (max(jumps_left, 0), max(program.code.size - at, 0))
+  claim state.calls.is_prefix_of(result.calls)
+
+  faulted = Outcome { calls: state.calls, ending: :faulted }
+  next = program.code.get(at) else return Outcome { ..faulted, ending: :finished(state.stack) }
+  after = step(next, state, reach, host) else return faulted
+  is_taken = next is :jump(when, _) and is_met(when, state.stack)
+  if not is_taken {
+    return run_from(program, at + 1, after, jumps_left, reach, host)
+  }
+
+  target = program.targets.get(at) else return faulted
+  if target > at {
+    return run_from(program, target, after, jumps_left, reach, host)
+  }
+
+  if jumps_left <= 0 { return Outcome { calls: after.calls, ending: :out_of_jumps } }
+  run_from(program, target, after, jumps_left - 1, reach, host)
 }
 
-// Whether two lists of calls got the same answers, as far as both go.
-pub spec fn have_same_answers(calls: [Call], others: [Call]) -> Bool {
-  every at in 0..min(calls.size, others.size) { calls[at].answer == others[at].answer }
+pub spec fn is_met(when: When, stack: [i32]) -> Bool {
+  when == :always or (when == :if_zero) == (stack.last() == 0)
 }
 
-// Returns none if the code faults.
-pub spec fn run(code: [Instruction], start: MachineState, reach: Int) -> MachineState? {
-  claim if result is some(end) { end.locals.size == start.locals.size }
-
-  last = code.last() else return start
-  before = try run(code[..code.size - 1], start, reach)
-  if entries_reached(last) > reach { none } else { step(last, before) }
-}
-
-// If code doesn't fault, nor do its first instructions.
-pub proof fn start_runs_too(code: [Instruction], count: Int, start: MachineState, reach: Int) {
-  require 0 <= count <= code.size
-  claim if run(code, start, reach) is not none { run(code[..count], start, reach) is not none }
-}
-
-// It's a fault to reach below the inputs, to use a local that the machine doesn't have, to load an
-// empty one, or to make a call that isn't due.
-pub spec fn step(next: Instruction, state: MachineState) -> MachineState? {
+// It's a fault to reach too deep or below the inputs, or to load an empty local.
+pub spec fn step(next: Instruction, state: MachineState, reach: Int, host: Host) -> MachineState? {
   stack = state.stack
   deepest = stack.size - entries_reached(next)
-  if deepest < 0 { return none }
+  if deepest < 0 or entries_reached(next) > reach { return none }
   beneath = stack[..deepest]
   reached = stack[deepest..]
   match next {
@@ -100,19 +81,57 @@ pub spec fn step(next: Instruction, state: MachineState) -> MachineState? {
     :pick(_) => MachineState { ..state, stack: stack + [reached[0]] }
     :roll(_) => MachineState { ..state, stack: beneath + reached[1..] + [reached[0]] }
     :drop | :jump(_, _) => MachineState { ..state, stack: beneath }
-    :load(local) => MachineState { ..state, stack: stack + [try try state.locals.get(local)] }
+    :load(local) => MachineState { ..state, stack: stack + [try state.locals.get(local)] }
     :store(local) | :tee(local) => {
-      if local >= state.locals.size { return none }
-      locals = state.locals.with_item_at(local, reached[0])
+      locals = state.locals.with_entry(local, reached[0])
       MachineState { ..state, locals, stack: if next is :store(_) { beneath } else { stack } }
     }
     :compute(operation) => MachineState { ..state, stack: beneath + [operation.apply(reached)] }
     :call(action) => {
-      call = try state.due.first()
-      if call.action != action or call.operands != reached { return none }
+      call = Call { action, operands: reached, answer: host.answer(state.calls.size) }
       answered = if action.has_result { beneath + [call.answer] } else { beneath }
-      MachineState { ..state, stack: answered, due: state.due[1..] }
+      MachineState { ..state, stack: answered, calls: state.calls + [call] }
     }
+  }
+}
+
+// Whether each position has one depth, counted from the start's, that every step keeps to. That
+// covers each way that a jump could go, even one that no input takes.
+pub spec fn has_fixed_depths(program: Program) -> Bool {
+  any depths: List<Int?> { keeps_to(program, depths) }
+}
+
+pub spec fn keeps_to(program: Program, depths: [Int?]) -> Bool {
+  has_depth(depths, 0, 0) and every at in 0..program.code.size { keeps_to_at(program, depths, at) }
+}
+
+pub spec fn keeps_to_at(program: Program, depths: [Int?], at: Int) -> Bool {
+  next = program.code.get(at) else return true
+  some(some(depth)) = depths.get(at) else return false
+  after = depth + growth(next)
+  (next is :jump(:always, _) or has_depth(depths, at + 1, after))
+    and (next is not :jump(_, _)
+      or (program.targets.get(at) is some(target) and has_depth(depths, target, after)))
+}
+
+pub spec fn has_depth(depths: [Int?], at: Int, depth: Int) -> Bool {
+  depths.get(at) is some(some(found)) and found == depth
+}
+
+// How much deeper an instruction leaves the stack.
+pub spec fn growth(next: Instruction) -> Int {
+  match next {
+    :push(_) | :pick(_) | :load(_) => 1
+    :roll(_) | :tee(_) | :jump(:always, _) => 0
+    :drop | :store(_) | :jump(:if_zero | :if_not_zero, _) => -1
+    :compute(operation) => 1 - operation.operand_count
+    :call(action) => Int(action.has_result) - action.operand_count
+  }
+}
+
+pub proof fn growth_is_right(next: Instruction, state: MachineState, reach: Int, host: Host) {
+  claim if step(next, state, reach, host) is some(after) {
+    after.stack.size == state.stack.size + growth(next)
   }
 }
 

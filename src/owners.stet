@@ -3,11 +3,25 @@
 import ./block { NodeId }
 
 pub type Owners { locals: List<u32?>, nodes: List<NodeId?> }
+  claim are_inverse(@locals, @nodes)
+
+spec fn are_inverse(locals: [u32?], nodes: [NodeId?]) -> Bool {
+  (every node, own in locals {
+    if own is some(local) { local < nodes.size and nodes[local] == node }
+  })
+    and every local, owner in nodes {
+      if owner is some(node) {
+        node < locals.size and locals[node] is some(own) and own == local
+      }
+    }
+}
 
 // Returns none if two values have the same local, or one has a local that doesn't exist.
 pub fn Owners.of(own_locals: [u32?], local_count: Size) -> Owners? {
   var nodes = List<NodeId?>.filled(local_count, none)
   for node, own in own_locals {
+    invariant nodes.size == local_count and are_inverse(own_locals[..node], nodes)
+
     local = own else continue
     if local >= local_count or nodes[local] is not none { return none }
     nodes[local] = node

@@ -8,6 +8,10 @@ import ./instruction { Damaged, Instruction }
 // the last instruction is the code's end.
 pub data Program { code: List<Instruction>, targets: Map<Size, Size> }
 
+pub fn Program.target_of(self, jump: Size) -> Size {
+  @targets.get(jump) else panic("only a jump has a target")
+}
+
 pub fn load(bytes: [u8]) -> Program fails Damaged {
   code = instruction.decode(bytes)
   has_jumps = code.any(next => next is :jump(_, _))

@@ -7,13 +7,30 @@ import ./block { Block, SegmentId }
 type Scope { end: SegmentId, parent: SegmentId }
 
 pub type Scopes { all: List<Scope> }
+  claim is_nested(@all)
+
+spec fn is_nested(all: [Scope]) -> Bool {
+  every later, scope in all {
+    scope.parent <= max(later - 1, 0) and every earlier in 0..later {
+      if later < all[earlier].end { earlier <= scope.parent and scope.end <= all[earlier].end }
+    }
+  }
+}
 
 // Returns none unless the block's scopes nest.
 pub fn Scopes.of(block: Block) -> Scopes? {
   var all: List<Scope> = [Scope { end: block.segments.size, parent: 0 }]
   for segment in 1..block.segments.size {
+    invariant all.size == segment and is_nested(all)
+
     var parent: SegmentId = segment - 1
-    while parent > 0 and all[parent].end <= segment { parent = all[parent].parent }
+    while parent > 0 and all[parent].end <= segment {
+      invariant parent < segment
+        and every passed in parent + 1..segment { all[passed].end <= segment }
+
+      parent = all[parent].parent
+    }
+
     end = block.scope_end(segment)
     if end > all[parent].end { return none }
     all.push(Scope { end, parent })
@@ -28,6 +45,10 @@ pub fn Scopes.covers(self, earlier: SegmentId, later: SegmentId) -> Bool {
 
 // Returns whether going from one segment to another skips none of those that cover the second.
 pub fn Scopes.allows(self, from: SegmentId, to: SegmentId) -> Bool {
+  claim every earlier: SegmentId {
+    if result and @covers(earlier, to) { earlier == from or @covers(earlier, from) }
+  }
+
   scope = @all.get(to) else return false
   scope.parent == from or @covers(scope.parent, from)
 }

@@ -2,10 +2,12 @@
 
 import ./block { Block, NodeId, Segment, SegmentId }
 import ./instruction { Instruction, Reach }
-import ./meaning { is_evaluation, number_of, numbers_of }
+import ./evaluation { is_evaluation, number_of, numbers_of }
+import ./meaning { Call, Host, MachineState }
 import ./operation { Operation }
 import ./owners { Owners }
 import ./scopes { Scopes }
+import ./stretches { call_at, calls_of }
 
 // What's the same for all of a block's segments.
 pub data Context { block: read Block, reach: Reach, scopes: Scopes, owners: Owners }
@@ -33,6 +35,47 @@ pub fn State.held_in(self, local: u32, context: Context) -> NodeId? {
   if context.is_ready(owner, @segment) { owner } else { none }
 }
 
+// Whether the real machine could be in a state, when the nodes have these numbers.
+pub spec fn State.describes(self, real: MachineState, numbers: [i32], context: Context) -> Bool {
+  real.stack == numbers_of(@stack, numbers) and every local: u32 {
+    if @held_in(local, context) is some(id) { real.locals.get(local) == number_of(id, numbers) }
+  }
+}
+
+// One time that a segment runs: the machine's state at its start, and the numbers at its end.
+pub spec data Visit { start: MachineState, numbers: List<i32>, host: Host }
+
+pub spec fn Visit.calls(self, block: Block, segment: SegmentId) -> List<Call> {
+  nodes = block.segments.get(segment) else return []
+  calls_of(block, nodes.body, nodes.end, @numbers)
+}
+
+pub spec fn Visit.is_possible(
+  self,
+  context: Context,
+  segment: SegmentId,
+  stack: List<NodeId>,
+) -> Bool {
+  is_evaluation(@numbers, context.block, segment)
+    and @host.gave(@calls(context.block, segment), @start.calls.size)
+    and context.is_stocked(segment, stack, @start, @numbers)
+}
+
+// Whether the machine has what a segment expects, on the stack and in locals.
+pub spec fn Context.is_stocked(
+  self,
+  segment: SegmentId,
+  stack: [NodeId],
+  real: MachineState,
+  numbers: [i32],
+) -> Bool {
+  real.stack == numbers_of(stack, numbers) and every local: u32 {
+    if @owners.owner_of(local) is some(id) and @is_ready(id, segment) {
+      real.locals.get(local) == number_of(id, numbers)
+    }
+  }
+}
+
 // Returns the state that the code leaves, if it has no jump, stays within the reach and performs
 // just the segment's actions, in order. For each push and calculation, `hints` says which node it's
 // meant to be. That only saves a search, and a wrong hint fails the check.
@@ -44,16 +87,43 @@ pub fn run(
   hints: [NodeId],
 ) -> State? {
   require hints.size == code.size
+  claim if result is some(end) { end.segment == segment }
+  claim every visit: Visit {
+    if result is some(end) and visit.is_possible(context, segment, stack) {
+      stretches.run(code, visit.start, context.reach, visit.host) is some(real)
+        and end.describes(real, visit.numbers, context)
+        and real.calls == visit.start.calls + visit.calls(context.block, segment)
+    }
+  }
 
   calls = calls_in(context.block, context.block.segments[segment])
   var state = State { segment, stack }
   for at, next in code {
+    invariant state.segment == segment and state.calls_made <= calls.size
+    invariant every visit: Visit {
+      if visit.is_possible(context, segment, stack) {
+        stretches.run(code[..at], visit.start, context.reach, visit.host) is some(real)
+          and state.follows(visit, real, context, calls)
+      }
+    }
+
     if next.reach() > context.reach or not state.step(next, hints[at], context, calls) {
       return none
     }
   }
 
   if state.calls_made == calls.size { state } else { none }
+}
+
+spec fn State.follows(
+  self,
+  visit: Visit,
+  real: MachineState,
+  context: Context,
+  calls: [NodeId],
+) -> Bool {
+  made = calls[..min(@calls_made, calls.size)].map(id => call_at(id, visit.numbers, context.block))
+  @describes(real, visit.numbers, context) and real.calls == visit.start.calls + made
 }
 
 fn State.step(
@@ -63,8 +133,23 @@ fn State.step(
   context: Context,
   calls: [NodeId],
 ) -> Bool {
-  proved require @calls_made <= calls.size
+  proved require @calls_made <= calls.size and next.reach() <= context.reach
   claim @calls_made <= calls.size
+  claim @segment == old @segment
+  claim every visit: Visit {
+    every real: MachineState {
+      if result
+          and is_evaluation(visit.numbers, context.block, @segment)
+          and visit.host.gave(
+            calls.map(id => call_at(id, visit.numbers, context.block)),
+            visit.start.calls.size,
+          )
+          and (old self).follows(visit, real, context, calls) {
+        meaning.step(next, real, context.reach, visit.host) is some(after)
+          and @follows(visit, after, context, calls)
+      }
+    }
+  }
 
   block = context.block
   deepest = Size.of(@stack.size - next.reach()) else return false
@@ -109,9 +194,9 @@ fn computes(
   operands: [NodeId],
 ) -> Bool {
   proved require operands.size == operation.operand_count
-  claim every numbers: List<i32> {
-    if result and is_evaluation(numbers, block) {
-      operation.apply(numbers_of(operands, numbers)) == number_of(id, numbers)
+  claim every visit: Visit {
+    if result and is_evaluation(visit.numbers, block, segment) {
+      operation.apply(numbers_of(operands, visit.numbers)) == number_of(id, visit.numbers)
     }
   }
 
@@ -124,6 +209,11 @@ fn computes(
 
 // Returns a segment's actions, in order.
 fn calls_in(block: Block, segment: Segment) -> List<NodeId> {
+  claim every visit: Visit {
+    calls_of(block, segment.body, segment.end, visit.numbers)
+      == result.map(id => call_at(id, visit.numbers, block))
+  }
+
   var calls = List<NodeId>()
   for id in segment.body..segment.end {
     if block.nodes[id].kind is :call(_) { calls.push(id) }

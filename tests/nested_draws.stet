@@ -25,6 +25,7 @@ pub fn inputs(edit rng: Rng, program: Nested) -> List<i32> {
 }
 
 // `known` has the names that have a value on every path.
+// allow(may-not-terminate): what's inside a statement is drawn with a smaller size.
 fn Drawer.statements(edit self, edit known: List<Text>, size: Size) -> List<Statement> {
   var drawn = List<Statement>(), left: Int = size
   while left > 0 {

@@ -56,6 +56,7 @@ fn needed_in_loop(body: [Statement], edit wanted: Set<Text>) -> List<Statement> 
 }
 
 // Returns how many calculations there are, and how many tests.
+// allow(may-not-terminate): it only goes further into the tree.
 pub fn written(statements: [Statement]) -> (Int, Int) {
   var calculations = 0, tests = 0
   for statement in statements {

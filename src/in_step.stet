@@ -1,0 +1,247 @@
+// Why the checker is sound: the machine and the block are in step whenever a segment starts.
+
+part of checker
+
+// The machine and the block, as one of the segments starts.
+spec data Meeting { real: MachineState, progress: Progress, jumps_left: Int, host: Host }
+
+spec fn Meeting.is_in_step(self, subject: Subject, id: SegmentId) -> Bool {
+  subject.listing.spans.get(id) is some(span)
+    and has_constants(@progress.numbers, subject.context.block)
+    and @real.calls == @progress.calls
+    and subject.context.is_stocked(id, span.stack, @real, @progress.numbers)
+}
+
+spec fn Meeting.machine_outcome(self, subject: Subject, id: Int) -> Outcome {
+  start = subject.listing.spans.get(id)?.start else 0
+  meaning.run_from(subject.program, start, @real, @jumps_left, subject.context.reach, @host)
+}
+
+// The block's progress once the segment's statements have run.
+spec fn Meeting.evaluated(self, block: Block, id: Int) -> Progress {
+  segment = block.segments.get(id) else return @progress
+  evaluation.evaluate(block, segment.body, segment.end, @progress, @host)
+}
+
+spec fn Meeting.visit(self, block: Block, id: Int) -> Visit {
+  Visit { start: @real, numbers: @evaluated(block, id).numbers, host: @host }
+}
+
+spec fn Meeting.way_out(self, block: Block, id: Int) -> Way? {
+  evaluation.way_out(block, id, @evaluated(block, id).numbers)
+}
+
+// The machine's state once the segment's code has run, if it doesn't fault.
+spec fn Meeting.real_after(self, subject: Subject, id: Int) -> MachineState {
+  span = subject.listing.spans.get(id) else return @real
+  if not span.start <= span.end <= subject.program.code.size { return @real }
+  code = subject.program.code[span.start..span.end]
+  reach = subject.context.reach
+  some(:jump(when, offset)) = code.last() else {
+    return stretches.run(code, @real, reach, @host) else @real
+  }
+
+  before = stretches.run(code[..code.size - 1], @real, reach, @host) else @real
+  meaning.step(:jump(when, offset), before, reach, @host) else @real
+}
+
+spec fn Meeting.next(self, subject: Subject, id: Int, way: Way) -> Meeting {
+  now = @evaluated(subject.context.block, id)
+  Meeting {
+    real: @real_after(subject, id),
+    progress: Progress { ..now, numbers: carry(subject.context.block, way, now.numbers) },
+    jumps_left: if way.target > id { @jumps_left } else { @jumps_left - 1 },
+    host: @host,
+  }
+}
+
+// Whether the machine either ends in this segment as the block does, or meets it at the next.
+spec fn Meeting.keeps_up(self, subject: Subject, id: SegmentId) -> Bool {
+  block = subject.context.block
+  now = @evaluated(block, id)
+  outcome = @machine_outcome(subject, id)
+  way = @way_out(block, id) else {
+    stack = numbers_of(block.outputs, now.numbers)
+    return outcome == Outcome { calls: now.calls, ending: :finished(stack) }
+  }
+
+  if way.target <= id and @jumps_left <= 0 {
+    return outcome == Outcome { calls: now.calls, ending: :out_of_jumps }
+  }
+
+  next = @next(subject, id, way)
+  next.is_in_step(subject, way.target) and outcome == next.machine_outcome(subject, way.target)
+}
+
+spec fn Subject.is_sound_at(self, id: SegmentId) -> Bool {
+  opaque
+  every meeting: Meeting {
+    if meeting.is_in_step(self, id) { meeting.keeps_up(self, id) }
+  }
+}
+
+// If each segment keeps the two in step, they end alike.
+proof fn end_alike(subject: Subject, id: SegmentId, meeting: Meeting) {
+  require subject.listing.spans.size == subject.context.block.segments.size
+  require every at in 0..subject.listing.spans.size { subject.is_sound_at(at) }
+  require meeting.is_in_step(subject, id)
+  decreases (max(meeting.jumps_left, 0), subject.listing.spans.size - id)
+
+  spec block = subject.context.block
+  spec outcome = evaluation.run_from(block, id, meeting.progress, meeting.jumps_left, meeting.host)
+  claim meeting.machine_outcome(subject, id) == outcome and outcome.ending is not :faulted
+
+  prove subject.is_sound_at(id)
+  prove meeting.keeps_up(subject, id)
+  if meeting.way_out(block, id) is some(way) and (way.target > id or meeting.jumps_left > 0) {
+    end_alike(subject, way.target, meeting.next(subject, id, way))
+  }
+}
+
+proof fn whole_runs_end_alike(subject: Subject, inputs: [i32], limit: Int, host: Host) {
+  spec block = subject.context.block
+
+  require subject.listing.spans.size == block.segments.size
+  require every at in 0..subject.listing.spans.size { subject.is_sound_at(at) }
+  require subject.listing.spans[0].start == 0
+  require subject.listing.spans[0].stack.size == inputs.size and inputs.size == block.input_count
+  require every at, id in subject.listing.spans[0].stack { id == at }
+
+  spec outcome = meaning.run(subject.program, inputs, limit, subject.context.reach, host)
+  claim outcome == evaluation.run(block, inputs, limit, host) and outcome.ending is not :faulted
+
+  spec progress = Progress { numbers: evaluation.first_numbers(block, inputs), calls: [] }
+  end_alike(subject, 0, Meeting {
+    real: meaning.fresh_state(inputs),
+    progress,
+    jumps_left: limit,
+    host,
+  })
+}
+
+// A segment changes none of the values that it starts with.
+proof fn visit_is_possible(subject: Subject, id: SegmentId, meeting: Meeting) {
+  spec block = subject.context.block
+
+  require id < block.segments.size and meeting.is_in_step(subject, id)
+  require every node in subject.listing.spans[id].stack { node < block.segments[id].body }
+
+  spec visit = meeting.visit(block, id)
+  claim visit.is_possible(subject.context, id, subject.listing.spans[id].stack)
+  claim meeting.evaluated(block, id).calls == meeting.real.calls + visit.calls(block, id)
+
+  spec segment = block.segments[id]
+  stretches.last_numbers_tell_all(block, segment.body, segment.end, meeting.progress, meeting.host)
+  prove evaluation.is_evaluation(visit.numbers, block, id)
+  prove subject.context.is_stocked(id, subject.listing.spans[id].stack, meeting.real, visit.numbers)
+}
+
+// What `leads_to` checks.
+spec fn Subject.hands_over(self, state: State, landing: Int, way: Way) -> Bool {
+  block = @context.block
+  from = @listing.spans.get(state.segment) else return false
+  to = @listing.spans.get(way.target) else return false
+  target = block.segments.get(way.target) else return false
+  landing == to.start
+    and (landing < from.end) == (way.target <= state.segment)
+    and way.values.size == target.body - target.start
+    and state.stack.size == to.stack.size
+    and (every at, id in to.stack {
+      id < block.nodes.size and state.stack[at] == source_of(block, way, id)
+    })
+    and every id: NodeId { delivers(@context, state, id, way) }
+}
+
+spec fn delivers(context: Context, state: State, id: NodeId, way: Way) -> Bool {
+  if context.owners.local_of(id) is some(local) and context.is_ready(id, way.target) {
+    state.held_in(local, context) is some(held) and held == source_of(context.block, way, id)
+  } else {
+    true
+  }
+}
+
+proof fn next_is_stocked(
+  subject: Subject,
+  state: State,
+  landing: Int,
+  way: Way,
+  real: MachineState,
+  numbers: [i32],
+) {
+  spec block = subject.context.block
+
+  require subject.hands_over(state, landing, way)
+  require state.describes(real, numbers, subject.context) and has_constants(numbers, block)
+
+  spec carried = carry(block, way, numbers)
+  claim has_constants(carried, block)
+  claim subject.context.is_stocked(
+    way.target,
+    subject.listing.spans[way.target].stack,
+    real,
+    carried,
+  )
+}
+
+// Whether the machine gets to the segment's jump, or its end, in a state that this one describes.
+spec fn Meeting.gets_to(self, subject: Subject, ways: Ways, state: State) -> Bool {
+  span = subject.listing.spans.get(state.segment) else return false
+  if not span.start <= ways.last <= subject.program.code.size { return false }
+  now = @evaluated(subject.context.block, state.segment)
+  code = subject.program.code[span.start..ways.last]
+  stretches.run(code, @real, subject.context.reach, @host) is some(real)
+    and state.describes(real, now.numbers, subject.context)
+    and real.calls == now.calls
+    and has_constants(now.numbers, subject.context.block)
+}
+
+spec fn Ways.are_of(self, program: Program, span: Span) -> Bool {
+  if not span.start <= span.end <= program.code.size { return false }
+  some(:jump(when, _)) = program.code[span.start..span.end].last()
+    else return @last == span.end
+      and not @is_test
+      and @on_zero == span.end
+      and @on_other == span.end
+
+  target = program.targets.get(@last) else return false
+  @last == span.end - 1
+    and @is_test == (when != :always)
+    and @on_zero == (if when == :if_not_zero { span.end } else { target })
+    and @on_other == (if when == :if_zero { span.end } else { target })
+}
+
+// `leaving` is the state after any test has popped its condition.
+proof fn keeps_up_by(
+  subject: Subject,
+  meeting: Meeting,
+  ways: Ways,
+  state: State,
+  leaving: State,
+  way: Way,
+) {
+  spec id = state.segment
+  spec numbers = meeting.evaluated(subject.context.block, id).numbers
+  spec is_zero = state.stack.last() is some(top) and number_of(top, numbers) == 0
+  spec landing = if is_zero { ways.on_zero } else { ways.on_other }
+
+  require meeting.gets_to(subject, ways, state)
+  require ways.are_of(subject.program, subject.listing.spans[id])
+  require has_constants(numbers, subject.context.block)
+  require meeting.way_out(subject.context.block, id) == way
+  require identical(leaving, State { ..state, stack: leaving.stack })
+  require leaving.stack.is_prefix_of(state.stack)
+    and leaving.stack.size == state.stack.size - Int(ways.is_test)
+  require subject.hands_over(leaving, landing, way)
+
+  claim meeting.keeps_up(subject, id)
+
+  spec span = subject.listing.spans[id]
+  spec reach = subject.context.reach
+  spec after = meeting.real_after(subject, id)
+  stretches.machine_gets_through(
+    subject.program, span.start, ways.last, meeting.real, meeting.jumps_left, reach, meeting.host,
+  )
+  prove leaving.describes(after, numbers, subject.context)
+  prove after.calls == meeting.evaluated(subject.context.block, id).calls
+  next_is_stocked(subject, leaving, landing, way, after, numbers)
+}

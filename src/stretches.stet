@@ -1,0 +1,113 @@
+// Facts about a stretch of statements or instructions with no jump, for the checker's proofs.
+
+import ./block { Block, NodeId, SegmentId }
+import ./evaluation { Progress, evaluate, has_constants, is_evaluation, number_of, numbers_of }
+import ./instruction { Action, Instruction }
+import ./meaning { Call, Host, MachineState }
+import ./program { Program }
+
+// Returns none if the code faults or has a jump.
+pub spec fn run(code: [Instruction], start: MachineState, reach: Int, host: Host) -> MachineState? {
+  last = code.last() else return start
+  before = try run(code[..code.size - 1], start, reach, host)
+  if last is :jump(_, _) { none } else { meaning.step(last, before, reach, host) }
+}
+
+// The machine goes through such code from one end to the other.
+pub proof fn machine_gets_through(
+  program: Program,
+  start: Int,
+  end: Int,
+  state: MachineState,
+  jumps_left: Int,
+  reach: Int,
+  host: Host,
+) {
+  require 0 <= start <= end <= program.code.size
+  decreases end - start
+  claim if run(program.code[start..end], state, reach, host) is some(after) {
+    meaning.run_from(program, start, state, jumps_left, reach, host)
+      == meaning.run_from(program, end, after, jumps_left, reach, host)
+  }
+
+  if start < end {
+    machine_gets_through(program, start, end - 1, state, jumps_left, reach, host)
+  }
+}
+
+// The calls that the nodes from `start` up to `end` make, if they have these numbers.
+pub spec fn calls_of(block: Block, start: Int, end: Int, numbers: [i32]) -> List<Call> {
+  decreases max(end - start, 0)
+
+  if end <= start { return [] }
+  earlier = calls_of(block, start, end - 1, numbers)
+  is_action = block.nodes.get(end - 1)?.kind is some(:call(_))
+  if is_action { earlier + [call_at(end - 1, numbers, block)] } else { earlier }
+}
+
+// The result only matters for a node that's an action.
+pub spec fn call_at(id: Int, numbers: [i32], block: Block) -> Call {
+  answer = number_of(id, numbers)
+  if block.nodes.get(id) is some(node) and node.kind is :call(action) {
+    Call { action, operands: numbers_of(node.operands, numbers), answer }
+  } else {
+    Call { action: Action { number: 0, operand_count: 0 }, operands: [], answer }
+  }
+}
+
+// The numbers that a stretch ends with account for all that it did, since no statement changes
+// another's operands.
+pub proof fn last_numbers_tell_all(
+  block: Block,
+  start: Int,
+  end: Int,
+  before: Progress,
+  host: Host,
+) {
+  require 0 <= start <= end <= block.nodes.size, before.numbers.size == block.nodes.size
+  decreases end - start
+
+  spec now = evaluate(block, start, end, before, host)
+  claim every id, number in before.numbers { start <= id < end or now.numbers[id] == number }
+  claim every id in start..end {
+    match block.nodes[id].kind {
+      :compute(operation) =>
+        now.numbers[id] == operation.apply(numbers_of(block.nodes[id].operands, now.numbers))
+      :call(_) => true
+      else => now.numbers[id] == before.numbers[id]
+    }
+  }
+
+  claim now.calls == before.calls + calls_of(block, start, end, now.numbers)
+  claim host.gave(calls_of(block, start, end, now.numbers), before.calls.size)
+
+  if start < end {
+    spec earlier = evaluate(block, start, end - 1, before, host)
+    last_numbers_tell_all(block, start, end - 1, before, host)
+    prove every id in start..end {
+      numbers_of(block.nodes[id].operands, now.numbers)
+        == numbers_of(block.nodes[id].operands, earlier.numbers)
+    }
+
+    same_numbers_same_calls(block, start, end - 1, earlier.numbers, now.numbers)
+  }
+}
+
+proof fn same_numbers_same_calls(
+  block: Block,
+  start: Int,
+  end: Int,
+  numbers: [i32],
+  others: [i32],
+) {
+  require 0 <= start <= end <= block.nodes.size
+  require every id in 0..end { number_of(id, numbers) == number_of(id, others) }
+  decreases end - start
+  claim calls_of(block, start, end, numbers) == calls_of(block, start, end, others)
+
+  if start < end {
+    spec operands = block.nodes[end - 1].operands
+    same_numbers_same_calls(block, start, end - 1, numbers, others)
+    prove numbers_of(operands, numbers) == numbers_of(operands, others)
+  }
+}
