@@ -74,7 +74,12 @@ pub fn compile(block: Block, machine: Machine, effort: Effort = :normal) -> Byte
 
   claim if succeeds { has_fixed_depths(program.load(result.bytes)) }
   claim if succeeds { result.bytes.size <= result.plain_size }
-  claim if succeeds { result.plain_size == bytes_of_all(plain_code(block)).size }
+  claim if succeeds {
+    any offsets: List<i32> {
+      result.plain_size == bytes_of_all(plain_code(block, offsets)).size
+    }
+  }
+
   claim if succeeds and compile_plain(block, machine) returns other {
     result.plain_size == other.size
   }
@@ -97,11 +102,13 @@ pub fn compile(block: Block, machine: Machine, effort: Effort = :normal) -> Byte
 pub fn compile_plain(block: Block, machine: Machine) -> List<u8> fails TooManyOperands {
   claim fails == (block.reach_needed() > machine.reach)
   claim if succeeds {
-    implements(program.load(result), block, machine.reach, locals_needed(plain_code(block)))
+    implements(program.load(result), block, machine.reach, locals_needed(disassemble(result)))
   }
 
   claim if succeeds { has_fixed_depths(program.load(result)) }
-  claim if succeeds { result == bytes_of_all(plain_code(block)) }
+  claim if succeeds {
+    any offsets: List<i32> { result == bytes_of_all(plain_code(block, offsets)) }
+  }
 
   check_fits(block, machine)
   encode_checked(block, machine, plain.translate(block))

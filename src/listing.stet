@@ -12,9 +12,14 @@ pub data Line { instruction: Instruction, node: NodeId }
 // The lines for one segment, and the stack that they start with.
 pub data Span { start: Size, end: Size, stack: List<NodeId> }
 
-// The code for a whole block, with a span for each segment. A value that isn't on the stack between
-// segments is in a local of its own, and `own_locals` has that for each node.
-pub data Listing { lines: List<Line>, spans: List<Span>, own_locals: List<u32?> }
+// The code for a whole block, with a span and a jump's offset for each segment. A value that isn't
+// on the stack between segments is in a local of its own, and `own_locals` has that for each node.
+pub data Listing {
+  lines: List<Line>,
+  spans: List<Span>,
+  offsets: List<i32>,
+  own_locals: List<u32?>,
+}
 
 pub spec fn code_of(lines: [Line]) -> List<Instruction> { lines.map(line => line.instruction) }
 

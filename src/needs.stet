@@ -52,6 +52,12 @@ pub data Fill { carried: NodeId, source: NodeId }
 
 // Returns what has to be filled on going to a segment with these values.
 pub fn Unneeded.fills(self, block: Block, target: SegmentId, values: [NodeId]) -> List<Fill> {
+  claim if @is_empty() {
+    result.size == values.size and every at, fill in result {
+      fill.carried == block.segments[target].start + at and fill.source == values[at]
+    }
+  }
+
   start = block.segments[target].start
   List
     .filled_by(values.size, at => Fill { carried: start + at, source: values[at] })

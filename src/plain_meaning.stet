@@ -1,19 +1,57 @@
 // Says what the plain version of a block is, instruction by instruction. It's only for proofs, and
 // is kept apart from plain.stet, so that padding there fails the proof.
 
-import ./block { Block, Node, NodeId }
+import ./block { Block, Exit, Node, NodeId }
 import ./instruction { Instruction }
 
-// It stores the inputs from the top down, runs each statement as written, and fetches the outputs.
-pub spec fn plain_code(block: Block) -> List<Instruction> {
-  saved_inputs(block)
-    + range_list(0, block.nodes.size).flat_map(id => statement_code(block.nodes, id))
-    + fetches(block.nodes, block.outputs)
+// `offsets` has the offset of each segment's jump. This leaves them open, since code that's right
+// on every path has no choice of where they lead.
+pub spec fn plain_code(block: Block, offsets: [i32]) -> List<Instruction> {
+  range_list(0, block.segments.size)
+    .flat_map(id => segment_code(block, id) + jump_code(block, id, offsets.get(id) else 0))
 }
 
-pub spec fn saved_inputs(block: Block) -> List<Instruction> {
-  range_list(0, block.input_count)
-    .map(at => Instruction.store(local_of(block.nodes, block.input_count - 1 - at)))
+// The first segment stores the inputs. Each runs its statements as written, and then fetches what
+// its exit needs.
+pub spec fn segment_code(block: Block, id: Int) -> List<Instruction> {
+  segment = block.segments.get(id) else return []
+  stores(block.nodes, 0, if id == 0 { block.input_count } else { 0 })
+    + range_list(segment.body, segment.end).flat_map(at => statement_code(block.nodes, at))
+    + exit_code(block, segment.exit)
+}
+
+pub spec fn exit_code(block: Block, exit: Exit) -> List<Instruction> {
+  match exit {
+    :finish => fetches(block.nodes, block.outputs)
+    :test(condition, _) => fetches(block.nodes, [condition])
+    :go_to(target, values) => {
+      first_carried = block.segments.get(target)?.start else 0
+      fetches(block.nodes, values) + stores(block.nodes, first_carried, values.size)
+    }
+  }
+}
+
+pub spec fn jump_code(block: Block, id: Int, offset: i32) -> List<Instruction> {
+  segment = block.segments.get(id) else return []
+  match segment.exit {
+    :finish => []
+    :test(_, _) => [Instruction.jump(:if_zero, offset)]
+    :go_to(target, _) if skips_nothing(block, id, target) => []
+    :go_to(_, _) => [Instruction.jump(:always, offset)]
+  }
+}
+
+pub spec fn skips_nothing(block: Block, from: Int, to: Int) -> Bool {
+  from < to <= block.segments.size and every id in from + 1..to { is_silent(block, id) }
+}
+
+pub spec fn is_silent(block: Block, id: Int) -> Bool {
+  segment_code(block, id).is_empty() and block.segments.get(id)?.exit is not some(:test(_, _))
+}
+
+// Stores a run of nodes, from the last one down.
+pub spec fn stores(nodes: [Node], first: Int, count: Int) -> List<Instruction> {
+  range_list(0, count).map(at => Instruction.store(local_of(nodes, first + count - 1 - at)))
 }
 
 // A statement fetches its operands, runs, and stores its result if it has one.
@@ -41,8 +79,8 @@ pub spec fn fetch(nodes: [Node], id: Int) -> Instruction {
   }
 }
 
-// Inputs and temporaries are numbered in order, with no gaps. This doesn't wrap for any block that
-// compiles, since `plain.translate` panics if the numbers run out.
+// Inputs, temporaries and carried values are numbered in order, with no gaps. This doesn't wrap for
+// any block that compiles, since `plain.translate` panics if the numbers run out.
 pub spec fn local_of(nodes: [Node], id: Int) -> u32 {
   u32.wrap(nodes[..max(0, min(id, nodes.size))].count(needs_local))
 }
