@@ -66,9 +66,6 @@ pub fn compile_and_run(
       or as_written(block, inputs, limit).ending is :out_of_jumps)
   claim before AnyHost.call(_, _) { AnyHost.call never returned none }
 
-  // The limit makes no difference to a block without `if` or `while`.
-  claim if block.is_straight() { as_written(block, inputs, limit).ending is :finished(_) }
-
   code = stackgen.compile(block, machine, effort)
   stack = machine.run(code.bytes, inputs, ask_any_host, limit) catch e {
     prove same_host().gave(host_calls(), 0)
@@ -77,6 +74,13 @@ pub fn compile_and_run(
 
   prove same_host().gave(host_calls(), 0)
   stack
+}
+
+// So the limit makes no difference to a block without `if` or `while`.
+pub proof fn straight_block_finishes(block: Block, inputs: [i32], limit: Int, host: Host) {
+  claim if block.is_straight() {
+    evaluation.run(block, inputs, limit, host).ending is :finished(_)
+  }
 }
 
 fn ask_any_host(action: Action, operands: [i32]) -> i32 fails HostFailed {

@@ -73,6 +73,7 @@ pub fn compile(block: Block, machine: Machine, effort: Effort = :normal) -> Byte
   }
 
   claim if succeeds { has_fixed_depths(program.load(result.bytes)) }
+  claim if succeeds { result.bytes == bytes_of_all(disassemble(result.bytes)) }
   claim if succeeds { result.bytes.size <= result.plain_size }
   claim if succeeds {
     any offsets: List<i32> {

@@ -120,17 +120,21 @@ pub type Block {
     (node.kind is :input | :carried) == (id < @segments[node.segment].body)
   }
 
-  // Nothing that's been recorded is ever changed, apart from the promise and the segments.
+  // Nothing that's been recorded is ever changed, apart from the promise, and the exits of an `if`
+  // or a `while` as it goes on.
   claim every method {
     @input_count == old @input_count and (old @nodes).is_prefix_of(@nodes)
   }
   claim every method { (old @fingerprints).is_prefix_of(@fingerprints) }
   claim every method except [promise] { @outputs == old @outputs }
+  claim every pub method except [begin_if, begin_else, end_if, begin_while, end_while] {
+    @segments.map(segment => segment.exit) == (old @segments).map(segment => segment.exit)
+  }
 
 // Starts a block that finds this many values on the stack, and so far promises to leave none.
 pub fn Block.new(input_count: Size) -> Block {
   claim result.input_count == input_count and result.nodes.size == input_count
-  claim result.outputs.is_empty()
+  claim result.outputs.is_empty() and result.is_straight()
 
   Block {
     input_count,

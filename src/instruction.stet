@@ -3,7 +3,7 @@
 must only panic explicitly
 
 import cursor { Cursor }
-import ./opcodes { bytes_of, bytes_of_all }
+import ./opcodes { bytes_of, bytes_of_all, start_of }
 import ./operation { Operation }
 
 // An opcode has four bits for a depth.
@@ -213,9 +213,23 @@ pub fn decode(bytes: [u8]) -> List<Instruction> fails Damaged {
 // Returns the offset of each instruction in bytes that decode, and then that of their end. A number
 // may be wider than it needs to be, so these don't follow from the instructions.
 pub fn starts_in(bytes: [u8]) -> List<Size> {
+  claim every code: List<Instruction> {
+    if bytes == bytes_of_all(code) {
+      result.size == code.size + 1 and every at, start in result { start == start_of(code, at) }
+    }
+  }
+
   var starts: List<Size> = [0], input = cursor.new(bytes)
   while not input.is_at_end() {
     decreases input.remaining()
+    invariant input.position() + input.rest.size == bytes.size
+    invariant every code: List<Instruction> {
+      if bytes == bytes_of_all(code) {
+        1 <= starts.size <= code.size + 1
+          and input.rest == bytes_of_all(code[starts.size - 1..])
+          and every at, start in starts { start == start_of(code, at) }
+      }
+    }
 
     _ = read_instruction(edit input) catch _ { panic("the bytes don't decode") }
     starts.push(input.position())

@@ -5,6 +5,11 @@ import ./instruction { Instruction }
 
 pub spec fn bytes_of_all(code: [Instruction]) -> List<u8> { code.flat_map(bytes_of) }
 
+// The offset of an instruction, or of the code's end.
+pub spec fn start_of(code: [Instruction], at: Int) -> Int {
+  bytes_of_all(code[..max(0, min(at, code.size))]).size
+}
+
 // A number takes the fewest bytes that hold it.
 pub spec fn bytes_of(instruction: Instruction) -> List<u8> {
   match instruction {
