@@ -45,6 +45,7 @@ pub fn accepts(
   owners = Owners.of(listing.own_locals, local_count) else return false
   subject = Subject { context: Context { block, reach, scopes, owners }, program, listing }
   for id in 0..block.segments.size {
+    // Each segment is checked by itself, and in_step.stet puts them together.
     invariant every done in 0..id { subject.is_sound_at(done) }
 
     if not subject.accepts_segment(id) { return false }

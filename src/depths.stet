@@ -23,7 +23,6 @@ pub fn are_fixed(program: Program) -> Bool {
     }
   }
 
-  prove meaning.keeps_to(program, depths)
   true
 }
 

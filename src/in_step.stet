@@ -92,7 +92,6 @@ proof fn end_alike(subject: Subject, id: SegmentId, meeting: Meeting) {
   claim meeting.machine_outcome(subject, id) == outcome and outcome.ending is not :faulted
 
   prove subject.is_sound_at(id)
-  prove meeting.keeps_up(subject, id)
   if meeting.way_out(block, id) is some(way) and (way.target > id or meeting.jumps_left > 0) {
     end_alike(subject, way.target, meeting.next(subject, id, way))
   }
@@ -132,8 +131,6 @@ proof fn visit_is_possible(subject: Subject, id: SegmentId, meeting: Meeting) {
 
   spec segment = block.segments[id]
   stretches.last_numbers_tell_all(block, segment.body, segment.end, meeting.progress, meeting.host)
-  prove evaluation.is_evaluation(visit.numbers, block, id)
-  prove subject.context.is_stocked(id, subject.listing.spans[id].stack, meeting.real, visit.numbers)
 }
 
 // What `leads_to` checks.

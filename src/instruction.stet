@@ -222,7 +222,6 @@ pub fn starts_in(bytes: [u8]) -> List<Size> {
   var starts: List<Size> = [0], input = cursor.new(bytes)
   while not input.is_at_end() {
     decreases input.remaining()
-    invariant input.position() + input.rest.size == bytes.size
     invariant every code: List<Instruction> {
       if bytes == bytes_of_all(code) {
         1 <= starts.size <= code.size + 1

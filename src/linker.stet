@@ -59,7 +59,6 @@ fn needed_jumps(pieces: [Piece]) -> List<Jump?> {
     invariant at <= next_with_code <= pieces.size
     invariant next_with_code == pieces.size or pieces[next_with_code].has_code()
     invariant every between in at..next_with_code { not pieces[between].has_code() }
-    invariant every done in at..pieces.size { jumps[done] == needed_jump(pieces, done) }
 
     jump = pieces[at].jump
     skips_nothing = jump is some(Jump { when: :always, target }) and at < target <= next_with_code

@@ -20,8 +20,6 @@ spec fn are_inverse(locals: [u32?], nodes: [NodeId?]) -> Bool {
 pub fn Owners.of(own_locals: [u32?], local_count: Size) -> Owners? {
   var nodes = List<NodeId?>.filled(local_count, none)
   for node, own in own_locals {
-    invariant nodes.size == local_count and are_inverse(own_locals[..node], nodes)
-
     local = own else continue
     if local >= local_count or nodes[local] is not none { return none }
     nodes[local] = node

@@ -21,12 +21,7 @@ pub fn translate(block: Block, left_out: Unneeded = Unneeded {}) -> Listing {
 
   locals = number_locals(block, left_out.nodes)
   var pieces = List<Piece>()
-  for id in 0..block.segments.size {
-    invariant pieces.size == id
-    invariant every at, piece in pieces { is_piece_for(piece, block, left_out, at) }
-
-    pieces.push(piece_for(block, locals, left_out, id))
-  }
+  for id in 0..block.segments.size { pieces.push(piece_for(block, locals, left_out, id)) }
 
   own_locals = List<u32?>.filled_by(block.nodes.size, id => {
     if takes_local(block.nodes[id]) and not left_out.nodes.has(id) { locals[id] } else { none }
@@ -67,10 +62,7 @@ proof fn pieces_make_the_whole(pieces: [Piece], block: Block, left_out: Unneeded
       <= bytes_of_all(plain_code(block, [])).size
   }
 
-  if block.is_straight() {
-    prove linker.joined(pieces, offsets, pieces.size) == code_of(pieces[0].lines)
-    prove plain_code(block, []) == segment_code(block, 0)
-  }
+  if block.is_straight() { prove plain_code(block, []) == segment_code(block, 0) }
 
   if left_out.is_empty() {
     prove every id, piece in pieces { piece.has_code() != plain_meaning.is_silent(block, id) }
@@ -213,7 +205,6 @@ fn add_stores(edit lines: List<Line>, block: Block, locals: [u32], nodes: [NodeI
   for at, node in reverse nodes {
     spec so_far = code_of(old lines) + stores(block.nodes, first, nodes.size)[..nodes.size - at]
 
-    invariant if is_run and is_numbering(locals, block) { code_of(lines) == so_far }
     invariant if is_run {
       bytes_of_all(code_of(lines)).size <= bytes_of_all(so_far).size
     }

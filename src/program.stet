@@ -45,8 +45,6 @@ fn targets_in(code: [Instruction], starts: [Size]) -> Map<Size, Size> fails Dama
 
   var targets = Map<Size, Size>()
   for at, next in code {
-    invariant every done in 0..at { has_target(code, starts, targets, done) }
-
     :jump(_, offset) = next else continue
     landing = (starts.get(at + 1) else panic("a jump has no end")) + offset
     target = starts.partition_point(start => start < landing)

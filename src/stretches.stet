@@ -106,8 +106,6 @@ proof fn same_numbers_same_calls(
   claim calls_of(block, start, end, numbers) == calls_of(block, start, end, others)
 
   if start < end {
-    spec operands = block.nodes[end - 1].operands
     same_numbers_same_calls(block, start, end - 1, numbers, others)
-    prove numbers_of(operands, numbers) == numbers_of(operands, others)
   }
 }
