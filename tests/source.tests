@@ -1,6 +1,7 @@
 import random
 import stackgen { Action, Machine, ParseError, Reach }
 import ./model { Program }
+import ./nested
 
 const actions = Map<Text, Action>.of_pairs([
   ("emit", Action { number: 0, operand_count: 1 }),
@@ -109,8 +110,28 @@ test "any jumble of words is refused, or read as a block that runs" (picks: List
   _ = stack_after(text, List.filled(block.input_count, i32(1)))
 }
 
+const nesting_lines: List<Text> = [
+  "if x", "if y", "while x", "while y", "else", "end", "end", "end", "x = 0", "y = neg x",
+  "end = y", "while = 1", "call emit y", "outputs y",
+]
+
+test "so is any jumble of lines that nest" (seed: u64) {
+  var rng = random.new(seed)
+  machine = Machine { reach: 1 }
+  for _ in 0..50 {
+    lines = List.filled_by(rng.below(9), _ => nesting_lines[rng.below(nesting_lines.size)])
+    block = stackgen.parse("inputs x\n{lines.join("\n")}", actions) catch ParseError { .. } {
+      continue
+    }
+
+    bytes = stackgen.compile(block, machine, :quick).bytes
+    expect nested.outcome_of(bytes, machine, [1], 5)
+      == nested.outcome_of(stackgen.compile_plain(block, machine), machine, [1], 5)
+  }
+}
+
 test "no word is reserved" {
-  name = each("call", "inputs", "outputs", "neg", "emit", "_", "X_9")
+  name = each("call", "inputs", "outputs", "if", "else", "while", "end", "neg", "emit", "_", "X_9")
   text = "inputs {name}\n{name} = neg {name}\nx = {name}\ncall emit {name}\noutputs x {name}"
   expect stack_after(text, [5]) == [-5, -5]
 }

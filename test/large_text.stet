@@ -1,0 +1,33 @@
+// Reads and compiles text that nests very deeply or carries very many names, for a machine that
+// reaches only its top entry.
+
+import stackgen { Machine }
+
+const count = 20_000
+
+fn numbered(before: Str, after: Str) -> Text {
+  List.filled_by(count, at => "{before}{at}{after}").join("")
+}
+
+// A semicolon stands for a line break.
+fn leaves(title: Str, text: Str, input: i32, expected: [i32]) -> Bool {
+  machine = Machine { reach: 1 }
+  code = stackgen.compile(stackgen.parse(text.replace(";", "\n")), machine, :quick)
+  is_right = machine.run(code.bytes, [input], (_, _) => 0) == expected
+  if not is_right { Log.line("the block of {title} runs wrongly") }
+  is_right
+}
+
+fn main() -> u8 {
+  ends = "end;".repeat(count)
+  loops = List.filled_by(count, at => "n{at} = 1; while n{at}; n{at} = 0;").join("")
+  chain = "inputs c; {numbered("if c; x = ", "; else;")} x = -1; {ends}"
+  shifts = List.filled_by(count, at => "v{at} = v{at + 1};").join("")
+  wide = "inputs v{count}; {numbered("v", " = 7;")} while v{count}; {shifts} v{count} = 0; end;"
+  shifted = List.filled(count - 1, i32(7)) + [i32(5)]
+  passes = leaves("nested loops", "inputs x; {loops} x = neg x; {ends} outputs x", 5, [-5])
+    and leaves("chained ifs", "{chain} outputs x", 0, [-1])
+    and leaves("unneeded ifs", chain, 0, [])
+    and leaves("carried names", "{wide} outputs {numbered("v", " ")}", 5, shifted)
+  u8(not passes)
+}
