@@ -1,4 +1,4 @@
-// Compiles a block from a font and one from a page template, for a roomy machine and a cramped one,
+// Compiles a block from a font and two from a page template, for a roomy machine and a cramped one,
 // and runs them.
 
 import stackgen { Action, Block, Machine }
@@ -38,6 +38,25 @@ fn centered_heading() -> Block {
   block
 }
 
+// Draws a line for every other row of a table, and leaves the position below it.
+fn ruled_table() -> Block {
+  var block = Block.new(2)
+  (one, spacing, width) = (block.constant(1), block.constant(14), block.constant(90))
+  carried = block.begin_while(:carried(1), [block.input(0), block.input(1)])
+  (y, rows) = (carried[0], carried[1])
+
+  is_odd = block.compute(:bit_and, [rows, one])
+  block.begin_if(is_odd)
+  block.perform(line_to, [width, y])
+  block.end_if()
+
+  next_y = block.compute(:add, [y, spacing])
+  rows_left = block.compute(:sub, [rows, one])
+  block.end_while([next_y, rows_left])
+  block.promise([y])
+  block
+}
+
 fn show(title: Str, block: Block, machine: Machine, inputs: [i32]) {
   code = stackgen.compile(block, machine)
   Console.print(
@@ -57,4 +76,5 @@ fn main() {
   show("A stem", stem, Machine { reach: 4 }, [300, 110, 700])
   show("A stem", stem, Machine { reach: 2 }, [300, 110, 700])
   show("A heading", centered_heading(), Machine { reach: 2 }, [36, 612, 1])
+  show("A table", ruled_table(), Machine { reach: 4 }, [10, 3])
 }

@@ -1,6 +1,6 @@
 import system { FakeLog, FakeStdout }
 
-test "both machines draw the same stem, and the heading is centered" {
+test "both machines draw the same stem, the heading is centered, and the table is ruled" {
   var stdout = FakeStdout.new()
   code = with Console = edit stdout, Log = FakeLog.new() { main() }
   printed = stdout.out.utf8_lossy()
@@ -8,5 +8,8 @@ test "both machines draw the same stem, and the heading is centered" {
   expect printed.count(
     "  move_to [192, 0]\n  line_to [192, 700]\n  line_to [320, 700]\n  line_to [320, 0]\n  leaves [320]\n"
   ) == 2
-  expect printed.ends_with("  [call 2, sub, push 2, div, max]\n  measure [1]\n  leaves [216]\n")
+  expect printed.contains(
+    "  [call 2, sub, push 2, div, max]\n  measure [1]\n  leaves [216]\nA table"
+  )
+  expect printed.ends_with("]\n  line_to [90, 10]\n  line_to [90, 38]\n  leaves [52]\n")
 }
