@@ -1,5 +1,5 @@
 # stackgen
-A Stet package that turns calculations on named temporaries into compact bytecode, for an invented stack machine that can reach only its top few entries. It orders independent work, swaps operands, and chooses between copying a value, moving it and saving it in a local. It also reports the size of the *plain version*, which saves every input and temporary in a local.
+A Stet package that turns calculations on named temporaries into compact bytecode, for an invented stack machine that can reach only its top few entries. It orders independent work, swaps operands, and chooses between copying a value, moving it and saving it in a local. Values stay on the stack across branches and round loops. It also reports the size of the *plain version*, which saves every input and temporary in a local.
 
 ## Using it
 Add this folder to your project with `stet add DIR local/stackgen`.
@@ -44,16 +44,16 @@ action 7 with [1]
 | Call | What it does |
 |-|-|
 | `parse(text, actions)` | Reads a block from text, or fails with the line and the mistake. |
-| `Block.new(input_count)` | Starts a block, to build with `input`, `constant`, `compute`, `ask`, `perform` and `promise`. |
+| `Block.new(input_count)` | Starts a block, to build with `input`, `constant`, `compute`, `ask`, `perform` and `promise`, and the calls for branches and loops below. |
 | `compile(block, machine, effort)` | Returns the `bytes`, the `local_count` that they need, the `plain_size` and `bytes_saved()`. The effort is `:quick`, `:normal` (the default) or `:thorough`. |
 | `compile_plain(block, machine)` | Returns the plain version's bytes. |
 | `disassemble(bytes)` | Returns the instructions. |
-| `machine.run(bytes, inputs, host)` | Interprets bytecode, and returns the stack that it leaves. |
+| `machine.run(bytes, inputs, host, jump_limit)` | Interprets bytecode, and returns the stack that it leaves. It faults rather than jump backward more often than the limit, which is a million by default. |
 
-demo/main.stet compiles a font's block from text, and a page template's with the builder. Build it with `stet build demo/main.stet -o tmp/demo`.
+demo/main.stet compiles a font's block from text, and two of a page template's with the builder. Build it with `stet build demo/main.stet -o tmp/demo`.
 
 ## Blocks
-A block is straight-line code. It finds its inputs on the stack, and leaves its outputs in their place. Both are listed bottom first, and there can be more of either than the machine reaches.
+A block finds its inputs on the stack, and leaves its outputs in their place. Both are listed bottom first, and there can be more of either than the machine reaches.
 
 | Line | Meaning |
 |-|-|
@@ -62,8 +62,28 @@ A block is straight-line code. It finds its inputs on the stack, and leaves its 
 | `u = t` | Gives a value another name. Any name can be assigned again. |
 | `call line_to t u` | Performs an action, which is a side effect that the host carries out. |
 | `w = call measure t` | Performs an action, and names its result. |
-| `outputs w a` | Promises the final stack. It's optional, and comes last. |
+| `if c`, `else`, `end` | Runs the first arm if `c` isn't 0, and otherwise the second, which is optional. Each word has its own line, and `c` is a name or an integer. |
+| `while c`, `end` | Repeats while `c` isn't 0, reading it before each pass. Branches and loops nest. |
+| `outputs w a` | Promises the final stack. It's optional, and comes last, outside any `if` or `while`. |
 | `# text` | Is a comment, to the end of the line. |
+
+A name means the value that it was last given on the path taken. It's a mistake to use one that some path leaves without a value, where either arm may run and a loop may run no times, whatever the condition. An `if` or a `while` *carries* each name that's assigned inside it and has a value after its `end`.
+
+The builder has no names, so you say what's carried. Using any other value outside the arm or loop that made it is a panic.
+
+| Call | What it does |
+|-|-|
+| `begin_if(condition)`, `begin_else()` | Start the first arm, and the optional second. |
+| `end_if(pairs)` | Returns a value for each pair, which is the first if the first arm ran, and otherwise the second. |
+| `begin_while(condition, initial)` | Returns the values that the loop carries, for use in it and after it. The condition is `:carried(position)` for one of those, or `:fixed(value)`. |
+| `end_while(next)` | Says what each carried value becomes at the end of a pass. |
+
+demo/main.stet's `ruled_table` has a branch inside a loop.
+
+## The plain version
+It stores the inputs, then fetches the operands of each statement, runs it and stores its result, and then fetches the outputs. A constant is pushed where it's used. Each carried name has one further local, and to *fill* those is to fetch all their values and then store them all.
+- An `if` is: fetch `c`, `jump_if_zero`, the first arm, fill, `jump`, the second arm, fill. The `jump` is omitted if it would skip nothing.
+- A `while` is: fill, fetch `c`, `jump_if_zero` out, the body, fill, `jump` back to that fetch.
 
 ## The machine
 Its *reach* is from 1 to 16. No instruction can get at an entry below that many, even as an operand. Depth 0 is the top, and numbers after an opcode are little-endian.
@@ -77,49 +97,62 @@ Its *reach* is from 1 to 16. No instruction can get at an entry below that many,
 | `24` `25` `26` | `load` | Pushes a local, whose number is in the next 1, 2 or 4 bytes. |
 | `27` `28` `29` | `store` | Pops the top into a local, numbered in the same way. |
 | `2a` `2b` `2c` | `tee` | Copies the top into a local, numbered in the same way. |
+| `2d` `2e` `2f` | `jump` | Jumps by the signed offset in the next 1, 2 or 4 bytes, which counts bytes from the jump's end. |
 | `30` to `32` | `neg abs invert` | Replaces one operand with the result. |
 | `33` to `44` | `add sub mul div rem min max bit_and bit_or bit_xor shl shr eq ne lt le gt ge` | Replaces two operands, of which the second is on top. |
 | `45` | `select` | Replaces three operands with the third if the first is 0, and otherwise the second. |
+| `46` `47` `48` | `jump_if_zero` | Pops the top, and jumps in the same way if it's 0. |
+| `49` `4a` `4b` | `jump_if_not_zero` | Pops the top, and jumps if it isn't 0. |
 | `50` to `71` | `call` | Performs the action whose number is in the next byte. The opcode is `50`, plus twice the count of operands, plus 1 if there's a result. |
 | `80` to `ff` | `push` | Pushes a number from -32 to 95. |
+
+A jump has to land on an instruction or exactly at the code's end. Otherwise the bytes are damaged, and nothing runs. Compiled blocks can be joined end to end.
 
 Values are signed 32-bit integers, and arithmetic wraps. `div` rounds toward zero. Dividing by zero gives 0, with the dividend as the remainder. A shift uses the low five bits of its count, and `shr` keeps the sign. A comparison gives 1 or 0.
 
 ## How it works
-A *plan* (src/plan.stet) is an order for the statements, and how long each value stays on the stack. The emitter turns a plan into instructions, and saves whatever would sink out of reach. The optimizer takes the best of twelve first guesses, and unless the effort is `:quick`, tries random changes to it from a fixed seed. If the plain version is shorter, once the calculations that nothing uses are left out of it, `compile` falls back on that. The checker then runs the finished bytes symbolically against the block.
+A block is a list of straight-line *segments*, cut at each `if`, `else`, `while` and `end`. A *plan* (src/plan.stet) is an order for a segment's statements, and how long each value stays on the stack. The emitter turns a plan into instructions, and saves whatever would sink out of reach. The optimizer takes the best of twelve first guesses, and unless the effort is `:quick`, tries random changes to it from a fixed seed.
 
-The code isn't always the shortest possible. On 400 tiny random blocks, it's as short as an exhaustive search finds for 90% of them, and within 2% in total. On the tests' random programs it's a little under half the plain size, though some of that comes from leaving out calculations that nothing uses.
+A *placement* (src/placement.stet) says where values are between segments: on the stack, in some order, or in locals of their own. It's chosen in the same way, by first guesses and then random changes. A calculation only moves within its segment, and a local that holds a value between segments isn't reused.
 
-bench/main.stet times it, with a reach of 4 and up to two operands in a statement. A block of 30 statements takes about 0.1 ms at `:quick`, and 1 to 10 ms at `:normal`. `:thorough` searches 20 to 50 times as long. The search's work is capped, so it gains little on thousands of statements. A million take 1 to 17 seconds, depending on their shape, and about 350 MB at most. Time and memory grow with the operands too: with eight in an average statement and a reach of 16, a million statements take about twice that memory.
+If the plain version is shorter, once the calculations and `if`s that nothing needs are left out of it, `compile` falls back on that. The checker then runs the finished bytes symbolically against the block.
+
+The code isn't always the shortest possible. On 400 tiny straight-line blocks, it's as short as an exhaustive search finds for 90% of them, and within 2% in total. On the tests' random straight-line programs it's a little under half the plain size, though some of that comes from leaving out calculations that nothing uses.
+
+bench/main.stet times it, with a reach of 4 and up to two operands in a statement. A straight-line block of 30 statements takes about 0.1 ms at `:quick`, and 1 to 20 ms at `:normal`. `:thorough` searches 20 to 50 times as long. The search's work is capped, so it gains little on thousands of statements. A million take 2 to 20 seconds, depending on their shape, and about 350 MB at most. Time and memory grow with the operands too: with eight in an average statement and a reach of 16, a million statements take about twice that memory. With a branch or a loop every few statements, 30 take under 1 ms at `:quick` and 10 to 30 ms at `:normal`, and a million take 15 to 20 seconds and up to 1 GB.
 
 ## What's proved and what's tested
 **Proved,** for every call that ends without a panic:
-- The builder records each constant, statement and promise as it was given, and changes no earlier statement.
+- The builder records each constant, calculation, action and promise as it was given, and changes no earlier statement.
 - A block is refused exactly when one of its statements has more operands than the machine reaches.
-- The plain version stores the inputs, then loads, runs and stores each statement in turn, and then loads the outputs. It pushes constants where they're used, numbers its locals with no gaps, and has no other byte (src/plain_meaning.stet).
+- The plain version has the instructions described above and no others, and numbers its locals with no gaps (src/plain_meaning.stet). That claim leaves its jumps' offsets open.
 - A block is never longer than that version, and `plain_size` is that version's length.
 - `local_count` is one more than the highest local that the code names, or 0 if it names none.
-- Instructions are encoded as the table of opcodes says, each in its shortest form, and `disassemble` reads them back (src/opcodes.stet).
-- On bytes that decode, and with a host that doesn't fail, `machine.run` faults exactly when the machine that src/meaning.stet defines does, given enough locals. Otherwise it makes the same calls and leaves the same stack.
+- Instructions are encoded as the table of opcodes says, each in its shortest form, and `disassemble` reads them back (src/opcodes.stet), unless it refuses a jump. In such bytes, each jump that it accepts lands where its offset says.
+- On bytes that aren't damaged, and with a host that doesn't fail, `machine.run` makes the same calls as the machine that src/meaning.stet defines. It faults exactly when that faults or runs out of jumps, and otherwise leaves the same stack.
 - Swapping an operation's operands, as from `lt` to `gt`, never changes its answer.
 
-**Checked on every call,** before any bytes are returned:
+**Checked on every call,** for every path, before any bytes are returned:
+- The stack is equally deep at an instruction, however the code gets there.
 - No instruction reaches deeper than the machine allows, or below the block's inputs.
-- The block ends with exactly the promised stack.
-- Each action happens once, in order, with the right operands.
+- If the block ends, it leaves exactly the promised stack.
+- Just the actions that were written happen, in order, with the right operands.
+- The code jumps backward once for each pass of a loop.
 - No local is read before it's written.
 
-The check itself is proved sound, so a bug in the optimizer would cause a panic, and not wrong code. proved.stet joins these up: if `compile` returns, then for any inputs and any answers from the host, running its bytes doesn't fault, and makes the same calls and leaves the same stack as the block as written. If the host fails, so does the run, with no further call, and the calls that were answered are the block's first ones, in order. The proofs about `machine.run` are made for a stand-in host that may answer anything or fail.
+The check itself is proved sound, so a bug in the optimizer would cause a panic, and not wrong code. proved.stet joins these up: if `compile` returns, then for any inputs and any answers from the host, running its bytes makes the same calls and leaves the same stack as the block as written (src/evaluation.stet). It only faults if the block's loops finish more passes than the limit, and then it has made just the block's calls up to there. If the host fails, so does the run, with no further call, and the calls that were answered are the block's first ones, in order. The proofs about `machine.run` are made for a stand-in host that may answer anything or fail.
 
 **Only tested:**
-- That every block that fits compiles, with no panic and in finite time. Random trials compare compiled programs, good and bad plans, and the fallback with a register model. Blocks of up to 100,000 statements are compared with their plain versions.
-- That each needed calculation runs exactly once, and an unused one not at all. Every trial checks that too.
+- That every block that fits compiles, with no panic and in finite time. Random trials compare compiled programs, good and bad plans and placements, and the fallback with separate models. Blocks of up to 100,000 statements are compared with their plain versions.
+- How the builder turns an `if` or a `while` into segments, and which names are carried. The proofs start from the segments, and the trials from the text.
+- That each needed calculation runs as often as written, and that unneeded calculations and `if`s are left out. Every trial checks that too.
+- That no jump is wider than it has to be, given the widths of the others, and that a jump that lands well is never refused.
 - That code is no longer than the plain version would be without its unused calculations, and that more effort never gives longer code.
 - The arithmetic, each operation's count of operands, and which opcode from `30` to `45` it has. The claims share those with the code.
-- Which `Fault`, `Damaged` or `TooManyOperands` is reported, which calls are made before a fault, and how bytes that the encoder wouldn't write are read.
+- Which `Fault`, `Damaged` or `TooManyOperands` is reported, the default limit on jumps, and how bytes that the encoder wouldn't write are read.
 - The parser, the builder's panics, `bytes_saved`, joining blocks end to end, and how short the code is.
 
-`stet test --scripts` runs 10,000 seeds of each trial in tests/trials.stet. After a change to the generator, run a million of each, which takes about 12 minutes:
+`stet test --scripts` runs 10,000 seeds of each straight-line trial in tests/trials.stet, and 1,500 of each of the others. After a change to the generator, run a million of each, which takes about half an hour:
 
 ```sh
 stet build slow/soak.stet -o tmp/soak
