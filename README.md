@@ -140,10 +140,10 @@ bench/main.stet times it, with a reach of 4 and up to two operands in a statemen
 - The code jumps backward once for each pass of a loop.
 - No local is read before it's written.
 
-The check itself is proved sound, so a bug in the optimizer would cause a panic, and not wrong code. proved.stet joins these up: if `compile` returns, then for any inputs and any answers from the host, running its bytes makes the same calls and leaves the same stack as the block as written (src/evaluation.stet). It only faults if the block's loops finish more passes than the limit, and then it has made just the block's calls up to there. If the host fails, so does the run, with no further call, and the calls that were answered are the block's first ones, in order. The proofs about `machine.run` are made for a stand-in host that may answer anything or fail.
+The check itself is proved sound, for the depth on every path and for the rest on every path that a run can take. So a bug in the optimizer would cause a panic, and not wrong code. proved.stet joins these up: if `compile` returns, then for any inputs and any answers from the host, running its bytes makes the same calls and leaves the same stack as the block as written (src/evaluation.stet). It only faults if the block's loops finish more passes than the limit, and then it has made just the block's calls up to there. If the host fails, so does the run, with no further call, and the calls that were answered are the block's first ones, in order. The proofs about `machine.run` are made for a stand-in host that may answer anything or fail.
 
 **Only tested:**
-- That every block that fits compiles, with no panic and in finite time. Random trials compare compiled programs, good and bad plans and placements, and the fallback with separate models. Blocks of up to 100,000 statements are compared with their plain versions.
+- That every block that fits compiles, with no panic and in finite time. Random trials compare compiled programs, good and bad plans and placements, and the fallback with separate models. Blocks of up to 100,000 statements, or 30,000 with branches and loops, are compared with their plain versions.
 - How the builder turns an `if` or a `while` into segments, and which names are carried. The proofs start from the segments, and the trials from the text.
 - That each needed calculation runs as often as written, and that unneeded calculations and `if`s are left out. Every trial checks that too.
 - That no jump is wider than it has to be, given the widths of the others, and that a jump that lands well is never refused.
@@ -152,7 +152,7 @@ The check itself is proved sound, so a bug in the optimizer would cause a panic,
 - Which `Fault`, `Damaged` or `TooManyOperands` is reported, the default limit on jumps, and how bytes that the encoder wouldn't write are read.
 - The parser, the builder's panics, `bytes_saved`, joining blocks end to end, and how short the code is.
 
-`stet test --scripts` runs 10,000 seeds of each straight-line trial in tests/trials.stet, and 1,500 of each of the others. After a change to the generator, run a million of each, which takes about half an hour:
+`stet test --scripts` runs 10,000 seeds of each straight-line trial in tests/trials.stet, and 1,500 of each of the others. After a change to the generator, run a million of each, which takes up to an hour:
 
 ```sh
 stet build slow/soak.stet -o tmp/soak
