@@ -6,6 +6,7 @@ pub module
 import ./src/arranger
 import ./src/block as blocks
 import ./src/checker
+import ./src/depths
 import ./src/instruction
 import ./src/listing { Listing }
 import ./src/machine as machines
@@ -17,7 +18,7 @@ import ./src/operation
 import ./src/optimizer
 import ./src/plain
 import ./src/plain_meaning { plain_code }
-import ./src/program
+import ./src/program { Program }
 import ./src/source
 
 pub type Block = blocks.Block
@@ -40,8 +41,9 @@ pub type When = instruction.When
 pub type Damaged = instruction.Damaged
 
 // `local_count` is how many locals the code needs, and `plain_size` is the length of what
-// `compile_plain` gives for the same block.
-pub data Bytecode { bytes: List<u8>, local_count: Size, plain_size: Size }
+// `compile_plain` gives for the same block. `greatest_depth` is the most entries on the stack, at
+// the start or after any instruction on any path. It counts the inputs, and nothing beneath them.
+pub data Bytecode { bytes: List<u8>, local_count: Size, greatest_depth: Size, plain_size: Size }
 
 pub fn Bytecode.bytes_saved(self) -> Int { @plain_size - @bytes.size }
 
@@ -95,8 +97,9 @@ pub fn compile(block: Block, machine: Machine, effort: Effort = :normal) -> Byte
   whole = plain.translate(block)
   plain_size = listing.size(whole.lines)
   best = listing.shorter(best, whole)
-  bytes = encode_checked(block, machine, best)
-  Bytecode { bytes, local_count: listing.local_count(best.lines), plain_size }
+  (bytes, loaded) = encode_checked(block, machine, best)
+  greatest_depth = depths.greatest(loaded, block.input_count)
+  Bytecode { bytes, local_count: listing.local_count(best.lines), greatest_depth, plain_size }
 }
 
 // Returns the plain version of a block, which saves every input and temporary in a local.
@@ -112,7 +115,7 @@ pub fn compile_plain(block: Block, machine: Machine) -> List<u8> fails TooManyOp
   }
 
   check_fits(block, machine)
-  encode_checked(block, machine, plain.translate(block))
+  encode_checked(block, machine, plain.translate(block)).0
 }
 
 // Returns the instructions in some bytecode. Each prints as its name, as in "pick 2".
@@ -126,12 +129,12 @@ fn check_fits(block: Block, machine: Machine) {
 }
 
 // The check is of the bytes themselves, so it covers the encoder too.
-fn encode_checked(block: Block, machine: Machine, code: Listing) -> List<u8> {
+fn encode_checked(block: Block, machine: Machine, code: Listing) -> (List<u8>, Program) {
   bytes = listing.encode(code.lines)
   loaded = program.load(bytes) catch _ { panic("the generated bytes don't decode") }
   if not checker.accepts(block, machine.reach, listing.local_count(code.lines), loaded, code) {
     panic("the generated code doesn't do what its block says")
   }
 
-  bytes
+  (bytes, loaded)
 }

@@ -1,29 +1,45 @@
-// Checks that the stack is equally deep at an instruction, by whatever path the code gets there.
+// Finds how deep some code's stack gets, and checks that it's equally deep at an instruction, by
+// whatever path the code gets there.
 
 import ./instruction { Instruction }
 import ./meaning
 import ./program { Program }
 
-// This reads the code once, in order, so it also refuses an instruction that only a later one leads
-// to. The generator writes none.
 pub fn are_fixed(program: Program) -> Bool {
   claim if result { meaning.has_fixed_depths(program) }
 
-  // Each is how much the stack has grown since the start.
+  measure(program) is not none
+}
+
+// Returns the most entries on the stack, at the start or after any instruction on any path.
+pub fn greatest(program: Program, input_count: Size) -> Size {
+  depths = measure(program) else panic("the code's depths aren't fixed")
+  var most = 0
+  for depth in depths {
+    if depth is some(grown) { most = max(most, grown) }
+  }
+
+  input_count + most
+}
+
+// Returns how much the stack has grown since the start, at each position that some path gets to.
+// This reads the code once, in order, so it also refuses an instruction that only a later one leads
+// to. The generator writes none.
+fn measure(program: Program) -> List<Int?>? {
+  claim if result is some(found) { meaning.keeps_to(program, found) }
+
   var depths = List<Int?>.filled(program.code.size + 1, none)
   depths[0] = 0
   for at, next in program.code {
     invariant meaning.has_depth(depths, 0, 0)
     invariant every done in 0..at { meaning.keeps_to_at(program, depths, done) }
 
-    after = (depths[at] else return false) + growth(next)
-    if next is not :jump(:always, _) and not settle(edit depths, at + 1, after) { return false }
-    if next is :jump(_, _) and not settle(edit depths, program.target_of(at), after) {
-      return false
-    }
+    after = (depths[at] else return none) + growth(next)
+    if next is not :jump(:always, _) and not settle(edit depths, at + 1, after) { return none }
+    if next is :jump(_, _) and not settle(edit depths, program.target_of(at), after) { return none }
   }
 
-  true
+  depths
 }
 
 // Records a position's depth. Returns false if it already has another.

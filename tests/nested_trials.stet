@@ -21,6 +21,7 @@ pub fn compile(edit rng: Rng, size: Size, reach: Reach) fails Broken {
   }
 
   check(edit rng, code.bytes, program, reach)
+  trials.check_depth(code, program.inputs.size)
   bound = stackgen.compile_plain(nested_work.pruned(program).block(), Machine { reach }) catch e {
     fail Broken { reason: "{e}" }
   }

@@ -3,8 +3,9 @@
 
 import random { Rng }
 import tasks
-import ../stackgen { Block, Effort, Machine, Reach }
+import ../stackgen { Block, Bytecode, Effort, Machine, Reach }
 import ./calculations
+import ./entries
 import ./model { Program }
 import ./nested_trials
 import ../src/checker
@@ -77,6 +78,7 @@ fn compile(edit rng: Rng, program: Program, reach: Reach) {
   }
 
   check(edit rng, code.bytes, program, reach)
+  check_depth(code, program.input_count)
 }
 
 fn walk(edit rng: Rng, program: Program, reach: Reach) {
@@ -155,6 +157,12 @@ fn emit(edit emitter: Emitter, edit plan: Plan, block: Block) -> Listing {
 fn check_lines(edit rng: Rng, code: Listing, block: Block, program: Program, reach: Reach) {
   check(edit rng, listing.encode(code.lines), program, reach)
   check_accepted(code, block, reach)
+}
+
+pub fn check_depth(code: Bytecode, input_count: Size) fails Broken {
+  if code.greatest_depth != entries.most(code.bytes, input_count) {
+    fail Broken { reason: "the greatest depth is misreported" }
+  }
 }
 
 // `compile` panics if the checker refuses its code, even if that code is right.
