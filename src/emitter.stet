@@ -6,10 +6,11 @@
 //
 // A plan may keep a value that then sinks out of reach, by which time it's too late to save it. So
 // the emitter corrects the plan, finishes the pass to find any other such values, and starts again.
-// Taking an entry away only brings the others nearer, so few passes are needed.
+// Taking an entry away only brings the others nearer, so few passes are needed. A plan that would
+// overfill the stack is corrected in the same way.
 
 import ./block { NodeId }
-import ./graph { Graph, UseId, Uses }
+import ./graph { Graph, UseId, Uses, Vertex }
 import ./instruction { Depth, Instruction, Reach }
 import ./listing { Line }
 import ./locals
@@ -65,6 +66,9 @@ fn Emitter.run_pass(edit self, plan: Plan) {
       :fetch(_) => @gather(uses)
       :raise(node) => @raise(node)
     }
+
+    // Only a statement makes room for itself. An early fetch or a constant's home is given up.
+    if not @has_room_for(0) { @evict(@stack.top() else panic("a full stack has a top")) }
   }
 
   for input in reverse 0..@graph.input_count { @dig_out(input) }
@@ -98,6 +102,7 @@ fn Emitter.raise(edit self, node: NodeId) {
 
 fn Emitter.run_statement(edit self, node: NodeId) {
   vertex = @graph.nodes[node]
+  @make_room(vertex)
   if @graph.mirror_of(node) is some(mirror) and @is_better_swapped(vertex.operands) {
     @gather(Uses { ..vertex.operands, is_reversed: true })
     @add(:compute(mirror), node)
@@ -111,6 +116,33 @@ fn Emitter.run_statement(edit self, node: NodeId) {
 
   @stack.push(node)
   if @values[node].kept == 0 { @clear(node, 0) } else if @needs_saving(node) { @save(node, 0) }
+}
+
+// Takes entries away until a statement's operands and its result fit. If it doesn't use up all
+// those within reach, one of them can go, and if it does, it needs no more room.
+fn Emitter.make_room(edit self, vertex: Vertex) {
+  while not @has_room_for(vertex.kind.room_needed()) {
+    near = @stack.in_reach()
+    staying = near.filter(label => not @is_used_up(label, vertex.operands))
+    if @has_room_for(vertex.kind.room_needed() - (near.size - staying.size)) { return }
+
+    // The cheapest ways come first.
+    if @stack.find(label => @is_to_clear(label)) is some((input, depth)) {
+      @clear(input, depth)
+    } else if staying.first_where(label => @use_at(label) is not none) is some(early) {
+      @evict(early)
+    } else {
+      @give_up_home(staying.last() else panic("a statement needs more room than its task has"))
+    }
+  }
+}
+
+// Corrects the plan, so that a home is gone by the time that the current statement has run.
+fn Emitter.give_up_home(edit self, node: NodeId) {
+  edit value = @values[node]
+  if value.wanted == value.fetched { return @evict(node) }
+  value.kept = value.wanted
+  @is_plan_corrected = true
 }
 
 // Counts some uses as under way, which shows the homes that they'll use up.
@@ -169,7 +201,11 @@ fn Emitter.leave_in_place(edit self, operands: Uses) -> Size {
 fn Emitter.use_home_in_place(edit self, use: UseId) {
   node = @graph.used[use]
   if @needs_saving(node) {
-    if @stack.depth_of(node) is some(depth) { @save(node, depth) } else { @stop_keeping(node) }
+    if @stack.depth_of(node) is some(depth) and (depth == 0 or @has_room_for(1)) {
+      @save(node, depth)
+    } else {
+      @stop_keeping(node)
+    }
   }
 
   @stack.relabel(node, @label_of(use))
@@ -299,6 +335,11 @@ fn Emitter.consume(edit self, operands: Uses) {
 
 fn Emitter.add(edit self, instruction: Instruction, node: NodeId) {
   @lines.push(Line { instruction, node })
+}
+
+fn Emitter.has_room_for(self, count: Int) -> Bool {
+  room = @graph.room else return true
+  @stack.size + count <= room
 }
 
 fn Emitter.is_fetched(self, use: UseId) -> Bool { @stack.has(@label_of(use)) }

@@ -35,10 +35,13 @@ pub data Graph {
   // The node that each use refers to.
   used: List<NodeId>,
   outputs: Uses,
+  room: Int?,
 }
 
-// What a segment finds on top of the stack, and what it has to leave in place of that.
-pub data Task { segment: SegmentId, inputs: List<NodeId>, outputs: List<NodeId> }
+// What a segment finds on top of the stack, and what it has to leave in place of that. `room` is
+// how many entries it may hold at once, counting those, if there's a limit. That has to be enough
+// for the inputs, for the outputs, and for each statement by itself.
+pub data Task { segment: SegmentId, inputs: List<NodeId>, outputs: List<NodeId>, room: Int? = none }
 
 // Returns the task of a block that has only one segment.
 pub fn Task.whole(block: Block) -> Task {
@@ -78,7 +81,14 @@ pub fn Graph.of(block: Block, task: Task, saved: Set<NodeId> = Set()) -> Graph {
 
   outputs = Uses { start: used.size, end: used.size + task.outputs.size }
   for id in task.outputs { used.push(numbering.node_of(id)) }
-  Graph { input_count: task.inputs.size, nodes, ids: take numbering.ids, used, outputs }
+  Graph {
+    input_count: task.inputs.size,
+    nodes,
+    ids: take numbering.ids,
+    used,
+    outputs,
+    room: task.room,
+  }
 }
 
 // `ids` has a task's inputs, then the saved values and constants that it takes from before its

@@ -10,7 +10,7 @@ type Link { below: u32, above: u32, is_present: Bool = false }
 
 // The links form a ring through an extra one, at `end`, which is above the top and below the
 // bottom.
-pub type Stack { links: List<Link>, end: u32, reach: Reach }
+pub type Stack { links: List<Link>, end: u32, reach: Reach, pub readonly size: Size = 0 }
 
 // Returns an empty stack for labels below `label_count`.
 pub fn Stack.new(label_count: Size, reach: Reach) -> Stack {
@@ -51,6 +51,17 @@ pub fn Stack.last_in_reach(self) -> Label? {
   label
 }
 
+// Returns the entries within reach, from the top down.
+pub fn Stack.in_reach(self) -> List<Label> {
+  var labels = List<Label>(), next = @top()
+  while next is some(label) and labels.size < @reach {
+    labels.push(label)
+    next = @below(label)
+  }
+
+  labels
+}
+
 pub fn Stack.push(edit self, label: Label) { @insert_below(@end, label) }
 
 pub fn Stack.remove(edit self, label: Label) {
@@ -60,6 +71,7 @@ pub fn Stack.remove(edit self, label: Label) {
   @links[below].above = above
   @links[above].below = below
   @links[label].is_present = false
+  @size -= 1
 }
 
 // Gives an entry a new label, without moving it.
@@ -76,4 +88,5 @@ fn Stack.insert_below(edit self, above: u32, label: Label) {
   @links[label] = Link { below, above, is_present: true }
   @links[below].above = u32(label)
   @links[above].below = u32(label)
+  @size += 1
 }

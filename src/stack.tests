@@ -20,6 +20,7 @@ test "it behaves like a list" (changes: List<Change>, reach: Reach) {
     }
 
     expect stack.top() == model.first() and stack.last_in_reach() == model.get(reach - 1)
+    expect stack.size == model.size and stack.in_reach() == model.first_items(reach)
     for label in 0..8 {
       expect stack.has(label) == model.has(label)
       expect stack.depth_of(label) == model.first_items(reach).find(label)

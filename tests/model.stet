@@ -12,6 +12,16 @@ pub fn Statement.has_result(self) -> Bool {
   if self is :call(action, _) { action.has_result } else { true }
 }
 
+// Returns the count of inputs, of outputs, or of one statement's operands, whichever is largest.
+pub fn Program.largest_count(self) -> Int {
+  var largest = max(@input_count, @outputs.size)
+  for statement in @statements {
+    if statement is :compute(_, from) | :call(_, from) { largest = max(largest, from.size) }
+  }
+
+  largest
+}
+
 pub type FewStatements = Int where 0 <= it <= 40
 
 // All that can be seen of a run.

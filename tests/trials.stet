@@ -24,6 +24,7 @@ pub type Trial =
   | program  // Compiles a program.
   | walk  // Emits each plan on a random walk, including those that the optimizer wouldn't keep.
   | plan  // Emits plans that are drawn whole, however far they are from any first guess.
+  | cramped  // Emits such plans with little room on the stack.
   | fallback  // Writes the code that `compile` would fall back on, whether or not it would need to.
   | nested  // Compiles a program with branches and loops.
   | placement  // Writes the code for such a program with its values in any places.
@@ -64,7 +65,11 @@ fn Trial.run(self, seed: Size) fails Broken {
   match self {
     :program => compile(edit rng, program, reach)
     :walk => walk(edit rng, program, reach)
-    :plan => draw_plans(edit rng, program, reach)
+    :plan => draw_plans(edit rng, program, reach, none)
+    :cramped => {
+      room = program.largest_count() + rng.below(3)
+      draw_plans(edit rng, program, reach, max(room, 1))
+    }
     :fallback => fall_back(edit rng, program, reach)
     :nested => nested_trials.compile(edit rng, size, reach)
     :placement => nested_trials.draw_placements(edit rng, size, reach)
@@ -92,13 +97,15 @@ fn walk(edit rng: Rng, program: Program, reach: Reach) {
   }
 }
 
-fn draw_plans(edit rng: Rng, program: Program, reach: Reach) {
+fn draw_plans(edit rng: Rng, program: Program, reach: Reach, room: Int?) {
   block = model.block_of(program)
-  graph = Graph.of(block, Task.whole(block))
+  graph = Graph.of(block, Task { ..Task.whole(block), room })
   var emitter = Emitter.new(graph, reach)
   for _ in 0..30 {
     var plan = random_plan(edit rng, graph)
-    check_lines(edit rng, emit(edit emitter, edit plan, block), block, program, reach)
+    code = emit(edit emitter, edit plan, block)
+    check_lines(edit rng, code, block, program, reach)
+    check_within(listing.encode(code.lines), program.input_count, room)
   }
 }
 
@@ -162,6 +169,12 @@ fn check_lines(edit rng: Rng, code: Listing, block: Block, program: Program, rea
 pub fn check_depth(code: Bytecode, input_count: Size) fails Broken {
   if code.greatest_depth != entries.most(code.bytes, input_count) {
     fail Broken { reason: "the greatest depth is misreported" }
+  }
+}
+
+pub fn check_within(bytes: [u8], input_count: Size, limit: Int?) fails Broken {
+  if limit is some(most) and entries.most(bytes, input_count) > most {
+    fail Broken { reason: "the stack gets deeper than its limit" }
   }
 }
 
