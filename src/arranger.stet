@@ -4,7 +4,7 @@ import ./block { Block, NodeId, SegmentId }
 import ./crossings { Crossings }
 import ./instruction { Reach }
 import ./linker { Jump, Piece }
-import ./listing { Line, Listing }
+import ./listing { Listing }
 import ./needs { Unneeded }
 import ./optimizer { Effort }
 import ./placement { Placement }
@@ -34,10 +34,7 @@ pub fn assemble(placement: Placement, reach: Reach, effort: Effort) -> Listing {
   for segment, graph in take graphs {
     var lines = optimizer.translate(graph, reach, effort.tries(graph.length(), whole_length))
     for edit line in lines { line.node = graph.ids[line.node] }
-    for fill in reverse placement.stores_after(segment) {
-      lines.push(Line { instruction: :store(0), node: fill.carried })
-    }
-
+    lines.append(placement.lines_after(segment))
     jump = linker.jump_after(block, segment, placement.unneeded)
     pieces.push(Piece { stack: placement.stack_at(segment), lines, jump })
   }

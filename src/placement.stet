@@ -2,8 +2,10 @@
 // That decides each segment's task.
 
 import ./block { Block, NodeId, SegmentId }
+import ./copies
 import ./crossings { Crossings }
 import ./graph { Graph, Task }
+import ./listing { Line }
 import ./needs { Fill, Unneeded }
 
 pub data Placement {
@@ -14,6 +16,8 @@ pub data Placement {
   saved: Set<NodeId>,
   // Between segments, a value with a higher rank is higher on the stack.
   ranks: List<Int>,
+  // The most entries that the stack may hold.
+  limit: Int? = none,
 }
 
 // Keeps all that it can on the stack, with newer values on top. A carried value takes the place of
@@ -40,6 +44,38 @@ pub fn Placement.save_below(edit self, depth: Size) {
   }
 }
 
+// Saves values, from the bottom up, until the end of every segment fits. Saving more after that
+// never takes more room.
+pub fn Placement.save_to_fit(edit self) {
+  limit = @limit else return
+  for id, segment in @block.segments {
+    :test(_, next) | :go_to(next, _) = segment.exit else continue
+    fills = @fills_after(id)
+    if fills.size > limit {
+      for fill in fills[limit - copies.room_needed..] {
+        @saved.add(fill.carried)
+        if @block.nodes[fill.source].kind is not :constant(_) { @saved.add(fill.source) }
+      }
+    }
+
+    // Saving a value that's filled here would only put its source in its place.
+    filled = Set.of(fills.map(fill => fill.carried))
+    others = @stack_at(next).filter(value => not filled.has(value))
+    @saved.extend(others[..max(@depth_after(id) - limit, 0)])
+  }
+}
+
+// Returns whether a segment's end is within the limit. If they all are, the rest of each can be.
+pub fn Placement.fits_after(self, segment: SegmentId) -> Bool {
+  limit = @limit else return true
+  @depth_after(segment) <= limit
+}
+
+fn Placement.depth_after(self, segment: SegmentId) -> Int {
+  has_copies = not @stores_after(segment).copied.is_empty()
+  @stack_after(segment).size + if has_copies { copies.room_needed } else { 0 }
+}
+
 // Returns the whole stack at the start of a segment.
 pub fn Placement.stack_at(self, segment: SegmentId) -> List<NodeId> {
   if segment == 0 { return @block.inputs() }
@@ -48,12 +84,44 @@ pub fn Placement.stack_at(self, segment: SegmentId) -> List<NodeId> {
   stack
 }
 
-// Returns the saved values that a segment has to fill at its end. Its task leaves their sources on
-// top, since storing one any sooner could overwrite another's source.
-pub fn Placement.stores_after(self, segment: SegmentId) -> List<Fill> {
+// The saved values that a segment has to fill at its end. Its task leaves the sources of those that
+// are `stacked` on top, since storing one any sooner could overwrite another's source. If it has
+// more fills than the stack holds, any whose source is saved or constant is `copied` instead.
+type Stores { stacked: List<Fill> = [], copied: List<Fill> = [] }
+
+fn Placement.stores_after(self, segment: SegmentId) -> Stores {
+  fills = @fills_after(segment)
+  are_too_many = @limit is some(limit) and fills.size > limit
+  var stores = Stores {}
+  for fill in fills {
+    if not @saved.has(fill.carried) { continue }
+    is_copied =
+      are_too_many and (@saved.has(fill.source) or @block.nodes[fill.source].kind is :constant(_))
+    if is_copied { stores.copied.push(fill) } else { stores.stacked.push(fill) }
+  }
+
+  stores
+}
+
+fn Placement.fills_after(self, segment: SegmentId) -> List<Fill> {
   :go_to(target, values) = @block.segments[segment].exit else return []
-  @unneeded.fills(@block, target, values)
-    .filter(fill => @saved.has(fill.carried) and fill.carried != fill.source)
+  @unneeded.fills(@block, target, values).filter(fill => fill.carried != fill.source)
+}
+
+// Returns the code that follows a segment's task, with its locals all numbered 0.
+pub fn Placement.lines_after(self, segment: SegmentId) -> List<Line> {
+  Stores { stacked, copied } = @stores_after(segment)
+  if copied.is_empty() { return store_all(stacked) }
+  fetches = copied.map(fill => Line {
+    instruction: if @block.nodes[fill.source].kind is :constant(n) { :push(n) } else { :load(0) },
+    node: fill.source,
+  })
+
+  copies.interleaved(fetches + store_all(copied)) + store_all(stacked)
+}
+
+fn store_all(fills: [Fill]) -> List<Line> {
+  fills.reversed().map(fill => Line { instruction: :store(0), node: fill.carried })
 }
 
 pub fn Placement.graph_for(self, segment: SegmentId) -> Graph {
@@ -62,14 +130,27 @@ pub fn Placement.graph_for(self, segment: SegmentId) -> Graph {
 
 fn Placement.task_for(self, segment: SegmentId) -> Task {
   (inputs, outputs) = (@stack_at(segment), @stack_after(segment))
-  if segment == 0 { return Task { segment, inputs, outputs } }
+  if segment == 0 { return Task { segment, inputs, outputs, room: @limit } }
 
   // A later segment needn't know of the entries at the bottom that only pass through it.
   var same = 0
   while same < min(inputs.size, outputs.size) and inputs[same] == outputs[same] { same += 1 }
   used = Set.of(@block.earlier_operands(segment) + outputs[same..])
-  passing = inputs[..same].find_where(value => used.has(value)) else same
-  Task { segment, inputs: inputs[passing..], outputs: outputs[passing..] }
+  var passing = inputs[..same].find_where(value => used.has(value)) else same
+
+  // But it's handed any that it has to put aside, to make room for a statement.
+  if @limit is some(limit) { passing = min(passing, limit - @room_needed(segment)) }
+  room = @limit.map(limit => limit - passing)
+  Task { segment, inputs: inputs[passing..], outputs: outputs[passing..], room }
+}
+
+fn Placement.room_needed(self, segment: SegmentId) -> Int {
+  var needed = 0
+  for id in @block.segments[segment].body..@block.segments[segment].end {
+    if not @unneeded.nodes.has(id) { needed = max(needed, @block.nodes[id].kind.room_needed()) }
+  }
+
+  needed
 }
 
 fn Placement.stack_after(self, segment: SegmentId) -> List<NodeId> {
@@ -79,7 +160,7 @@ fn Placement.stack_after(self, segment: SegmentId) -> List<NodeId> {
     :test(condition, _) => @stack_at(segment + 1) + [condition]
     :go_to(target, values) => {
       @stack_at(target).map(value => @block.segments[target].source_of(value, values))
-        + @stores_after(segment).map(fill => fill.source)
+        + @stores_after(segment).stacked.map(fill => fill.source)
     }
   }
 }

@@ -5,11 +5,13 @@ import random { Rng }
 import ./block { Block, NodeId, SegmentId }
 import ./graph { Graph }
 import ./instruction { Instruction, Reach }
+import ./listing
 import ./optimizer { Effort }
 import ./placement { Placement }
 
-// Tries keeping everything on the stack, and then less and less of it.
+// Tries keeping all that fits on the stack, and then less and less of it.
 pub fn best_first_guess(take all_kept: Placement, reach: Reach) -> Placement {
+  all_kept.save_to_fit()
   var best = copy all_kept, best_size = size_of(best, reach), guess = all_kept
   for depth in [reach + 1, reach - 1, reach / 2, 0].sorted().reversed() {
     saved_before = guess.saved.size
@@ -32,8 +34,7 @@ fn size_of(placement: Placement, reach: Reach) -> Int {
 }
 
 fn segment_size(placement: Placement, segment: SegmentId, graph: Graph, reach: Reach) -> Int {
-  size = optimizer.first_size(graph, reach)
-    + placement.stores_after(segment).size * Instruction.store(0).size()
+  size = optimizer.first_size(graph, reach) + listing.size(placement.lines_after(segment))
 
   // An arm with no code saves a jump too.
   needs_jump = size > 0 and is_whole_arm(placement.block, segment)
@@ -107,12 +108,17 @@ fn Search.try_changes(edit self, edit placement: Placement, changes: [Change]) {
   }
 
   for change in changes { apply(edit placement, change) }
-  sizes = segments.map(segment => @measure(placement, segment))
-  if sizes.sum() <= segments.sum(segment => @sizes[segment]) {
-    for at, segment in segments { @sizes[segment] = sizes[at] }
+  if segments.all(segment => placement.fits_after(segment)) {
+    sizes = segments.map(segment => @measure(placement, segment))
+    if sizes.sum() <= segments.sum(segment => @sizes[segment]) {
+      for at, segment in segments { @sizes[segment] = sizes[at] }
+      return
+    }
   } else {
-    for change in reverse changes { apply(edit placement, change) }
+    @work += segments.sum(segment => placement.crossings.into[segment].size)
   }
+
+  for change in reverse changes { apply(edit placement, change) }
 }
 
 fn Search.measure(edit self, placement: Placement, segment: SegmentId) -> Int {

@@ -5,7 +5,10 @@ import ../tests/trials { Trial }
 fn main() -> u8 {
   u8(
     not Trial.all.all(
-      trial => trial.passes(0, if trial is :nested | :placement { 1500 } else { 10_000 })
+      trial => trial.passes(
+        0,
+        if trial is :nested | :placement | :cramped_placement { 1500 } else { 10_000 },
+      )
     )
   )
 }

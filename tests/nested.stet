@@ -22,6 +22,25 @@ pub fn Expression.operands(self) -> List<Text> {
   }
 }
 
+// Returns the count of inputs, of outputs, or of one statement's operands, whichever is largest.
+pub fn Nested.largest_count(self) -> Int {
+  max(max(@inputs.size, @outputs.size), most_operands(@statements))
+}
+
+fn most_operands(statements: [Statement]) -> Int {
+  var most = 0
+  for statement in statements {
+    most = max(most, match statement {
+      :assign(_, expression) => expression.operands().size
+      :perform(_, words) => words.size
+      :branch(_, first, second) => max(most_operands(first), most_operands(second))
+      :repeat(_, body) => most_operands(body)
+    })
+  }
+
+  most
+}
+
 type Writer { text: Text = "", actions: Map<Text, Action> = Map() }
 
 pub fn Nested.block(self) -> Block {

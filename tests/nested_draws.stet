@@ -19,6 +19,20 @@ pub fn program(edit rng: Rng, size: Size, reach: Reach) -> Nested {
   Nested { inputs, statements, outputs: drawer.operands(known, rng.below(2 * name_count)) }
 }
 
+// Returns a program and a stack limit that it only just fits. It has few inputs and outputs, and
+// its other names start as constants and end in actions, so it may carry many more than that limit.
+pub fn cramped(edit rng: Rng, size: Size, reach: Reach) -> (Nested, Int) {
+  var drawn = program(edit rng, size, reach)
+  most = rng.below(8)
+  starts = drawn.inputs.split_off(min(most, drawn.inputs.size))
+    .map(name => Statement.assign(name, :operand("{rng.below(200)}")))
+  ends = drawn.outputs.split_off(min(most, drawn.outputs.size))
+    .map(word => Statement.perform(Action { number: 3, operand_count: 1 }, [word]))
+  drawn.statements = starts + drawn.statements + ends
+  limit = max(drawn.largest_count(), 2) + rng.below(3)
+  (drawn, limit)
+}
+
 // Small numbers let conditions go both ways, and loops end.
 pub fn inputs(edit rng: Rng, program: Nested) -> List<i32> {
   program.inputs.map(_ => if rng.chance(0.5) { i32(rng.below(3)) } else { i32.wrap(rng.next()) })

@@ -7,6 +7,7 @@ import ./nested_draws
 import ./nested_work
 import ./trials { Broken }
 import ../src/arranger
+import ../src/copies
 import ../src/crossings { Crossings }
 import ../src/listing
 import ../src/needs
@@ -31,24 +32,36 @@ pub fn compile(edit rng: Rng, size: Size, reach: Reach) fails Broken {
   }
 }
 
-// Tries the fallback, and placements that are drawn whole.
 pub fn draw_placements(edit rng: Rng, size: Size, reach: Reach) fails Broken {
   program = nested_draws.program(edit rng, size, reach)
+  try_placements(edit rng, program, reach, none)
+}
+
+pub fn draw_cramped_placements(edit rng: Rng, size: Size, reach: Reach) fails Broken {
+  (program, limit) = nested_draws.cramped(edit rng, size, reach)
+  try_placements(edit rng, program, reach, limit)
+}
+
+// Tries the fallback, and placements that are drawn whole.
+fn try_placements(edit rng: Rng, program: Nested, reach: Reach, limit: Int?) {
   block = program.block() catch e { fail Broken { reason: "{e}" } }
   unneeded = needs.unneeded(block)
   crossings = Crossings.of(block, unneeded, room: 0)
-  var listings: List<listing.Listing> = [plain.translate(block, unneeded)]
+  fallback = copies.within(limit, plain.translate(block, unneeded), block, unneeded)
+  var listings: List<listing.Listing> = [fallback]
   for _ in 0..3 {
-    var placement = Placement.new(block, unneeded, crossings)
+    var placement = Placement { ..Placement.new(block, unneeded, crossings), limit }
     rng.shuffle(edit placement.ranks)
     save_chance = rng.float()
     placement.saved.extend(crossings.values().filter(_ => rng.chance(save_chance)))
+    placement.save_to_fit()
     listings.push(arranger.assemble(placement, reach, :quick))
   }
 
   for code in listings {
     check(edit rng, listing.encode(code.lines), program, reach)
     trials.check_accepted(code, block, reach)
+    trials.check_within(listing.encode(code.lines), program.inputs.size, limit)
   }
 }
 

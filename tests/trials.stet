@@ -28,6 +28,7 @@ pub type Trial =
   | fallback  // Writes the code that `compile` would fall back on, whether or not it would need to.
   | nested  // Compiles a program with branches and loops.
   | placement  // Writes the code for such a program with its values in any places.
+  | cramped_placement  // Does that within a stack limit.
 
 pub data Broken { reason: Text }
 
@@ -73,6 +74,7 @@ fn Trial.run(self, seed: Size) fails Broken {
     :fallback => fall_back(edit rng, program, reach)
     :nested => nested_trials.compile(edit rng, size, reach)
     :placement => nested_trials.draw_placements(edit rng, size, reach)
+    :cramped_placement => nested_trials.draw_cramped_placements(edit rng, size, reach)
   }
 }
 
