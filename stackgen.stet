@@ -6,6 +6,7 @@ pub module
 import ./src/arranger
 import ./src/block as blocks
 import ./src/checker
+import ./src/copies
 import ./src/depths
 import ./src/instruction
 import ./src/listing { Listing }
@@ -56,6 +57,19 @@ TooManyOperands is Shown {
   }
 }
 
+// The most entries that compiled code may have on the stack, counting its inputs.
+pub type StackLimit = Int where it >= 2
+
+// The block has more inputs, more outputs, or more operands in one statement than its stack limit
+// allows. `depth_needed` is the largest of those counts.
+pub data TooDeep { depth_needed: Int, stack_limit: StackLimit }
+
+TooDeep is Shown {
+  fn text(self) -> Text {
+    "the block needs {@depth_needed} stack entries, but the limit is {@stack_limit}"
+  }
+}
+
 // Reads a block from text, in which `call NAME` means the action of that name.
 pub fn parse(text: Str, actions: Map<Text, Action> = Map()) -> Block fails ParseError {
   source.parse(text, actions)
@@ -63,9 +77,15 @@ pub fn parse(text: Str, actions: Map<Text, Action> = Map()) -> Block fails Parse
 
 // Returns compact code for a block. It uses no ports, so the same block always gives the same
 // bytes.
-pub fn compile(block: Block, machine: Machine, effort: Effort = :normal) -> Bytecode
-    fails TooManyOperands uses nothing {
-  claim fails == (block.reach_needed() > machine.reach)
+pub fn compile(
+  block: Block,
+  machine: Machine,
+  effort: Effort = :normal,
+  stack_limit: StackLimit? = none,
+) -> Bytecode fails TooManyOperands | TooDeep uses nothing {
+  claim fails
+    == (block.reach_needed() > machine.reach
+      or (stack_limit is some(limit) and block.depth_needed() > limit))
   claim if succeeds {
     implements(program.load(result.bytes), block, machine.reach, result.local_count)
   }
@@ -88,17 +108,26 @@ pub fn compile(block: Block, machine: Machine, effort: Effort = :normal) -> Byte
   }
 
   check_fits(block, machine)
+  if stack_limit is some(limit) and block.depth_needed() > limit {
+    fail TooDeep { depth_needed: block.depth_needed(), stack_limit: limit }
+  }
+
   unneeded = needs.unneeded(block)
-  var best = arranger.translate(block, unneeded, machine.reach, effort)
+  var best = arranger.translate(block, unneeded, machine.reach, effort, stack_limit)
   if not unneeded.is_empty() {
-    best = listing.shorter(best, plain.translate(block, unneeded))
+    pruned = plain.translate(block, unneeded)
+    best = listing.shorter(best, copies.within(stack_limit, pruned, block, unneeded))
   }
 
   whole = plain.translate(block)
   plain_size = listing.size(whole.lines)
-  best = listing.shorter(best, whole)
+  best = listing.shorter(best, copies.within(stack_limit, whole, block))
   (bytes, loaded) = encode_checked(block, machine, best)
   greatest_depth = depths.greatest(loaded, block.input_count)
+  if stack_limit is some(limit) and greatest_depth > limit {
+    panic("the generated code is deeper than its limit")
+  }
+
   Bytecode { bytes, local_count: listing.local_count(best.lines), greatest_depth, plain_size }
 }
 

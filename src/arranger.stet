@@ -2,6 +2,7 @@
 
 import ./block { Block, NodeId, SegmentId }
 import ./crossings { Crossings }
+import ./depths
 import ./instruction { Reach }
 import ./linker { Jump, Piece }
 import ./listing { Listing }
@@ -9,11 +10,46 @@ import ./needs { Unneeded }
 import ./optimizer { Effort }
 import ./placement { Placement }
 import ./placer
+import ./program
 
-pub fn translate(block: Block, unneeded: Unneeded, reach: Reach, effort: Effort) -> Listing {
+pub fn translate(
+  block: Block,
+  unneeded: Unneeded,
+  reach: Reach,
+  effort: Effort,
+  limit: Int?,
+) -> Listing {
   crossings = Crossings.of(block, unneeded)
   all_kept = Placement.new(block, unneeded, crossings)
-  if block.is_straight() { return assemble(all_kept, reach, effort) }
+  most = limit else return search(all_kept, reach, effort)
+  search_within(most, all_kept, reach, effort)
+}
+
+// A limit sends a search another way, which may end better or worse. So code that fits without it
+// is taken as it is, and each lower effort is tried too, in case it would give shorter code.
+fn search_within(limit: Int, all_kept: Placement, reach: Reach, effort: Effort) -> Listing {
+  var best: Listing? = none, has_used_limit = false
+  for level in reverse Effort.all[..Int(effort) + 1] {
+    var code = search(all_kept, reach, level)
+    if depth_of(code, all_kept.block) > limit {
+      // Of two searches that both have the limit, the longer is never worse.
+      if replace(edit has_used_limit, true) { continue }
+      code = search(Placement { ..all_kept, limit }, reach, level)
+    }
+
+    best = if take best is some(earlier) { listing.shorter(earlier, code) } else { code }
+  }
+
+  best else panic("the first level always gives code")
+}
+
+fn depth_of(code: Listing, block: Block) -> Size {
+  loaded = program.load(listing.encode(code.lines)) catch _ { panic("the code doesn't decode") }
+  depths.greatest(loaded, block.input_count)
+}
+
+fn search(take all_kept: Placement, reach: Reach, effort: Effort) -> Listing {
+  if all_kept.block.is_straight() { return assemble(all_kept, reach, effort) }
 
   // The placer only estimates the final size, so each effort's code has to beat the last one's.
   var placement = placer.best_first_guess(all_kept, reach)

@@ -275,6 +275,14 @@ pub fn Block.reach_needed(self) -> Int {
   needed
 }
 
+// Returns what a stack limit has to allow, which is the block's count of inputs, of outputs, or of
+// one statement's operands, whichever is largest.
+pub fn Block.depth_needed(self) -> Int {
+  var needed: Int = max(@input_count, @outputs.size)
+  for node in @nodes { needed = max(needed, node.kind.operand_count()) }
+  needed
+}
+
 // Returns whether the block has no `if` or `while`.
 pub fn Block.is_straight(self) -> Bool { @segments.size == 1 and @segments[0].exit is :finish }
 

@@ -9,7 +9,12 @@ pub const room_needed = 2
 
 // Brings a plain version within a limit that its block fits, in just as many bytes. Only its fills
 // can be too deep.
-pub fn within(limit: Int?, take plain: Listing, block: Block, left_out: Unneeded) -> Listing {
+pub fn within(
+  limit: Int?,
+  take plain: Listing,
+  block: Block,
+  left_out: Unneeded = Unneeded {},
+) -> Listing {
   most = limit else return plain
   for id, segment in block.segments {
     :go_to(target, values) = segment.exit else continue

@@ -30,7 +30,7 @@ test "each local gets its source's old value, with two entries at most" (
 fn plain_within(limit: Int) -> Text {
   text = "a = 1; b = 2; c = 3; while a; t = a; a = b; b = t; c = t; end"
   block = source.parse(text.replace(";", "\n"), Map())
-  code = within(limit, plain.translate(block), block, Unneeded {})
+  code = within(limit, plain.translate(block), block)
   code.lines.map(line => "{line.instruction}").join(", ")
 }
 

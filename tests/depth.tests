@@ -1,6 +1,6 @@
-// The greatest depth of small blocks.
+// The greatest depth of small blocks, and limits on it.
 
-import stackgen { Action, Block, Bytecode, Machine, Reach }
+import stackgen { Action, Block, Bytecode, Machine, Reach, StackLimit, TooDeep, TooManyOperands }
 
 const plot = Action { number: 0, operand_count: 1 }
 const box = Action { number: 1, operand_count: 4 }
@@ -10,8 +10,8 @@ fn parse(text: Str) -> Block {
   stackgen.parse(text.replace(";", "\n"), Map.of_pairs([("plot", plot), ("box", box)]))
 }
 
-fn compile(text: Str, reach: Reach = 4) -> Bytecode {
-  stackgen.compile(parse(text), Machine { reach })
+fn compile(text: Str, reach: Reach = 4, limit: StackLimit? = none) -> Bytecode {
+  stackgen.compile(parse(text), Machine { reach }, stack_limit: limit)
 }
 
 fn story(code: Bytecode, inputs: [i32], reach: Reach = 4) -> Text {
@@ -37,6 +37,13 @@ test "a copy counts toward the depth" {
   expect story(code, [3, 4], reach: 2) == "plots [1], leaves [25]"
 }
 
+test "with no room for a copy, a value goes in a local" {
+  (roomy, cramped) = (compile(circle, reach: 2, limit: 3), compile(circle, reach: 2, limit: 2))
+  expect sizes(roomy) == "12 of 38 bytes, 3 deep"
+  expect sizes(cramped) == "22 of 38 bytes, 2 deep"
+  expect story(each(roomy, cramped), [3, 4], reach: 2) == "plots [1], leaves [25]"
+}
+
 fn subtractions() -> Text {
   "inputs t; {List.filled_by(90, at => "t = sub {at + 1} t;").join("")} outputs t"
 }
@@ -47,9 +54,18 @@ test "90 subtractions go 91 deep" {
   expect story(code, [7]) == "plots [], leaves [52]"
 }
 
+test "they keep to a lower limit for at most a swap each" {
+  (limit, most_bytes) = each((91, 184), (48, 270), (2, 270))
+  code = compile(subtractions(), limit: limit)
+  expect code.greatest_depth <= limit and code.bytes.size <= most_bytes and code.plain_size == 544
+  expect story(code, [7]) == "plots [], leaves [52]"
+}
+
 test "a block with no code is as deep as its inputs" {
-  expect sizes(compile("")) == "0 of 0 bytes, 0 deep"
-  expect sizes(compile("inputs a b c; outputs a b c")) == "0 of 12 bytes, 3 deep"
+  is_limited = each(true, false)
+  expect sizes(compile("", limit: if is_limited { 2 } else { none })) == "0 of 0 bytes, 0 deep"
+  expect sizes(compile("inputs a b c; outputs a b c", limit: if is_limited { 3 } else { none }))
+    == "0 of 12 bytes, 3 deep"
 }
 
 test "the start counts, and so does the end" {
@@ -69,4 +85,50 @@ test "a loop is as deep as one pass" {
   code = compile(rows)
   expect sizes(code) == "15 of 44 bytes, 3 deep"
   expect story(code, [10, 3]) == "plots [10, 24, 38], leaves [52]"
+}
+
+test "a loop's test needs room for its condition" {
+  code = compile(rows, limit: 2)
+  expect sizes(code) == "28 of 44 bytes, 2 deep"
+  expect story(code, [10, 3]) == "plots [10, 24, 38], leaves [52]"
+}
+
+test "a loop can rotate more names than the limit, in no more than the plain size" {
+  text = "inputs n; a = 1; b = 2; c = 3; while n; t = a; a = b; b = c; c = t; n = sub n 1; end; "
+    + "call plot a; call plot b; call plot c"
+  limit = each(2, 3, 4)
+  code = compile(text, limit: limit)
+  expect code.greatest_depth <= limit and code.bytes.size <= code.plain_size
+  expect story(code, [4]) == "plots [2, 3, 1], leaves []"
+}
+
+test "too many inputs or outputs are refused, with the larger count" {
+  expect compile("inputs a b c; outputs a b c", limit: 2) fails TooDeep {
+    depth_needed: 3,
+    stack_limit: 2,
+  }
+
+  expect compile("inputs a b c d; outputs a b c", limit: 2) fails TooDeep {
+    depth_needed: 4,
+    stack_limit: 2,
+  }
+
+  text = "inputs a b c; outputs 1 2 3 4 5"
+  expect compile(text, limit: 5).greatest_depth == 5
+  expect compile(text, limit: 4) fails TooDeep { depth_needed: 5, stack_limit: 4 }
+  expect compile(text, limit: 2) fails TooDeep { depth_needed: 5, stack_limit: 2 }
+}
+
+test "so are too many operands, even if unused, and the reach's refusal comes first" {
+  text = "x = select 1 2 3"
+  expect compile(text, limit: 2) fails TooDeep { depth_needed: 3, stack_limit: 2 }
+  expect compile(text, reach: 2, limit: 2) fails TooManyOperands { operand_count: 3, reach: 2 }
+  expect sizes(compile(text, limit: 3)) == "0 of 6 bytes, 0 deep"
+}
+
+expect "{TooDeep { depth_needed: 5, stack_limit: 4 }}"
+  == "the block needs 5 stack entries, but the limit is 4"
+
+test "a limit can be as high as any integer" {
+  expect compile(rows, limit: Int.max_value()) == compile(rows)
 }
