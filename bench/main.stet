@@ -1,6 +1,7 @@
-// Times the generator on each shape of block, at the sizes given as arguments.
+// Times the generator on each shape of block, at the sizes given as arguments. It tries each with
+// no stack limit, with a font's, and with the lowest that the block allows.
 
-import stackgen { Effort, Machine }
+import stackgen { Block, Effort, Machine, StackLimit }
 import ./shapes { Shape }
 
 fn main() -> u8 {
@@ -18,12 +19,19 @@ fn main() -> u8 {
 
 fn measure(shape: Shape, size: Size) {
   block = shape.block(size)
+  time("{size} {shape.name}", block, none)
+  for wanted in [48, 2] {
+    limit = max(wanted, block.depth_needed())
+    time("{size} {shape.name} within {limit}", block, limit)
+  }
+}
+
+fn time(title: Str, block: Block, limit: StackLimit?) {
   for effort in [Effort.quick, :normal] {
     start = Clock.monotonic()
-    code = stackgen.compile(block, Machine { reach: 4 }, effort)
+    code = stackgen.compile(block, Machine { reach: 4 }, effort, limit)
     elapsed = Clock.monotonic() - start
-    Console.print(
-      "{size} {shape.name} {effort.name}: {code.bytes.size} of {code.plain_size} bytes, {elapsed}"
-    )
+    sizes = "{code.bytes.size} of {code.plain_size} bytes, {code.greatest_depth} deep"
+    Console.print("{title} {effort.name}: {sizes}, {elapsed}")
   }
 }

@@ -1,8 +1,9 @@
 // Compiles blocks far larger than a font's, which need the widest local numbers and jumps, and
 // checks that each runs just as its plain version does.
 
-import stackgen { Machine }
+import stackgen { Machine, StackLimit }
 import ../bench/shapes { Shape }
+import ../tests/entries
 
 // Returns the final stack, and the number and operands of each action.
 fn observe(machine: Machine, bytes: [u8], input_count: Size) -> (List<i32>, List<i32>) {
@@ -17,14 +18,18 @@ fn observe(machine: Machine, bytes: [u8], input_count: Size) -> (List<i32>, List
   (stack, calls)
 }
 
-fn compiles_well(shape: Shape, size: Size, machine: Machine) -> Bool {
+fn compiles_well(shape: Shape, size: Size, machine: Machine, is_cramped: Bool = false) -> Bool {
   block = shape.block(size)
-  bytes = stackgen.compile(block, machine).bytes
+  limit: StackLimit? = if is_cramped { block.depth_needed() } else { none }
+  code = stackgen.compile(block, machine, stack_limit: limit)
+  bytes = code.bytes
   plain = stackgen.compile_plain(block, machine)
   if bytes.size > plain.size
+      or code.greatest_depth != entries.most(bytes, block.input_count)
+      or (limit is some(most) and code.greatest_depth > most)
       or observe(machine, bytes, block.input_count) != observe(machine, plain, block.input_count) {
     Log.line(
-      "at reach {machine.reach}, the {shape.name} block of {size} is too long or runs wrongly"
+      "at reach {machine.reach}, the {shape.name} block of {size} has the wrong size or behavior"
     )
     return false
   }
@@ -36,6 +41,7 @@ fn main() -> u8 {
   for shape in Shape.all {
     size = if shape is :hints | :deep | :spanning { 30_000 } else { 100_000 }
     if not compiles_well(shape, size, Machine { reach: 4 }) { return 1 }
+    if not compiles_well(shape, 10_000, Machine { reach: 4 }, is_cramped: true) { return 1 }
 
     // These shapes all have statements with two operands, apart from the reversal.
     for reach in (if shape == :reversal { 1 } else { 2 })..=16 {

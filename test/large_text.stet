@@ -1,7 +1,7 @@
 // Reads and compiles text that nests very deeply or carries very many names, for a machine that
 // reaches only its top entry.
 
-import stackgen { Machine }
+import stackgen { Machine, StackLimit }
 
 const count = 20_000
 
@@ -10,9 +10,9 @@ fn numbered(before: Str, after: Str) -> Text {
 }
 
 // A semicolon stands for a line break.
-fn leaves(title: Str, text: Str, input: i32, expected: [i32]) -> Bool {
+fn leaves(title: Str, text: Str, input: i32, expected: [i32], limit: StackLimit? = none) -> Bool {
   machine = Machine { reach: 1 }
-  code = stackgen.compile(stackgen.parse(text.replace(";", "\n")), machine, :quick)
+  code = stackgen.compile(stackgen.parse(text.replace(";", "\n")), machine, :quick, limit)
   is_right = machine.run(code.bytes, [input], (_, _) => 0) == expected
   if not is_right { Log.line("the block of {title} runs wrongly") }
   is_right
@@ -29,5 +29,7 @@ fn main() -> u8 {
     and leaves("chained ifs", "{chain} outputs x", 0, [-1])
     and leaves("unneeded ifs", chain, 0, [])
     and leaves("carried names", "{wide} outputs {numbered("v", " ")}", 5, shifted)
+    and leaves("cramped loops", "inputs x; {loops} x = neg x; {ends} outputs x", 5, [-5], limit: 2)
+    and leaves("cramped names", "{wide} outputs v0 v{count - 1}", 5, [7, 5], limit: 2)
   u8(not passes)
 }

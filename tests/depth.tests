@@ -132,3 +132,9 @@ expect "{TooDeep { depth_needed: 5, stack_limit: 4 }}"
 test "a limit can be as high as any integer" {
   expect compile(rows, limit: Int.max_value()) == compile(rows)
 }
+
+test "a limit that's met anyway doesn't lead the search astray" {
+  text = "inputs a b c; t = neg b; outputs c b t"
+  expect sizes(compile(text, reach: 2)) == "9 of 17 bytes, 3 deep"
+  expect compile(text, reach: 2, limit: 3) == compile(text, reach: 2)
+}

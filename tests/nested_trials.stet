@@ -1,7 +1,7 @@
 // The trials of programs with branches and loops.
 
 import random { Rng }
-import ../stackgen { Effort, Machine, Reach }
+import ../stackgen { Bytecode, Effort, Machine, Reach, StackLimit }
 import ./nested { Nested }
 import ./nested_draws
 import ./nested_work
@@ -17,12 +17,43 @@ import ../src/plain
 pub fn compile(edit rng: Rng, size: Size, reach: Reach) fails Broken {
   program = nested_draws.program(edit rng, size, reach)
   effort = if rng.chance(0.7) { Effort.quick } else { :normal }
-  code = stackgen.compile(program.block(), Machine { reach }, effort) catch e {
+  _ = compile_checked(edit rng, program, reach, effort, none)
+}
+
+pub fn compile_limited(edit rng: Rng, size: Size, reach: Reach) fails Broken {
+  (program, limit) = nested_draws.cramped(edit rng, size, reach)
+  var sizes = List<Int>()
+  for effort in [Effort.quick, :normal] {
+    code = compile_checked(edit rng, program, reach, effort, limit)
+    unlimited = compile_checked(edit rng, program, reach, effort, none)
+    if unlimited.greatest_depth <= limit and code.bytes.size > unlimited.bytes.size {
+      fail Broken { reason: "a limit that was met anyway made the code longer" }
+    }
+
+    if code.plain_size != unlimited.plain_size {
+      fail Broken { reason: "the plain size depends on the limit" }
+    }
+
+    sizes.push(code.bytes.size)
+  }
+
+  if sizes[1] > sizes[0] { fail Broken { reason: "more effort gave longer code" } }
+}
+
+fn compile_checked(
+  edit rng: Rng,
+  program: Nested,
+  reach: Reach,
+  effort: Effort,
+  limit: StackLimit?,
+) -> Bytecode {
+  code = stackgen.compile(program.block(), Machine { reach }, effort, limit) catch e {
     fail Broken { reason: "{e}" }
   }
 
   check(edit rng, code.bytes, program, reach)
   trials.check_depth(code, program.inputs.size)
+  trials.check_within(code.bytes, program.inputs.size, limit)
   bound = stackgen.compile_plain(nested_work.pruned(program).block(), Machine { reach }) catch e {
     fail Broken { reason: "{e}" }
   }
@@ -30,6 +61,8 @@ pub fn compile(edit rng: Rng, size: Size, reach: Reach) fails Broken {
   if code.bytes.size > bound.size {
     fail Broken { reason: "the code is longer than the plain version of what's needed" }
   }
+
+  code
 }
 
 pub fn draw_placements(edit rng: Rng, size: Size, reach: Reach) fails Broken {

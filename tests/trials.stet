@@ -29,6 +29,9 @@ pub type Trial =
   | nested  // Compiles a program with branches and loops.
   | placement  // Writes the code for such a program with its values in any places.
   | cramped_placement  // Does that within a stack limit.
+  | limited  // Compiles a program with a stack limit.
+
+pub fn Trial.has_limit(self) -> Bool { self is :cramped | :cramped_placement | :limited }
 
 pub data Broken { reason: Text }
 
@@ -74,6 +77,7 @@ fn Trial.run(self, seed: Size) fails Broken {
     :fallback => fall_back(edit rng, program, reach)
     :nested => nested_trials.compile(edit rng, size, reach)
     :placement => nested_trials.draw_placements(edit rng, size, reach)
+    :limited => nested_trials.compile_limited(edit rng, size, reach)
     :cramped_placement => nested_trials.draw_cramped_placements(edit rng, size, reach)
   }
 }
