@@ -3,7 +3,7 @@
 import ./src/evaluation
 import ./src/machine as machines { host_calls }
 import ./src/meaning { Call, Host, Outcome }
-import ./stackgen { Action, Block, Effort, Machine }
+import ./stackgen { Action, Block, Effort, Machine, StackLimit }
 
 // A proof has to hold whatever a port answers, so this stands for any host. It answers none if the
 // host fails.
@@ -35,11 +35,13 @@ pub fn compile_and_run(
   block: Block,
   machine: Machine,
   effort: Effort,
+  stack_limit: StackLimit?,
   inputs: [i32],
   limit: Size,
 ) -> List<i32> {
   require inputs.size == block.input_count
   spec fits = block.reach_needed() <= machine.reach
+    and not (stack_limit is some(most) and block.depth_needed() > most)
   claim if succeeds {
     as_written(block, inputs, limit).ending is :finished(stack) and result == stack
   }
@@ -66,7 +68,7 @@ pub fn compile_and_run(
       or as_written(block, inputs, limit).ending is :out_of_jumps)
   claim before AnyHost.call(_, _) { AnyHost.call never returned none }
 
-  code = stackgen.compile(block, machine, effort)
+  code = stackgen.compile(block, machine, effort, stack_limit)
   stack = machine.run(code.bytes, inputs, ask_any_host, limit) catch e {
     prove same_host().gave(host_calls(), 0)
     fail e

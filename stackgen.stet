@@ -12,7 +12,7 @@ import ./src/instruction
 import ./src/listing { Listing }
 import ./src/machine as machines
 import ./src/evaluation { implements }
-import ./src/meaning { has_fixed_depths, locals_needed }
+import ./src/meaning { has_fixed_depths, is_greatest_depth, locals_needed, stays_within }
 import ./src/needs
 import ./src/opcodes { bytes_of_all }
 import ./src/operation
@@ -86,6 +86,19 @@ pub fn compile(
   claim fails
     == (block.reach_needed() > machine.reach
       or (stack_limit is some(limit) and block.depth_needed() > limit))
+  claim if block.reach_needed() > machine.reach { fails TooManyOperands }
+  claim if fails TooDeep(refusal) {
+    refusal.depth_needed == block.depth_needed() and refusal.stack_limit == stack_limit
+  }
+
+  claim if succeeds {
+    is_greatest_depth(program.load(result.bytes), block.input_count, result.greatest_depth)
+  }
+
+  claim if succeeds and stack_limit is some(limit) {
+    stays_within(program.load(result.bytes), block.input_count, limit)
+  }
+
   claim if succeeds {
     implements(program.load(result.bytes), block, machine.reach, result.local_count)
   }

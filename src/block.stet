@@ -278,6 +278,12 @@ pub fn Block.reach_needed(self) -> Int {
 // Returns what a stack limit has to allow, which is the block's count of inputs, of outputs, or of
 // one statement's operands, whichever is largest.
 pub fn Block.depth_needed(self) -> Int {
+  claim @input_count <= result and @outputs.size <= result
+  claim every node in @nodes { node.operands.size <= result }
+  claim result == @input_count
+    or result == @outputs.size
+    or any node in @nodes { node.operands.size == result }
+
   var needed: Int = max(@input_count, @outputs.size)
   for node in @nodes { needed = max(needed, node.kind.operand_count()) }
   needed

@@ -15,8 +15,12 @@ pub fn within(
   block: Block,
   left_out: Unneeded = Unneeded {},
 ) -> Listing {
+  claim size_of(result.lines) == size_of(old plain.lines)
+
   most = limit else return plain
   for id, segment in block.segments {
+    invariant size_of(plain.lines) == size_of(old plain.lines)
+
     :go_to(target, values) = segment.exit else continue
     count = left_out.fills(block, target, values).size
     if count <= most { continue }
@@ -30,9 +34,13 @@ pub fn within(
   plain
 }
 
+spec fn size_of(lines: [Line]) -> Int { lines.sum(line => line.instruction.size()) }
+
 // Takes lines that fetch some values and then store them all, and reorders them so that each is
 // stored as soon as it can be.
 pub fn interleaved(lines: [Line]) -> List<Line> {
+  claim size_of(result) == size_of(lines)
+
   var turns = List.filled(lines.size, 0)
   for turn, at in safe_order(lines) { turns[at] = turn }
   List

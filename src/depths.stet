@@ -2,8 +2,9 @@
 // whatever path the code gets there.
 
 import ./instruction { Instruction }
-import ./meaning
+import ./meaning { Route, growth_along }
 import ./program { Program }
+import ./routes { are_reached, is_reached }
 
 pub fn are_fixed(program: Program) -> Bool {
   claim if result { meaning.has_fixed_depths(program) }
@@ -13,10 +14,24 @@ pub fn are_fixed(program: Program) -> Bool {
 
 // Returns the most entries on the stack, at the start or after any instruction on any path.
 pub fn greatest(program: Program, input_count: Size) -> Size {
+  claim meaning.is_greatest_depth(program, input_count, result)
+
   depths = measure(program) else panic("the code's depths aren't fixed")
   var most = 0
-  for depth in depths {
+  for at, depth in depths {
+    invariant any deepest in 0..depths.size { meaning.has_depth(depths, deepest, most) }
+    invariant every done in 0..at {
+      if depths[done] is some(grown) { grown <= most }
+    }
+
     if depth is some(grown) { most = max(most, grown) }
+  }
+
+  prove any deepest in 0..depths.size { is_reached(program, deepest, most) }
+  prove every path: Route {
+    if growth_along(program, path) is some(grown) { grown <= most }
+  } by {
+    routes.path_keeps_to(program, depths, path)
   }
 
   input_count + most
@@ -26,15 +41,27 @@ pub fn greatest(program: Program, input_count: Size) -> Size {
 // This reads the code once, in order, so it also refuses an instruction that only a later one leads
 // to. The generator writes none.
 fn measure(program: Program) -> List<Int?>? {
-  claim if result is some(found) { meaning.keeps_to(program, found) }
+  claim if result is some(found) {
+    meaning.keeps_to(program, found) and are_reached(program, found)
+  }
 
   var depths = List<Int?>.filled(program.code.size + 1, none)
   depths[0] = 0
+  proof routes.is_reached_by(program, Route { positions: [] }, 0, 0)
   for at, next in program.code {
     invariant meaning.has_depth(depths, 0, 0)
     invariant every done in 0..at { meaning.keeps_to_at(program, depths, done) }
+    invariant are_reached(program, depths)
 
     after = (depths[at] else return none) + growth(next)
+    if next is not :jump(:always, _) {
+      proof routes.path_goes_on(program, at, at + 1, after)
+    }
+
+    if next is :jump(_, _) {
+      proof routes.path_goes_on(program, at, program.target_of(at), after)
+    }
+
     if next is not :jump(:always, _) and not settle(edit depths, at + 1, after) { return none }
     if next is :jump(_, _) and not settle(edit depths, program.target_of(at), after) { return none }
   }

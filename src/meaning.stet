@@ -118,6 +118,42 @@ pub spec fn has_depth(depths: [Int?], at: Int, depth: Int) -> Bool {
   depths.get(at) is some(some(found)) and found == depth
 }
 
+// Whether the stack holds this many entries somewhere on some path, and more on none.
+pub spec fn is_greatest_depth(program: Program, input_count: Int, depth: Int) -> Bool {
+  stays_within(program, input_count, depth) and any path: Route {
+    growth_along(program, path) is some(grown) and input_count + grown == depth
+  }
+}
+
+pub spec fn stays_within(program: Program, input_count: Int, limit: Int) -> Bool {
+  every path: Route {
+    if growth_along(program, path) is some(grown) { input_count + grown <= limit }
+  }
+}
+
+// The positions that a path goes to in turn, from the start. It may stop anywhere.
+pub spec data Route { positions: List<Size> }
+
+pub spec fn Route.end(self) -> Size { @positions.last() else 0 }
+
+// How much deeper the stack is at a path's end, or none if the code doesn't lead that way. A test
+// may go either way.
+pub spec fn growth_along(program: Program, path: Route) -> Int? {
+  decreases path.positions.size
+
+  to = path.positions.last() else return 0
+  earlier = Route { positions: path.positions[..path.positions.size - 1] }
+  next = try program.code.get(earlier.end())
+  if not can_go(program, earlier.end(), to) { return none }
+  (try growth_along(program, earlier)) + growth(next)
+}
+
+pub spec fn can_go(program: Program, from: Size, to: Size) -> Bool {
+  next = program.code.get(from) else return false
+  (next is not :jump(:always, _) and to == from + 1)
+    or (next is :jump(_, _) and program.targets.get(from) == to)
+}
+
 // How much deeper an instruction leaves the stack.
 pub spec fn growth(next: Instruction) -> Int {
   match next {
