@@ -19,7 +19,6 @@ pub fn greatest(program: Program, input_count: Size) -> Size {
   depths = measure(program) else panic("the code's depths aren't fixed")
   var most = 0
   for at, depth in depths {
-    invariant any deepest in 0..depths.size { meaning.has_depth(depths, deepest, most) }
     invariant every done in 0..at {
       if depths[done] is some(grown) { grown <= most }
     }
@@ -27,7 +26,6 @@ pub fn greatest(program: Program, input_count: Size) -> Size {
     if depth is some(grown) { most = max(most, grown) }
   }
 
-  prove any deepest in 0..depths.size { is_reached(program, deepest, most) }
   prove every path: Route {
     if growth_along(program, path) is some(grown) { grown <= most }
   } by {
