@@ -102,7 +102,7 @@ fn Emitter.raise(edit self, node: NodeId) {
 
 fn Emitter.run_statement(edit self, node: NodeId) {
   vertex = @graph.nodes[node]
-  @make_room(vertex)
+  if @graph.room is not none { @make_room(vertex) }
   if @graph.mirror_of(node) is some(mirror) and @is_better_swapped(vertex.operands) {
     @gather(Uses { ..vertex.operands, is_reversed: true })
     @add(:compute(mirror), node)
@@ -148,7 +148,10 @@ fn Emitter.give_up_home(edit self, node: NodeId) {
 // Counts some uses as under way, which shows the homes that they'll use up.
 fn Emitter.want(edit self, operands: Uses) {
   // All the digging comes first, since it can evict an operand that was fetched early.
-  for use in operands.start..operands.end { @dig_out(@graph.used[use]) }
+  if @inputs_to_clear > 0 {
+    for use in operands.start..operands.end { @dig_out(@graph.used[use]) }
+  }
+
   for use in operands.start..operands.end {
     if not @is_fetched(use) { @values[@graph.used[use]].wanted += 1 }
   }
@@ -185,7 +188,7 @@ fn Emitter.gather(edit self, operands: Uses) {
 // Finds the first operands that don't have to move, and returns how many there are. They have to be
 // in order, among entries at the top that the statement uses up, since the others will be rolled
 // out from between them.
-fn Emitter.leave_in_place(edit self, operands: Uses) -> Size {
+inline fn Emitter.leave_in_place(edit self, operands: Uses) -> Size {
   var count: Size = 0, next = @lowest_used_up(operands)
   while next is some(label) and count < operands.size() {
     next = @stack.above(label)
@@ -213,7 +216,7 @@ fn Emitter.use_home_in_place(edit self, use: UseId) {
 }
 
 // Returns the bottom of the run of entries at the top that the current statement uses up.
-fn Emitter.lowest_used_up(self, operands: Uses) -> Label? {
+inline fn Emitter.lowest_used_up(self, operands: Uses) -> Label? {
   var lowest: Label? = none, next = @stack.top()
   while next is some(label) and @is_used_up(label, operands) {
     lowest = label
@@ -329,7 +332,7 @@ fn Emitter.cancel_early_fetch(edit self, use: UseId) {
   @is_plan_corrected = true
 }
 
-fn Emitter.consume(edit self, operands: Uses) {
+inline fn Emitter.consume(edit self, operands: Uses) {
   for use in operands.start..operands.end { @stack.remove(@label_of(use)) }
 }
 

@@ -62,22 +62,29 @@ pub fn Stack.in_reach(self) -> List<Label> {
   labels
 }
 
-pub fn Stack.push(edit self, label: Label) { @insert_below(@end, label) }
+pub inline fn Stack.push(edit self, label: Label) {
+  @insert_below(@end, label)
+  @size += 1
+}
 
-pub fn Stack.remove(edit self, label: Label) {
+pub inline fn Stack.remove(edit self, label: Label) {
+  @unlink(label)
+  @size -= 1
+}
+
+fn Stack.unlink(edit self, label: Label) {
   require @has(label)
 
   Link { below, above, .. } = @links[label]
   @links[below].above = above
   @links[above].below = below
   @links[label].is_present = false
-  @size -= 1
 }
 
 // Gives an entry a new label, without moving it.
 pub fn Stack.relabel(edit self, label: Label, new_label: Label) {
   above = @links[label].above
-  @remove(label)
+  @unlink(label)
   @insert_below(above, new_label)
 }
 
@@ -88,5 +95,4 @@ fn Stack.insert_below(edit self, above: u32, label: Label) {
   @links[label] = Link { below, above, is_present: true }
   @links[below].above = u32(label)
   @links[above].below = u32(label)
-  @size += 1
 }
