@@ -1,7 +1,7 @@
 // Compiles a block from a font and two from a page template, for a roomy machine and a cramped one,
 // and runs them.
 
-import stackgen { Action, Block, Machine }
+import stackgen { Action, Block, Machine, StackLimit }
 
 const move_to = Action { number: 0, operand_count: 2 }
 const line_to = Action { number: 1, operand_count: 2 }
@@ -57,11 +57,18 @@ fn ruled_table() -> Block {
   block
 }
 
-fn show(title: Str, block: Block, machine: Machine, inputs: [i32]) {
-  code = stackgen.compile(block, machine)
+fn show(
+  title: Str,
+  block: Block,
+  machine: Machine,
+  inputs: [i32],
+  stack_limit: StackLimit? = none,
+) {
+  code = stackgen.compile(block, machine, stack_limit: stack_limit)
   Console.print(
     "{title}, reaching {machine.reach}: {code.bytes.size} bytes in place of {code.plain_size}"
   )
+  Console.print("  needs {code.greatest_depth} stack entries")
   Console.print("  {stackgen.disassemble(code.bytes)}")
   stack = machine.run(code.bytes, inputs, (action, operands) => {
     Console.print("  {action_names[action.number]} {operands}")
@@ -77,4 +84,5 @@ fn main() {
   show("A stem", stem, Machine { reach: 2 }, [300, 110, 700])
   show("A heading", centered_heading(), Machine { reach: 2 }, [36, 612, 1])
   show("A table", ruled_table(), Machine { reach: 4 }, [10, 3])
+  show("A table on a short stack", ruled_table(), Machine { reach: 4 }, [10, 3], stack_limit: 2)
 }
