@@ -45,12 +45,24 @@ action 7 with [1]
 |-|-|
 | `parse(text, actions)` | Reads a block from text, or fails with the line and the mistake. |
 | `Block.new(input_count)` | Starts a block, to build with `input`, `constant`, `compute`, `ask`, `perform` and `promise`, and the calls for branches and loops below. |
-| `compile(block, machine, effort)` | Returns the `bytes`, the `local_count` that they need, the `plain_size` and `bytes_saved()`. The effort is `:quick`, `:normal` (the default) or `:thorough`. |
+| `compile(block, machine, effort, stack_limit)` | Returns the `bytes`, the `local_count` and `greatest_depth` that they need, the `plain_size` and `bytes_saved()`. The effort is `:quick`, `:normal` (the default) or `:thorough`. There's no stack limit by default. |
 | `compile_plain(block, machine)` | Returns the plain version's bytes. |
 | `disassemble(bytes)` | Returns the instructions. |
 | `machine.run(bytes, inputs, host, jump_limit)` | Interprets bytecode, and returns the stack that it leaves. It faults rather than jump backward more often than the limit, which is a million by default. |
 
 demo/main.stet compiles a font's block from text, and two of a page template's with the builder. Build it with `stet build demo/main.stet -o tmp/demo`.
+
+## The stack's depth
+`greatest_depth` is the number of stack entries to declare in a font: the most that the code holds, at its start or after any instruction. It counts the block's inputs and nothing beneath them, and covers every path, even one that no input takes. The block above goes 3 deep. To ask for fewer, give a `stack_limit`:
+
+```stet
+code = stackgen.compile(block, machine, stack_limit: 2)
+Console.print("{code.bytes.size} bytes, {code.greatest_depth} deep")  // 22 bytes, 2 deep
+```
+
+A limit is 2 or more, and may be less than the reach. One that the code would have met anyway never makes it longer. It has no effect on `compile_plain`, `plain_size` or `machine.run`.
+
+A limit only refuses a block that has more inputs, more outputs, or more operands in one statement than it allows. Then `compile` fails with `TooDeep`, which has the `stack_limit`, and the largest of those counts as `depth_needed`. `block.depth_needed()` gives that beforehand. If the reach refuses the block too, the failure is `TooManyOperands`.
 
 ## Blocks
 A block finds its inputs on the stack, and leaves its outputs in their place. Both are listed bottom first, and there can be more of either than the machine reaches.
@@ -117,6 +129,8 @@ A *placement* (src/placement.stet) says where values are between segments: on th
 
 If the plain version is shorter, once the calculations and `if`s that nothing needs are left out of it, `compile` falls back on that. The checker then runs the finished bytes symbolically against the block.
 
+With a stack limit, the search first runs as if there were none, and only runs again if that code is too deep. Then the emitter also saves whatever there's no room for, and so does the placement. The fallback's fills are reordered to take two entries, in just as many bytes (src/copies.stet). Lower efforts are tried too, so a limit can make compiling take three or four times as long. A higher limit usually gives shorter code, but not always.
+
 The code isn't always the shortest possible. On 400 tiny straight-line blocks, it's as short as an exhaustive search finds for 90% of them, and within 2% in total. On the tests' random straight-line programs it's a little under half the plain size, though some of that comes from leaving out calculations that nothing uses.
 
 bench/main.stet times it, with a reach of 4 and up to two operands in a statement. A straight-line block of 30 statements takes about 0.1 ms at `:quick`, and 1 to 20 ms at `:normal`. `:thorough` searches 20 to 50 times as long. The search's work is capped, so it gains little on thousands of statements. A million take 2 to 20 seconds, depending on their shape, and about 350 MB at most. Time and memory grow with the operands too: with eight in an average statement and a reach of 16, a million statements take about twice that memory. With a branch or a loop every few statements, 30 take under 1 ms at `:quick` and 10 to 30 ms at `:normal`, and a million take 15 to 20 seconds and up to 1 GB.
@@ -124,9 +138,10 @@ bench/main.stet times it, with a reach of 4 and up to two operands in a statemen
 ## What's proved and what's tested
 **Proved,** for every call that ends without a panic:
 - The builder records each constant, calculation, action and promise as it was given, and changes no earlier statement.
-- A block is refused exactly when one of its statements has more operands than the machine reaches.
+- A block is refused exactly when one of its statements has more operands than the machine reaches, or it has more inputs, outputs or operands in one statement than its stack limit. The reach's refusal comes first, and the limit's has the largest of those counts and the limit.
+- `greatest_depth` is exact: some path through the bytes holds that many entries, and none holds more, where each test may go either way.
 - The plain version has the instructions described above and no others, and numbers its locals with no gaps (src/plain_meaning.stet). That claim leaves its jumps' offsets open.
-- A block is never longer than that version, and `plain_size` is that version's length.
+- A block is never longer than that version, and `plain_size` is that version's length, whatever the stack limit.
 - `local_count` is one more than the highest local that the code names, or 0 if it names none.
 - Instructions are encoded as the table of opcodes says, each in its shortest form, and `disassemble` reads them back (src/opcodes.stet), unless it refuses a jump. In such bytes, each jump that it accepts lands where its offset says.
 - On bytes that aren't damaged, and with a host that doesn't fail, `machine.run` makes the same calls as the machine that src/meaning.stet defines. It faults exactly when that faults or runs out of jumps, and otherwise leaves the same stack.
@@ -134,28 +149,30 @@ bench/main.stet times it, with a reach of 4 and up to two operands in a statemen
 
 **Checked on every call,** for every path, before any bytes are returned:
 - The stack is equally deep at an instruction, however the code gets there.
+- The stack never holds more entries than its limit.
 - No instruction reaches deeper than the machine allows, or below the block's inputs.
 - If the block ends, it leaves exactly the promised stack.
 - Just the actions that were written happen, in order, with the right operands.
 - The code jumps backward once for each pass of a loop.
 - No local is read before it's written.
 
-The check itself is proved sound, for the depth on every path and for the rest on every path that a run can take. So a bug in the optimizer would cause a panic, and not wrong code. proved.stet joins these up: if `compile` returns, then for any inputs and any answers from the host, running its bytes makes the same calls and leaves the same stack as the block as written (src/evaluation.stet). It only faults if the block's loops finish more passes than the limit, and then it has made just the block's calls up to there. If the host fails, so does the run, with no further call, and the calls that were answered are the block's first ones, in order. The proofs about `machine.run` are made for a stand-in host that may answer anything or fail.
+The check itself is proved sound, for the first two on every path and for the rest on every path that a run can take. So a bug in the optimizer would cause a panic, and not wrong code. proved.stet joins these up: if `compile` returns, with or without a stack limit, then for any inputs and any answers from the host, running its bytes makes the same calls and leaves the same stack as the block as written (src/evaluation.stet). It only faults if the block's loops finish more passes than the limit on jumps, and then it has made just the block's calls up to there. If the host fails, so does the run, with no further call, and the calls that were answered are the block's first ones, in order. The proofs about `machine.run` are made for a stand-in host that may answer anything or fail.
 
 **Only tested:**
-- That every block that fits compiles, with no panic and in finite time. Random trials compare compiled programs, good and bad plans and placements, and the fallback with separate models. Blocks of up to 100,000 statements, or 30,000 with branches and loops, are compared with their plain versions.
+- That every block that fits the reach and the stack limit compiles, with no panic and in finite time. Random trials compare compiled programs, good and bad plans and placements, and the fallback with separate models. Blocks of up to 100,000 statements, or 30,000 with branches and loops, or 10,000 with the lowest limit that they allow, are compared with their plain versions.
 - How the builder turns an `if` or a `while` into segments, and which names are carried. The proofs start from the segments, and the trials from the text.
 - That each needed calculation runs as often as written, and that unneeded calculations and `if`s are left out. Every trial checks that too.
 - That no jump is wider than it has to be, given the widths of the others, and that a jump that lands well is never refused.
-- That code is no longer than the plain version would be without its unused calculations, and that more effort never gives longer code.
+- That code is no longer than the plain version would be without its unused calculations, that more effort never gives longer code, and that a stack limit that's met anyway doesn't either.
+- That a block with no stack limit has the bytes that it had before there were limits.
 - The arithmetic, each operation's count of operands, and which opcode from `30` to `45` it has. The claims share those with the code.
 - Which `Fault`, `Damaged` or `TooManyOperands` is reported, the default limit on jumps, and how bytes that the encoder wouldn't write are read.
 - The parser, the builder's panics, `bytes_saved`, joining blocks end to end, and how short the code is.
 
-`stet test --scripts` runs 10,000 seeds of each straight-line trial in tests/trials.stet, and 1,500 of each of the others. After a change to the generator, run a million of each, which takes up to an hour:
+`stet test --scripts` runs 10,000 seeds of each straight-line trial in tests/trials.stet, and 500 or 1,500 of each of the others. After a change to the generator, run more. A million of one trial takes up to 20 minutes, or about five hours for `limited`:
 
 ```sh
 stet build slow/soak.stet -o tmp/soak
-tmp/soak               # A failure names its trial and its seed.
+tmp/soak               # Runs a million of each. A failure names its trial and its seed.
 tmp/soak plan 1230 1   # Runs one trial, from a first seed, for a count of seeds.
 ```
