@@ -19,7 +19,7 @@ fn story(code: Bytecode, inputs: [i32], reach: Reach = 4) -> Text {
   stack = Machine { reach }.run(code.bytes, inputs, (_, operands) => {
     plotted.extend(operands)
     0
-  })
+  }, jump_limit: 100)
 
   "plots {plotted}, leaves {stack}"
 }
