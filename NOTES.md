@@ -22,7 +22,7 @@ None.
 - The plain version numbers carried names' locals in the order of the text: a loop's at its `while`, and an `if`'s at its `end`, each in the order that the names are first assigned inside.
 - Operands count as reaching. A block with a three-operand statement is refused for a machine that reaches two entries, even if nothing uses the result.
 - A stack limit counts the operands of unused statements too. The greatest depth counts only the code that's left.
-- A stack limit that the code would have met anyway never makes it longer. It may give other bytes, if they're fewer.
+- A stack limit that the code would have met anyway never makes it longer, though it may give other bytes.
 - Only a jump that's taken, and whose offset is negative, counts toward a run's limit. Generated code takes one at the end of each pass. Blocks that are joined share one limit.
 - The same block, machine, effort and stack limit always give the same bytes. More effort never gives longer code, with or without a stack limit.
 - Locals are a block's scratch space. On no path does it read one that it hasn't written, and it may overwrite any below its `local_count`.
