@@ -169,10 +169,10 @@ The check itself is proved sound, for the first two on every path and for the re
 - Which `Fault`, `Damaged` or `TooManyOperands` is reported, the default limit on jumps, and how bytes that the encoder wouldn't write are read.
 - The parser, the builder's panics, `bytes_saved`, joining blocks end to end, and how short the code is.
 
-`stet test --scripts` runs 10,000 seeds of each straight-line trial in tests/trials.stet, and 500 or 1,500 of each of the others. After a change to the generator, run more. A million of one trial takes up to 20 minutes, or about five hours for `limited`:
+`stet test --scripts` runs 10,000 seeds of each straight-line trial in tests/trials.stet, and 500 or 1,500 of each of the others. After a change to the generator, run a million of each and 50,000 of the slowest, which takes up to two hours:
 
 ```sh
 stet build slow/soak.stet -o tmp/soak
-tmp/soak               # Runs a million of each. A failure names its trial and its seed.
+tmp/soak               # A failure names its trial and its seed.
 tmp/soak plan 1230 1   # Runs one trial, from a first seed, for a count of seeds.
 ```
