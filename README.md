@@ -136,14 +136,18 @@ The code isn't always the shortest possible. On 400 tiny straight-line blocks, i
 bench/main.stet times it, with a reach of 4 and up to two operands in a statement. A straight-line block of 30 statements takes about 0.1 ms at `:quick`, and 1 to 20 ms at `:normal`. `:thorough` searches 20 to 50 times as long. The search's work is capped, so it gains little on thousands of statements. A million take 2 to 20 seconds, depending on their shape, and about 350 MB at most. Time and memory grow with the operands too: with eight in an average statement and a reach of 16, a million statements take about twice that memory. With a branch or a loop every few statements, 30 take under 1 ms at `:quick` and 10 to 30 ms at `:normal`, and a million take 15 to 20 seconds and up to 1 GB.
 
 ## What's proved and what's tested
+The proofs start from a block that's already built, and take two things on trust. Both are only tested:
+- That the block is the one that you wrote. That rests on the parser, on which names it carries, and on how the builder records an `if` or a `while`.
+- The arithmetic, each operation's count of operands, and which opcode from `30` to `45` it has.
+
 **Proved,** for every call that ends without a panic:
 - The builder records each constant, calculation, action and promise as it was given, and changes no earlier statement.
-- A block is refused exactly when one of its statements has more operands than the machine reaches, or it has more inputs, outputs or operands in one statement than its stack limit. The reach's refusal comes first, and the limit's has the largest of those counts and the limit.
-- `greatest_depth` is exact: some path through the bytes holds that many entries, and none holds more, where each test may go either way.
-- The plain version has the instructions described above and no others, and numbers its locals with no gaps (src/plain_meaning.stet). That claim leaves its jumps' offsets open.
+- A block is refused exactly when a statement has more operands than the machine reaches, or the block has more inputs, more outputs or more operands in one statement than its stack limit. If the reach refuses it, the failure is `TooManyOperands`. A `TooDeep` gives the limit, and the largest of those three counts.
+- `greatest_depth` is exact: some path through the bytes holds that many entries, and none holds more. That includes paths that no input takes.
+- The plain version has the instructions described above and no others, and numbers its locals with no gaps (src/plain_meaning.stet). How many bytes its jumps take is only tested.
 - A block is never longer than that version, and `plain_size` is that version's length, whatever the stack limit.
 - `local_count` is one more than the highest local that the code names, or 0 if it names none.
-- Instructions are encoded as the table of opcodes says, each in its shortest form, and `disassemble` reads them back (src/opcodes.stet), unless it refuses a jump. In such bytes, each jump that it accepts lands where its offset says.
+- Instructions are encoded as the table of opcodes says, each in its shortest form, and `disassemble` either reads them back or refuses a jump (src/opcodes.stet). If it reads them back, each jump lands where its offset says.
 - On bytes that aren't damaged, and with a host that doesn't fail, `machine.run` makes the same calls as the machine that src/meaning.stet defines. It faults exactly when that faults or runs out of jumps, and otherwise leaves the same stack.
 - Swapping an operation's operands, as from `lt` to `gt`, never changes its answer.
 
@@ -156,18 +160,24 @@ bench/main.stet times it, with a reach of 4 and up to two operands in a statemen
 - The code jumps backward once for each pass of a loop.
 - No local is read before it's written.
 
-The check itself is proved sound, for the first two on every path and for the rest on every path that a run can take. So a bug in the optimizer would cause a panic, and not wrong code. proved.stet joins these up: if `compile` returns, with or without a stack limit, then for any inputs and any answers from the host, running its bytes makes the same calls and leaves the same stack as the block as written (src/evaluation.stet). It only faults if the block's loops finish more passes than the limit on jumps, and then it has made just the block's calls up to there. If the host fails, so does the run, with no further call, and the calls that were answered are the block's first ones, in order. The proofs about `machine.run` are made for a stand-in host that may answer anything or fail.
+It's proved that code that passes the check keeps those rules: the first two on every path, and the rest on every path that a run can take. So if a bug in the optimizer broke one, `compile` would panic, and not return wrong code.
 
-**Only tested:**
+**Proved of compiling and then running** (proved.stet), whenever `compile` returns and the run starts with just as many inputs as the block has, for any stack limit and any answers from the host:
+- The run makes the same calls and leaves the same stack as the block itself (src/evaluation.stet).
+- It only faults if the block's loops finish more passes than the limit on jumps. By then it has made just the block's calls up to there.
+- If the host fails, so does the run, with no further call. The calls that were answered are the block's first ones, in order.
+
+The proofs about `machine.run` use a stand-in host that may answer anything or fail.
+
+**Only tested,** besides the two things taken on trust:
 - That every block that fits the reach and the stack limit compiles, with no panic and in finite time. Random trials compare compiled programs, good and bad plans and placements, and the fallback with separate models. Blocks of up to 100,000 statements, or 30,000 with branches and loops, or 10,000 with the lowest limit that they allow, are compared with their plain versions.
-- How the builder turns an `if` or a `while` into segments, and which names are carried. The proofs start from the segments, and the trials from the text.
 - That each needed calculation runs as often as written, and that unneeded calculations and `if`s are left out. Every trial checks that too.
 - That no jump is wider than it has to be, given the widths of the others, and that a jump that lands well is never refused.
 - That code is no longer than the plain version would be without its unused calculations, that more effort never gives longer code, and that a stack limit that's met anyway doesn't either.
 - That a block with no stack limit has the bytes that it had before there were limits.
-- The arithmetic, each operation's count of operands, and which opcode from `30` to `45` it has. The claims share those with the code.
-- Which `Fault`, `Damaged` or `TooManyOperands` is reported, the default limit on jumps, and how bytes that the encoder wouldn't write are read.
-- The parser, the builder's panics, `bytes_saved`, joining blocks end to end, and how short the code is.
+- What a `Fault`, `Damaged` or `TooManyOperands` says, and the default limit on jumps.
+- How bytes that the encoder wouldn't write are read, and that damaged bytes perform no action.
+- The builder's panics, `bytes_saved`, joining blocks end to end, and how short the code is.
 
 `stet test --scripts` runs 10,000 seeds of each straight-line trial in tests/trials.stet, and 500 or 1,500 of each of the others. After a change to the generator, run a million of each and 50,000 of the slowest, which takes up to two hours:
 
