@@ -23,3 +23,45 @@ The code still runs correctly, but `plain_size` can be wrong where locals' numbe
 - 200,000 short runs of random bytes through `machine.run`, comparing which are damaged and the stacks that are left.
 - Odd text: byte order marks, mixed line endings, `while` in a comment, and signed or oversized numbers.
 - A built loop that carries the same value twice, at limits from 2 to the largest Int, alone and joined to itself.
+
+## 2027-01-08, at 04ef0fc
+A second review of the same code, mostly through the builder. One small bug, in how the builder catches misuse. When it was used properly, I found no wrong result, broken limit, panic or slow input. The bug above hasn't been fixed yet.
+
+### Bug: the builder accepts some values from a different block
+**Input:**
+
+```stet
+var first = Block.new(2), second = Block.new(2)
+(a, b) = (first.input(0), first.input(1))  // Both blocks may use these.
+
+abs_a = first.compute(:abs, [a])
+first.begin_if(a)
+chosen = first.end_if([(abs_a, b)])
+
+abs_b = second.compute(:abs, [b])
+second.begin_if(a)
+second.end_if([(abs_b, a)])
+second.promise(chosen)  // This is the first block's value.
+```
+
+**Right answer:** a panic at the last line. NOTES.md says that misusing the builder is a panic, and that "a `Value` from another block is misuse too, unless the two blocks are the same up to it". These two differ in their first statement and in what they carry.
+
+**What it did:** `second` compiled without a warning, using its own carried value in place of `chosen`. On [3, 5] it leaves [5], where `chosen` is 3.
+
+It isn't a rare accident. With `OP a a` and `OP a b` in place of the two `abs` statements, 9 of the 18 operations with two operands got through, including `mul`. These got through too:
+- A loop's carried value, where one block has `abs a` and then carries `b`, and the other has `abs b` and then carries `a`.
+- A `neg b` from inside one block's `if a`, used in a block whose own `neg b` is inside an `if b`, or in no `if` at all.
+
+### For the owner to decide
+README.md only promises code that's no longer than the plain version, so I don't count these as bugs.
+- **May a nearly full stack cost almost all of the saving?** Take `inputs u1 … u46 a b; if a; b = sub a b; end; outputs u1 … u46 b` at reach 4. Without a limit it has 8 bytes and a depth of 49. With a limit of 48 it has 200 bytes and 43 locals, against a plain size of 211, because it saves and reloads entries that no statement uses. At `:thorough` it has 167 bytes. Yet 9 bytes and one local do the job within that limit: they're what `compile` gives for the block without the `u`s, at a limit of 2. I put 40 such entries beneath 974 small random blocks, each at its lowest limit, and 114 grew by more than 40 bytes. Without a limit, none grew by more than 14.
+- **Should instructions that cancel out be removed?** At reach 2 and `:thorough`, `inputs a b c d e; p = neg e; q = add d d; r = sub q p; s = neg r; outputs a b c d p 4 r s` starts with `swap, swap`. It has 16 bytes, or 21 at `:normal`, where 10 would do. At `:normal`, that pair was in 1 of 5,000 small random blocks.
+
+### What I tried
+All of it ran in a separate project that added the package with `stet add`. README.md's first example prints what it says there, and `stet release` passes.
+- 11,000 random blocks made with the builder, compiled 51,000 times across reaches, efforts and limits. I compared their calls, final stacks and running out of jumps with a Python model, and checked that neither more effort nor a limit that's met anyway made code longer. They had fixed conditions, values carried twice or shuffled, and up to 300 inputs, outputs or carried values. 285 had over 30,000 segments, to crowd values into locals.
+- 6,700 such blocks with no limit, against the package as it was before there were limits (1f2d86a). Every instruction was the same.
+- Seven shapes nested 100,000 deep, and a loop that rotates 100,000 values, with no limit and with limits of 2 and 48. Each ran as its plain version does. The slowest compile took 26 seconds, on a busy machine.
+- 5,700 patterns of wide block, each with 300 values and with 1,200, at `:quick`. None showed time growing with the square of its size.
+- 2,800 blocks worked back from random stack code, whose size was therefore known. In total the compiled code was a little shorter than the original, and at worst about twice as long.
+- 28 odd or mistaken texts, for their errors and line numbers, and values used outside their arm, loop or block.
