@@ -97,3 +97,32 @@ test "the limit is a million unless it's given" {
   expect run_bytes(countdown, [1_000_001]) == [0]
   expect run_bytes(countdown, [1_000_002]) fails Fault.too_many_jumps(4)
 }
+
+// Returns how many calls a run makes, and how it ends.
+fn ending_of(bytes: [u8], inputs: [i32], jump_limit: Size = 1_000_000) -> Text {
+  var calls = 0
+  stack = Machine { reach: 4 }.run(bytes, inputs, (_, _) => {
+    calls += 1
+    0
+  }, jump_limit) catch e {
+    return "{calls} calls, {e}"
+  }
+
+  "{calls} calls, {stack.size} entries"
+}
+
+test "a loop that only pushes is stopped when the stack's room runs out" {
+  bytes = List.filled(126, u8(0xa0)) + [u8(0x2d), 0x80]
+  inputs: List<i32> = if each(true, false) { [] } else { [1, 2, 3] }
+  expect ending_of(bytes, inputs, each(521, 1_000_000))
+    == "0 calls, instruction 17 would overflow the stack"
+  expect ending_of(bytes, inputs, 520)
+    == "0 calls, instruction 126 would exceed the limit on jumps backward"
+}
+
+test "a run may fill its room exactly" {
+  bytes: List<u8> = [0x00, 0xa1, 0x34, 0x00, 0x49, 0xfa]
+  expect run_bytes(bytes, [3]) == [3, 2, 1, 0]
+  expect ending_of(bytes, [65_540]) == "0 calls, 65541 entries"
+  expect ending_of(bytes, [65_541]) == "0 calls, instruction 1 would overflow the stack"
+}
