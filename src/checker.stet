@@ -12,6 +12,7 @@ import ./listing { Listing, Span }
 import ./meaning { Host, MachineState, Outcome }
 import ./owners { Owners }
 import ./program { Program }
+import ./routes
 import ./scopes { Scopes }
 import ./stretches
 import ./symbolic { Context, State, Visit }

@@ -50,6 +50,9 @@ fn measure(program: Program) -> List<Int?>? {
     invariant meaning.has_depth(depths, 0, 0)
     invariant every done in 0..at { meaning.keeps_to_at(program, depths, done) }
     invariant are_reached(program, depths)
+    invariant every depth in depths {
+      if depth is some(grown) { grown <= at }
+    }
 
     after = (depths[at] else return none) + growth(next)
     if next is not :jump(:always, _) {

@@ -14,7 +14,7 @@ spec fn Meeting.is_in_step(self, subject: Subject, id: SegmentId) -> Bool {
 
 spec fn Meeting.machine_outcome(self, subject: Subject, id: Int) -> Outcome {
   start = subject.listing.spans.get(id)?.start else 0
-  meaning.run_from(subject.program, start, @real, @jumps_left, subject.context.reach, @host)
+  meaning.run_from(subject.program, start, @real, @jumps_left, subject.context.reach, @host, none)
 }
 
 // The block's progress once the segment's statements have run.
@@ -105,10 +105,12 @@ proof fn whole_runs_end_alike(subject: Subject, inputs: [i32], limit: Int, host:
   require subject.listing.spans[0].start == 0
   require subject.listing.spans[0].stack.size == inputs.size and inputs.size == block.input_count
   require every at, id in subject.listing.spans[0].stack { id == at }
+  require meaning.has_fixed_depths(subject.program)
 
   spec outcome = meaning.run(subject.program, inputs, limit, subject.context.reach, host)
   claim outcome == evaluation.run(block, inputs, limit, host) and outcome.ending is not :faulted
 
+  routes.never_overflows(subject.program, inputs, limit, subject.context.reach, host)
   spec progress = Progress { numbers: evaluation.first_numbers(block, inputs), calls: [] }
   end_alike(subject, 0, Meeting {
     real: meaning.fresh_state(inputs),

@@ -53,13 +53,15 @@ pub fn Machine.run<E>(
 
   program = programs.load(bytes)
   var memory = Memory { stack: inputs }, at: Size = 0, jumps_left = jump_limit
+  spec room = meaning.room_for(program, inputs)
   spec var state = meaning.fresh_state(inputs)
   while program.code.get(at) is some(next) {
     invariant state.calls == host_calls() and memory.matches(state)
+    invariant memory.stack.size <= room
     invariant every model: Host {
       if model.gave(state.calls, 0) {
         meaning.run(program, inputs, jump_limit, @reach, model)
-          == meaning.run_from(program, at, state, jumps_left, @reach, model)
+          == meaning.run_from(program, at, state, jumps_left, @reach, model, room)
       }
     }
 

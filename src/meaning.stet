@@ -27,6 +27,11 @@ pub spec fn fresh_state(inputs: [i32]) -> MachineState {
   MachineState { stack: inputs, locals: SpecMap<u32, i32>(), calls: [] }
 }
 
+// The most entries that a run's stack may hold.
+pub spec fn room_for(program: Program, inputs: [i32]) -> Int {
+  inputs.size + program.code.size + 65_536
+}
+
 pub spec fn run(
   program: Program,
   inputs: [i32],
@@ -34,9 +39,10 @@ pub spec fn run(
   reach: Int,
   host: Host,
 ) -> Outcome {
-  run_from(program, 0, fresh_state(inputs), jump_limit, reach, host)
+  run_from(program, 0, fresh_state(inputs), jump_limit, reach, host, room_for(program, inputs))
 }
 
+// If the room is none, the stack is endless.
 pub spec fn run_from(
   program: Program,
   at: Int,
@@ -44,6 +50,7 @@ pub spec fn run_from(
   jumps_left: Int,
   reach: Int,
   host: Host,
+  room: Int?,
 ) -> Outcome {
   decreases (max(jumps_left, 0), max(program.code.size - at, 0))
   claim state.calls.is_prefix_of(result.calls)
@@ -51,18 +58,19 @@ pub spec fn run_from(
   faulted = Outcome { calls: state.calls, ending: :faulted }
   next = program.code.get(at) else return Outcome { ..faulted, ending: :finished(state.stack) }
   after = step(next, state, reach, host) else return faulted
+  if room is some(most) and after.stack.size > most { return faulted }
   is_taken = next is :jump(when, _) and is_met(when, state.stack)
   if not is_taken {
-    return run_from(program, at + 1, after, jumps_left, reach, host)
+    return run_from(program, at + 1, after, jumps_left, reach, host, room)
   }
 
   target = program.targets.get(at) else return faulted
   if target > at {
-    return run_from(program, target, after, jumps_left, reach, host)
+    return run_from(program, target, after, jumps_left, reach, host, room)
   }
 
   if jumps_left <= 0 { return Outcome { calls: after.calls, ending: :out_of_jumps } }
-  run_from(program, target, after, jumps_left - 1, reach, host)
+  run_from(program, target, after, jumps_left - 1, reach, host, room)
 }
 
 pub spec fn is_met(when: When, stack: [i32]) -> Bool {
@@ -96,7 +104,8 @@ pub spec fn step(next: Instruction, state: MachineState, reach: Int, host: Host)
 }
 
 // Whether each position has one depth, counted from the start's, that every step keeps to. That
-// covers each way that a jump could go, even one that no input takes.
+// covers each way that a jump could go, even one that no input takes. No depth is more than the
+// count of instructions before it.
 pub spec fn has_fixed_depths(program: Program) -> Bool {
   any depths: List<Int?> { keeps_to(program, depths) }
 }
@@ -108,6 +117,7 @@ pub spec fn keeps_to(program: Program, depths: [Int?]) -> Bool {
 pub spec fn keeps_to_at(program: Program, depths: [Int?], at: Int) -> Bool {
   next = program.code.get(at) else return true
   some(some(depth)) = depths.get(at) else return false
+  if depth > at { return false }
   after = depth + growth(next)
   (next is :jump(:always, _) or has_depth(depths, at + 1, after))
     and (next is not :jump(_, _)

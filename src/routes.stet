@@ -1,6 +1,7 @@
-// Facts about the paths through some code, for the proof that its greatest depth is exact.
+// Facts about the paths through some code, for the proofs that its greatest depth is exact and that
+// it never overflows.
 
-import ./meaning { Route, can_go, growth, growth_along, has_depth, keeps_to }
+import ./meaning { Host, MachineState, Route, can_go, growth, growth_along, has_depth, keeps_to }
 import ./program { Program }
 
 // If every step keeps to some depths, so does every path.
@@ -46,4 +47,49 @@ pub proof fn path_goes_on(program: Program, at: Size, to: Size, after: Int) {
 pub proof fn is_reached_by(program: Program, path: Route, at: Int, depth: Int) {
   require leads_to(program, path, at, depth)
   claim is_reached(program, at, depth)
+}
+
+// Code with fixed depths runs as if the stack were endless, whatever it starts on.
+pub proof fn never_overflows(program: Program, inputs: [i32], limit: Int, reach: Int, host: Host) {
+  require meaning.has_fixed_depths(program)
+
+  spec start = meaning.fresh_state(inputs)
+  spec is_unhindered = meaning.run(program, inputs, limit, reach, host)
+    == meaning.run_from(program, 0, start, limit, reach, host, none)
+  claim is_unhindered
+
+  prove every depths: List<Int?> {
+    if keeps_to(program, depths) { is_unhindered }
+  } by {
+    room_is_enough(program, depths, 0, start, limit, reach, host, meaning.room_for(program, inputs))
+  }
+}
+
+proof fn room_is_enough(
+  program: Program,
+  depths: [Int?],
+  at: Int,
+  state: MachineState,
+  jumps_left: Int,
+  reach: Int,
+  host: Host,
+  room: Int,
+) {
+  require keeps_to(program, depths)
+  require depths.get(at) is some(some(grown))
+    and state.stack.size - grown + program.code.size <= room
+  decreases (max(jumps_left, 0), max(program.code.size - at, 0))
+  claim meaning.run_from(program, at, state, jumps_left, reach, host, room)
+    == meaning.run_from(program, at, state, jumps_left, reach, host, none)
+
+  if program.code.get(at) is some(next) and meaning.step(next, state, reach, host) is some(after) {
+    prove meaning.keeps_to_at(program, depths, at)
+    meaning.growth_is_right(next, state, reach, host)
+    if not (next is :jump(when, _) and meaning.is_met(when, state.stack)) {
+      room_is_enough(program, depths, at + 1, after, jumps_left, reach, host, room)
+    } else if program.targets.get(at) is some(target) and (target > at or jumps_left > 0) {
+      spec left = if target > at { jumps_left } else { jumps_left - 1 }
+      room_is_enough(program, depths, target, after, left, reach, host, room)
+    }
+  }
 }

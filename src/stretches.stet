@@ -26,8 +26,8 @@ pub proof fn machine_gets_through(
   require 0 <= start <= end <= program.code.size
   decreases end - start
   claim if run(program.code[start..end], state, reach, host) is some(after) {
-    meaning.run_from(program, start, state, jumps_left, reach, host)
-      == meaning.run_from(program, end, after, jumps_left, reach, host)
+    meaning.run_from(program, start, state, jumps_left, reach, host, none)
+      == meaning.run_from(program, end, after, jumps_left, reach, host, none)
   }
 
   if start < end {
