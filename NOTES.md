@@ -13,6 +13,7 @@ None.
 7. With no stack limit, a block without `if` or `while` gives the same bytes as it did before there were any, and what's proved of it stays proved.
 8. The greatest depth that I'm told is exact, so I can declare it in my font.
 9. On no path does my compiled code hold more entries than my stack limit.
+10. No bytes can grow my stack past its room, and code that this package gave me never overflows.
 
 ## Other rules
 - A calculation that nothing needs is left out of the compiled code, even if it feeds itself round a loop. So is an `if` with no action, loop or needed result. The code is no longer than the plain version would be without them. `compile_plain` and `plain_size` still include them.

@@ -48,7 +48,7 @@ action 7 with [1]
 | `compile(block, machine, effort, stack_limit)` | Returns the `bytes`, the `local_count` and `greatest_depth` that they need, the `plain_size` and `bytes_saved()`. The effort is `:quick`, `:normal` (the default) or `:thorough`. There's no stack limit by default. |
 | `compile_plain(block, machine)` | Returns the plain version's bytes. |
 | `disassemble(bytes)` | Returns the instructions. |
-| `machine.run(bytes, inputs, host, jump_limit)` | Interprets bytecode, and returns the stack that it leaves. It faults rather than jump backward more often than the limit, which is a million by default. |
+| `machine.run(bytes, inputs, host, jump_limit)` | Interprets bytecode, and returns the stack that it leaves. It faults rather than jump backward more often than the limit, which is a million by default, or grow the stack past its room (see The machine). |
 
 demo/main.stet compiles a font's block from text, and two of a page template's with the builder. Build it with `stet build demo/main.stet -o tmp/demo`.
 
@@ -120,6 +120,8 @@ Its *reach* is from 1 to 16. No instruction can get at an entry below that many,
 
 A jump has to land on an instruction or exactly at the code's end. Otherwise the bytes are damaged, and nothing runs. Compiled blocks can be joined end to end.
 
+A run's *room* is its number of inputs, plus the number of instructions in its code, plus 65,536. An instruction that would leave more entries than that on the stack doesn't run, and performs no action. The run ends with the fault "instruction N would overflow the stack", unless that instruction has another fault too, which is given instead. Compiled and plain code never overflow, however large, alone or joined.
+
 Values are signed 32-bit integers, and arithmetic wraps. `div` rounds toward zero. Dividing by zero gives 0, with the dividend as the remainder. A shift uses the low five bits of its count, and `shr` keeps the sign. A comparison gives 1 or 0.
 
 ## How it works
@@ -149,6 +151,7 @@ The proofs start from a block that's already built, and take two things on trust
 - `local_count` is one more than the highest local that the code names, or 0 if it names none.
 - Instructions are encoded as the table of opcodes says, each in its shortest form, and `disassemble` either reads them back or refuses a jump (src/opcodes.stet). If it reads them back, each jump lands where its offset says.
 - On bytes that aren't damaged, and with a host that doesn't fail, `machine.run` makes the same calls as the machine that src/meaning.stet defines. It faults exactly when that faults or runs out of jumps, and otherwise leaves the same stack.
+- Whatever the bytes are, no instruction leaves more entries on the stack than the run's room.
 - Swapping an operation's operands, as from `lt` to `gt`, never changes its answer.
 
 **Checked on every call,** for every path, before any bytes are returned:
@@ -159,6 +162,7 @@ The proofs start from a block that's already built, and take two things on trust
 - Just the actions that were written happen, in order, with the right operands.
 - The code jumps backward once for each pass of a loop.
 - No local is read before it's written.
+- The stack doesn't overflow.
 
 It's proved that code that passes the check keeps those rules: the first two on every path, and the rest on every path that a run can take. So if a bug in the optimizer broke one, `compile` would panic, and not return wrong code.
 
@@ -177,7 +181,7 @@ The proofs about `machine.run` use a stand-in host that may answer anything or f
 - That a block with no stack limit has the bytes that it had before there were limits.
 - What a `Fault`, `Damaged` or `TooManyOperands` says, and the default limit on jumps.
 - How bytes that the encoder wouldn't write are read, and that damaged bytes perform no action.
-- The builder's panics, `bytes_saved`, joining blocks end to end, and how short the code is.
+- The builder's panics, `bytes_saved`, joining blocks end to end (including that they don't overflow), and how short the code is.
 
 `stet test --scripts` runs 10,000 seeds of each straight-line trial in tests/trials.stet, and 500 or 1,500 of each of the others. After a change to the generator, run a million of each and 50,000 of the slowest, which takes up to two hours:
 

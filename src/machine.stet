@@ -9,7 +9,12 @@ import ./program as programs
 pub data Machine { reach: Reach }
 
 // Each case has the position of the instruction, counting instructions from 0.
-pub type Fault = out_of_reach(Size) | underflow(Size) | unset_local(Size) | too_many_jumps(Size)
+pub type Fault =
+  | out_of_reach(Size)
+  | underflow(Size)
+  | unset_local(Size)
+  | too_many_jumps(Size)
+  | overflow(Size)
 
 Fault is Shown {
   fn text(self) -> Text {
@@ -18,13 +23,18 @@ Fault is Shown {
       :underflow(at) => "instruction {at} reaches below the bottom of the stack"
       :unset_local(at) => "instruction {at} loads a local that has no value"
       :too_many_jumps(at) => "instruction {at} would exceed the limit on jumps backward"
+      :overflow(at) => "instruction {at} would overflow the stack"
     }
   }
 }
 
+// A run's stack has room for its inputs, an entry for each instruction, and this many more.
+const spare_room = 65_536
+
 // Runs bytecode on a stack of inputs, bottom first, and returns the stack that it leaves. The host
 // is given each action and its operands, and its answer is used only if the action has a result.
-// It faults rather than take more than `jump_limit` jumps backward, so every run ends.
+// It faults rather than take more than `jump_limit` jumps backward, so every run ends. It also
+// faults rather than grow the stack past its room.
 pub fn Machine.run<E>(
   self,
   bytes: [u8],
@@ -52,12 +62,12 @@ pub fn Machine.run<E>(
   claim if succeeds { programs.load(bytes) succeeds }
 
   program = programs.load(bytes)
-  var memory = Memory { stack: inputs }, at: Size = 0, jumps_left = jump_limit
-  spec room = meaning.room_for(program, inputs)
+  room = inputs.size + program.code.size + spare_room
+  var memory = Memory { stack: inputs, room }, at: Size = 0, jumps_left = jump_limit
   spec var state = meaning.fresh_state(inputs)
   while program.code.get(at) is some(next) {
     invariant state.calls == host_calls() and memory.matches(state)
-    invariant memory.stack.size <= room
+    invariant memory.stack.size <= meaning.room_for(program, inputs)
     invariant every model: Host {
       if model.gave(state.calls, 0) {
         meaning.run(program, inputs, jump_limit, @reach, model)
@@ -101,7 +111,7 @@ spec fn locals_after(next: Instruction, state: MachineState) -> SpecMap<u32, i32
 }
 
 // A Map keeps a large local number in a short program from costing memory.
-type Memory { stack: List<i32>, locals: Map<u32, i32> = Map() }
+type Memory { stack: List<i32>, room: Int, locals: Map<u32, i32> = Map() }
 
 spec fn Memory.matches(self, state: MachineState) -> Bool {
   @stack == state.stack and every local: u32 { @locals.get(local) == state.locals.get(local) }
@@ -132,11 +142,11 @@ fn Memory.step<E>(
 
   deepest = Size.of(@stack.size - next.reach()) else fail Fault.underflow(at)
   match next {
-    :push(number) => @stack.push(number)
-    :pick(_) => @stack.push(@stack[deepest])
+    :push(number) => @grow(number, at)
+    :pick(_) => @grow(@stack[deepest], at)
     :roll(_) => @stack.push(@stack.remove(deepest))
     :drop | :jump(_, _) => @stack.truncate(deepest)
-    :load(local) => @stack.push(@locals.get(local) else fail Fault.unset_local(at))
+    :load(local) => @grow(@locals.get(local) else fail Fault.unset_local(at), at)
     :store(local) => @locals[local] = @stack.remove(deepest)
     :tee(local) => @locals[local] = @stack[deepest]
     :compute(operation) => {
@@ -145,6 +155,7 @@ fn Memory.step<E>(
       @stack.push(answer)
     }
     :call(action) => {
+      if action.has_result and deepest >= @room { fail Fault.overflow(at) }
       reply = call_host(action, @stack[deepest..], host)
       @stack.truncate(deepest)
       if action.has_result { @stack.push(reply.answer) }
@@ -153,6 +164,11 @@ fn Memory.step<E>(
   }
 
   proof_only([])
+}
+
+inline fn Memory.grow(edit self, number: i32, at: Size) fails Fault {
+  if @stack.size >= @room { fail Fault.overflow(at) }
+  @stack.push(number)
 }
 
 type Reply { answer: i32, call: ProofOnly<Call> }

@@ -126,3 +126,30 @@ test "a run may fill its room exactly" {
   expect ending_of(bytes, [65_540]) == "0 calls, 65541 entries"
   expect ending_of(bytes, [65_541]) == "0 calls, instruction 1 would overflow the stack"
 }
+
+// Runs two instructions on a stack that has just filled its room. Only local 0 has a value.
+fn ending_when_full(first: Instruction, second: Instruction = :drop) -> Text {
+  filler: List<u8> = [0x00, 0xa1, 0x34, 0x00, 0x49, 0xfa, 0xa0, 0xa0, 0x2a, 0x00]
+  ending_of(filler + instruction.encode([first, second]), [65_544])
+}
+
+test "whatever would grow a full stack faults, and performs no action" {
+  ask = Action { number: 0, operand_count: 0, has_result: true }
+  expect ending_when_full(each(Instruction.push(1000), :pick(3), :load(0), :call(ask)))
+    == "0 calls, instruction 8 would overflow the stack"
+}
+
+test "anything else runs on a full stack" {
+  expect ending_when_full(each(Instruction.roll(3), :tee(1), :compute(:neg), :jump(:always, 0)))
+    == "0 calls, 65546 entries"
+  expect ending_when_full(:drop, :push(0)) == "0 calls, 65547 entries"
+  (operand_count, has_result) = each((u8(0), false), (u8(1), true))
+  expect ending_when_full(:call(Action { number: 0, operand_count, has_result }))
+    == "1 calls, 65546 entries"
+}
+
+test "an instruction's other faults come before an overflow" {
+  expect ending_when_full(:pick(4))
+    == "0 calls, instruction 8 reaches deeper than the machine allows"
+  expect ending_when_full(:load(1)) == "0 calls, instruction 8 loads a local that has no value"
+}

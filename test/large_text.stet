@@ -1,5 +1,5 @@
-// Reads and compiles text that nests very deeply or carries very many names, for a machine that
-// reaches only its top entry.
+// Reads and compiles text that nests very deeply, or has very many carried names or outputs, for a
+// machine that reaches only its top entry.
 
 import stackgen { Machine, StackLimit }
 
@@ -12,8 +12,11 @@ fn numbered(before: Str, after: Str) -> Text {
 // A semicolon stands for a line break.
 fn leaves(title: Str, text: Str, input: i32, expected: [i32], limit: StackLimit? = none) -> Bool {
   machine = Machine { reach: 1 }
-  code = stackgen.compile(stackgen.parse(text.replace(";", "\n")), machine, :quick, limit)
-  is_right = machine.run(code.bytes, [input], (_, _) => 0) == expected
+  block = stackgen.parse(text.replace(";", "\n"))
+  inputs = List.filled(block.input_count, input)
+  code = stackgen.compile(block, machine, :quick, limit)
+  is_right = machine.run(code.bytes, inputs, (_, _) => 0) == expected
+    and machine.run(stackgen.compile_plain(block, machine), inputs, (_, _) => 0) == expected
   if not is_right { Log.line("the block of {title} runs wrongly") }
   is_right
 }
@@ -31,5 +34,6 @@ fn main() -> u8 {
     and leaves("carried names", "{wide} outputs {numbered("v", " ")}", 5, shifted)
     and leaves("cramped loops", "inputs x; {loops} x = neg x; {ends} outputs x", 5, [-5], limit: 2)
     and leaves("cramped names", "{wide} outputs v0 v{count - 1}", 5, [7, 5], limit: 2)
+    and leaves("many outputs", "outputs {"1 ".repeat(70_000)}", 0, List.filled(70_000, i32(1)))
   u8(not passes)
 }

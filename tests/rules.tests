@@ -76,6 +76,13 @@ test "blocks can be joined end to end, above entries that they leave alone" {
   expect machine.run(bytes, [99, 10, 5, 3], (_, _) => 0) == [99, 50, 7]
 }
 
+test "joined blocks don't overflow, however many entries they leave" {
+  machine = Machine { reach: 1 }
+  bytes = stackgen.compile(stackgen.parse("outputs 1 1 1 1 1 1 1"), machine).bytes
+  joined = List.filled(20_000, bytes).flat_map(part => part)
+  expect machine.run(joined, [], (_, _) => 0).size == 140_000
+}
+
 test "a block leaves the entries beneath it alone, and ignores an earlier block's locals" (
   seed: u64,
   size: model.FewStatements,
