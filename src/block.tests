@@ -120,6 +120,56 @@ test "a value from another block isn't taken for the one in the same position" {
   expect is_refused(second, five, :promise)
 }
 
+// Any block with two inputs may use these.
+fn both_inputs() -> (Value, Value) { (Block.new(2).input(0), Block.new(2).input(1)) }
+
+// Returns a block whose `if a` carries a calculation's result or else another value, and what it
+// carries.
+fn choice_after(operation: Operation, operands: [Value], otherwise: Value) -> (Block, Value) {
+  var block = Block.new(2)
+  calculated = block.compute(operation, operands)
+  block.begin_if(block.input(0))
+  carried = block.end_if([(calculated, otherwise)])
+  (block, carried[0])
+}
+
+test "a difference in a calculation isn't made up for by one in what an if carries" {
+  (a, b) = both_inputs()
+  operation = each(Operation.all)
+  leading = List.filled(operation.operand_count - 1, a)
+  (_, chosen) = choice_after(operation, leading + [a], b)
+  (second, _) = choice_after(operation, leading + [b], a)
+  expect is_refused(second, chosen, :promise)
+}
+
+test "or in what a loop carries" {
+  (a, b) = both_inputs()
+  var first = Block.new(2), second = Block.new(2)
+  _ = first.compute(:abs, [a])
+  carried = first.begin_while(:fixed(a), [b])
+  _ = second.compute(:abs, [b])
+  second.begin_while(:fixed(a), [a])
+  expect is_refused(second, carried[0], :compute)
+}
+
+test "a loop's carried value depends on its condition" {
+  (a, b) = both_inputs()
+  var first = Block.new(2), second = Block.new(2)
+  carried = first.begin_while(:fixed(a), [a])
+  second.begin_while(each(Condition.fixed(b), :carried(0)), [a])
+  expect is_refused(second, carried[0], :compute)
+}
+
+test "a value in an open if isn't taken for one in another if, or in none" {
+  (a, b) = both_inputs()
+  var first = Block.new(2), second = Block.new(2)
+  first.begin_if(a)
+  negated = first.compute(:neg, [b])
+  if each(true, false) { second.begin_if(b) }
+  _ = second.compute(:neg, [b])
+  expect is_refused(second, negated, :compute)
+}
+
 type Purpose = compute | ask | perform | promise
 
 fn use(take block: Block, value: Value, purpose: Purpose) {

@@ -100,6 +100,17 @@ test "a branch nests in a loop, from text or from the builder" {
   expect sums.plain_size == 62 and sums.local_count == 0
 }
 
+test "a copy of a block accepts what that block had carried" {
+  var block = Block.new(2)
+  (a, b) = (block.input(0), block.input(1))
+  size = block.compute(:abs, [a])
+  block.begin_if(a)
+  chosen = block.end_if([(size, b)])
+  var twin = copy block
+  twin.promise(chosen)
+  expect story(stackgen.compile(twin, Machine { reach: 4 }).bytes, [3, 5]) == "plots [], leaves [3]"
+}
+
 test "compiling a block that has something open is a panic" {
   var block = Block.new(1)
   block.begin_if(block.input(0))
