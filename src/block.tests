@@ -227,3 +227,74 @@ test "another block's value is accepted exactly if the two are the same up to it
     and first.nodes.first_items(value.id + 1) == second.nodes.first_items(value.id + 1)
   expect is_refused(second, value, Purpose.all[rng.below(Purpose.all.size)]) == not is_shared
 }
+
+type Step =
+  | constant(i32)
+  | compute(Operation, List<Value>)
+  | perform(Value)
+  | begin_if(Value)
+  | begin_else
+  | end_if(List<(Value, Value)>)
+  | begin_while(Condition, List<Value>)
+  | end_while(List<Value>)
+
+fn Block.take_step(edit self, step: Step) {
+  match step {
+    :constant(number) => _ = @constant(number)
+    :compute(operation, operands) => _ = @compute(operation, operands)
+    :perform(value) => @perform(Action { number: 0, operand_count: 1 }, [value])
+    :begin_if(condition) => @begin_if(condition)
+    :begin_else => @begin_else()
+    :end_if(pairs) => _ = @end_if(pairs)
+    :begin_while(condition, initial) => _ = @begin_while(condition, initial)
+    :end_while(next) => @end_while(next)
+  }
+}
+
+// Returns each kind of step that may come next, with each choice of the block's first two inputs.
+// No two lists of these build the same block, so a second arm is never left empty.
+fn Block.steps_after(self, taken: [Step]) -> List<Step> {
+  inputs = [@input(0), @input(1)]
+  can_end_if =
+    @open.last() is some(:first_arm(_) | :second_arm(_)) and taken.last() is not some(:begin_else)
+  var steps = List<Step>()
+  if not @constants.has(0) { steps.push(:constant(0)) }
+  if @open.last() is some(:first_arm(_)) { steps.push(:begin_else) }
+  if can_end_if { steps.push(:end_if([])) }
+  for x in inputs {
+    steps.append([:compute(:abs, [x]), :compute(:mul, [inputs[0], x]), :perform(x), :begin_if(x)])
+    steps.append([:begin_while(:fixed(x), []), :begin_while(:carried(0), [x])])
+    for y in inputs {
+      steps.push(:begin_while(:fixed(x), [y]))
+      if can_end_if { steps.push(:end_if([(x, y)])) }
+    }
+
+    if @open.last() is some(:loop_body(_)) {
+      test = @segments[@innermost_test()]
+      steps.push_unique(:end_while(List.filled(test.body - test.start, x)))
+    }
+  }
+
+  steps
+}
+
+// `makers` has the steps that led up to each value so far.
+fn try_all_steps(block: Block, taken: List<Step>, edit makers: Map<Value, List<Step>>) {
+  for step in block.steps_after(taken) {
+    var next = copy block
+    next.take_step(step)
+    steps = taken + [step]
+    for id in block.nodes.size..next.nodes.size {
+      expect makers.get_or_insert(next.value_at(id), steps) == steps
+    }
+
+    if steps.size < 4 { try_all_steps(next, steps, edit makers) }
+  }
+}
+
+test "no two ways to build a small block give values that could be taken for each other" {
+  set_time_limit(120s)
+  var makers = Map<Value, List<Step>>()
+  try_all_steps(Block.new(2), [], edit makers)
+  expect makers.size > 50_000
+}
