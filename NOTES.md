@@ -14,6 +14,7 @@ None.
 8. The greatest depth that I'm told is exact, so I can declare it in my font.
 9. On no path does my compiled code hold more entries than my stack limit.
 10. No bytes can grow my stack past its room, and code that this package gave me never overflows.
+11. A value from a different block is refused, and never taken for another.
 
 ## Other rules
 - A calculation that nothing needs is left out of the compiled code, even if it feeds itself round a loop. So is an `if` with no action, loop or needed result. The code is no longer than the plain version would be without them. `compile_plain` and `plain_size` still include them.
@@ -31,4 +32,4 @@ None.
 - A name is ASCII letters, digits and underscores, and doesn't start with a digit. No word is reserved.
 - Misusing the builder is a panic. That includes passing the wrong number of operands, using a `Value` outside the arm or loop that made it, ending what isn't open, and promising or compiling while something is.
 - A constant belongs to the arm that first asks the builder for it, unless it's already in scope. Using that `Value` after the arm is misuse, and asking for the constant again is fine.
-- A `Value` from another block is misuse too, unless the two blocks are the same up to it, as after a copy. So a block accepts the inputs of another that has equally many.
+- A `Value` from another block is misuse too, unless the two blocks are the same up to it, as after a copy. They have to agree in every statement so far, and in every `if`, `else` and `while` begun by then, with its condition and what it carries so far. An `if` that ends with no `else` is the same as one whose `else` is empty. A block accepts the inputs of another that has equally many.

@@ -92,6 +92,8 @@ The builder has no names, so you say what's carried. Using any other value outsi
 
 demo/main.stet's `ruled_table` has a branch inside a loop.
 
+Using a value from another block is a panic too, unless the two blocks were built in the same way up to that value, as a copy is. The check compares 64-bit hashes, so it misses by chance about once in 2^64 (18 quintillion) such uses. It's for catching mistakes, and someone who set out to fool it could.
+
 ## The plain version
 It stores the inputs, then fetches the operands of each statement, runs it and stores its result, and then fetches the outputs. A constant is pushed where it's used. Each carried name has one further local, and to *fill* those is to fetch all their values and then store them all.
 - An `if` is: fetch `c`, `jump_if_zero`, the first arm, fill, `jump`, the second arm, fill. The `jump` is omitted if it would skip nothing.

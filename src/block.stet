@@ -43,6 +43,9 @@ pub fn Segment.source_of(self, id: NodeId, values: [NodeId]) -> NodeId {
 // others have their condition.
 type Open = first_arm(NodeId) | second_arm(SegmentId) | loop_body(NodeId)
 
+// A kind of step in building a block.
+type Event = node | begin_if | begin_else | end_if | begin_while | end_while
+
 pub fn Kind.operand_count(self) -> Int {
   match self {
     :input | :carried | :constant(_) => 0
@@ -92,11 +95,11 @@ pub type Block {
   // The innermost is last.
   open: List<Open> = [],
   constants: Map<i32, NodeId> = Map(),
-  // For each node, a hash of the block up to there. A block can be copied and has no identity, so
-  // this is what tells its values from another block's.
+  // A hash of every step that has built the block so far, apart from its promises.
+  history: u64,
+  // For each node, the history when it was made. A block can be copied and has no identity, so this
+  // is what tells its values from another block's.
   fingerprints: List<u64>,
-  // A hash of the exits so far, which goes into each fingerprint.
-  exits_hash: u64 = 0,
 }
   // Each statement has all its operands, and they come before it, so any block can be evaluated.
   claim every id, node in @nodes {
@@ -139,11 +142,13 @@ pub fn Block.new(input_count: Size) -> Block {
   claim result.input_count == input_count and result.nodes.size == input_count
   claim result.outputs.is_empty() and result.is_straight()
 
+  history = mixed(0, input_count)
   Block {
     input_count,
     nodes: List.filled(input_count, Node { kind: :input, segment: 0 }),
     segments: [Segment { start: 0, body: input_count, end: input_count, controller: none }],
-    fingerprints: List.filled(input_count, u64(input_count)),
+    history,
+    fingerprints: List.filled(input_count, history),
   }
 }
 
@@ -196,6 +201,7 @@ pub fn Block.perform(edit self, action: Action, operands: [Value]) {
 pub fn Block.begin_if(edit self, condition: Value) {
   test = @current()
   @open.push(:first_arm(@ids_of([condition], test)[0]))
+  @record(:begin_if, [], [condition.id])
   _ = @begin_segment(test, 0)
 }
 
@@ -203,8 +209,9 @@ pub fn Block.begin_if(edit self, condition: Value) {
 pub fn Block.begin_else(edit self) {
   some(:first_arm(condition)) = @open.pop() else panic("no first arm is open")
   (test, otherwise) = (@innermost_test(), @segments.size)
-  @set_exit(test, :test(condition, otherwise))
+  @segments[test].exit = :test(condition, otherwise)
   @open.push(:second_arm(otherwise))
+  @record(:begin_else, [], [])
   _ = @begin_segment(test, 0)
 }
 
@@ -214,8 +221,11 @@ pub fn Block.end_if(edit self, carried: [(Value, Value)] = []) -> ignorable List
   if @open.last() is some(:first_arm(_)) { @begin_else() }
   some(:second_arm(otherwise)) = @open.pop() else panic("no `if` is open")
   (first, second, after) = (otherwise - 1, @current(), @segments.size)
-  @set_exit(first, :go_to(after, @ids_of(carried.map(pair => pair.0), first)))
-  @set_exit(second, :go_to(after, @ids_of(carried.map(pair => pair.1), second)))
+  from_first = @ids_of(carried.map(pair => pair.0), first)
+  from_second = @ids_of(carried.map(pair => pair.1), second)
+  @record(:end_if, [], from_first + from_second)
+  @segments[first].exit = :go_to(after, from_first)
+  @segments[second].exit = :go_to(after, from_second)
   @begin_segment(@segments[@innermost_test()].controller, carried.size)
 }
 
@@ -227,7 +237,14 @@ pub fn Block.begin_while(
   initial: [Value] = [],
 ) -> ignorable List<Value> {
   (before, test) = (@current(), @segments.size)
-  @set_exit(before, :go_to(test, @ids_of(initial, before)))
+  sources = @ids_of(initial, before)
+  details: [Int; 2] = match condition {
+    :carried(position) => [0, position]
+    :fixed(value) => [1, value.id]
+  }
+
+  @record(:begin_while, details, sources)
+  @segments[before].exit = :go_to(test, sources)
   carried = @begin_segment(@segments[before].controller, initial.size)
   tested = match condition {
     :carried(position) => carried[position]
@@ -247,8 +264,10 @@ pub fn Block.end_while(edit self, next: [Value] = []) {
     panic("a loop needs a next value for each that it carries")
   }
 
-  @set_exit(last, :go_to(test, @ids_of(next, last)))
-  @set_exit(test, :test(condition, @segments.size))
+  sources = @ids_of(next, last)
+  @record(:end_while, [], sources)
+  @segments[last].exit = :go_to(test, sources)
+  @segments[test].exit = :test(condition, @segments.size)
   _ = @begin_segment(@segments[test].controller, 0)
 }
 
@@ -341,22 +360,10 @@ fn Block.innermost_test(self) -> SegmentId {
 fn Block.begin_segment(edit self, controller: SegmentId?, carried_count: Size) -> List<Value> {
   start = @nodes.size
   end = start + carried_count
-  node = Node { kind: :carried, segment: @segments.size }
-  @fingerprints.grow_by(carried_count, @next_fingerprint(node))
-  @nodes.grow_by(carried_count, node)
+  @fingerprints.grow_by(carried_count, @history)
+  @nodes.grow_by(carried_count, Node { kind: :carried, segment: @segments.size })
   @segments.push(Segment { start, body: end, end, controller })
   List.filled_by(carried_count, at => @value_at(start + at))
-}
-
-fn Block.set_exit(edit self, segment: SegmentId, take exit: Exit) {
-  parts: List<Size> = match exit {
-    :finish => []
-    :test(condition, otherwise) => [0, segment, otherwise, condition]
-    :go_to(target, values) => [1 + values.size, segment, target] + values
-  }
-
-  for part in parts { @exits_hash = mixed(@exits_hash, part) }
-  @segments[segment].exit = exit
 }
 
 fn Block.add(edit self, kind: Kind, operands: [Value]) -> Value {
@@ -364,14 +371,11 @@ fn Block.add(edit self, kind: Kind, operands: [Value]) -> Value {
 
   segment = @current()
   node = Node { kind, operands: @ids_of(operands, segment), segment }
-  @fingerprints.push(@next_fingerprint(node))
+  @record(:node, kind.details(), node.operands)
+  @fingerprints.push(@history)
   @nodes.push(node)
   @segments[segment].end = @nodes.size
   @value_at(@nodes.size - 1)
-}
-
-fn Block.next_fingerprint(self, node: Node) -> u64 {
-  node.fingerprint_after((@fingerprints.last() else 0) +% @exits_hash)
 }
 
 fn Block.value_at(self, id: NodeId) -> Value { Value { id, fingerprint: @fingerprints[id] } }
@@ -385,18 +389,26 @@ fn Block.ids_of(self, values: [Value], segment: SegmentId) -> List<NodeId> {
   values.map(value => value.id)
 }
 
-fn Node.fingerprint_after(self, earlier: u64) -> u64 {
-  parts: [Int; 3] = match @kind {
+// Adds a step to the history. Each kind has a fixed count of details, and the nodes that it uses
+// are counted, so no two histories hash the same numbers.
+fn Block.record(edit self, event: Event, details: [Int], used: [NodeId]) {
+  var hash = mixed(@history, Int(event))
+  for detail in details { hash = mixed(hash, detail) }
+  hash = mixed(hash, used.size)
+  for id in used { hash = mixed(hash, id) }
+  @history = hash
+}
+
+fn Kind.details(self) -> [Int; 3] {
+  match self {
     :input | :carried => [0, 0, 0]
     :constant(number) => [1, number, 0]
     :compute(operation) => [2, Int(operation), 0]
     :call(action) => [3 + Int(action.has_result), action.number, action.operand_count]
   }
-
-  var hash = earlier
-  for part in parts { hash = mixed(hash, part) }
-  for operand in @operands { hash = mixed(hash, operand) }
-  hash
 }
 
-fn mixed(hash: u64, part: Int) -> u64 { splitmix.mix(hash +% splitmix.increment) ^ u64.wrap(part) }
+// The scrambling comes last, so that a small change in a later part can't undo one in this.
+fn mixed(hash: u64, part: Int) -> u64 {
+  splitmix.mix((hash ^ u64.wrap(part)) +% splitmix.increment)
+}
