@@ -1,6 +1,8 @@
 // The greatest depth of small blocks, and limits on it.
 
-import stackgen { Action, Block, Bytecode, Machine, Reach, StackLimit, TooDeep, TooManyOperands }
+import stackgen {
+  Action, Block, Bytecode, Effort, Machine, Reach, StackLimit, TooDeep, TooManyOperands,
+}
 
 const plot = Action { number: 0, operand_count: 1 }
 const box = Action { number: 1, operand_count: 4 }
@@ -137,4 +139,25 @@ test "a limit that's met anyway doesn't lead the search astray" {
   text = "inputs a b c; t = neg b; outputs c b t"
   expect sizes(compile(text, reach: 2)) == "9 of 17 bytes, 3 deep"
   expect compile(text, reach: 2, limit: 3) == compile(text, reach: 2)
+}
+
+// Puts 46 names in place of each U.
+fn widened(text: Str) -> Text {
+  text.replace("U", List.filled_by(46, at => "u{at + 1}").join(" "))
+}
+
+const beneath: List<i32> = List.filled_by(46, at => i32(at + 1))
+
+test "a branch above a nearly full stack leaves the entries beneath it alone" {
+  text = widened("inputs U a b; if a; b = sub a b; end; outputs U b")
+  code = stackgen.compile(parse(text), Machine { reach: 4 }, each(Effort.all), 48)
+  expect sizes(code) == "9 of 211 bytes, 48 deep" and code.local_count == 1
+  expect story(code, beneath + [7, 3]) == "plots [], leaves {beneath + [4]}"
+  expect sizes(compile(text)) == "8 of 211 bytes, 49 deep"
+}
+
+test "so does a loop" {
+  code = compile(widened(rows.replace("puts", "puts U")), limit: 48)
+  expect code.bytes.size <= 28 and code.greatest_depth == 48
+  expect story(code, beneath + [10, 3]) == "plots [10, 24, 38], leaves {beneath + [52]}"
 }
