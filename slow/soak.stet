@@ -11,7 +11,7 @@ fn main() -> u8 {
   if arguments.is_empty() {
     return u8(
       not Trial.all.all(
-        trial => trial.passes(0, if trial == :limited { 50_000 } else { 1_000_000 })
+        trial => trial.passes(0, if trial is :limited | :untouched { 50_000 } else { 1_000_000 })
       )
     )
   }

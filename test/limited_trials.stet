@@ -11,7 +11,7 @@ fn main() -> u8 {
 }
 
 table seed_count(trial: Trial) -> Size {
-  :cramped => 10_000
-  :limited => 500
-  else     => 1500
+  :cramped               => 10_000
+  :limited or :untouched => 500
+  else                   => 1500
 }

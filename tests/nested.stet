@@ -41,6 +41,30 @@ fn most_operands(statements: [Statement]) -> Int {
   most
 }
 
+// Returns how many inputs, from the bottom up, are only named again as the output in their place.
+pub fn Nested.untouched_count(self) -> Size {
+  for at, name in @inputs {
+    if @outputs.get(at) != name
+        or @outputs.count(output => output == name) > 1
+        or @statements.any(statement => statement.names(name)) {
+      return at
+    }
+  }
+
+  @inputs.size
+}
+
+// allow(may-not-terminate): it only goes further into the tree.
+fn Statement.names(self, name: Text) -> Bool {
+  match self {
+    :assign(assigned, expression) => assigned == name or expression.operands().has(name)
+    :perform(_, words) => words.has(name)
+    :branch(condition, first, second) =>
+      condition == name or (first + second).any(inner => inner.names(name))
+    :repeat(condition, body) => condition == name or body.any(inner => inner.names(name))
+  }
+}
+
 type Writer { text: Text = "", actions: Map<Text, Action> = Map() }
 
 pub fn Nested.block(self) -> Block {

@@ -40,6 +40,27 @@ pub fn compile_limited(edit rng: Rng, size: Size, reach: Reach) fails Broken {
   if sizes[1] > sizes[0] { fail Broken { reason: "more effort gave longer code" } }
 }
 
+// Puts a program above more inputs. It may give one of those a second name, which isn't used.
+pub fn compile_above_others(edit rng: Rng, size: Size, reach: Reach) fails Broken {
+  (drawn, room) = nested_draws.cramped(edit rng, size, reach)
+  others: List<Text> = List.filled_by(rng.between(1, 50), at => "u{at}")
+  var program = Nested { ..drawn, inputs: others + drawn.inputs, outputs: others + drawn.outputs }
+  if rng.chance(0.3) {
+    program.statements.push(:assign("second", :operand(others[rng.below(others.size)])))
+  }
+
+  limit = if rng.chance(0.7) { room + others.size } else { max(program.largest_count(), 2) }
+  effort = if rng.chance(0.5) { Effort.quick } else { :normal }
+  code = compile_checked(edit rng, program, reach, effort, limit)
+
+  count = min(program.untouched_count(), limit - 2)
+  upper = Nested { ..program, inputs: program.inputs[count..], outputs: program.outputs[count..] }
+  if upper.largest_count() > limit - count { return }
+  if code.bytes.size > compile_checked(edit rng, upper, reach, effort, limit - count).bytes.size {
+    fail Broken { reason: "untouched inputs made the code longer" }
+  }
+}
+
 fn compile_checked(
   edit rng: Rng,
   program: Nested,

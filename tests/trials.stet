@@ -30,8 +30,11 @@ pub type Trial =
   | placement  // Writes the code for such a program with its values in any places.
   | cramped_placement  // Does that within a stack limit.
   | limited  // Compiles a program with a stack limit.
+  | untouched  // Does that above inputs that it leaves alone.
 
-pub fn Trial.has_limit(self) -> Bool { self is :cramped | :cramped_placement | :limited }
+pub fn Trial.has_limit(self) -> Bool {
+  self is :cramped | :cramped_placement | :limited | :untouched
+}
 
 pub data Broken { reason: Text }
 
@@ -78,6 +81,7 @@ fn Trial.run(self, seed: Size) fails Broken {
     :nested => nested_trials.compile(edit rng, size, reach)
     :placement => nested_trials.draw_placements(edit rng, size, reach)
     :limited => nested_trials.compile_limited(edit rng, size, reach)
+    :untouched => nested_trials.compile_above_others(edit rng, size, reach)
     :cramped_placement => nested_trials.draw_cramped_placements(edit rng, size, reach)
   }
 }
