@@ -41,10 +41,12 @@ pub fn accepts(
     return false
   }
 
-  if listing.spans[0].start != 0 or listing.spans[0].stack != block.inputs() { return false }
+  floor = listing.floor
+  if floor > block.input_count or listing.spans[0].start != 0 { return false }
+  if listing.spans[0].stack != block.inputs()[floor..] { return false }
   scopes = Scopes.of(block) else return false
   owners = Owners.of(listing.own_locals, local_count) else return false
-  subject = Subject { context: Context { block, reach, scopes, owners }, program, listing }
+  subject = Subject { context: Context { block, reach, scopes, owners, floor }, program, listing }
   for id in 0..block.segments.size {
     // Each segment is checked by itself, and in_step.stet puts them together.
     invariant every done in 0..id { subject.is_sound_at(done) }
@@ -91,7 +93,7 @@ fn Subject.accepts_segment(self, id: SegmentId) -> Bool {
   claim if result { @is_sound_at(id) }
 
   (segment, span) = (@context.block.segments[id], @listing.spans[id])
-  if span.stack.any(node => node >= segment.body) { return false }
+  if segment.body < @context.floor or span.stack.any(node => node >= segment.body) { return false }
 
   ways = Ways.of(@program, span)
   hints = @listing.lines[span.start..ways.last].map(line => line.node)
@@ -117,7 +119,7 @@ fn Subject.exits_well(self, ways: Ways, take state: State) -> Bool {
   spec arriving = state
   id = state.segment
   is_right = match @context.block.segments[id].exit {
-    :finish => ways.last == @program.code.size and state.stack == @context.block.outputs
+    :finish => ways.last == @program.code.size and leaves_outputs(@context, state)
     :go_to(target, values) => not ways.is_test and @leads_to(state, ways.on_zero, target, values)
 
     // The code needs no test if the same code does for both ways.
@@ -147,6 +149,10 @@ fn Subject.exits_well(self, ways: Ways, take state: State) -> Bool {
   is_right
 }
 
+fn leaves_outputs(context: Context, state: State) -> Bool {
+  context.block.inputs()[..context.floor] + state.stack == context.block.outputs
+}
+
 // Returns whether going on from `landing` in this state starts the target, carrying these values.
 fn Subject.leads_to(
   self,
@@ -163,6 +169,7 @@ fn Subject.leads_to(
   if landing != @listing.spans[target].start
       or (landing < @listing.spans[state.segment].end) != (target <= state.segment)
       or not @context.scopes.allows(state.segment, target)
+      or to.start < @context.floor
       or values.size != to.body - to.start
       or expected.any(id => id >= to.body)
       or state.stack != expected.map(id => to.source_of(id, values)) {

@@ -103,8 +103,9 @@ proof fn whole_runs_end_alike(subject: Subject, inputs: [i32], limit: Int, host:
   require subject.listing.spans.size == block.segments.size
   require every at in 0..subject.listing.spans.size { subject.is_sound_at(at) }
   require subject.listing.spans[0].start == 0
-  require subject.listing.spans[0].stack.size == inputs.size and inputs.size == block.input_count
-  require every at, id in subject.listing.spans[0].stack { id == at }
+  require subject.context.floor + subject.listing.spans[0].stack.size == inputs.size
+  require inputs.size == block.input_count
+  require every at, id in subject.listing.spans[0].stack { id == subject.context.floor + at }
   require meaning.has_fixed_depths(subject.program)
 
   spec outcome = meaning.run(subject.program, inputs, limit, subject.context.reach, host)
@@ -126,6 +127,7 @@ proof fn visit_is_possible(subject: Subject, id: SegmentId, meeting: Meeting) {
 
   require id < block.segments.size and meeting.is_in_step(subject, id)
   require every node in subject.listing.spans[id].stack { node < block.segments[id].body }
+  require subject.context.floor <= block.segments[id].body
 
   spec visit = meeting.visit(block, id)
   claim visit.is_possible(subject.context, id, subject.listing.spans[id].stack)
@@ -143,6 +145,7 @@ spec fn Subject.hands_over(self, state: State, landing: Int, way: Way) -> Bool {
   target = block.segments.get(way.target) else return false
   landing == to.start
     and (landing < from.end) == (way.target <= state.segment)
+    and @context.floor <= target.start
     and way.values.size == target.body - target.start
     and state.stack.size == to.stack.size
     and (every at, id in to.stack {

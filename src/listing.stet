@@ -19,6 +19,9 @@ pub data Listing {
   spans: List<Span>,
   offsets: List<i32>,
   own_locals: List<u32?>,
+  // How many inputs stay at the bottom throughout. The spans' stacks leave those out, or they'd take
+  // memory for each such input in each segment.
+  floor: Size = 0,
 }
 
 pub spec fn code_of(lines: [Line]) -> List<Instruction> { lines.map(line => line.instruction) }

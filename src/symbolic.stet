@@ -9,8 +9,14 @@ import ./owners { Owners }
 import ./scopes { Scopes }
 import ./stretches { call_at, calls_of }
 
-// What's the same for all of a block's segments.
-pub data Context { block: read Block, reach: Reach, scopes: Scopes, owners: Owners }
+// What's the same for all of a block's segments. The code may not reach the first `floor` inputs,
+// and a stack here only lists what's above them.
+pub data Context { block: read Block, reach: Reach, scopes: Scopes, owners: Owners, floor: Size }
+
+// The real machine's stack, when the nodes have these numbers.
+spec fn Context.whole_stack(self, stack: [NodeId], numbers: [i32]) -> [i32] {
+  range_list(0, @floor).map(id => number_of(id, numbers)) + numbers_of(stack, numbers)
+}
 
 // Returns whether a value has been made by the time that a segment starts. If so, and it has a
 // local of its own, that's where it is.
@@ -37,7 +43,7 @@ pub fn State.held_in(self, local: u32, context: Context) -> NodeId? {
 
 // Whether the real machine could be in a state, when the nodes have these numbers.
 pub spec fn State.describes(self, real: MachineState, numbers: [i32], context: Context) -> Bool {
-  real.stack == numbers_of(@stack, numbers) and every local: u32 {
+  real.stack == context.whole_stack(@stack, numbers) and every local: u32 {
     if @held_in(local, context) is some(id) { real.locals.get(local) == number_of(id, numbers) }
   }
 }
@@ -69,7 +75,7 @@ pub spec fn Context.is_stocked(
   real: MachineState,
   numbers: [i32],
 ) -> Bool {
-  real.stack == numbers_of(stack, numbers) and every local: u32 {
+  real.stack == @whole_stack(stack, numbers) and every local: u32 {
     if @owners.owner_of(local) is some(id) and @is_ready(id, segment) {
       real.locals.get(local) == number_of(id, numbers)
     }
