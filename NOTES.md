@@ -15,6 +15,7 @@ None.
 9. On no path does my compiled code hold more entries than my stack limit.
 10. No bytes can grow my stack past its room, and code that this package gave me never overflows.
 11. A value from a different block is refused, and never taken for another.
+12. Under a stack limit, entries that my block doesn't touch cost me only the room that they take.
 
 ## Other rules
 - A calculation that nothing needs is left out of the compiled code, even if it feeds itself round a loop. So is an `if` with no action, loop or needed result. The code is no longer than the plain version would be without them. `compile_plain` and `plain_size` still include them.

@@ -3,17 +3,15 @@
 
 pub module
 
-import ./src/arranger
 import ./src/block as blocks
 import ./src/checker
-import ./src/copies
 import ./src/depths
+import ./src/generator
 import ./src/instruction
 import ./src/listing { Listing }
 import ./src/machine as machines
 import ./src/evaluation { implements }
 import ./src/meaning { has_fixed_depths, is_greatest_depth, locals_needed, stays_within }
-import ./src/needs
 import ./src/opcodes { bytes_of_all }
 import ./src/operation
 import ./src/optimizer
@@ -125,16 +123,7 @@ pub fn compile(
     fail TooDeep { depth_needed: block.depth_needed(), stack_limit: limit }
   }
 
-  unneeded = needs.unneeded(block)
-  var best = arranger.translate(block, unneeded, machine.reach, effort, stack_limit)
-  if not unneeded.is_empty() {
-    pruned = plain.translate(block, unneeded)
-    best = listing.shorter(best, copies.within(stack_limit, pruned, block, unneeded))
-  }
-
-  whole = plain.translate(block)
-  plain_size = listing.size(whole.lines)
-  best = listing.shorter(best, copies.within(stack_limit, whole, block))
+  (best, plain_size) = generator.generate(block, machine.reach, effort, stack_limit)
   (bytes, loaded) = encode_checked(block, machine, best)
   greatest_depth = depths.greatest(loaded, block.input_count)
   if stack_limit is some(limit) and greatest_depth > limit {

@@ -1,7 +1,7 @@
 // Runs far more random trials than the gate has time for.
 //
 //   stet build slow/soak.stet -o tmp/soak
-//   tmp/soak                    runs a million of each trial, or 50,000 of the slowest
+//   tmp/soak                    runs a million of each trial, or 50,000 of the two slowest
 //   tmp/soak walk 5000000 1000  runs one trial, on 1,000 seeds from 5,000,000
 
 import ../tests/trials { Trial }

@@ -92,6 +92,8 @@ pub type Block {
   internal readonly nodes: List<Node>,
   internal readonly outputs: List<NodeId> = [],
   internal readonly segments: List<Segment>,
+  // The first node that the block's text gives another name, which adds no statement.
+  internal readonly lowest_renamed: NodeId? = none,
   // The innermost is last.
   open: List<Open> = [],
   constants: Map<i32, NodeId> = Map(),
@@ -312,6 +314,38 @@ pub fn Block.depth_needed(self) -> Int {
 pub fn Block.is_straight(self) -> Bool { @segments.size == 1 and @segments[0].exit is :finish }
 
 internal fn Block.inputs(self) -> List<NodeId> { List.filled_by(@input_count, id => id) }
+
+internal fn Block.note_renaming(edit self, value: Value) {
+  @lowest_renamed = min(value.id, @lowest_renamed else value.id)
+}
+
+// Returns the block without its first inputs and as many outputs, to compile and not to build on.
+// Nothing else may use those inputs.
+internal fn Block.without_inputs(self, count: Size) -> Block {
+  require count <= @input_count
+
+  Block {
+    input_count: @input_count - count,
+    nodes: @nodes[count..].map(node => Node { ..node, operands: lowered(node.operands, count) }),
+    outputs: lowered(@outputs[count..], count),
+    segments: @segments.map(segment => segment.lowered(count)),
+    history: @history,
+    fingerprints: @fingerprints[count..],
+  }
+}
+
+fn Segment.lowered(self, count: Size) -> Segment {
+  exit: Exit = match @exit {
+    :finish => :finish
+    :test(condition, otherwise) => :test(condition - count, otherwise)
+    :go_to(target, values) => :go_to(target, lowered(values, count))
+  }
+
+  // The first segment held the inputs, so it still starts at 0.
+  Segment { ..self, start: max(@start - count, 0), body: @body - count, end: @end - count, exit }
+}
+
+fn lowered(ids: [NodeId], count: Size) -> List<NodeId> { ids.map(id => NodeId(id - count)) }
 
 // Returns the operands that a segment's statements take from before its body.
 internal fn Block.earlier_operands(self, id: SegmentId) -> List<NodeId> {

@@ -19,8 +19,8 @@ pub data Listing {
   spans: List<Span>,
   offsets: List<i32>,
   own_locals: List<u32?>,
-  // How many inputs stay at the bottom throughout. The spans' stacks leave those out, or they'd take
-  // memory for each such input in each segment.
+  // How many inputs stay at the bottom throughout. The spans' stacks leave those out, or they'd
+  // take memory for each such input in each segment.
   floor: Size = 0,
 }
 

@@ -230,7 +230,11 @@ fn Reader.read_expression(edit self, words: [Str], actions: Map<Text, Action>) -
   require not words.is_empty()
 
   match words {
-    [word] => @read_value(word)
+    [word] => {
+      value = @read_value(word)
+      if is_name(word) { @block.note_renaming(value) }
+      value
+    }
     ["call", name, ..] => {
       action = actions.get(name) else fail :unknown_action(name)
       if not action.has_result { fail :no_result(name) }

@@ -1,5 +1,5 @@
-// Reads and compiles text that nests very deeply, or has very many carried names or outputs, for a
-// machine that reaches only its top entry.
+// Reads and compiles text that nests very deeply, or has very many names or outputs, for a machine
+// that reaches only its top entry.
 
 import stackgen { Machine, StackLimit }
 
@@ -28,12 +28,15 @@ fn main() -> u8 {
   shifts = List.filled_by(count, at => "v{at} = v{at + 1};").join("")
   wide = "inputs v{count}; {numbered("v", " = 7;")} while v{count}; {shifts} v{count} = 0; end;"
   shifted = List.filled(count - 1, i32(7)) + [i32(5)]
+  others = numbered("u", " ")
+  above = "inputs {others} x; {"if x; x = neg x; end;".repeat(count)} outputs {others} x"
   passes = leaves("nested loops", "inputs x; {loops} x = neg x; {ends} outputs x", 5, [-5])
     and leaves("chained ifs", "{chain} outputs x", 0, [-1])
     and leaves("unneeded ifs", chain, 0, [])
     and leaves("carried names", "{wide} outputs {numbered("v", " ")}", 5, shifted)
     and leaves("cramped loops", "inputs x; {loops} x = neg x; {ends} outputs x", 5, [-5], limit: 2)
     and leaves("cramped names", "{wide} outputs v0 v{count - 1}", 5, [7, 5], limit: 2)
+    and leaves("untouched inputs", above, 5, List.filled(count + 1, i32(5)), limit: count + 2)
     and leaves("many outputs", "outputs {"1 ".repeat(70_000)}", 0, List.filled(70_000, i32(1)))
   u8(not passes)
 }

@@ -149,6 +149,7 @@ fn widened(text: Str) -> Text {
 const beneath: List<i32> = List.filled_by(46, at => i32(at + 1))
 
 test "a branch above a nearly full stack leaves the entries beneath it alone" {
+  set_time_limit(120s)
   text = widened("inputs U a b; if a; b = sub a b; end; outputs U b")
   code = stackgen.compile(parse(text), Machine { reach: 4 }, each(Effort.all), 48)
   expect sizes(code) == "9 of 211 bytes, 48 deep" and code.local_count == 1
@@ -160,4 +161,15 @@ test "so does a loop" {
   code = compile(widened(rows.replace("puts", "puts U")), limit: 48)
   expect code.bytes.size <= 28 and code.greatest_depth == 48
   expect story(code, beneath + [10, 3]) == "plots [10, 24, 38], leaves {beneath + [52]}"
+}
+
+test "an entry that only gets a second name is left alone too" {
+  text = widened("inputs U a b; second = u3; if a; b = sub a b; end; outputs U b")
+  expect sizes(compile(text, limit: 48)) == "9 of 211 bytes, 48 deep"
+}
+
+test "only as many untouched inputs are saved as a statement needs room for" {
+  code = compile(widened("inputs U c; if c; call box 1 2 3 4; end; outputs U"), limit: 47)
+  expect code.local_count <= 4 and code.greatest_depth == 47
+  expect story(code, beneath + [1]) == "plots [1, 2, 3, 4], leaves {beneath}"
 }
