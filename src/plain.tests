@@ -1,4 +1,5 @@
 import ./instruction { Action, Instruction }
+import ./machine { Machine }
 import ./source
 
 // A semicolon stands for a line break.
@@ -63,4 +64,23 @@ test "the fallback leaves out an if that nothing needs, and then its condition" 
 test "it leaves out a calculation that only feeds itself, but keeps the loop and any if around it" {
   expect fallback("k = 1; if 2; while 3; k = neg k; end; end")
     == "push 2, jump_if_zero 5, push 3, jump_if_zero 2, jump -5"
+}
+
+// Assigns x first, though that value doesn't outlast the inner statement.
+fn early_x(inner: Str) -> Text {
+  "if c; {inner}; x = 1; end; y = 2; x = 3; else; x = 4; y = 5; end"
+}
+
+test "every assignment inside an if counts for the order of its carried names" {
+  text = "inputs c; {early_x(each("if c", "while 0"))}; outputs x y"
+  expect code(text).ends_with("load 1, load 2")
+
+  bytes = listing.encode(lines_for(text))
+  expect Machine { reach: 4 }.run(bytes, [1], (_, _) => 0) == [3, 2]
+  expect Machine { reach: 4 }.run(bytes, [0], (_, _) => 0) == [4, 5]
+}
+
+test "that decides which of them gets the last short local" {
+  text = "inputs c; {"t = neg c;".repeat(254)} {early_x("if c")}; outputs x"
+  expect listing.size(lines_for(text)) == 1298
 }
