@@ -5,6 +5,7 @@ import stackgen { Machine, Reach }
 import ./model { FewStatements }
 import ./nested
 import ./nested_draws
+import ./nested_locals
 
 test "the plain version does what its program says, in as many bytes as it should" (
   seed: u64,
@@ -36,4 +37,14 @@ test "so does compiled code, in no more bytes, and above entries that it leaves 
     == nested.Outcome { ..expected, stack: expected.stack.map(stack => beneath + stack) }
   expect code.bytes.size <= code.plain_size
   expect code.plain_size == stackgen.compile_plain(program.block(), machine).size
+}
+
+test "the plain version numbers every local in the order of the text" {
+  set_time_limit(120s)
+  for seed in 0..2000 {
+    var rng = random.new(seed)
+    program = nested_draws.program(edit rng, 40, 3)
+    code = stackgen.disassemble(stackgen.compile_plain(program.block(), Machine { reach: 3 }))
+    expect code.filter(next => next is :load(_) | :store(_)) == nested_locals.accesses(program)
+  }
 }
