@@ -22,7 +22,7 @@ None.
 - An action always runs, even if its result is unused, and a loop is always kept.
 - Each remaining statement runs exactly as often as written. Constants and conditions aren't folded and repeated calculations aren't merged, since that's a front end's job.
 - A constant isn't a temporary: the plain version pushes it wherever it's used, even if it has a name. A name that's carried has a local, whatever it's given.
-- The plain version numbers carried names' locals in the order of the text: a loop's at its `while`, and an `if`'s at its `end`, each in the order that the names are first assigned inside.
+- The plain version numbers carried names' locals in the order of the text: a loop's at its `while`, and an `if`'s at its `end`, each in the order that the names are first assigned inside. Every assignment inside counts, even one whose value doesn't outlast an inner `if` or `while`.
 - Operands count as reaching. A block with a three-operand statement is refused for a machine that reaches two entries, even if nothing uses the result.
 - A stack limit counts the operands of unused statements too. The greatest depth counts only the code that's left.
 - A stack limit that the code would have met anyway never makes it longer, though it may give other bytes.

@@ -143,7 +143,7 @@ bench/main.stet times it, with a reach of 4 and up to two operands in a statemen
 
 ## What's proved and what's tested
 The proofs start from a block that's already built, and take two things on trust. Both are only tested:
-- That the block is the one that you wrote. That rests on the parser, on which names it carries, and on how the builder records an `if` or a `while`.
+- That the block is the one that you wrote. That rests on the parser, on which names it carries and in what order, and on how the builder records an `if` or a `while`.
 - The arithmetic, each operation's count of operands, and which opcode from `30` to `45` it has.
 
 **Proved,** for every call that ends without a panic:
@@ -183,7 +183,7 @@ The proofs about `machine.run` use a stand-in host that may answer anything or f
 - That no jump is wider than it has to be, given the widths of the others, and that a jump that lands well is never refused.
 - That code is no longer than the plain version would be without its unused calculations, that more effort never gives longer code, and that a stack limit that's met anyway doesn't either.
 - That under a limit, untouched inputs cost only the room that they take.
-- That a block with no stack limit has the bytes that it had before there were limits.
+- That a block with no stack limit keeps its bytes as the package changes.
 - What a `Fault`, `Damaged` or `TooManyOperands` says, and the default limit on jumps.
 - How bytes that the encoder wouldn't write are read, and that damaged bytes perform no action.
 - The builder's panics, `bytes_saved`, joining blocks end to end (including that they don't overflow), and how short the code is.

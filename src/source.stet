@@ -69,6 +69,8 @@ type Reader {
   open: List<Open> = [],
   // The names that each loop may have to carry, by its line.
   reassigned: Map<Int, Set<Text>>,
+  // The lines that have assigned each name inside an `if` or a `while`, in order.
+  assignments: Map<Text, List<Int>> = Map(),
 }
 
 pub fn parse(text: Str, actions: Map<Text, Action>) -> Block fails ParseError {
@@ -135,6 +137,7 @@ fn Reader.read_line(edit self, words: [Str], line_number: Int, actions: Map<Text
     [name, "=", _, ..] => {
       value = @read_expression(words[2..], actions)
       @assign(name, value)
+      if not @open.is_empty() { @assignments.get_or_insert(name, []).push(line_number) }
     }
     ["call", name, ..] => {
       action = actions.get(name) else fail :unknown_action(name)
@@ -195,14 +198,15 @@ fn Reader.read_end(edit self) fails Mistake {
   open = @open.pop() else fail :stray_end
   assigned = @undo(open.replaced)
   match open.part {
-    :first_arm => @end_if(assigned, Map())
-    :second_arm(first) => @end_if(first, assigned)
+    :first_arm => @end_if(open.line_number, assigned, Map())
+    :second_arm(first) => @end_if(open.line_number, first, assigned)
     :loop_body(carried) => @block.end_while(carried.map(name => assigned[name]))
   }
 }
 
 // Carries each name that either arm assigned, if both leave it with a value.
-fn Reader.end_if(edit self, first: Map<Text, Value>, second: Map<Text, Value>) fails Mistake {
+fn Reader.end_if(edit self, if_line: Int, first: Map<Text, Value>, second: Map<Text, Value>)
+    fails Mistake {
   var carried = Map<Text, (Value, Value)>()
   for name in first.keys() + second.keys() {
     after_first = first.get(name) else @names.get(name) else continue
@@ -210,8 +214,15 @@ fn Reader.end_if(edit self, first: Map<Text, Value>, second: Map<Text, Value>) f
     carried[name] = (after_first, after_second)
   }
 
-  values = @block.end_if(carried.values())
-  for at, name in carried.keys() { @assign(name, values[at]) }
+  in_order = carried.entry_list().sorted_by(entry => @first_assignment_after(if_line, entry.key))
+  values = @block.end_if(in_order.map(entry => entry.value))
+  for at, entry in in_order { @assign(entry.key, values[at]) }
+}
+
+// Returns its line, even if its value didn't outlast an inner `if` or `while`.
+fn Reader.first_assignment_after(self, start: Int, name: Str) -> Int {
+  lines = @assignments[name]
+  lines[lines.partition_point(line => line < start)]
 }
 
 // Puts the names back as they were before a part, and returns what that part had assigned.
