@@ -47,8 +47,10 @@ test "a carriage return ends a line, and a comment" {
   expect stack_after("inputs x # Doubles it.\rx = add x x\routputs x\r", [4]) == [8]
 }
 
+const not_a_statement = "expected an assignment, a call, if, else, while, end, inputs or outputs"
+
 test "a mistake is reported with its line" {
-  expect complaint("\nx =") == "line 2: expected an assignment, a call, inputs or outputs"
+  expect complaint("\nx =") == "line 2: {not_a_statement}"
   expect complaint("x = 1\ninputs y") == "line 2: the inputs have to come first"
   expect complaint("outputs\nx = 1") == "line 2: nothing can follow the outputs"
   expect complaint("2x = 1") == "line 1: 2x can't be a name"
@@ -79,6 +81,11 @@ test "so is a mistake in the nesting" {
   expect complaint_about("{each("if", "while")} {each("", "1 2")}; end")
     == "line 1: expected 1 operand"
   expect complaint_about("if 1; {each("else", "end")} if; end") == "line 2: expected 0 operands"
+}
+
+test "a word from another language is answered with the lines that this one has" {
+  expect complaint_about("inputs n; while n; {each("break", "endif")}; end")
+    == "line 3: {not_a_statement}"
 }
 
 test "text that stops early is a mistake at the innermost open if or while" {
