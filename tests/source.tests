@@ -137,6 +137,13 @@ test "so is any jumble of lines that nest" (seed: u64) {
   }
 }
 
+test "a word in those jumbles can start a statement exactly if the message lists it" {
+  listed = complaint("?").replace(",", "")
+  for word in (vocabulary + nesting_lines).join(" ").words().filter(word => word != "#") {
+    expect listed.words().has(word) == (complaint("{word} x") != complaint("?"))
+  }
+}
+
 test "no word is reserved" {
   name = each("call", "inputs", "outputs", "if", "else", "while", "end", "neg", "emit", "_", "X_9")
   text = "inputs {name}\n{name} = neg {name}\nx = {name}\ncall emit {name}\noutputs x {name}"
