@@ -24,7 +24,7 @@ pub type Mistake =
 Mistake is Shown {
   fn text(self) -> Text {
     match self {
-      :not_a_statement => "expected an assignment, a call, inputs or outputs"
+      :not_a_statement => "expected an assignment, a call, if, else, while, end, inputs or outputs"
       :late_inputs => "the inputs have to come first"
       :after_outputs => "nothing can follow the outputs"
       :bad_name(word) => "{word} can't be a name"
