@@ -21,6 +21,7 @@ None.
 - A calculation that nothing needs is left out of the compiled code, even if it feeds itself round a loop. So is an `if` with no action, loop or needed result. The code is no longer than the plain version would be without them. `compile_plain` and `plain_size` still include them.
 - An action always runs, even if its result is unused, and a loop is always kept.
 - Each remaining statement runs exactly as often as written. Constants and conditions aren't folded and repeated calculations aren't merged, since that's a front end's job.
+- Compiled code may have instructions that cancel out, such as `swap, swap`.
 - A constant isn't a temporary: the plain version pushes it wherever it's used, even if it has a name. A name that's carried has a local, whatever it's given.
 - The plain version numbers carried names' locals in the order of the text: a loop's at its `while`, and an `if`'s at its `end`, each in the order that the names are first assigned inside. Every assignment inside counts, even one whose value doesn't outlast an inner `if` or `while`.
 - Operands count as reaching. A block with a three-operand statement is refused for a machine that reaches two entries, even if nothing uses the result.

@@ -1,4 +1,5 @@
 # Reviews
+Nothing from the two reviews of 2027-01-08 is still open. Both bugs are fixed, a run's stack has a limit, and untouched inputs cost only their room. The owner settled the other three questions with no change.
 
 ## 2027-01-08, at 9ce27a4
 One small bug, in the plain version's numbering. I found no wrong result, wrong depth, broken limit, panic or slow input. Below, a semicolon stands for a line break.
