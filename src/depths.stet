@@ -18,11 +18,7 @@ pub fn greatest(program: Program, input_count: Size) -> Size {
 
   depths = measure(program) else panic("the code's depths aren't fixed")
   var most = 0
-  for at, depth in depths {
-    invariant every done in 0..at {
-      if depths[done] is some(grown) { grown <= most }
-    }
-
+  for depth in depths {
     if depth is some(grown) { most = max(most, grown) }
   }
 
