@@ -66,9 +66,10 @@ pub fn Machine.run<E>(
   var memory = Memory { stack: inputs, room }, at: Size = 0, jumps_left = jump_limit
   spec var state = meaning.fresh_state(inputs)
   while program.code.get(at) is some(next) {
+    invariant state.calls == host_calls() and memory.matches(state)
+
     // No bytes can grow the stack past its room.
     invariant memory.stack.size <= meaning.room_for(program, inputs)
-    invariant state.calls == host_calls() and memory.matches(state)
     invariant every model: Host {
       if model.gave(state.calls, 0) {
         meaning.run(program, inputs, jump_limit, @reach, model)
