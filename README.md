@@ -188,7 +188,7 @@ The proofs about `machine.run` use a stand-in host that may answer anything or f
 - How bytes that the encoder wouldn't write are read, and that damaged bytes perform no action.
 - The builder's panics, `bytes_saved`, joining blocks end to end (including that they don't overflow), and how short the code is.
 
-`stet test --scripts` runs 10,000 seeds of each straight-line trial in tests/trials.stet, and 500 or 1,500 of each of the others. After a change to the generator, run a million of each and 50,000 of the two slowest, which takes a few hours:
+`stet test --scripts` runs 10,000 seeds of each straight-line trial in tests/trials.stet, and 200 to 1,500 of each of the others. After a change to the generator, run a million of each and 50,000 of the two slowest, which takes a few hours:
 
 ```sh
 stet build slow/soak.stet -o tmp/soak
