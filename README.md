@@ -45,7 +45,7 @@ action 7 with [1]
 |-|-|
 | `parse(text, actions)` | Reads a block from text, or fails with the line and the mistake. |
 | `Block.new(input_count)` | Starts a block, to build with `input`, `constant`, `compute`, `ask`, `perform` and `promise`, and the calls for branches and loops below. |
-| `compile(block, machine, effort, stack_limit)` | Returns the `bytes`, the `local_count` and `greatest_depth` that they need, the `plain_size` and `bytes_saved()`. The effort is `:quick`, `:normal` (the default) or `:thorough`. There's no stack limit by default. |
+| `compile(block, machine, effort, stack_limit)` | Returns the `bytes`, the `local_count` and `greatest_depth` that they need, the `plain_size` and `bytes_saved()`. The effort is `:quick`, `:normal` (the default) or `:thorough`, and more effort never gives longer code, with or without a stack limit. There's no stack limit by default. |
 | `compile_plain(block, machine)` | Returns the plain version's bytes. |
 | `disassemble(bytes)` | Returns the instructions. |
 | `machine.run(bytes, inputs, host, jump_limit)` | Interprets bytecode, and returns the stack that it leaves. It faults rather than jump backward more often than the limit, which is a million by default, or grow the stack past its room (see The machine). |
@@ -60,7 +60,7 @@ code = stackgen.compile(block, machine, stack_limit: 2)
 Console.print("{code.bytes.size} bytes, {code.greatest_depth} deep")  // 22 bytes, 2 deep
 ```
 
-A limit is 2 or more, and may be less than the reach. One that the code would have met anyway never makes it longer. It has no effect on `compile_plain`, `plain_size` or `machine.run`.
+A limit is 2 or more, and may be less than the reach. One that the code would have met anyway never makes it longer, though it may give other bytes. It has no effect on `compile_plain`, `plain_size` or `machine.run`.
 
 An input is *untouched* if it's named only once more, at the same position in the outputs, and all inputs beneath it are untouched too. Under a limit, those cost only the room that they take: the code is no longer than for the block without them, at the same effort and with the limit lowered by their number. That goes for as many of them as leave a limit of 2 or more, with room for each statement's operands. `greatest_depth` still counts them.
 
