@@ -4,19 +4,7 @@
 import stackgen { Machine, StackLimit }
 import ../bench/shapes { Shape }
 import ../tests/entries
-
-// Returns the final stack, and the number and operands of each action.
-fn observe(machine: Machine, bytes: [u8], input_count: Size) -> (List<i32>, List<i32>) {
-  var calls = List<i32>()
-  inputs = List.filled_by(input_count, at => i32(at * 37 + 1000))
-  stack = machine.run(bytes, inputs, (action, operands) => {
-    calls.push(action.number)
-    calls.extend(operands)
-    i32(calls.size)
-  })
-
-  (stack, calls)
-}
+import ../tests/host
 
 fn compiles_well(shape: Shape, size: Size, machine: Machine, is_cramped: Bool = false) -> Bool {
   block = shape.block(size)
@@ -24,10 +12,13 @@ fn compiles_well(shape: Shape, size: Size, machine: Machine, is_cramped: Bool = 
   code = stackgen.compile(block, machine, stack_limit: limit)
   bytes = code.bytes
   plain = stackgen.compile_plain(block, machine)
+  inputs = List.filled_by(block.input_count, at => i32(at * 37 + 1000))
+  outcome = host.outcome_of(bytes, machine, inputs)
   if bytes.size > plain.size
       or code.greatest_depth != entries.most(bytes, block.input_count)
       or (limit is some(most) and code.greatest_depth > most)
-      or observe(machine, bytes, block.input_count) != observe(machine, plain, block.input_count) {
+      or outcome.stack is none
+      or outcome != host.outcome_of(plain, machine, inputs) {
     Log.line(
       "at reach {machine.reach}, the {shape.name} block of {size} has the wrong size or behavior"
     )

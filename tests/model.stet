@@ -2,7 +2,8 @@
 // shares only the operations' arithmetic with the package.
 
 import random { Rng }
-import stackgen { Action, Block, Machine, Operation, Reach, Value }
+import stackgen { Action, Block, Operation, Reach, Value }
+import ./host { Outcome, Recorder }
 
 // The inputs are the first registers, and each statement with a result adds one.
 pub type Statement = constant(i32) | compute(Operation, List<Int>) | call(Action, List<Int>)
@@ -24,35 +25,20 @@ pub fn Program.largest_count(self) -> Int {
 
 pub type FewStatements = Int where 0 <= it <= 40
 
-// All that can be seen of a run.
-pub data Outcome { stack: List<i32>, calls: List<(Action, List<i32>)> }
-
-// Each answer is different, so that one that's used in the wrong place shows.
-pub fn answer(edit calls: List<(Action, List<i32>)>, action: Action, operands: [i32]) -> i32 {
-  calls.push((action, operands))
-  i32.wrap(calls.size * 2_654_435_761)
-}
-
 pub fn expected_outcome(program: Program, inputs: [i32]) -> Outcome {
-  var registers = copy inputs, calls = List<(Action, List<i32>)>()
+  var registers = copy inputs, recorder = Recorder {}
   for statement in program.statements {
     match statement {
       :constant(number) => registers.push(number)
       :compute(operation, from) => registers.push(operation.apply(from.map(at => registers[at])))
       :call(action, from) => {
-        reply = answer(edit calls, action, from.map(at => registers[at]))
+        reply = recorder.answer(action, from.map(at => registers[at]))
         if action.has_result { registers.push(reply) }
       }
     }
   }
 
-  Outcome { stack: program.outputs.map(at => registers[at]), calls }
-}
-
-pub fn outcome_of(bytes: [u8], machine: Machine, inputs: [i32]) -> Outcome {
-  var calls = List<(Action, List<i32>)>()
-  stack = machine.run(bytes, inputs, (action, operands) => answer(edit calls, action, operands))
-  Outcome { stack, calls }
+  Outcome { stack: program.outputs.map(at => registers[at]), calls: recorder.calls }
 }
 
 pub fn block_of(program: Program) -> Block {

@@ -1,8 +1,8 @@
 // Programs with branches and loops, and what they mean. The model works on a tree of statements and
 // their names, and shares only the operations' arithmetic with the package.
 
-import stackgen { Action, Block, Fault, Machine, Operation }
-import ./model { answer }
+import stackgen { Action, Block, Operation }
+import ./host { Outcome, Recorder }
 
 // An operand is a name or a decimal integer.
 pub type Expression = operand(Text) | compute(Operation, List<Text>) | call(Action, List<Text>)
@@ -100,13 +100,10 @@ fn Writer.add(edit self, statements: [Statement]) {
   }
 }
 
-// All that can be seen of a run. One that's stopped by its limit has no stack.
-pub data Outcome { stack: List<i32>?, calls: List<(Action, List<i32>)> }
-
 type Run {
   names: Map<Text, i32>,
   passes_left: Size,
-  calls: List<(Action, List<i32>)> = [],
+  recorder: Recorder = Recorder {},
   calculation_count: Int = 0,
 }
 
@@ -115,7 +112,7 @@ pub fn Nested.run(self, inputs: [i32], limit: Size) -> (Outcome, Int) {
   var run = Run { names: Map(), passes_left: limit }
   for at, name in @inputs { run.names[name] = inputs[at] }
   stack = if run.gets_through(@statements) { run.values(@outputs) } else { none }
-  (Outcome { stack, calls: run.calls }, run.calculation_count)
+  (Outcome { stack, calls: run.recorder.calls }, run.calculation_count)
 }
 
 fn Run.gets_through(edit self, statements: [Statement]) -> Bool {
@@ -127,10 +124,13 @@ fn Run.gets_through(edit self, statements: [Statement]) -> Bool {
         @names[name] = match expression {
           :operand(_) => operands[0]
           :compute(operation, _) => operation.apply(operands)
-          :call(action, _) => answer(edit @calls, action, operands)
+          :call(action, _) => @recorder.answer(action, operands)
         }
       }
-      :perform(action, words) => @calls.push((action, @values(words)))
+      :perform(action, words) => {
+        operands = @values(words)
+        _ = @recorder.answer(action, operands)
+      }
       :branch(condition, first, second) => {
         if not @gets_through(if @value(condition) != 0 { first } else { second }) { return false }
       }
@@ -146,20 +146,6 @@ fn Run.gets_through(edit self, statements: [Statement]) -> Bool {
 
 fn Run.value(self, word: Str) -> i32 { word.to_int().map(number => i32(number)) else @names[word] }
 fn Run.values(self, words: [Text]) -> List<i32> { words.map(word => @value(word)) }
-
-pub fn outcome_of(bytes: [u8], machine: Machine, inputs: [i32], limit: Size) -> Outcome {
-  var calls = List<(Action, List<i32>)>()
-  stack = machine.run(
-    bytes,
-    inputs,
-    (action, operands) => answer(edit calls, action, operands),
-    limit,
-  ) catch Fault.too_many_jumps(_) {
-    return Outcome { stack: none, calls }
-  }
-
-  Outcome { stack, calls }
-}
 
 // Returns the plain version's size, as README.md defines it, if it has at most 256 locals.
 pub fn Nested.plain_size(self) -> Int {

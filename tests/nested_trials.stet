@@ -2,6 +2,7 @@
 
 import random { Rng }
 import ../stackgen { Bytecode, Effort, Machine, Reach, StackLimit }
+import ./host
 import ./nested { Nested }
 import ./nested_draws
 import ./nested_work
@@ -128,7 +129,7 @@ fn check(edit rng: Rng, bytes: [u8], program: Nested, reach: Reach) {
 
   for _ in 0..4 {
     (inputs, limit) = (nested_draws.inputs(edit rng, program), rng.below(30))
-    outcome = nested.outcome_of(bytes, Machine { reach }, inputs, limit) catch e {
+    outcome = host.outcome_of(bytes, Machine { reach }, inputs, limit) catch e {
       fail Broken { reason: "{e}" }
     }
 

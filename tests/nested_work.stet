@@ -1,8 +1,8 @@
 // Works out which of a nested program's statements are needed, and counts the calculations that
 // some code carries out. An extra one changes no result, so the outcome wouldn't show it.
 
-import stackgen { Action, Instruction }
-import ./model { answer }
+import stackgen { Instruction }
+import ./host { Recorder }
 import ./nested { Nested, Statement }
 
 // Returns the program without the assignments and ifs that nothing needs.
@@ -87,7 +87,7 @@ pub fn carried_out(code: [Instruction], inputs: [i32], limit: Size) -> Int {
     size += next.size()
   }
 
-  var stack = copy inputs, locals = Map<u32, i32>(), calls = List<(Action, List<i32>)>()
+  var stack = copy inputs, locals = Map<u32, i32>(), recorder = Recorder {}
   var at = 0, jumps_back = 0, count = 0
   while by_offset.get(at) is some(next) and jumps_back <= limit {
     at += next.size()
@@ -102,7 +102,7 @@ pub fn carried_out(code: [Instruction], inputs: [i32], limit: Size) -> Int {
       :load(local) => stack.push(locals[local])
       :compute(operation) => stack.push(operation.apply(reached))
       :call(action) => {
-        reply = answer(edit calls, action, reached)
+        reply = recorder.answer(action, reached)
         if action.has_result { stack.push(reply) }
       }
       :jump(when, offset) => if when == :always or (when == :if_zero) == (reached[0] == 0) {

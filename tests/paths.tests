@@ -2,8 +2,8 @@
 
 import random
 import stackgen { Machine, Reach }
+import ./host { Outcome }
 import ./model { FewStatements }
-import ./nested
 import ./nested_draws
 import ./nested_locals
 
@@ -17,7 +17,7 @@ test "the plain version does what its program says, in as many bytes as it shoul
   (inputs, limit) = (nested_draws.inputs(edit rng, program), rng.below(30))
   machine = Machine { reach }
   bytes = stackgen.compile_plain(program.block(), machine)
-  expect nested.outcome_of(bytes, machine, inputs, limit) == program.run(inputs, limit).0
+  expect host.outcome_of(bytes, machine, inputs, limit) == program.run(inputs, limit).0
   expect bytes.size == program.plain_size() or stackgen.disassemble(bytes).has(:store(256))
 }
 
@@ -33,8 +33,8 @@ test "so does compiled code, in no more bytes, and above entries that it leaves 
   machine = Machine { reach }
   code = stackgen.compile(program.block(), machine, :quick)
   expected = program.run(inputs, limit).0
-  expect nested.outcome_of(code.bytes, machine, beneath + inputs, limit)
-    == nested.Outcome { ..expected, stack: expected.stack.map(stack => beneath + stack) }
+  expect host.outcome_of(code.bytes, machine, beneath + inputs, limit)
+    == Outcome { ..expected, stack: expected.stack.map(stack => beneath + stack) }
   expect code.bytes.size <= code.plain_size
   expect code.plain_size == stackgen.compile_plain(program.block(), machine).size
 }

@@ -2,6 +2,7 @@
 // around both, to try the emitter on bad plans too.
 
 import random
+import ./host
 import ./model
 import ../src/emitter { Emitter }
 import ../src/graph { Graph, Task }
@@ -31,6 +32,6 @@ test "every plan on a random walk gives correct code" (
     for _ in 0..5 { _ = variation.vary(edit plan, graph, edit rng) }
     _ = emitter.emit(edit plan)
     bytes = listing.encode(emitter.lines)
-    expect model.outcome_of(bytes, Machine { reach }, inputs) == expected
+    expect host.outcome_of(bytes, Machine { reach }, inputs) == expected
   }
 }

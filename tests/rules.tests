@@ -3,7 +3,8 @@
 
 import random
 import stackgen { Action, Block, Effort, Machine, Reach, TooManyOperands }
-import ./model { Outcome, Program, Statement }
+import ./host { Outcome }
+import ./model { Program, Statement }
 
 fn expect_rules_hold(seed: u64, size: Size, reach: Reach, effort: Effort) {
   var rng = random.new(seed)
@@ -12,7 +13,7 @@ fn expect_rules_hold(seed: u64, size: Size, reach: Reach, effort: Effort) {
   machine = Machine { reach }
   block = model.block_of(program)
   code = stackgen.compile(block, machine, effort)
-  expect model.outcome_of(code.bytes, machine, inputs) == model.expected_outcome(program, inputs)
+  expect host.outcome_of(code.bytes, machine, inputs) == model.expected_outcome(program, inputs)
   expect code.bytes.size <= code.plain_size
   expect code.plain_size == stackgen.compile_plain(block, machine).size
   for instruction in stackgen.disassemble(code.bytes) {
@@ -43,7 +44,7 @@ test "the plain version does what its program says" (seed: u64, size: u8, reach:
   inputs = model.random_inputs(edit rng, program)
   machine = Machine { reach }
   bytes = stackgen.compile_plain(model.block_of(program), machine)
-  expect model.outcome_of(bytes, machine, inputs) == model.expected_outcome(program, inputs)
+  expect host.outcome_of(bytes, machine, inputs) == model.expected_outcome(program, inputs)
 }
 
 test "the plain version saves every input and temporary, and does nothing more" {
@@ -100,8 +101,8 @@ test "a block leaves the entries beneath it alone, and ignores an earlier block'
   bytes = stackgen.compile_plain(model.block_of(earlier), machine)
     + stackgen.compile(model.block_of(program), machine, :quick).bytes
   expected = model.expected_outcome(program, inputs)
-  expect model.outcome_of(bytes, machine, beneath + inputs)
-    == Outcome { ..expected, stack: beneath + expected.stack }
+  expect host.outcome_of(bytes, machine, beneath + inputs)
+    == Outcome { ..expected, stack: expected.stack.map(stack => beneath + stack) }
 }
 
 test "the result says how much shorter it is" {

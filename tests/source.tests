@@ -1,7 +1,7 @@
 import random
 import stackgen { Action, Machine, ParseError, Reach }
+import ./host
 import ./model { Program }
-import ./nested
 
 const actions = Map<Text, Action>.of_pairs([
   ("emit", Action { number: 0, operand_count: 1 }),
@@ -132,8 +132,8 @@ test "so is any jumble of lines that nest" (seed: u64) {
     }
 
     bytes = stackgen.compile(block, machine, :quick).bytes
-    expect nested.outcome_of(bytes, machine, [1], 5)
-      == nested.outcome_of(stackgen.compile_plain(block, machine), machine, [1], 5)
+    expect host.outcome_of(bytes, machine, [1], 5)
+      == host.outcome_of(stackgen.compile_plain(block, machine), machine, [1], 5)
   }
 }
 

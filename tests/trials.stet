@@ -6,6 +6,7 @@ import tasks
 import ../stackgen { Block, Bytecode, Effort, Machine, Reach }
 import ./calculations
 import ./entries
+import ./host
 import ./model { Program }
 import ./nested_trials
 import ../src/checker
@@ -198,7 +199,7 @@ pub fn check_accepted(code: Listing, block: Block, reach: Reach) fails Broken {
 
 fn check(edit rng: Rng, bytes: [u8], program: Program, reach: Reach) {
   inputs = model.random_inputs(edit rng, program)
-  outcome = model.outcome_of(bytes, Machine { reach }, inputs) catch e {
+  outcome = host.outcome_of(bytes, Machine { reach }, inputs) catch e {
     fail Broken { reason: "{e}" }
   }
 
