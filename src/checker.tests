@@ -2,14 +2,7 @@ import ./instruction { Action, Instruction, When }
 import ./linker { Jump, Piece }
 import ./listing { Line }
 import ./operation { Operation }
-import ./source
-
-const emit = Action { number: 0, operand_count: 1 }
-const next_key = Action { number: 1, operand_count: 0, has_result: true }
-
-fn parse(text: Str) -> Block {
-  source.parse(text, Map.of_pairs([("emit", emit), ("next_key", next_key)]))
-}
+import ../tests/short { next_key, parse, plot }
 
 // Each push and calculation in the code is said to be the node `hint`.
 fn piece(stack: [NodeId], code: [Instruction], jump: Jump? = none, hint: NodeId = 0) -> Piece {
@@ -24,13 +17,13 @@ fn passes(text: Str, code: [Instruction], reach: Reach = 3, local_count: Size? =
 }
 
 test "code may not reach too deep, or below its inputs" {
-  text = "inputs a b c\noutputs b c a"
+  text = "inputs a b c; outputs b c a"
   expect passes(text, [:roll(2)]) and not passes(text, [:roll(2)], reach: 2)
-  expect not passes("inputs a\noutputs a", [:pick(1), :drop])
+  expect not passes("inputs a; outputs a", [:pick(1), :drop])
 }
 
 test "the stack has to be exactly the promised one" {
-  text = "inputs a b\noutputs b a"
+  text = "inputs a b; outputs b a"
   expect passes(text, [:roll(1)])
   expect not passes(text, [])
   expect not passes(text, [:pick(1)])
@@ -38,36 +31,36 @@ test "the stack has to be exactly the promised one" {
 }
 
 test "actions can't be reordered, lost, repeated or exchanged" {
-  text = "inputs a b\ncall emit a\ncall emit b"
-  expect passes(text, [:roll(1), :call(emit), :call(emit)])
-  expect not passes(text, [:call(emit), :call(emit)])
-  expect not passes(text, [:roll(1), :call(emit), :drop])
-  expect not passes(text, [:roll(1), :call(emit), :pick(0), :call(emit), :call(emit)])
-  expect not passes(text, [:roll(1), :call(emit), :call(Action { ..emit, number: 9 })])
+  text = "inputs a b; call plot a; call plot b"
+  expect passes(text, [:roll(1), :call(plot), :call(plot)])
+  expect not passes(text, [:call(plot), :call(plot)])
+  expect not passes(text, [:roll(1), :call(plot), :drop])
+  expect not passes(text, [:roll(1), :call(plot), :pick(0), :call(plot), :call(plot)])
+  expect not passes(text, [:roll(1), :call(plot), :call(Action { ..plot, number: 9 })])
 }
 
 test "two answers from the same action aren't the same value" {
-  text = "a = call next_key\nb = call next_key\noutputs b a"
+  text = "a = call next_key; b = call next_key; outputs b a"
   expect passes(text, [:call(next_key), :call(next_key), :roll(1)])
   expect not passes(text, [:call(next_key), :call(next_key)])
 }
 
 test "operands may be swapped only along with the operation" {
-  less = "inputs a b\nc = lt b a\noutputs c"
+  less = "inputs a b; c = lt b a; outputs c"
   expect passes(less, [:compute(:gt)]) and passes(less, [:roll(1), :compute(:lt)])
   expect not passes(less, [:compute(each(Operation.lt, :ge))])
-  expect not passes("inputs a b\nc = sub b a\noutputs c", [:compute(:sub)])
+  expect not passes("inputs a b; c = sub b a; outputs c", [:compute(:sub)])
 }
 
 test "a local holds only what was last stored in it" {
-  text = "inputs a b\noutputs b"
+  text = "inputs a b; outputs b"
   expect passes(text, [:store(0), :store(1), :load(0)])
   expect passes(text, [:tee(0), :drop, :drop, :load(0)])
   expect not passes(text, [:store(0), :store(0), :load(each(u32(0), 1, 99))])
 }
 
 test "code may use only the locals that it's given, and no more than one for each node" {
-  text = "inputs a b\noutputs b"
+  text = "inputs a b; outputs b"
   code: List<Instruction> = [:store(1), :drop, :load(1)]
   expect passes(text, code, local_count: 2)
   expect not passes(text, code, local_count: Size(each(0, 1, 3)))
@@ -83,9 +76,9 @@ fn passes_above(floor: Size, text: Str, code: [Instruction]) -> Bool {
 }
 
 test "inputs beneath the floor have to be the first outputs, and can't be reached" {
-  expect passes_above(1, "inputs a b c\noutputs a c b", [:roll(1)])
-  expect not passes_above(1, "inputs a b c\noutputs {each("c b", "b c b", "a a c b")}", [:roll(1)])
-  expect not passes_above(Size(each(2, 4)), "inputs a b c\noutputs a b c", [:roll(1), :roll(1)])
+  expect passes_above(1, "inputs a b c; outputs a c b", [:roll(1)])
+  expect not passes_above(1, "inputs a b c; outputs {each("c b", "b c b", "a a c b")}", [:roll(1)])
+  expect not passes_above(Size(each(2, 4)), "inputs a b c; outputs a b c", [:roll(1), :roll(1)])
 }
 
 fn pieces_pass(text: Str, pieces: [Piece], own_locals: [u32?] = []) -> Bool {
@@ -100,19 +93,19 @@ test "a test has to be of the condition, and the right way round" {
   (when, depth) = (each(When.all), each(0, 1))
   pieces = [
     piece([0, 1], [:pick(depth)], to(2, when)),
-    piece([0, 1], [:pick(1), :call(emit)]),
+    piece([0, 1], [:pick(1), :call(plot)]),
     piece([0, 1], []),
     piece([0, 1], [:drop, :drop]),
   ]
 
-  expect pieces_pass("inputs a c\nif c\ncall emit a\nend", pieces)
+  expect pieces_pass("inputs a c; if c; call plot a; end", pieces)
     == (when == :if_zero and depth == 0)
 }
 
 test "it can be left out only if the arms do the same" {
   pieces = [piece([0, 1], [:drop]), piece([0], []), piece([0], []), piece([2], [])]
-  expect pieces_pass("inputs a c\nif c\na = a\nend\noutputs a", pieces)
-  expect not pieces_pass("inputs a c\nif c\na = c\nend\noutputs a", pieces)
+  expect pieces_pass("inputs a c; if c; a = a; end; outputs a", pieces)
+  expect not pieces_pass("inputs a c; if c; a = c; end; outputs a", pieces)
 }
 
 test "a pass has to leave the values that the next one starts with" {
@@ -124,7 +117,7 @@ test "a pass has to leave the values that the next one starts with" {
     piece([2, 3], [:drop, :drop]),
   ]
 
-  expect pieces_pass("inputs a b\nwhile a\nt = a\na = b\nb = t\nend", pieces) == (depth == 1)
+  expect pieces_pass("inputs a b; while a; t = a; a = b; b = t; end", pieces) == (depth == 1)
 }
 
 test "a value's own local has to be written, and then left alone" {
@@ -136,7 +129,7 @@ test "a value's own local has to be written, and then left alone" {
     piece([], []),
   ]
 
-  expect pieces_pass("inputs a\nwhile a\ncall next_key\nend", pieces, [0])
+  expect pieces_pass("inputs a; while a; call next_key; end", pieces, [0])
     == (first == 0 and later == 1)
 }
 
@@ -149,5 +142,5 @@ test "a local that only one arm writes can't be read after the end" {
     if is_read { piece([], [:load(0), :drop]) } else { piece([], []) },
   ]
 
-  expect pieces_pass("inputs c\nif c\ncall next_key\nend", pieces, [none, 0]) == not is_read
+  expect pieces_pass("inputs c; if c; call next_key; end", pieces, [none, 0]) == not is_read
 }

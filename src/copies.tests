@@ -1,8 +1,8 @@
 import ./instruction { Instruction }
 import ./machine { Machine }
 import ./plain
-import ./source
 import ../tests/entries
+import ../tests/short
 
 // Locals 0 to 7 start with their own numbers, and a higher source is a constant.
 type Source = Int where 0 <= it < 10
@@ -29,7 +29,7 @@ test "each local gets its source's old value, with two entries at most" (
 
 fn plain_within(limit: Int) -> Text {
   text = "a = 1; b = 2; c = 3; while a; t = a; a = b; b = t; c = t; end"
-  block = source.parse(text.replace(";", "\n"), Map())
+  block = short.parse(text)
   code = within(limit, plain.translate(block), block)
   code.lines.map(line => "{line.instruction}").join(", ")
 }

@@ -1,8 +1,7 @@
-import ./source
+import ../tests/short
 
-// A semicolon stands for a line break.
 fn crossings_in(text: Str, room: Size = shared_room) -> Crossings {
-  block = source.parse(text.replace(";", "\n"), Map())
+  block = short.parse(text)
   Crossings.of(block, needs.unneeded(block), room)
 }
 

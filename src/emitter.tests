@@ -1,10 +1,10 @@
 import ./graph { Task }
 import ./order
-import ./source
+import ../tests/short
 
 test "an early fetch can be evicted to dig out another operand of the same statement" {
-  text = "inputs b a c\nx = neg c\ny = neg 1\nt = sub b a\noutputs b x y t"
-  block = source.parse(text, Map())
+  text = "inputs b a c; x = neg c; y = neg 1; t = sub b a; outputs b x y t"
+  block = short.parse(text)
   graph = Graph.of(block, Task.whole(block))
   var emitter = Emitter.new(graph, 3)
   var plan = Plan {
@@ -20,7 +20,7 @@ test "an early fetch can be evicted to dig out another operand of the same state
 
 // The nodes are a, c, b and d, of which a and b have locals of their own.
 fn code_for(task: Task) -> Text {
-  block = source.parse("inputs a c\nb = neg a\nif c\nend\nd = sub a b\noutputs d", Map())
+  block = short.parse("inputs a c; b = neg a; if c; end; d = sub a b; outputs d")
   graph = Graph.of(block, task, Set<NodeId>.of([0, 2]))
   var emitter = Emitter.new(graph, 2)
   var plan = Plan.new(graph, order.steps(graph, each(order.Strategy.all)), 9)
@@ -35,9 +35,9 @@ test "one segment saves a value in its own local, and a later one loads it" {
     == "load 0 for 0, load 0 for 2, sub for 3"
 }
 
-// A semicolon stands for a line break. The plan starts by keeping every value on the stack.
+// The plan starts by keeping every value on the stack.
 fn code_within(room: Int, text: Str) -> Text {
-  block = source.parse(text.replace(";", "\n"), Map())
+  block = short.parse(text)
   graph = Graph.of(block, Task { ..Task.whole(block), room })
   var emitter = Emitter.new(graph, 4), plan = Plan.new(graph, order.steps(graph, :left_first), 9)
   _ = emitter.emit(edit plan)

@@ -1,12 +1,7 @@
-import ./instruction { Action, Instruction }
 import ./machine { Machine }
-import ./source
+import ../tests/short
 
-// A semicolon stands for a line break.
-fn lines_for(text: Str) -> List<Line> {
-  actions = Map<Text, Action>.of_pairs([("plot", Action { number: 0, operand_count: 1 })])
-  translate(source.parse(text.replace(";", "\n"), actions)).lines
-}
+fn lines_for(text: Str) -> List<Line> { translate(short.parse(text)).lines }
 
 fn code(text: Str) -> Text { lines_for(text).map(line => "{line.instruction}").join(", ") }
 
@@ -53,7 +48,7 @@ test "each of a loop's jumps counts the other's width" {
 
 // Returns the code that `compile` would fall back on.
 fn fallback(text: Str) -> Text {
-  block = source.parse(text.replace(";", "\n"), Map())
+  block = short.parse(text)
   translate(block, needs.unneeded(block)).lines.map(line => "{line.instruction}").join(", ")
 }
 

@@ -2,6 +2,7 @@
 // that reaches only its top entry.
 
 import stackgen { Machine, StackLimit }
+import ../tests/short
 
 const count = 20_000
 
@@ -9,10 +10,9 @@ fn numbered(before: Str, after: Str) -> Text {
   List.filled_by(count, at => "{before}{at}{after}").join("")
 }
 
-// A semicolon stands for a line break.
 fn leaves(title: Str, text: Str, input: i32, expected: [i32], limit: StackLimit? = none) -> Bool {
   machine = Machine { reach: 1 }
-  block = stackgen.parse(text.replace(";", "\n"))
+  block = short.parse(text)
   inputs = List.filled(block.input_count, input)
   code = stackgen.compile(block, machine, :quick, limit)
   is_right = machine.run(code.bytes, inputs, (_, _) => 0) == expected

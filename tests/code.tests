@@ -1,18 +1,7 @@
 // The exact code for small blocks, each of which shows one of the generator's choices.
 
-import stackgen { Action, Effort, Machine, Reach }
-
-const actions = Map<Text, Action>.of_pairs([
-  ("emit", Action { number: 0, operand_count: 1 }),
-  ("read", Action { number: 1, operand_count: 0, has_result: true }),
-])
-
-// A semicolon stands for a line break.
-fn code(text: Str, reach: Reach = 4, effort: Effort = :normal) -> Text {
-  block = stackgen.parse(text.replace(";", "\n"), actions)
-  bytes = stackgen.compile(block, Machine { reach }, effort).bytes
-  stackgen.disassemble(bytes).map(instruction => "{instruction}").join(", ")
-}
+import stackgen { Effort }
+import ./short { code }
 
 test "values that are already in place cost nothing" {
   expect code("") == ""
@@ -22,17 +11,17 @@ test "values that are already in place cost nothing" {
 
 test "a value is copied until its last use, which moves it" {
   expect code("inputs a; t = mul a a; outputs t") == "dup, mul"
-  expect code("inputs a b; call emit a; call emit a; outputs b") == "pick 1, call 0, swap, call 0"
+  expect code("inputs a b; call plot a; call plot a; outputs b") == "pick 1, call 0, swap, call 0"
   expect code("inputs a c b; t = select a b c; outputs t") == "swap, select"
 }
 
 test "unused values are dropped, but an action always runs" {
   expect code("inputs a b; t = add a b; outputs b") == "swap, drop"
-  expect code("t = call read") == "call 1, drop"
+  expect code("t = call next_key") == "call 1, drop"
 }
 
 test "a local is used only when the stack is too deep" {
-  text = "inputs a b c; call emit a; call emit c; call emit b"
+  text = "inputs a b c; call plot a; call plot c; call plot b"
   expect code(text, reach: 3) == "roll 2, call 0, call 0, call 0"
   expect code(text, reach: 1) == "store 1, store 0, call 0, load 1, call 0, load 0, call 0"
 }
@@ -49,13 +38,14 @@ test "swapping copies the deeper operand while it's still in reach" {
 }
 
 test "independent calculations are put in the order that they're needed" {
-  expect code("inputs a b; x = neg a; y = abs b; call emit y; call emit x")
+  expect code("inputs a b; x = neg a; y = abs b; call plot y; call plot x")
     == "abs, call 0, neg, call 0"
   expect code("inputs a b; x = neg a; y = abs b; t = lt x y; outputs t") == "abs, swap, neg, gt"
 }
 
 test "actions stay in order, even where that costs a shuffle" {
-  expect code("a = call read; b = call read; t = sub b a; outputs t") == "call 1, call 1, swap, sub"
+  expect code("a = call next_key; b = call next_key; t = sub b a; outputs t")
+    == "call 1, call 1, swap, sub"
 }
 
 test "an operand is pushed early if it belongs beneath a calculation" {
@@ -69,7 +59,7 @@ test "an operand isn't pushed early if it would be in the way" {
 
 test "a long constant is copied if it stays in reach" {
   effort = each(Effort.all)
-  expect code("call emit 1000; call emit 1000", 4, effort) == "push 1000, dup, call 0, call 0"
+  expect code("call plot 1000; call plot 1000", 4, effort) == "push 1000, dup, call 0, call 0"
 }
 
 test "otherwise it goes in a local, but only if that's shorter than pushing it again" {
@@ -78,7 +68,7 @@ test "otherwise it goes in a local, but only if that's shorter than pushing it a
 }
 
 test "an unused input can wait until it comes to the top" {
-  expect code("inputs a b; call emit b") == "call 0, drop"
+  expect code("inputs a b; call plot b") == "call 0, drop"
 }
 
 test "a value is moved up to keep it in reach, where that's shorter than saving it" {

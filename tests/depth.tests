@@ -1,30 +1,7 @@
 // The greatest depth of small blocks, and limits on it.
 
-import stackgen {
-  Action, Block, Bytecode, Effort, Machine, Reach, StackLimit, TooDeep, TooManyOperands,
-}
-
-const plot = Action { number: 0, operand_count: 1 }
-const box = Action { number: 1, operand_count: 4 }
-
-// A semicolon stands for a line break.
-fn parse(text: Str) -> Block {
-  stackgen.parse(text.replace(";", "\n"), Map.of_pairs([("plot", plot), ("box", box)]))
-}
-
-fn compile(text: Str, reach: Reach = 4, limit: StackLimit? = none) -> Bytecode {
-  stackgen.compile(parse(text), Machine { reach }, stack_limit: limit)
-}
-
-fn story(code: Bytecode, inputs: [i32], reach: Reach = 4) -> Text {
-  var plotted = List<i32>()
-  stack = Machine { reach }.run(code.bytes, inputs, (_, operands) => {
-    plotted.extend(operands)
-    0
-  }, jump_limit: 100)
-
-  "plots {plotted}, leaves {stack}"
-}
+import stackgen { Bytecode, Effort, TooDeep, TooManyOperands }
+import ./short { compile, story }
 
 fn sizes(code: Bytecode) -> Text {
   "{code.bytes.size} of {code.plain_size} bytes, {code.greatest_depth} deep"
@@ -36,14 +13,15 @@ const circle = "inputs x y; xx = mul x x; yy = mul y y; total = add xx yy; "
 test "a copy counts toward the depth" {
   code = compile(circle, reach: 2)
   expect sizes(code) == "12 of 38 bytes, 3 deep"
-  expect story(code, [3, 4], reach: 2) == "plots [1], leaves [25]"
+  expect story(code.bytes, [3, 4], reach: 2) == "plots [1], leaves [25]"
 }
 
 test "with no room for a copy, a value goes in a local" {
-  (roomy, cramped) = (compile(circle, reach: 2, limit: 3), compile(circle, reach: 2, limit: 2))
+  (roomy, cramped) =
+    (compile(circle, reach: 2, stack_limit: 3), compile(circle, reach: 2, stack_limit: 2))
   expect sizes(roomy) == "12 of 38 bytes, 3 deep"
   expect sizes(cramped) == "22 of 38 bytes, 2 deep"
-  expect story(each(roomy, cramped), [3, 4], reach: 2) == "plots [1], leaves [25]"
+  expect story(each(roomy, cramped).bytes, [3, 4], reach: 2) == "plots [1], leaves [25]"
 }
 
 fn subtractions() -> Text {
@@ -53,21 +31,23 @@ fn subtractions() -> Text {
 test "90 subtractions go 91 deep" {
   code = compile(subtractions())
   expect sizes(code) == "184 of 544 bytes, 91 deep"
-  expect story(code, [7]) == "plots [], leaves [52]"
+  expect story(code.bytes, [7]) == "plots [], leaves [52]"
 }
 
 test "they keep to a lower limit for at most a swap each" {
   (limit, most_bytes) = each((91, 184), (48, 270), (2, 270))
-  code = compile(subtractions(), limit: limit)
+  code = compile(subtractions(), stack_limit: limit)
   expect code.greatest_depth <= limit and code.bytes.size <= most_bytes and code.plain_size == 544
-  expect story(code, [7]) == "plots [], leaves [52]"
+  expect story(code.bytes, [7]) == "plots [], leaves [52]"
 }
 
 test "a block with no code is as deep as its inputs" {
   is_limited = each(true, false)
-  expect sizes(compile("", limit: if is_limited { 2 } else { none })) == "0 of 0 bytes, 0 deep"
-  expect sizes(compile("inputs a b c; outputs a b c", limit: if is_limited { 3 } else { none }))
-    == "0 of 12 bytes, 3 deep"
+  expect sizes(compile("", stack_limit: if is_limited { 2 } else { none }))
+    == "0 of 0 bytes, 0 deep"
+  expect sizes(
+    compile("inputs a b c; outputs a b c", stack_limit: if is_limited { 3 } else { none })
+  ) == "0 of 12 bytes, 3 deep"
 }
 
 test "the start counts, and so does the end" {
@@ -76,7 +56,7 @@ test "the start counts, and so does the end" {
 
 test "a path that no input takes counts too" {
   code = compile("if 0; call box 1 2 3 4; end")
-  expect code.greatest_depth == 4 and story(code, []) == "plots [], leaves []"
+  expect code.greatest_depth == 4 and story(code.bytes, []) == "plots [], leaves []"
   expect compile("while 1; end; outputs 1 2 3").greatest_depth == 3
 }
 
@@ -86,59 +66,63 @@ const rows =
 test "a loop is as deep as one pass" {
   code = compile(rows)
   expect sizes(code) == "15 of 44 bytes, 3 deep"
-  expect story(code, [10, 3]) == "plots [10, 24, 38], leaves [52]"
+  expect story(code.bytes, [10, 3]) == "plots [10, 24, 38], leaves [52]"
 }
 
 test "a loop's test needs room for its condition" {
-  code = compile(rows, limit: 2)
+  code = compile(rows, stack_limit: 2)
   expect sizes(code) == "28 of 44 bytes, 2 deep"
-  expect story(code, [10, 3]) == "plots [10, 24, 38], leaves [52]"
+  expect story(code.bytes, [10, 3]) == "plots [10, 24, 38], leaves [52]"
 }
 
 test "a loop can rotate more names than the limit, in no more than the plain size" {
   text = "inputs n; a = 1; b = 2; c = 3; while n; t = a; a = b; b = c; c = t; n = sub n 1; end; "
     + "call plot a; call plot b; call plot c"
   limit = each(2, 3, 4)
-  code = compile(text, limit: limit)
+  code = compile(text, stack_limit: limit)
   expect code.greatest_depth <= limit and code.bytes.size <= code.plain_size
-  expect story(code, [4]) == "plots [2, 3, 1], leaves []"
+  expect story(code.bytes, [4]) == "plots [2, 3, 1], leaves []"
 }
 
 test "too many inputs or outputs are refused, with the larger count" {
-  expect compile("inputs a b c; outputs a b c", limit: 2) fails TooDeep {
+  expect compile("inputs a b c; outputs a b c", stack_limit: 2) fails TooDeep {
     depth_needed: 3,
     stack_limit: 2,
   }
 
-  expect compile("inputs a b c d; outputs a b c", limit: 2) fails TooDeep {
+  expect compile("inputs a b c d; outputs a b c", stack_limit: 2) fails TooDeep {
     depth_needed: 4,
     stack_limit: 2,
   }
 
   text = "inputs a b c; outputs 1 2 3 4 5"
-  expect compile(text, limit: 5).greatest_depth == 5
-  expect compile(text, limit: 4) fails TooDeep { depth_needed: 5, stack_limit: 4 }
-  expect compile(text, limit: 2) fails TooDeep { depth_needed: 5, stack_limit: 2 }
+  expect compile(text, stack_limit: 5).greatest_depth == 5
+  expect compile(text, stack_limit: 4) fails TooDeep { depth_needed: 5, stack_limit: 4 }
+  expect compile(text, stack_limit: 2) fails TooDeep { depth_needed: 5, stack_limit: 2 }
 }
 
 test "so are too many operands, even if unused, and the reach's refusal comes first" {
   text = "x = select 1 2 3"
-  expect compile(text, limit: 2) fails TooDeep { depth_needed: 3, stack_limit: 2 }
-  expect compile(text, reach: 2, limit: 2) fails TooManyOperands { operand_count: 3, reach: 2 }
-  expect sizes(compile(text, limit: 3)) == "0 of 6 bytes, 0 deep"
+  expect compile(text, stack_limit: 2) fails TooDeep { depth_needed: 3, stack_limit: 2 }
+  expect compile(text, reach: 2, stack_limit: 2) fails TooManyOperands {
+    operand_count: 3,
+    reach: 2,
+  }
+
+  expect sizes(compile(text, stack_limit: 3)) == "0 of 6 bytes, 0 deep"
 }
 
 expect "{TooDeep { depth_needed: 5, stack_limit: 4 }}"
   == "the block needs 5 stack entries, but the limit is 4"
 
 test "a limit can be as high as any integer" {
-  expect compile(rows, limit: Int.max_value()) == compile(rows)
+  expect compile(rows, stack_limit: Int.max_value()) == compile(rows)
 }
 
 test "a limit that's met anyway doesn't lead the search astray" {
   text = "inputs a b c; t = neg b; outputs c b t"
   expect sizes(compile(text, reach: 2)) == "9 of 17 bytes, 3 deep"
-  expect compile(text, reach: 2, limit: 3) == compile(text, reach: 2)
+  expect compile(text, reach: 2, stack_limit: 3) == compile(text, reach: 2)
 }
 
 // Puts 46 names in place of each U.
@@ -151,25 +135,25 @@ const beneath: List<i32> = List.filled_by(46, at => i32(at + 1))
 test "a branch above a nearly full stack leaves the entries beneath it alone" {
   set_time_limit(120s)
   text = widened("inputs U a b; if a; b = sub a b; end; outputs U b")
-  code = stackgen.compile(parse(text), Machine { reach: 4 }, each(Effort.all), 48)
+  code = compile(text, effort: each(Effort.all), stack_limit: 48)
   expect sizes(code) == "9 of 211 bytes, 48 deep" and code.local_count == 1
-  expect story(code, beneath + [7, 3]) == "plots [], leaves {beneath + [4]}"
+  expect story(code.bytes, beneath + [7, 3]) == "plots [], leaves {beneath + [4]}"
   expect sizes(compile(text)) == "8 of 211 bytes, 49 deep"
 }
 
 test "so does a loop" {
-  code = compile(widened(rows.replace("puts", "puts U")), limit: 48)
+  code = compile(widened(rows.replace("puts", "puts U")), stack_limit: 48)
   expect code.bytes.size <= 28 and code.greatest_depth == 48
-  expect story(code, beneath + [10, 3]) == "plots [10, 24, 38], leaves {beneath + [52]}"
+  expect story(code.bytes, beneath + [10, 3]) == "plots [10, 24, 38], leaves {beneath + [52]}"
 }
 
 test "an entry that only gets a second name is left alone too" {
   text = widened("inputs U a b; second = u3; if a; b = sub a b; end; outputs U b")
-  expect sizes(compile(text, limit: 48)) == "9 of 211 bytes, 48 deep"
+  expect sizes(compile(text, stack_limit: 48)) == "9 of 211 bytes, 48 deep"
 }
 
 test "only as many untouched inputs are saved as a statement needs room for" {
-  code = compile(widened("inputs U c; if c; call box 1 2 3 4; end; outputs U"), limit: 47)
+  code = compile(widened("inputs U c; if c; call box 1 2 3 4; end; outputs U"), stack_limit: 47)
   expect code.local_count <= 4 and code.greatest_depth == 47
-  expect story(code, beneath + [1]) == "plots [1, 2, 3, 4], leaves {beneath}"
+  expect story(code.bytes, beneath + [1]) == "plots [1, 2, 3, 4], leaves {beneath}"
 }

@@ -1,33 +1,9 @@
 // Small blocks with branches and loops.
 
 import sim
-import stackgen { Action, Block, Effort, Fault, Machine, Reach }
+import stackgen { Block, Fault, Machine }
 import tasks
-
-const plot = Action { number: 0, operand_count: 1 }
-
-// A semicolon stands for a line break.
-fn parse(text: Str) -> Block {
-  stackgen.parse(text.replace(";", "\n"), Map.of_pairs([("plot", plot)]))
-}
-
-fn compile(text: Str, reach: Reach = 4) -> stackgen.Bytecode {
-  stackgen.compile(parse(text), Machine { reach })
-}
-
-fn code(text: Str, reach: Reach = 4) -> Text {
-  stackgen.disassemble(compile(text, reach).bytes).map(next => "{next}").join(", ")
-}
-
-fn story(bytes: [u8], inputs: [i32], reach: Reach = 4, limit: Size = 100) -> Text {
-  var plotted = List<i32>()
-  stack = Machine { reach }.run(bytes, inputs, (_, operands) => {
-    plotted.extend(operands)
-    0
-  }, limit)
-
-  "plots {plotted}, leaves {stack}"
-}
+import ./short { code, compile, parse, plot, story }
 
 test "a stem is snapped only at small sizes" {
   text = "inputs x ppem; small = lt ppem 12; if small; t = add x 32; x = bit_and t -64; "
@@ -46,8 +22,8 @@ const row = "call plot y; y = add y 14; rows = sub rows 1"
 
 test "a line is drawn for each row" {
   rows = compile("inputs y rows; while rows; {row}; end; outputs y")
-  expect story(rows.bytes, [10, 3], limit: 3) == "plots [10, 24, 38], leaves [52]"
-  expect story(rows.bytes, [10, 0], limit: 0) == "plots [], leaves [10]"
+  expect story(rows.bytes, [10, 3], jump_limit: 3) == "plots [10, 24, 38], leaves [52]"
+  expect story(rows.bytes, [10, 0], jump_limit: 0) == "plots [], leaves [10]"
   expect Machine { reach: 4 }.run(rows.bytes, [10, -1], (_, _) => 0) fails Fault.too_many_jumps(_)
   expect rows.plain_size == 44 and rows.bytes.size == 15 and rows.local_count == 0
 }

@@ -2,6 +2,7 @@ import random
 import stackgen { Action, Machine, ParseError, Reach }
 import ./host
 import ./model { Program }
+import ./short
 
 const actions = Map<Text, Action>.of_pairs([
   ("emit", Action { number: 0, operand_count: 1 }),
@@ -65,8 +66,7 @@ test "a mistake is reported with its line" {
   expect complaint("call emit") == "line 1: expected 1 operand"
 }
 
-// A semicolon stands for a line break.
-fn complaint_about(lines: Str) -> Text { complaint(lines.replace(";", "\n")) }
+fn complaint_about(text: Str) -> Text { complaint(short.with_line_breaks(text)) }
 
 test "so is a mistake in the nesting" {
   stray_else = "an else has to follow the first arm of an if"
