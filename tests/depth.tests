@@ -157,3 +157,18 @@ test "only as many untouched inputs are saved as a statement needs room for" {
   expect code.local_count <= 4 and code.greatest_depth == 47
   expect story(code.bytes, beneath + [1]) == "plots [1, 2, 3, 4], leaves {beneath}"
 }
+
+test "an untouched input isn't left out if the rest would have a limit below 2" {
+  text = "inputs u v a; t = sub 1 a; outputs u v t"
+  cramped = compile(text, stack_limit: 3)
+  roomy = if each(true, false) { compile(text, stack_limit: 4) } else { compile(text) }
+  expect cramped.bytes.size == 9 and cramped.local_count == 1 and cramped.greatest_depth == 3
+  expect roomy.bytes.size == 3 and roomy.local_count == 0 and roomy.greatest_depth == 4
+  expect story(each(cramped, roomy).bytes, [8, 9, 5]) == "plots [], leaves [8, 9, -4]"
+}
+
+test "an input that's promised twice isn't untouched" {
+  code = compile("inputs u a b; t = sub a b; t = mul t a; outputs u t u", stack_limit: 3)
+  expect sizes(code) == "10 of 26 bytes, 3 deep"
+  expect story(code.bytes, [9, 7, 3]) == "plots [], leaves [9, 28, 9]"
+}

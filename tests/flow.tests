@@ -3,6 +3,7 @@
 import sim
 import stackgen { Block, Fault, Machine }
 import tasks
+import ./host
 import ./short { code, compile, parse, plot, story }
 
 test "a stem is snapped only at small sizes" {
@@ -87,6 +88,24 @@ test "a copy of a block accepts what that block had carried" {
   expect story(stackgen.compile(twin, Machine { reach: 4 }).bytes, [3, 5]) == "plots [], leaves [3]"
 }
 
+test "neither a promise nor an empty else makes two blocks differ" {
+  var first = Block.new(2), second = Block.new(2)
+  (a, b) = (first.input(0), first.input(1))
+  first.begin_if(a)
+  chosen = first.end_if([(a, b)])
+
+  second.promise([b])
+  second.begin_if(a)
+  second.begin_else()
+  second.end_if([(a, b)])
+  second.promise(chosen)
+
+  choice = stackgen.compile(second, Machine { reach: 4 })
+  expect choice.plain_size == 20
+  expect story(choice.bytes, [3, 5]) == "plots [], leaves [3]"
+  expect story(choice.bytes, [0, 5]) == "plots [], leaves [5]"
+}
+
 test "compiling a block that has something open is a panic" {
   var block = Block.new(1)
   block.begin_if(block.input(0))
@@ -148,4 +167,31 @@ test "blocks that jump to their own start and end can be joined" {
   bytes = compile("inputs n; while n; call plot n; n = sub n 1; end; outputs n").bytes
   expect story(bytes + compile("outputs 1").bytes + bytes, [9, 2])
     == "plots [2, 1, 1], leaves [9, 0, 0]"
+}
+
+test "joined blocks share one limit on jumps" {
+  once = compile("n = 2; while n; call plot n; n = sub n 1; end").bytes
+  (twice, machine) = (once + once, Machine { reach: 4 })
+  expect once.size == 12
+  expect story(twice, [], jump_limit: 4) == "plots [2, 1, 2, 1], leaves []"
+  expect story(twice, [], jump_limit: 3) fails Fault.too_many_jumps(16)
+  expect "{Fault.too_many_jumps(16)}" == "instruction 16 would exceed the limit on jumps backward"
+  expect host.outcome_of(twice, machine, [], 3).calls
+    == host.outcome_of(twice, machine, [], 4).calls
+}
+
+test "a loop numbers its carried names by their first assignments, even in an inner if" {
+  text = "inputs n; a = 1; b = 2; while n; if n; b = 3; end; a = 4; n = 0; end; outputs a b"
+  plain = stackgen.compile_plain(parse(text), Machine { reach: 4 })
+  expect plain.size == 45 and stackgen.disassemble(plain).last_items(2) == [:load(2), :load(1)]
+
+  bytes = each(plain, compile(text).bytes)
+  expect story(bytes, [1]) == "plots [], leaves [4, 3]"
+  expect story(bytes, [0]) == "plots [], leaves [1, 2]"
+}
+
+test "a loop doesn't carry a name that was assigned earlier but has no value" {
+  (earlier, plain_size) = each(("if c; x = 1; end", 22), ("x = 1", 24))
+  plots = compile("inputs c; {earlier}; while c; x = 2; call plot x; c = 0; end")
+  expect plots.plain_size == plain_size and story(plots.bytes, [7]) == "plots [2], leaves []"
 }

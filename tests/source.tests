@@ -44,6 +44,14 @@ test "a name can be assigned again, and a copy keeps the earlier value" {
 expect stack_after("").is_empty() and stack_after("inputs x\r\ncall size\r\n", [1]).is_empty()
 expect stack_after("inputs min\ninputs = min min 3\noutputs inputs", [5]) == [3]
 
+test "an integer may have a sign or leading zeros, but is only ever decimal digits" {
+  bytes = short.compile("outputs +5 007 -0").bytes
+  expect bytes.size == 3 and short.story(bytes, []) == "plots [], leaves [5, 7, 0]"
+
+  word = each("0x10", "1_000")
+  expect complaint("outputs {word}") == "line 1: {word} isn't a name or a 32-bit integer"
+}
+
 test "a carriage return ends a line, and a comment" {
   expect stack_after("inputs x # Doubles it.\rx = add x x\routputs x\r", [4]) == [8]
 }
