@@ -6,7 +6,7 @@ import ./host
 import ./nested { Nested }
 import ./nested_draws
 import ./nested_work
-import ./trials { Broken }
+import ./trial_checks { Broken, check_accepted, check_depth, check_within }
 import ../src/arranger
 import ../src/copies
 import ../src/crossings { Crossings }
@@ -74,8 +74,8 @@ fn compile_checked(
   }
 
   check(edit rng, code.bytes, program, reach)
-  trials.check_depth(code, program.inputs.size)
-  trials.check_within(code.bytes, program.inputs.size, limit)
+  check_depth(code, program.inputs.size)
+  check_within(code.bytes, program.inputs.size, limit)
   bound = stackgen.compile_plain(nested_work.pruned(program).block(), Machine { reach }) catch e {
     fail Broken { reason: "{e}" }
   }
@@ -115,8 +115,8 @@ fn try_placements(edit rng: Rng, program: Nested, reach: Reach, limit: Int?) {
 
   for code in listings {
     check(edit rng, listing.encode(code.lines), program, reach)
-    trials.check_accepted(code, block, reach)
-    trials.check_within(listing.encode(code.lines), program.inputs.size, limit)
+    check_accepted(code, block, reach)
+    check_within(listing.encode(code.lines), program.inputs.size, limit)
   }
 }
 

@@ -1,0 +1,30 @@
+// The checks that the straight-line trials and the nested ones share.
+
+import ../stackgen { Block, Bytecode, Reach }
+import ./entries
+import ../src/checker
+import ../src/listing { Listing }
+import ../src/program as programs
+
+// Why a trial fails.
+pub data Broken { reason: Text }
+
+pub fn check_depth(code: Bytecode, input_count: Size) fails Broken {
+  if code.greatest_depth != entries.most(code.bytes, input_count) {
+    fail Broken { reason: "the greatest depth is misreported" }
+  }
+}
+
+pub fn check_within(bytes: [u8], input_count: Size, limit: Int?) fails Broken {
+  if limit is some(most) and entries.most(bytes, input_count) > most {
+    fail Broken { reason: "the stack gets deeper than its limit" }
+  }
+}
+
+// `compile` panics if the checker refuses its code, even if that code is right.
+pub fn check_accepted(code: Listing, block: Block, reach: Reach) fails Broken {
+  loaded = programs.load(listing.encode(code.lines)) catch e { fail Broken { reason: "{e}" } }
+  if not checker.accepts(block, reach, listing.local_count(code.lines), loaded, code) {
+    fail Broken { reason: "the checker refuses code that ran correctly" }
+  }
+}
