@@ -152,6 +152,13 @@ test "an entry that only gets a second name is left alone too" {
   expect sizes(compile(text, stack_limit: 48)) == "9 of 211 bytes, 48 deep"
 }
 
+test "but the code is still no longer than with that entry kept, and just those beneath left out" {
+  text = "inputs U u c f d; f = sub c 1000; second = u; g = neg 0; outputs U u 5 g c f"
+  above = compile(widened(text), reach: 3, effort: :quick, stack_limit: 51)
+  alone = compile(text.replace("U", ""), reach: 3, effort: :quick, stack_limit: 5)
+  expect above.bytes.size <= alone.bytes.size
+}
+
 test "only as many untouched inputs are saved as a statement needs room for" {
   code = compile(widened("inputs U c; if c; call box 1 2 3 4; end; outputs U"), stack_limit: 47)
   expect code.local_count <= 4 and code.greatest_depth == 47
