@@ -1,7 +1,7 @@
 // Runs far more random trials than the gate has time for.
 //
 //   stet build slow/soak.stet -o tmp/soak
-//   tmp/soak                    runs a million of each trial, or 50,000 of the two slowest
+//   tmp/soak                    runs each trial, on as many seeds as tests/trials.stet gives it
 //   tmp/soak walk 5000000 1000  runs one trial, on 1,000 seeds from 5,000,000
 
 import ../tests/trials { Trial }
@@ -9,11 +9,7 @@ import ../tests/trials { Trial }
 fn main() -> u8 {
   arguments = Env.args()
   if arguments.is_empty() {
-    return u8(
-      not Trial.all.all(
-        trial => trial.passes(0, if trial is :limited | :untouched { 50_000 } else { 1_000_000 })
-      )
-    )
+    return u8(not Trial.all.all(trial => trial.passes(0, trial.soak_seeds)))
   }
 
   if arguments is [name, first, count]

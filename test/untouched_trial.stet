@@ -1,5 +1,5 @@
 // Runs the first seeds of the trial of programs above untouched inputs.
 
-import ../tests/trials { Trial }
+import ../tests/trials { Script }
 
-fn main() -> u8 { u8(not Trial.untouched.passes(0, 200)) }
+fn main() -> u8 { u8(not Script.untouched.passes()) }

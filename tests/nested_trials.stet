@@ -15,12 +15,14 @@ import ../src/needs
 import ../src/placement { Placement }
 import ../src/plain
 
+// Compiles a program.
 pub fn compile(edit rng: Rng, size: Size, reach: Reach) fails Broken {
   program = nested_draws.program(edit rng, size, reach)
   effort = if rng.chance(0.7) { Effort.quick } else { :normal }
   _ = compile_checked(edit rng, program, reach, effort, none)
 }
 
+// Compiles a program with a stack limit, and without it.
 pub fn compile_limited(edit rng: Rng, size: Size, reach: Reach) fails Broken {
   (program, limit) = nested_draws.cramped(edit rng, size, reach)
   var sizes = List<Int>()
@@ -87,11 +89,13 @@ fn compile_checked(
   code
 }
 
+// Writes a program's code with its values in any places.
 pub fn draw_placements(edit rng: Rng, size: Size, reach: Reach) fails Broken {
   program = nested_draws.program(edit rng, size, reach)
   try_placements(edit rng, program, reach, none)
 }
 
+// Does that within a stack limit.
 pub fn draw_cramped_placements(edit rng: Rng, size: Size, reach: Reach) fails Broken {
   (program, limit) = nested_draws.cramped(edit rng, size, reach)
   try_placements(edit rng, program, reach, limit)

@@ -24,6 +24,7 @@ fn draw_program(edit rng: Rng, size: Size, reach: Reach) -> Program {
   }
 }
 
+// Compiles a program.
 pub fn compile(edit rng: Rng, size: Size, reach: Reach) fails Broken {
   program = draw_program(edit rng, size, reach)
   effort = if rng.chance(0.5) { Effort.quick } else { :normal }
@@ -35,6 +36,7 @@ pub fn compile(edit rng: Rng, size: Size, reach: Reach) fails Broken {
   check_depth(code, program.input_count)
 }
 
+// Emits each plan on a random walk, including those that the optimizer wouldn't keep.
 pub fn walk(edit rng: Rng, size: Size, reach: Reach) fails Broken {
   program = draw_program(edit rng, size, reach)
   block = model.block_of(program)
@@ -47,11 +49,13 @@ pub fn walk(edit rng: Rng, size: Size, reach: Reach) fails Broken {
   }
 }
 
+// Emits plans that are drawn whole, however far they are from any first guess.
 pub fn draw_plans(edit rng: Rng, size: Size, reach: Reach) fails Broken {
   program = draw_program(edit rng, size, reach)
   try_plans(edit rng, program, reach, none)
 }
 
+// Emits such plans on a stack that the program only just fits.
 pub fn draw_cramped_plans(edit rng: Rng, size: Size, reach: Reach) fails Broken {
   program = draw_program(edit rng, size, reach)
   room = max(program.largest_count() + rng.below(3), 1)
@@ -70,6 +74,7 @@ fn try_plans(edit rng: Rng, program: Program, reach: Reach, room: Int?) {
   }
 }
 
+// Writes the code that `compile` would fall back on, whether or not it would need to.
 pub fn fall_back(edit rng: Rng, size: Size, reach: Reach) fails Broken {
   program = draw_program(edit rng, size, reach)
   block = model.block_of(program)

@@ -7,20 +7,26 @@ import ./nested_trials
 import ./straight_trials
 import ./trial_checks { Broken }
 
-pub type Trial =
-  | program  // Compiles a program.
-  | walk  // Emits each plan on a random walk, including those that the optimizer wouldn't keep.
-  | plan  // Emits plans that are drawn whole, however far they are from any first guess.
-  | cramped  // Emits such plans with little room on the stack.
-  | fallback  // Writes the code that `compile` would fall back on, whether or not it would need to.
-  | nested  // Compiles a program with branches and loops.
-  | placement  // Writes the code for such a program with its values in any places.
-  | cramped_placement  // Does that within a stack limit.
-  | limited  // Compiles a program with a stack limit.
-  | untouched  // Does that above inputs that it leaves alone.
+// The scripts in test/ run side by side, so the trials are shared out to keep each under a minute.
+pub type Script = straight | nested | untouched
 
-pub fn Trial.has_limit(self) -> Bool {
-  self is :cramped | :cramped_placement | :limited | :untouched
+// Each trial has the script that runs it, and counts of seeds for that and for slow/soak.stet.
+pub table Trial     | script: Script | script_seeds: Size | soak_seeds: Size {
+  program           | :straight      | 10_000             | 1_000_000
+  walk              | :straight      | 10_000             | 1_000_000
+  plan              | :straight      | 10_000             | 1_000_000
+  cramped           | :straight      | 10_000             | 1_000_000
+  fallback          | :straight      | 10_000             | 1_000_000
+  nested            | :nested        | 1500               | 1_000_000
+  placement         | :nested        | 1500               | 1_000_000
+  cramped_placement | :nested        | 1500               | 1_000_000
+  limited           | :nested        | 500                | 50_000
+  untouched         | :untouched     | 200                | 50_000
+}
+
+// Returns whether all of a script's trials pass.
+pub fn Script.passes(self) -> Bool {
+  Trial.all.filter(trial => trial.script == self).all(trial => trial.passes(0, trial.script_seeds))
 }
 
 // Returns whether the trial passes for all the seeds, and logs the first for which it doesn't.
