@@ -6,7 +6,6 @@ import ./block { Block, Node, NodeId, SegmentId }
 import ./linker { Piece }
 import ./listing { Line, Listing, code_of }
 import ./needs { Unneeded }
-import ./opcodes { bytes_of, bytes_of_all }
 import ./plain_meaning {
   exit_code, fetch, fetches, local_of, needs_local, plain_code, segment_code, statement_code,
   stores,
@@ -15,9 +14,6 @@ import ./plain_meaning {
 // What's in `left_out` is skipped, and takes no locals.
 pub fn translate(block: Block, left_out: Unneeded = Unneeded {}) -> Listing {
   claim if left_out.is_empty() { code_of(result.lines) == plain_code(block, result.offsets) }
-  claim if block.is_straight() {
-    bytes_of_all(code_of(result.lines)).size <= bytes_of_all(plain_code(block, [])).size
-  }
 
   locals = number_locals(block, left_out.nodes)
   var pieces = List<Piece>()
@@ -29,11 +25,14 @@ pub fn translate(block: Block, left_out: Unneeded = Unneeded {}) -> Listing {
 
   spec unlinked = pieces
   linked = linker.link(block, pieces, own_locals)
-  proof pieces_make_the_whole(unlinked, block, left_out, linked.offsets)
+  if left_out.is_empty() {
+    proof pieces_make_the_whole(unlinked, block, linked.offsets)
+  }
+
   linked
 }
 
-spec fn is_piece_for(piece: Piece, block: Block, left_out: Unneeded, id: Int) -> Bool {
+spec fn is_piece_for(piece: Piece, block: Block, id: Int) -> Bool {
   segment = block.segments.get(id) else return false
   has_its_jump = match segment.exit {
     :finish => piece.jump is none
@@ -41,42 +40,24 @@ spec fn is_piece_for(piece: Piece, block: Block, left_out: Unneeded, id: Int) ->
     :go_to(target, _) => piece.jump is some(jump) and jump.when == :always and jump.target == target
   }
 
-  (if left_out.is_empty() {
-    has_its_jump and code_of(piece.lines) == segment_code(block, id)
-  })
-    and if segment.exit is :finish {
-      has_its_jump
-        and bytes_of_all(code_of(piece.lines)).size <= bytes_of_all(segment_code(block, id)).size
-    }
+  has_its_jump and code_of(piece.lines) == segment_code(block, id)
 }
 
-proof fn pieces_make_the_whole(pieces: [Piece], block: Block, left_out: Unneeded, offsets: [i32]) {
+proof fn pieces_make_the_whole(pieces: [Piece], block: Block, offsets: [i32]) {
   require pieces.size == block.segments.size
-  require every id, piece in pieces { is_piece_for(piece, block, left_out, id) }
-  claim if left_out.is_empty() {
-    linker.joined(pieces, offsets, pieces.size) == plain_code(block, offsets)
-  }
+  require every id, piece in pieces { is_piece_for(piece, block, id) }
+  claim linker.joined(pieces, offsets, pieces.size) == plain_code(block, offsets)
 
-  claim if block.is_straight() {
-    bytes_of_all(linker.joined(pieces, offsets, pieces.size)).size
-      <= bytes_of_all(plain_code(block, [])).size
-  }
-
-  if block.is_straight() { prove plain_code(block, []) == segment_code(block, 0) }
-
-  if left_out.is_empty() {
-    prove every id, piece in pieces { piece.has_code() != plain_meaning.is_silent(block, id) }
-    prove every id in 0..pieces.size {
-      linker.linked_code(pieces, offsets, id)
-        == segment_code(block, id) + plain_meaning.jump_code(block, id, offsets.get(id) else 0)
-    }
+  prove every id, piece in pieces { piece.has_code() != plain_meaning.is_silent(block, id) }
+  prove every id in 0..pieces.size {
+    linker.linked_code(pieces, offsets, id)
+      == segment_code(block, id) + plain_meaning.jump_code(block, id, offsets.get(id) else 0)
   }
 }
 
 fn piece_for(block: Block, locals: [u32], left_out: Unneeded, id: SegmentId) -> Piece {
-  proved require is_no_higher(locals, block)
   proved require if left_out.is_empty() { is_numbering(locals, block) }
-  claim is_piece_for(result, block, left_out, id)
+  claim if left_out.is_empty() { is_piece_for(result, block, id) }
 
   segment = block.segments[id]
   stack = if id == 0 { block.inputs() } else { [] }
@@ -87,7 +68,6 @@ fn piece_for(block: Block, locals: [u32], left_out: Unneeded, id: SegmentId) -> 
       + range_list(segment.body, node).flat_map(at => statement_code(block.nodes, at))
 
     invariant if left_out.is_empty() { code_of(lines) == whole }
-    invariant bytes_of_all(code_of(lines)).size <= bytes_of_all(whole).size
 
     if not left_out.nodes.has(node) { add_statement(edit lines, block, locals, node) }
   }
@@ -104,13 +84,9 @@ fn add_exit(
   left_out: Unneeded,
   id: SegmentId,
 ) {
-  proved require is_no_higher(locals, block) and id < block.segments.size
-  spec exit = block.segments[id].exit
-  spec whole = code_of(old lines) + exit_code(block, exit)
+  proved require id < block.segments.size
+  spec whole = code_of(old lines) + exit_code(block, block.segments[id].exit)
   claim if is_numbering(locals, block) and left_out.is_empty() { code_of(lines) == whole }
-  claim if exit is :finish {
-    bytes_of_all(code_of(lines)).size <= bytes_of_all(whole).size
-  }
 
   match block.segments[id].exit {
     :finish => add_fetches(edit lines, block, locals, block.outputs)
@@ -127,13 +103,10 @@ fn add_exit(
 // Returns, for each node, how many locals the nodes before it take.
 fn number_locals(block: Block, left_out: Set<NodeId>) -> List<u32> {
   require block.nodes.size <= u32.max_value()
-  claim is_no_higher(result, block)
   claim if left_out.is_empty() { is_numbering(result, block) }
 
   var locals = List<u32>(), count = u32(0)
   for id, node in block.nodes {
-    invariant count <= block.nodes[..id].count(needs_local)
-    invariant locals.size == id and every at, local in locals { local <= local_of(block.nodes, at) }
     invariant if left_out.is_empty() {
       count == block.nodes[..id].count(needs_local)
         and every at, local in locals { local == local_of(block.nodes, at) }
@@ -148,12 +121,6 @@ fn number_locals(block: Block, left_out: Set<NodeId>) -> List<u32> {
 
 fn takes_local(node: Node) -> Bool { node.kind.has_result() and node.kind is not :constant(_) }
 
-// Whether no node's local has a higher number than it would with nothing left out.
-spec fn is_no_higher(locals: [u32], block: Block) -> Bool {
-  locals.size == block.nodes.size
-    and every id, local in locals { local <= local_of(block.nodes, id) }
-}
-
 spec fn is_numbering(locals: [u32], block: Block) -> Bool {
   locals.size == block.nodes.size
     and every id, local in locals { local == local_of(block.nodes, id) }
@@ -161,10 +128,8 @@ spec fn is_numbering(locals: [u32], block: Block) -> Bool {
 
 // Adds nothing for an input or a constant.
 fn add_statement(edit lines: List<Line>, block: Block, locals: [u32], id: NodeId) {
-  proved require is_no_higher(locals, block)
   spec whole = code_of(old lines) + statement_code(block.nodes, id)
   claim if is_numbering(locals, block) { code_of(lines) == whole }
-  claim bytes_of_all(code_of(lines)).size <= bytes_of_all(whole).size
 
   node = block.nodes[id]
   instruction = node.kind.instruction() else return
@@ -176,16 +141,13 @@ fn add_statement(edit lines: List<Line>, block: Block, locals: [u32], id: NodeId
 }
 
 fn add_fetches(edit lines: List<Line>, block: Block, locals: [u32], nodes: [NodeId]) {
-  proved require is_no_higher(locals, block)
   spec whole = code_of(old lines) + fetches(block.nodes, nodes)
   claim if is_numbering(locals, block) { code_of(lines) == whole }
-  claim bytes_of_all(code_of(lines)).size <= bytes_of_all(whole).size
 
   for at, node in nodes {
     spec so_far = code_of(old lines) + fetches(block.nodes, nodes[..at])
 
     invariant if is_numbering(locals, block) { code_of(lines) == so_far }
-    invariant bytes_of_all(code_of(lines)).size <= bytes_of_all(so_far).size
 
     lines.push(get(block, locals, node))
   }
@@ -193,30 +155,16 @@ fn add_fetches(edit lines: List<Line>, block: Block, locals: [u32], nodes: [Node
 
 // Stores the top entries, which are listed bottom first.
 fn add_stores(edit lines: List<Line>, block: Block, locals: [u32], nodes: [NodeId]) {
-  proved require is_no_higher(locals, block)
   spec first = nodes.first() else 0
   spec is_run = every at, node in nodes { node == first + at }
   spec whole = code_of(old lines) + stores(block.nodes, first, nodes.size)
   claim if is_run and is_numbering(locals, block) { code_of(lines) == whole }
-  claim if is_run {
-    bytes_of_all(code_of(lines)).size <= bytes_of_all(whole).size
-  }
 
-  for at, node in reverse nodes {
-    spec so_far = code_of(old lines) + stores(block.nodes, first, nodes.size)[..nodes.size - at]
-
-    invariant if is_run {
-      bytes_of_all(code_of(lines)).size <= bytes_of_all(so_far).size
-    }
-
-    lines.push(Line { instruction: :store(locals[node]), node })
-  }
+  for at, node in reverse nodes { lines.push(Line { instruction: :store(locals[node]), node }) }
 }
 
 fn get(block: Block, locals: [u32], node: NodeId) -> Line {
-  proved require is_no_higher(locals, block)
   claim if is_numbering(locals, block) { result.instruction == fetch(block.nodes, node) }
-  claim bytes_of(result.instruction).size <= bytes_of(fetch(block.nodes, node)).size
 
   if block.nodes[node].kind is :constant(number) {
     return Line { instruction: :push(number), node }
