@@ -24,40 +24,40 @@ spec fn answered_calls() -> List<Call> {
 // A host that gives the answers that the real one has given.
 spec fn same_host() -> Host { Host { answers: host_calls().map(call => call.answer) } }
 
-spec fn as_written(block: Block, inputs: [i32], limit: Int) -> Outcome {
-  evaluation.run(block, inputs, limit, same_host())
+spec fn as_written(block: Block, inputs: [i32], jump_limit: Int) -> Outcome {
+  evaluation.run(block, inputs, jump_limit, same_host())
 }
 
 // Compiling a block and running its bytes makes the same calls, and leaves the same stack, as
 // running the block as it was written. That only fails if the block doesn't fit, the host fails, or
-// the block's loops make more passes than the limit.
+// the block's loops make more passes than the limit on jumps.
 pub fn compile_and_run(
   block: Block,
   machine: Machine,
   effort: Effort,
   stack_limit: StackLimit?,
   inputs: [i32],
-  limit: Size,
+  jump_limit: Size,
 ) -> List<i32> {
   require inputs.size == block.input_count
   spec fits = block.reach_needed() <= machine.reach
     and not (stack_limit is some(most) and block.depth_needed() > most)
   claim if succeeds {
-    as_written(block, inputs, limit).ending is :finished(stack) and result == stack
+    as_written(block, inputs, jump_limit).ending is :finished(stack) and result == stack
   }
 
   claim if fits and not machines.call_host failed _ {
-    host_calls() == as_written(block, inputs, limit).calls
+    host_calls() == as_written(block, inputs, jump_limit).calls
   }
 
   claim if fails {
     not fits
       or machines.call_host failed _
-      or as_written(block, inputs, limit).ending is :out_of_jumps
+      or as_written(block, inputs, jump_limit).ending is :out_of_jumps
   }
 
   // Even a run that's cut short has only made the block's first calls, in order.
-  claim host_calls().is_prefix_of(as_written(block, inputs, limit).calls)
+  claim host_calls().is_prefix_of(as_written(block, inputs, jump_limit).calls)
 
   // These are about what the host itself sees. It gets just those calls, and if one fails, the run
   // fails with no further call.
@@ -65,11 +65,11 @@ pub fn compile_and_run(
   claim fails
     == (not fits
       or AnyHost.call returned none
-      or as_written(block, inputs, limit).ending is :out_of_jumps)
+      or as_written(block, inputs, jump_limit).ending is :out_of_jumps)
   claim before AnyHost.call(_, _) { AnyHost.call never returned none }
 
   code = stackgen.compile(block, machine, effort, stack_limit)
-  stack = machine.run(code.bytes, inputs, ask_any_host, limit) catch e {
+  stack = machine.run(code.bytes, inputs, ask_any_host, jump_limit) catch e {
     prove same_host().gave(host_calls(), 0)
     fail e
   }
@@ -78,10 +78,10 @@ pub fn compile_and_run(
   stack
 }
 
-// So the limit makes no difference to a block without `if` or `while`.
-pub proof fn straight_block_finishes(block: Block, inputs: [i32], limit: Int, host: Host) {
+// So the limit on jumps makes no difference to a block without `if` or `while`.
+pub proof fn straight_block_finishes(block: Block, inputs: [i32], jump_limit: Int, host: Host) {
   claim if block.is_straight() {
-    evaluation.run(block, inputs, limit, host).ending is :finished(_)
+    evaluation.run(block, inputs, jump_limit, host).ending is :finished(_)
   }
 }
 

@@ -83,7 +83,7 @@ pub fn compile(
 ) -> Bytecode fails TooManyOperands | TooDeep uses nothing {
   claim fails
     == (block.reach_needed() > machine.reach
-      or (stack_limit is some(limit) and block.depth_needed() > limit))
+      or (stack_limit is some(most) and block.depth_needed() > most))
   claim if block.reach_needed() > machine.reach { fails TooManyOperands }
   claim if fails TooDeep(refusal) {
     refusal.depth_needed == block.depth_needed() and refusal.stack_limit == stack_limit
@@ -93,8 +93,8 @@ pub fn compile(
     is_greatest_depth(program.load(result.bytes), block.input_count, result.greatest_depth)
   }
 
-  claim if succeeds and stack_limit is some(limit) {
-    stays_within(program.load(result.bytes), block.input_count, limit)
+  claim if succeeds and stack_limit is some(most) {
+    stays_within(program.load(result.bytes), block.input_count, most)
   }
 
   claim if succeeds {
@@ -119,14 +119,14 @@ pub fn compile(
   }
 
   check_fits(block, machine)
-  if stack_limit is some(limit) and block.depth_needed() > limit {
-    fail TooDeep { depth_needed: block.depth_needed(), stack_limit: limit }
+  if stack_limit is some(most) and block.depth_needed() > most {
+    fail TooDeep { depth_needed: block.depth_needed(), stack_limit: most }
   }
 
   (best, plain_size) = generator.generate(block, machine.reach, effort, stack_limit)
   (bytes, loaded) = encode_checked(block, machine, best)
   greatest_depth = depths.greatest(loaded, block.input_count)
-  if stack_limit is some(limit) and greatest_depth > limit {
+  if stack_limit is some(most) and greatest_depth > most {
     panic("the generated code is deeper than its limit")
   }
 

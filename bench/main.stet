@@ -21,15 +21,15 @@ fn measure(shape: Shape, size: Size) {
   block = shape.block(size)
   time("{size} {shape.name}", block, none)
   for wanted in [48, 2] {
-    limit = max(wanted, block.depth_needed())
-    time("{size} {shape.name} within {limit}", block, limit)
+    stack_limit = max(wanted, block.depth_needed())
+    time("{size} {shape.name} within {stack_limit}", block, stack_limit)
   }
 }
 
-fn time(title: Str, block: Block, limit: StackLimit?) {
+fn time(title: Str, block: Block, stack_limit: StackLimit?) {
   for effort in [Effort.quick, :normal] {
     start = Clock.monotonic()
-    code = stackgen.compile(block, Machine { reach: 4 }, effort, limit)
+    code = stackgen.compile(block, Machine { reach: 4 }, effort, stack_limit)
     elapsed = Clock.monotonic() - start
     sizes = "{code.bytes.size} of {code.plain_size} bytes, {code.greatest_depth} deep"
     Console.print("{title} {effort.name}: {sizes}, {elapsed}")

@@ -17,24 +17,25 @@ pub fn translate(
   unneeded: Unneeded,
   reach: Reach,
   effort: Effort,
-  limit: Int?,
+  stack_limit: Int?,
 ) -> Listing {
   crossings = Crossings.of(block, unneeded)
   all_kept = Placement.new(block, unneeded, crossings)
-  most = limit else return search(all_kept, reach, effort)
+  most = stack_limit else return search(all_kept, reach, effort)
   search_within(most, all_kept, reach, effort)
 }
 
-// A limit sends a search another way, which may end better or worse. So code that fits without it
-// is taken as it is, and each lower effort is tried too, in case it would give shorter code.
-fn search_within(limit: Int, all_kept: Placement, reach: Reach, effort: Effort) -> Listing {
+// A stack limit sends a search another way, which may end better or worse. So code that fits
+// without it is taken as it is, and each lower effort is tried too, in case it would give shorter
+// code.
+fn search_within(stack_limit: Int, all_kept: Placement, reach: Reach, effort: Effort) -> Listing {
   var best: Listing? = none, has_used_limit = false
   for level in reverse Effort.all[..Int(effort) + 1] {
     var code = search(all_kept, reach, level)
-    if depth_of(code, all_kept.block) > limit {
+    if depth_of(code, all_kept.block) > stack_limit {
       // Of two searches that both have the limit, the longer is never worse.
       if replace(edit has_used_limit, true) { continue }
-      code = search(Placement { ..all_kept, limit }, reach, level)
+      code = search(Placement { ..all_kept, stack_limit }, reach, level)
     }
 
     best = if take best is some(earlier) { listing.shorter(earlier, code) } else { code }

@@ -55,16 +55,17 @@ pub fn accepts(
   }
 
   prove every inputs: List<i32> {
-    every limit: Size {
+    every jump_limit: Size {
       every host: Host {
         if inputs.size == block.input_count {
-          outcome = meaning.run(program, inputs, limit, reach, host)
-          outcome == evaluation.run(block, inputs, limit, host) and outcome.ending is not :faulted
+          outcome = meaning.run(program, inputs, jump_limit, reach, host)
+          outcome == evaluation.run(block, inputs, jump_limit, host)
+            and outcome.ending is not :faulted
         }
       }
     }
   } by {
-    whole_runs_end_alike(subject, inputs, limit, host)
+    whole_runs_end_alike(subject, inputs, jump_limit, host)
   }
 
   true

@@ -7,17 +7,17 @@ import ./needs { Unneeded }
 // How many entries `interleaved` code may hold at once.
 pub const room_needed = 2
 
-// Brings a plain version within a limit that its block fits, in just as many bytes. Only its fills
-// can be too deep.
+// Brings a plain version within a stack limit that its block fits, in just as many bytes. Only its
+// fills can be too deep.
 pub fn within(
-  limit: Int?,
+  stack_limit: Int?,
   take plain: Listing,
   block: Block,
   left_out: Unneeded = Unneeded {},
 ) -> Listing {
   claim size_of(result.lines) == size_of(old plain.lines)
 
-  most = limit else return plain
+  most = stack_limit else return plain
   for id, segment in block.segments {
     invariant size_of(plain.lines) == size_of(old plain.lines)
 

@@ -27,10 +27,10 @@ test "each local gets its source's old value, with two entries at most" (
     == used.map(node => i32(node)) + numbers[used.size..]
 }
 
-fn plain_within(limit: Int) -> Text {
+fn plain_within(stack_limit: Int) -> Text {
   text = "a = 1; b = 2; c = 3; while a; t = a; a = b; b = t; c = t; end"
   block = short.parse(text)
-  code = within(limit, plain.translate(block), block)
+  code = within(stack_limit, plain.translate(block), block)
   code.lines.map(line => "{line.instruction}").join(", ")
 }
 

@@ -10,11 +10,11 @@ import ./program { Program }
 // locals, which is never more than one for each node.
 pub spec fn implements(program: Program, block: Block, reach: Int, local_count: Int) -> Bool {
   locals_needed(program.code) <= local_count <= block.nodes.size and every inputs: List<i32> {
-    every limit: Size {
+    every jump_limit: Size {
       every host: Host {
         if inputs.size == block.input_count {
-          outcome = meaning.run(program, inputs, limit, reach, host)
-          outcome == run(block, inputs, limit, host) and outcome.ending is not :faulted
+          outcome = meaning.run(program, inputs, jump_limit, reach, host)
+          outcome == run(block, inputs, jump_limit, host) and outcome.ending is not :faulted
         }
       }
     }

@@ -11,12 +11,12 @@ import ./plain
 import ./untouched
 
 // Returns the code, and the plain version's size.
-pub fn generate(block: Block, reach: Reach, effort: Effort, limit: Int?) -> (Listing, Int) {
+pub fn generate(block: Block, reach: Reach, effort: Effort, stack_limit: Int?) -> (Listing, Int) {
   claim listing.size(result.0.lines) <= result.1
   claim result.1 == listing.size(plain.translate(block).lines)
 
-  var (best, plain_size) = search_or_fall_back(block, reach, effort, limit)
-  most = limit else return (best, plain_size)
+  var (best, plain_size) = search_or_fall_back(block, reach, effort, stack_limit)
+  most = stack_limit else return (best, plain_size)
   for count in untouched.counts_to_try(block, most) {
     (above, _) = search_or_fall_back(block.without_inputs(count), reach, effort, most - count)
     best = listing.shorter(best, untouched.put_back(above, count))
@@ -25,18 +25,23 @@ pub fn generate(block: Block, reach: Reach, effort: Effort, limit: Int?) -> (Lis
   (best, plain_size)
 }
 
-fn search_or_fall_back(block: Block, reach: Reach, effort: Effort, limit: Int?) -> (Listing, Int) {
+fn search_or_fall_back(
+  block: Block,
+  reach: Reach,
+  effort: Effort,
+  stack_limit: Int?,
+) -> (Listing, Int) {
   claim listing.size(result.0.lines) <= result.1
   claim result.1 == listing.size(plain.translate(block).lines)
 
   unneeded = needs.unneeded(block)
-  var best = arranger.translate(block, unneeded, reach, effort, limit)
+  var best = arranger.translate(block, unneeded, reach, effort, stack_limit)
   if not unneeded.is_empty() {
     pruned = plain.translate(block, unneeded)
-    best = listing.shorter(best, copies.within(limit, pruned, block, unneeded))
+    best = listing.shorter(best, copies.within(stack_limit, pruned, block, unneeded))
   }
 
   whole = plain.translate(block)
   plain_size = listing.size(whole.lines)
-  (listing.shorter(best, copies.within(limit, whole, block)), plain_size)
+  (listing.shorter(best, copies.within(stack_limit, whole, block)), plain_size)
 }

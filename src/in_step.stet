@@ -97,7 +97,7 @@ proof fn end_alike(subject: Subject, id: SegmentId, meeting: Meeting) {
   }
 }
 
-proof fn whole_runs_end_alike(subject: Subject, inputs: [i32], limit: Int, host: Host) {
+proof fn whole_runs_end_alike(subject: Subject, inputs: [i32], jump_limit: Int, host: Host) {
   spec block = subject.context.block
 
   require subject.listing.spans.size == block.segments.size
@@ -108,15 +108,16 @@ proof fn whole_runs_end_alike(subject: Subject, inputs: [i32], limit: Int, host:
   require every at, id in subject.listing.spans[0].stack { id == subject.context.floor + at }
   require meaning.has_fixed_depths(subject.program)
 
-  spec outcome = meaning.run(subject.program, inputs, limit, subject.context.reach, host)
-  claim outcome == evaluation.run(block, inputs, limit, host) and outcome.ending is not :faulted
+  spec outcome = meaning.run(subject.program, inputs, jump_limit, subject.context.reach, host)
+  claim outcome == evaluation.run(block, inputs, jump_limit, host)
+    and outcome.ending is not :faulted
 
-  routes.never_overflows(subject.program, inputs, limit, subject.context.reach, host)
+  routes.never_overflows(subject.program, inputs, jump_limit, subject.context.reach, host)
   spec progress = Progress { numbers: evaluation.first_numbers(block, inputs), calls: [] }
   end_alike(subject, 0, Meeting {
     real: meaning.fresh_state(inputs),
     progress,
-    jumps_left: limit,
+    jumps_left: jump_limit,
     host,
   })
 }

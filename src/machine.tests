@@ -87,10 +87,15 @@ const countdown = instruction.encode([
 ])
 
 test "only a jump backward that's taken counts toward the limit" {
-  limit = each(0, 1, 5)
+  jump_limit = each(0, 1, 5)
   machine = Machine { reach: 2 }
-  expect machine.run(countdown, [i32(limit + 1)], (_, _) => 0, limit) == [0]
-  expect machine.run(countdown, [i32(limit + 2)], (_, _) => 0, limit) fails Fault.too_many_jumps(4)
+  expect machine.run(countdown, [i32(jump_limit + 1)], (_, _) => 0, jump_limit) == [0]
+  expect machine.run(
+    countdown,
+    [i32(jump_limit + 2)],
+    (_, _) => 0,
+    jump_limit,
+  ) fails Fault.too_many_jumps(4)
 }
 
 test "the limit is a million unless it's given" {

@@ -135,9 +135,9 @@ pub spec fn is_greatest_depth(program: Program, input_count: Int, depth: Int) ->
   }
 }
 
-pub spec fn stays_within(program: Program, input_count: Int, limit: Int) -> Bool {
+pub spec fn stays_within(program: Program, input_count: Int, stack_limit: Int) -> Bool {
   every path: Route {
-    if growth_along(program, path) is some(grown) { input_count + grown <= limit }
+    if growth_along(program, path) is some(grown) { input_count + grown <= stack_limit }
   }
 }
 

@@ -17,7 +17,7 @@ pub data Placement {
   // Between segments, a value with a higher rank is higher on the stack.
   ranks: List<Int>,
   // The most entries that the stack may hold.
-  limit: Int? = none,
+  stack_limit: Int? = none,
 }
 
 // Keeps all that it can on the stack, with newer values on top. A carried value takes the place of
@@ -47,12 +47,12 @@ pub fn Placement.save_below(edit self, depth: Size) {
 // Saves values, from the bottom up, until the end of every segment fits. Saving more after that
 // never takes more room.
 pub fn Placement.save_to_fit(edit self) {
-  limit = @limit else return
+  most = @stack_limit else return
   for id, segment in @block.segments {
     :test(_, next) | :go_to(next, _) = segment.exit else continue
     fills = @fills_after(id)
-    if fills.size > limit {
-      for fill in fills[limit - copies.room_needed..] {
+    if fills.size > most {
+      for fill in fills[most - copies.room_needed..] {
         @saved.add(fill.carried)
         if @block.nodes[fill.source].kind is not :constant(_) { @saved.add(fill.source) }
       }
@@ -61,14 +61,15 @@ pub fn Placement.save_to_fit(edit self) {
     // Saving a value that's filled here would only put its source in its place.
     filled = Set.of(fills.map(fill => fill.carried))
     others = @stack_at(next).filter(value => not filled.has(value))
-    @saved.extend(others[..max(@depth_after(id) - limit, 0)])
+    @saved.extend(others[..max(@depth_after(id) - most, 0)])
   }
 }
 
-// Returns whether a segment's end is within the limit. If they all are, the rest of each can be.
+// Returns whether a segment's end is within the stack limit. If they all are, the rest of each can
+// be.
 pub fn Placement.fits_after(self, segment: SegmentId) -> Bool {
-  limit = @limit else return true
-  @depth_after(segment) <= limit
+  most = @stack_limit else return true
+  @depth_after(segment) <= most
 }
 
 fn Placement.depth_after(self, segment: SegmentId) -> Int {
@@ -91,7 +92,7 @@ type Stores { stacked: List<Fill> = [], copied: List<Fill> = [] }
 
 fn Placement.stores_after(self, segment: SegmentId) -> Stores {
   fills = @fills_after(segment)
-  are_too_many = @limit is some(limit) and fills.size > limit
+  are_too_many = @stack_limit is some(most) and fills.size > most
   var stores = Stores {}
   for fill in fills {
     if not @saved.has(fill.carried) { continue }
@@ -130,7 +131,7 @@ pub fn Placement.graph_for(self, segment: SegmentId) -> Graph {
 
 fn Placement.task_for(self, segment: SegmentId) -> Task {
   (inputs, outputs) = (@stack_at(segment), @stack_after(segment))
-  if segment == 0 { return Task { segment, inputs, outputs, room: @limit } }
+  if segment == 0 { return Task { segment, inputs, outputs, room: @stack_limit } }
 
   // A later segment needn't know of the entries at the bottom that only pass through it.
   var same = 0
@@ -139,8 +140,8 @@ fn Placement.task_for(self, segment: SegmentId) -> Task {
   var passing = inputs[..same].find_where(value => used.has(value)) else same
 
   // But it's handed any that it has to put aside, to make room for a statement.
-  if @limit is some(limit) { passing = min(passing, limit - @room_needed(segment)) }
-  room = @limit.map(limit => limit - passing)
+  if @stack_limit is some(most) { passing = min(passing, most - @room_needed(segment)) }
+  room = @stack_limit.map(most => most - passing)
   Task { segment, inputs: inputs[passing..], outputs: outputs[passing..], room }
 }
 

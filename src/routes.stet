@@ -50,18 +50,33 @@ pub proof fn is_reached_by(program: Program, path: Route, at: Int, depth: Int) {
 }
 
 // Code with fixed depths runs as if the stack were endless, whatever it starts on.
-pub proof fn never_overflows(program: Program, inputs: [i32], limit: Int, reach: Int, host: Host) {
+pub proof fn never_overflows(
+  program: Program,
+  inputs: [i32],
+  jump_limit: Int,
+  reach: Int,
+  host: Host,
+) {
   require meaning.has_fixed_depths(program)
 
   spec start = meaning.fresh_state(inputs)
-  spec is_unhindered = meaning.run(program, inputs, limit, reach, host)
-    == meaning.run_from(program, 0, start, limit, reach, host, none)
+  spec is_unhindered = meaning.run(program, inputs, jump_limit, reach, host)
+    == meaning.run_from(program, 0, start, jump_limit, reach, host, none)
   claim is_unhindered
 
   prove every depths: List<Int?> {
     if keeps_to(program, depths) { is_unhindered }
   } by {
-    room_is_enough(program, depths, 0, start, limit, reach, host, meaning.room_for(program, inputs))
+    room_is_enough(
+      program,
+      depths,
+      0,
+      start,
+      jump_limit,
+      reach,
+      host,
+      meaning.room_for(program, inputs),
+    )
   }
 }
 

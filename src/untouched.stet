@@ -9,8 +9,8 @@ import ./listing { Listing }
 //
 // An input with a second name can be left out, though README.md doesn't call it untouched. A search
 // without it may end worse by chance, so the count that stops there is tried too.
-pub fn counts_to_try(block: Block, limit: Int) -> List<Size> {
-  most: Size = min(unused_count(block), limit - max(block.reach_needed(), copies.room_needed))
+pub fn counts_to_try(block: Block, stack_limit: Int) -> List<Size> {
+  most: Size = min(unused_count(block), stack_limit - max(block.reach_needed(), copies.room_needed))
   var counts: List<Size> = [most]
   if block.lowest_renamed is some(id) and id < most { counts.push(id) }
   counts.filter(count => count > 0)

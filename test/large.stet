@@ -8,15 +8,15 @@ import ../tests/host
 
 fn compiles_well(shape: Shape, size: Size, machine: Machine, is_cramped: Bool = false) -> Bool {
   block = shape.block(size)
-  limit: StackLimit? = if is_cramped { block.depth_needed() } else { none }
-  code = stackgen.compile(block, machine, stack_limit: limit)
+  stack_limit: StackLimit? = if is_cramped { block.depth_needed() } else { none }
+  code = stackgen.compile(block, machine, stack_limit: stack_limit)
   bytes = code.bytes
   plain = stackgen.compile_plain(block, machine)
   inputs = List.filled_by(block.input_count, at => i32(at * 37 + 1000))
   outcome = host.outcome_of(bytes, machine, inputs)
   if bytes.size > plain.size
       or code.greatest_depth != entries.most(bytes, block.input_count)
-      or (limit is some(most) and code.greatest_depth > most)
+      or (stack_limit is some(most) and code.greatest_depth > most)
       or outcome.stack is none
       or outcome != host.outcome_of(plain, machine, inputs) {
     Log.line(

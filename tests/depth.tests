@@ -35,9 +35,11 @@ test "90 subtractions go 91 deep" {
 }
 
 test "they keep to a lower limit for at most a swap each" {
-  (limit, most_bytes) = each((91, 184), (48, 270), (2, 270))
-  code = compile(subtractions(), stack_limit: limit)
-  expect code.greatest_depth <= limit and code.bytes.size <= most_bytes and code.plain_size == 544
+  (stack_limit, most_bytes) = each((91, 184), (48, 270), (2, 270))
+  code = compile(subtractions(), stack_limit: stack_limit)
+  expect code.greatest_depth <= stack_limit
+    and code.bytes.size <= most_bytes
+    and code.plain_size == 544
   expect story(code.bytes, [7]) == "plots [], leaves [52]"
 }
 
@@ -78,9 +80,9 @@ test "a loop's test needs room for its condition" {
 test "a loop can rotate more names than the limit, in no more than the plain size" {
   text = "inputs n; a = 1; b = 2; c = 3; while n; t = a; a = b; b = c; c = t; n = sub n 1; end; "
     + "call plot a; call plot b; call plot c"
-  limit = each(2, 3, 4)
-  code = compile(text, stack_limit: limit)
-  expect code.greatest_depth <= limit and code.bytes.size <= code.plain_size
+  stack_limit = each(2, 3, 4)
+  code = compile(text, stack_limit: stack_limit)
+  expect code.greatest_depth <= stack_limit and code.bytes.size <= code.plain_size
   expect story(code.bytes, [4]) == "plots [2, 3, 1], leaves []"
 }
 

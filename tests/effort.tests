@@ -40,14 +40,15 @@ test "the same goes for branches and loops" {
 }
 
 test "and for a stack limit that only one of the efforts would have met anyway" {
-  (text, reach, limit) = each(
+  (text, reach, stack_limit) = each(
     ("inputs a b\ncall line b b\nx = neg b\nk = 458752\ny = neg b\noutputs x b a y", 3, 4),
     ("inputs a b\nx = lt b b\ny = lt b 7\noutputs 458752 7 y", 2, 3),
   )
 
   line = stackgen.Action { number: 0, operand_count: 2 }
   block = stackgen.parse(text, Map.of_pairs([("line", line)]))
-  sizes =
-    Effort.all.map(effort => stackgen.compile(block, Machine { reach }, effort, limit).bytes.size)
+  sizes = Effort.all.map(
+    effort => stackgen.compile(block, Machine { reach }, effort, stack_limit).bytes.size
+  )
   expect sizes.reversed().is_sorted()
 }

@@ -107,9 +107,10 @@ type Run {
   calculation_count: Int = 0,
 }
 
-// Returns what happens if loops may finish `limit` passes in all, and how many calculations run.
-pub fn Nested.run(self, inputs: [i32], limit: Size) -> (Outcome, Int) {
-  var run = Run { names: Map(), passes_left: limit }
+// Returns what happens if loops may finish `jump_limit` passes in all, and how many calculations
+// run.
+pub fn Nested.run(self, inputs: [i32], jump_limit: Size) -> (Outcome, Int) {
+  var run = Run { names: Map(), passes_left: jump_limit }
   for at, name in @inputs { run.names[name] = inputs[at] }
   stack = if run.gets_through(@statements) { run.values(@outputs) } else { none }
   (Outcome { stack, calls: run.recorder.calls }, run.calculation_count)

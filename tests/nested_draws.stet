@@ -29,8 +29,8 @@ pub fn cramped(edit rng: Rng, size: Size, reach: Reach) -> (Nested, Int) {
   ends = drawn.outputs.split_off(min(most, drawn.outputs.size))
     .map(word => Statement.perform(Action { number: 3, operand_count: 1 }, [word]))
   drawn.statements = starts + drawn.statements + ends
-  limit = max(drawn.largest_count(), 2) + rng.below(3)
-  (drawn, limit)
+  stack_limit = max(drawn.largest_count(), 2) + rng.below(3)
+  (drawn, stack_limit)
 }
 
 // Small numbers let conditions go both ways, and loops end.

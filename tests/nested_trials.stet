@@ -24,12 +24,12 @@ pub fn compile(edit rng: Rng, size: Size, reach: Reach) fails Broken {
 
 // Compiles a program with a stack limit, and without it.
 pub fn compile_limited(edit rng: Rng, size: Size, reach: Reach) fails Broken {
-  (program, limit) = nested_draws.cramped(edit rng, size, reach)
+  (program, stack_limit) = nested_draws.cramped(edit rng, size, reach)
   var sizes = List<Int>()
   for effort in [Effort.quick, :normal] {
-    code = compile_checked(edit rng, program, reach, effort, limit)
+    code = compile_checked(edit rng, program, reach, effort, stack_limit)
     unlimited = compile_checked(edit rng, program, reach, effort, none)
-    if unlimited.greatest_depth <= limit and code.bytes.size > unlimited.bytes.size {
+    if unlimited.greatest_depth <= stack_limit and code.bytes.size > unlimited.bytes.size {
       fail Broken { reason: "a limit that was met anyway made the code longer" }
     }
 
@@ -52,14 +52,15 @@ pub fn compile_above_others(edit rng: Rng, size: Size, reach: Reach) fails Broke
     program.statements.push(:assign("second", :operand(others[rng.below(others.size)])))
   }
 
-  limit = if rng.chance(0.7) { room + others.size } else { max(program.largest_count(), 2) }
+  stack_limit = if rng.chance(0.7) { room + others.size } else { max(program.largest_count(), 2) }
   effort = if rng.chance(0.5) { Effort.quick } else { :normal }
-  code = compile_checked(edit rng, program, reach, effort, limit)
+  code = compile_checked(edit rng, program, reach, effort, stack_limit)
 
-  count = min(program.untouched_count(), limit - 2)
+  count = min(program.untouched_count(), stack_limit - 2)
   upper = Nested { ..program, inputs: program.inputs[count..], outputs: program.outputs[count..] }
-  if upper.largest_count() > limit - count { return }
-  if code.bytes.size > compile_checked(edit rng, upper, reach, effort, limit - count).bytes.size {
+  if upper.largest_count() > stack_limit - count { return }
+  if code.bytes.size
+      > compile_checked(edit rng, upper, reach, effort, stack_limit - count).bytes.size {
     fail Broken { reason: "untouched inputs made the code longer" }
   }
 }
@@ -69,15 +70,15 @@ fn compile_checked(
   program: Nested,
   reach: Reach,
   effort: Effort,
-  limit: StackLimit?,
+  stack_limit: StackLimit?,
 ) -> Bytecode {
-  code = stackgen.compile(program.block(), Machine { reach }, effort, limit) catch e {
+  code = stackgen.compile(program.block(), Machine { reach }, effort, stack_limit) catch e {
     fail Broken { reason: "{e}" }
   }
 
   check(edit rng, code.bytes, program, reach)
   check_depth(code, program.inputs.size)
-  check_within(code.bytes, program.inputs.size, limit)
+  check_within(code.bytes, program.inputs.size, stack_limit)
   bound = stackgen.compile_plain(nested_work.pruned(program).block(), Machine { reach }) catch e {
     fail Broken { reason: "{e}" }
   }
@@ -97,19 +98,19 @@ pub fn draw_placements(edit rng: Rng, size: Size, reach: Reach) fails Broken {
 
 // Does that within a stack limit.
 pub fn draw_cramped_placements(edit rng: Rng, size: Size, reach: Reach) fails Broken {
-  (program, limit) = nested_draws.cramped(edit rng, size, reach)
-  try_placements(edit rng, program, reach, limit)
+  (program, stack_limit) = nested_draws.cramped(edit rng, size, reach)
+  try_placements(edit rng, program, reach, stack_limit)
 }
 
 // Tries the fallback, and placements that are drawn whole.
-fn try_placements(edit rng: Rng, program: Nested, reach: Reach, limit: Int?) {
+fn try_placements(edit rng: Rng, program: Nested, reach: Reach, stack_limit: Int?) {
   block = program.block() catch e { fail Broken { reason: "{e}" } }
   unneeded = needs.unneeded(block)
   crossings = Crossings.of(block, unneeded, room: 0)
-  fallback = copies.within(limit, plain.translate(block, unneeded), block, unneeded)
+  fallback = copies.within(stack_limit, plain.translate(block, unneeded), block, unneeded)
   var listings: List<listing.Listing> = [fallback]
   for _ in 0..3 {
-    var placement = Placement { ..Placement.new(block, unneeded, crossings), limit }
+    var placement = Placement { ..Placement.new(block, unneeded, crossings), stack_limit }
     rng.shuffle(edit placement.ranks)
     save_chance = rng.float()
     placement.saved.extend(crossings.values().filter(_ => rng.chance(save_chance)))
@@ -120,7 +121,7 @@ fn try_placements(edit rng: Rng, program: Nested, reach: Reach, limit: Int?) {
   for code in listings {
     check(edit rng, listing.encode(code.lines), program, reach)
     check_accepted(code, block, reach)
-    check_within(listing.encode(code.lines), program.inputs.size, limit)
+    check_within(listing.encode(code.lines), program.inputs.size, stack_limit)
   }
 }
 
@@ -132,16 +133,16 @@ fn check(edit rng: Rng, bytes: [u8], program: Nested, reach: Reach) {
   }
 
   for _ in 0..4 {
-    (inputs, limit) = (nested_draws.inputs(edit rng, program), rng.below(30))
-    outcome = host.outcome_of(bytes, Machine { reach }, inputs, limit) catch e {
+    (inputs, jump_limit) = (nested_draws.inputs(edit rng, program), rng.below(30))
+    outcome = host.outcome_of(bytes, Machine { reach }, inputs, jump_limit) catch e {
       fail Broken { reason: "{e}" }
     }
 
-    if outcome != program.run(inputs, limit).0 {
+    if outcome != program.run(inputs, jump_limit).0 {
       fail Broken { reason: "the code doesn't do what its program says" }
     }
 
-    if nested_work.carried_out(code, inputs, limit) != needed.run(inputs, limit).1 {
+    if nested_work.carried_out(code, inputs, jump_limit) != needed.run(inputs, jump_limit).1 {
       fail Broken { reason: "a calculation doesn't run as often as it should" }
     }
   }

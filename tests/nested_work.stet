@@ -80,7 +80,7 @@ pub fn in_code(code: [Instruction]) -> (Int, Int) {
 }
 
 // Runs code that's known not to fault, and returns how many calculations it carries out.
-pub fn carried_out(code: [Instruction], inputs: [i32], limit: Size) -> Int {
+pub fn carried_out(code: [Instruction], inputs: [i32], jump_limit: Size) -> Int {
   var by_offset = Map<Int, Instruction>(), size = 0
   for next in code {
     by_offset[size] = next
@@ -89,7 +89,7 @@ pub fn carried_out(code: [Instruction], inputs: [i32], limit: Size) -> Int {
 
   var stack = copy inputs, locals = Map<u32, i32>(), recorder = Recorder {}
   var at = 0, jumps_back = 0, count = 0
-  while by_offset.get(at) is some(next) and jumps_back <= limit {
+  while by_offset.get(at) is some(next) and jumps_back <= jump_limit {
     at += next.size()
     reached = stack.split_off(stack.size - next.reach())
     if next is :store(local) | :tee(local) { locals[local] = reached[0] }

@@ -14,10 +14,10 @@ test "the plain version does what its program says, in as many bytes as it shoul
 ) {
   var rng = random.new(seed)
   program = nested_draws.program(edit rng, size, reach)
-  (inputs, limit) = (nested_draws.inputs(edit rng, program), rng.below(30))
+  (inputs, jump_limit) = (nested_draws.inputs(edit rng, program), rng.below(30))
   machine = Machine { reach }
   bytes = stackgen.compile_plain(program.block(), machine)
-  expect host.outcome_of(bytes, machine, inputs, limit) == program.run(inputs, limit).0
+  expect host.outcome_of(bytes, machine, inputs, jump_limit) == program.run(inputs, jump_limit).0
   expect bytes.size == program.plain_size() or stackgen.disassemble(bytes).has(:store(256))
 }
 
@@ -29,11 +29,11 @@ test "so does compiled code, in no more bytes, and above entries that it leaves 
 ) {
   var rng = random.new(seed)
   program = nested_draws.program(edit rng, size, reach)
-  (inputs, limit) = (nested_draws.inputs(edit rng, program), rng.below(30))
+  (inputs, jump_limit) = (nested_draws.inputs(edit rng, program), rng.below(30))
   machine = Machine { reach }
   code = stackgen.compile(program.block(), machine, :quick)
-  expected = program.run(inputs, limit).0
-  expect host.outcome_of(code.bytes, machine, beneath + inputs, limit)
+  expected = program.run(inputs, jump_limit).0
+  expect host.outcome_of(code.bytes, machine, beneath + inputs, jump_limit)
     == Outcome { ..expected, stack: expected.stack.map(stack => beneath + stack) }
   expect code.bytes.size <= code.plain_size
   expect code.plain_size == stackgen.compile_plain(program.block(), machine).size

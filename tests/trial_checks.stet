@@ -15,8 +15,8 @@ pub fn check_depth(code: Bytecode, input_count: Size) fails Broken {
   }
 }
 
-pub fn check_within(bytes: [u8], input_count: Size, limit: Int?) fails Broken {
-  if limit is some(most) and entries.most(bytes, input_count) > most {
+pub fn check_within(bytes: [u8], input_count: Size, stack_limit: Int?) fails Broken {
+  if stack_limit is some(most) and entries.most(bytes, input_count) > most {
     fail Broken { reason: "the stack gets deeper than its limit" }
   }
 }
