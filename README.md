@@ -62,7 +62,7 @@ Console.print("{code.bytes.size} bytes, {code.greatest_depth} deep")  // 22 byte
 
 A limit is 2 or more, and may be less than the reach. One that the code would have met anyway never makes it longer, though it may give other bytes. It has no effect on `compile_plain`, `plain_size` or `machine.run`.
 
-An input is *untouched* if it's named only once more, at the same position in the outputs, and all inputs beneath it are untouched too. Under a limit, those cost only the room that they take: the code is no longer than for the block without them, at the same effort and with the limit lowered by their number. That goes for as many of them as leave a limit of 2 or more, with room for each statement's operands. `greatest_depth` still counts them.
+An input is *untouched* if it's named only once more, at the same position in the outputs, and all inputs beneath it are untouched too. Under a limit, those cost only the entries that they take up: the code is no longer than for the block without them, at the same effort and with the limit lowered by their number. That goes for as many of them as leave a limit of 2 or more that each statement's operands fit. `greatest_depth` still counts them.
 
 A limit only refuses a block that has more inputs, more outputs, or more operands in one statement than it allows. Then `compile` fails with `TooDeep`, which has the `stack_limit`, and the largest of those counts as `depth_needed`. `block.depth_needed()` gives that beforehand. If the reach refuses the block too, the failure is `TooManyOperands`.
 
@@ -135,7 +135,7 @@ A *placement* (src/placement.stet) says where values are between segments: on th
 
 If the plain version is shorter, once the calculations and `if`s that nothing needs are left out of it, `compile` falls back on that. The checker then runs the finished bytes symbolically against the block.
 
-With a stack limit, the search first runs as if there were none, and only runs again if that code is too deep. Then the emitter also saves whatever there's no room for, and so does the placement. The fallback's fills are reordered to take two entries, in just as many bytes (src/copies.stet). Lower efforts are tried too, so a limit can make compiling take three or four times as long, and occasionally ten. A block with untouched inputs is then compiled again without them (src/untouched.stet), and the shorter code is kept. A higher limit usually gives shorter code, but not always.
+With a stack limit, the search first runs as if there were none, and only runs again if that code is too deep. Then the emitter also saves whatever there's no space for, and so does the placement. The fallback's fills are reordered to take two entries, in just as many bytes (src/copies.stet). Lower efforts are tried too, so a limit can make compiling take three or four times as long, and occasionally ten. A block with untouched inputs is then compiled again without them (src/untouched.stet), and the shorter code is kept. A higher limit usually gives shorter code, but not always.
 
 The code isn't always the shortest possible. On 400 tiny straight-line blocks, it's as short as an exhaustive search finds for 90% of them, and within 2% in total. On the tests' random straight-line programs it's a little under half the plain size, though some of that comes from leaving out calculations that nothing uses.
 
@@ -182,7 +182,7 @@ The proofs about `machine.run` use a stand-in host that may answer anything or f
 - That each needed calculation runs as often as written, and that unneeded calculations and `if`s are left out. Every trial checks that too.
 - That no jump is wider than it has to be, given the widths of the others, and that a jump that lands well is never refused.
 - That code is no longer than the plain version would be without its unused calculations, that more effort never gives longer code, and that a stack limit that's met anyway doesn't either.
-- That under a limit, untouched inputs cost only the room that they take.
+- That under a limit, untouched inputs cost only the entries that they take up.
 - That a block with no stack limit keeps its bytes as the package changes.
 - What a `Fault`, `Damaged` or `TooManyOperands` says, and the default limit on jumps.
 - How bytes that the encoder wouldn't write are read, and that damaged bytes perform no action.

@@ -59,7 +59,7 @@ pub fn Kind.has_result(self) -> Bool {
 }
 
 // Returns how many stack entries a node takes, for its operands or its value.
-pub fn Kind.room_needed(self) -> Int { max(@operand_count(), Int(@has_result())) }
+pub fn Kind.entries_needed(self) -> Int { max(@operand_count(), Int(@has_result())) }
 
 // Returns the instruction for a statement. Only calculations and actions are statements.
 pub fn Kind.instruction(self) -> Instruction? {

@@ -41,12 +41,17 @@ pub fn accepts(
     return false
   }
 
-  floor = listing.floor
-  if floor > block.input_count or listing.spans[0].start != 0 { return false }
-  if listing.spans[0].stack != block.inputs()[floor..] { return false }
+  untouched_count = listing.untouched_count
+  if untouched_count > block.input_count or listing.spans[0].start != 0 { return false }
+  if listing.spans[0].stack != block.inputs()[untouched_count..] { return false }
   scopes = Scopes.of(block) else return false
   owners = Owners.of(listing.own_locals, local_count) else return false
-  subject = Subject { context: Context { block, reach, scopes, owners, floor }, program, listing }
+  subject = Subject {
+    context: Context { block, reach, scopes, owners, untouched_count },
+    program,
+    listing,
+  }
+
   for id in 0..block.segments.size {
     // Each segment is checked by itself, and in_step.stet puts them together.
     invariant every done in 0..id { subject.is_sound_at(done) }
@@ -94,7 +99,9 @@ fn Subject.accepts_segment(self, id: SegmentId) -> Bool {
   claim if result { @is_sound_at(id) }
 
   (segment, span) = (@context.block.segments[id], @listing.spans[id])
-  if segment.body < @context.floor or span.stack.any(node => node >= segment.body) { return false }
+  if segment.body < @context.untouched_count or span.stack.any(node => node >= segment.body) {
+    return false
+  }
 
   ways = Ways.of(@program, span)
   hints = @listing.lines[span.start..ways.last].map(line => line.node)
@@ -151,7 +158,7 @@ fn Subject.exits_well(self, ways: Ways, take state: State) -> Bool {
 }
 
 fn leaves_outputs(context: Context, state: State) -> Bool {
-  context.block.inputs()[..context.floor] + state.stack == context.block.outputs
+  context.block.inputs()[..context.untouched_count] + state.stack == context.block.outputs
 }
 
 // Returns whether going on from `landing` in this state starts the target, carrying these values.
@@ -170,7 +177,7 @@ fn Subject.leads_to(
   if landing != @listing.spans[target].start
       or (landing < @listing.spans[state.segment].end) != (target <= state.segment)
       or not @context.scopes.allows(state.segment, target)
-      or to.start < @context.floor
+      or to.start < @context.untouched_count
       or values.size != to.body - to.start
       or expected.any(id => id >= to.body)
       or state.stack != expected.map(id => to.source_of(id, values)) {

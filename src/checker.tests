@@ -68,14 +68,14 @@ test "code may use only the locals that it's given, and no more than one for eac
 
 expect passes("outputs 5", [:push(5)]) and not passes("outputs 5", [:push(6)])
 
-fn passes_above(floor: Size, text: Str, code: [Instruction]) -> Bool {
+fn passes_above(untouched_count: Size, text: Str, code: [Instruction]) -> Bool {
   block = parse(text)
-  stack = block.inputs().filter(input => input >= floor)
-  linked = Listing { ..linker.link(block, [piece(stack, code)], []), floor }
+  stack = block.inputs().filter(input => input >= untouched_count)
+  linked = Listing { ..linker.link(block, [piece(stack, code)], []), untouched_count }
   accepts(block, 3, 0, program.load(listing.encode(linked.lines)), linked)
 }
 
-test "inputs beneath the floor have to be the first outputs, and can't be reached" {
+test "untouched inputs have to be the first outputs, and can't be reached" {
   expect passes_above(1, "inputs a b c; outputs a c b", [:roll(1)])
   expect not passes_above(1, "inputs a b c; outputs {each("c b", "b c b", "a a c b")}", [:roll(1)])
   expect not passes_above(Size(each(2, 4)), "inputs a b c; outputs a b c", [:roll(1), :roll(1)])

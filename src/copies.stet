@@ -5,7 +5,7 @@ import ./listing { Line, Listing }
 import ./needs { Unneeded }
 
 // How many entries `interleaved` code may hold at once.
-pub const room_needed = 2
+pub const entries_needed = 2
 
 // Brings a plain version within a stack limit that its block fits, in just as many bytes. Only its
 // fills can be too deep.

@@ -7,14 +7,14 @@ import ./needs { Unneeded }
 
 // Every value could cross into every segment, which would take time and memory in the square of a
 // block's length. So each segment lists only its share of this many, or twice what any machine
-// reaches if that's more. A value that finds no room has to go in a local.
-const shared_room = 1_000_000
+// reaches if that's more. A value that finds a list full has to go in a local.
+const list_budget = 1_000_000
 
 // Both of the segments that follow a test have the same list, since they start with the same stack.
 pub data Crossings { into: List<List<NodeId>>, crowded_out: Set<NodeId> }
 
-pub fn Crossings.of(block: Block, unneeded: Unneeded, room: Size = shared_room) -> Crossings {
-  share = max(room / block.segments.size, 2 * max_reach)
+pub fn Crossings.of(block: Block, unneeded: Unneeded, budget: Size = list_budget) -> Crossings {
+  share = max(budget / block.segments.size, 2 * max_reach)
   predecessors = block.predecessors()
   var into = block.segments.map(_ => List<NodeId>()), crowded_out = Set<NodeId>()
 

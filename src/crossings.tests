@@ -1,8 +1,8 @@
 import ../tests/short
 
-fn crossings_in(text: Str, room: Size = shared_room) -> Crossings {
+fn crossings_in(text: Str, budget: Size = list_budget) -> Crossings {
   block = short.parse(text)
-  Crossings.of(block, needs.unneeded(block), room)
+  Crossings.of(block, needs.unneeded(block), budget)
 }
 
 test "a value that only the second arm uses goes no further into the first" {
@@ -23,6 +23,6 @@ test "nothing crosses for the sake of what's left out" {
 
 test "the oldest values are crowded out" {
   names = List.filled_by(34, at => "v{at}").join(" ")
-  found = crossings_in("inputs {names}; while 1; end; outputs {names}", room: 0)
+  found = crossings_in("inputs {names}; while 1; end; outputs {names}", budget: 0)
   expect found.crowded_out.keys() == [1, 0] and found.into.all(values => values.size == 32)
 }

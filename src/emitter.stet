@@ -67,8 +67,8 @@ fn Emitter.run_pass(edit self, plan: Plan) {
       :raise(node) => @raise(node)
     }
 
-    // Only a statement makes room for itself. An early fetch or a constant's home is given up.
-    if not @has_room_for(0) { @evict(@stack.top() else panic("a full stack has a top")) }
+    // Only a statement makes space for itself. An early fetch or a constant's home is given up.
+    if not @has_space_for(0) { @evict(@stack.top() else panic("a full stack has a top")) }
   }
 
   for input in reverse 0..@graph.input_count { @dig_out(input) }
@@ -102,7 +102,7 @@ fn Emitter.raise(edit self, node: NodeId) {
 
 fn Emitter.run_statement(edit self, node: NodeId) {
   vertex = @graph.nodes[node]
-  if @graph.room is not none { @make_room(vertex) }
+  if @graph.capacity is not none { @make_space(vertex) }
   if @graph.mirror_of(node) is some(mirror) and @is_better_swapped(vertex.operands) {
     @gather(Uses { ..vertex.operands, is_reversed: true })
     @add(:compute(mirror), node)
@@ -119,12 +119,12 @@ fn Emitter.run_statement(edit self, node: NodeId) {
 }
 
 // Takes entries away until a statement's operands and its result fit. If it doesn't use up all
-// those within reach, one of them can go, and if it does, it needs no more room.
-fn Emitter.make_room(edit self, vertex: Vertex) {
-  while not @has_room_for(vertex.kind.room_needed()) {
+// those within reach, one of them can go, and if it does, it needs no more space.
+fn Emitter.make_space(edit self, vertex: Vertex) {
+  while not @has_space_for(vertex.kind.entries_needed()) {
     near = @stack.in_reach()
     staying = near.filter(label => not @is_used_up(label, vertex.operands))
-    if @has_room_for(vertex.kind.room_needed() - (near.size - staying.size)) { return }
+    if @has_space_for(vertex.kind.entries_needed() - (near.size - staying.size)) { return }
 
     // The cheapest ways come first.
     if @stack.find(label => @is_to_clear(label)) is some((input, depth)) {
@@ -132,7 +132,7 @@ fn Emitter.make_room(edit self, vertex: Vertex) {
     } else if staying.first_where(label => @use_at(label) is not none) is some(early) {
       @evict(early)
     } else {
-      @give_up_home(staying.last() else panic("a statement needs more room than its task has"))
+      @give_up_home(staying.last() else panic("a statement needs more than its task's capacity"))
     }
   }
 }
@@ -204,7 +204,7 @@ inline fn Emitter.leave_in_place(edit self, operands: Uses) -> Size {
 fn Emitter.use_home_in_place(edit self, use: UseId) {
   node = @graph.used[use]
   if @needs_saving(node) {
-    if @stack.depth_of(node) is some(depth) and (depth == 0 or @has_room_for(1)) {
+    if @stack.depth_of(node) is some(depth) and (depth == 0 or @has_space_for(1)) {
       @save(node, depth)
     } else {
       @stop_keeping(node)
@@ -340,9 +340,9 @@ fn Emitter.add(edit self, instruction: Instruction, node: NodeId) {
   @lines.push(Line { instruction, node })
 }
 
-fn Emitter.has_room_for(self, count: Int) -> Bool {
-  room = @graph.room else return true
-  @stack.size + count <= room
+fn Emitter.has_space_for(self, count: Int) -> Bool {
+  capacity = @graph.capacity else return true
+  @stack.size + count <= capacity
 }
 
 fn Emitter.is_fetched(self, use: UseId) -> Bool { @stack.has(@label_of(use)) }

@@ -36,25 +36,25 @@ test "one segment saves a value in its own local, and a later one loads it" {
 }
 
 // The plan starts by keeping every value on the stack.
-fn code_within(room: Int, text: Str) -> Text {
+fn code_within(capacity: Int, text: Str) -> Text {
   block = short.parse(text)
-  graph = Graph.of(block, Task { ..Task.whole(block), room })
+  graph = Graph.of(block, Task { ..Task.whole(block), capacity })
   var emitter = Emitter.new(graph, 4), plan = Plan.new(graph, order.steps(graph, :left_first), 9)
   _ = emitter.emit(edit plan)
   emitter.lines.map(line => "{line.instruction}").join(", ")
 }
 
-test "an operand is only fetched early if there's room for it" {
+test "an operand is only fetched early if there's space for it" {
   text = "inputs t; t = sub 1 t; t = sub 2 t; outputs t"
   expect code_within(3, text) == "push 2, push 1, roll 2, sub, sub"
   expect code_within(2, text) == "push 1, swap, sub, push 2, swap, sub"
 }
 
-test "a value is saved to make room for a statement's operands" {
+test "a value is saved to make space for a statement's operands" {
   expect code_within(2, "inputs a b; t = sub b 1; outputs t a")
     == "swap, store 0, push 1, sub, load 0"
 }
 
-test "an operand that there's no room to copy is saved on its way" {
+test "an operand that there's no space to copy is saved on its way" {
   expect code_within(2, "inputs a; t = sub a 1; outputs t a") == "tee 0, push 1, sub, load 0"
 }

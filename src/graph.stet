@@ -35,13 +35,18 @@ pub data Graph {
   // The node that each use refers to.
   used: List<NodeId>,
   outputs: Uses,
-  room: Int?,
+  capacity: Int?,
 }
 
-// What a segment finds on top of the stack, and what it has to leave in place of that. `room` is
-// how many entries it may hold at once, counting those, if there's a limit. That has to be enough
-// for the inputs, for the outputs, and for each statement by itself.
-pub data Task { segment: SegmentId, inputs: List<NodeId>, outputs: List<NodeId>, room: Int? = none }
+// What a segment finds on top of the stack, and what it has to leave in place of that. `capacity`
+// is its share of any stack limit: how many entries it may hold at once, counting those. That has
+// to be enough for the inputs, for the outputs, and for each statement by itself.
+pub data Task {
+  segment: SegmentId,
+  inputs: List<NodeId>,
+  outputs: List<NodeId>,
+  capacity: Int? = none,
+}
 
 // Returns the task of a block that has only one segment.
 pub fn Task.whole(block: Block) -> Task {
@@ -87,7 +92,7 @@ pub fn Graph.of(block: Block, task: Task, saved: Set<NodeId> = Set()) -> Graph {
     ids: take numbering.ids,
     used,
     outputs,
-    room: task.room,
+    capacity: task.capacity,
   }
 }
 

@@ -103,9 +103,12 @@ proof fn whole_runs_end_alike(subject: Subject, inputs: [i32], jump_limit: Int, 
   require subject.listing.spans.size == block.segments.size
   require every at in 0..subject.listing.spans.size { subject.is_sound_at(at) }
   require subject.listing.spans[0].start == 0
-  require subject.context.floor + subject.listing.spans[0].stack.size == inputs.size
+  require subject.context.untouched_count + subject.listing.spans[0].stack.size == inputs.size
   require inputs.size == block.input_count
-  require every at, id in subject.listing.spans[0].stack { id == subject.context.floor + at }
+  require every at, id in subject.listing.spans[0].stack {
+    id == subject.context.untouched_count + at
+  }
+
   require meaning.has_fixed_depths(subject.program)
 
   spec outcome = meaning.run(subject.program, inputs, jump_limit, subject.context.reach, host)
@@ -128,7 +131,7 @@ proof fn visit_is_possible(subject: Subject, id: SegmentId, meeting: Meeting) {
 
   require id < block.segments.size and meeting.is_in_step(subject, id)
   require every node in subject.listing.spans[id].stack { node < block.segments[id].body }
-  require subject.context.floor <= block.segments[id].body
+  require subject.context.untouched_count <= block.segments[id].body
 
   spec visit = meeting.visit(block, id)
   claim visit.is_possible(subject.context, id, subject.listing.spans[id].stack)
@@ -146,7 +149,7 @@ spec fn Subject.hands_over(self, state: State, landing: Int, way: Way) -> Bool {
   target = block.segments.get(way.target) else return false
   landing == to.start
     and (landing < from.end) == (way.target <= state.segment)
-    and @context.floor <= target.start
+    and @context.untouched_count <= target.start
     and way.values.size == target.body - target.start
     and state.stack.size == to.stack.size
     and (every at, id in to.stack {

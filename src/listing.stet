@@ -21,7 +21,7 @@ pub data Listing {
   own_locals: List<u32?>,
   // How many inputs stay at the bottom throughout. The spans' stacks leave those out, or they'd
   // take memory for each such input in each segment.
-  floor: Size = 0,
+  untouched_count: Size = 0,
 }
 
 pub spec fn code_of(lines: [Line]) -> List<Instruction> { lines.map(line => line.instruction) }

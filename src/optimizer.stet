@@ -40,14 +40,14 @@ pub const first_guess_count = 3 * Strategy.all.size
 
 // Tries each order, keeping values on the stack for a short time, a longer one and without limit.
 fn best_first_guess(graph: Graph, edit emitter: Emitter, reach: Reach) -> (Plan, Int) {
-  floor = lower_bound(graph)
+  least_size = lower_bound(graph)
   var best = Plan { steps: [], kept: [], is_deferred: [] }, best_size = Int.max_value()
   for strategy in Strategy.all {
     steps = order.steps(graph, strategy)
     for patience in [steps.size, 4 * reach, reach] {
       var plan = Plan.new(graph, steps, patience)
       size = emitter.emit(edit plan)
-      if size == floor { return (plan, size) }
+      if size == least_size { return (plan, size) }
       if size < best_size { (best, best_size) = (plan, size) }
     }
   }
@@ -58,13 +58,13 @@ fn best_first_guess(graph: Graph, edit emitter: Emitter, reach: Reach) -> (Plan,
 // Tries random changes, and keeps each that makes the code no longer. Keeping those that make no
 // difference lets it find gains that take several changes.
 fn improve(edit best: Plan, graph: Graph, edit emitter: Emitter, tries: Int) {
-  floor = lower_bound(graph)
+  least_size = lower_bound(graph)
 
   // The seed is fixed so that builds are repeatable, and a longer search starts as a shorter one
   // does.
   var rng = random.new(0), best_size = emitter.emit(edit best), candidate = copy best
   for _ in 0..tries {
-    if best_size == floor { break }
+    if best_size == least_size { break }
     if not variation.vary(edit candidate, graph, edit rng) { continue }
 
     // Some changes only help together.

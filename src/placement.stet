@@ -45,14 +45,14 @@ pub fn Placement.save_below(edit self, depth: Size) {
 }
 
 // Saves values, from the bottom up, until the end of every segment fits. Saving more after that
-// never takes more room.
+// never takes more entries.
 pub fn Placement.save_to_fit(edit self) {
   most = @stack_limit else return
   for id, segment in @block.segments {
     :test(_, next) | :go_to(next, _) = segment.exit else continue
     fills = @fills_after(id)
     if fills.size > most {
-      for fill in fills[most - copies.room_needed..] {
+      for fill in fills[most - copies.entries_needed..] {
         @saved.add(fill.carried)
         if @block.nodes[fill.source].kind is not :constant(_) { @saved.add(fill.source) }
       }
@@ -74,7 +74,7 @@ pub fn Placement.fits_after(self, segment: SegmentId) -> Bool {
 
 fn Placement.depth_after(self, segment: SegmentId) -> Int {
   has_copies = not @stores_after(segment).copied.is_empty()
-  @stack_after(segment).size + if has_copies { copies.room_needed } else { 0 }
+  @stack_after(segment).size + if has_copies { copies.entries_needed } else { 0 }
 }
 
 // Returns the whole stack at the start of a segment.
@@ -131,7 +131,9 @@ pub fn Placement.graph_for(self, segment: SegmentId) -> Graph {
 
 fn Placement.task_for(self, segment: SegmentId) -> Task {
   (inputs, outputs) = (@stack_at(segment), @stack_after(segment))
-  if segment == 0 { return Task { segment, inputs, outputs, room: @stack_limit } }
+  if segment == 0 {
+    return Task { segment, inputs, outputs, capacity: @stack_limit }
+  }
 
   // A later segment needn't know of the entries at the bottom that only pass through it.
   var same = 0
@@ -139,16 +141,16 @@ fn Placement.task_for(self, segment: SegmentId) -> Task {
   used = Set.of(@block.earlier_operands(segment) + outputs[same..])
   var passing = inputs[..same].find_where(value => used.has(value)) else same
 
-  // But it's handed any that it has to put aside, to make room for a statement.
-  if @stack_limit is some(most) { passing = min(passing, most - @room_needed(segment)) }
-  room = @stack_limit.map(most => most - passing)
-  Task { segment, inputs: inputs[passing..], outputs: outputs[passing..], room }
+  // But it's handed any that it has to put aside, to make space for a statement.
+  if @stack_limit is some(most) { passing = min(passing, most - @entries_needed(segment)) }
+  capacity = @stack_limit.map(most => most - passing)
+  Task { segment, inputs: inputs[passing..], outputs: outputs[passing..], capacity }
 }
 
-fn Placement.room_needed(self, segment: SegmentId) -> Int {
+fn Placement.entries_needed(self, segment: SegmentId) -> Int {
   var needed = 0
   for id in @block.segments[segment].body..@block.segments[segment].end {
-    if not @unneeded.nodes.has(id) { needed = max(needed, @block.nodes[id].kind.room_needed()) }
+    if not @unneeded.nodes.has(id) { needed = max(needed, @block.nodes[id].kind.entries_needed()) }
   }
 
   needed

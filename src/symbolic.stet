@@ -9,13 +9,19 @@ import ./owners { Owners }
 import ./scopes { Scopes }
 import ./stretches { call_at, calls_of }
 
-// What's the same for all of a block's segments. The code may not reach the first `floor` inputs,
+// What's the same for all of a block's segments. The code may not reach the untouched inputs,
 // and a stack here only lists what's above them.
-pub data Context { block: read Block, reach: Reach, scopes: Scopes, owners: Owners, floor: Size }
+pub data Context {
+  block: read Block,
+  reach: Reach,
+  scopes: Scopes,
+  owners: Owners,
+  untouched_count: Size,
+}
 
 // The real machine's stack, when the nodes have these numbers.
 spec fn Context.whole_stack(self, stack: [NodeId], numbers: [i32]) -> [i32] {
-  range_list(0, @floor).map(id => number_of(id, numbers)) + numbers_of(stack, numbers)
+  range_list(0, @untouched_count).map(id => number_of(id, numbers)) + numbers_of(stack, numbers)
 }
 
 // Returns whether a value has been made by the time that a segment starts. If so, and it has a

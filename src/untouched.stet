@@ -10,7 +10,8 @@ import ./listing { Listing }
 // An input with a second name can be left out, though README.md doesn't call it untouched. A search
 // without it may end worse by chance, so the count that stops there is tried too.
 pub fn counts_to_try(block: Block, stack_limit: Int) -> List<Size> {
-  most: Size = min(unused_count(block), stack_limit - max(block.reach_needed(), copies.room_needed))
+  most: Size =
+    min(unused_count(block), stack_limit - max(block.reach_needed(), copies.entries_needed))
   var counts: List<Size> = [most]
   if block.lowest_renamed is some(id) and id < most { counts.push(id) }
   counts.filter(count => count > 0)
@@ -43,6 +44,6 @@ pub fn put_back(take code: Listing, count: Size) -> Listing {
   }
 
   code.own_locals = List<u32?>.filled(count, none) + code.own_locals
-  code.floor += count
+  code.untouched_count += count
   code
 }

@@ -16,7 +16,7 @@ test "a copy counts toward the depth" {
   expect story(code.bytes, [3, 4], reach: 2) == "plots [1], leaves [25]"
 }
 
-test "with no room for a copy, a value goes in a local" {
+test "with no space for a copy, a value goes in a local" {
   (roomy, cramped) =
     (compile(circle, reach: 2, stack_limit: 3), compile(circle, reach: 2, stack_limit: 2))
   expect sizes(roomy) == "12 of 38 bytes, 3 deep"
@@ -71,7 +71,7 @@ test "a loop is as deep as one pass" {
   expect story(code.bytes, [10, 3]) == "plots [10, 24, 38], leaves [52]"
 }
 
-test "a loop's test needs room for its condition" {
+test "a loop's test needs space for its condition" {
   code = compile(rows, stack_limit: 2)
   expect sizes(code) == "28 of 44 bytes, 2 deep"
   expect story(code.bytes, [10, 3]) == "plots [10, 24, 38], leaves [52]"
@@ -161,7 +161,7 @@ test "but the code is still no longer than with that entry kept, and just those 
   expect above.bytes.size <= alone.bytes.size
 }
 
-test "only as many untouched inputs are saved as a statement needs room for" {
+test "only as many untouched inputs are saved as a statement needs space for" {
   code = compile(widened("inputs U c; if c; call box 1 2 3 4; end; outputs U"), stack_limit: 47)
   expect code.local_count <= 4 and code.greatest_depth == 47
   expect story(code.bytes, beneath + [1]) == "plots [1, 2, 3, 4], leaves {beneath}"

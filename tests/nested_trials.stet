@@ -45,14 +45,19 @@ pub fn compile_limited(edit rng: Rng, size: Size, reach: Reach) fails Broken {
 
 // Puts a program above more inputs. It may give one of those a second name, which isn't used.
 pub fn compile_above_others(edit rng: Rng, size: Size, reach: Reach) fails Broken {
-  (drawn, room) = nested_draws.cramped(edit rng, size, reach)
+  (drawn, own_limit) = nested_draws.cramped(edit rng, size, reach)
   others: List<Text> = List.filled_by(rng.between(1, 50), at => "u{at}")
   var program = Nested { ..drawn, inputs: others + drawn.inputs, outputs: others + drawn.outputs }
   if rng.chance(0.3) {
     program.statements.push(:assign("second", :operand(others[rng.below(others.size)])))
   }
 
-  stack_limit = if rng.chance(0.7) { room + others.size } else { max(program.largest_count(), 2) }
+  stack_limit = if rng.chance(0.7) {
+    own_limit + others.size
+  } else {
+    max(program.largest_count(), 2)
+  }
+
   effort = if rng.chance(0.5) { Effort.quick } else { :normal }
   code = compile_checked(edit rng, program, reach, effort, stack_limit)
 
@@ -106,7 +111,7 @@ pub fn draw_cramped_placements(edit rng: Rng, size: Size, reach: Reach) fails Br
 fn try_placements(edit rng: Rng, program: Nested, reach: Reach, stack_limit: Int?) {
   block = program.block() catch e { fail Broken { reason: "{e}" } }
   unneeded = needs.unneeded(block)
-  crossings = Crossings.of(block, unneeded, room: 0)
+  crossings = Crossings.of(block, unneeded, budget: 0)
   fallback = copies.within(stack_limit, plain.translate(block, unneeded), block, unneeded)
   var listings: List<listing.Listing> = [fallback]
   for _ in 0..3 {

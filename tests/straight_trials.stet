@@ -58,19 +58,19 @@ pub fn draw_plans(edit rng: Rng, size: Size, reach: Reach) fails Broken {
 // Emits such plans on a stack that the program only just fits.
 pub fn draw_cramped_plans(edit rng: Rng, size: Size, reach: Reach) fails Broken {
   program = draw_program(edit rng, size, reach)
-  room = max(program.largest_count() + rng.below(3), 1)
-  try_plans(edit rng, program, reach, room)
+  capacity = max(program.largest_count() + rng.below(3), 1)
+  try_plans(edit rng, program, reach, capacity)
 }
 
-fn try_plans(edit rng: Rng, program: Program, reach: Reach, room: Int?) {
+fn try_plans(edit rng: Rng, program: Program, reach: Reach, capacity: Int?) {
   block = model.block_of(program)
-  graph = Graph.of(block, Task { ..Task.whole(block), room })
+  graph = Graph.of(block, Task { ..Task.whole(block), capacity })
   var emitter = Emitter.new(graph, reach)
   for _ in 0..30 {
     var plan = random_plan(edit rng, graph)
     code = emit(edit emitter, edit plan, block)
     check_lines(edit rng, code, block, program, reach)
-    check_within(listing.encode(code.lines), program.input_count, room)
+    check_within(listing.encode(code.lines), program.input_count, capacity)
   }
 }
 
