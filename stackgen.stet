@@ -9,6 +9,7 @@ import ./src/depths
 import ./src/generator
 import ./src/instruction
 import ./src/listing { Listing }
+import ./src/loader { Decoded }
 import ./src/machine as machines
 import ./src/evaluation { implements }
 import ./src/meaning { has_fixed_depths, is_greatest_depth, locals_needed, stays_within }
@@ -17,7 +18,6 @@ import ./src/operation
 import ./src/optimizer
 import ./src/plain
 import ./src/plain_meaning { plain_code }
-import ./src/program { Program }
 import ./src/source
 
 pub type Block = blocks.Block
@@ -90,22 +90,22 @@ pub fn compile(
   }
 
   claim if succeeds {
-    is_greatest_depth(program.load(result.bytes), block.input_count, result.greatest_depth)
+    is_greatest_depth(loader.load(result.bytes), block.input_count, result.greatest_depth)
   }
 
   claim if succeeds and stack_limit is some(most) {
-    stays_within(program.load(result.bytes), block.input_count, most)
+    stays_within(loader.load(result.bytes), block.input_count, most)
   }
 
   claim if succeeds {
-    implements(program.load(result.bytes), block, machine.reach, result.local_count)
+    implements(loader.load(result.bytes), block, machine.reach, result.local_count)
   }
 
   claim if succeeds {
     result.local_count == locals_needed(disassemble(result.bytes))
   }
 
-  claim if succeeds { has_fixed_depths(program.load(result.bytes)) }
+  claim if succeeds { has_fixed_depths(loader.load(result.bytes)) }
   claim if succeeds { result.bytes == bytes_of_all(disassemble(result.bytes)) }
   claim if succeeds { result.bytes.size <= result.plain_size }
   claim if succeeds {
@@ -124,8 +124,8 @@ pub fn compile(
   }
 
   (best, plain_size) = generator.generate(block, machine.reach, effort, stack_limit)
-  (bytes, loaded) = encode_checked(block, machine, best)
-  greatest_depth = depths.greatest(loaded, block.input_count)
+  (bytes, decoded) = encode_checked(block, machine, best)
+  greatest_depth = depths.greatest(decoded, block.input_count)
   if stack_limit is some(most) and greatest_depth > most {
     panic("the generated code is deeper than its limit")
   }
@@ -137,10 +137,10 @@ pub fn compile(
 pub fn compile_plain(block: Block, machine: Machine) -> List<u8> fails TooManyOperands {
   claim fails == (block.reach_needed() > machine.reach)
   claim if succeeds {
-    implements(program.load(result), block, machine.reach, locals_needed(disassemble(result)))
+    implements(loader.load(result), block, machine.reach, locals_needed(disassemble(result)))
   }
 
-  claim if succeeds { has_fixed_depths(program.load(result)) }
+  claim if succeeds { has_fixed_depths(loader.load(result)) }
   claim if succeeds {
     any offsets: List<i32> { result == bytes_of_all(plain_code(block, offsets)) }
   }
@@ -150,7 +150,7 @@ pub fn compile_plain(block: Block, machine: Machine) -> List<u8> fails TooManyOp
 }
 
 // Returns the instructions in some bytecode. Each prints as its name, as in "pick 2".
-pub fn disassemble(bytes: [u8]) -> List<Instruction> fails Damaged { program.load(bytes).code }
+pub fn disassemble(bytes: [u8]) -> List<Instruction> fails Damaged { loader.load(bytes).code }
 
 fn check_fits(block: Block, machine: Machine) {
   require block.is_complete()
@@ -160,12 +160,12 @@ fn check_fits(block: Block, machine: Machine) {
 }
 
 // The check is of the bytes themselves, so it covers the encoder too.
-fn encode_checked(block: Block, machine: Machine, code: Listing) -> (List<u8>, Program) {
+fn encode_checked(block: Block, machine: Machine, code: Listing) -> (List<u8>, Decoded) {
   bytes = listing.encode(code.lines)
-  loaded = program.load(bytes) catch _ { panic("the generated bytes don't decode") }
-  if not checker.accepts(block, machine.reach, listing.local_count(code.lines), loaded, code) {
+  decoded = loader.load(bytes) catch _ { panic("the generated bytes don't decode") }
+  if not checker.accepts(block, machine.reach, listing.local_count(code.lines), decoded, code) {
     panic("the generated code doesn't do what its block says")
   }
 
-  (bytes, loaded)
+  (bytes, decoded)
 }

@@ -6,11 +6,11 @@ import ./depths
 import ./instruction { Reach }
 import ./linker { Jump, Piece }
 import ./listing { Listing }
+import ./loader
 import ./needs { Unneeded }
 import ./optimizer { Effort }
 import ./placement { Placement }
 import ./placer
-import ./program
 
 pub fn translate(
   block: Block,
@@ -45,8 +45,8 @@ fn search_within(stack_limit: Int, all_kept: Placement, reach: Reach, effort: Ef
 }
 
 fn depth_of(code: Listing, block: Block) -> Size {
-  loaded = program.load(listing.encode(code.lines)) catch _ { panic("the code doesn't decode") }
-  depths.greatest(loaded, block.input_count)
+  decoded = loader.load(listing.encode(code.lines)) catch _ { panic("the code doesn't decode") }
+  depths.greatest(decoded, block.input_count)
 }
 
 fn search(take all_kept: Placement, reach: Reach, effort: Effort) -> Listing {

@@ -9,16 +9,16 @@ import ./depths
 import ./evaluation { Progress, Way, carry, has_constants, number_of, numbers_of, source_of }
 import ./instruction { Reach }
 import ./listing { Listing, Span }
+import ./loader { Decoded }
 import ./meaning { Host, MachineState, Outcome }
 import ./owners { Owners }
-import ./program { Program }
 import ./routes
 import ./scopes { Scopes }
 import ./stretches
 import ./symbolic { Context, State, Visit }
 
 // What's being checked.
-type Subject { context: Context, program: read Program, listing: read Listing }
+type Subject { context: Context, decoded: read Decoded, listing: read Listing }
 
 // Returns whether, on every path, the code stays within the reach and its locals, performs the
 // block's actions in order and leaves its outputs. The listing only says how the code is meant to
@@ -27,15 +27,15 @@ pub fn accepts(
   block: Block,
   reach: Reach,
   local_count: Size,
-  program: Program,
+  decoded: Decoded,
   listing: Listing,
 ) -> Bool {
-  require listing.lines.size == program.code.size, listing.spans.size == block.segments.size
-  claim if result { evaluation.implements(program, block, reach, local_count) }
-  claim if result { meaning.has_fixed_depths(program) }
+  require listing.lines.size == decoded.code.size, listing.spans.size == block.segments.size
+  claim if result { evaluation.implements(decoded, block, reach, local_count) }
+  claim if result { meaning.has_fixed_depths(decoded) }
 
-  if local_count > block.nodes.size or not depths.are_fixed(program) { return false }
-  if program.code.any(
+  if local_count > block.nodes.size or not depths.are_fixed(decoded) { return false }
+  if decoded.code.any(
     next => next is :load(local) | :store(local) | :tee(local) and local >= local_count
   ) {
     return false
@@ -48,7 +48,7 @@ pub fn accepts(
   owners = Owners.of(listing.own_locals, local_count) else return false
   subject = Subject {
     context: Context { block, reach, scopes, owners, untouched_count },
-    program,
+    decoded,
     listing,
   }
 
@@ -63,7 +63,7 @@ pub fn accepts(
     every jump_limit: Size {
       every host: Host {
         if inputs.size == block.input_count {
-          outcome = meaning.run(program, inputs, jump_limit, reach, host)
+          outcome = meaning.run(decoded, inputs, jump_limit, reach, host)
           outcome == evaluation.run(block, inputs, jump_limit, host)
             and outcome.ending is not :faulted
         }
@@ -80,13 +80,13 @@ pub fn accepts(
 // from `on_zero` if the top is 0, and otherwise from `on_other`.
 type Ways { last: Size, is_test: Bool, on_zero: Size, on_other: Size }
 
-fn Ways.of(program: Program, span: Span) -> Ways {
-  claim result.are_of(program, span)
+fn Ways.of(decoded: Decoded, span: Span) -> Ways {
+  claim result.are_of(decoded, span)
 
-  some(:jump(when, _)) = program.code[span.start..span.end].last()
+  some(:jump(when, _)) = decoded.code[span.start..span.end].last()
     else return Ways { last: span.end, is_test: false, on_zero: span.end, on_other: span.end }
 
-  target = program.target_of(span.end - 1)
+  target = decoded.target_of(span.end - 1)
   Ways {
     last: span.end - 1,
     is_test: when != :always,
@@ -103,9 +103,9 @@ fn Subject.accepts_segment(self, id: SegmentId) -> Bool {
     return false
   }
 
-  ways = Ways.of(@program, span)
+  ways = Ways.of(@decoded, span)
   hints = @listing.lines[span.start..ways.last].map(line => line.node)
-  state = symbolic.run(@context, id, span.stack, @program.code[span.start..ways.last], hints)
+  state = symbolic.run(@context, id, span.stack, @decoded.code[span.start..ways.last], hints)
     else return false
   prove every meeting: Meeting {
     if meeting.is_in_step(self, id) { meeting.gets_to(self, ways, state) }
@@ -117,7 +117,7 @@ fn Subject.accepts_segment(self, id: SegmentId) -> Bool {
 }
 
 fn Subject.exits_well(self, ways: Ways, take state: State) -> Bool {
-  proved require @listing.spans.get(state.segment) is some(span) and ways.are_of(@program, span)
+  proved require @listing.spans.get(state.segment) is some(span) and ways.are_of(@decoded, span)
   claim every meeting: Meeting {
     if result and meeting.gets_to(self, ways, old state) {
       meeting.keeps_up(self, old state.segment)
@@ -127,7 +127,7 @@ fn Subject.exits_well(self, ways: Ways, take state: State) -> Bool {
   spec arriving = state
   id = state.segment
   is_right = match @context.block.segments[id].exit {
-    :finish => ways.last == @program.code.size and leaves_outputs(@context, state)
+    :finish => ways.last == @decoded.code.size and leaves_outputs(@context, state)
     :go_to(target, values) => not ways.is_test and @leads_to(state, ways.on_zero, target, values)
 
     // The code needs no test if the same code does for both ways.
@@ -143,7 +143,7 @@ fn Subject.exits_well(self, ways: Ways, take state: State) -> Bool {
       keeps_up_by(self, meeting, ways, arriving, state, way)
     } else {
       stretches.machine_gets_through(
-        @program,
+        @decoded,
         @listing.spans[id].start,
         ways.last,
         meeting.real,

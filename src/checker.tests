@@ -12,8 +12,8 @@ fn piece(stack: [NodeId], code: [Instruction], jump: Jump? = none, hint: NodeId 
 fn passes(text: Str, code: [Instruction], reach: Reach = 3, local_count: Size? = none) -> Bool {
   block = parse(text)
   linked = linker.link(block, [piece(block.inputs(), code, hint: block.nodes.size - 1)], [])
-  loaded = program.load(listing.encode(linked.lines))
-  accepts(block, reach, local_count else block.nodes.size, loaded, linked)
+  decoded = loader.load(listing.encode(linked.lines))
+  accepts(block, reach, local_count else block.nodes.size, decoded, linked)
 }
 
 test "code may not reach too deep, or below its inputs" {
@@ -72,7 +72,7 @@ fn passes_above(untouched_count: Size, text: Str, code: [Instruction]) -> Bool {
   block = parse(text)
   stack = block.inputs().filter(input => input >= untouched_count)
   linked = Listing { ..linker.link(block, [piece(stack, code)], []), untouched_count }
-  accepts(block, 3, 0, program.load(listing.encode(linked.lines)), linked)
+  accepts(block, 3, 0, loader.load(listing.encode(linked.lines)), linked)
 }
 
 test "untouched inputs have to be the first outputs, and can't be reached" {
@@ -84,7 +84,7 @@ test "untouched inputs have to be the first outputs, and can't be reached" {
 fn pieces_pass(text: Str, pieces: [Piece], own_locals: [u32?] = []) -> Bool {
   block = parse(text)
   linked = linker.link(block, pieces, own_locals)
-  accepts(block, 3, block.nodes.size, program.load(listing.encode(linked.lines)), linked)
+  accepts(block, 3, block.nodes.size, loader.load(listing.encode(linked.lines)), linked)
 }
 
 fn to(target: SegmentId, when: When = :always) -> Jump { Jump { when, target } }

@@ -2,30 +2,30 @@
 // whatever path the code gets there.
 
 import ./instruction { Instruction }
+import ./loader { Decoded }
 import ./meaning { Route, growth_along }
-import ./program { Program }
 import ./routes { are_reached, is_reached }
 
-pub fn are_fixed(program: Program) -> Bool {
-  claim if result { meaning.has_fixed_depths(program) }
+pub fn are_fixed(decoded: Decoded) -> Bool {
+  claim if result { meaning.has_fixed_depths(decoded) }
 
-  measure(program) is not none
+  measure(decoded) is not none
 }
 
 // Returns the most entries on the stack, at the start or after any instruction on any path.
-pub fn greatest(program: Program, input_count: Size) -> Size {
-  claim meaning.is_greatest_depth(program, input_count, result)
+pub fn greatest(decoded: Decoded, input_count: Size) -> Size {
+  claim meaning.is_greatest_depth(decoded, input_count, result)
 
-  depths = measure(program) else panic("the code's depths aren't fixed")
+  depths = measure(decoded) else panic("the code's depths aren't fixed")
   var most = 0
   for depth in depths {
     if depth is some(grown) { most = max(most, grown) }
   }
 
   prove every path: Route {
-    if growth_along(program, path) is some(grown) { grown <= most }
+    if growth_along(decoded, path) is some(grown) { grown <= most }
   } by {
-    routes.path_keeps_to(program, depths, path)
+    routes.path_keeps_to(decoded, depths, path)
   }
 
   input_count + most
@@ -34,33 +34,33 @@ pub fn greatest(program: Program, input_count: Size) -> Size {
 // Returns how much the stack has grown since the start, at each position that some path gets to.
 // This reads the code once, in order, so it also refuses an instruction that only a later one leads
 // to. The generator writes none.
-fn measure(program: Program) -> List<Int?>? {
+fn measure(decoded: Decoded) -> List<Int?>? {
   claim if result is some(found) {
-    meaning.keeps_to(program, found) and are_reached(program, found)
+    meaning.keeps_to(decoded, found) and are_reached(decoded, found)
   }
 
-  var depths = List<Int?>.filled(program.code.size + 1, none)
+  var depths = List<Int?>.filled(decoded.code.size + 1, none)
   depths[0] = 0
-  proof routes.is_reached_by(program, Route { positions: [] }, 0, 0)
-  for at, next in program.code {
+  proof routes.is_reached_by(decoded, Route { positions: [] }, 0, 0)
+  for at, next in decoded.code {
     invariant meaning.has_depth(depths, 0, 0)
-    invariant every done in 0..at { meaning.keeps_to_at(program, depths, done) }
-    invariant are_reached(program, depths)
+    invariant every done in 0..at { meaning.keeps_to_at(decoded, depths, done) }
+    invariant are_reached(decoded, depths)
     invariant every depth in depths {
       if depth is some(grown) { grown <= at }
     }
 
     after = (depths[at] else return none) + growth(next)
     if next is not :jump(:always, _) {
-      proof routes.path_goes_on(program, at, at + 1, after)
+      proof routes.path_goes_on(decoded, at, at + 1, after)
     }
 
     if next is :jump(_, _) {
-      proof routes.path_goes_on(program, at, program.target_of(at), after)
+      proof routes.path_goes_on(decoded, at, decoded.target_of(at), after)
     }
 
     if next is not :jump(:always, _) and not settle(edit depths, at + 1, after) { return none }
-    if next is :jump(_, _) and not settle(edit depths, program.target_of(at), after) { return none }
+    if next is :jump(_, _) and not settle(edit depths, decoded.target_of(at), after) { return none }
   }
 
   depths

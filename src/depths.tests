@@ -1,4 +1,4 @@
-fn passes(code: [Instruction]) -> Bool { are_fixed(program.load(instruction.encode(code))) }
+fn passes(code: [Instruction]) -> Bool { are_fixed(loader.load(instruction.encode(code))) }
 
 test "a loop may neither grow the stack nor shrink it" {
   expect passes([:push(1), :drop, :jump(:always, -4)])
@@ -15,5 +15,5 @@ test "the greatest depth is that of the deeper arm, and not of both together" {
   first: List<Instruction> = [:push(1), :jump(:always, 3)]
   second: List<Instruction> = [:push(2), :push(3), :compute(:add)]
   bytes = instruction.encode([Instruction.jump(:if_zero, 3)] + first + second)
-  expect greatest(program.load(bytes), 5) == 6
+  expect greatest(loader.load(bytes), 5) == 6
 }

@@ -2,18 +2,18 @@
 // it. These definitions are only for proofs.
 
 import ./block { Block, NodeId, SegmentId }
+import ./loader { Decoded }
 import ./meaning { Call, Host, Outcome, locals_needed }
-import ./program { Program }
 
 // Whatever the inputs are and whatever the host answers, the code makes the block's calls and ends
 // as it does, with one jump backward for each pass of a loop. It does that with only `local_count`
 // locals, which is never more than one for each node.
-pub spec fn implements(program: Program, block: Block, reach: Int, local_count: Int) -> Bool {
-  locals_needed(program.code) <= local_count <= block.nodes.size and every inputs: List<i32> {
+pub spec fn implements(decoded: Decoded, block: Block, reach: Int, local_count: Int) -> Bool {
+  locals_needed(decoded.code) <= local_count <= block.nodes.size and every inputs: List<i32> {
     every jump_limit: Size {
       every host: Host {
         if inputs.size == block.input_count {
-          outcome = meaning.run(program, inputs, jump_limit, reach, host)
+          outcome = meaning.run(decoded, inputs, jump_limit, reach, host)
           outcome == run(block, inputs, jump_limit, host) and outcome.ending is not :faulted
         }
       }

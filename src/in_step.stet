@@ -14,7 +14,7 @@ spec fn Meeting.is_in_step(self, subject: Subject, id: SegmentId) -> Bool {
 
 spec fn Meeting.machine_outcome(self, subject: Subject, id: Int) -> Outcome {
   start = subject.listing.spans.get(id)?.start else 0
-  meaning.run_from(subject.program, start, @real, @jumps_left, subject.context.reach, @host, none)
+  meaning.run_from(subject.decoded, start, @real, @jumps_left, subject.context.reach, @host, none)
 }
 
 // The block's progress once the segment's statements have run.
@@ -34,8 +34,8 @@ spec fn Meeting.way_out(self, block: Block, id: Int) -> Way? {
 // The machine's state once the segment's code has run, if it doesn't fault.
 spec fn Meeting.real_after(self, subject: Subject, id: Int) -> MachineState {
   span = subject.listing.spans.get(id) else return @real
-  if not span.start <= span.end <= subject.program.code.size { return @real }
-  code = subject.program.code[span.start..span.end]
+  if not span.start <= span.end <= subject.decoded.code.size { return @real }
+  code = subject.decoded.code[span.start..span.end]
   reach = subject.context.reach
   some(:jump(when, offset)) = code.last() else {
     return stretches.run(code, @real, reach, @host) else @real
@@ -109,13 +109,13 @@ proof fn whole_runs_end_alike(subject: Subject, inputs: [i32], jump_limit: Int, 
     id == subject.context.untouched_count + at
   }
 
-  require meaning.has_fixed_depths(subject.program)
+  require meaning.has_fixed_depths(subject.decoded)
 
-  spec outcome = meaning.run(subject.program, inputs, jump_limit, subject.context.reach, host)
+  spec outcome = meaning.run(subject.decoded, inputs, jump_limit, subject.context.reach, host)
   claim outcome == evaluation.run(block, inputs, jump_limit, host)
     and outcome.ending is not :faulted
 
-  routes.never_overflows(subject.program, inputs, jump_limit, subject.context.reach, host)
+  routes.never_overflows(subject.decoded, inputs, jump_limit, subject.context.reach, host)
   spec progress = Progress { numbers: evaluation.first_numbers(block, inputs), calls: [] }
   end_alike(subject, 0, Meeting {
     real: meaning.fresh_state(inputs),
@@ -192,24 +192,24 @@ proof fn next_is_stocked(
 // Whether the machine gets to the segment's jump, or its end, in a state that this one describes.
 spec fn Meeting.gets_to(self, subject: Subject, ways: Ways, state: State) -> Bool {
   span = subject.listing.spans.get(state.segment) else return false
-  if not span.start <= ways.last <= subject.program.code.size { return false }
+  if not span.start <= ways.last <= subject.decoded.code.size { return false }
   now = @evaluated(subject.context.block, state.segment)
-  code = subject.program.code[span.start..ways.last]
+  code = subject.decoded.code[span.start..ways.last]
   stretches.run(code, @real, subject.context.reach, @host) is some(real)
     and state.describes(real, now.numbers, subject.context)
     and real.calls == now.calls
     and has_constants(now.numbers, subject.context.block)
 }
 
-spec fn Ways.are_of(self, program: Program, span: Span) -> Bool {
-  if not span.start <= span.end <= program.code.size { return false }
-  some(:jump(when, _)) = program.code[span.start..span.end].last()
+spec fn Ways.are_of(self, decoded: Decoded, span: Span) -> Bool {
+  if not span.start <= span.end <= decoded.code.size { return false }
+  some(:jump(when, _)) = decoded.code[span.start..span.end].last()
     else return @last == span.end
       and not @is_test
       and @on_zero == span.end
       and @on_other == span.end
 
-  target = program.targets.get(@last) else return false
+  target = decoded.targets.get(@last) else return false
   @last == span.end - 1
     and @is_test == (when != :always)
     and @on_zero == (if when == :if_not_zero { span.end } else { target })
@@ -231,7 +231,7 @@ proof fn keeps_up_by(
   spec landing = if is_zero { ways.on_zero } else { ways.on_other }
 
   require meeting.gets_to(subject, ways, state)
-  require ways.are_of(subject.program, subject.listing.spans[id])
+  require ways.are_of(subject.decoded, subject.listing.spans[id])
   require has_constants(numbers, subject.context.block)
   require meeting.way_out(subject.context.block, id) == way
   require identical(leaving, State { ..state, stack: leaving.stack })
@@ -245,7 +245,7 @@ proof fn keeps_up_by(
   spec reach = subject.context.reach
   spec after = meeting.real_after(subject, id)
   stretches.machine_gets_through(
-    subject.program, span.start, ways.last, meeting.real, meeting.jumps_left, reach, meeting.host,
+    subject.decoded, span.start, ways.last, meeting.real, meeting.jumps_left, reach, meeting.host,
   )
   prove leaving.describes(after, numbers, subject.context)
   prove after.calls == meeting.evaluated(subject.context.block, id).calls

@@ -184,7 +184,7 @@ inline fn put_wide(edit bytes: List<u8>, first_opcode: u8, width: Width, bits: u
   bytes.extend(bits.le_bytes()[..width.size])
 }
 
-// This doesn't look at where jumps land. `program.load` does.
+// This doesn't look at where jumps land. `loader.load` does.
 pub fn decode(bytes: [u8]) -> List<Instruction> fails Damaged {
   // Decoding undoes encoding.
   claim every code: List<Instruction> {

@@ -3,8 +3,8 @@
 must only panic explicitly
 
 import ./instruction { Action, Damaged, Instruction, Reach, When }
+import ./loader
 import ./meaning { Call, Host, MachineState }
-import ./program as programs
 
 pub data Machine { reach: Reach }
 
@@ -44,10 +44,10 @@ pub fn Machine.run<E>(
 ) -> List<i32> fails Damaged | Fault | E {
   // It makes the same calls as the machine in meaning.stet, and ends in the same way, unless the
   // host cuts it short.
-  claim if programs.load(bytes) returns program {
+  claim if loader.load(bytes) returns decoded {
     every model: Host {
       if model.gave(host_calls(), 0) {
-        outcome = meaning.run(program, inputs, jump_limit, @reach, model)
+        outcome = meaning.run(decoded, inputs, jump_limit, @reach, model)
         if succeeds {
           outcome.calls == host_calls() and outcome.ending is :finished(stack) and result == stack
         } else if call_host failed _ {
@@ -59,21 +59,21 @@ pub fn Machine.run<E>(
     }
   } except [host]
 
-  claim if succeeds { programs.load(bytes) succeeds }
+  claim if succeeds { loader.load(bytes) succeeds }
 
-  program = programs.load(bytes)
-  room = inputs.size + program.code.size + spare_room
+  decoded = loader.load(bytes)
+  room = inputs.size + decoded.code.size + spare_room
   var memory = Memory { stack: inputs, room }, at: Size = 0, jumps_left = jump_limit
   spec var state = meaning.fresh_state(inputs)
-  while program.code.get(at) is some(next) {
+  while decoded.code.get(at) is some(next) {
     invariant state.calls == host_calls() and memory.matches(state)
 
     // No bytes can grow the stack past its room.
-    invariant memory.stack.size <= meaning.room_for(program, inputs)
+    invariant memory.stack.size <= meaning.room_for(decoded, inputs)
     invariant every model: Host {
       if model.gave(state.calls, 0) {
-        meaning.run(program, inputs, jump_limit, @reach, model)
-          == meaning.run_from(program, at, state, jumps_left, @reach, model, room)
+        meaning.run(decoded, inputs, jump_limit, @reach, model)
+          == meaning.run_from(decoded, at, state, jumps_left, @reach, model, room)
       }
     }
 
@@ -93,7 +93,7 @@ pub fn Machine.run<E>(
     }
 
     spec state = after
-    target = if is_taken { program.target_of(at) } else { at + 1 }
+    target = if is_taken { decoded.target_of(at) } else { at + 1 }
     if target <= at {
       jumps_left = Size.of(jumps_left - 1) else fail Fault.too_many_jumps(at)
     }
@@ -112,7 +112,7 @@ spec fn locals_after(next: Instruction, state: MachineState) -> SpecMap<u32, i32
   }
 }
 
-// A Map keeps a large local number in a short program from costing memory.
+// A Map keeps a large local number in short code from costing memory.
 type Memory { stack: List<i32>, room: Int, locals: Map<u32, i32> = Map() }
 
 spec fn Memory.matches(self, state: MachineState) -> Bool {

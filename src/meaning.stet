@@ -1,7 +1,7 @@
 // What the machine does with some code. These definitions are only for proofs.
 
 import ./instruction { Action, Instruction, When }
-import ./program { Program }
+import ./loader { Decoded }
 
 // An action that's performed, and what the host answers.
 pub spec data Call { action: Action, operands: List<i32>, answer: i32 }
@@ -28,23 +28,23 @@ pub spec fn fresh_state(inputs: [i32]) -> MachineState {
 }
 
 // The most entries that a run's stack may hold.
-pub spec fn room_for(program: Program, inputs: [i32]) -> Int {
-  inputs.size + program.code.size + 65_536
+pub spec fn room_for(decoded: Decoded, inputs: [i32]) -> Int {
+  inputs.size + decoded.code.size + 65_536
 }
 
 pub spec fn run(
-  program: Program,
+  decoded: Decoded,
   inputs: [i32],
   jump_limit: Int,
   reach: Int,
   host: Host,
 ) -> Outcome {
-  run_from(program, 0, fresh_state(inputs), jump_limit, reach, host, room_for(program, inputs))
+  run_from(decoded, 0, fresh_state(inputs), jump_limit, reach, host, room_for(decoded, inputs))
 }
 
 // If the room is none, the stack is endless.
 pub spec fn run_from(
-  program: Program,
+  decoded: Decoded,
   at: Int,
   state: MachineState,
   jumps_left: Int,
@@ -52,25 +52,25 @@ pub spec fn run_from(
   host: Host,
   room: Int?,
 ) -> Outcome {
-  decreases (max(jumps_left, 0), max(program.code.size - at, 0))
+  decreases (max(jumps_left, 0), max(decoded.code.size - at, 0))
   claim state.calls.is_prefix_of(result.calls)
 
   faulted = Outcome { calls: state.calls, ending: :faulted }
-  next = program.code.get(at) else return Outcome { ..faulted, ending: :finished(state.stack) }
+  next = decoded.code.get(at) else return Outcome { ..faulted, ending: :finished(state.stack) }
   after = step(next, state, reach, host) else return faulted
   if room is some(most) and after.stack.size > most { return faulted }
   is_taken = next is :jump(when, _) and is_met(when, state.stack)
   if not is_taken {
-    return run_from(program, at + 1, after, jumps_left, reach, host, room)
+    return run_from(decoded, at + 1, after, jumps_left, reach, host, room)
   }
 
-  target = program.targets.get(at) else return faulted
+  target = decoded.targets.get(at) else return faulted
   if target > at {
-    return run_from(program, target, after, jumps_left, reach, host, room)
+    return run_from(decoded, target, after, jumps_left, reach, host, room)
   }
 
   if jumps_left <= 0 { return Outcome { calls: after.calls, ending: :out_of_jumps } }
-  run_from(program, target, after, jumps_left - 1, reach, host, room)
+  run_from(decoded, target, after, jumps_left - 1, reach, host, room)
 }
 
 pub spec fn is_met(when: When, stack: [i32]) -> Bool {
@@ -106,22 +106,22 @@ pub spec fn step(next: Instruction, state: MachineState, reach: Int, host: Host)
 // Whether each position has one depth, counted from the start's, that every step keeps to. That
 // covers each way that a jump could go, even one that no input takes. No depth is more than the
 // count of instructions before it.
-pub spec fn has_fixed_depths(program: Program) -> Bool {
-  any depths: List<Int?> { keeps_to(program, depths) }
+pub spec fn has_fixed_depths(decoded: Decoded) -> Bool {
+  any depths: List<Int?> { keeps_to(decoded, depths) }
 }
 
-pub spec fn keeps_to(program: Program, depths: [Int?]) -> Bool {
-  has_depth(depths, 0, 0) and every at in 0..program.code.size { keeps_to_at(program, depths, at) }
+pub spec fn keeps_to(decoded: Decoded, depths: [Int?]) -> Bool {
+  has_depth(depths, 0, 0) and every at in 0..decoded.code.size { keeps_to_at(decoded, depths, at) }
 }
 
-pub spec fn keeps_to_at(program: Program, depths: [Int?], at: Int) -> Bool {
-  next = program.code.get(at) else return true
+pub spec fn keeps_to_at(decoded: Decoded, depths: [Int?], at: Int) -> Bool {
+  next = decoded.code.get(at) else return true
   some(some(depth)) = depths.get(at) else return false
   if depth > at { return false }
   after = depth + growth(next)
   (next is :jump(:always, _) or has_depth(depths, at + 1, after))
     and (next is not :jump(_, _)
-      or (program.targets.get(at) is some(target) and has_depth(depths, target, after)))
+      or (decoded.targets.get(at) is some(target) and has_depth(depths, target, after)))
 }
 
 pub spec fn has_depth(depths: [Int?], at: Int, depth: Int) -> Bool {
@@ -129,15 +129,15 @@ pub spec fn has_depth(depths: [Int?], at: Int, depth: Int) -> Bool {
 }
 
 // Whether the stack holds this many entries somewhere on some path, and more on none.
-pub spec fn is_greatest_depth(program: Program, input_count: Int, depth: Int) -> Bool {
-  stays_within(program, input_count, depth) and any path: Route {
-    growth_along(program, path) is some(grown) and input_count + grown == depth
+pub spec fn is_greatest_depth(decoded: Decoded, input_count: Int, depth: Int) -> Bool {
+  stays_within(decoded, input_count, depth) and any path: Route {
+    growth_along(decoded, path) is some(grown) and input_count + grown == depth
   }
 }
 
-pub spec fn stays_within(program: Program, input_count: Int, stack_limit: Int) -> Bool {
+pub spec fn stays_within(decoded: Decoded, input_count: Int, stack_limit: Int) -> Bool {
   every path: Route {
-    if growth_along(program, path) is some(grown) { input_count + grown <= stack_limit }
+    if growth_along(decoded, path) is some(grown) { input_count + grown <= stack_limit }
   }
 }
 
@@ -148,20 +148,20 @@ pub spec fn Route.end(self) -> Size { @positions.last() else 0 }
 
 // How much deeper the stack is at a path's end, or none if the code doesn't lead that way. A test
 // may go either way.
-pub spec fn growth_along(program: Program, path: Route) -> Int? {
+pub spec fn growth_along(decoded: Decoded, path: Route) -> Int? {
   decreases path.positions.size
 
   to = path.positions.last() else return 0
   earlier = Route { positions: path.positions[..path.positions.size - 1] }
-  next = try program.code.get(earlier.end())
-  if not can_go(program, earlier.end(), to) { return none }
-  (try growth_along(program, earlier)) + growth(next)
+  next = try decoded.code.get(earlier.end())
+  if not can_go(decoded, earlier.end(), to) { return none }
+  (try growth_along(decoded, earlier)) + growth(next)
 }
 
-pub spec fn can_go(program: Program, from: Size, to: Size) -> Bool {
-  next = program.code.get(from) else return false
+pub spec fn can_go(decoded: Decoded, from: Size, to: Size) -> Bool {
+  next = decoded.code.get(from) else return false
   (next is not :jump(:always, _) and to == from + 1)
-    or (next is :jump(_, _) and program.targets.get(from) == to)
+    or (next is :jump(_, _) and decoded.targets.get(from) == to)
 }
 
 // How much deeper an instruction leaves the stack.

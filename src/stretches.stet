@@ -3,8 +3,8 @@
 import ./block { Block, NodeId, SegmentId }
 import ./evaluation { Progress, evaluate, has_constants, is_evaluation, number_of, numbers_of }
 import ./instruction { Action, Instruction }
+import ./loader { Decoded }
 import ./meaning { Call, Host, MachineState }
-import ./program { Program }
 
 // Returns none if the code faults or has a jump.
 pub spec fn run(code: [Instruction], start: MachineState, reach: Int, host: Host) -> MachineState? {
@@ -15,7 +15,7 @@ pub spec fn run(code: [Instruction], start: MachineState, reach: Int, host: Host
 
 // The machine goes through such code from one end to the other.
 pub proof fn machine_gets_through(
-  program: Program,
+  decoded: Decoded,
   start: Int,
   end: Int,
   state: MachineState,
@@ -23,15 +23,15 @@ pub proof fn machine_gets_through(
   reach: Int,
   host: Host,
 ) {
-  require 0 <= start <= end <= program.code.size
+  require 0 <= start <= end <= decoded.code.size
   decreases end - start
-  claim if run(program.code[start..end], state, reach, host) is some(after) {
-    meaning.run_from(program, start, state, jumps_left, reach, host, none)
-      == meaning.run_from(program, end, after, jumps_left, reach, host, none)
+  claim if run(decoded.code[start..end], state, reach, host) is some(after) {
+    meaning.run_from(decoded, start, state, jumps_left, reach, host, none)
+      == meaning.run_from(decoded, end, after, jumps_left, reach, host, none)
   }
 
   if start < end {
-    machine_gets_through(program, start, end - 1, state, jumps_left, reach, host)
+    machine_gets_through(decoded, start, end - 1, state, jumps_left, reach, host)
   }
 }
 

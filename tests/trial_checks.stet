@@ -4,7 +4,7 @@ import ../stackgen { Block, Bytecode, Reach }
 import ./entries
 import ../src/checker
 import ../src/listing { Listing }
-import ../src/program as programs
+import ../src/loader
 
 // Why a trial fails.
 pub data Broken { reason: Text }
@@ -23,8 +23,8 @@ pub fn check_within(bytes: [u8], input_count: Size, stack_limit: Int?) fails Bro
 
 // `compile` panics if the checker refuses its code, even if that code is right.
 pub fn check_accepted(code: Listing, block: Block, reach: Reach) fails Broken {
-  loaded = programs.load(listing.encode(code.lines)) catch e { fail Broken { reason: "{e}" } }
-  if not checker.accepts(block, reach, listing.local_count(code.lines), loaded, code) {
+  decoded = loader.load(listing.encode(code.lines)) catch e { fail Broken { reason: "{e}" } }
+  if not checker.accepts(block, reach, listing.local_count(code.lines), decoded, code) {
     fail Broken { reason: "the checker refuses code that ran correctly" }
   }
 }

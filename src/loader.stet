@@ -7,13 +7,13 @@ import ./opcodes { bytes_of_all, start_of }
 
 // `targets` leads from each jump's position in `code` to the one where it lands. The position after
 // the last instruction is the code's end.
-pub data Program { code: List<Instruction>, targets: Map<Size, Size> }
+pub data Decoded { code: List<Instruction>, targets: Map<Size, Size> }
 
-pub fn Program.target_of(self, jump: Size) -> Size {
+pub fn Decoded.target_of(self, jump: Size) -> Size {
   @targets.get(jump) else panic("only a jump has a target")
 }
 
-pub fn load(bytes: [u8]) -> Program fails Damaged {
+pub fn load(bytes: [u8]) -> Decoded fails Damaged {
   // Each jump lands as many bytes from its end as its offset says.
   claim every code: List<Instruction> {
     if succeeds and bytes == bytes_of_all(code) {
@@ -35,7 +35,7 @@ pub fn load(bytes: [u8]) -> Program fails Damaged {
   code = instruction.decode(bytes)
   has_jumps = code.any(next => next is :jump(_, _))
   targets = if has_jumps { targets_in(code, instruction.starts_in(bytes)) } else { Map() }
-  Program { code, targets }
+  Decoded { code, targets }
 }
 
 fn targets_in(code: [Instruction], starts: [Size]) -> Map<Size, Size> fails Damaged {
