@@ -4,7 +4,7 @@
 // that ends with a test, two arms, and a segment that both arms go to. A `while` is a segment that
 // only has a test, a body that goes back to it, and a segment for when the test fails.
 
-import splitmix
+import ./history { History }
 import ./instruction { Action, Instruction }
 import ./operation { Operation }
 
@@ -43,9 +43,6 @@ pub fn Segment.source_of(self, id: NodeId, values: [NodeId]) -> NodeId {
 // others have their condition.
 type Open = first_arm(NodeId) | second_arm(SegmentId) | loop_body(NodeId)
 
-// A kind of step in building a block.
-type Event = node | begin_if | begin_else | end_if | begin_while | end_while
-
 pub fn Kind.operand_count(self) -> Int {
   match self {
     :input | :carried | :constant(_) => 0
@@ -72,7 +69,7 @@ pub fn Kind.instruction(self) -> Instruction? {
 
 // An input, a constant or a temporary. Use it only with the block that it came from, or a
 // later copy of that, and only inside the arm or loop that made it.
-pub type Value { id: NodeId, fingerprint: u64 }
+pub type Value { id: NodeId, fingerprint: History }
 
 // What a loop reads before each pass: the value that it carries at a position, or one that never
 // changes.
@@ -97,11 +94,10 @@ pub type Block {
   // The innermost is last.
   open: List<Open> = [],
   constants: Map<i32, NodeId> = Map(),
-  // A hash of every step that has built the block so far, apart from its promises.
-  history: u64,
-  // For each node, the history when it was made. A block can be copied and has no identity, so this
-  // is what tells its values from another block's.
-  fingerprints: List<u64>,
+  // Every step that has built the block so far, apart from its promises.
+  history: History,
+  // For each node, the history when it was made. A value has to match it to be accepted.
+  fingerprints: List<History>,
 }
   // Each statement has all its operands, and they come before it, so any block can be evaluated.
   claim every id, node in @nodes {
@@ -144,13 +140,13 @@ pub fn Block.new(input_count: Size) -> Block {
   claim result.input_count == input_count and result.nodes.size == input_count
   claim result.outputs.is_empty() and result.is_straight()
 
-  history = mixed(0, input_count)
+  start = History.new(input_count)
   Block {
     input_count,
     nodes: List.filled(input_count, Node { kind: :input, segment: 0 }),
     segments: [Segment { start: 0, body: input_count, end: input_count, controller: none }],
-    history,
-    fingerprints: List.filled(input_count, history),
+    history: start,
+    fingerprints: List.filled(input_count, start),
   }
 }
 
@@ -203,7 +199,7 @@ pub fn Block.perform(edit self, action: Action, operands: [Value]) {
 pub fn Block.begin_if(edit self, condition: Value) {
   test = @current()
   @open.push(:first_arm(@ids_of([condition], test)[0]))
-  @record(:begin_if, [], [condition.id])
+  @history.record(:begin_if, [], [condition.id])
   _ = @begin_segment(test, 0)
 }
 
@@ -213,7 +209,7 @@ pub fn Block.begin_else(edit self) {
   (test, otherwise) = (@innermost_test(), @segments.size)
   @segments[test].exit = :test(condition, otherwise)
   @open.push(:second_arm(otherwise))
-  @record(:begin_else, [], [])
+  @history.record(:begin_else, [], [])
   _ = @begin_segment(test, 0)
 }
 
@@ -225,7 +221,7 @@ pub fn Block.end_if(edit self, carried: [(Value, Value)] = []) -> ignorable List
   (first, second, after) = (otherwise - 1, @current(), @segments.size)
   from_first = @ids_of(carried.map(pair => pair.0), first)
   from_second = @ids_of(carried.map(pair => pair.1), second)
-  @record(:end_if, [], from_first + from_second)
+  @history.record(:end_if, [], from_first + from_second)
   @segments[first].exit = :go_to(after, from_first)
   @segments[second].exit = :go_to(after, from_second)
   @begin_segment(@segments[@innermost_test()].controller, carried.size)
@@ -245,7 +241,7 @@ pub fn Block.begin_while(
     :fixed(value) => [1, value.id]
   }
 
-  @record(:begin_while, details, sources)
+  @history.record(:begin_while, details, sources)
   @segments[before].exit = :go_to(test, sources)
   carried = @begin_segment(@segments[before].controller, initial.size)
   tested = match condition {
@@ -267,7 +263,7 @@ pub fn Block.end_while(edit self, next: [Value] = []) {
   }
 
   sources = @ids_of(next, last)
-  @record(:end_while, [], sources)
+  @history.record(:end_while, [], sources)
   @segments[last].exit = :go_to(test, sources)
   @segments[test].exit = :test(condition, @segments.size)
   _ = @begin_segment(@segments[test].controller, 0)
@@ -405,7 +401,7 @@ fn Block.add(edit self, kind: Kind, operands: [Value]) -> Value {
 
   segment = @current()
   node = Node { kind, operands: @ids_of(operands, segment), segment }
-  @record(:node, kind.details(), node.operands)
+  @history.record_node(node)
   @fingerprints.push(@history)
   @nodes.push(node)
   @segments[segment].end = @nodes.size
@@ -421,28 +417,4 @@ fn Block.ids_of(self, values: [Value], segment: SegmentId) -> List<NodeId> {
   require values.all(value => @is_in_scope(value.id, segment))
 
   values.map(value => value.id)
-}
-
-// Adds a step to the history. Each kind has a fixed count of details, and the nodes that it uses
-// are counted, so no two histories hash the same numbers.
-fn Block.record(edit self, event: Event, details: [Int], used: [NodeId]) {
-  var hash = mixed(@history, Int(event))
-  for detail in details { hash = mixed(hash, detail) }
-  hash = mixed(hash, used.size)
-  for id in used { hash = mixed(hash, id) }
-  @history = hash
-}
-
-fn Kind.details(self) -> [Int; 3] {
-  match self {
-    :input | :carried => [0, 0, 0]
-    :constant(number) => [1, number, 0]
-    :compute(operation) => [2, Int(operation), 0]
-    :call(action) => [3 + Int(action.has_result), action.number, action.operand_count]
-  }
-}
-
-// The scrambling comes last, so that a small change in a later part can't undo one in this.
-fn mixed(hash: u64, part: Int) -> u64 {
-  splitmix.mix((hash ^ u64.wrap(part)) +% splitmix.increment)
 }
