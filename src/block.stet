@@ -343,30 +343,6 @@ fn Segment.lowered(self, count: Size) -> Segment {
 
 fn lowered(ids: [NodeId], count: Size) -> List<NodeId> { ids.map(id => NodeId(id - count)) }
 
-// Returns the operands that a segment's statements take from before its body.
-internal fn Block.earlier_operands(self, id: SegmentId) -> List<NodeId> {
-  segment = @segments[id]
-  var found = List<NodeId>()
-  for node in @nodes[segment.body..segment.end] {
-    for operand in node.operands {
-      if operand < segment.body { found.push(operand) }
-    }
-  }
-
-  found
-}
-
-// Returns, for each segment, those that lead straight to it.
-internal fn Block.predecessors(self) -> List<List<SegmentId>> {
-  var found = @segments.map(_ => List<SegmentId>())
-  for id, segment in @segments {
-    if segment.exit is :test(_, _) { found[id + 1].push(id) }
-    if segment.exit is :test(_, next) | :go_to(next, _) { found[next].push(id) }
-  }
-
-  found
-}
-
 // Returns the first segment after the arm or body that holds this one, where its values go out of
 // scope. If that hasn't ended, it's the number of segments.
 internal fn Block.scope_end(self, segment: SegmentId) -> SegmentId {

@@ -2,6 +2,7 @@
 // can push them again.
 
 import ./block { Block, NodeId, SegmentId }
+import ./dependencies
 import ./instruction { max_reach }
 import ./needs { Unneeded }
 
@@ -15,7 +16,7 @@ pub data Crossings { into: List<List<NodeId>>, crowded_out: Set<NodeId> }
 
 pub fn Crossings.of(block: Block, unneeded: Unneeded, budget: Size = list_budget) -> Crossings {
   share = max(budget / block.segments.size, 2 * max_reach)
-  predecessors = block.predecessors()
+  predecessors = dependencies.predecessors(block)
   var into = block.segments.map(_ => List<NodeId>()), crowded_out = Set<NodeId>()
 
   // This walks back from each use to where the value was made. A value's uses are taken together,

@@ -1,6 +1,7 @@
 // A segment's data flow in flat lists, without the calculations that nothing needs.
 
 import ./block { Block, Kind, NodeId, SegmentId }
+import ./dependencies
 import ./instruction { Instruction }
 import ./operation { Operation }
 
@@ -104,7 +105,12 @@ fn Numbering.of(block: Block, task: Task, saved: Set<NodeId>) -> Numbering {
   segment = block.segments[task.segment]
 
   // The first segment finds all the inputs on the stack, even those that it has to save.
-  used = if task.segment == 0 { [] } else { block.earlier_operands(task.segment) + task.outputs }
+  used = if task.segment == 0 {
+    []
+  } else {
+    dependencies.earlier_operands(block, task.segment) + task.outputs
+  }
+
   taken =
     used.filter(id => id < segment.body and (saved.has(id) or block.nodes[id].kind is :constant(_)))
   var ids = task.inputs + Set.of(taken).keys(), moved = Map<NodeId, NodeId>()

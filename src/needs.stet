@@ -1,6 +1,7 @@
 // Finds the parts of a block that no action, loop or output depends on.
 
 import ./block { Block, NodeId, SegmentId }
+import ./dependencies
 
 // `nodes` has calculations and carried values, and `tests` has the segment before each `if`.
 pub data Unneeded { nodes: Set<NodeId> = Set(), tests: Set<SegmentId> = Set() }
@@ -21,7 +22,7 @@ type Marks {
 pub fn unneeded(block: Block) -> Unneeded {
   var marks = Marks {
     block,
-    predecessors: block.predecessors(),
+    predecessors: dependencies.predecessors(block),
     is_needed: List.filled(block.nodes.size, false),
     is_tested: List.filled(block.segments.size, false),
   }

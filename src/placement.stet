@@ -4,6 +4,7 @@
 import ./block { Block, NodeId, SegmentId }
 import ./copies
 import ./crossings { Crossings }
+import ./dependencies
 import ./graph { Graph, Task }
 import ./listing { Line }
 import ./needs { Fill, Unneeded }
@@ -138,7 +139,7 @@ fn Placement.task_for(self, segment: SegmentId) -> Task {
   // A later segment needn't know of the entries at the bottom that only pass through it.
   var same = 0
   while same < min(inputs.size, outputs.size) and inputs[same] == outputs[same] { same += 1 }
-  used = Set.of(@block.earlier_operands(segment) + outputs[same..])
+  used = Set.of(dependencies.earlier_operands(@block, segment) + outputs[same..])
   var passing = inputs[..same].find_where(value => used.has(value)) else same
 
   // But it's handed any that it has to put aside, to make space for a statement.

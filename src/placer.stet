@@ -3,6 +3,7 @@
 
 import random { Rng }
 import ./block { Block, NodeId, SegmentId }
+import ./dependencies
 import ./graph { Graph }
 import ./instruction { Instruction, Reach }
 import ./listing
@@ -78,7 +79,7 @@ pub fn improve(edit placement: Placement, reach: Reach, effort: Effort) {
 
 fn segments_touched(placement: Placement) -> Map<NodeId, List<SegmentId>> {
   var touched = Map<NodeId, List<SegmentId>>()
-  for segment, predecessors in placement.block.predecessors() {
+  for segment, predecessors in dependencies.predecessors(placement.block) {
     if segment == 0 { continue }
     for value in placement.crossings.into[segment] {
       touched.get_or_insert(value, []).extend(predecessors + [Size(segment)])
