@@ -1,5 +1,6 @@
 // Joins the claims on `compile` to those on `Machine.run`. Nothing calls this but the prover.
 
+import ./src/block as blocks { chart_of }
 import ./src/evaluation
 import ./src/machine as machines { host_calls }
 import ./src/meaning { Call, Host, Outcome }
@@ -25,7 +26,7 @@ spec fn answered_calls() -> List<Call> {
 spec fn same_host() -> Host { Host { answers: host_calls().map(call => call.answer) } }
 
 spec fn as_written(block: Block, inputs: [i32], jump_limit: Int) -> Outcome {
-  evaluation.run(block, inputs, jump_limit, same_host())
+  evaluation.run(chart_of(block), inputs, jump_limit, same_host())
 }
 
 // Compiling a block and running its bytes makes the same calls, and leaves the same stack, as
@@ -81,7 +82,7 @@ pub fn compile_and_run(
 // So the limit on jumps makes no difference to a block without `if` or `while`.
 pub proof fn straight_block_finishes(block: Block, inputs: [i32], jump_limit: Int, host: Host) {
   claim if block.is_straight() {
-    evaluation.run(block, inputs, jump_limit, host).ending is :finished(_)
+    evaluation.run(chart_of(block), inputs, jump_limit, host).ending is :finished(_)
   }
 }
 

@@ -3,7 +3,7 @@
 
 pub module
 
-import ./src/block as blocks
+import ./src/block as blocks { chart_of }
 import ./src/checker
 import ./src/depths
 import ./src/generator
@@ -98,7 +98,7 @@ pub fn compile(
   }
 
   claim if succeeds {
-    implements(loader.load(result.bytes), block, machine.reach, result.local_count)
+    implements(loader.load(result.bytes), chart_of(block), machine.reach, result.local_count)
   }
 
   claim if succeeds {
@@ -110,7 +110,7 @@ pub fn compile(
   claim if succeeds { result.bytes.size <= result.plain_size }
   claim if succeeds {
     any offsets: List<i32> {
-      result.plain_size == bytes_of_all(plain_code(block, offsets)).size
+      result.plain_size == bytes_of_all(plain_code(chart_of(block), offsets)).size
     }
   }
 
@@ -137,16 +137,21 @@ pub fn compile(
 pub fn compile_plain(block: Block, machine: Machine) -> List<u8> fails TooManyOperands {
   claim fails == (block.reach_needed() > machine.reach)
   claim if succeeds {
-    implements(loader.load(result), block, machine.reach, locals_needed(disassemble(result)))
+    implements(
+      loader.load(result),
+      chart_of(block),
+      machine.reach,
+      locals_needed(disassemble(result)),
+    )
   }
 
   claim if succeeds { has_fixed_depths(loader.load(result)) }
   claim if succeeds {
-    any offsets: List<i32> { result == bytes_of_all(plain_code(block, offsets)) }
+    any offsets: List<i32> { result == bytes_of_all(plain_code(chart_of(block), offsets)) }
   }
 
   check_fits(block, machine)
-  encode_checked(block, machine, plain.translate(block)).0
+  encode_checked(block, machine, plain.translate(chart_of(block))).0
 }
 
 // Returns the instructions in some bytecode. Each prints as its name, as in "pick 2".
@@ -163,7 +168,13 @@ fn check_fits(block: Block, machine: Machine) {
 fn encode_checked(block: Block, machine: Machine, code: Listing) -> (List<u8>, Decoded) {
   bytes = listing.encode(code.lines)
   decoded = loader.load(bytes) catch _ { panic("the generated bytes don't decode") }
-  if not checker.accepts(block, machine.reach, listing.local_count(code.lines), decoded, code) {
+  if not checker.accepts(
+    chart_of(block),
+    machine.reach,
+    listing.local_count(code.lines),
+    decoded,
+    code,
+  ) {
     panic("the generated code doesn't do what its block says")
   }
 

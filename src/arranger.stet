@@ -1,8 +1,8 @@
 // Chooses a placement for a block, has the optimizer write each segment, and puts them together.
 
-import ./block { Block, NodeId, SegmentId }
 import ./crossings { Crossings }
 import ./depths
+import ./flowchart { Flowchart, NodeId, SegmentId }
 import ./instruction { Reach }
 import ./linker { Jump, Piece }
 import ./listing { Listing }
@@ -13,14 +13,14 @@ import ./placement { Placement }
 import ./placer
 
 pub fn translate(
-  block: Block,
+  chart: Flowchart,
   unneeded: Unneeded,
   reach: Reach,
   effort: Effort,
   stack_limit: Int?,
 ) -> Listing {
-  crossings = Crossings.of(block, unneeded)
-  all_kept = Placement.new(block, unneeded, crossings)
+  crossings = Crossings.of(chart, unneeded)
+  all_kept = Placement.new(chart, unneeded, crossings)
   most = stack_limit else return search(all_kept, reach, effort)
   search_within(most, all_kept, reach, effort)
 }
@@ -32,7 +32,7 @@ fn search_within(stack_limit: Int, all_kept: Placement, reach: Reach, effort: Ef
   var best: Listing? = none, has_used_limit = false
   for level in reverse Effort.all[..Int(effort) + 1] {
     var code = search(all_kept, reach, level)
-    if depth_of(code, all_kept.block) > stack_limit {
+    if depth_of(code, all_kept.chart) > stack_limit {
       // Of two searches that both have the limit, the longer is never worse.
       if replace(edit has_used_limit, true) { continue }
       code = search(Placement { ..all_kept, stack_limit }, reach, level)
@@ -44,13 +44,13 @@ fn search_within(stack_limit: Int, all_kept: Placement, reach: Reach, effort: Ef
   best else panic("the first level always gives code")
 }
 
-fn depth_of(code: Listing, block: Block) -> Size {
+fn depth_of(code: Listing, chart: Flowchart) -> Size {
   decoded = loader.load(listing.encode(code.lines)) catch _ { panic("the code doesn't decode") }
-  depths.greatest(decoded, block.input_count)
+  depths.greatest(decoded, chart.input_count)
 }
 
 fn search(take all_kept: Placement, reach: Reach, effort: Effort) -> Listing {
-  if all_kept.block.is_straight() { return assemble(all_kept, reach, effort) }
+  if all_kept.chart.is_straight() { return assemble(all_kept, reach, effort) }
 
   // The placer only estimates the final size, so each effort's code has to beat the last one's.
   var placement = placer.best_first_guess(all_kept, reach)
@@ -64,21 +64,21 @@ fn search(take all_kept: Placement, reach: Reach, effort: Effort) -> Listing {
 }
 
 pub fn assemble(placement: Placement, reach: Reach, effort: Effort) -> Listing {
-  block = placement.block
-  graphs = List.filled_by(block.segments.size, segment => placement.graph_for(segment))
+  chart = placement.chart
+  graphs = List.filled_by(chart.segments.size, segment => placement.graph_for(segment))
   whole_length = graphs.sum(graph => graph.length())
   var pieces = List<Piece>()
   for segment, graph in take graphs {
     var lines = optimizer.translate(graph, reach, effort.tries(graph.length(), whole_length))
     for edit line in lines { line.node = graph.ids[line.node] }
     lines.append(placement.lines_after(segment))
-    jump = linker.jump_after(block, segment, placement.unneeded)
+    jump = linker.jump_after(chart, segment, placement.unneeded)
     pieces.push(Piece { stack: placement.stack_at(segment), lines, jump })
   }
 
   skip_empty_first_arms(edit pieces)
   own_locals = number_own_locals(edit pieces, placement)
-  linker.link(block, pieces, own_locals)
+  linker.link(chart, pieces, own_locals)
 }
 
 // If only an `if`'s second arm has code, one jump around that does for two.
@@ -104,7 +104,7 @@ fn number_own_locals(edit pieces: [Piece], placement: Placement) -> List<u32?> {
     )
   }
 
-  var own_locals = List<u32?>.filled(placement.block.nodes.size, none)
+  var own_locals = List<u32?>.filled(placement.chart.nodes.size, none)
   for at, value in placement.saved.keys().sorted() { own_locals[value] = u32(count + at) }
   for edit piece in pieces {
     for edit line in piece.lines {

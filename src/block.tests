@@ -224,7 +224,7 @@ test "another block's value is accepted exactly if the two are the same up to it
 
   value = values[rng.below(values.size)]
   is_shared = first.input_count == second.input_count
-    and first.nodes.first_items(value.id + 1) == second.nodes.first_items(value.id + 1)
+    and first.chart.nodes.first_items(value.id + 1) == second.chart.nodes.first_items(value.id + 1)
   expect is_refused(second, value, Purpose.all[rng.below(Purpose.all.size)]) == not is_shared
 }
 
@@ -270,7 +270,7 @@ fn Block.steps_after(self, taken: [Step]) -> List<Step> {
     }
 
     if @open.last() is some(:loop_body(_)) {
-      test = @segments[@innermost_test()]
+      test = @chart.segments[@innermost_test()]
       steps.push_unique(:end_while(List.filled(test.body - test.start, x)))
     }
   }
@@ -284,7 +284,7 @@ fn try_all_steps(block: Block, taken: List<Step>, edit makers: Map<Value, List<S
     var next = copy block
     next.take_step(step)
     steps = taken + [step]
-    for id in block.nodes.size..next.nodes.size {
+    for id in block.chart.nodes.size..next.chart.nodes.size {
       expect makers.get_or_insert(next.value_at(id), steps) == steps
     }
 

@@ -4,9 +4,9 @@
 
 part in_step
 
-import ./block { Block, NodeId, SegmentId }
 import ./depths
 import ./evaluation { Progress, Way, carry, has_constants, number_of, numbers_of, source_of }
+import ./flowchart { Flowchart, NodeId, SegmentId }
 import ./instruction { Reach }
 import ./listing { Listing, Span }
 import ./loader { Decoded }
@@ -24,17 +24,17 @@ type Subject { context: Context, decoded: read Decoded, listing: read Listing }
 // block's actions in order and leaves its outputs. The listing only says how the code is meant to
 // work, and a wrong one fails the check.
 pub fn accepts(
-  block: Block,
+  chart: Flowchart,
   reach: Reach,
   local_count: Size,
   decoded: Decoded,
   listing: Listing,
 ) -> Bool {
-  require listing.lines.size == decoded.code.size, listing.spans.size == block.segments.size
-  claim if result { evaluation.implements(decoded, block, reach, local_count) }
+  require listing.lines.size == decoded.code.size, listing.spans.size == chart.segments.size
+  claim if result { evaluation.implements(decoded, chart, reach, local_count) }
   claim if result { meaning.has_fixed_depths(decoded) }
 
-  if local_count > block.nodes.size or not depths.are_fixed(decoded) { return false }
+  if local_count > chart.nodes.size or not depths.are_fixed(decoded) { return false }
   if decoded.code.any(
     next => next is :load(local) | :store(local) | :tee(local) and local >= local_count
   ) {
@@ -42,17 +42,17 @@ pub fn accepts(
   }
 
   untouched_count = listing.untouched_count
-  if untouched_count > block.input_count or listing.spans[0].start != 0 { return false }
-  if listing.spans[0].stack != block.inputs()[untouched_count..] { return false }
-  scopes = Scopes.of(block) else return false
+  if untouched_count > chart.input_count or listing.spans[0].start != 0 { return false }
+  if listing.spans[0].stack != chart.inputs()[untouched_count..] { return false }
+  scopes = Scopes.of(chart) else return false
   owners = Owners.of(listing.own_locals, local_count) else return false
   subject = Subject {
-    context: Context { block, reach, scopes, owners, untouched_count },
+    context: Context { chart, reach, scopes, owners, untouched_count },
     decoded,
     listing,
   }
 
-  for id in 0..block.segments.size {
+  for id in 0..chart.segments.size {
     // Each segment is checked by itself, and in_step.stet puts them together.
     invariant every done in 0..id { subject.is_sound_at(done) }
 
@@ -62,9 +62,9 @@ pub fn accepts(
   prove every inputs: List<i32> {
     every jump_limit: Size {
       every host: Host {
-        if inputs.size == block.input_count {
+        if inputs.size == chart.input_count {
           outcome = meaning.run(decoded, inputs, jump_limit, reach, host)
-          outcome == evaluation.run(block, inputs, jump_limit, host)
+          outcome == evaluation.run(chart, inputs, jump_limit, host)
             and outcome.ending is not :faulted
         }
       }
@@ -98,7 +98,7 @@ fn Ways.of(decoded: Decoded, span: Span) -> Ways {
 fn Subject.accepts_segment(self, id: SegmentId) -> Bool {
   claim if result { @is_sound_at(id) }
 
-  (segment, span) = (@context.block.segments[id], @listing.spans[id])
+  (segment, span) = (@context.chart.segments[id], @listing.spans[id])
   if segment.body < @context.untouched_count or span.stack.any(node => node >= segment.body) {
     return false
   }
@@ -126,7 +126,7 @@ fn Subject.exits_well(self, ways: Ways, take state: State) -> Bool {
 
   spec arriving = state
   id = state.segment
-  is_right = match @context.block.segments[id].exit {
+  is_right = match @context.chart.segments[id].exit {
     :finish => ways.last == @decoded.code.size and leaves_outputs(@context, state)
     :go_to(target, values) => not ways.is_test and @leads_to(state, ways.on_zero, target, values)
 
@@ -139,7 +139,7 @@ fn Subject.exits_well(self, ways: Ways, take state: State) -> Bool {
   prove every meeting: Meeting {
     if is_right and meeting.gets_to(self, ways, arriving) { meeting.keeps_up(self, id) }
   } by {
-    if meeting.way_out(@context.block, id) is some(way) {
+    if meeting.way_out(@context.chart, id) is some(way) {
       keeps_up_by(self, meeting, ways, arriving, state, way)
     } else {
       stretches.machine_gets_through(
@@ -158,7 +158,7 @@ fn Subject.exits_well(self, ways: Ways, take state: State) -> Bool {
 }
 
 fn leaves_outputs(context: Context, state: State) -> Bool {
-  context.block.inputs()[..context.untouched_count] + state.stack == context.block.outputs
+  context.chart.inputs()[..context.untouched_count] + state.stack == context.chart.outputs
 }
 
 // Returns whether going on from `landing` in this state starts the target, carrying these values.
@@ -172,7 +172,7 @@ fn Subject.leads_to(
   spec way = Way { target, values }
   claim if result { @hands_over(state, landing, way) }
 
-  (from, to) = (@context.block.segments[state.segment], @context.block.segments[target])
+  (from, to) = (@context.chart.segments[state.segment], @context.chart.segments[target])
   expected = @listing.spans[target].stack
   if landing != @listing.spans[target].start
       or (landing < @listing.spans[state.segment].end) != (target <= state.segment)
@@ -217,5 +217,5 @@ fn is_delivered(
 
   local = context.owners.local_of(id) else return true
   not context.is_ready(id, target)
-    or state.held_in(local, context) == context.block.segments[target].source_of(id, values)
+    or state.held_in(local, context) == context.chart.segments[target].source_of(id, values)
 }

@@ -10,10 +10,10 @@ fn piece(stack: [NodeId], code: [Instruction], jump: Jump? = none, hint: NodeId 
 }
 
 fn passes(text: Str, code: [Instruction], reach: Reach = 3, local_count: Size? = none) -> Bool {
-  block = parse(text)
-  linked = linker.link(block, [piece(block.inputs(), code, hint: block.nodes.size - 1)], [])
+  chart = parse(text).chart
+  linked = linker.link(chart, [piece(chart.inputs(), code, hint: chart.nodes.size - 1)], [])
   decoded = loader.load(listing.encode(linked.lines))
-  accepts(block, reach, local_count else block.nodes.size, decoded, linked)
+  accepts(chart, reach, local_count else chart.nodes.size, decoded, linked)
 }
 
 test "code may not reach too deep, or below its inputs" {
@@ -69,10 +69,10 @@ test "code may use only the locals that it's given, and no more than one for eac
 expect passes("outputs 5", [:push(5)]) and not passes("outputs 5", [:push(6)])
 
 fn passes_above(untouched_count: Size, text: Str, code: [Instruction]) -> Bool {
-  block = parse(text)
-  stack = block.inputs().filter(input => input >= untouched_count)
-  linked = Listing { ..linker.link(block, [piece(stack, code)], []), untouched_count }
-  accepts(block, 3, 0, loader.load(listing.encode(linked.lines)), linked)
+  chart = parse(text).chart
+  stack = chart.inputs().filter(input => input >= untouched_count)
+  linked = Listing { ..linker.link(chart, [piece(stack, code)], []), untouched_count }
+  accepts(chart, 3, 0, loader.load(listing.encode(linked.lines)), linked)
 }
 
 test "untouched inputs have to be the first outputs, and can't be reached" {
@@ -82,9 +82,9 @@ test "untouched inputs have to be the first outputs, and can't be reached" {
 }
 
 fn pieces_pass(text: Str, pieces: [Piece], own_locals: [u32?] = []) -> Bool {
-  block = parse(text)
-  linked = linker.link(block, pieces, own_locals)
-  accepts(block, 3, block.nodes.size, loader.load(listing.encode(linked.lines)), linked)
+  chart = parse(text).chart
+  linked = linker.link(chart, pieces, own_locals)
+  accepts(chart, 3, chart.nodes.size, loader.load(listing.encode(linked.lines)), linked)
 }
 
 fn to(target: SegmentId, when: When = :always) -> Jump { Jump { when, target } }

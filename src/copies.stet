@@ -1,6 +1,6 @@
 // Fills any number of locals with only two entries of the stack.
 
-import ./block { Block }
+import ./flowchart { Flowchart }
 import ./listing { Line, Listing }
 import ./needs { Unneeded }
 
@@ -12,17 +12,17 @@ pub const entries_needed = 2
 pub fn within(
   stack_limit: Int?,
   take plain: Listing,
-  block: Block,
+  chart: Flowchart,
   left_out: Unneeded = Unneeded {},
 ) -> Listing {
   claim size_of(result.lines) == size_of(old plain.lines)
 
   most = stack_limit else return plain
-  for id, segment in block.segments {
+  for id, segment in chart.segments {
     invariant size_of(plain.lines) == size_of(old plain.lines)
 
     :go_to(target, values) = segment.exit else continue
-    count = left_out.fills(block, target, values).size
+    count = left_out.fills(chart, target, values).size
     if count <= most { continue }
 
     last = plain.spans[id].end - 1

@@ -29,8 +29,8 @@ test "each local gets its source's old value, with two entries at most" (
 
 fn plain_within(stack_limit: Int) -> Text {
   text = "a = 1; b = 2; c = 3; while a; t = a; a = b; b = t; c = t; end"
-  block = short.parse(text)
-  code = within(stack_limit, plain.translate(block), block)
+  chart = short.parse(text).chart
+  code = within(stack_limit, plain.translate(chart), chart)
   code.lines.map(line => "{line.instruction}").join(", ")
 }
 

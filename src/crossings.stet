@@ -1,8 +1,8 @@
 // Finds the values that cross from one segment into another. Constants never do, since each segment
 // can push them again.
 
-import ./block { Block, NodeId, SegmentId }
 import ./dependencies
+import ./flowchart { Flowchart, NodeId, SegmentId }
 import ./instruction { max_reach }
 import ./needs { Unneeded }
 
@@ -14,25 +14,25 @@ const list_budget = 1_000_000
 // Both of the segments that follow a test have the same list, since they start with the same stack.
 pub data Crossings { into: List<List<NodeId>>, crowded_out: Set<NodeId> }
 
-pub fn Crossings.of(block: Block, unneeded: Unneeded, budget: Size = list_budget) -> Crossings {
-  share = max(budget / block.segments.size, 2 * max_reach)
-  predecessors = dependencies.predecessors(block)
-  var into = block.segments.map(_ => List<NodeId>()), crowded_out = Set<NodeId>()
+pub fn Crossings.of(chart: Flowchart, unneeded: Unneeded, budget: Size = list_budget) -> Crossings {
+  share = max(budget / chart.segments.size, 2 * max_reach)
+  predecessors = dependencies.predecessors(chart)
+  var into = chart.segments.map(_ => List<NodeId>()), crowded_out = Set<NodeId>()
 
   // This walks back from each use to where the value was made. A value's uses are taken together,
   // so if a list has it, it's the last one there.
-  for (value, user) in sorted_uses(block, unneeded) {
+  for (value, user) in sorted_uses(chart, unneeded) {
     var pending: List<SegmentId> = [user]
-    node = block.nodes[value]
+    node = chart.nodes[value]
     while pending.pop() is some(segment) and not crowded_out.has(value) {
-      if into[segment].last() == value or value >= block.segments[segment].body { continue }
+      if into[segment].last() == value or value >= chart.segments[segment].body { continue }
       if into[segment].size < share { into[segment].push(value) } else { crowded_out.add(value) }
       if segment != node.segment { pending.extend(predecessors[segment]) }
     }
   }
 
   for edit values in into { values.retain(value => not crowded_out.has(value)) }
-  for id, segment in block.segments {
+  for id, segment in chart.segments {
     :test(_, otherwise) = segment.exit else continue
     var both = copy into[id + 1]
     both.extend(into[otherwise])
@@ -55,29 +55,29 @@ pub fn Crossings.values(self) -> List<NodeId> {
 
 // Returns each value with the segments that it crosses into to be used. The newest come first, so
 // that it's the long-lived ones that are crowded out.
-fn sorted_uses(block: Block, unneeded: Unneeded) -> List<(NodeId, SegmentId)> {
+fn sorted_uses(chart: Flowchart, unneeded: Unneeded) -> List<(NodeId, SegmentId)> {
   var uses = List<(NodeId, SegmentId)>()
-  for id, node in block.nodes {
+  for id, node in chart.nodes {
     if unneeded.nodes.has(id) { continue }
-    for operand in node.operands { add_use(edit uses, block, operand, node.segment) }
+    for operand in node.operands { add_use(edit uses, chart, operand, node.segment) }
   }
 
-  for id, segment in block.segments {
+  for id, segment in chart.segments {
     used: List<NodeId> = match segment.exit {
-      :finish => block.outputs
+      :finish => chart.outputs
       :test(condition, _) => if unneeded.tests.has(id) { [] } else { [condition] }
-      :go_to(target, values) => unneeded.fills(block, target, values).map(fill => fill.source)
+      :go_to(target, values) => unneeded.fills(chart, target, values).map(fill => fill.source)
     }
 
-    for value in used { add_use(edit uses, block, value, id) }
+    for value in used { add_use(edit uses, chart, value, id) }
   }
 
   uses.sort_by_int(((value, _)) => -value)
   uses
 }
 
-fn add_use(edit uses: List<(NodeId, SegmentId)>, block: Block, value: NodeId, user: SegmentId) {
-  if value < block.segments[user].body and block.nodes[value].kind is not :constant(_) {
+fn add_use(edit uses: List<(NodeId, SegmentId)>, chart: Flowchart, value: NodeId, user: SegmentId) {
+  if value < chart.segments[user].body and chart.nodes[value].kind is not :constant(_) {
     uses.push((value, user))
   }
 }

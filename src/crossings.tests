@@ -1,8 +1,8 @@
 import ../tests/short
 
 fn crossings_in(text: Str, budget: Size = list_budget) -> Crossings {
-  block = short.parse(text)
-  Crossings.of(block, needs.unneeded(block), budget)
+  chart = short.parse(text).chart
+  Crossings.of(chart, needs.unneeded(chart), budget)
 }
 
 test "a value that only the second arm uses goes no further into the first" {

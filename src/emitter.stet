@@ -9,7 +9,7 @@
 // Taking an entry away only brings the others nearer, so few passes are needed. A plan that would
 // overfill the stack is corrected in the same way.
 
-import ./block { NodeId }
+import ./flowchart { NodeId }
 import ./graph { Graph, UseId, Uses, Vertex }
 import ./instruction { Depth, Instruction, Reach }
 import ./listing { Line }

@@ -4,8 +4,8 @@ import ../tests/short
 
 test "an early fetch can be evicted to dig out another operand of the same statement" {
   text = "inputs b a c; x = neg c; y = neg 1; t = sub b a; outputs b x y t"
-  block = short.parse(text)
-  graph = Graph.of(block, Task.whole(block))
+  chart = short.parse(text).chart
+  graph = Graph.of(chart, Task.whole(chart))
   var emitter = Emitter.new(graph, 3)
   var plan = Plan {
     steps: [:fetch(2), :run(3), :run(5), :run(6)],
@@ -20,8 +20,8 @@ test "an early fetch can be evicted to dig out another operand of the same state
 
 // The nodes are a, c, b and d, of which a and b have locals of their own.
 fn code_for(task: Task) -> Text {
-  block = short.parse("inputs a c; b = neg a; if c; end; d = sub a b; outputs d")
-  graph = Graph.of(block, task, Set<NodeId>.of([0, 2]))
+  chart = short.parse("inputs a c; b = neg a; if c; end; d = sub a b; outputs d").chart
+  graph = Graph.of(chart, task, Set<NodeId>.of([0, 2]))
   var emitter = Emitter.new(graph, 2)
   var plan = Plan.new(graph, order.steps(graph, each(order.Strategy.all)), 9)
   _ = emitter.emit(edit plan)
@@ -37,8 +37,8 @@ test "one segment saves a value in its own local, and a later one loads it" {
 
 // The plan starts by keeping every value on the stack.
 fn code_within(capacity: Int, text: Str) -> Text {
-  block = short.parse(text)
-  graph = Graph.of(block, Task { ..Task.whole(block), capacity })
+  chart = short.parse(text).chart
+  graph = Graph.of(chart, Task { ..Task.whole(chart), capacity })
   var emitter = Emitter.new(graph, 4), plan = Plan.new(graph, order.steps(graph, :left_first), 9)
   _ = emitter.emit(edit plan)
   emitter.lines.map(line => "{line.instruction}").join(", ")

@@ -1,7 +1,7 @@
 // A segment's data flow in flat lists, without the calculations that nothing needs.
 
-import ./block { Block, Kind, NodeId, SegmentId }
 import ./dependencies
+import ./flowchart { Flowchart, Kind, NodeId, SegmentId }
 import ./instruction { Instruction }
 import ./operation { Operation }
 
@@ -49,19 +49,19 @@ pub data Task {
   capacity: Int? = none,
 }
 
-// Returns the task of a block that has only one segment.
-pub fn Task.whole(block: Block) -> Task {
-  require block.is_straight()
+// Returns the task of a flowchart that has only one segment.
+pub fn Task.whole(chart: Flowchart) -> Task {
+  require chart.is_straight()
 
-  Task { segment: 0, inputs: block.inputs(), outputs: block.outputs }
+  Task { segment: 0, inputs: chart.inputs(), outputs: chart.outputs }
 }
 
 // The values in `saved` go from one segment to another in locals of their own.
-pub fn Graph.of(block: Block, task: Task, saved: Set<NodeId> = Set()) -> Graph {
-  numbering = Numbering.of(block, task, saved)
+pub fn Graph.of(chart: Flowchart, task: Task, saved: Set<NodeId> = Set()) -> Graph {
+  numbering = Numbering.of(chart, task, saved)
   var nodes = List<Vertex>()
   for node, id in numbering.ids {
-    kind = block.nodes[id].kind
+    kind = chart.nodes[id].kind
     is_made_here = id >= numbering.body or kind is :constant(_)
     nodes.push(Vertex {
       kind: if node < task.inputs.size { :input } else if is_made_here { kind } else { :carried },
@@ -72,14 +72,14 @@ pub fn Graph.of(block: Block, task: Task, saved: Set<NodeId> = Set()) -> Graph {
   for id in task.outputs { nodes[numbering.node_of(id)].use_count += 1 }
   for node, id in reverse numbering.ids {
     if not nodes[node].has_to_run() { continue }
-    for operand in block.nodes[id].operands { nodes[numbering.node_of(operand)].use_count += 1 }
+    for operand in chart.nodes[id].operands { nodes[numbering.node_of(operand)].use_count += 1 }
   }
 
   var used = List<NodeId>()
   for node, id in numbering.ids {
     start = used.size
     if nodes[node].has_to_run() {
-      for operand in block.nodes[id].operands { used.push(numbering.node_of(operand)) }
+      for operand in chart.nodes[id].operands { used.push(numbering.node_of(operand)) }
     }
 
     nodes[node].operands = Uses { start, end: used.size }
@@ -101,18 +101,18 @@ pub fn Graph.of(block: Block, task: Task, saved: Set<NodeId> = Set()) -> Graph {
 // segment's body, and then that body. `moved` has those before the body whose numbers change.
 type Numbering { ids: List<NodeId>, moved: Map<NodeId, NodeId>, body: NodeId, earlier_count: Size }
 
-fn Numbering.of(block: Block, task: Task, saved: Set<NodeId>) -> Numbering {
-  segment = block.segments[task.segment]
+fn Numbering.of(chart: Flowchart, task: Task, saved: Set<NodeId>) -> Numbering {
+  segment = chart.segments[task.segment]
 
   // The first segment finds all the inputs on the stack, even those that it has to save.
   used = if task.segment == 0 {
     []
   } else {
-    dependencies.earlier_operands(block, task.segment) + task.outputs
+    dependencies.earlier_operands(chart, task.segment) + task.outputs
   }
 
   taken =
-    used.filter(id => id < segment.body and (saved.has(id) or block.nodes[id].kind is :constant(_)))
+    used.filter(id => id < segment.body and (saved.has(id) or chart.nodes[id].kind is :constant(_)))
   var ids = task.inputs + Set.of(taken).keys(), moved = Map<NodeId, NodeId>()
   for node, id in ids {
     if node != id { moved[id] = node }

@@ -2,7 +2,7 @@
 // is what tells its values from another block's.
 
 import splitmix
-import ./block { Kind, Node, NodeId }
+import ./flowchart { Kind, Node, NodeId }
 
 pub type History { hash: u64 }
 

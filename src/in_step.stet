@@ -7,7 +7,7 @@ spec data Meeting { real: MachineState, progress: Progress, jumps_left: Int, hos
 
 spec fn Meeting.is_in_step(self, subject: Subject, id: SegmentId) -> Bool {
   subject.listing.spans.get(id) is some(span)
-    and has_constants(@progress.numbers, subject.context.block)
+    and has_constants(@progress.numbers, subject.context.chart)
     and @real.calls == @progress.calls
     and subject.context.is_stocked(id, span.stack, @real, @progress.numbers)
 }
@@ -18,17 +18,17 @@ spec fn Meeting.machine_outcome(self, subject: Subject, id: Int) -> Outcome {
 }
 
 // The block's progress once the segment's statements have run.
-spec fn Meeting.evaluated(self, block: Block, id: Int) -> Progress {
-  segment = block.segments.get(id) else return @progress
-  evaluation.evaluate(block, segment.body, segment.end, @progress, @host)
+spec fn Meeting.evaluated(self, chart: Flowchart, id: Int) -> Progress {
+  segment = chart.segments.get(id) else return @progress
+  evaluation.evaluate(chart, segment.body, segment.end, @progress, @host)
 }
 
-spec fn Meeting.visit(self, block: Block, id: Int) -> Visit {
-  Visit { start: @real, numbers: @evaluated(block, id).numbers, host: @host }
+spec fn Meeting.visit(self, chart: Flowchart, id: Int) -> Visit {
+  Visit { start: @real, numbers: @evaluated(chart, id).numbers, host: @host }
 }
 
-spec fn Meeting.way_out(self, block: Block, id: Int) -> Way? {
-  evaluation.way_out(block, id, @evaluated(block, id).numbers)
+spec fn Meeting.way_out(self, chart: Flowchart, id: Int) -> Way? {
+  evaluation.way_out(chart, id, @evaluated(chart, id).numbers)
 }
 
 // The machine's state once the segment's code has run, if it doesn't fault.
@@ -46,10 +46,10 @@ spec fn Meeting.real_after(self, subject: Subject, id: Int) -> MachineState {
 }
 
 spec fn Meeting.next(self, subject: Subject, id: Int, way: Way) -> Meeting {
-  now = @evaluated(subject.context.block, id)
+  now = @evaluated(subject.context.chart, id)
   Meeting {
     real: @real_after(subject, id),
-    progress: Progress { ..now, numbers: carry(subject.context.block, way, now.numbers) },
+    progress: Progress { ..now, numbers: carry(subject.context.chart, way, now.numbers) },
     jumps_left: if way.target > id { @jumps_left } else { @jumps_left - 1 },
     host: @host,
   }
@@ -57,11 +57,11 @@ spec fn Meeting.next(self, subject: Subject, id: Int, way: Way) -> Meeting {
 
 // Whether the machine either ends in this segment as the block does, or meets it at the next.
 spec fn Meeting.keeps_up(self, subject: Subject, id: SegmentId) -> Bool {
-  block = subject.context.block
-  now = @evaluated(block, id)
+  chart = subject.context.chart
+  now = @evaluated(chart, id)
   outcome = @machine_outcome(subject, id)
-  way = @way_out(block, id) else {
-    stack = numbers_of(block.outputs, now.numbers)
+  way = @way_out(chart, id) else {
+    stack = numbers_of(chart.outputs, now.numbers)
     return outcome == Outcome { calls: now.calls, ending: :finished(stack) }
   }
 
@@ -82,29 +82,29 @@ spec fn Subject.is_sound_at(self, id: SegmentId) -> Bool {
 
 // If each segment keeps the two in step, they end alike.
 proof fn end_alike(subject: Subject, id: SegmentId, meeting: Meeting) {
-  require subject.listing.spans.size == subject.context.block.segments.size
+  require subject.listing.spans.size == subject.context.chart.segments.size
   require every at in 0..subject.listing.spans.size { subject.is_sound_at(at) }
   require meeting.is_in_step(subject, id)
   decreases (max(meeting.jumps_left, 0), subject.listing.spans.size - id)
 
-  spec block = subject.context.block
-  spec outcome = evaluation.run_from(block, id, meeting.progress, meeting.jumps_left, meeting.host)
+  spec chart = subject.context.chart
+  spec outcome = evaluation.run_from(chart, id, meeting.progress, meeting.jumps_left, meeting.host)
   claim meeting.machine_outcome(subject, id) == outcome and outcome.ending is not :faulted
 
   prove subject.is_sound_at(id)
-  if meeting.way_out(block, id) is some(way) and (way.target > id or meeting.jumps_left > 0) {
+  if meeting.way_out(chart, id) is some(way) and (way.target > id or meeting.jumps_left > 0) {
     end_alike(subject, way.target, meeting.next(subject, id, way))
   }
 }
 
 proof fn whole_runs_end_alike(subject: Subject, inputs: [i32], jump_limit: Int, host: Host) {
-  spec block = subject.context.block
+  spec chart = subject.context.chart
 
-  require subject.listing.spans.size == block.segments.size
+  require subject.listing.spans.size == chart.segments.size
   require every at in 0..subject.listing.spans.size { subject.is_sound_at(at) }
   require subject.listing.spans[0].start == 0
   require subject.context.untouched_count + subject.listing.spans[0].stack.size == inputs.size
-  require inputs.size == block.input_count
+  require inputs.size == chart.input_count
   require every at, id in subject.listing.spans[0].stack {
     id == subject.context.untouched_count + at
   }
@@ -112,11 +112,11 @@ proof fn whole_runs_end_alike(subject: Subject, inputs: [i32], jump_limit: Int, 
   require meaning.has_fixed_depths(subject.decoded)
 
   spec outcome = meaning.run(subject.decoded, inputs, jump_limit, subject.context.reach, host)
-  claim outcome == evaluation.run(block, inputs, jump_limit, host)
+  claim outcome == evaluation.run(chart, inputs, jump_limit, host)
     and outcome.ending is not :faulted
 
   routes.never_overflows(subject.decoded, inputs, jump_limit, subject.context.reach, host)
-  spec progress = Progress { numbers: evaluation.first_numbers(block, inputs), calls: [] }
+  spec progress = Progress { numbers: evaluation.first_numbers(chart, inputs), calls: [] }
   end_alike(subject, 0, Meeting {
     real: meaning.fresh_state(inputs),
     progress,
@@ -127,40 +127,40 @@ proof fn whole_runs_end_alike(subject: Subject, inputs: [i32], jump_limit: Int, 
 
 // A segment changes none of the values that it starts with.
 proof fn visit_is_possible(subject: Subject, id: SegmentId, meeting: Meeting) {
-  spec block = subject.context.block
+  spec chart = subject.context.chart
 
-  require id < block.segments.size and meeting.is_in_step(subject, id)
-  require every node in subject.listing.spans[id].stack { node < block.segments[id].body }
-  require subject.context.untouched_count <= block.segments[id].body
+  require id < chart.segments.size and meeting.is_in_step(subject, id)
+  require every node in subject.listing.spans[id].stack { node < chart.segments[id].body }
+  require subject.context.untouched_count <= chart.segments[id].body
 
-  spec visit = meeting.visit(block, id)
+  spec visit = meeting.visit(chart, id)
   claim visit.is_possible(subject.context, id, subject.listing.spans[id].stack)
-  claim meeting.evaluated(block, id).calls == meeting.real.calls + visit.calls(block, id)
+  claim meeting.evaluated(chart, id).calls == meeting.real.calls + visit.calls(chart, id)
 
-  spec segment = block.segments[id]
-  stretches.last_numbers_tell_all(block, segment.body, segment.end, meeting.progress, meeting.host)
+  spec segment = chart.segments[id]
+  stretches.last_numbers_tell_all(chart, segment.body, segment.end, meeting.progress, meeting.host)
 }
 
 // What `leads_to` checks.
 spec fn Subject.hands_over(self, state: State, landing: Int, way: Way) -> Bool {
-  block = @context.block
+  chart = @context.chart
   from = @listing.spans.get(state.segment) else return false
   to = @listing.spans.get(way.target) else return false
-  target = block.segments.get(way.target) else return false
+  target = chart.segments.get(way.target) else return false
   landing == to.start
     and (landing < from.end) == (way.target <= state.segment)
     and @context.untouched_count <= target.start
     and way.values.size == target.body - target.start
     and state.stack.size == to.stack.size
     and (every at, id in to.stack {
-      id < block.nodes.size and state.stack[at] == source_of(block, way, id)
+      id < chart.nodes.size and state.stack[at] == source_of(chart, way, id)
     })
     and every id: NodeId { delivers(@context, state, id, way) }
 }
 
 spec fn delivers(context: Context, state: State, id: NodeId, way: Way) -> Bool {
   if context.owners.local_of(id) is some(local) and context.is_ready(id, way.target) {
-    state.held_in(local, context) is some(held) and held == source_of(context.block, way, id)
+    state.held_in(local, context) is some(held) and held == source_of(context.chart, way, id)
   } else {
     true
   }
@@ -174,13 +174,13 @@ proof fn next_is_stocked(
   real: MachineState,
   numbers: [i32],
 ) {
-  spec block = subject.context.block
+  spec chart = subject.context.chart
 
   require subject.hands_over(state, landing, way)
-  require state.describes(real, numbers, subject.context) and has_constants(numbers, block)
+  require state.describes(real, numbers, subject.context) and has_constants(numbers, chart)
 
-  spec carried = carry(block, way, numbers)
-  claim has_constants(carried, block)
+  spec carried = carry(chart, way, numbers)
+  claim has_constants(carried, chart)
   claim subject.context.is_stocked(
     way.target,
     subject.listing.spans[way.target].stack,
@@ -193,12 +193,12 @@ proof fn next_is_stocked(
 spec fn Meeting.gets_to(self, subject: Subject, ways: Ways, state: State) -> Bool {
   span = subject.listing.spans.get(state.segment) else return false
   if not span.start <= ways.last <= subject.decoded.code.size { return false }
-  now = @evaluated(subject.context.block, state.segment)
+  now = @evaluated(subject.context.chart, state.segment)
   code = subject.decoded.code[span.start..ways.last]
   stretches.run(code, @real, subject.context.reach, @host) is some(real)
     and state.describes(real, now.numbers, subject.context)
     and real.calls == now.calls
-    and has_constants(now.numbers, subject.context.block)
+    and has_constants(now.numbers, subject.context.chart)
 }
 
 spec fn Ways.are_of(self, decoded: Decoded, span: Span) -> Bool {
@@ -226,14 +226,14 @@ proof fn keeps_up_by(
   way: Way,
 ) {
   spec id = state.segment
-  spec numbers = meeting.evaluated(subject.context.block, id).numbers
+  spec numbers = meeting.evaluated(subject.context.chart, id).numbers
   spec is_zero = state.stack.last() is some(top) and number_of(top, numbers) == 0
   spec landing = if is_zero { ways.on_zero } else { ways.on_other }
 
   require meeting.gets_to(subject, ways, state)
   require ways.are_of(subject.decoded, subject.listing.spans[id])
-  require has_constants(numbers, subject.context.block)
-  require meeting.way_out(subject.context.block, id) == way
+  require has_constants(numbers, subject.context.chart)
+  require meeting.way_out(subject.context.chart, id) == way
   require identical(leaving, State { ..state, stack: leaving.stack })
   require leaving.stack.is_prefix_of(state.stack)
     and leaving.stack.size == state.stack.size - Int(ways.is_test)
@@ -248,6 +248,6 @@ proof fn keeps_up_by(
     subject.decoded, span.start, ways.last, meeting.real, meeting.jumps_left, reach, meeting.host,
   )
   prove leaving.describes(after, numbers, subject.context)
-  prove after.calls == meeting.evaluated(subject.context.block, id).calls
+  prove after.calls == meeting.evaluated(subject.context.chart, id).calls
   next_is_stocked(subject, leaving, landing, way, after, numbers)
 }

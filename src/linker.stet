@@ -1,6 +1,6 @@
 // Joins the code for a block's segments, with the shortest jumps between them.
 
-import ./block { Block, NodeId, SegmentId }
+import ./flowchart { Flowchart, NodeId, SegmentId }
 import ./instruction { Instruction, When }
 import ./listing { Line, Listing, Span, code_of }
 import ./needs { Unneeded }
@@ -8,8 +8,8 @@ import ./needs { Unneeded }
 pub data Jump { when: When, target: SegmentId }
 
 // Returns the jump that a segment's exit calls for.
-pub fn jump_after(block: Block, segment: SegmentId, left_out: Unneeded) -> Jump? {
-  match block.segments[segment].exit {
+pub fn jump_after(chart: Flowchart, segment: SegmentId, left_out: Unneeded) -> Jump? {
+  match chart.segments[segment].exit {
     :finish => none
     :test(_, _) if left_out.tests.has(segment) => none
     :test(_, target) => Jump { when: :if_zero, target }
@@ -69,7 +69,7 @@ fn needed_jumps(pieces: [Piece]) -> List<Jump?> {
   jumps
 }
 
-pub fn link(block: Block, take pieces: List<Piece>, take own_locals: List<u32?>) -> Listing {
+pub fn link(chart: Flowchart, take pieces: List<Piece>, take own_locals: List<u32?>) -> Listing {
   claim code_of(result.lines) == joined(old pieces, result.offsets, old pieces.size)
 
   jumps = needed_jumps(pieces)
@@ -87,7 +87,7 @@ pub fn link(block: Block, take pieces: List<Piece>, take own_locals: List<u32?>)
     spans.push(Span { start, end: lines.size, stack: take piece.stack })
   }
 
-  place_empty_spans(edit spans, block)
+  place_empty_spans(edit spans, chart)
   Listing { lines, spans, offsets, own_locals }
 }
 
@@ -112,8 +112,8 @@ fn offsets_for(sizes: [Int], jumps: [Jump?]) -> List<i32> {
 }
 
 // Going to a segment that has no code is the same as going to the one that it leads to.
-fn place_empty_spans(edit spans: [Span], block: Block) {
-  for at, segment in reverse block.segments {
+fn place_empty_spans(edit spans: [Span], chart: Flowchart) {
+  for at, segment in reverse chart.segments {
     if spans[at].start < spans[at].end { continue }
     next = match segment.exit {
       :finish => continue

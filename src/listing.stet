@@ -1,6 +1,6 @@
 // Generated code before it's encoded.
 
-import ./block { NodeId }
+import ./flowchart { NodeId }
 import ./instruction { Instruction }
 import ./meaning { locals_needed }
 import ./opcodes { bytes_of_all }

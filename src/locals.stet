@@ -1,7 +1,7 @@
 // Numbers the locals. A local is reused once its value has been loaded for the last time, which
 // keeps the numbers small enough for one byte.
 
-import ./block { NodeId }
+import ./flowchart { NodeId }
 import ./listing { Line }
 
 // Gives each load, store and tee a local for its line's node. A value that's never loaded isn't

@@ -1,7 +1,7 @@
 // Orders a block's statements. Every order keeps the actions as they were written, and runs a
 // statement after those that it uses.
 
-import ./block { NodeId }
+import ./flowchart { NodeId }
 import ./graph { Graph, Uses, Vertex }
 import ./plan { Step }
 

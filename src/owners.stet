@@ -1,6 +1,6 @@
 // Which value each local belongs to, for the values that have one of their own.
 
-import ./block { NodeId }
+import ./flowchart { NodeId }
 
 pub type Owners { locals: List<u32?>, nodes: List<NodeId?> }
   claim are_inverse(@locals, @nodes)

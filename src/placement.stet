@@ -1,16 +1,16 @@
 // Where values are between segments: on the stack, and in what order, or in locals of their own.
 // That decides each segment's task.
 
-import ./block { Block, NodeId, SegmentId }
 import ./copies
 import ./crossings { Crossings }
 import ./dependencies
+import ./flowchart { Flowchart, NodeId, SegmentId }
 import ./graph { Graph, Task }
 import ./listing { Line }
 import ./needs { Fill, Unneeded }
 
 pub data Placement {
-  block: read Block,
+  chart: read Flowchart,
   unneeded: read Unneeded,
   crossings: read Crossings,
   // The values that have locals of their own.
@@ -23,23 +23,23 @@ pub data Placement {
 
 // Keeps all that it can on the stack, with newer values on top. A carried value takes the place of
 // the oldest that it's given, so that a path that leaves it alone needs no code.
-pub fn Placement.new(block: Block, unneeded: Unneeded, crossings: Crossings) -> Placement {
-  var ranks: List<Int> = List.filled_by(block.nodes.size, id => id)
-  for id, segment in block.segments {
+pub fn Placement.new(chart: Flowchart, unneeded: Unneeded, crossings: Crossings) -> Placement {
+  var ranks: List<Int> = List.filled_by(chart.nodes.size, id => id)
+  for id, segment in chart.segments {
     :go_to(target, values) = segment.exit else continue
-    for fill in unneeded.fills(block, target, values) {
-      if target > id and block.nodes[fill.source].kind is not :constant(_) {
+    for fill in unneeded.fills(chart, target, values) {
+      if target > id and chart.nodes[fill.source].kind is not :constant(_) {
         ranks[fill.carried] = min(ranks[fill.carried], ranks[fill.source])
       }
     }
   }
 
-  Placement { block, unneeded, crossings, saved: crossings.crowded_out, ranks }
+  Placement { chart, unneeded, crossings, saved: crossings.crowded_out, ranks }
 }
 
 // Saves values until no segment has to get at one beneath the top `depth` that it's handed.
 pub fn Placement.save_below(edit self, depth: Size) {
-  for segment in 1..@block.segments.size {
+  for segment in 1..@chart.segments.size {
     inputs = @task_for(segment).inputs
     @saved.extend(inputs[..max(inputs.size - depth, 0)])
   }
@@ -49,13 +49,13 @@ pub fn Placement.save_below(edit self, depth: Size) {
 // never takes more entries.
 pub fn Placement.save_to_fit(edit self) {
   most = @stack_limit else return
-  for id, segment in @block.segments {
+  for id, segment in @chart.segments {
     :test(_, next) | :go_to(next, _) = segment.exit else continue
     fills = @fills_after(id)
     if fills.size > most {
       for fill in fills[most - copies.entries_needed..] {
         @saved.add(fill.carried)
-        if @block.nodes[fill.source].kind is not :constant(_) { @saved.add(fill.source) }
+        if @chart.nodes[fill.source].kind is not :constant(_) { @saved.add(fill.source) }
       }
     }
 
@@ -80,7 +80,7 @@ fn Placement.depth_after(self, segment: SegmentId) -> Int {
 
 // Returns the whole stack at the start of a segment.
 pub fn Placement.stack_at(self, segment: SegmentId) -> List<NodeId> {
-  if segment == 0 { return @block.inputs() }
+  if segment == 0 { return @chart.inputs() }
   var stack = @crossings.into[segment].filter(value => not @saved.has(value))
   stack.sort_by(value => (@ranks[value], value))
   stack
@@ -98,7 +98,7 @@ fn Placement.stores_after(self, segment: SegmentId) -> Stores {
   for fill in fills {
     if not @saved.has(fill.carried) { continue }
     is_copied =
-      are_too_many and (@saved.has(fill.source) or @block.nodes[fill.source].kind is :constant(_))
+      are_too_many and (@saved.has(fill.source) or @chart.nodes[fill.source].kind is :constant(_))
     if is_copied { stores.copied.push(fill) } else { stores.stacked.push(fill) }
   }
 
@@ -106,8 +106,8 @@ fn Placement.stores_after(self, segment: SegmentId) -> Stores {
 }
 
 fn Placement.fills_after(self, segment: SegmentId) -> List<Fill> {
-  :go_to(target, values) = @block.segments[segment].exit else return []
-  @unneeded.fills(@block, target, values).filter(fill => fill.carried != fill.source)
+  :go_to(target, values) = @chart.segments[segment].exit else return []
+  @unneeded.fills(@chart, target, values).filter(fill => fill.carried != fill.source)
 }
 
 // Returns the code that follows a segment's task, with its locals all numbered 0.
@@ -115,7 +115,7 @@ pub fn Placement.lines_after(self, segment: SegmentId) -> List<Line> {
   Stores { stacked, copied } = @stores_after(segment)
   if copied.is_empty() { return store_all(stacked) }
   fetches = copied.map(fill => Line {
-    instruction: if @block.nodes[fill.source].kind is :constant(n) { :push(n) } else { :load(0) },
+    instruction: if @chart.nodes[fill.source].kind is :constant(n) { :push(n) } else { :load(0) },
     node: fill.source,
   })
 
@@ -127,7 +127,7 @@ fn store_all(fills: [Fill]) -> List<Line> {
 }
 
 pub fn Placement.graph_for(self, segment: SegmentId) -> Graph {
-  Graph.of(@block, @task_for(segment), @saved)
+  Graph.of(@chart, @task_for(segment), @saved)
 }
 
 fn Placement.task_for(self, segment: SegmentId) -> Task {
@@ -139,7 +139,7 @@ fn Placement.task_for(self, segment: SegmentId) -> Task {
   // A later segment needn't know of the entries at the bottom that only pass through it.
   var same = 0
   while same < min(inputs.size, outputs.size) and inputs[same] == outputs[same] { same += 1 }
-  used = Set.of(dependencies.earlier_operands(@block, segment) + outputs[same..])
+  used = Set.of(dependencies.earlier_operands(@chart, segment) + outputs[same..])
   var passing = inputs[..same].find_where(value => used.has(value)) else same
 
   // But it's handed any that it has to put aside, to make space for a statement.
@@ -150,20 +150,20 @@ fn Placement.task_for(self, segment: SegmentId) -> Task {
 
 fn Placement.entries_needed(self, segment: SegmentId) -> Int {
   var needed = 0
-  for id in @block.segments[segment].body..@block.segments[segment].end {
-    if not @unneeded.nodes.has(id) { needed = max(needed, @block.nodes[id].kind.entries_needed()) }
+  for id in @chart.segments[segment].body..@chart.segments[segment].end {
+    if not @unneeded.nodes.has(id) { needed = max(needed, @chart.nodes[id].kind.entries_needed()) }
   }
 
   needed
 }
 
 fn Placement.stack_after(self, segment: SegmentId) -> List<NodeId> {
-  match @block.segments[segment].exit {
-    :finish => @block.outputs
+  match @chart.segments[segment].exit {
+    :finish => @chart.outputs
     :test(_, _) if @unneeded.tests.has(segment) => @stack_at(segment + 1)
     :test(condition, _) => @stack_at(segment + 1) + [condition]
     :go_to(target, values) => {
-      @stack_at(target).map(value => @block.segments[target].source_of(value, values))
+      @stack_at(target).map(value => @chart.segments[target].source_of(value, values))
         + @stores_after(segment).stacked.map(fill => fill.source)
     }
   }

@@ -2,8 +2,8 @@
 // first guess for each segment.
 
 import random { Rng }
-import ./block { Block, NodeId, SegmentId }
 import ./dependencies
+import ./flowchart { Flowchart, NodeId, SegmentId }
 import ./graph { Graph }
 import ./instruction { Instruction, Reach }
 import ./listing
@@ -27,7 +27,7 @@ pub fn best_first_guess(take all_kept: Placement, reach: Reach) -> Placement {
 
 fn size_of(placement: Placement, reach: Reach) -> Int {
   var total = 0
-  for segment in 0..placement.block.segments.size {
+  for segment in 0..placement.chart.segments.size {
     total += segment_size(placement, segment, placement.graph_for(segment), reach)
   }
 
@@ -38,16 +38,16 @@ fn segment_size(placement: Placement, segment: SegmentId, graph: Graph, reach: R
   size = optimizer.first_size(graph, reach) + listing.size(placement.lines_after(segment))
 
   // An arm with no code saves a jump too.
-  needs_jump = size > 0 and is_whole_arm(placement.block, segment)
+  needs_jump = size > 0 and is_whole_arm(placement.chart, segment)
   size + if needs_jump { Instruction.jump(:always, 0).size() } else { 0 }
 }
 
-fn is_whole_arm(block: Block, id: SegmentId) -> Bool {
-  test = block.segments[id].controller else return false
-  block.segments[test].exit is :test(_, otherwise)
+fn is_whole_arm(chart: Flowchart, id: SegmentId) -> Bool {
+  test = chart.segments[id].controller else return false
+  chart.segments[test].exit is :test(_, otherwise)
     and (id == test + 1 or id == otherwise)
-    and block.segments[id].exit is :go_to(after, _)
-    and after >= block.scope_end(id)
+    and chart.segments[id].exit is :go_to(after, _)
+    and after >= chart.scope_end(id)
 }
 
 // Making a change a second time undoes it.
@@ -67,7 +67,7 @@ pub fn improve(edit placement: Placement, reach: Reach, effort: Effort) {
   var search = Search { reach, touched_by: segments_touched(placement) }, rng = random.new(0)
   for _ in 0..effort.tries_per_use * search.touched_by.size {
     if search.work > effort.max_work { break }
-    values = placement.crossings.into[rng.between(1, placement.block.segments.size - 1)]
+    values = placement.crossings.into[rng.between(1, placement.chart.segments.size - 1)]
     if values.is_empty() { continue }
 
     // Some changes only help together.
@@ -79,7 +79,7 @@ pub fn improve(edit placement: Placement, reach: Reach, effort: Effort) {
 
 fn segments_touched(placement: Placement) -> Map<NodeId, List<SegmentId>> {
   var touched = Map<NodeId, List<SegmentId>>()
-  for segment, predecessors in dependencies.predecessors(placement.block) {
+  for segment, predecessors in dependencies.predecessors(placement.chart) {
     if segment == 0 { continue }
     for value in placement.crossings.into[segment] {
       touched.get_or_insert(value, []).extend(predecessors + [Size(segment)])

@@ -2,7 +2,7 @@
 // each input, temporary and carried value a local of its own, and pushes each constant where it's
 // used.
 
-import ./block { Block, Node, NodeId, SegmentId }
+import ./flowchart { Flowchart, Node, NodeId, SegmentId }
 import ./linker { Piece }
 import ./listing { Line, Listing, code_of }
 import ./needs { Unneeded }
@@ -12,104 +12,104 @@ import ./plain_meaning {
 }
 
 // What's in `left_out` is skipped, and takes no locals.
-pub fn translate(block: Block, left_out: Unneeded = Unneeded {}) -> Listing {
-  claim if left_out.is_empty() { code_of(result.lines) == plain_code(block, result.offsets) }
+pub fn translate(chart: Flowchart, left_out: Unneeded = Unneeded {}) -> Listing {
+  claim if left_out.is_empty() { code_of(result.lines) == plain_code(chart, result.offsets) }
 
-  locals = number_locals(block, left_out.nodes)
+  locals = number_locals(chart, left_out.nodes)
   var pieces = List<Piece>()
-  for id in 0..block.segments.size { pieces.push(piece_for(block, locals, left_out, id)) }
+  for id in 0..chart.segments.size { pieces.push(piece_for(chart, locals, left_out, id)) }
 
-  own_locals = List<u32?>.filled_by(block.nodes.size, id => {
-    if takes_local(block.nodes[id]) and not left_out.nodes.has(id) { locals[id] } else { none }
+  own_locals = List<u32?>.filled_by(chart.nodes.size, id => {
+    if takes_local(chart.nodes[id]) and not left_out.nodes.has(id) { locals[id] } else { none }
   })
 
   spec unlinked = pieces
-  linked = linker.link(block, pieces, own_locals)
+  linked = linker.link(chart, pieces, own_locals)
   if left_out.is_empty() {
-    proof pieces_make_the_whole(unlinked, block, linked.offsets)
+    proof pieces_make_the_whole(unlinked, chart, linked.offsets)
   }
 
   linked
 }
 
-spec fn is_piece_for(piece: Piece, block: Block, id: Int) -> Bool {
-  segment = block.segments.get(id) else return false
+spec fn is_piece_for(piece: Piece, chart: Flowchart, id: Int) -> Bool {
+  segment = chart.segments.get(id) else return false
   has_its_jump = match segment.exit {
     :finish => piece.jump is none
     :test(_, _) => piece.jump is some(jump) and jump.when == :if_zero
     :go_to(target, _) => piece.jump is some(jump) and jump.when == :always and jump.target == target
   }
 
-  has_its_jump and code_of(piece.lines) == segment_code(block, id)
+  has_its_jump and code_of(piece.lines) == segment_code(chart, id)
 }
 
-proof fn pieces_make_the_whole(pieces: [Piece], block: Block, offsets: [i32]) {
-  require pieces.size == block.segments.size
-  require every id, piece in pieces { is_piece_for(piece, block, id) }
-  claim linker.joined(pieces, offsets, pieces.size) == plain_code(block, offsets)
+proof fn pieces_make_the_whole(pieces: [Piece], chart: Flowchart, offsets: [i32]) {
+  require pieces.size == chart.segments.size
+  require every id, piece in pieces { is_piece_for(piece, chart, id) }
+  claim linker.joined(pieces, offsets, pieces.size) == plain_code(chart, offsets)
 
-  prove every id, piece in pieces { piece.has_code() != plain_meaning.is_silent(block, id) }
+  prove every id, piece in pieces { piece.has_code() != plain_meaning.is_silent(chart, id) }
   prove every id in 0..pieces.size {
     linker.linked_code(pieces, offsets, id)
-      == segment_code(block, id) + plain_meaning.jump_code(block, id, offsets.get(id) else 0)
+      == segment_code(chart, id) + plain_meaning.jump_code(chart, id, offsets.get(id) else 0)
   }
 }
 
-fn piece_for(block: Block, locals: [u32], left_out: Unneeded, id: SegmentId) -> Piece {
-  proved require if left_out.is_empty() { is_numbering(locals, block) }
-  claim if left_out.is_empty() { is_piece_for(result, block, id) }
+fn piece_for(chart: Flowchart, locals: [u32], left_out: Unneeded, id: SegmentId) -> Piece {
+  proved require if left_out.is_empty() { is_numbering(locals, chart) }
+  claim if left_out.is_empty() { is_piece_for(result, chart, id) }
 
-  segment = block.segments[id]
-  stack = if id == 0 { block.inputs() } else { [] }
+  segment = chart.segments[id]
+  stack = if id == 0 { chart.inputs() } else { [] }
   var lines = List<Line>()
-  add_stores(edit lines, block, locals, stack)
+  add_stores(edit lines, chart, locals, stack)
   for node in segment.body..segment.end {
-    spec whole = stores(block.nodes, 0, stack.size)
-      + range_list(segment.body, node).flat_map(at => statement_code(block.nodes, at))
+    spec whole = stores(chart.nodes, 0, stack.size)
+      + range_list(segment.body, node).flat_map(at => statement_code(chart.nodes, at))
 
     invariant if left_out.is_empty() { code_of(lines) == whole }
 
-    if not left_out.nodes.has(node) { add_statement(edit lines, block, locals, node) }
+    if not left_out.nodes.has(node) { add_statement(edit lines, chart, locals, node) }
   }
 
-  add_exit(edit lines, block, locals, left_out, id)
-  Piece { stack, lines, jump: linker.jump_after(block, id, left_out) }
+  add_exit(edit lines, chart, locals, left_out, id)
+  Piece { stack, lines, jump: linker.jump_after(chart, id, left_out) }
 }
 
 // Adds all that comes before any jump.
 fn add_exit(
   edit lines: List<Line>,
-  block: Block,
+  chart: Flowchart,
   locals: [u32],
   left_out: Unneeded,
   id: SegmentId,
 ) {
-  proved require id < block.segments.size
-  spec whole = code_of(old lines) + exit_code(block, block.segments[id].exit)
-  claim if is_numbering(locals, block) and left_out.is_empty() { code_of(lines) == whole }
+  proved require id < chart.segments.size
+  spec whole = code_of(old lines) + exit_code(chart, chart.segments[id].exit)
+  claim if is_numbering(locals, chart) and left_out.is_empty() { code_of(lines) == whole }
 
-  match block.segments[id].exit {
-    :finish => add_fetches(edit lines, block, locals, block.outputs)
+  match chart.segments[id].exit {
+    :finish => add_fetches(edit lines, chart, locals, chart.outputs)
     :test(_, _) if left_out.tests.has(id) => {}
-    :test(condition, _) => add_fetches(edit lines, block, locals, [condition])
+    :test(condition, _) => add_fetches(edit lines, chart, locals, [condition])
     :go_to(target, values) => {
-      fills = left_out.fills(block, target, values)
-      add_fetches(edit lines, block, locals, fills.map(fill => fill.source))
-      add_stores(edit lines, block, locals, fills.map(fill => fill.carried))
+      fills = left_out.fills(chart, target, values)
+      add_fetches(edit lines, chart, locals, fills.map(fill => fill.source))
+      add_stores(edit lines, chart, locals, fills.map(fill => fill.carried))
     }
   }
 }
 
 // Returns, for each node, how many locals the nodes before it take.
-fn number_locals(block: Block, left_out: Set<NodeId>) -> List<u32> {
-  require block.nodes.size <= u32.max_value()
-  claim if left_out.is_empty() { is_numbering(result, block) }
+fn number_locals(chart: Flowchart, left_out: Set<NodeId>) -> List<u32> {
+  require chart.nodes.size <= u32.max_value()
+  claim if left_out.is_empty() { is_numbering(result, chart) }
 
   var locals = List<u32>(), count = u32(0)
-  for id, node in block.nodes {
+  for id, node in chart.nodes {
     invariant if left_out.is_empty() {
-      count == block.nodes[..id].count(needs_local)
-        and every at, local in locals { local == local_of(block.nodes, at) }
+      count == chart.nodes[..id].count(needs_local)
+        and every at, local in locals { local == local_of(chart.nodes, at) }
     }
 
     locals.push(count)
@@ -121,52 +121,52 @@ fn number_locals(block: Block, left_out: Set<NodeId>) -> List<u32> {
 
 fn takes_local(node: Node) -> Bool { node.kind.has_result() and node.kind is not :constant(_) }
 
-spec fn is_numbering(locals: [u32], block: Block) -> Bool {
-  locals.size == block.nodes.size
-    and every id, local in locals { local == local_of(block.nodes, id) }
+spec fn is_numbering(locals: [u32], chart: Flowchart) -> Bool {
+  locals.size == chart.nodes.size
+    and every id, local in locals { local == local_of(chart.nodes, id) }
 }
 
 // Adds nothing for an input or a constant.
-fn add_statement(edit lines: List<Line>, block: Block, locals: [u32], id: NodeId) {
-  spec whole = code_of(old lines) + statement_code(block.nodes, id)
-  claim if is_numbering(locals, block) { code_of(lines) == whole }
+fn add_statement(edit lines: List<Line>, chart: Flowchart, locals: [u32], id: NodeId) {
+  spec whole = code_of(old lines) + statement_code(chart.nodes, id)
+  claim if is_numbering(locals, chart) { code_of(lines) == whole }
 
-  node = block.nodes[id]
+  node = chart.nodes[id]
   instruction = node.kind.instruction() else return
-  add_fetches(edit lines, block, locals, node.operands)
+  add_fetches(edit lines, chart, locals, node.operands)
   lines.push(Line { instruction, node: id })
   if node.kind.has_result() {
     lines.push(Line { instruction: :store(locals[id]), node: id })
   }
 }
 
-fn add_fetches(edit lines: List<Line>, block: Block, locals: [u32], nodes: [NodeId]) {
-  spec whole = code_of(old lines) + fetches(block.nodes, nodes)
-  claim if is_numbering(locals, block) { code_of(lines) == whole }
+fn add_fetches(edit lines: List<Line>, chart: Flowchart, locals: [u32], nodes: [NodeId]) {
+  spec whole = code_of(old lines) + fetches(chart.nodes, nodes)
+  claim if is_numbering(locals, chart) { code_of(lines) == whole }
 
   for at, node in nodes {
-    spec so_far = code_of(old lines) + fetches(block.nodes, nodes[..at])
+    spec so_far = code_of(old lines) + fetches(chart.nodes, nodes[..at])
 
-    invariant if is_numbering(locals, block) { code_of(lines) == so_far }
+    invariant if is_numbering(locals, chart) { code_of(lines) == so_far }
 
-    lines.push(get(block, locals, node))
+    lines.push(get(chart, locals, node))
   }
 }
 
 // Stores the top entries, which are listed bottom first.
-fn add_stores(edit lines: List<Line>, block: Block, locals: [u32], nodes: [NodeId]) {
+fn add_stores(edit lines: List<Line>, chart: Flowchart, locals: [u32], nodes: [NodeId]) {
   spec first = nodes.first() else 0
   spec is_run = every at, node in nodes { node == first + at }
-  spec whole = code_of(old lines) + stores(block.nodes, first, nodes.size)
-  claim if is_run and is_numbering(locals, block) { code_of(lines) == whole }
+  spec whole = code_of(old lines) + stores(chart.nodes, first, nodes.size)
+  claim if is_run and is_numbering(locals, chart) { code_of(lines) == whole }
 
   for at, node in reverse nodes { lines.push(Line { instruction: :store(locals[node]), node }) }
 }
 
-fn get(block: Block, locals: [u32], node: NodeId) -> Line {
-  claim if is_numbering(locals, block) { result.instruction == fetch(block.nodes, node) }
+fn get(chart: Flowchart, locals: [u32], node: NodeId) -> Line {
+  claim if is_numbering(locals, chart) { result.instruction == fetch(chart.nodes, node) }
 
-  if block.nodes[node].kind is :constant(number) {
+  if chart.nodes[node].kind is :constant(number) {
     return Line { instruction: :push(number), node }
   }
 

@@ -1,7 +1,7 @@
 import ./machine { Machine }
 import ../tests/short
 
-fn lines_for(text: Str) -> List<Line> { translate(short.parse(text)).lines }
+fn lines_for(text: Str) -> List<Line> { translate(short.parse(text).chart).lines }
 
 fn code(text: Str) -> Text { lines_for(text).map(line => "{line.instruction}").join(", ") }
 
@@ -48,8 +48,8 @@ test "each of a loop's jumps counts the other's width" {
 
 // Returns the code that `compile` would fall back on.
 fn fallback(text: Str) -> Text {
-  block = short.parse(text)
-  translate(block, needs.unneeded(block)).lines.map(line => "{line.instruction}").join(", ")
+  chart = short.parse(text).chart
+  translate(chart, needs.unneeded(chart)).lines.map(line => "{line.instruction}").join(", ")
 }
 
 test "the fallback leaves out an if that nothing needs, and then its condition" {

@@ -1,52 +1,52 @@
 // Says what the plain version of a block is, instruction by instruction. It's only for proofs, and
 // is kept apart from plain.stet, so that padding there fails the proof.
 
-import ./block { Block, Exit, Node, NodeId }
+import ./flowchart { Exit, Flowchart, Node, NodeId }
 import ./instruction { Instruction }
 
 // `offsets` has the offset of each segment's jump. This leaves them open, since code that's right
 // on every path has no choice of where they lead.
-pub spec fn plain_code(block: Block, offsets: [i32]) -> List<Instruction> {
-  range_list(0, block.segments.size)
-    .flat_map(id => segment_code(block, id) + jump_code(block, id, offsets.get(id) else 0))
+pub spec fn plain_code(chart: Flowchart, offsets: [i32]) -> List<Instruction> {
+  range_list(0, chart.segments.size)
+    .flat_map(id => segment_code(chart, id) + jump_code(chart, id, offsets.get(id) else 0))
 }
 
 // The first segment stores the inputs. Each runs its statements as written, and then fetches what
 // its exit needs.
-pub spec fn segment_code(block: Block, id: Int) -> List<Instruction> {
-  segment = block.segments.get(id) else return []
-  stores(block.nodes, 0, if id == 0 { block.input_count } else { 0 })
-    + range_list(segment.body, segment.end).flat_map(at => statement_code(block.nodes, at))
-    + exit_code(block, segment.exit)
+pub spec fn segment_code(chart: Flowchart, id: Int) -> List<Instruction> {
+  segment = chart.segments.get(id) else return []
+  stores(chart.nodes, 0, if id == 0 { chart.input_count } else { 0 })
+    + range_list(segment.body, segment.end).flat_map(at => statement_code(chart.nodes, at))
+    + exit_code(chart, segment.exit)
 }
 
-pub spec fn exit_code(block: Block, exit: Exit) -> List<Instruction> {
+pub spec fn exit_code(chart: Flowchart, exit: Exit) -> List<Instruction> {
   match exit {
-    :finish => fetches(block.nodes, block.outputs)
-    :test(condition, _) => fetches(block.nodes, [condition])
+    :finish => fetches(chart.nodes, chart.outputs)
+    :test(condition, _) => fetches(chart.nodes, [condition])
     :go_to(target, values) => {
-      first_carried = block.segments.get(target)?.start else 0
-      fetches(block.nodes, values) + stores(block.nodes, first_carried, values.size)
+      first_carried = chart.segments.get(target)?.start else 0
+      fetches(chart.nodes, values) + stores(chart.nodes, first_carried, values.size)
     }
   }
 }
 
-pub spec fn jump_code(block: Block, id: Int, offset: i32) -> List<Instruction> {
-  segment = block.segments.get(id) else return []
+pub spec fn jump_code(chart: Flowchart, id: Int, offset: i32) -> List<Instruction> {
+  segment = chart.segments.get(id) else return []
   match segment.exit {
     :finish => []
     :test(_, _) => [Instruction.jump(:if_zero, offset)]
-    :go_to(target, _) if skips_nothing(block, id, target) => []
+    :go_to(target, _) if skips_nothing(chart, id, target) => []
     :go_to(_, _) => [Instruction.jump(:always, offset)]
   }
 }
 
-pub spec fn skips_nothing(block: Block, from: Int, to: Int) -> Bool {
-  from < to <= block.segments.size and every id in from + 1..to { is_silent(block, id) }
+pub spec fn skips_nothing(chart: Flowchart, from: Int, to: Int) -> Bool {
+  from < to <= chart.segments.size and every id in from + 1..to { is_silent(chart, id) }
 }
 
-pub spec fn is_silent(block: Block, id: Int) -> Bool {
-  segment_code(block, id).is_empty() and block.segments.get(id)?.exit is not some(:test(_, _))
+pub spec fn is_silent(chart: Flowchart, id: Int) -> Bool {
+  segment_code(chart, id).is_empty() and chart.segments.get(id)?.exit is not some(:test(_, _))
 }
 
 // Stores a run of nodes, from the last one down.

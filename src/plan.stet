@@ -1,7 +1,7 @@
 // The choices that decide a block's size. The emitter works out the instructions that follow from
 // them.
 
-import ./block { NodeId }
+import ./flowchart { NodeId }
 import ./graph { Graph, UseId, Uses }
 
 // An operand is normally put in place just before its statement. A `fetch` does that early, so that

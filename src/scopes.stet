@@ -1,7 +1,7 @@
 // Checks which segments are sure to have run by the time that another starts. The checker needs
 // that to know which locals have been written, without keeping a list of them for each segment.
 
-import ./block { Block, SegmentId }
+import ./flowchart { Flowchart, SegmentId }
 
 // A segment covers those after it, up to its end. Its parent is the last one that covers it.
 type Scope { end: SegmentId, parent: SegmentId }
@@ -18,9 +18,9 @@ spec fn is_nested(all: [Scope]) -> Bool {
 }
 
 // Returns none unless the block's scopes nest.
-pub fn Scopes.of(block: Block) -> Scopes? {
-  var all: List<Scope> = [Scope { end: block.segments.size, parent: 0 }]
-  for segment in 1..block.segments.size {
+pub fn Scopes.of(chart: Flowchart) -> Scopes? {
+  var all: List<Scope> = [Scope { end: chart.segments.size, parent: 0 }]
+  for segment in 1..chart.segments.size {
     invariant all.size == segment and is_nested(all)
 
     var parent: SegmentId = segment - 1
@@ -31,7 +31,7 @@ pub fn Scopes.of(block: Block) -> Scopes? {
       parent = all[parent].parent
     }
 
-    end = block.scope_end(segment)
+    end = chart.scope_end(segment)
     if end > all[parent].end { return none }
     all.push(Scope { end, parent })
   }

@@ -1,8 +1,8 @@
 // Runs the code for one segment on node ids in place of numbers, for the checker.
 
-import ./block { Block, NodeId, Segment, SegmentId }
-import ./instruction { Instruction, Reach }
 import ./evaluation { is_evaluation, number_of, numbers_of }
+import ./flowchart { Flowchart, NodeId, Segment, SegmentId }
+import ./instruction { Instruction, Reach }
 import ./meaning { Call, Host, MachineState }
 import ./operation { Operation }
 import ./owners { Owners }
@@ -12,7 +12,7 @@ import ./stretches { call_at, calls_of }
 // What's the same for all of a block's segments. The code may not reach the untouched inputs,
 // and a stack here only lists what's above them.
 pub data Context {
-  block: read Block,
+  chart: read Flowchart,
   reach: Reach,
   scopes: Scopes,
   owners: Owners,
@@ -27,7 +27,7 @@ spec fn Context.whole_stack(self, stack: [NodeId], numbers: [i32]) -> [i32] {
 // Returns whether a value has been made by the time that a segment starts. If so, and it has a
 // local of its own, that's where it is.
 pub fn Context.is_ready(self, id: NodeId, segment: SegmentId) -> Bool {
-  node = @block.nodes.get(id) else return false
+  node = @chart.nodes.get(id) else return false
   @scopes.covers(node.segment, segment) or (node.segment == segment and node.kind is :carried)
 }
 
@@ -57,9 +57,9 @@ pub spec fn State.describes(self, real: MachineState, numbers: [i32], context: C
 // One time that a segment runs: the machine's state at its start, and the numbers at its end.
 pub spec data Visit { start: MachineState, numbers: List<i32>, host: Host }
 
-pub spec fn Visit.calls(self, block: Block, segment: SegmentId) -> List<Call> {
-  nodes = block.segments.get(segment) else return []
-  calls_of(block, nodes.body, nodes.end, @numbers)
+pub spec fn Visit.calls(self, chart: Flowchart, segment: SegmentId) -> List<Call> {
+  nodes = chart.segments.get(segment) else return []
+  calls_of(chart, nodes.body, nodes.end, @numbers)
 }
 
 pub spec fn Visit.is_possible(
@@ -68,8 +68,8 @@ pub spec fn Visit.is_possible(
   segment: SegmentId,
   stack: List<NodeId>,
 ) -> Bool {
-  is_evaluation(@numbers, context.block, segment)
-    and @host.gave(@calls(context.block, segment), @start.calls.size)
+  is_evaluation(@numbers, context.chart, segment)
+    and @host.gave(@calls(context.chart, segment), @start.calls.size)
     and context.is_stocked(segment, stack, @start, @numbers)
 }
 
@@ -104,11 +104,11 @@ pub fn run(
     if result is some(end) and visit.is_possible(context, segment, stack) {
       stretches.run(code, visit.start, context.reach, visit.host) is some(real)
         and end.describes(real, visit.numbers, context)
-        and real.calls == visit.start.calls + visit.calls(context.block, segment)
+        and real.calls == visit.start.calls + visit.calls(context.chart, segment)
     }
   }
 
-  calls = calls_in(context.block, context.block.segments[segment])
+  calls = calls_in(context.chart, context.chart.segments[segment])
   var state = State { segment, stack }
   for at, next in code {
     invariant state.segment == segment and state.calls_made <= calls.size
@@ -134,7 +134,7 @@ spec fn State.follows(
   context: Context,
   calls: [NodeId],
 ) -> Bool {
-  made = calls[..min(@calls_made, calls.size)].map(id => call_at(id, visit.numbers, context.block))
+  made = calls[..min(@calls_made, calls.size)].map(id => call_at(id, visit.numbers, context.chart))
   @describes(real, visit.numbers, context) and real.calls == visit.start.calls + made
 }
 
@@ -151,9 +151,9 @@ fn State.step(
   claim every visit: Visit {
     every real: MachineState {
       if result
-          and is_evaluation(visit.numbers, context.block, @segment)
+          and is_evaluation(visit.numbers, context.chart, @segment)
           and visit.host.gave(
-            calls.map(id => call_at(id, visit.numbers, context.block)),
+            calls.map(id => call_at(id, visit.numbers, context.chart)),
             visit.start.calls.size,
           )
           and (old self).follows(visit, real, context, calls) {
@@ -163,11 +163,11 @@ fn State.step(
     }
   }
 
-  block = context.block
+  chart = context.chart
   deepest = Size.of(@stack.size - next.reach()) else return false
   match next {
     :push(number) => {
-      if block.nodes.get(hint)?.kind != :constant(number) { return false }
+      if chart.nodes.get(hint)?.kind != :constant(number) { return false }
       @stack.push(hint)
     }
     :pick(_) => @stack.push(@stack[deepest])
@@ -179,13 +179,13 @@ fn State.step(
       if next is :store(_) { @stack.truncate(deepest) }
     }
     :compute(operation) => {
-      if not computes(block, @segment, hint, operation, @stack[deepest..]) { return false }
+      if not computes(chart, @segment, hint, operation, @stack[deepest..]) { return false }
       @stack.truncate(deepest)
       @stack.push(hint)
     }
     :call(action) => {
       id = calls.get(@calls_made) else return false
-      node = block.nodes[id]
+      node = chart.nodes[id]
       if node.kind != :call(action) or node.operands != @stack[deepest..] { return false }
       @calls_made += 1
       @stack.truncate(deepest)
@@ -199,7 +199,7 @@ fn State.step(
 
 // Returns whether applying the operation to these operands gives the value of a segment's node.
 fn computes(
-  block: Block,
+  chart: Flowchart,
   segment: SegmentId,
   id: NodeId,
   operation: Operation,
@@ -207,12 +207,12 @@ fn computes(
 ) -> Bool {
   proved require operands.size == operation.operand_count
   claim every visit: Visit {
-    if result and is_evaluation(visit.numbers, block, segment) {
+    if result and is_evaluation(visit.numbers, chart, segment) {
       operation.apply(numbers_of(operands, visit.numbers)) == number_of(id, visit.numbers)
     }
   }
 
-  node = block.nodes.get(id) else return false
+  node = chart.nodes.get(id) else return false
   :compute(written) = node.kind else return false
   if node.segment != segment { return false }
   if operation == written and operands == node.operands { return true }
@@ -220,15 +220,15 @@ fn computes(
 }
 
 // Returns a segment's actions, in order.
-fn calls_in(block: Block, segment: Segment) -> List<NodeId> {
+fn calls_in(chart: Flowchart, segment: Segment) -> List<NodeId> {
   claim every visit: Visit {
-    calls_of(block, segment.body, segment.end, visit.numbers)
-      == result.map(id => call_at(id, visit.numbers, block))
+    calls_of(chart, segment.body, segment.end, visit.numbers)
+      == result.map(id => call_at(id, visit.numbers, chart))
   }
 
   var calls = List<NodeId>()
   for id in segment.body..segment.end {
-    if block.nodes[id].kind is :call(_) { calls.push(id) }
+    if chart.nodes[id].kind is :call(_) { calls.push(id) }
   }
 
   calls

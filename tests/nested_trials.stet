@@ -8,6 +8,7 @@ import ./nested_draws
 import ./nested_work
 import ./trial_checks { Broken, check_accepted, check_depth, check_within }
 import ../src/arranger
+import ../src/block as blocks { chart_of }
 import ../src/copies
 import ../src/crossings { Crossings }
 import ../src/listing
@@ -110,12 +111,13 @@ pub fn draw_cramped_placements(edit rng: Rng, size: Size, reach: Reach) fails Br
 // Tries the fallback, and placements that are drawn whole.
 fn try_placements(edit rng: Rng, program: Nested, reach: Reach, stack_limit: Int?) {
   block = program.block() catch e { fail Broken { reason: "{e}" } }
-  unneeded = needs.unneeded(block)
-  crossings = Crossings.of(block, unneeded, budget: 0)
-  fallback = copies.within(stack_limit, plain.translate(block, unneeded), block, unneeded)
+  chart = chart_of(block)
+  unneeded = needs.unneeded(chart)
+  crossings = Crossings.of(chart, unneeded, budget: 0)
+  fallback = copies.within(stack_limit, plain.translate(chart, unneeded), chart, unneeded)
   var listings: List<listing.Listing> = [fallback]
   for _ in 0..3 {
-    var placement = Placement { ..Placement.new(block, unneeded, crossings), stack_limit }
+    var placement = Placement { ..Placement.new(chart, unneeded, crossings), stack_limit }
     rng.shuffle(edit placement.ranks)
     save_chance = rng.float()
     placement.saved.extend(crossings.values().filter(_ => rng.chance(save_chance)))
@@ -125,7 +127,7 @@ fn try_placements(edit rng: Rng, program: Nested, reach: Reach, stack_limit: Int
 
   for code in listings {
     check(edit rng, listing.encode(code.lines), program, reach)
-    check_accepted(code, block, reach)
+    check_accepted(code, chart, reach)
     check_within(listing.encode(code.lines), program.inputs.size, stack_limit)
   }
 }

@@ -4,6 +4,7 @@
 import random
 import ./host
 import ./model
+import ../src/block { chart_of }
 import ../src/emitter { Emitter }
 import ../src/graph { Graph, Task }
 import ../src/instruction { Reach }
@@ -24,8 +25,8 @@ test "every plan on a random walk gives correct code" (
   inputs = model.random_inputs(edit rng, program)
   expected = model.expected_outcome(program, inputs)
 
-  block = model.block_of(program)
-  graph = Graph.of(block, Task.whole(block))
+  chart = chart_of(model.block_of(program))
+  graph = Graph.of(chart, Task.whole(chart))
   var emitter = Emitter.new(graph, reach)
   var plan = Plan.new(graph, order.steps(graph, strategy), size)
   for _ in 0..30 {

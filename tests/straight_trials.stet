@@ -1,12 +1,14 @@
 // The trials of straight-line programs.
 
 import random { Rng }
-import ../stackgen { Block, Effort, Machine, Reach }
+import ../stackgen { Effort, Machine, Reach }
 import ./calculations
 import ./host
 import ./model { Program }
 import ./trial_checks { Broken, check_accepted, check_depth, check_within }
+import ../src/block { chart_of }
 import ../src/emitter { Emitter }
+import ../src/flowchart { Flowchart }
 import ../src/graph { Graph, Task }
 import ../src/linker { Piece }
 import ../src/listing { Listing }
@@ -39,13 +41,13 @@ pub fn compile(edit rng: Rng, size: Size, reach: Reach) fails Broken {
 // Emits each plan on a random walk, including those that the optimizer wouldn't keep.
 pub fn walk(edit rng: Rng, size: Size, reach: Reach) fails Broken {
   program = draw_program(edit rng, size, reach)
-  block = model.block_of(program)
-  graph = Graph.of(block, Task.whole(block))
+  chart = chart_of(model.block_of(program))
+  graph = Graph.of(chart, Task.whole(chart))
   steps = order.steps(graph, Strategy.all[rng.below(Strategy.all.size)])
   var emitter = Emitter.new(graph, reach), plan = Plan.new(graph, steps, rng.below(steps.size + 1))
   for _ in 0..30 {
     for _ in 0..5 { _ = variation.vary(edit plan, graph, edit rng) }
-    check_lines(edit rng, emit(edit emitter, edit plan, block), block, program, reach)
+    check_lines(edit rng, emit(edit emitter, edit plan, chart), chart, program, reach)
   }
 }
 
@@ -63,13 +65,13 @@ pub fn draw_cramped_plans(edit rng: Rng, size: Size, reach: Reach) fails Broken 
 }
 
 fn try_plans(edit rng: Rng, program: Program, reach: Reach, capacity: Int?) {
-  block = model.block_of(program)
-  graph = Graph.of(block, Task { ..Task.whole(block), capacity })
+  chart = chart_of(model.block_of(program))
+  graph = Graph.of(chart, Task { ..Task.whole(chart), capacity })
   var emitter = Emitter.new(graph, reach)
   for _ in 0..30 {
     var plan = random_plan(edit rng, graph)
-    code = emit(edit emitter, edit plan, block)
-    check_lines(edit rng, code, block, program, reach)
+    code = emit(edit emitter, edit plan, chart)
+    check_lines(edit rng, code, chart, program, reach)
     check_within(listing.encode(code.lines), program.input_count, capacity)
   }
 }
@@ -77,8 +79,8 @@ fn try_plans(edit rng: Rng, program: Program, reach: Reach, capacity: Int?) {
 // Writes the code that `compile` would fall back on, whether or not it would need to.
 pub fn fall_back(edit rng: Rng, size: Size, reach: Reach) fails Broken {
   program = draw_program(edit rng, size, reach)
-  block = model.block_of(program)
-  check_lines(edit rng, plain.translate(block, needs.unneeded(block)), block, program, reach)
+  chart = chart_of(model.block_of(program))
+  check_lines(edit rng, plain.translate(chart, needs.unneeded(chart)), chart, program, reach)
 }
 
 fn random_plan(edit rng: Rng, graph: Graph) -> Plan {
@@ -121,16 +123,16 @@ fn random_order(edit rng: Rng, graph: Graph) -> List<Step> {
 }
 
 // The optimizer chooses between plans by the size that the emitter reports.
-fn emit(edit emitter: Emitter, edit plan: Plan, block: Block) -> Listing {
+fn emit(edit emitter: Emitter, edit plan: Plan, chart: Flowchart) -> Listing {
   size = emitter.emit(edit plan)
   lines = emitter.lines
   if size != listing.encode(lines).size { fail Broken { reason: "a plan's size is misreported" } }
-  linker.link(block, [Piece { stack: Task.whole(block).inputs, lines, jump: none }], [])
+  linker.link(chart, [Piece { stack: Task.whole(chart).inputs, lines, jump: none }], [])
 }
 
-fn check_lines(edit rng: Rng, code: Listing, block: Block, program: Program, reach: Reach) {
+fn check_lines(edit rng: Rng, code: Listing, chart: Flowchart, program: Program, reach: Reach) {
   check(edit rng, listing.encode(code.lines), program, reach)
-  check_accepted(code, block, reach)
+  check_accepted(code, chart, reach)
 }
 
 fn check(edit rng: Rng, bytes: [u8], program: Program, reach: Reach) {

@@ -1,8 +1,9 @@
 // The checks that the straight-line trials and the nested ones share.
 
-import ../stackgen { Block, Bytecode, Reach }
+import ../stackgen { Bytecode, Reach }
 import ./entries
 import ../src/checker
+import ../src/flowchart { Flowchart }
 import ../src/listing { Listing }
 import ../src/loader
 
@@ -22,9 +23,9 @@ pub fn check_within(bytes: [u8], input_count: Size, stack_limit: Int?) fails Bro
 }
 
 // `compile` panics if the checker refuses its code, even if that code is right.
-pub fn check_accepted(code: Listing, block: Block, reach: Reach) fails Broken {
+pub fn check_accepted(code: Listing, chart: Flowchart, reach: Reach) fails Broken {
   decoded = loader.load(listing.encode(code.lines)) catch e { fail Broken { reason: "{e}" } }
-  if not checker.accepts(block, reach, listing.local_count(code.lines), decoded, code) {
+  if not checker.accepts(chart, reach, listing.local_count(code.lines), decoded, code) {
     fail Broken { reason: "the checker refuses code that ran correctly" }
   }
 }
