@@ -55,8 +55,8 @@ TooManyOperands is Shown {
   }
 }
 
-// The most entries that compiled code may have on the stack, counting its inputs.
-pub type StackLimit = Int where it >= 2
+// The most entries that compiled code may have on the stack, counting its inputs. It's 2 or more.
+pub type StackLimit = Int where it >= depths.lowest_stack_limit
 
 // The block has more inputs, more outputs, or more operands in one statement than its stack limit
 // allows. `depth_needed` is the largest of those counts.

@@ -4,6 +4,7 @@ import ./flowchart { Flowchart, Kind, Node, NodeId, SegmentId }
 import ./history { History }
 import ./instruction { Action }
 import ./operation { Operation }
+import ./untouched { Renamings }
 
 // An arm or a loop's body that hasn't been ended yet. A second arm has its first segment, and the
 // others have their condition.
@@ -11,7 +12,7 @@ type Open = first_arm(NodeId) | second_arm(SegmentId) | loop_body(NodeId)
 
 // An input, a constant or a temporary. Use it only with the block that it came from, or a
 // later copy of that, and only inside the arm or loop that made it.
-pub type Value { id: NodeId, fingerprint: History }
+pub type Value { internal readonly id: NodeId, fingerprint: History }
 
 // What a loop reads before each pass: the value that it carries at a position, or one that never
 // changes.
@@ -28,8 +29,7 @@ internal spec fn Block.node_for(self, kind: Kind, operands: [Value]) -> Node {
 pub type Block {
   pub readonly input_count: Size,
   internal readonly chart: Flowchart,
-  // The first node that the block's text gives another name, which adds no statement.
-  internal readonly lowest_renamed: NodeId? = none,
+  internal renamings: Renamings = Renamings {},
   // The innermost is last.
   open: List<Open> = [],
   constants: Map<i32, NodeId> = Map(),
@@ -230,10 +230,6 @@ pub fn Block.depth_needed(self) -> Int {
 
 // Returns whether the block has no `if` or `while`.
 pub fn Block.is_straight(self) -> Bool { @chart.is_straight() }
-
-internal fn Block.note_renaming(edit self, value: Value) {
-  @lowest_renamed = min(value.id, @lowest_renamed else value.id)
-}
 
 fn Block.is_in_scope(self, id: NodeId, segment: SegmentId) -> Bool {
   @chart.nodes[id].segment <= segment < @chart.scope_end(@chart.nodes[id].segment)

@@ -6,6 +6,9 @@ import ./loader { Decoded }
 import ./meaning { Route, growth_along }
 import ./routes { are_reached, is_reached }
 
+// No stack limit is lower than this, since it takes two entries to exchange two locals.
+pub const lowest_stack_limit = 2
+
 pub fn are_fixed(decoded: Decoded) -> Bool {
   claim if result { meaning.has_fixed_depths(decoded) }
 

@@ -19,7 +19,7 @@ pub fn generate(block: Block, reach: Reach, effort: Effort, stack_limit: Int?) -
   chart = block.chart
   var (best, plain_size) = search_or_fall_back(chart, reach, effort, stack_limit)
   most = stack_limit else return (best, plain_size)
-  for count in untouched.counts_to_try(block, most) {
+  for count in untouched.counts_to_try(chart, block.renamings, most) {
     (above, _) = search_or_fall_back(chart.without_inputs(count), reach, effort, most - count)
     best = listing.shorter(best, untouched.put_back(above, count))
   }

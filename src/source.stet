@@ -243,7 +243,7 @@ fn Reader.read_expression(edit self, words: [Str], actions: Map<Text, Action>) -
   match words {
     [word] => {
       value = @read_value(word)
-      if is_name(word) { @block.note_renaming(value) }
+      if is_name(word) { @block.renamings.add(value.id) }
       value
     }
     ["call", name, ..] => {

@@ -1,20 +1,27 @@
 // The inputs at the bottom of the stack that a block only hands on, as its first outputs. Code for
 // the block without them does just as well above them.
 
-import ./block { Block }
-import ./copies
+import ./depths { lowest_stack_limit }
 import ./flowchart { Flowchart, NodeId }
 import ./listing { Listing }
 
-// Returns the counts of inputs to try leaving out. Each leaves a limit that the rest still fits.
+// The parser adds each value that a block's text gives a second name, as `t = u` does. That makes
+// no node, so such an input looks unused in the flowchart, though README.md doesn't call it
+// untouched.
 //
-// An input with a second name can be left out, though README.md doesn't call it untouched. A search
-// without it may end worse by chance, so the count that stops there is tried too.
-pub fn counts_to_try(block: Block, stack_limit: Int) -> List<Size> {
-  most: Size =
-    min(unused_count(block.chart), stack_limit - max(block.reach_needed(), copies.entries_needed))
+// It can still be left out. But that search may end worse by chance, and README.md promises code as
+// short as with just the untouched inputs left out. So it matters where those stop.
+pub data Renamings { lowest: NodeId? = none }
+
+pub fn Renamings.add(edit self, id: NodeId) { @lowest = min(id, @lowest else id) }
+
+// Returns the counts of inputs to try leaving out: as many as can be, and then just the untouched
+// ones if those are fewer. Each leaves a stack limit that the rest still fits.
+pub fn counts_to_try(chart: Flowchart, renamings: Renamings, stack_limit: Int) -> List<Size> {
+  least_left = max(chart.reach_needed(), lowest_stack_limit)
+  most: Size = min(unused_count(chart), stack_limit - least_left)
   var counts: List<Size> = [most]
-  if block.lowest_renamed is some(id) and id < most { counts.push(id) }
+  if renamings.lowest is some(id) and id < most { counts.push(id) }
   counts.filter(count => count > 0)
 }
 
