@@ -45,14 +45,6 @@ pub fn Crossings.of(chart: Flowchart, unneeded: Unneeded, budget: Size = list_bu
   Crossings { into, crowded_out }
 }
 
-// Returns the values that may be on the stack between segments. An input that only the first
-// segment uses isn't one.
-pub fn Crossings.values(self) -> List<NodeId> {
-  var found = Set<NodeId>()
-  for values in @into[1..] { found.extend(values) }
-  found.keys()
-}
-
 // Returns each value with the segments that it crosses into to be used. The newest come first, so
 // that it's the long-lived ones that are crowded out.
 fn sorted_uses(chart: Flowchart, unneeded: Unneeded) -> List<(NodeId, SegmentId)> {

@@ -1,11 +1,12 @@
 import ./graph { Task }
 import ./order
+import ../tests/graphs
 import ../tests/short
 
 test "an early fetch can be evicted to dig out another operand of the same statement" {
   text = "inputs b a c; x = neg c; y = neg 1; t = sub b a; outputs b x y t"
   chart = short.parse(text).chart
-  graph = Graph.of(chart, Task.whole(chart))
+  graph = graphs.whole(chart)
   var emitter = Emitter.new(graph, 3)
   var plan = Plan {
     steps: [:fetch(2), :run(3), :run(5), :run(6)],
@@ -38,7 +39,7 @@ test "one segment saves a value in its own local, and a later one loads it" {
 // The plan starts by keeping every value on the stack.
 fn code_within(capacity: Int, text: Str) -> Text {
   chart = short.parse(text).chart
-  graph = Graph.of(chart, Task { ..Task.whole(chart), capacity })
+  graph = graphs.whole(chart, capacity)
   var emitter = Emitter.new(graph, 4), plan = Plan.new(graph, order.steps(graph, :left_first), 9)
   _ = emitter.emit(edit plan)
   emitter.lines.map(line => "{line.instruction}").join(", ")

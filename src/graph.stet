@@ -49,13 +49,6 @@ pub data Task {
   capacity: Int? = none,
 }
 
-// Returns the task of a flowchart that has only one segment.
-pub fn Task.whole(chart: Flowchart) -> Task {
-  require chart.is_straight()
-
-  Task { segment: 0, inputs: chart.inputs(), outputs: chart.outputs }
-}
-
 // The values in `saved` go from one segment to another in locals of their own.
 pub fn Graph.of(chart: Flowchart, task: Task, saved: Set<NodeId> = Set()) -> Graph {
   numbering = Numbering.of(chart, task, saved)

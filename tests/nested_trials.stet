@@ -11,6 +11,7 @@ import ../src/arranger
 import ../src/block as blocks { chart_of }
 import ../src/copies
 import ../src/crossings { Crossings }
+import ../src/flowchart { NodeId }
 import ../src/listing
 import ../src/needs
 import ../src/placement { Placement }
@@ -120,7 +121,7 @@ fn try_placements(edit rng: Rng, program: Nested, reach: Reach, stack_limit: Int
     var placement = Placement { ..Placement.new(chart, unneeded, crossings), stack_limit }
     rng.shuffle(edit placement.ranks)
     save_chance = rng.float()
-    placement.saved.extend(crossings.values().filter(_ => rng.chance(save_chance)))
+    placement.saved.extend(crossing_values(crossings).filter(_ => rng.chance(save_chance)))
     placement.save_to_fit()
     listings.push(arranger.assemble(placement, reach, :quick))
   }
@@ -130,6 +131,14 @@ fn try_placements(edit rng: Rng, program: Nested, reach: Reach, stack_limit: Int
     check_accepted(code, chart, reach)
     check_within(listing.encode(code.lines), program.inputs.size, stack_limit)
   }
+}
+
+// Returns the values that may be on the stack between segments. An input that only the first
+// segment uses isn't one.
+fn crossing_values(crossings: Crossings) -> List<NodeId> {
+  var found = Set<NodeId>()
+  for values in crossings.into[1..] { found.extend(values) }
+  found.keys()
 }
 
 fn check(edit rng: Rng, bytes: [u8], program: Nested, reach: Reach) {

@@ -2,11 +2,11 @@
 // around both, to try the emitter on bad plans too.
 
 import random
+import ./graphs
 import ./host
 import ./model
 import ../src/block { chart_of }
 import ../src/emitter { Emitter }
-import ../src/graph { Graph, Task }
 import ../src/instruction { Reach }
 import ../src/listing
 import ../src/machine { Machine }
@@ -26,7 +26,7 @@ test "every plan on a random walk gives correct code" (
   expected = model.expected_outcome(program, inputs)
 
   chart = chart_of(model.block_of(program))
-  graph = Graph.of(chart, Task.whole(chart))
+  graph = graphs.whole(chart)
   var emitter = Emitter.new(graph, reach)
   var plan = Plan.new(graph, order.steps(graph, strategy), size)
   for _ in 0..30 {

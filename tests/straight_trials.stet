@@ -3,13 +3,14 @@
 import random { Rng }
 import ../stackgen { Effort, Machine, Reach }
 import ./calculations
+import ./graphs
 import ./host
 import ./model { Program }
 import ./trial_checks { Broken, check_accepted, check_depth, check_within }
 import ../src/block { chart_of }
 import ../src/emitter { Emitter }
 import ../src/flowchart { Flowchart }
-import ../src/graph { Graph, Task }
+import ../src/graph { Graph }
 import ../src/linker { Piece }
 import ../src/listing { Listing }
 import ../src/needs
@@ -42,7 +43,7 @@ pub fn compile(edit rng: Rng, size: Size, reach: Reach) fails Broken {
 pub fn walk(edit rng: Rng, size: Size, reach: Reach) fails Broken {
   program = draw_program(edit rng, size, reach)
   chart = chart_of(model.block_of(program))
-  graph = Graph.of(chart, Task.whole(chart))
+  graph = graphs.whole(chart)
   steps = order.steps(graph, Strategy.all[rng.below(Strategy.all.size)])
   var emitter = Emitter.new(graph, reach), plan = Plan.new(graph, steps, rng.below(steps.size + 1))
   for _ in 0..30 {
@@ -66,7 +67,7 @@ pub fn draw_cramped_plans(edit rng: Rng, size: Size, reach: Reach) fails Broken 
 
 fn try_plans(edit rng: Rng, program: Program, reach: Reach, capacity: Int?) {
   chart = chart_of(model.block_of(program))
-  graph = Graph.of(chart, Task { ..Task.whole(chart), capacity })
+  graph = graphs.whole(chart, capacity)
   var emitter = Emitter.new(graph, reach)
   for _ in 0..30 {
     var plan = random_plan(edit rng, graph)
@@ -127,7 +128,7 @@ fn emit(edit emitter: Emitter, edit plan: Plan, chart: Flowchart) -> Listing {
   size = emitter.emit(edit plan)
   lines = emitter.lines
   if size != listing.encode(lines).size { fail Broken { reason: "a plan's size is misreported" } }
-  linker.link(chart, [Piece { stack: Task.whole(chart).inputs, lines, jump: none }], [])
+  linker.link(chart, [Piece { stack: chart.inputs(), lines, jump: none }], [])
 }
 
 fn check_lines(edit rng: Rng, code: Listing, chart: Flowchart, program: Program, reach: Reach) {
