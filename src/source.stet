@@ -1,8 +1,10 @@
 // Reads a block from text with named temporaries. README.md has the syntax.
 
-import ./block { Block, Condition, Value }
+import ./block { Block }
 import ./instruction { Action }
+import ./names { NameId, Names }
 import ./operation { Operation }
+import ./statements { Draft, Expression, Operand, Statement }
 
 pub type Mistake =
   | not_a_statement
@@ -51,38 +53,45 @@ ParseError is Shown {
 
 type Section = start | body | end
 
-type Part =
-  | first_arm
-  | second_arm(Map<Text, Value>)  // Has what the first arm assigned.
-  | loop_body(List<Text>)         // Has the names that the loop carries.
+type Part = first_arm | second_arm | loop_body
 
-// An `if` or a `while` that hasn't ended. For each name that its current part has assigned,
-// `replaced` has the value from before that part, if there was one.
-type Open { line_number: Int, part: Part, replaced: Map<Text, Value?> = Map() }
+// An `if` or a `while` that hasn't ended. `position` is that of its own statement in `pending`.
+type Open { line_number: Int, part: Part, position: Size }
 
 type Reader {
-  block: Block,
-  // The value that each name was given last, on the way to this line.
-  names: Map<Text, Value> = Map(),
+  names: Names,
   section: Section = :start,
   // The innermost is last.
   open: List<Open> = [],
-  // The names that each loop may have to carry, by its line.
-  reassigned: Map<Int, Set<Text>>,
-  // The lines that have assigned each name inside an `if` or a `while`, in order.
-  assignments: Map<Text, List<Int>> = Map(),
+  // The statements that have been read but not built. The builder has to be told what a loop
+  // carries before its body, and that's only known at its end. So these wait until nothing is open.
+  pending: List<Statement> = [],
 }
 
 pub fn parse(text: Str, actions: Map<Text, Action>) -> Block fails ParseError {
+  if not text.has('\r') { return parse_lines(text.lines(), actions) }
+
   // `lines` doesn't split at a lone CR, so a comment would hide the statements after one.
   normalized = text.replace("\r\n", "\n").replace("\r", "\n")
-  lines = normalized.lines()
-  var reader = Reader { block: Block.new(0), reassigned: reassigned_in_loops(lines) }
+  parse_lines(normalized.lines(), actions)
+}
+
+fn parse_lines(lines: [Str], actions: Map<Text, Action>) -> Block fails ParseError {
+  var reader = Reader { names: Names.new() }, draft = Draft.new(lines.size), words = List<Str>()
   for index, line in lines {
-    words = words_of(line)
+    words.clear()  // One list serves every line, to save allocating.
+    for word in line.cut('#').0.words() { words.push(word) }
     if words.is_empty() { continue }
-    reader.read_line(words, index + 1, actions) catch mistake {
+    statement = reader.read_line(words, index + 1, actions) catch mistake {
       fail ParseError { line_number: index + 1, mistake }
+    }
+
+    if reader.open.is_empty() {
+      for earlier in reader.pending { draft.add(earlier) }
+      reader.pending.clear()
+      draft.add(statement)
+    } else {
+      reader.pending.push(statement)
     }
   }
 
@@ -90,197 +99,113 @@ pub fn parse(text: Str, actions: Map<Text, Action>) -> Block fails ParseError {
     fail ParseError { line_number: open.line_number, mistake: :missing_end }
   }
 
-  reader.block
+  draft.block
 }
 
-fn words_of(line: Str) -> List<Str> { line.cut('#').0.words().list() }
-
-// A loop has to say what it carries before its body is read. So this looks ahead, and finds the
-// names that are assigned both before each loop and inside it. It leaves mistakes to the reader.
-fn reassigned_in_loops(lines: [Str]) -> Map<Int, Set<Text>> {
-  var found = Map<Int, Set<Text>>()
-  if not lines.any(line => line.contains("while")) { return found }
-
-  // Each open loop has its line, and the names that were first assigned in it.
-  var loops = List<(Int, List<Str>)>(), openers = List<Str>(), first_lines = Map<Text, Int>()
-  for index, line in lines {
-    words = words_of(line)
-    match words {
-      [name, "=", _, ..] => if first_lines.get(name) is some(first_line) {
-        for (start, _) in reverse loops {
-          if start < first_line or not found.get_or_insert(start, Set()).add(name) { break }
-        }
-      } else {
-        first_lines[name] = index + 1
-        if not loops.is_empty() { loops[loops.size - 1].1.push(name) }
-      }
-      ["inputs", ..] => for name in words[1..] { _ = first_lines.get_or_insert(name, index + 1) }
-      ["if" | "while", ..] => {
-        openers.push(words[0])
-        if words[0] == "while" { loops.push((index + 1, [])) }
-      }
-      ["end", ..] => if openers.pop() == "while" and loops.pop() is some((_, names)) {
-        for name in names { _ = first_lines.swap_remove(name) }
-      }
-      else => {}
-    }
-  }
-
-  found
-}
-
-fn Reader.read_line(edit self, words: [Str], line_number: Int, actions: Map<Text, Action>)
-    fails Mistake {
+fn Reader.read_line(
+  edit self,
+  words: [Str],
+  line_number: Int,
+  actions: Map<Text, Action>,
+) -> Statement fails Mistake {
   if @section == :end { fail :after_outputs }
   is_first = replace(edit @section, :body) == :start
   match words {
     [name, "=", _, ..] => {
-      value = @read_expression(words[2..], actions)
-      @assign(name, value)
-      if not @open.is_empty() { @assignments.get_or_insert(name, []).push(line_number) }
+      expression = @read_expression(words[2..], actions)
+      :assign(@assign(name, line_number), expression)
     }
     ["call", name, ..] => {
       action = actions.get(name) else fail :unknown_action(name)
-      operands = @read_operands(words[2..], action.operand_count)
-      @block.perform(action, operands)
+      :perform(action, @read_operands(words[2..], action.operand_count))
     }
-    ["inputs", ..] if is_first => @read_inputs(words[1..])
+    ["inputs", ..] if is_first => @read_inputs(words[1..], line_number)
     ["inputs", ..] => fail :late_inputs
-    ["if", ..] => {
-      condition = @read_operands(words[1..], 1)[0]
-      @block.begin_if(condition)
-      @open.push(Open { line_number, part: :first_arm })
-    }
-    ["while", condition] => @read_while(condition, line_number)
-    ["while", ..] => fail :needs_operands(1)
+    ["if", condition] => :begin_if(@begin(:first_arm, condition, line_number), [])
+    ["while", condition] => :begin_while(@begin(:loop_body, condition, line_number), [])
+    ["if" | "while", ..] => fail :needs_operands(1)
     ["else"] => @read_else()
     ["end"] => @read_end()
     ["else" | "end", ..] => fail :needs_operands(0)
     ["outputs", ..] => {
       if not @open.is_empty() { fail :outputs_inside }
-      outputs = @read_values(words[1..])
-      @block.promise(outputs)
       @section = :end
+      :outputs(words[1..].map(word => @read_operand(word)))
     }
     else => fail :not_a_statement
   }
 }
 
-fn Reader.read_inputs(edit self, names: [Str]) fails Mistake {
-  @block = Block.new(names.size)
-  for position, name in names {
-    if @names.has(name) { fail :repeated_input(name) }
-    @assign(name, @block.input(position))
+// These are the first names, so each is numbered by its position unless it's repeated.
+fn Reader.read_inputs(edit self, words: [Str], line_number: Int) -> Statement fails Mistake {
+  for position, name in words {
+    if @assign(name, line_number) != position { fail :repeated_input(name) }
   }
+
+  :inputs(words.size)
 }
 
-fn Reader.read_while(edit self, word: Str, line_number: Int) fails Mistake {
-  value = @read_value(word)
-  reassigned = @reassigned.swap_remove(line_number) else Set()
-  carried = reassigned.keys().filter(name => @names.has(name))
-  position = carried.find_where(name => name == word)
-  condition: Condition = if position is some(at) { :carried(at) } else { :fixed(value) }
-  initial = carried.map(name => @names[name])
-  values = @block.begin_while(condition, initial)
-  for at, name in carried { @assign(name, values[at]) }
-  @open.push(Open { line_number, part: :loop_body(carried) })
+// Starts an `if` or a `while`, and returns its condition.
+fn Reader.begin(edit self, part: Part, condition: Str, line_number: Int) -> Operand fails Mistake {
+  @open.push(Open { line_number, part, position: @pending.size })
+  @names.begin(line_number)
+  @read_operand(condition)
 }
 
-fn Reader.read_else(edit self) fails Mistake {
+fn Reader.read_else(edit self) -> Statement fails Mistake {
   open = @open.pop() else fail :stray_else
   if open.part is not :first_arm { fail :stray_else }
-  assigned = @undo(open.replaced)
-  @block.begin_else()
-  @open.push(Open { line_number: open.line_number, part: :second_arm(assigned) })
+  @open.push(Open { ..open, part: :second_arm })
+  @names.begin_else()
+  :begin_else
 }
 
-fn Reader.read_end(edit self) fails Mistake {
+// This also tells the `if` or the `while` what it carries.
+fn Reader.read_end(edit self) -> Statement fails Mistake {
   open = @open.pop() else fail :stray_end
-  assigned = @undo(open.replaced)
-  match open.part {
-    :first_arm => @end_if(open.line_number, assigned, Map())
-    :second_arm(first) => @end_if(open.line_number, first, assigned)
-    :loop_body(carried) => @block.end_while(carried.map(name => assigned[name]))
-  }
-}
-
-// Carries each name that either arm assigned, if both leave it with a value.
-fn Reader.end_if(edit self, if_line: Int, first: Map<Text, Value>, second: Map<Text, Value>)
-    fails Mistake {
-  var carried = Map<Text, (Value, Value)>()
-  for name in first.keys() + second.keys() {
-    after_first = first.get(name) else @names.get(name) else continue
-    after_second = second.get(name) else @names.get(name) else continue
-    carried[name] = (after_first, after_second)
+  match edit @pending[open.position] {
+    :begin_if(_, carried) | :begin_while(_, carried) => carried = @names.end()
+    else => panic("only an if or a while can be open")
   }
 
-  in_order = carried.entry_list().sorted_by(entry => @first_assignment_after(if_line, entry.key))
-  values = @block.end_if(in_order.map(entry => entry.value))
-  for at, entry in in_order { @assign(entry.key, values[at]) }
+  :end
 }
 
-// Returns its line, even if its value didn't outlast an inner `if` or `while`.
-fn Reader.first_assignment_after(self, start: Int, name: Str) -> Int {
-  lines = @assignments[name]
-  lines[lines.partition_point(line => line < start)]
-}
-
-// Puts the names back as they were before a part, and returns what that part had assigned.
-fn Reader.undo(edit self, replaced: Map<Text, Value?>) -> Map<Text, Value> {
-  var assigned = Map<Text, Value>()
-  for name, earlier in replaced {
-    assigned[name] = @names[name]
-    if earlier is some(value) { @names[name] = value } else { _ = @names.swap_remove(name) }
-  }
-
-  assigned
-}
-
-fn Reader.read_expression(edit self, words: [Str], actions: Map<Text, Action>) -> Value
+fn Reader.read_expression(self, words: [Str], actions: Map<Text, Action>) -> Expression
     fails Mistake {
   require not words.is_empty()
 
   match words {
-    [word] => {
-      value = @read_value(word)
-      if is_name(word) { @block.renamings.add(value.id) }
-      value
-    }
+    [word] => :operand(@read_operand(word))
     ["call", name, ..] => {
       action = actions.get(name) else fail :unknown_action(name)
       if not action.has_result { fail :no_result(name) }
-      operands = @read_operands(words[2..], action.operand_count)
-      @block.ask(action, operands)
+      :call(action, @read_operands(words[2..], action.operand_count))
     }
     else => {
       operation = Operation.from_name(words[0]) else fail :unknown_operation(words[0])
-      operands = @read_operands(words[1..], operation.operand_count)
-      @block.compute(operation, operands)
+      :compute(operation, @read_operands(words[1..], operation.operand_count))
     }
   }
 }
 
-fn Reader.read_operands(edit self, words: [Str], count: Int) -> List<Value> fails Mistake {
+fn Reader.read_operands(self, words: [Str], count: Int) -> List<Operand> fails Mistake {
   if words.size != count { fail :needs_operands(count) }
-  @read_values(words)
+  words.map(word => @read_operand(word))
 }
 
-fn Reader.read_values(edit self, words: [Str]) -> List<Value> fails Mistake {
-  words.map(word => @read_value(word))
-}
-
-fn Reader.read_value(edit self, word: Str) -> Value fails Mistake {
-  if is_name(word) { return @names.get(word) else fail :unknown_name(word) }
-  number = word.to_int() else fail :bad_number(word)
-  @block.constant(i32.of(number) else fail :bad_number(word))
-}
-
-fn Reader.assign(edit self, name: Str, value: Value) fails Mistake {
-  if not is_name(name) { fail :bad_name(name) }
-  earlier = @names.put(name, value)
-  if not @open.is_empty() {
-    _ = @open[@open.size - 1].replaced.get_or_insert(name, earlier)
+fn Reader.read_operand(self, word: Str) -> Operand fails Mistake {
+  if is_name(word) {
+    return :name(@names.find(word) else fail :unknown_name(word))
   }
+
+  number = word.to_int() else fail :bad_number(word)
+  :number(i32.of(number) else fail :bad_number(word))
+}
+
+fn Reader.assign(edit self, name: Str, line_number: Int) -> NameId fails Mistake {
+  if not is_name(name) { fail :bad_name(name) }
+  @names.assign(name, line_number)
 }
 
 fn is_name(word: Str) -> Bool {
