@@ -1,8 +1,10 @@
 # stackgen
-A Stet package that turns calculations on named temporaries into compact bytecode, for an invented stack machine that can reach only its top few entries. It orders independent work, swaps operands, and chooses between copying a value, moving it and saving it in a local. Values stay on the stack across branches and round loops. It also reports the size of the *plain version*, which saves every input and temporary in a local.
+stackgen is a Stet package that turns calculations on named values into compact bytecode. It's for programs that write small routines into fonts or page templates, where every byte counts. The bytecode runs on an invented stack machine that can reach only its top few entries, and the package includes an interpreter for it.
 
-## Using it
-Add this folder to your project with `stet add DIR local/stackgen`.
+The simple way to compile for such a machine is to save every input and temporary in a local. That's called the *plain version* here. stackgen keeps values on the stack instead, even across branches and round loops. It orders independent work, swaps operands, and chooses between copying a value, moving it and saving it. Its code is never longer than the plain version, and it tells you the size of both.
+
+## A first example
+Add this package to your project with `stet add DIR local/stackgen`, where DIR is this folder. Then save this program as src/main.stet, and run it with `stet run src/main.stet`. It reads a *block* of code from text, compiles it for a machine that reaches two entries, and runs the bytes on the inputs 3 and 4.
 
 ```stet
 import local/stackgen { Action, Machine }
@@ -34,6 +36,8 @@ fn main() {
 }
 ```
 
+It prints:
+
 ```text
 12 bytes in place of 38
 [dup, mul, swap, dup, mul, add, dup, push 100, lt, call 7]
@@ -41,33 +45,10 @@ action 7 with [1]
 [25]
 ```
 
-| Call | What it does |
-|-|-|
-| `parse(text, actions)` | Reads a block from text, or fails with the line and the mistake. |
-| `Block.new(input_count)` | Starts a block, to build with `input`, `constant`, `compute`, `ask`, `perform` and `promise`, and the calls for branches and loops below. |
-| `compile(block, machine, effort, stack_limit)` | Returns the `bytes`, the `local_count` and `greatest_depth` that they need, the `plain_size` and `bytes_saved()`. The effort is `:quick`, `:normal` (the default) or `:thorough`, and more effort never gives longer code, with or without a stack limit. There's no stack limit by default. |
-| `compile_plain(block, machine)` | Returns the plain version's bytes. |
-| `disassemble(bytes)` | Returns the instructions. |
-| `machine.run(bytes, inputs, host, jump_limit)` | Interprets bytecode, and returns the stack that it leaves. It faults rather than jump backward more often than the limit, which is a million by default, or grow the stack past its room (see The machine). |
+demo/main.stet has more examples: a font's block from text, and two of a page template's that are made with the builder. Run it from this folder with `stet run demo/main.stet`.
 
-demo/main.stet compiles a font's block from text, and two of a page template's with the builder. Build it with `stet build demo/main.stet -o tmp/demo`.
-
-## The stack's depth
-`greatest_depth` is the number of stack entries to declare in a font: the most that the code holds, at its start or after any instruction. It counts the block's inputs and nothing beneath them, and covers every path, even one that no input takes. The block above goes 3 deep. To ask for fewer, give a `stack_limit`:
-
-```stet
-code = stackgen.compile(block, machine, stack_limit: 2)
-Console.print("{code.bytes.size} bytes, {code.greatest_depth} deep")  // 22 bytes, 2 deep
-```
-
-A limit is 2 or more, and may be less than the reach. One that the code would have met anyway never makes it longer, though it may give other bytes. It has no effect on `compile_plain`, `plain_size` or `machine.run`.
-
-An input is *untouched* if it's named only once more, at the same position in the outputs, and all inputs beneath it are untouched too. Under a limit, those cost only the entries that they take up: the code is no longer than for the block without them, at the same effort and with the limit lowered by their number. That goes for as many of them as leave a limit of 2 or more that each statement's operands fit. `greatest_depth` still counts them.
-
-A limit only refuses a block that has more inputs, more outputs, or more operands in one statement than it allows. Then `compile` fails with `TooDeep`, which has the `stack_limit`, and the largest of those counts as `depth_needed`. `block.depth_needed()` gives that beforehand. If the reach refuses the block too, the failure is `TooManyOperands`.
-
-## Blocks
-A block finds its inputs on the stack, and leaves its outputs in their place. Both are listed bottom first, and there can be more of either than the machine reaches.
+## Writing a block
+A block finds its inputs on the stack, and leaves its outputs in their place. Both are listed bottom first, and there can be more of either than the machine reaches. Its text has one statement on each line, and the operations are listed under [The machine](#the-machine).
 
 | Line | Meaning |
 |-|-|
@@ -83,7 +64,20 @@ A block finds its inputs on the stack, and leaves its outputs in their place. Bo
 
 A name means the value that it was last given on the path taken. It's a mistake to use one that some path leaves without a value, where either arm may run and a loop may run no times, whatever the condition. An `if` or a `while` *carries* each name that's assigned inside it and has a value after its `end`.
 
-The builder has no names, so you say what's carried. Using any other value outside the arm or loop that made it is a panic.
+## The calls
+| Call | What it does |
+|-|-|
+| `parse(text, actions)` | Reads a block from text, or fails with the line and the mistake. |
+| `Block.new(input_count)` | Starts a block, to build with `input`, `constant`, `compute`, `ask`, `perform` and `promise`, and the calls for branches and loops. |
+| `compile(block, machine, effort, stack_limit)` | Returns the `bytes`, the `local_count` and `greatest_depth` that they need, the `plain_size` and `bytes_saved()`. The last two arguments are optional. |
+| `compile_plain(block, machine)` | Returns the plain version's bytes. |
+| `disassemble(bytes)` | Returns the instructions. |
+| `machine.run(bytes, inputs, host, jump_limit)` | Interprets bytecode, and returns the stack that it leaves. It faults rather than jump backward more often than the limit, which is a million by default, or grow the stack past its room (see The machine). |
+
+The effort is `:quick`, `:normal` (the default) or `:thorough`. More effort never gives longer code, with or without a stack limit. At any effort, the calculations and `if`s that nothing needs are left out, and every other statement runs exactly as often as it's written to.
+
+## Building a block without text
+The builder has no names. It gives you a `Value` for each result, and you say which values an `if` or a `while` carries. Using any other value outside the arm or loop that made it is a panic. In demo/main.stet, `ruled_table` builds a branch inside a loop.
 
 | Call | What it does |
 |-|-|
@@ -92,17 +86,27 @@ The builder has no names, so you say what's carried. Using any other value outsi
 | `begin_while(condition, initial)` | Returns the values that the loop carries, for use in it and after it. The condition is `:carried(position)` for one of those, or `:fixed(value)`. |
 | `end_while(next)` | Says what each carried value becomes at the end of a pass. |
 
-demo/main.stet's `ruled_table` has a branch inside a loop.
+Using a value from another block is also a panic, unless the two blocks were built in the same way up to that value, as a copy is. The check compares 64-bit hashes, so it misses by chance about once in 2^64 (18 quintillion) such uses. It's for catching mistakes, and someone who set out to fool it could.
 
-Using a value from another block is a panic too, unless the two blocks were built in the same way up to that value, as a copy is. The check compares 64-bit hashes, so it misses by chance about once in 2^64 (18 quintillion) such uses. It's for catching mistakes, and someone who set out to fool it could.
+## The stack's depth
+`greatest_depth` is the number of stack entries to declare in a font: the most that the code holds, at its start or after any instruction. It counts the block's inputs and nothing beneath them, and covers every path, even one that no input takes. The first example's block goes 3 deep. There's no limit by default, but you can ask for fewer entries with a `stack_limit`:
 
-## The plain version
-It stores the inputs, then fetches the operands of each statement, runs it and stores its result, and then fetches the outputs. A constant is pushed where it's used. Each carried name has one further local, and to *fill* those is to fetch all their values and then store them all.
-- An `if` is: fetch `c`, `jump_if_zero`, the first arm, fill, `jump`, the second arm, fill. The `jump` is omitted if it would skip nothing.
-- A `while` is: fill, fetch `c`, `jump_if_zero` out, the body, fill, `jump` back to that fetch.
+```stet
+cramped = stackgen.compile(block, machine, stack_limit: 2)
+Console.print("{cramped.bytes.size} bytes, {cramped.greatest_depth} deep")  // 22 bytes, 2 deep
+```
+
+A stack limit is 2 or more, and may be less than the reach. One that the code would have met anyway never makes it longer, though it may give other bytes. A higher limit usually gives shorter code, but not always. It has no effect on `compile_plain`, `plain_size` or `machine.run`.
+
+A stack limit only refuses a block that has more inputs, more outputs, or more operands in one statement than it allows. Then `compile` fails with `TooDeep`, which has the `stack_limit`, and the largest of those counts as `depth_needed`. `block.depth_needed()` gives that beforehand. If the reach refuses the block too, the failure is `TooManyOperands`.
+
+### Untouched inputs
+A block may work on top of a nearly full stack, and just hand on the entries beneath. An input is *untouched* if it's named only once more, at the same position in the outputs, and all inputs beneath it are untouched too. In a block with `inputs u v a`, `t = neg a` and `outputs u v t`, both `u` and `v` are untouched.
+
+Under a stack limit, those inputs cost only the entries that they take up. The code is no longer than for the block without them, at the same effort and with the limit lowered by their number. That goes for as many of them as leave a limit of 2 or more that each statement's operands still fit. `greatest_depth` still counts them.
 
 ## The machine
-Its *reach* is from 1 to 16. No instruction can get at an entry below that many, even as an operand. Depth 0 is the top, and numbers after an opcode are little-endian.
+A machine's *reach* is from 1 to 16. No instruction can get at an entry below that many, even as an operand. Depth 0 is the top, and numbers after an opcode are little-endian.
 
 | Opcode | Instruction | Effect |
 |-|-|-|
@@ -128,18 +132,24 @@ A run's *room* is its number of inputs, plus the number of instructions in its c
 
 Values are signed 32-bit integers, and arithmetic wraps. `div` rounds toward zero. Dividing by zero gives 0, with the dividend as the remainder. A shift uses the low five bits of its count, and `shr` keeps the sign. A comparison gives 1 or 0.
 
-## How it works
-A block is a list of straight-line *segments*, cut at each `if`, `else`, `while` and `end`. A *plan* (src/plan.stet) is an order for a segment's statements, and how long each value stays on the stack. The emitter turns a plan into instructions, and saves whatever would sink out of reach. The optimizer takes the best of twelve first guesses, and unless the effort is `:quick`, tries random changes to it from a fixed seed.
+## The plain version
+The plain version is the size to beat. It stores the inputs, then fetches the operands of each statement, runs it and stores its result, and then fetches the outputs. A constant is pushed where it's used. Each carried name has one further local, and to *fill* those is to fetch all their values and then store them all.
+- An `if` is: fetch `c`, `jump_if_zero`, the first arm, fill, `jump`, the second arm, fill. The `jump` is omitted if it would skip nothing.
+- A `while` is: fill, fetch `c`, `jump_if_zero` out, the body, fill, `jump` back to that fetch.
 
-A *placement* (src/placement.stet) says where values are between segments: on the stack, in some order, or in locals of their own. It's chosen in the same way, by first guesses and then random changes. A calculation only moves within its segment, and a local that holds a value between segments isn't reused.
-
-If the plain version is shorter, once the calculations and `if`s that nothing needs are left out of it, `compile` falls back on that. The checker then runs the finished bytes symbolically against the block.
-
-With a stack limit, the search first runs as if there were none, and only runs again if that code is too deep. Then the emitter also saves whatever there's no space for, and so does the placement. The fallback's fills are reordered to take two entries, in just as many bytes (src/copies.stet). Lower efforts are tried too, so a limit can make compiling take three or four times as long, and occasionally ten. A block with untouched inputs is then compiled again without them (src/untouched.stet), and the shorter code is kept. A higher limit usually gives shorter code, but not always.
-
+## How short and how fast
 The code isn't always the shortest possible. On 400 tiny straight-line blocks, it's as short as an exhaustive search finds for 90% of them, and within 2% in total. On the tests' random straight-line programs it's a little under half the plain size, though some of that comes from leaving out calculations that nothing uses.
 
-bench/main.stet times it, with a reach of 4 and up to two operands in a statement. A straight-line block of 30 statements takes about 0.1 ms at `:quick`, and 1 to 20 ms at `:normal`. `:thorough` searches 20 to 50 times as long. The search's work is capped, so it gains little on thousands of statements. A million take 2 to 20 seconds, depending on their shape, and about 350 MB at most. Time and memory grow with the operands too: with eight in an average statement and a reach of 16, a million statements take about twice that memory. With a branch or a loop every few statements, 30 take under 1 ms at `:quick` and 10 to 30 ms at `:normal`, and a million take 15 to 20 seconds and up to 1 GB.
+These times are for compiling with a reach of 4 and up to two operands in a statement. bench/main.stet measures them.
+
+| Block | 30 statements at `:quick` | 30 statements at `:normal` | A million statements |
+|-|-|-|-|
+| Straight-line | about 0.1 ms | 1 to 20 ms | 2 to 20 seconds, depending on their shape, and about 350 MB at most |
+| With a branch or a loop every few statements | under 1 ms | 10 to 30 ms | 15 to 20 seconds, and up to 1 GB |
+
+- `:thorough` searches 20 to 50 times as long as `:normal`. The search's work is capped, so it gains little on thousands of statements.
+- Time and memory grow with the operands too. With eight in an average statement and a reach of 16, a million straight-line statements take about twice the memory.
+- A stack limit can make compiling take three or four times as long, and occasionally ten.
 
 ## What's proved and what's tested
 The proofs start from a block that's already built, and take two things on trust. Both are only tested:
@@ -183,12 +193,33 @@ The proofs about `machine.run` use a stand-in host that may answer anything or f
 - That no jump is wider than it has to be, given the widths of the others, and that a jump that lands well is never refused.
 - That code is no longer than the plain version would be without its unused calculations, that more effort never gives longer code, and that a stack limit that's met anyway doesn't either.
 - That under a limit, untouched inputs cost only the entries that they take up.
-- That a block with no stack limit keeps its bytes as the package changes.
+- That drawn blocks with no stack limit keep their bytes as the package changes.
 - What a `Fault`, `Damaged` or `TooManyOperands` says, and the default limit on jumps.
 - How bytes that the encoder wouldn't write are read, and that damaged bytes perform no action.
 - The builder's panics, `bytes_saved`, joining blocks end to end (including that they don't overflow), and how short the code is.
 
-`stet test --scripts` runs 10,000 seeds of each straight-line trial in tests/trials.stet, and 200 to 1,500 of each of the others. After a change to the generator, run a million of each and 50,000 of the two slowest, which takes a few hours:
+## How it works
+The parser (src/source.stet) works out what each `if` and `while` carries (src/names.stet), and hands its statements to the builder (src/block.stet). The builder records a *flowchart* (src/flowchart.stet), which the later steps work on. That's a list of straight-line *segments*, cut at each `if`, `else`, `while` and `end`.
+
+A *plan* (src/plan.stet) is an order for a segment's statements, and how long each value stays on the stack. The emitter turns a plan into instructions, and saves whatever would sink out of reach. The optimizer takes the best of twelve first guesses, and unless the effort is `:quick`, tries random changes to it from a fixed seed.
+
+A *placement* (src/placement.stet) says where values are between segments: on the stack, in some order, or in locals of their own. It's chosen in the same way, by first guesses and then random changes. A calculation only moves within its segment, and a local that holds a value between segments isn't reused.
+
+If the plain version is shorter, once the calculations and `if`s that nothing needs are left out of it, `compile` falls back on that. The checker then runs the finished bytes symbolically against the block.
+
+With a stack limit, the search first runs as if there were none, and only runs again if that code is too deep. Then the emitter also saves whatever there's no space for, and so does the placement. The fallback's fills are reordered to take two entries, in just as many bytes (src/copies.stet). Lower efforts are tried too. A block with untouched inputs is then compiled again without them (src/untouched.stet), and the shorter code is kept.
+
+## Working on the package
+A change has to pass `stet prove --thorough` and `stet test --thorough --scripts`. NOTES.md has the rules that must always hold.
+
+| Where | What's there | What runs it |
+|-|-|-|
+| src/*.tests | The tests of single modules. | `stet test` |
+| tests/ | The tests of the whole package, and the models, helpers and random trials that tests and scripts share. | `stet test` runs the .tests files. |
+| test/ | Scripts, which are built with optimization, for very large blocks and for the trials. Stet looks for scripts in a folder of just this name. | `stet test --scripts` |
+| slow/ | The soak, which runs the trials for far longer. | You do, as below. |
+
+The table in tests/trials.stet says how many seeds each trial gets. The scripts run 10,000 of each straight-line trial, and 200 to 1,500 of each of the others. After a change to the generator, run the soak, which takes a few hours for a million of each and 50,000 of the two slowest:
 
 ```sh
 stet build slow/soak.stet -o tmp/soak
