@@ -184,7 +184,8 @@ fn Subject.leads_to(
     return false
   }
 
-  // Any other value that's ready there was ready here, and its local is as it was.
+  // These loops show that every value is delivered. Any that they skip and that's ready there was
+  // ready here, and its local is as it was.
   for id in from.start..from.end {
     invariant every done in from.start..id { delivers(@context, state, done, way) }
 

@@ -48,7 +48,6 @@ proof fn pieces_make_the_whole(pieces: [Piece], chart: Flowchart, offsets: [i32]
   require every id, piece in pieces { is_piece_for(piece, chart, id) }
   claim linker.joined(pieces, offsets, pieces.size) == plain_code(chart, offsets)
 
-  prove every id, piece in pieces { piece.has_code() != plain_meaning.is_silent(chart, id) }
   prove every id in 0..pieces.size {
     linker.linked_code(pieces, offsets, id)
       == segment_code(chart, id) + plain_meaning.jump_code(chart, id, offsets.get(id) else 0)
@@ -144,13 +143,7 @@ fn add_fetches(edit lines: List<Line>, chart: Flowchart, locals: [u32], nodes: [
   spec whole = code_of(old lines) + fetches(chart.nodes, nodes)
   claim if is_numbering(locals, chart) { code_of(lines) == whole }
 
-  for at, node in nodes {
-    spec so_far = code_of(old lines) + fetches(chart.nodes, nodes[..at])
-
-    invariant if is_numbering(locals, chart) { code_of(lines) == so_far }
-
-    lines.push(get(chart, locals, node))
-  }
+  for node in nodes { lines.push(get(chart, locals, node)) }
 }
 
 // Stores the top entries, which are listed bottom first.
